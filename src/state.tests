@@ -1,0 +1,23 @@
+// Each test breaks a rule in `State.rules` on purpose, so that it's noticed if the rule is
+// weakened.
+
+fn june(day: Int) -> Date { Date.of(2026, 6, day) else panic("not a day in June") }
+
+const version = Version { published_at: Moment.epoch() }
+
+// Returns whether the rules allow `change`, in a state with a version from June 10.
+fn allows(change: fn(edit State)) -> Bool {
+  var before = State {}
+  before.versions.insert(june(10), version)
+
+  var after = copy before, tx = saved_state.fake_tx("", Moment.epoch())
+  change(edit after)
+  saved_state.run_rules(before, after, edit tx)
+  tx.broken_rule is none
+}
+
+test "history is only added to" {
+  expect allows(state => state.versions.insert(june(11), version))
+  expect not allows(state => state.versions.insert(june(9), version))
+  expect not allows(state => state.versions.remove(june(10)))
+}
