@@ -14,18 +14,32 @@ fn designer() -> TestClient {
   as_user("dana").with_header("authorization", "Bearer {designer_token}")
 }
 
-fn publish(date: Str) -> Reply { designer().post("/versions", "\{\"date\":\"{date}\"}") }
+fn publish(date: Str, changes: [Str]) -> Reply {
+  designer().post("/versions", `{"date":"` + date + `","changes":[` + changes.join(",") + "]}")
+}
+
+// Returns a refusal's status, its code and the field that it names.
+fn refusal(reply: Reply) -> Text {
+  "{reply.status()} {reply.text_at("error")} {reply.text_at("field")}"
+}
+
+const add_customer = `{"op":"add_kind","kind":"customer","fields":[`
+  + `{"field":"name","type":"text","required":true},`
+  + `{"field":"city","type":"text"},`
+  + `{"field":"email","type":"text"}]}`
+
+const add_order = `{"op":"add_kind","kind":"order","fields":[{"field":"total","type":"integer"}]}`
 
 test "dates only rise, up to today, even after a crash" {
   with_server(() => {
-    expect publish("2026-06-01").status() == 201
+    expect publish("2026-06-01", [add_customer]).status() == 201
     kill()
     start([])
-    expect publish("2026-06-01").text_at("error") == "old_date"
-    expect publish("2026-05-31").text_at("error") == "old_date"
-    expect publish("2027-03-02").text_at("error") == "future_date"
-    expect publish("2027-02-30").status() == 400
-    expect publish("2027-03-01").status() == 201
+    expect refusal(publish("2026-06-01", [add_order])) == "409 old_date date"
+    expect refusal(publish("2026-05-31", [add_order])) == "409 old_date date"
+    expect refusal(publish("2027-03-02", [add_order])) == "422 future_date date"
+    expect publish("2027-02-30", [add_order]).status() == 400
+    expect publish("2027-03-01", [add_order]).status() == 201
   })
 }
 
@@ -37,7 +51,32 @@ test "a stranger can't publish" {
 
 test "when two designers publish one date at once, only one succeeds" {
   with_server(() => {
-    statuses = simulate(only: [], () => tasks.map_index(2, _ => publish("2026-06-01").status()))
+    statuses = simulate(only: [], () => tasks.map_index(2, i => {
+      publish("2026-06-01", [[add_customer, add_order][i]]).status()
+    }))
+
     expect statuses.sorted() == [201, 409]
+  })
+}
+
+test "a version has the kinds that were added by its date" {
+  with_server(() => {
+    _ = publish("2026-01-01", [add_order])
+    _ = publish("2026-02-01", [add_customer])
+    expect designer().get("/versions/2026-01-01").json_at("kinds")
+      == `{"order":[{"field":"total","type":"integer","required":false}]}`
+
+    second = designer().get("/versions/2026-02-01")
+    expect second.int_at("kinds.order.size") == 1 and second.int_at("kinds.customer.size") == 3
+    expect second.text_at("version.changes.0.op") == "add_kind"
+    expect designer().get("/versions/2026-01-15").status() == 404
+  })
+}
+
+test "if one change is refused, none of its version is published" {
+  with_server(() => {
+    expect refusal(publish("2026-01-01", [add_order, add_order])) == "422 kind_exists changes[1]"
+    expect publish("2026-01-01", []).status() == 400
+    expect publish("2026-01-01", [add_order]).status() == 201
   })
 }

@@ -3,12 +3,14 @@
 
 fn june(day: Int) -> Date { Date.of(2026, 6, day) else panic("not a day in June") }
 
-const version = Version { published_at: Moment.epoch() }
+const version = Version { published_at: Moment.epoch(), changes: [] }
+const no_fields = Shape { fields: [] }
 
 // Returns whether the rules allow `change`, in a state with a version from June 10.
 fn allows(change: fn(edit State)) -> Bool {
   var before = State {}
   before.versions.insert(june(10), version)
+  before.shapes.insert(("k", june(10)), no_fields)
 
   var after = copy before, tx = saved_state.fake_tx("", Moment.epoch())
   change(edit after)
@@ -20,4 +22,7 @@ test "history is only added to" {
   expect allows(state => state.versions.insert(june(11), version))
   expect not allows(state => state.versions.insert(june(9), version))
   expect not allows(state => state.versions.remove(june(10)))
+  expect allows(state => state.shapes.insert(("k", june(11)), no_fields))
+  expect not allows(state => state.shapes.insert(("new", june(10)), no_fields))
+  expect not allows(state => state.shapes.remove(("k", june(10))))
 }

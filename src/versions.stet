@@ -1,34 +1,84 @@
-// The routes by which designers publish dated versions.
+// The routes by which designers publish dated versions, and look at them.
 import error
 import json { Json }
 import time { Date }
 import server/http { Created, Request, Response }
 import server/verbs { Verbs }
 import ./callers { Designer }
-import ./state { database, Version }
+import ./changes { Change, FieldSpec, describe }
+import ./shape { Shape }
+import ./state { database, State, Version }
 
-pub fn add_routes(edit router: http.Router<Text>) { router.write("POST /versions", publish) }
+pub fn add_routes(edit router: http.Router<Text>) {
+  router.write("POST /versions", publish)
+  router.read("GET /versions/:date", show)
+}
 
-data NewVersion is Json { date: Date }
-data VersionReply is Json { date: Date, published_at: Moment }
+type Changes = List<Change> where 1 <= it.size <= 200
+
+data NewVersion is Json { date: Date, changes: Changes }
+data VersionReply is Json { date: Date, published_at: Moment, changes: List<Change> }
+
+fn reply(date: Date, version: Version) -> VersionReply {
+  VersionReply { date, published_at: version.published_at, changes: version.changes }
+}
 
 fn publish(designer: Designer, request: Request, new: NewVersion) -> Response {
   database.write(request, designer, (state, tx) => {
-    if new.date > time.date(tx.now) {
-      fail error.with_field(
-        error.new(422, "can't be after today in UTC", code: "future_date"),
-        "date",
-      )
+    check_date(state, new.date, today: time.date(tx.now))
+    for kind, changed in changed_shapes(state, new) {
+      state.shapes.insert((kind, new.date), changed)
     }
 
-    if not state.is_new_date(new.date) {
-      fail error.with_field(
-        error.conflict("must be after the newest version's", code: "old_date"),
-        "date",
-      )
-    }
-
-    state.versions.insert(new.date, Version { published_at: tx.now })
-    Created(VersionReply { date: new.date, published_at: tx.now }).respond()
+    version = Version { published_at: tx.now, changes: new.changes }
+    state.versions.insert(new.date, version)
+    Created(reply(new.date, version)).respond()
   })
+}
+
+fn check_date(state: State, date: Date, today: Date) {
+  if date > today {
+    fail error.with_field(
+      error.new(422, "can't be after today in UTC", code: "future_date"),
+      "date",
+    )
+  }
+
+  if not state.is_new_date(date) {
+    fail error.with_field(
+      error.conflict("must be after the newest version's", code: "old_date"),
+      "date",
+    )
+  }
+}
+
+// Returns the new shape of each kind that the version touches. Each change sees the ones before it.
+fn changed_shapes(state: State, new: NewVersion) -> Map<Text, Shape> {
+  var shapes = Map<Text, Shape>()
+  for index, change in new.changes {
+    kind = change.kind()
+    before = shapes.swap_remove(kind) else state.shape_on(kind, new.date)
+    shapes[kind] = change.applied_to(before) catch refusal {
+      fail error.with_field(
+        error.new(422, "{refusal.message}", code: "{refusal}"),
+        "changes[{index}]",
+      )
+    }
+  }
+
+  shapes
+}
+
+// A version's changes, and every kind's fields once they've been made.
+data VersionDetail is Json { version: VersionReply, kinds: Map<Text, List<FieldSpec>> }
+
+fn show(_: Designer, request: Request, date: Date) -> VersionDetail {
+  database.read(request, state => {
+    version = error.found(state.versions.get(date))
+    VersionDetail { version: reply(date, version), kinds: describe_kinds(state, date) }
+  })
+}
+
+pub fn describe_kinds(state: State, date: Date) -> Map<Text, List<FieldSpec>> {
+  Map.of_pairs(state.shapes_on(date).map((kind, found) => (copy kind, found.fields.map(describe))))
 }

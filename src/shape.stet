@@ -1,0 +1,41 @@
+// The shape of one kind of record, in one version.
+//
+// A field is identified by its position in the shape, which no change alters. Its path only says
+// where it appears in that version's JSON.
+
+pub const max_fields = 200
+const max_depth_of_path = 8
+
+const name_bytes = ascii_set_where(c => c is 'a'..='z' | 'A'..='Z' | '0'..='9' | '_' | '-')
+
+pub fn is_name(text: Str) -> Bool {
+  1 <= text.size <= 64 and text.skip(0, name_bytes) == text.size
+}
+
+fn is_path(text: Str) -> Bool {
+  text.count(".") < max_depth_of_path and text.split('.').all(name => is_name(name))
+}
+
+pub type Name = Text where is_name(it), "must be 1 to 64 letters, digits, underscores or hyphens"
+
+// The names of a field's groups and then its own, as in "address.city".
+pub type FieldPath = Text where is_path(it), "must be 1 to 8 names, joined by dots"
+
+pub type ValueType = text | integer | number | boolean
+
+pub data Field { path: FieldPath, value_type: ValueType, is_required: Bool }
+
+pub data Shape { fields: List<Field> }
+
+// Returns whether `path` is `group` itself, or is anywhere inside it.
+pub fn is_within(path: Str, group: Str) -> Bool {
+  path.starts_with(group) and (path.size == group.size or path[group.size] == '.')
+}
+
+// Returns whether fields at these two paths would need the same place in a JSON object.
+pub fn overlap(a: Str, b: Str) -> Bool { is_within(a, b) or is_within(b, a) }
+
+expect overlap("a", "a") and overlap("a.b", "a") and overlap("a", "a.b.c")
+expect not overlap("a", "ab") and not overlap("a.b", "a.c")
+expect is_path("a.b-c.D_1") and ["", "a.", ".a", "a b", "é"].all(text => not is_path(text))
+expect is_path("1.2.3.4.5.6.7.8") and not is_path("1.2.3.4.5.6.7.8.9")
