@@ -1,12 +1,31 @@
-// Who may call the service. Designers have tokens from a setting.
+// Who may call the service. Designers have tokens from a setting, and they issue keys to clients.
+import codec
+import error
+import time { Date }
 import server/auth
 import server/config
 import server/http
+import ./state { database, State }
 
+const client_role = 0
 pub const designer_role = 1
 
 pub type Designer = http.Staff<Text>
+pub type Caller = http.SignedIn<Text>
 
 pub fn sign_in(designers: config.Tokens, request: http.SignInRequest) -> auth.SignIn<Text> {
-  auth.by_proof(auth.verify_token(request.bearer(), designers), designer_role)
+  if auth.verify_token(request.bearer(), designers) is some(proof) {
+    return auth.by_proof(proof, designer_role)
+  }
+
+  auth.by_hash(request.bearer(), hash => {
+    (id, _) = database.state().clients.find(it => it.key_hash, codec.hex(hash)) else return :unknown
+    :found(id, client_role)
+  })
+}
+
+// Returns the date of the version that a caller is pinned to. A designer has none, and is refused.
+pub fn pinned_date(state: State, caller_id: Str) -> Date {
+  client = state.clients.get(caller_id) else fail error.forbidden("this needs a client's key")
+  client.pinned_to
 }

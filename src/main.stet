@@ -8,11 +8,13 @@ import server/config
 import server/http
 import server/saved_state
 import ./callers
+import ./clients
 import ./state { database }
 import ./versions
 
 fn add_routes(edit router: http.Router<Text>) {
   versions.add_routes(edit router)
+  clients.add_routes(edit router)
   router.health("/healthz", () => true)
 }
 

@@ -80,3 +80,57 @@ test "if one change is refused, none of its version is published" {
     expect publish("2026-01-01", [add_order]).status() == 201
   })
 }
+
+fn signed_in(joined: Reply) -> TestClient {
+  as_user(joined.text_at("name")).with_login(joined, token_at: "key")
+}
+
+fn add_client(name: Str) -> Reply { designer().post("/clients", `{"name":"` + name + `"}`) }
+
+// Returns a new client, which is pinned to the current version.
+fn join(name: Str) -> TestClient { signed_in(add_client(name)) }
+
+test "a client stays on the version that was current when it joined" {
+  with_server(() => {
+    expect add_client("early").text_at("error") == "no_versions"
+    _ = publish("2026-01-01", [add_order])
+    ann = join("ann")
+    _ = publish("2026-02-01", [add_customer])
+    bo = join("bo")
+    kill()
+    start([])
+
+    expect ann.get("/shapes").text_at("version") == "2026-01-01"
+    expect not ann.get("/shapes").contains("customer")
+    expect bo.get("/shapes").text_at("version") == "2026-02-01"
+    expect bo.get("/shapes").text_at("kinds.customer.0.field") == "name"
+  })
+}
+
+test "a client can be started on an older version" {
+  with_server(() => {
+    _ = publish("2026-01-01", [add_order])
+    _ = publish("2026-02-01", [add_customer])
+    ann = signed_in(designer().post("/clients", `{"name":"ann","version":"2026-01-01"}`))
+    expect ann.get("/shapes").text_at("version") == "2026-01-01"
+    expect refusal(designer().post("/clients", `{"name":"bo","version":"2026-01-02"}`))
+      == "422 unknown_version version"
+  })
+}
+
+test "a client isn't a designer, and its key ends when it's removed" {
+  with_server(() => {
+    _ = publish("2026-01-01", [add_order])
+    joined = add_client("ann")
+    (ann, path) = (signed_in(joined), "/clients/{joined.text_at("id")}")
+    expect ann.post("/versions", "\{}").status() == 403
+    expect ann.get("/versions/2026-01-01").status() == 403
+    expect ann.post("/clients", `{"name":"bo"}`).status() == 403
+    expect ann.delete(path).status() == 403
+    expect designer().get("/shapes").status() == 403
+
+    expect designer().delete(path).status() == 204
+    expect ann.get("/shapes").status() == 401
+    expect designer().delete(path).status() == 404
+  })
+}

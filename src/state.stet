@@ -1,4 +1,5 @@
 // The stored data, and the rules that every change to it has to pass.
+import error
 import time { Date }
 import server/saved_state { Tx }
 import server/store
@@ -7,10 +8,20 @@ import ./shape { Shape }
 
 pub data Version { published_at: Moment, changes: List<Change> }
 
+pub type ClientName = Text where 1 <= it.char_count() <= 200
+
+pub data Client { name: ClientName, key_hash: Text, pinned_to: Date, joined_at: Moment }
+pub data ClientIndexes { key_hash: store.Index<Text> }
+
+ClientIndexes is store.Indexes<Text, Client> {
+  fn add_keys(edit self, _id: Text, client: Client) { @key_hash.add_unique(client.key_hash) }
+}
+
 pub type State {
   pub versions: store.Table<Date, Version> = store.Table(),
   // By kind, with a row for each version that changed that kind.
   pub shapes: store.Table<(Text, Date), Shape> = store.Table(),
+  pub clients: store.Table<Text, Client, store.InMemory, ClientIndexes> = store.Table(),  // by id
 }
 
 pub State is store.Tables
@@ -44,14 +55,25 @@ pub fn State.shapes_on(self, date: Date) -> Map<Text, Shape> {
 }
 
 pub State is saved_state.Stored {
+  // A client may be removed while one of its requests is running.
+  fn check_caller(self, user: saved_state.AppUser, _now: Moment) {
+    if user.key_hash is not none and not @clients.has(user.id) {
+      fail error.new(401, code: "key_revoked")
+    }
+  }
+
   fn rules(before: State, after: State, edit tx: Tx) {
     // A new table won't compile until it's listed here.
-    State { versions, shapes } = after
+    State { versions, shapes, clients } = after
 
     history_is_fixed = versions.all_changes(
       before.versions,
       (date, _, _) => before.is_new_date(date),
     ) and shapes.all_changes(before.shapes, ((_, date), _, _) => before.is_new_date(date))
     tx.guard_rule("history is only added to", history_is_fixed)
+
+    pins_exist =
+      clients.all_new_values(before.clients, it => it.pinned_to, date => versions.has(date))
+    tx.guard_rule("a client is pinned to a published version", pins_exist)
   }
 }

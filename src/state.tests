@@ -26,3 +26,12 @@ test "history is only added to" {
   expect not allows(state => state.shapes.insert(("new", june(10)), no_fields))
   expect not allows(state => state.shapes.remove(("k", june(10))))
 }
+
+fn client_on(pinned_to: Date) -> Client {
+  Client { name: "ann", key_hash: "00", pinned_to, joined_at: Moment.epoch() }
+}
+
+test "a client is pinned to a published version" {
+  expect allows(state => state.clients.insert("c", client_on(june(10))))
+  expect not allows(state => state.clients.insert("c", client_on(june(11))))
+}

@@ -1,0 +1,65 @@
+// The routes by which clients join and leave, and see the version that they're pinned to.
+import codec
+import error
+import json { Json }
+import time { Date }
+import server/auth
+import server/http { Request, Response }
+import server/verbs { Verbs }
+import ./callers { Caller, Designer, pinned_date }
+import ./changes { FieldSpec }
+import ./state { database, Client, ClientName, State }
+import ./versions
+
+pub fn add_routes(edit router: http.Router<Text>) {
+  router.write("POST /clients", join)
+  router.write("DELETE /clients/:id", remove)
+  router.read("GET /shapes", own_shapes)
+}
+
+data NewClient is Json { name: ClientName, version: Date? }
+data ClientReply is Json { id: Text, name: Text, version: Date, joined_at: Moment }
+
+fn reply(id: Str, client: Client) -> ClientReply {
+  ClientReply { id, name: client.name, version: client.pinned_to, joined_at: client.joined_at }
+}
+
+fn join(designer: Designer, request: Request, new: NewClient) -> Response {
+  key = auth.new_token()
+  database.write(request, designer, (state, tx) => {
+    pinned_to = (new.version else state.current_date())
+      else fail error.conflict("publish a version first", code: "no_versions")
+    check_published(state, pinned_to)
+
+    id = tx.new_id()
+    client = Client { name: new.name, key_hash: codec.hex(key.hash), pinned_to, joined_at: tx.now }
+    state.clients.insert(id, client)
+    http.json_of(201, reply(id, client)).with_token("key", key)
+  })
+}
+
+fn check_published(state: State, date: Date) {
+  if not state.versions.has(date) {
+    fail error.with_field(
+      error.new(422, "no version has that date", code: "unknown_version"),
+      "version",
+    )
+  }
+}
+
+fn remove(designer: Designer, request: Request, id: Str) -> Response {
+  database.write(request, designer, (state, _) => {
+    if not state.clients.has(id) { fail error.not_found() }
+    state.clients.remove(id)
+    http.empty(204)
+  })
+}
+
+data OwnShapes is Json { version: Date, kinds: Map<Text, List<FieldSpec>> }
+
+fn own_shapes(caller: Caller, request: Request) -> OwnShapes {
+  database.read(request, state => {
+    version = pinned_date(state, caller.id)
+    OwnShapes { version, kinds: versions.describe_kinds(state, version) }
+  })
+}
