@@ -134,3 +134,76 @@ test "a client isn't a designer, and its key ends when it's removed" {
     expect designer().delete(path).status() == 404
   })
 }
+
+fn with_fields(fields: Str) -> Text { `{"fields":` + fields + "}" }
+
+// Adds a customer, and returns its path.
+fn create(client: TestClient, fields: Str) -> Text {
+  "/records/customer/{client.post("/records/customer", with_fields(fields)).text_at("id")}"
+}
+
+// Runs a scene with one version, and a client who's pinned to it.
+fn with_first_client(scene: fn(TestClient)) {
+  with_server(() => {
+    expect publish("2026-01-01", [add_customer]).status() == 201
+    scene(join("ann"))
+  })
+}
+
+test "every client reads and writes the same record" {
+  with_first_client(ann => {
+    path = create(ann, `{"name":"Ada","city":"Oslo"}`)
+    expect join("bo").put(path, with_fields(`{"name":"Ada","email":"a@x"}`)).status() == 200
+    kill()
+    start([])
+    expect ann.get(path).json_at("fields") == `{"name":"Ada","city":null,"email":"a@x"}`
+    expect ann.get(path).int_at("revision") == 2
+
+    expect refusal(ann.put(path, with_fields(`{"name":7}`))) == "422 invalid_field name"
+    expect ann.get("{path}0").status() == 404
+    expect ann.put("{path}0", with_fields(`{"name":"Ada"}`)).status() == 404
+    expect designer().get(path).status() == 403 and anonymous().get(path).status() == 401
+  })
+}
+
+test "a kind that's newer than a client's version isn't there for it" {
+  with_first_client(ann => {
+    _ = publish("2026-02-01", [add_order])
+    id = join("bo").post("/records/order", with_fields(`{"total":5}`)).text_at("id")
+    expect ann.get("/records/order/{id}").text_at("error") == "unknown_kind"
+    expect ann.get("/records/customer/{id}").status() == 404
+  })
+}
+
+test "a reply can be sent back whole, unless it's out of date or for another record" {
+  with_first_client(ann => {
+    (path, other) = (create(ann, `{"name":"Ada"}`), create(ann, `{"name":"Bob"}`))
+    seen = ann.get(path).body
+    expect ann.put(path, seen).body == seen
+    expect ann.put(other, seen).text_at("field") == "id"
+    expect ann.put(path, seen.replace("Ada", "Eve")).int_at("revision") == 2
+    expect ann.put(path, seen).text_at("error") == "stale_revision"
+  })
+}
+
+test "when two clients edit one revision at once, only one succeeds" {
+  with_first_client(ann => {
+    (path, clients) = (create(ann, `{"name":"Ada"}`), [copy ann, join("bo")])
+    seen = ann.get(path).body
+    statuses = simulate(only: [], () => tasks.map_index(2, i => {
+      clients[i].put(path, seen.replace("Ada", "Eve {i}")).status()
+    }))
+
+    expect statuses.sorted() == [200, 409]
+  })
+}
+
+test "a record's text is limited" {
+  with_first_client(ann => {
+    name = "x".repeat(256 << 10)
+    path = create(ann, `{"name":"` + name + `"}`)
+    too_much = with_fields(`{"city":"y","name":"` + name + `"}`)
+    expect ann.put(path, too_much).text_at("error") == "record_too_large"
+    expect ann.post("/records/customer", too_much).text_at("error") == "record_too_large"
+  })
+}

@@ -5,6 +5,7 @@ import server/saved_state { Tx }
 import server/store
 import ./changes { Change }
 import ./shape { Shape }
+import ./values { Contents }
 
 pub data Version { published_at: Moment, changes: List<Change> }
 
@@ -17,11 +18,14 @@ ClientIndexes is store.Indexes<Text, Client> {
   fn add_keys(edit self, _id: Text, client: Client) { @key_hash.add_unique(client.key_hash) }
 }
 
+pub data Record { revision: Int, contents: Contents }
+
 pub type State {
   pub versions: store.Table<Date, Version> = store.Table(),
   // By kind, with a row for each version that changed that kind.
   pub shapes: store.Table<(Text, Date), Shape> = store.Table(),
   pub clients: store.Table<Text, Client, store.InMemory, ClientIndexes> = store.Table(),  // by id
+  pub records: store.Table<(Text, Text), Record> = store.Table(),  // by kind and id
 }
 
 pub State is store.Tables
@@ -64,7 +68,7 @@ pub State is saved_state.Stored {
 
   fn rules(before: State, after: State, edit tx: Tx) {
     // A new table won't compile until it's listed here.
-    State { versions, shapes, clients } = after
+    State { versions, shapes, clients, records } = after
 
     history_is_fixed = versions.all_changes(
       before.versions,
@@ -75,5 +79,12 @@ pub State is saved_state.Stored {
     pins_exist =
       clients.all_new_values(before.clients, it => it.pinned_to, date => versions.has(date))
     tx.guard_rule("a client is pinned to a published version", pins_exist)
+
+    counts_edits = records.all_changes(before.records, (_, old_record, new_record) => {
+      (some(was), some(now)) = (old_record, new_record) else return true
+      now == was or (now.contents != was.contents and now.revision > was.revision)
+    })
+
+    tx.guard_rule("a record's revision rises when its contents change, and only then", counts_edits)
   }
 }

@@ -11,6 +11,7 @@ fn allows(change: fn(edit State)) -> Bool {
   var before = State {}
   before.versions.insert(june(10), version)
   before.shapes.insert(("k", june(10)), no_fields)
+  before.records.insert(("k", "r"), Record { revision: 1, contents: [[]] })
 
   var after = copy before, tx = saved_state.fake_tx("", Moment.epoch())
   change(edit after)
@@ -34,4 +35,12 @@ fn client_on(pinned_to: Date) -> Client {
 test "a client is pinned to a published version" {
   expect allows(state => state.clients.insert("c", client_on(june(10))))
   expect not allows(state => state.clients.insert("c", client_on(june(11))))
+}
+
+fn may_save(record: Record) -> Bool { allows(state => state.records.put(("k", "r"), record)) }
+
+test "a record's revision rises when its contents change, and only then" {
+  expect may_save(Record { revision: 2, contents: [[:integer(1)]] })
+  expect not may_save(Record { revision: 1, contents: [[:integer(1)]] })
+  expect not may_save(Record { revision: 2, contents: [[]] })
 }

@@ -1,0 +1,94 @@
+// The routes by which clients read and write records, each in its own version's shape.
+import error
+import json { Json, Tree }
+import time { Date }
+import server/http { Created, Request, Response }
+import server/verbs { Verbs }
+import ./callers { Caller, pinned_date }
+import ./shape { Shape }
+import ./state { database, Record, State }
+import ./values
+import ./wire
+
+pub fn add_routes(edit router: http.Router<Text>) {
+  router.read("GET /records/:kind/:id", show)
+  router.with(http.Options { max_body: values.max_json_bytes }, group => {
+    group.write("POST /records/:kind", create)
+    group.write("PUT /records/:kind/:id", update)
+  })
+}
+
+// One kind of record, as one version has it.
+data View { date: Date, shape: Shape }
+
+fn view_for(state: State, caller_id: Str, kind: Str) -> View {
+  date = pinned_date(state, caller_id)
+  shape = state.shape_on(kind, date)
+    else fail error.new(404, "your version has no such kind of record", code: "unknown_kind")
+  View { date, shape }
+}
+
+data RecordReply is Json { id: Text, version: Date, revision: Int, fields: Tree }
+
+fn reply(view: View, id: Str, record: Record) -> RecordReply {
+  fields = wire.encode(view.shape, record.contents)
+  RecordReply { id, version: view.date, revision: record.revision, fields }
+}
+
+fn show(caller: Caller, request: Request, kind: Str, id: Str) -> RecordReply {
+  database.read(request, state => {
+    view = view_for(state, caller.id, kind)
+    reply(view, id, error.found(state.records.get((kind, id))))
+  })
+}
+
+data NewRecord is Json { fields: Tree }
+
+fn create(caller: Caller, request: Request, kind: Str, new: NewRecord) -> Response {
+  database.write(request, caller, (state, tx) => {
+    view = view_for(state, tx.user_id, kind)
+    contents = wire.decode(view.shape, new.fields.root())
+    values.check_size(contents)
+
+    (id, record) = (tx.new_id(), Record { revision: 1, contents })
+    state.records.insert((kind, id), record)
+    Created(reply(view, id, record)).respond()
+  })
+}
+
+// A reply can be sent back whole. Its other members then say what the edit was based on.
+data Edit is Json { id: Text?, version: Date?, revision: Int?, fields: Tree }
+
+fn Edit.check_basis(self, id: Str, date: Date, revision: Int) {
+  if @id is some(sent) and sent != id {
+    fail error.with_field(error.bad_request("must be the one in the path"), "id")
+  }
+
+  if @version is some(sent) and sent != date {
+    fail error.conflict(
+      "you're pinned to another version, so read the record again",
+      code: "wrong_version",
+    )
+  }
+
+  if @revision is some(sent) and sent != revision {
+    fail error.conflict("the record has changed since you read it", code: "stale_revision")
+  }
+}
+
+fn update(caller: Caller, request: Request, kind: Str, id: Str, sent: Edit) -> Response {
+  database.write(request, caller, (state, tx) => {
+    view = view_for(state, tx.user_id, kind)
+    var record = error.found(state.records.get((kind, id)))
+    sent.check_basis(id, view.date, record.revision)
+
+    contents = wire.decode(view.shape, sent.fields.root())
+    values.check_size(contents)
+    if contents != record.contents {
+      record = Record { revision: record.revision + 1, contents }
+      state.records.put((kind, id), record)
+    }
+
+    http.json_of(200, reply(view, id, record))
+  })
+}

@@ -1,0 +1,33 @@
+// What a record holds. It has no field names, so it's the same in every version.
+import error
+
+// A number is kept as its shortest JSON text, so that 1.0 and 1 are the same value.
+pub type Value = text(Text) | integer(Int) | number(Text) | boolean(Bool)
+
+// The values of each field, in the order of the shape's fields. A field that's unset has none.
+pub type Contents = List<List<Value>>
+
+const max_values = 2_000
+const max_text_bytes = 256 << 10
+
+// The most that a record can take as JSON, in any version and however its text is escaped, is
+// under this. So a record that can be read is never too large to be sent back.
+pub const max_json_bytes = 4 << 20
+
+pub fn check_size(contents: Contents) {
+  if contents.sum(values => values.size) > max_values {
+    fail error.new(422, "a record can hold at most {max_values} values", code: "record_too_large")
+  }
+
+  if contents.sum(values => values.sum(text_bytes)) > max_text_bytes {
+    fail error.new(
+      422,
+      "a record can hold at most {max_text_bytes} bytes of text",
+      code: "record_too_large",
+    )
+  }
+}
+
+fn text_bytes(value: Value) -> Int {
+  if value is :text(text) { text.size } else { 0 }
+}

@@ -1,0 +1,61 @@
+import ./shape { ValueType }
+
+fn optional(path: Str, value_type: ValueType) -> Field {
+  Field { path, value_type, is_required: false }
+}
+
+// Returns what `sent` reads back as, or else the field that's refused and why.
+fn echo(fields: [Field], sent: Str) -> Text {
+  shape = Shape { fields }
+  doc = json.parse(sent)
+  contents = decode(shape, doc.root()) catch e { return e.public_message() }
+  encode(shape, contents).json()
+}
+
+fn echo_value(value_type: ValueType, sent: Str) -> Text {
+  echo([optional("x", value_type)], `{"x":` + sent + "}")
+}
+
+test "a value has to have its field's type" {
+  expect echo_value(:text, `"é\n"`) == `{"x":"é\n"}`
+  expect echo_value(:text, `""`) == `{"x":""}`
+  expect echo_value(:text, "1") == "x: must be text"
+  expect echo_value(:text, `["a"]`) == "x: must be text"
+  expect echo_value(:boolean, "false") == `{"x":false}`
+  expect echo_value(:boolean, "0") == "x: must be true or false"
+}
+
+test "a number is one that any client can write back" {
+  expect echo_value(:integer, "-9007199254740991") == `{"x":-9007199254740991}`
+  expect echo_value(:integer, each("9007199254740992", "-9007199254740992", "1.5", `"1"`))
+    == "x: must be an integer from -9007199254740991 to 9007199254740991"
+  expect echo_value(:number, each("1.50", "15e-1")) == `{"x":1.5}`
+  expect echo_value(:number, "-0.0") == `{"x":0}`
+  expect echo_value(:number, each("1e999", `"1"`, `"NaN"`))
+    == "x: must be a number that fits in a double"
+}
+
+test "a number reads back as the same value" (number: F64) {
+  if not number.is_finite() { return }  // JSON has no such numbers.
+  fields = [optional("x", :number)]
+  shown = echo_value(:number, json.encode(number))
+  expect json.parse(shown).at("x").float() == number and echo(fields, shown) == shown
+}
+
+test "groups are nested objects" {
+  fields = [optional("a.b.c", :text), optional("d", :text), optional("a.0", :text)]
+  full = `{"a":{"b":{"c":"1"},"0":"3"},"d":"2"}`
+  expect echo(fields, full) == full
+  expect echo(fields, each("\{}", `{"a":null}`, `{"a":{"b":{}}}`))
+    == `{"a":{"b":{"c":null},"0":null},"d":null}`
+  expect echo(fields, `{"a":{"b":"1"}}`) == "a.b: must be an object"
+  expect echo(fields, `{"a":{"x":null}}`) == "a.x: isn't a field in your version"
+  expect echo(fields, `{"":{"d":"2"}}`) == "isn't a field in your version"
+  expect echo(fields, `{"a.0":"3"}`) == "a.0: has a dot in its name: send a nested object"
+  expect echo(fields, "[]") == "fields: must be an object"
+}
+
+test "a required field can't be unset" {
+  fields = [Field { ..optional("a.b", :text), is_required: true }]
+  expect echo(fields, each("\{}", `{"a":null}`, `{"a":{"b":null}}`)) == "a.b: is required"
+}
