@@ -1,11 +1,16 @@
 // The changes that designers publish, and what each does to a shape.
 import json { Json }
-import ./shape { Field, FieldPath, Name, Shape, ValueType, max_fields, overlap }
+import ./shape { Field, FieldPath, Name, Shape, ValueType, is_within, max_fields, overlap }
 
-pub type Change = add_kind(AddKind)
+pub type Change = add_kind(AddKind) | rename(Rename) | nest(Nest)
 pub Change is Json { tag = :member("op") }
 
 pub data AddKind { kind: Name, fields: List<FieldSpec> }
+
+// In these two, `field` may be a whole group. A rename leaves it in the same group, and a nest puts
+// it in a group called `under`, which is made beside it if there isn't one.
+pub data Rename { kind: Name, field: FieldPath, to: Name }
+pub data Nest { kind: Name, field: FieldPath, under: Name }
 
 // A field as designers declare it, and as it's described to callers.
 pub data FieldSpec { field: FieldPath, value_type: ValueType, required: Bool = false }
@@ -13,6 +18,9 @@ pub FieldSpec is Json { value_type as "type" }
 
 pub table Refusal | message: Literal {
   kind_exists     | "that kind already exists"
+  unknown_kind    | "there's no such kind"
+  unknown_field   | "that kind has no such field"
+  too_deep        | "a field's path can have at most 8 names"
   too_many_fields | "a kind can have at most 200 fields"
   path_taken      | "another field or group already has that place"
 }
@@ -20,13 +28,48 @@ pub table Refusal | message: Literal {
 pub fn Change.kind(self) -> Str {
   match self {
     :add_kind(add) => add.kind
+    :rename(rename) => rename.kind
+    :nest(nest) => nest.kind
   }
 }
 
 // Returns the shape that the change's kind has afterward. `before` is none for a new kind.
 pub fn Change.applied_to(self, take before: Shape?) -> Shape {
+  var shape = before else {
+    :add_kind(add) = self else fail Refusal.unknown_kind
+    return new_shape(add.fields)
+  }
+
   match self {
-    :add_kind(add) => if before is none { new_shape(add.fields) } else { fail Refusal.kind_exists }
+    :add_kind(_) => fail Refusal.kind_exists
+    :rename(rename) => move(edit shape, rename.field, to: split_path(rename.field).0 + rename.to)
+    :nest(nest) => {
+      (groups, name) = split_path(nest.field)
+      move(edit shape, nest.field, to: "{groups}{nest.under}.{name}")
+    }
+  }
+
+  shape
+}
+
+// Splits "a.b.c" into "a.b." and "c".
+fn split_path(path: Str) -> (Str, Str) {
+  dot = path.find_last('.') else return ("", path)
+  (path[..dot + 1], path[dot + 1..])
+}
+
+// Moves a field, or every field of a group.
+fn move(edit shape: Shape, source: Str, to: Str) {
+  if not shape.fields.any(field => is_within(field.path, source)) { fail Refusal.unknown_field }
+  if to == source
+      or shape.fields.any(field => not is_within(field.path, source) and overlap(field.path, to)) {
+    fail Refusal.path_taken
+  }
+
+  for edit field in shape.fields {
+    if is_within(field.path, source) {
+      field.path = FieldPath.of(to + field.path[source.size..]) else fail Refusal.too_deep
+    }
   }
 }
 

@@ -18,3 +18,30 @@ test "a kind has at most 200 fields" {
   expect with_fields(names[..200].map(name => name[..])).fields.size == 200
   expect with_fields(names.map(name => name[..])) fails :too_many_fields
 }
+
+fn Shape.rename(self, field: Str, to: Str) -> Shape {
+  Change.rename(Rename { kind: "k", field, to }).applied_to(self)
+}
+
+fn Shape.nest(self, field: Str, under: Str) -> Shape {
+  Change.nest(Nest { kind: "k", field, under }).applied_to(self)
+}
+
+test "a field or a group is renamed within its group" {
+  shape = with_fields(["a.b", "a.c", "ab"])
+  expect shape.rename("a.b", "ab").paths() == ["a.ab", "a.c", "ab"]
+  expect shape.rename("a", "z").paths() == ["z.b", "z.c", "ab"]
+  expect shape.rename("a.b", each("b", "c")) fails :path_taken
+  expect shape.rename("ab", "a") fails :path_taken
+  expect shape.rename("b", "z") fails :unknown_field
+}
+
+test "a field or a group is nested in a new group, or in one that's there" {
+  shape = with_fields(["a.b", "b", "c"])
+  expect shape.nest("c", "a").paths() == ["a.b", "b", "a.c"]
+  expect shape.nest("c", "c").paths() == ["a.b", "b", "c.c"]
+  expect shape.nest("a", "z").paths() == ["z.a.b", "b", "c"]
+  expect shape.nest("a.b", "z").paths() == ["a.z.b", "b", "c"]
+  expect shape.nest("b", each("a", "c")) fails :path_taken
+  expect with_fields(["1.2.3.4.5.6.7.8"]).nest("1", "0") fails :too_deep
+}

@@ -207,3 +207,45 @@ test "a record's text is limited" {
     expect ann.post("/records/customer", too_much).text_at("error") == "record_too_large"
   })
 }
+
+const rename_name = `{"op":"rename","kind":"customer","field":"name","to":"full_name"}`
+const nest_city = `{"op":"nest","kind":"customer","field":"city","under":"address"}`
+
+test "renamed and nested fields keep their old places for an old client, in errors too" {
+  with_first_client(ann => {
+    path = create(ann, `{"name":"Ada","city":"Oslo"}`)
+    expect publish("2026-02-01", [rename_name, nest_city]).status() == 201
+    bo = join("bo")
+    expect bo.get(path).json_at("fields")
+      == `{"full_name":"Ada","address":{"city":"Oslo"},"email":null}`
+
+    _ = bo.put(path, with_fields(`{"full_name":"Eve","address":{"city":"Rome"}}`))
+    expect ann.get(path).json_at("fields") == `{"name":"Eve","city":"Rome","email":null}`
+
+    expect ann.put(path, with_fields("\{}")).text_at("message") == "name: is required"
+    expect bo.put(path, with_fields("\{}")).text_at("message") == "full_name: is required"
+    expect ann.put(path, with_fields(`{"city":1}`)).text_at("field") == "city"
+    expect bo.put(path, with_fields(`{"address":{"city":1}}`)).text_at("field") == "address.city"
+    expect ann.put(path, with_fields(`{"full_name":"Eve"}`)).text_at("field") == "full_name"
+  })
+}
+
+test "two fields can swap names in one version" {
+  with_first_client(ann => {
+    path = create(ann, `{"name":"Ada","city":"Oslo"}`)
+    _ = publish("2026-02-01", [
+      rename_name,
+      `{"op":"rename","kind":"customer","field":"city","to":"name"}`,
+      `{"op":"rename","kind":"customer","field":"full_name","to":"city"}`,
+    ])
+
+    expect join("bo").get(path).json_at("fields") == `{"city":"Ada","name":"Oslo","email":null}`
+    expect ann.get(path).json_at("fields") == `{"name":"Ada","city":"Oslo","email":null}`
+  })
+}
+
+test "a change needs its kind" {
+  with_server(() => {
+    expect refusal(publish("2026-01-01", [rename_name])) == "422 unknown_kind changes[0]"
+  })
+}
