@@ -2,7 +2,7 @@
 import json { Json }
 import ./shape { Field, FieldPath, Name, Shape, ValueType, is_within, max_fields, overlap }
 
-pub type Change = add_kind(AddKind) | rename(Rename) | nest(Nest)
+pub type Change = add_kind(AddKind) | rename(Rename) | nest(Nest) | make_list(MakeList)
 pub Change is Json { tag = :member("op") }
 
 pub data AddKind { kind: Name, fields: List<FieldSpec> }
@@ -12,8 +12,16 @@ pub data AddKind { kind: Name, fields: List<FieldSpec> }
 pub data Rename { kind: Name, field: FieldPath, to: Name }
 pub data Nest { kind: Name, field: FieldPath, under: Name }
 
+pub data MakeList { kind: Name, field: FieldPath }
+
 // A field as designers declare it, and as it's described to callers.
-pub data FieldSpec { field: FieldPath, value_type: ValueType, required: Bool = false }
+pub data FieldSpec {
+  field: FieldPath,
+  value_type: ValueType,
+  required: Bool = false,
+  list: Bool = false,
+}
+
 pub FieldSpec is Json { value_type as "type" }
 
 pub table Refusal | message: Literal {
@@ -21,6 +29,7 @@ pub table Refusal | message: Literal {
   unknown_kind    | "there's no such kind"
   unknown_field   | "that kind has no such field"
   too_deep        | "a field's path can have at most 8 names"
+  already_a_list  | "that field is already a list"
   too_many_fields | "a kind can have at most 200 fields"
   path_taken      | "another field or group already has that place"
 }
@@ -30,6 +39,7 @@ pub fn Change.kind(self) -> Str {
     :add_kind(add) => add.kind
     :rename(rename) => rename.kind
     :nest(nest) => nest.kind
+    :make_list(make) => make.kind
   }
 }
 
@@ -46,6 +56,12 @@ pub fn Change.applied_to(self, take before: Shape?) -> Shape {
     :nest(nest) => {
       (groups, name) = split_path(nest.field)
       move(edit shape, nest.field, to: "{groups}{nest.under}.{name}")
+    }
+    :make_list(make) => {
+      edit field =
+        shape.fields.first_where(it => it.path == make.field) else fail Refusal.unknown_field
+      if field.is_list { fail Refusal.already_a_list }
+      field.is_list = true
     }
   }
 
@@ -86,9 +102,14 @@ fn new_shape(specs: [FieldSpec]) -> Shape {
 }
 
 fn FieldSpec.to_field(self) -> Field {
-  Field { path: @field, value_type: @value_type, is_required: @required }
+  Field { path: @field, value_type: @value_type, is_required: @required, is_list: @list }
 }
 
 pub fn describe(field: Field) -> FieldSpec {
-  FieldSpec { field: field.path, value_type: field.value_type, required: field.is_required }
+  FieldSpec {
+    field: field.path,
+    value_type: field.value_type,
+    required: field.is_required,
+    list: field.is_list,
+  }
 }

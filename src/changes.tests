@@ -45,3 +45,14 @@ test "a field or a group is nested in a new group, or in one that's there" {
   expect shape.nest("b", each("a", "c")) fails :path_taken
   expect with_fields(["1.2.3.4.5.6.7.8"]).nest("1", "0") fails :too_deep
 }
+
+fn Shape.make_list(self, field: Str) -> Shape {
+  Change.make_list(MakeList { kind: "k", field }).applied_to(self)
+}
+
+test "a single value becomes a list once, and a group never does" {
+  shape = with_fields(["a.b", "c"]).make_list("c")
+  expect shape.fields.map(field => field.is_list) == [false, true]
+  expect shape.make_list("c") fails :already_a_list
+  expect shape.make_list("a") fails :unknown_field
+}

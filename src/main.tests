@@ -64,7 +64,7 @@ test "a version has the kinds that were added by its date" {
     _ = publish("2026-01-01", [add_order])
     _ = publish("2026-02-01", [add_customer])
     expect designer().get("/versions/2026-01-01").json_at("kinds")
-      == `{"order":[{"field":"total","type":"integer","required":false}]}`
+      == `{"order":[{"field":"total","type":"integer","required":false,"list":false}]}`
 
     second = designer().get("/versions/2026-02-01")
     expect second.int_at("kinds.order.size") == 1 and second.int_at("kinds.customer.size") == 3
@@ -247,5 +247,52 @@ test "two fields can swap names in one version" {
 test "a change needs its kind" {
   with_server(() => {
     expect refusal(publish("2026-01-01", [rename_name])) == "422 unknown_kind changes[0]"
+  })
+}
+
+const list_email = `{"op":"make_list","kind":"customer","field":"email"}`
+const rename_email = `{"op":"rename","kind":"customer","field":"email","to":"emails"}`
+
+test "an old client edits a list's first item, and can't erase the others" {
+  with_first_client(ann => {
+    path = create(ann, `{"name":"Ada","email":"a@x"}`)
+    _ = publish("2026-02-01", [list_email, rename_email])
+    bo = join("bo")
+    expect bo.get(path).json_at("fields.emails") == `["a@x"]`
+
+    _ = bo.put(path, with_fields(`{"name":"Ada","emails":["b@x","c@x"]}`))
+    seen = ann.get(path)
+    expect seen.text_at("fields.email") == "b@x"
+    expect ann.put(path, seen.body).int_at("revision") == 2
+
+    expect ann.put(path, seen.body.replace("b@x", "d@x")).status() == 200
+    expect refusal(ann.put(path, with_fields(`{"name":"Eve"}`))) == "409 would_erase email"
+    expect bo.get(path).json_at("fields") == `{"name":"Ada","city":null,"emails":["d@x","c@x"]}`
+  })
+}
+
+test "an old client's edit keeps the items that a new client adds at the same time" {
+  with_first_client(ann => {
+    path = create(ann, `{"name":"Ada","email":"a@x"}`)
+    _ = publish("2026-02-01", [list_email])
+    edits = [
+      (copy ann, `{"name":"Ada","email":"z@x"}`),
+      (join("bo"), `{"name":"Ada","email":["a@x","b@x"]}`),
+    ]
+    statuses = simulate(only: [], () => tasks.map_index(2, i => {
+      edits[i].0.put(path, with_fields(edits[i].1)).status()
+    }))
+
+    expect statuses == [200, 200] and edits[1].0.get(path).text_at("fields.email.1") == "b@x"
+  })
+}
+
+test "the values that a client can't see count toward a record's limit" {
+  with_first_client(ann => {
+    _ = publish("2026-02-01", [list_email])
+    emails = List.filled(1_999, `"a@x"`).join(",")
+    path = create(join("bo"), `{"name":"Ada","email":[` + emails + "]}")
+    expect ann.put(path, with_fields(`{"name":"Ada","city":"Oslo","email":"a@x"}`)).text_at("error")
+      == "record_too_large"
   })
 }

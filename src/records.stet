@@ -5,9 +5,9 @@ import time { Date }
 import server/http { Created, Request, Response }
 import server/verbs { Verbs }
 import ./callers { Caller, pinned_date }
-import ./shape { Shape }
 import ./state { database, Record, State }
-import ./values
+import ./values { Contents }
+import ./view { View }
 import ./wire
 
 pub fn add_routes(edit router: http.Router<Text>) {
@@ -18,20 +18,17 @@ pub fn add_routes(edit router: http.Router<Text>) {
   })
 }
 
-// One kind of record, as one version has it.
-data View { date: Date, shape: Shape }
-
 fn view_for(state: State, caller_id: Str, kind: Str) -> View {
   date = pinned_date(state, caller_id)
   shape = state.shape_on(kind, date)
     else fail error.new(404, "your version has no such kind of record", code: "unknown_kind")
-  View { date, shape }
+  View(date, shape)
 }
 
 data RecordReply is Json { id: Text, version: Date, revision: Int, fields: Tree }
 
 fn reply(view: View, id: Str, record: Record) -> RecordReply {
-  fields = wire.encode(view.shape, record.contents)
+  fields = wire.encode(view.shape, view.show(record.contents))
   RecordReply { id, version: view.date, revision: record.revision, fields }
 }
 
@@ -82,8 +79,7 @@ fn update(caller: Caller, request: Request, kind: Str, id: Str, sent: Edit) -> R
     var record = error.found(state.records.get((kind, id)))
     sent.check_basis(id, view.date, record.revision)
 
-    contents = wire.decode(view.shape, sent.fields.root())
-    values.check_size(contents)
+    contents = edited(view, record.contents, sent.fields)
     if contents != record.contents {
       record = Record { revision: record.revision + 1, contents }
       state.records.put((kind, id), record)
@@ -91,4 +87,17 @@ fn update(caller: Caller, request: Request, kind: Str, id: Str, sent: Edit) -> R
 
     http.json_of(200, reply(view, id, record))
   })
+}
+
+fn edited(view: View, stored: Contents, fields: Tree) -> Contents {
+  sent = wire.decode(view.shape, fields.root())
+  merged = view.merge(stored, sent) catch refused {
+    fail error.with_field(
+      error.conflict("{refused.erasure.message}", code: "would_erase"),
+      refused.path,
+    )
+  }
+
+  values.check_size(merged)
+  merged
 }

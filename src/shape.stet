@@ -23,7 +23,7 @@ pub type FieldPath = Text where is_path(it), "must be 1 to 8 names, joined by do
 
 pub type ValueType = text | integer | number | boolean
 
-pub data Field { path: FieldPath, value_type: ValueType, is_required: Bool }
+pub data Field { path: FieldPath, value_type: ValueType, is_required: Bool, is_list: Bool }
 
 pub data Shape { fields: List<Field> }
 

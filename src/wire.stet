@@ -52,7 +52,19 @@ fn decode_members(shape: Shape, prefix: Str, members: json.Members, edit content
 
 fn decode_field(field: Field, sent: Node) -> List<Value> {
   if sent.value() is :null { return [] }
-  [decode_value(field, sent) else fail invalid(field.path, expectation(field))]
+  if not field.is_list {
+    return [decode_value(field, sent) else fail invalid(field.path, expectation(field))]
+  }
+
+  items = sent.as_list() else fail invalid(field.path, "must be a list")
+  var values = List<Value>()
+  for item in copy items {
+    values.push(
+      decode_value(field, item) else fail invalid("{field.path}[{values.size}]", expectation(field))
+    )
+  }
+
+  values
 }
 
 fn decode_value(field: Field, sent: Node) -> Value? {
@@ -79,11 +91,11 @@ fn expectation(field: Field) -> error.Sentence {
   }
 }
 
-// Every field of the shape is written, with null for one that's unset.
+// Every field of the shape is written, with null or an empty list for one that's unset.
 pub fn encode(shape: Shape, contents: Contents) -> Tree {
   var object = Tree.read_json("\{}") else panic("that's an empty object")
   for position, field in shape.fields {
-    if not object.put_at(field.path.split('.').list(), encode_field(contents[position])) {
+    if not object.put_at(field.path.split('.').list(), encode_field(field, contents[position])) {
       panic("a shape's paths don't overlap")
     }
   }
@@ -91,7 +103,10 @@ pub fn encode(shape: Shape, contents: Contents) -> Tree {
   object
 }
 
-fn encode_field(values: [Value]) -> Tree { encode_value(values.first() else return :null) }
+fn encode_field(field: Field, values: [Value]) -> Tree {
+  if field.is_list { return :list(values.map(encode_value)) }
+  encode_value(values.first() else return :null)
+}
 
 fn encode_value(value: Value) -> Tree {
   match value {

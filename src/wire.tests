@@ -1,7 +1,7 @@
 import ./shape { ValueType }
 
 fn optional(path: Str, value_type: ValueType) -> Field {
-  Field { path, value_type, is_required: false }
+  Field { path, value_type, is_required: false, is_list: false }
 }
 
 // Returns what `sent` reads back as, or else the field that's refused and why.
@@ -58,4 +58,13 @@ test "groups are nested objects" {
 test "a required field can't be unset" {
   fields = [Field { ..optional("a.b", :text), is_required: true }]
   expect echo(fields, each("\{}", `{"a":null}`, `{"a":{"b":null}}`)) == "a.b: is required"
+}
+
+test "a list's items are checked, and a required list needs one" {
+  tags = Field { ..optional("tags", :text), is_list: true }
+  expect echo([tags], `{"tags":["b","a","b"]}`) == `{"tags":["b","a","b"]}`
+  expect echo([tags], each("\{}", `{"tags":null}`, `{"tags":[]}`)) == `{"tags":[]}`
+  expect echo([tags], `{"tags":"a"}`) == "tags: must be a list"
+  expect echo([tags], `{"tags":["a",null]}`) == "tags[1]: must be text"
+  expect echo([Field { ..tags, is_required: true }], `{"tags":[]}`) == "tags: is required"
 }
