@@ -1,8 +1,17 @@
 // The changes that designers publish, and what each does to a shape.
 import json { Json }
-import ./shape { Field, FieldPath, Name, Shape, ValueType, is_within, max_fields, overlap }
+import ./shape {
+  Choice, ChoiceName, Field, FieldPath, Name, Shape, ValueType, is_within, max_choices, max_fields,
+  overlap,
+}
 
-pub type Change = add_kind(AddKind) | rename(Rename) | nest(Nest) | make_list(MakeList)
+pub type Change =
+  | add_kind(AddKind)
+  | rename(Rename)
+  | nest(Nest)
+  | make_list(MakeList)
+  | add_choice(AddChoice)
+
 pub Change is Json { tag = :member("op") }
 
 pub data AddKind { kind: Name, fields: List<FieldSpec> }
@@ -13,6 +22,7 @@ pub data Rename { kind: Name, field: FieldPath, to: Name }
 pub data Nest { kind: Name, field: FieldPath, under: Name }
 
 pub data MakeList { kind: Name, field: FieldPath }
+pub data AddChoice { kind: Name, field: FieldPath, choice: ChoiceName, stand_in: ChoiceName }
 
 // A field as designers declare it, and as it's described to callers.
 pub data FieldSpec {
@@ -20,18 +30,23 @@ pub data FieldSpec {
   value_type: ValueType,
   required: Bool = false,
   list: Bool = false,
+  choices: List<ChoiceName>? = none,
 }
 
 pub FieldSpec is Json { value_type as "type" }
 
-pub table Refusal | message: Literal {
-  kind_exists     | "that kind already exists"
-  unknown_kind    | "there's no such kind"
-  unknown_field   | "that kind has no such field"
-  too_deep        | "a field's path can have at most 8 names"
-  already_a_list  | "that field is already a list"
-  too_many_fields | "a kind can have at most 200 fields"
-  path_taken      | "another field or group already has that place"
+pub table Refusal  | message: Literal {
+  kind_exists      | "that kind already exists"
+  unknown_kind     | "there's no such kind"
+  unknown_field    | "that kind has no such field"
+  too_deep         | "a field's path can have at most 8 names"
+  already_a_list   | "that field is already a list"
+  needs_choices    | "a field lists choices if its type is choice, and only then"
+  choice_exists    | "that field already has that choice"
+  unknown_stand_in | "the stand-in must be a choice that the field already has"
+  too_many_choices | "a kind can have at most 2000 choices"
+  too_many_fields  | "a kind can have at most 200 fields"
+  path_taken       | "another field or group already has that place"
 }
 
 pub fn Change.kind(self) -> Str {
@@ -40,6 +55,7 @@ pub fn Change.kind(self) -> Str {
     :rename(rename) => rename.kind
     :nest(nest) => nest.kind
     :make_list(make) => make.kind
+    :add_choice(add) => add.kind
   }
 }
 
@@ -57,16 +73,28 @@ pub fn Change.applied_to(self, take before: Shape?) -> Shape {
       (groups, name) = split_path(nest.field)
       move(edit shape, nest.field, to: "{groups}{nest.under}.{name}")
     }
-    :make_list(make) => {
-      edit field =
-        shape.fields.first_where(it => it.path == make.field) else fail Refusal.unknown_field
-      if field.is_list { fail Refusal.already_a_list }
-      field.is_list = true
-    }
+    :make_list(make) => make_list(edit shape, make.field)
+    :add_choice(add) => add_choice(edit shape, add)
   }
 
   shape
 }
+
+fn make_list(edit shape: Shape, path: Str) {
+  edit field = shape.fields.first_where(it => it.path == path) else fail Refusal.unknown_field
+  if field.is_list { fail Refusal.already_a_list }
+  field.is_list = true
+}
+
+fn add_choice(edit shape: Shape, add: AddChoice) {
+  if choice_count(shape.fields) >= max_choices { fail Refusal.too_many_choices }
+  edit field = shape.fields.first_where(it => it.path == add.field) else fail Refusal.unknown_field
+  stand_in = field.choice_named(add.stand_in) else fail Refusal.unknown_stand_in
+  if field.choice_named(add.choice) is not none { fail Refusal.choice_exists }
+  field.choices.push(Choice { name: add.choice, stand_in })
+}
+
+fn choice_count(fields: [Field]) -> Int { fields.sum(field => field.choices.size) }
 
 // Splits "a.b.c" into "a.b." and "c".
 fn split_path(path: Str) -> (Str, Str) {
@@ -98,11 +126,17 @@ fn new_shape(specs: [FieldSpec]) -> Shape {
     fields.push(declared.to_field())
   }
 
+  if choice_count(fields) > max_choices { fail Refusal.too_many_choices }
   Shape { fields }
 }
 
 fn FieldSpec.to_field(self) -> Field {
-  Field { path: @field, value_type: @value_type, is_required: @required, is_list: @list }
+  names = @choices else []
+  if (@value_type is :choice) == names.is_empty() { fail Refusal.needs_choices }
+  if Set.of(names).size < names.size { fail Refusal.choice_exists }
+
+  choices = names.map(name => Choice { name })
+  Field { path: @field, value_type: @value_type, is_required: @required, is_list: @list, choices }
 }
 
 pub fn describe(field: Field) -> FieldSpec {
@@ -111,5 +145,10 @@ pub fn describe(field: Field) -> FieldSpec {
     value_type: field.value_type,
     required: field.is_required,
     list: field.is_list,
+    choices: if field.value_type is :choice {
+      field.choices.map(choice => choice.name)
+    } else {
+      none
+    },
   }
 }

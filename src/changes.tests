@@ -56,3 +56,33 @@ test "a single value becomes a list once, and a group never does" {
   expect shape.make_list("c") fails :already_a_list
   expect shape.make_list("a") fails :unknown_field
 }
+
+fn with_choices(value_type: ValueType, take choices: List<ChoiceName>?) -> Shape {
+  fields = [FieldSpec { field: "status", value_type, choices }]
+  Change.add_kind(AddKind { kind: "k", fields }).applied_to(none)
+}
+
+fn Shape.add_choice(self, choice: Str, stand_in: Str) -> Shape {
+  Change.add_choice(AddChoice { kind: "k", field: "status", choice, stand_in }).applied_to(self)
+}
+
+test "a choice field begins with some choices, all different" {
+  expect with_choices(:choice, none) fails :needs_choices
+  expect with_choices(:text, ["a"]) fails :needs_choices
+  expect with_choices(:choice, ["a", "a"]) fails :choice_exists
+}
+
+test "a new choice needs a stand-in that's already there" {
+  shape = with_choices(:choice, ["a", "b"])
+  expect shape.add_choice("c", "b").fields[0].choices[2] == Choice { name: "c", stand_in: 1 }
+  expect shape.add_choice("c", "c") fails :unknown_stand_in
+  expect shape.add_choice("a", "b") fails :choice_exists
+  expect with_fields(["status"]).add_choice("c", "a") fails :unknown_stand_in
+}
+
+test "a kind has at most 2000 choices" {
+  names = List.filled_by(1_999, i => ChoiceName("c{i}"))
+  expect with_choices(:choice, names).add_choice("x", "c0").fields[0].choices.size == 2_000
+  expect with_choices(:choice, names + ["x"]).add_choice("y", "c0") fails :too_many_choices
+  expect with_choices(:choice, names + ["x", "y"]) fails :too_many_choices
+}

@@ -296,3 +296,28 @@ test "the values that a client can't see count toward a record's limit" {
       == "record_too_large"
   })
 }
+
+test "an old client sees a new choice's stand-in, and its edits keep the choice" {
+  with_server(() => {
+    _ = publish("2026-01-01", [
+      `{"op":"add_kind","kind":"customer","fields":[{"field":"name","type":"text"},`
+        + `{"field":"status","type":"choice","choices":["active","closed"]}]}`,
+    ])
+
+    ann = join("ann")
+    _ = publish("2026-02-01", [
+      `{"op":"add_choice","kind":"customer","field":"status","choice":"paused","stand_in":"active"}`,
+    ])
+
+    bo = join("bo")
+    path = create(bo, `{"name":"Ada","status":"paused"}`)
+    edited = ann.put(path, with_fields(`{"name":"Eve","status":"active"}`))
+    expect edited.json_at("fields") == `{"name":"Eve","status":"active"}`
+    expect bo.get(path).json_at("fields") == `{"name":"Eve","status":"paused"}`
+
+    expect ann.get("/shapes").json_at("kinds.customer.1.choices") == `["active","closed"]`
+    expect refusal(ann.put(path, with_fields(`{"status":"paused"}`))) == "422 invalid_field status"
+    _ = ann.put(path, with_fields(`{"status":"closed"}`))
+    expect bo.get(path).text_at("fields.status") == "closed"
+  })
+}

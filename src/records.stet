@@ -22,7 +22,7 @@ fn view_for(state: State, caller_id: Str, kind: Str) -> View {
   date = pinned_date(state, caller_id)
   shape = state.shape_on(kind, date)
     else fail error.new(404, "your version has no such kind of record", code: "unknown_kind")
-  View(date, shape)
+  View(date, shape, newest: state.newest_shape(kind) else panic("a kind is never removed"))
 }
 
 data RecordReply is Json { id: Text, version: Date, revision: Int, fields: Tree }
@@ -91,6 +91,7 @@ fn update(caller: Caller, request: Request, kind: Str, id: Str, sent: Edit) -> R
 
 fn edited(view: View, stored: Contents, fields: Tree) -> Contents {
   sent = wire.decode(view.shape, fields.root())
+  values.check_size(sent)  // Pairing off a list's choices takes quadratic time.
   merged = view.merge(stored, sent) catch refused {
     fail error.with_field(
       error.conflict("{refused.erasure.message}", code: "would_erase"),

@@ -4,6 +4,7 @@
 // where it appears in that version's JSON.
 
 pub const max_fields = 200
+pub const max_choices = 2_000  // for all of a kind's fields together
 const max_depth_of_path = 8
 
 const name_bytes = ascii_set_where(c => c is 'a'..='z' | 'A'..='Z' | '0'..='9' | '_' | '-')
@@ -21,11 +22,27 @@ pub type Name = Text where is_name(it), "must be 1 to 64 letters, digits, unders
 // The names of a field's groups and then its own, as in "address.city".
 pub type FieldPath = Text where is_path(it), "must be 1 to 8 names, joined by dots"
 
-pub type ValueType = text | integer | number | boolean
+pub type ValueType = text | integer | number | boolean | choice
 
-pub data Field { path: FieldPath, value_type: ValueType, is_required: Bool, is_list: Bool }
+pub type ChoiceName = Text where 1 <= it.size <= 64
+
+// A choice is identified by its position too. `stand_in` is that of an earlier one, and is none for
+// the choices that a field began with.
+pub data Choice { name: ChoiceName, stand_in: Size? = none }
+
+pub data Field {
+  path: FieldPath,
+  value_type: ValueType,
+  is_required: Bool,
+  is_list: Bool,
+  choices: List<Choice>,
+}
 
 pub data Shape { fields: List<Field> }
+
+pub fn Field.choice_named(self, name: Str) -> Size? {
+  @choices.find_where(choice => choice.name == name)
+}
 
 // Returns whether `path` is `group` itself, or is anywhere inside it.
 pub fn is_within(path: Str, group: Str) -> Bool {

@@ -46,6 +46,10 @@ pub fn State.shape_on(self, kind: Str, date: Date) -> Shape? {
   @shapes.all().under(kind).through((kind, date)).reversed().limit(1).values().first()
 }
 
+pub fn State.newest_shape(self, kind: Str) -> Shape? {
+  @shapes.all().under(kind).reversed().limit(1).values().first()
+}
+
 // Returns the shape of each kind that existed on that date.
 pub fn State.shapes_on(self, date: Date) -> Map<Text, Shape> {
   var found = Map<Text, Shape>()

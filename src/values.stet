@@ -1,8 +1,9 @@
 // What a record holds. It has no field names, so it's the same in every version.
 import error
 
-// A number is kept as its shortest JSON text, so that 1.0 and 1 are the same value.
-pub type Value = text(Text) | integer(Int) | number(Text) | boolean(Bool)
+// A number is kept as its shortest JSON text, so that 1.0 and 1 are the same value. A choice is
+// kept as its position among its field's choices.
+pub type Value = text(Text) | integer(Int) | number(Text) | boolean(Bool) | choice(Size)
 
 // The values of each field, in the order of the shape's fields. A field that's unset has none.
 pub type Contents = List<List<Value>>

@@ -57,7 +57,7 @@ fn changed_shapes(state: State, new: NewVersion) -> Map<Text, Shape> {
   var shapes = Map<Text, Shape>()
   for index, change in new.changes {
     kind = change.kind()
-    before = shapes.swap_remove(kind) else state.shape_on(kind, new.date)
+    before = shapes.swap_remove(kind) else state.newest_shape(kind)
     shapes[kind] = change.applied_to(before) catch refusal {
       fail error.with_field(
         error.new(422, "{refusal.message}", code: "{refusal}"),

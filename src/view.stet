@@ -4,15 +4,16 @@
 // work, since stored values have no names. The others add up to one Lens for each field.
 import time { Date }
 import ./lens { Erasure, Lens }
-import ./shape { Field, Shape }
+import ./shape { Shape }
 import ./values { Contents }
 
 pub data View { date: Date, shape: Shape, lenses: List<Lens> }
 
 pub data WouldErase { path: Text, erasure: Erasure }
 
-pub fn View.new(date: Date, take shape: Shape) -> View {
-  lenses = shape.fields.map(field => Lens { is_list: field.is_list })
+// `shape` is the kind's shape on that date, and `newest` is its shape today.
+pub fn View.new(date: Date, take shape: Shape, newest: Shape) -> View {
+  lenses = List.filled_by(shape.fields.size, at => Lens(shape.fields[at], newest.fields[at]))
   View { date, shape, lenses }
 }
 

@@ -71,6 +71,7 @@ fn decode_value(field: Field, sent: Node) -> Value? {
   match field.value_type {
     :text => :text(try sent.as_text())
     :boolean => :boolean(try sent.as_bool())
+    :choice => :choice(try field.choice_named(try sent.as_text()))
     :integer => {
       integer = try sent.as_int()
       if -max_integer <= integer <= max_integer { :integer(integer) } else { none }
@@ -86,6 +87,7 @@ fn expectation(field: Field) -> error.Sentence {
   match field.value_type {
     :text => "must be text"
     :boolean => "must be true or false"
+    :choice => "must be one of the choices that your version has"
     :integer => "must be an integer from -{max_integer} to {max_integer}"
     :number => "must be a number that fits in a double"
   }
@@ -104,14 +106,18 @@ pub fn encode(shape: Shape, contents: Contents) -> Tree {
 }
 
 fn encode_field(field: Field, values: [Value]) -> Tree {
-  if field.is_list { return :list(values.map(encode_value)) }
-  encode_value(values.first() else return :null)
+  if field.is_list {
+    return :list(values.map(value => encode_value(field, value)))
+  }
+
+  encode_value(field, values.first() else return :null)
 }
 
-fn encode_value(value: Value) -> Tree {
+fn encode_value(field: Field, value: Value) -> Tree {
   match value {
     :text(text) => :text(text)
     :boolean(flag) => :bool(flag)
+    :choice(number) => :text(field.choices[number].name)
     :integer(integer) => :number(json.Number.from_int(integer))
     :number(digits) => :number(json.Number.of(digits) else panic("it was written as JSON"))
   }

@@ -1,7 +1,7 @@
 import ./shape { ValueType }
 
 fn optional(path: Str, value_type: ValueType) -> Field {
-  Field { path, value_type, is_required: false, is_list: false }
+  Field { path, value_type, is_required: false, is_list: false, choices: [] }
 }
 
 // Returns what `sent` reads back as, or else the field that's refused and why.
