@@ -316,8 +316,38 @@ test "an old client sees a new choice's stand-in, and its edits keep the choice"
     expect bo.get(path).json_at("fields") == `{"name":"Eve","status":"paused"}`
 
     expect ann.get("/shapes").json_at("kinds.customer.1.choices") == `["active","closed"]`
+    expect ann.delete(path).text_at("error") == "would_erase"
     expect refusal(ann.put(path, with_fields(`{"status":"paused"}`))) == "422 invalid_field status"
     _ = ann.put(path, with_fields(`{"status":"closed"}`))
     expect bo.get(path).text_at("fields.status") == "closed"
+  })
+}
+
+test "a record is deleted only by a client who can see all of it" {
+  with_first_client(ann => {
+    _ = publish("2026-02-01", [list_email])
+    bo = join("bo")
+    plain = create(bo, `{"name":"Ada","email":["a@x"]}`)
+    richer = create(bo, `{"name":"Bob","email":["b@x","c@x"]}`)
+    expect ann.delete(plain).status() == 204 and bo.get(plain).status() == 404
+    expect ann.delete(plain).status() == 404
+    expect ann.delete(richer).text_at("error") == "would_erase"
+    expect bo.delete(richer).status() == 204
+  })
+}
+
+test "a kind's records are listed in pages, in the caller's shape" {
+  with_first_client(ann => {
+    _ = publish("2026-02-01", [rename_name, add_order])
+    bo = join("bo")
+    _ = bo.post("/records/order", with_fields(`{"total":5}`))
+    for name in ["Ada", "Bob", "Cy"] { _ = create(bo, `{"full_name":"` + name + `"}`) }
+
+    first = ann.get("/records/customer?limit=2")
+    expect first.int_at("records.size") == 2 and first.text_at("records.1.fields.name") == "Bob"
+    second = ann.get("/records/customer?limit=2&from={first.text_at("next")}")
+    expect second.int_at("records.size") == 1 and second.text_at("records.0.fields.name") == "Cy"
+    expect second.json_at("next") == "null"
+    expect ann.get("/records/order").status() == 404
   })
 }

@@ -5,13 +5,16 @@ import time { Date }
 import server/http { Created, Request, Response }
 import server/verbs { Verbs }
 import ./callers { Caller, pinned_date }
+import ./paging { PageQuery }
 import ./state { database, Record, State }
 import ./values { Contents }
 import ./view { View }
 import ./wire
 
 pub fn add_routes(edit router: http.Router<Text>) {
+  router.read("GET /records/:kind", list)
   router.read("GET /records/:kind/:id", show)
+  router.write("DELETE /records/:kind/:id", delete)
   router.with(http.Options { max_body: values.max_json_bytes }, group => {
     group.write("POST /records/:kind", create)
     group.write("PUT /records/:kind/:id", update)
@@ -36,6 +39,18 @@ fn show(caller: Caller, request: Request, kind: Str, id: Str) -> RecordReply {
   database.read(request, state => {
     view = view_for(state, caller.id, kind)
     reply(view, id, error.found(state.records.get((kind, id))))
+  })
+}
+
+data RecordPage { records: List<RecordReply>, next: Text? }
+RecordPage is Json { writes_null = true }
+
+fn list(caller: Caller, request: Request, kind: Str, wanted: PageQuery) -> RecordPage {
+  database.read(request, state => {
+    view = view_for(state, caller.id, kind)
+    rows = state.records.all().under(kind)
+    page = rows.page(wanted.from, wanted.limit, ((_, id), record) => some(reply(view, id, record)))
+    RecordPage { records: page.items, next: page.next }
   })
 }
 
@@ -101,4 +116,17 @@ fn edited(view: View, stored: Contents, fields: Tree) -> Contents {
 
   values.check_size(merged)
   merged
+}
+
+fn delete(caller: Caller, request: Request, kind: Str, id: Str) -> Response {
+  database.write(request, caller, (state, tx) => {
+    view = view_for(state, tx.user_id, kind)
+    record = error.found(state.records.get((kind, id)))
+    if not view.sees_all(record.contents) {
+      fail error.conflict("the record has data that your version can't show", code: "would_erase")
+    }
+
+    state.records.remove((kind, id))
+    http.empty(204)
+  })
 }

@@ -22,6 +22,8 @@ pub fn View.show(self, stored: Contents) -> Contents {
   List.filled_by(@lenses.size, position => @lenses[position].show(stored[position]))
 }
 
+pub fn View.sees_all(self, stored: Contents) -> Bool { @show(stored) == stored }
+
 // Carries an edit forward from this version, and returns what to store.
 pub fn View.merge(self, stored: Contents, sent: Contents) -> Contents {
   var merged = Contents()

@@ -1,0 +1,8 @@
+// The query that asks for one page of a list.
+import server/http
+
+type PageSize = Int where 1 <= it <= 100
+
+// `from` is the `next` of the page before.
+pub data PageQuery { from: Text = "", limit: PageSize = 50 }
+pub PageQuery is http.Query
