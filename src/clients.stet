@@ -1,4 +1,4 @@
-// The routes by which clients join and leave, and see the version that they're pinned to.
+// The routes by which clients join, move to another version and leave.
 import codec
 import error
 import json { Json }
@@ -8,11 +8,14 @@ import server/http { Request, Response }
 import server/verbs { Verbs }
 import ./callers { Caller, Designer, pinned_date }
 import ./changes { FieldSpec }
+import ./paging { PageQuery }
 import ./state { database, Client, ClientName, State }
 import ./versions
 
 pub fn add_routes(edit router: http.Router<Text>) {
   router.write("POST /clients", join)
+  router.read("GET /versions/:date/clients", list_pinned)
+  router.write("PUT /clients/:id/version", repin)
   router.write("DELETE /clients/:id", remove)
   router.read("GET /shapes", own_shapes)
 }
@@ -45,6 +48,30 @@ fn check_published(state: State, date: Date) {
       "version",
     )
   }
+}
+
+data ClientPage { clients: List<ClientReply>, next: Text? }
+ClientPage is Json { writes_null = true }
+
+fn list_pinned(_: Designer, request: Request, date: Date, wanted: PageQuery) -> ClientPage {
+  database.read(request, state => {
+    if not state.versions.has(date) { fail error.not_found() }
+    rows = state.clients.all_with_key(it => it.pinned_to, date)
+    page = rows.page(wanted.from, wanted.limit, (id, client) => some(reply(id, client)))
+    ClientPage { clients: page.items, next: page.next }
+  })
+}
+
+data NewPin is Json { version: Date }
+
+fn repin(designer: Designer, request: Request, id: Str, new: NewPin) -> Response {
+  database.write(request, designer, (state, _) => {
+    var client = error.found(state.clients.get(id))
+    check_published(state, new.version)
+    client.pinned_to = new.version
+    state.clients.put(id, client)
+    http.json_of(200, reply(id, client))
+  })
 }
 
 fn remove(designer: Designer, request: Request, id: Str) -> Response {

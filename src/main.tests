@@ -127,6 +127,9 @@ test "a client isn't a designer, and its key ends when it's removed" {
     expect ann.get("/versions/2026-01-01").status() == 403
     expect ann.post("/clients", `{"name":"bo"}`).status() == 403
     expect ann.delete(path).status() == 403
+    expect ann.put("{path}/version", `{"version":"2026-01-01"}`).status() == 403
+    expect ann.get("/versions").status() == 403
+    expect ann.get("/versions/2026-01-01/clients").status() == 403
     expect designer().get("/shapes").status() == 403
 
     expect designer().delete(path).status() == 204
@@ -349,5 +352,45 @@ test "a kind's records are listed in pages, in the caller's shape" {
     expect second.int_at("records.size") == 1 and second.text_at("records.0.fields.name") == "Cy"
     expect second.json_at("next") == "null"
     expect ann.get("/records/order").status() == 404
+  })
+}
+
+fn repin(id: Str, date: Str) -> Reply {
+  designer().put("/clients/{id}/version", `{"version":"` + date + `"}`)
+}
+
+test "a date is in use until its last client has moved or left" {
+  with_server(() => {
+    _ = publish("2026-01-01", [add_customer])
+    (ann_id, bo_id) = (add_client("ann").text_at("id"), add_client("bo").text_at("id"))
+    _ = publish("2026-02-01", [rename_name])
+    expect designer().get("/versions").json_at("versions")
+      == `[{"date":"2026-01-01","in_use":true,"clients":2},{"date":"2026-02-01","in_use":false,"clients":0}]`
+
+    expect refusal(repin(ann_id, "2026-02-02")) == "422 unknown_version version"
+    expect repin("nobody", "2026-02-01").status() == 404
+    expect repin(ann_id, "2026-02-01").text_at("version") == "2026-02-01"
+    holdouts = designer().get("/versions/2026-01-01/clients")
+    expect holdouts.int_at("clients.size") == 1 and holdouts.text_at("clients.0.name") == "bo"
+    expect designer().get("/versions/2026-01-02/clients").status() == 404
+
+    _ = designer().delete("/clients/{bo_id}")
+    expect designer().get("/versions").json_at("versions")
+      == `[{"date":"2026-01-01","in_use":false,"clients":0},{"date":"2026-02-01","in_use":true,"clients":1}]`
+  })
+}
+
+test "what a client read before it was moved isn't taken for its new version" {
+  with_server(() => {
+    _ = publish("2026-01-01", [add_customer])
+    joined = add_client("ann")
+    ann = signed_in(joined)
+    path = create(ann, `{"name":"Ada"}`)
+    seen = ann.get(path).body
+
+    _ = publish("2026-02-01", [rename_name])
+    _ = repin(joined.text_at("id"), "2026-02-01")
+    expect ann.put(path, seen).text_at("error") == "wrong_version"
+    expect ann.get(path).text_at("fields.full_name") == "Ada"
   })
 }

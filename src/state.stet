@@ -12,10 +12,13 @@ pub data Version { published_at: Moment, changes: List<Change> }
 pub type ClientName = Text where 1 <= it.char_count() <= 200
 
 pub data Client { name: ClientName, key_hash: Text, pinned_to: Date, joined_at: Moment }
-pub data ClientIndexes { key_hash: store.Index<Text> }
+pub data ClientIndexes { key_hash: store.Index<Text>, pinned_to: store.Index<Date> }
 
 ClientIndexes is store.Indexes<Text, Client> {
-  fn add_keys(edit self, _id: Text, client: Client) { @key_hash.add_unique(client.key_hash) }
+  fn add_keys(edit self, _id: Text, client: Client) {
+    @key_hash.add_unique(client.key_hash)
+    @pinned_to.add(client.pinned_to)
+  }
 }
 
 pub data Record { revision: Int, contents: Contents }
@@ -61,6 +64,8 @@ pub fn State.shapes_on(self, date: Date) -> Map<Text, Shape> {
 
   found
 }
+
+pub fn State.clients_on(self, date: Date) -> Int { @clients.count_by(it => it.pinned_to, date) }
 
 pub State is saved_state.Stored {
   // A client may be removed while one of its requests is running.

@@ -1,4 +1,4 @@
-// The routes by which designers publish dated versions, and look at them.
+// The routes by which designers publish dated versions, and see which are still in use.
 import error
 import json { Json }
 import time { Date }
@@ -11,6 +11,7 @@ import ./state { database, State, Version }
 
 pub fn add_routes(edit router: http.Router<Text>) {
   router.write("POST /versions", publish)
+  router.read("GET /versions", report_usage)
   router.read("GET /versions/:date", show)
 }
 
@@ -67,6 +68,20 @@ fn changed_shapes(state: State, new: NewVersion) -> Map<Text, Shape> {
   }
 
   shapes
+}
+
+data Usage { date: Date, in_use: Bool, clients: Int }
+data UsageReport is Json { versions: List<Usage> }
+
+fn usage(state: State, date: Date) -> Usage {
+  clients = state.clients_on(date)
+  Usage { date, in_use: clients > 0, clients }
+}
+
+fn report_usage(_: Designer, request: Request) -> UsageReport {
+  database.read(request, state => {
+    UsageReport { versions: state.versions.all().keys().map(date => usage(state, date)) }
+  })
 }
 
 // A version's changes, and every kind's fields once they've been made.
