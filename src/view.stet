@@ -3,11 +3,15 @@
 // The changes since that version aren't replayed one at a time. Those that move a field need no
 // work, since stored values have no names. The others add up to one Lens for each field.
 import time { Date }
-import ./lens { Erasure, Lens }
+import ./lens { Erasure, Lens, has_choices_below }
 import ./shape { Shape }
 import ./values { Contents }
 
-pub data View { date: Date, shape: Shape, lenses: List<Lens> }
+pub type View { pub readonly date: Date, pub readonly shape: Shape, lenses: List<Lens> }
+  claim @lenses.size == @shape.fields.size
+  claim every at, field in @shape.fields {
+    @lenses[at].is_list == field.is_list and @lenses[at].known == field.choices.size
+  }
 
 pub data WouldErase { path: Text, erasure: Erasure }
 
@@ -17,19 +21,58 @@ pub fn View.new(date: Date, take shape: Shape, newest: Shape) -> View {
   View { date, shape, lenses }
 }
 
+// Returns whether these contents could have come from a client of this version.
+spec fn View.can_express(self, contents: Contents) -> Bool {
+  contents.size == @lenses.size and every at, lens in @lenses { lens.can_express(contents[at]) }
+}
+
 // Carries a stored record back to this version.
 pub fn View.show(self, stored: Contents) -> Contents {
-  List.filled_by(@lenses.size, position => @lenses[position].show(stored[position]))
+  require stored.size == @shape.fields.size
+
+  claim result.size == stored.size
+  claim every at, lens in @lenses { result[at] == lens.show(stored[at]) }
+
+  // A client is never shown a newer choice, or a list where it expects one value.
+  claim if every at, lens in @lenses { has_choices_below(stored[at], lens.choice_count()) } {
+    @can_express(result)
+  }
+
+  List.filled_by(@lenses.size, at => @lenses[at].show(stored[at]))
 }
 
 pub fn View.sees_all(self, stored: Contents) -> Bool { @show(stored) == stored }
 
 // Carries an edit forward from this version, and returns what to store.
 pub fn View.merge(self, stored: Contents, sent: Contents) -> Contents {
+  require stored.size == sent.size == @shape.fields.size
+
+  // Writing back what was read changes nothing.
+  claim if sent == @show(stored) { succeeds and result == stored }
+
+  // An edit reads back as it was sent, and erases nothing that its version can't see.
+  claim if succeeds and @can_express(sent) { result.size == sent.size and @show(result) == sent }
+  claim if succeeds and @can_express(sent) {
+    every at, lens in @lenses { lens.keeps_hidden(stored[at], sent[at], result[at]) }
+  }
+
+  // A field that's sent back unchanged is left alone, whatever else is edited.
+  claim if succeeds {
+    every at, lens in @lenses {
+      if sent[at] == lens.show(stored[at]) { result[at] == stored[at] }
+    }
+  }
+
+  // If nothing is hidden, an edit is never refused.
+  claim if @can_express(stored) { succeeds and result == sent }
+
+  // A refusal names a field as this version does.
+  claim if fails WouldErase { path, .. } { @shape.fields.any(field => field.path == path) }
+
   var merged = Contents()
-  for position, lens in @lenses {
-    values = lens.merge(stored[position], sent[position]) catch erasure {
-      fail WouldErase { path: @shape.fields[position].path, erasure }
+  for at, lens in @lenses {
+    values = lens.merge(stored[at], sent[at]) catch erasure {
+      fail WouldErase { path: @shape.fields[at].path, erasure }
     }
 
     merged.push(values)
