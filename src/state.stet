@@ -87,13 +87,16 @@ pub State is saved_state.Stored {
 
     pins_exist =
       clients.all_new_values(before.clients, it => it.pinned_to, date => versions.has(date))
-    tx.guard_rule("a client is pinned to a published version", pins_exist)
+    kept_pins = tx.keeps_rule("a client is pinned to a published version", pins_exist)
+    proved require kept_pins
 
     counts_edits = records.all_changes(before.records, (_, old_record, new_record) => {
       (some(was), some(now)) = (old_record, new_record) else return true
       now == was or (now.contents != was.contents and now.revision > was.revision)
     })
 
-    tx.guard_rule("a record's revision rises when its contents change, and only then", counts_edits)
+    kept_revisions =
+      tx.keeps_rule("a revision rises when its record changes, and only then", counts_edits)
+    proved require kept_revisions
   }
 }

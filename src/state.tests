@@ -39,7 +39,7 @@ test "a client is pinned to a published version" {
 
 fn may_save(record: Record) -> Bool { allows(state => state.records.put(("k", "r"), record)) }
 
-test "a record's revision rises when its contents change, and only then" {
+test "a revision rises when its record changes, and only then" {
   expect may_save(Record { revision: 2, contents: [[:integer(1)]] })
   expect not may_save(Record { revision: 1, contents: [[:integer(1)]] })
   expect not may_save(Record { revision: 2, contents: [[]] })

@@ -74,6 +74,10 @@ data Usage { date: Date, in_use: Bool, clients: Int }
 data UsageReport is Json { versions: List<Usage> }
 
 fn usage(state: State, date: Date) -> Usage {
+  claim if not result.in_use {
+    every id: Text { state.clients.row(id)?.pinned_to != some(date) }
+  }
+
   clients = state.clients_on(date)
   Usage { date, in_use: clients > 0, clients }
 }

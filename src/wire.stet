@@ -28,7 +28,6 @@ pub fn decode(shape: Shape, sent: Node) -> Contents {
   contents
 }
 
-// This only recurses into the shape's own groups, so the shape limits its depth.
 fn decode_members(shape: Shape, prefix: Str, members: json.Members, edit contents: Contents) {
   for member in copy members {
     path = prefix + member.name
@@ -41,6 +40,7 @@ fn decode_members(shape: Shape, prefix: Str, members: json.Members, edit content
     } else if shape.fields.any(field => is_within(field.path, path)) {
       match member.value.value() {
         :null => {}
+        // allow(may-not-terminate): it only enters the shape's groups, which are at most 7 deep.
         :object(inner) => decode_members(shape, "{path}.", inner, edit contents)
         else => fail invalid(path, "must be an object")
       }
