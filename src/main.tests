@@ -1,6 +1,10 @@
 // These tests run the real server on a simulated network, disk and clock. It's 2027-03-01 there.
+import json
+import random { Rng }
 import tasks
 import server/scenarios { Reply, TestClient, anonymous, as_user, kill, start }
+import ./changes { FieldSpec }
+import ./model { Flat, Step }
 
 with scenarios
 
@@ -392,5 +396,125 @@ test "what a client read before it was moved isn't taken for its new version" {
     _ = repin(joined.text_at("id"), "2026-02-01")
     expect ann.put(path, seen).text_at("error") == "wrong_version"
     expect ann.get(path).text_at("fields.full_name") == "Ada"
+  })
+}
+
+// One record, a client for each version, and what the model says of them. `steps[i]` leads from
+// the version of `clients[i]` to the next.
+type World { rng: Rng, path: Text, clients: List<TestClient>, steps: List<Step>, record: Flat }
+
+fn pick<T: Copy>(edit rng: Rng, items: [T]) -> T { items[rng.below(items.size)] }
+
+fn pick_field(edit rng: Rng, client: TestClient) -> FieldSpec {
+  pick(edit rng, json.decode<List<FieldSpec>>(client.get("/shapes").json_at("kinds.customer")))
+}
+
+// Returns a change as it's published, and as the model takes it. Few names are used, so that they
+// often collide, and come back with another meaning.
+fn random_change(edit rng: Rng, field: FieldSpec) -> (Text, Step) {
+  names = field.field.split('.').map(name => Text(name))
+  depth = rng.below(names.size)
+  (groups, source) = (names[..depth], names[..depth + 1].join("."))
+  name = Text(pick(edit rng, ["a", "b", "c", "d", "e"]))
+  change = json.object().put("kind", "customer")
+  match rng.below(if field.choices is none { 3 } else { 6 }) {
+    0 => (
+      change.put("op", "rename").put("field", source).put("to", name).finish(),
+      :moved(source, (groups + [name]).join(".")),
+    )
+    1 => (
+      change.put("op", "nest").put("field", source).put("under", name).finish(),
+      :moved(source, (groups + [name, names[depth]]).join(".")),
+    )
+    2 => (change.put("op", "make_list").put("field", field.field).finish(), :listed(field.field))
+    else => {
+      stand_in = pick(edit rng, field.choices else [])
+      added = change.put("op", "add_choice").put("field", field.field).put("choice", name)
+      (added.put("stand_in", stand_in).finish(), :added(field.field, name, stand_in))
+    }
+  }
+}
+
+fn World.publish_change(edit self) {
+  field = pick_field(edit @rng, @clients[@steps.size])
+  (change, step) = random_change(edit @rng, field)
+  published = publish("2026-02-{(@steps.size + 1).zero_pad(2)}", [change])
+  if published.status() != 201 {
+    expect published.text_at("error") is "path_taken" | "already_a_list" | "choice_exists"
+      | "too_deep"
+    return
+  }
+
+  @record = model.carry_forward(@record, step)
+  @steps.push(step)
+  @clients.push(join("client {@clients.size}"))
+}
+
+fn World.edit_field(edit self, version: Size) {
+  (client, since) = (@clients[version], @steps[version..])
+  field = pick_field(edit @rng, client)
+  choices = field.choices else ["x", "y", "z"]
+  items = List.filled_by(@rng.below(if field.list { 5 } else { 2 }), _ => pick(edit @rng, choices))
+
+  var sent = model.carry_back(@record, since)
+  newest_path = model.path_after(since, field.field)
+  was = copy @record[newest_path].items
+  hides_some = sent[field.field].items != was
+  sent[field.field].items = items
+
+  reply = client.put(@path, with_fields(model.to_json(sent)))
+  if field.required and items.is_empty() {
+    expect refusal(reply) == "422 invalid_field {field.field}"
+  } else if reply.status() != 200 {
+    expect hides_some and refusal(reply) == "409 would_erase {field.field}"
+  } else {
+    now = model.from_json(@clients[@steps.size].get(@path).json_at("fields"))[newest_path].items
+    expect field.list or was.size <= 1 or now[1..] == was[1..]
+    for item in if field.list { was[..] } else { was.first_items(1) } {
+      var alone = copy @record
+      alone[newest_path].items = [item]
+      shown = model.carry_back(alone, since)[field.field].items[0]
+      if shown != item and items.has(shown) {
+        expect now.count(it => it == item) >= was.count(it => it == item)
+      }
+    }
+
+    @record[newest_path].items = now
+    expect model.carry_back(@record, since) == sent
+  }
+}
+
+fn World.check_every_version(self) {
+  for version, client in @clients {
+    seen = client.get(@path)
+    expect model.from_json(seen.json_at("fields")) == model.carry_back(@record, @steps[version..])
+    expect client.put(@path, seen.body).body == seen.body  // The revision is the same too.
+  }
+}
+
+test "any history of changes and edits agrees with the model" (seed: u32) {
+  with_server(() => {
+    _ = publish("2026-01-01", [
+      `{"op":"add_kind","kind":"customer","fields":[{"field":"a","type":"text","required":true},`
+        + `{"field":"b.a","type":"choice","choices":["p","q"]},`
+        + `{"field":"b.b","type":"choice","choices":["p","q"],"list":true}]}`,
+    ])
+
+    (first, fields) = (join("first"), `{"a":"x","b":{"a":null,"b":[]}}`)
+    path = create(first, fields)
+    var world = World {
+      rng: random.new(seed),
+      path,
+      clients: [first],
+      steps: [],
+      record: model.from_json(fields),
+    }
+
+    for _ in 0..10 {
+      world.publish_change()
+      world.edit_field(version: world.steps.size)
+      world.edit_field(version: world.rng.below(world.clients.size))
+      world.check_every_version()
+    }
   })
 }

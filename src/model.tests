@@ -1,0 +1,95 @@
+// A plain model of SPEC.md, which shares no code with the service. It keeps a record by its field
+// names, in the newest shape, and carries it through the changes one at a time.
+import json { Node, Tree }
+
+// One field's value as a client sees it. The model's fields all hold text or choices.
+pub data Cell { is_list: Bool, items: List<Text> }
+
+// A record's fields, by their dotted paths.
+pub type Flat = Map<Text, Cell>
+
+pub type Step =
+  | moved(source: Text, target: Text)
+  | listed(path: Text)
+  | added(path: Text, choice: Text, stand_in: Text)
+
+fn moved(path: Str, source: Str, target: Str) -> Text {
+  if path == source { return target }
+  inner = path.strip_prefix("{source}.") else return path
+  "{target}.{inner}"
+}
+
+pub fn path_after(steps: [Step], path: Str) -> Text {
+  var now: Text = path
+  for step in steps {
+    if step is :moved(source, target) { now = moved(now, source, target) }
+  }
+
+  now
+}
+
+pub fn carry_forward(record: Flat, step: Step) -> Flat {
+  var after = Flat()
+  for path, cell in record {
+    after[path_after([step], path)] = Cell {
+      ..cell,
+      is_list: cell.is_list or step == :listed(path),
+    }
+  }
+
+  after
+}
+
+pub fn carry_back(record: Flat, steps: [Step]) -> Flat {
+  var before = copy record
+  for step in steps.reversed() {
+    match step {
+      :moved(source, target) => {
+        before = Map.of_pairs(before.map((path, cell) => (moved(path, target, source), copy cell)))
+      }
+      :listed(path) => before[path] = Cell {
+        is_list: false,
+        items: before[path].items.first_items(1),
+      }
+      :added(path, choice, stand_in) => for edit item in before[path].items {
+        if item == choice { item = stand_in }
+      }
+    }
+  }
+
+  before
+}
+
+pub fn from_json(text: Str) -> Flat {
+  var record = Flat()
+  flatten(json.parse(text).root(), [], edit record)
+  record
+}
+
+fn flatten(node: Node, names: [Text], edit record: Flat) {
+  max_depth 10
+
+  if node.as_object() is not none {
+    for member in node.entries() {
+      flatten(member.value, names + [Text(member.name)], edit record)
+    }
+  } else if node.as_list() is not none {
+    record[names.join(".")] = Cell { is_list: true, items: node.decode<List<Text>>() }
+  } else {
+    record[names.join(".")] = Cell {
+      is_list: false,
+      items: if node.has_value() { [node.text()] } else { [] },
+    }
+  }
+}
+
+pub fn to_json(record: Flat) -> Text {
+  var tree = json.parse("\{}").tree()
+  for path, cell in record {
+    items = cell.items.map(item => Tree.text(item))
+    value: Tree = if cell.is_list { :list(items) } else { items.first() else :null }
+    expect tree.put_at(path.split('.').list(), value)
+  }
+
+  tree.json()
+}
