@@ -2,6 +2,8 @@
 import json
 import random { Rng }
 import tasks
+import server/access_test { Customer }
+import server/request_search
 import server/scenarios { Reply, TestClient, anonymous, as_user, kill, start }
 import ./changes { FieldSpec }
 import ./model { Flat, Step }
@@ -397,6 +399,56 @@ test "what a client read before it was moved isn't taken for its new version" {
     expect ann.put(path, seen).text_at("error") == "wrong_version"
     expect ann.get(path).text_at("fields.full_name") == "Ada"
   })
+}
+
+// This runs many times, each with a different crash, power loss or disk fault.
+test "whatever fails, a version is published whole, and a retry adds no second record" {
+  with_first_client(ann => {
+    retrying = ann.with_header("idempotency-key", "once")
+    changes = [rename_name, nest_city, add_order]
+    (published, created) = simulate(
+      () => (
+        publish("2026-02-01", changes),
+        retrying.post("/records/customer", with_fields(`{"name":"Ada"}`)),
+      )
+    )
+
+    again = publish("2026-02-01", changes).status()
+    expect again == 409 or (again == 201 and published.end is not :status(201))
+    retried = retrying.post("/records/customer", with_fields(`{"name":"Ada"}`))
+    expect retried.status() == 201
+    if created.end is :status(201) { expect retried.body == created.body }
+
+    bo = join("bo")
+    records = bo.get("/records/customer")
+    expect records.int_at("records.size") == 1
+    expect records.json_at("records.0.fields")
+      == `{"full_name":"Ada","address":{"city":null},"email":null}`
+    expect bo.get("/records/order").status() == 200
+  })
+}
+
+fn with_two_versions(scene: fn()) {
+  with_server(() => {
+    _ = publish("2026-01-01", [add_customer])
+    _ = publish("2026-02-01", [list_email, rename_name, nest_city])
+    scene()
+  })
+}
+
+fn set_up_clients(name: Str) -> Customer {
+  joined = designer().post("/clients", `{"name":"old ` + name + `","version":"2026-01-01"}`)
+  (older, newer) = (signed_in(joined), join(name))
+  path = create(newer, `{"full_name":"` + name + `","email":["a@x","b@x"]}`)
+  _ = older.put(path, with_fields(`{"name":"` + name + `","email":"c@x"}`))
+  _ = newer.delete(create(newer, `{"full_name":"` + name + `"}`))
+  _ = repin(joined.text_at("id"), "2026-01-01")
+  Customer { people: [newer, older], staff: [designer()] }
+}
+
+// This sends thousands of generated requests, and fails if one panics or gets a 500.
+test "no sequence of requests breaks a rule" (seed: request_search.Seed) {
+  request_search.run(with_two_versions, seed, set_up_clients)
 }
 
 // One record, a client for each version, and what the model says of them. `steps[i]` leads from
