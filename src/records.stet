@@ -15,7 +15,7 @@ pub fn add_routes(edit router: http.Router<Text>) {
   router.read("GET /records/:kind", list)
   router.read("GET /records/:kind/:id", show)
   router.write("DELETE /records/:kind/:id", delete)
-  router.with(http.Options { max_body: values.max_json_bytes }, group => {
+  router.with(http.Options { max_body: values.max_json_bytes, cpu: 2s }, group => {
     group.write("POST /records/:kind", create)
     group.write("PUT /records/:kind/:id", update)
   })
@@ -60,8 +60,6 @@ fn create(caller: Caller, request: Request, kind: Str, new: NewRecord) -> Respon
   database.write(request, caller, (state, tx) => {
     view = view_for(state, tx.user_id, kind)
     contents = wire.decode(view.shape, new.fields.root())
-    values.check_size(contents)
-
     (id, record) = (tx.new_id(), Record { revision: 1, contents })
     state.records.insert((kind, id), record)
     Created(reply(view, id, record)).respond()
@@ -106,7 +104,6 @@ fn update(caller: Caller, request: Request, kind: Str, id: Str, sent: Edit) -> R
 
 fn edited(view: View, stored: Contents, fields: Tree) -> Contents {
   sent = wire.decode(view.shape, fields.root())
-  values.check_size(sent)  // Pairing off a list's choices takes quadratic time.
   merged = view.merge(stored, sent) catch refused {
     fail error.with_field(
       error.conflict("{refused.erasure.message}", code: "would_erase"),

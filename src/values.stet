@@ -15,11 +15,14 @@ const max_text_bytes = 256 << 10
 // under this. So a record that can be read is never too large to be sent back.
 pub const max_json_bytes = 4 << 20
 
-pub fn check_size(contents: Contents) {
-  if contents.sum(values => values.size) > max_values {
+pub fn check_count(count: Int) {
+  if count > max_values {
     fail error.new(422, "a record can hold at most {max_values} values", code: "record_too_large")
   }
+}
 
+pub fn check_size(contents: Contents) {
+  check_count(contents.sum(values => values.size))
   if contents.sum(values => values.sum(text_bytes)) > max_text_bytes {
     fail error.new(
       422,

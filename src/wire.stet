@@ -3,7 +3,7 @@
 import error
 import json { Node, Tree }
 import ./shape { Field, Shape, is_within }
-import ./values { Contents, Value }
+import ./values { Contents, Value, check_count, check_size }
 
 // JavaScript rounds an integer beyond this, so it couldn't write one back unchanged.
 const max_integer = (1 << 53) - 1
@@ -12,7 +12,9 @@ fn invalid(path: Str, why: error.Sentence) -> error.Error {
   error.with_field(error.new(422, why, code: "invalid_field"), path)
 }
 
-// A field or a group that's left out, or is null, is unset.
+// A field or a group that's left out, or is null, is unset. The record's size is checked as it's
+// read, since other writers are waiting, and a body has room for far more values than a record
+// does.
 pub fn decode(shape: Shape, sent: Node) -> Contents {
   :object(members) =
     sent.value() else fail error.with_field(error.bad_request("must be an object"), "fields")
@@ -37,6 +39,7 @@ fn decode_members(shape: Shape, prefix: Str, members: json.Members, edit content
 
     if shape.fields.find_where(field => field.path == path) is some(position) {
       contents[position] = decode_field(shape.fields[position], member.value)
+      check_size(contents)
     } else if shape.fields.any(field => is_within(field.path, path)) {
       match member.value.value() {
         :null => {}
@@ -59,6 +62,7 @@ fn decode_field(field: Field, sent: Node) -> List<Value> {
   items = sent.as_list() else fail invalid(field.path, "must be a list")
   var values = List<Value>()
   for item in copy items {
+    check_count(values.size + 1)
     values.push(
       decode_value(field, item) else fail invalid("{field.path}[{values.size}]", expectation(field))
     )

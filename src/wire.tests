@@ -68,3 +68,11 @@ test "a list's items are checked, and a required list needs one" {
   expect echo([tags], `{"tags":["a",null]}`) == "tags[1]: must be text"
   expect echo([Field { ..tags, is_required: true }], `{"tags":[]}`) == "tags: is required"
 }
+
+test "reading stops at the first value that's over the limit" {
+  fields = ["a", "b"].map(path => Field { ..optional(path, :integer), is_list: true })
+  full = `{"a":[` + List.filled(2_000, "0").join(",")
+  expect echo(fields, full + `],"b":[]}`) == full + `],"b":[]}`
+  expect echo(fields, full + each(`,"bad"]}`, `],"b":[0],"bad":0}`))
+    == "a record can hold at most 2000 values"
+}

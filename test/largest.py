@@ -1,0 +1,122 @@
+#!/usr/bin/env python3
+"""Sends the largest shapes, records and bodies through the built server, and kills it once."""
+import http.client
+import json
+import os
+import subprocess
+import time
+
+TOKEN = "a-token-for-this-script-only"
+MAX_BODY = 4 << 20
+
+
+def send(method, path, key, body=None):
+    connection = http.client.HTTPConnection("127.0.0.1", int(os.environ["PORT"]), timeout=60)
+    if body is not None and not isinstance(body, str):
+        body = json.dumps(body)
+    headers = {"authorization": f"Bearer {key}", "content-type": "application/json"}
+    connection.request(method, path, body, headers)
+    reply = connection.getresponse()
+    return reply.status, reply.read()
+
+
+def call(status, method, path, key, body=None):
+    began = time.monotonic()
+    got, reply = send(method, path, key, body)
+    print(f"{method} {path[:30]}: {got}, {len(reply)} bytes, {time.monotonic() - began:.3f} s")
+    assert got == status, reply[:300]
+    return json.loads(reply) if reply else None
+
+
+def start():
+    settings = {**os.environ, "DATA": "data", "DESIGNER_TOKENS": f"dana:{TOKEN}"}
+    server = subprocess.Popen([os.environ["PROGRAM"]], env=settings)
+    for _ in range(300):
+        try:
+            send("GET", "/healthz", TOKEN)
+            return server
+        except OSError:
+            time.sleep(0.1)
+    server.kill()
+    raise SystemExit("the server didn't start")
+
+
+def publish(date, changes):
+    """Returns the key of a client who's pinned to the new version."""
+    call(201, "POST", "/versions", TOKEN, {"date": date, "changes": changes})
+    return call(201, "POST", "/clients", TOKEN, {"name": date})["key"]
+
+
+def long_choice(number):
+    return f"{number:04}".rjust(64, "\x01")  # JSON takes six bytes for each of these.
+
+
+def write_largest_record():
+    """The record is written with short choices, which the old version shows as the longest."""
+    deep = [".".join(f"{i:03}{level}".rjust(64, "n") for level in range(8)) for i in range(198)]
+    fields = [{"field": path, "type": "text"} for path in deep] + [
+        {"field": "note", "type": "text"},
+        {"field": "tags", "type": "choice", "list": True, "choices": [long_choice(i) for i in range(1800)]},
+    ]
+    old = publish("2020-01-01", [{"op": "add_kind", "kind": "big", "fields": fields}])
+    add = {"op": "add_choice", "kind": "big", "field": "tags"}
+    new = publish("2020-01-02", [{**add, "choice": f"c{i}", "stand_in": long_choice(1600 + i)} for i in range(200)])
+
+    record = {"note": "\x01" * (256 << 10), "tags": [f"c{i % 200}" for i in range(1999)]}
+    created = [call(201, "POST", "/records/big", new, {"fields": record}) for _ in range(12)]
+    path = f"/records/big/{created[0]['id']}"
+
+    seen = call(200, "GET", path, old)
+    assert call(200, "PUT", path, old, seen) == seen
+    seen["fields"]["tags"].reverse()
+    call(200, "PUT", path, old, seen)
+    assert call(200, "GET", path, new)["fields"]["tags"] == record["tags"][::-1]
+
+    listed, cursor = [], ""
+    while cursor is not None:
+        page = call(200, "GET", f"/records/big?limit=100&from={cursor}", old)
+        listed, cursor = listed + [item["id"] for item in page["records"]], page["next"]
+    assert listed == [item["id"] for item in created]
+
+    call(200, "GET", "/shapes", old)
+    return path, new
+
+
+def send_oversized_bodies(path, key):
+    def filled(head, item, tail):
+        return head + ",".join([item] * ((MAX_BODY - 100) // (len(item) + 1))) + tail
+
+    def refusal(body):
+        return call(422, "PUT", path, key, body)["error"]
+
+    assert refusal(filled('{"fields":{"tags":[', '"c199"', "]}}")) == "record_too_large"
+    assert refusal(filled('{"fields":{"tags":[', "0", "]}}")) == "invalid_field"
+    assert refusal(filled('{"fields":{"note":[', "{}", "]}}")) == "invalid_field"
+    assert refusal({"fields": {f"{i:x}": 0 for i in range(300_000)}}) == "invalid_field"
+    assert refusal({"fields": {"x" * (MAX_BODY - 100): 0}}) == "invalid_field"
+    call(400, "PUT", path, key, '{"fields":{"note":' + "[" * 1_000_000 + "]" * 1_000_000 + "}}")
+
+
+def publish_largest_version():
+    fields = [{"field": f"a.b.c.d.e.f.g.{i}", "type": "text"} for i in range(200)]
+    key = publish("2020-01-03", [{"op": "add_kind", "kind": f"k{i}", "fields": fields} for i in range(200)])
+    publish("2020-01-04", [{"op": "rename", "kind": f"k{i}", "field": "a", "to": "z" * 64} for i in range(200)])
+    assert len(call(200, "GET", "/shapes", key)["kinds"]) == 201
+    call(200, "GET", "/versions/2020-01-03", TOKEN)
+
+
+server = start()
+try:
+    path, key = write_largest_record()
+    saved = call(200, "GET", path, key)
+    send_oversized_bodies(path, key)
+    publish_largest_version()
+
+    server.kill()
+    server.wait()
+    server = start()
+    assert call(200, "GET", path, key) == saved
+    call(204, "DELETE", path, key)
+finally:
+    server.kill()
+    server.wait()
