@@ -20,3 +20,22 @@ SPEC.md is silent on these. Each says what the service does today.
 4. A write that's accepted reads back, in my version, as I sent it.
 5. My version never changes under me: what's published is never edited, and only a designer moves my pin.
 6. A date isn't reported as unused while a client is pinned to it.
+
+## Other rules
+- All clients share all records. Designers can't read or write them without a client's key.
+- A client is pinned to its version's date, not the day it joined, so a backdated version doesn't move it.
+- There's one version for each date, and it has 1 to 200 changes. Fields can't be added to a kind or removed.
+- In a write, a field that's left out or null is unset, and an unknown field is refused. A reply has
+  every field, with null or `[]` for one that's unset. A required list needs at least one item.
+- An error reports the first fault found. For a record, its `field` is a path inside `fields`, as in
+  `contact.emails[1]`.
+- A write that changes nothing keeps its revision. One without `revision` overwrites what the caller
+  can see, even if someone has just changed it.
+- List items that an old client sees as the same stand-in are paired off in order. If it sends fewer,
+  the plain ones go first. If it sends some, but too few to keep every newer choice, it gets 409.
+- An `integer` is within ±(2^53 − 1), and a `number` is rounded to a double, so that any client can
+  write them back unchanged.
+- A name is 1 to 64 ASCII letters, digits, underscores or hyphens, a path has up to 8 names, and a
+  choice is 1 to 64 bytes. A kind has up to 200 fields and 2,000 choices.
+- A record holds up to 2,000 values and 256 KiB of text, counting what the caller can't see. Clients
+  have no quota, since designers admit each one.
