@@ -6,7 +6,7 @@ import server/access_test { Customer }
 import server/request_search
 import server/scenarios { Reply, TestClient, anonymous, as_user, kill, start }
 import ./changes { FieldSpec }
-import ./model { Flat, Step }
+import ./model { Cell, Flat, Step }
 
 with scenarios
 
@@ -457,8 +457,40 @@ type World { rng: Rng, path: Text, clients: List<TestClient>, steps: List<Step>,
 
 fn pick<T: Copy>(edit rng: Rng, items: [T]) -> T { items[rng.below(items.size)] }
 
+fn fields_of(client: TestClient) -> List<FieldSpec> {
+  json.decode<List<FieldSpec>>(client.get("/shapes").json_at("kinds.customer"))
+}
+
+// Half the time this is a choice field, since those have the most to go wrong.
 fn pick_field(edit rng: Rng, client: TestClient) -> FieldSpec {
-  pick(edit rng, json.decode<List<FieldSpec>>(client.get("/shapes").json_at("kinds.customer")))
+  wants_choice = rng.below(2) == 0
+  pick(edit rng, fields_of(client).filter(field => (field.choices is not none) == wants_choice))
+}
+
+// Returns some values that the field can have, as JSON.
+fn samples(field: FieldSpec) -> List<Text> {
+  match field.value_type {
+    :text => [`"x"`, `""`, `"é\n"`, `"7"`]
+    :integer => ["0", "7", "9007199254740991", "-9007199254740991"]
+    :number => ["0", "7", "0.1", "-2.5", "0.30000000000000004"]
+    :boolean => ["true", "false"]
+    :choice => (field.choices else []).map(name => json.quote(name))
+  }
+}
+
+fn random_items(edit rng: Rng, field: FieldSpec, at_least: Size) -> List<Text> {
+  count = at_least + rng.below((if field.list { 6 } else { 2 }) - at_least)
+  List.filled_by(count, _ => pick(edit rng, samples(field)))
+}
+
+fn random_record(edit rng: Rng, client: TestClient) -> Flat {
+  var record = Flat()
+  for field in fields_of(client) {
+    items = random_items(edit rng, field, at_least: Int(field.required))
+    record[field.field] = Cell { is_list: field.list, items }
+  }
+
+  record
 }
 
 // Returns a change as it's published, and as the model takes it. Few names are used, so that they
@@ -505,8 +537,7 @@ fn World.publish_change(edit self) {
 fn World.edit_field(edit self, version: Size) {
   (client, since) = (@clients[version], @steps[version..])
   field = pick_field(edit @rng, client)
-  choices = field.choices else ["x", "y", "z"]
-  items = List.filled_by(@rng.below(if field.list { 5 } else { 2 }), _ => pick(edit @rng, choices))
+  items = random_items(edit @rng, field, at_least: 0)
 
   var sent = model.carry_back(@record, since)
   newest_path = model.path_after(since, field.field)
@@ -536,36 +567,63 @@ fn World.edit_field(edit self, version: Size) {
   }
 }
 
+// Adds the world's record through one version.
+fn World.add_record(edit self, version: Size) {
+  sent = random_record(edit @rng, @clients[version])
+  reply = @clients[version].post("/records/customer", with_fields(model.to_json(sent)))
+  expect reply.status() == 201 and model.from_json(reply.json_at("fields")) == sent
+  @path = "/records/customer/{reply.text_at("id")}"
+  @record = model.created(sent, @steps[version..])
+}
+
+// Tries to delete the record, and adds another if that works.
+fn World.delete_record(edit self, version: Size) {
+  reply = @clients[version].delete(@path)
+  if model.hides_some(@record, @steps[version..]) {
+    expect reply.status() == 409 and reply.text_at("error") == "would_erase"
+    return
+  }
+
+  expect reply.status() == 204
+  for client in @clients { expect client.get(@path).status() == 404 }
+  @add_record(@pick_version())
+}
+
+fn World.pick_version(edit self) -> Size { @rng.below(@clients.size) }
+
 fn World.check_every_version(self) {
   for version, client in @clients {
     seen = client.get(@path)
     expect model.from_json(seen.json_at("fields")) == model.carry_back(@record, @steps[version..])
     expect client.put(@path, seen.body).body == seen.body  // The revision is the same too.
+    expect client.get("/records/customer").json_at("records") == "[{seen.body}]"
   }
 }
 
-test "any history of changes and edits agrees with the model" (seed: u32) {
+test "any history of changes and writes agrees with the model" (seed: u32) {
   with_server(() => {
     _ = publish("2026-01-01", [
       `{"op":"add_kind","kind":"customer","fields":[{"field":"a","type":"text","required":true},`
         + `{"field":"b.a","type":"choice","choices":["p","q"]},`
-        + `{"field":"b.b","type":"choice","choices":["p","q"],"list":true}]}`,
+        + `{"field":"b.b","type":"choice","choices":["p","q"],"list":true},`
+        + `{"field":"c.a.a","type":"integer"},{"field":"d","type":"number"},`
+        + `{"field":"c.b","type":"boolean"}]}`,
     ])
 
-    (first, fields) = (join("first"), `{"a":"x","b":{"a":null,"b":[]}}`)
-    path = create(first, fields)
     var world = World {
       rng: random.new(seed),
-      path,
-      clients: [first],
+      path: "",
+      clients: [join("first")],
       steps: [],
-      record: model.from_json(fields),
+      record: Flat(),
     }
 
-    for _ in 0..10 {
+    world.add_record(version: 0)
+    for round in 0..12 {
       world.publish_change()
       world.edit_field(version: world.steps.size)
-      world.edit_field(version: world.rng.below(world.clients.size))
+      world.edit_field(world.pick_version())
+      if round % 2 == 1 { world.delete_record(world.pick_version()) }
       world.check_every_version()
     }
   })

@@ -2,7 +2,7 @@
 // names, in the newest shape, and carries it through the changes one at a time.
 import json { Node, Tree }
 
-// One field's value as a client sees it. The model's fields all hold text or choices.
+// One field's value as a client sees it. Each item is its JSON text, whatever its type.
 pub data Cell { is_list: Bool, items: List<Text> }
 
 // A record's fields, by their dotted paths.
@@ -40,6 +40,18 @@ pub fn carry_forward(record: Flat, step: Step) -> Flat {
   after
 }
 
+// Returns the record in the newest shape, when a client from before `steps` adds it.
+pub fn created(sent: Flat, steps: [Step]) -> Flat {
+  var record = copy sent
+  for step in steps { record = carry_forward(record, step) }
+  record
+}
+
+// Returns whether a client from before `steps` would lose something by copying the record.
+pub fn hides_some(record: Flat, steps: [Step]) -> Bool {
+  created(carry_back(record, steps), steps) != record
+}
+
 pub fn carry_back(record: Flat, steps: [Step]) -> Flat {
   var before = copy record
   for step in steps.reversed() {
@@ -52,7 +64,7 @@ pub fn carry_back(record: Flat, steps: [Step]) -> Flat {
         items: before[path].items.first_items(1),
       }
       :added(path, choice, stand_in) => for edit item in before[path].items {
-        if item == choice { item = stand_in }
+        if item == json.quote(choice) { item = json.quote(stand_in) }
       }
     }
   }
@@ -74,11 +86,11 @@ fn flatten(node: Node, names: [Text], edit record: Flat) {
       flatten(member.value, names + [Text(member.name)], edit record)
     }
   } else if node.as_list() is not none {
-    record[names.join(".")] = Cell { is_list: true, items: node.decode<List<Text>>() }
+    record[names.join(".")] = Cell { is_list: true, items: node.items().map(item => item.json()) }
   } else {
     record[names.join(".")] = Cell {
       is_list: false,
-      items: if node.has_value() { [node.text()] } else { [] },
+      items: if node.has_value() { [node.json()] } else { [] },
     }
   }
 }
@@ -86,7 +98,7 @@ fn flatten(node: Node, names: [Text], edit record: Flat) {
 pub fn to_json(record: Flat) -> Text {
   var tree = json.parse("\{}").tree()
   for path, cell in record {
-    items = cell.items.map(item => Tree.text(item))
+    items = cell.items.map(item => json.parse(item).tree())
     value: Tree = if cell.is_list { :list(items) } else { items.first() else :null }
     expect tree.put_at(path.split('.').list(), value)
   }
