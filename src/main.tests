@@ -493,13 +493,15 @@ fn random_record(edit rng: Rng, client: TestClient) -> Flat {
   record
 }
 
-// Returns a change as it's published, and as the model takes it. Few names are used, so that they
-// often collide, and come back with another meaning.
+// Few names are used, so that they often collide, and come back with another meaning.
+const few_names: List<Text> = ["a", "b", "c", "d", "e"]
+
+// Returns a change as it's published, and as the model takes it.
 fn random_change(edit rng: Rng, field: FieldSpec) -> (Text, Step) {
   names = field.field.split('.').map(name => Text(name))
   depth = rng.below(names.size)
   (groups, source) = (names[..depth], names[..depth + 1].join("."))
-  name = Text(pick(edit rng, ["a", "b", "c", "d", "e"]))
+  name = pick(edit rng, few_names)
   change = json.object().put("kind", "customer")
   match rng.below(if field.choices is none { 3 } else { 6 }) {
     0 => (
@@ -589,6 +591,79 @@ fn World.delete_record(edit self, version: Size) {
   @add_record(@pick_version())
 }
 
+// Returns some JSON values that the field can't have. Any choice that the history may add is among
+// them, unless this version has it.
+fn wrong_items(field: FieldSpec) -> List<Text> {
+  others: List<Text> = match field.value_type {
+    :text => ["7", "true"]
+    :integer => [`"7"`, "1.5", "9007199254740992", "true"]
+    :number => [`"7"`, "1e999", "false"]
+    :boolean => [`"true"`, "0"]
+    :choice =>
+      few_names.map(name => json.quote(name)).filter(it => not samples(field).has(it)) + ["0"]
+  }
+
+  others + ["[]", `{"a":null}`]
+}
+
+// Spoils a valid record in one way, and returns the field that its refusal has to name.
+fn World.spoil(edit self, edit sent: Flat, field: FieldSpec) -> Text {
+  (path, was) = (field.field, copy sent[field.field])
+  names = path.split('.').list()
+  match @rng.below(4) {
+    0 => {  // a list for a single value, or the other way around
+      sent[path] = Cell { is_list: not was.is_list, items: [pick(edit @rng, samples(field))] }
+      return path
+    }
+    1 if names.size > 1 => {  // a value in place of a group
+      group = names[..1 + @rng.below(names.size - 1)].join(".")
+      sent.retain((other, _) => not other.starts_with("{group}."))
+      sent[group] = Cell { is_list: false, items: ["7"] }
+      return group
+    }
+    2 => {  // a path from another version, or else from none
+      other = pick_field(edit @rng, @clients[@pick_version()]).field
+      (stray, unknown) = if model.first_unknown(sent, other) is some(part) {
+        (copy other, part)
+      } else {
+        (Text("z"), Text("z"))
+      }
+
+      sent[stray] = Cell { is_list: false, items: [] }
+      return unknown
+    }
+    else => {}
+  }
+
+  at = if was.is_list { @rng.below(was.items.size + 1) } else { 0 }
+  sent[path].items.insert(at, pick(edit @rng, wrong_items(field)))
+  if was.is_list { "{path}[{at}]" } else { path }
+}
+
+// Sends a record that has one fault, both as an edit and as a new record. Neither may be saved.
+fn World.send_bad_record(edit self, version: Size) {
+  client = @clients[version]
+  var sent = random_record(edit @rng, client)
+  named = @spoil(edit sent, pick_field(edit @rng, client))
+  body = with_fields(model.to_json(sent))
+  for reply in [client.put(@path, body), client.post("/records/customer", body)] {
+    expect refusal(reply) == "422 invalid_field {named}"
+    expect fixed_reasons.any(reason => reply.text_at("message") == "{named}: {reason}")
+  }
+}
+
+// None of these has a name or a choice in it, so a message can't give one away.
+const fixed_reasons: List<Text> = [
+  "must be text",
+  "must be true or false",
+  "must be one of the choices that your version has",
+  "must be an integer from -9007199254740991 to 9007199254740991",
+  "must be a number that fits in a double",
+  "must be a list",
+  "must be an object",
+  "isn't a field in your version",
+]
+
 fn World.pick_version(edit self) -> Size { @rng.below(@clients.size) }
 
 fn World.check_every_version(self) {
@@ -623,6 +698,7 @@ test "any history of changes and writes agrees with the model" (seed: u32) {
       world.publish_change()
       world.edit_field(version: world.steps.size)
       world.edit_field(world.pick_version())
+      world.send_bad_record(world.pick_version())
       if round % 2 == 1 { world.delete_record(world.pick_version()) }
       world.check_every_version()
     }

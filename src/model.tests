@@ -72,6 +72,19 @@ pub fn carry_back(record: Flat, steps: [Step]) -> Flat {
   before
 }
 
+// Returns the start of `path`, as far as its first name that's neither a field nor a group of the
+// record. Returns none if it has no such name, or goes through a field.
+pub fn first_unknown(record: Flat, path: Str) -> Text? {
+  names = path.split('.').list()
+  for count in 1..=names.size {
+    part = names[..count].join(".")
+    if record.has(part) { return none }
+    if not record.any((known, _) => known.starts_with("{part}.")) { return part }
+  }
+
+  none
+}
+
 pub fn from_json(text: Str) -> Flat {
   var record = Flat()
   flatten(json.parse(text).root(), [], edit record)
