@@ -32,7 +32,8 @@ SPEC.md is silent on these. Each says what the service does today.
 - A write that changes nothing keeps its revision. One without `revision` overwrites what the caller
   can see, even if someone has just changed it.
 - List items that an old client sees as the same stand-in are paired off in order. If it sends fewer,
-  the plain ones go first. If it sends some, but too few to keep every newer choice, it gets 409.
+  the last of the plain ones are dropped, and the rest keep their order. If it sends some, but too
+  few to keep every newer choice, it gets 409.
 - An `integer` is within ±(2^53 − 1), and a `number` is rounded to a double, so that any client can
   write them back unchanged.
 - A name is 1 to 64 ASCII letters, digits, underscores or hyphens, a path has up to 8 names, and a

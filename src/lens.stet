@@ -55,6 +55,60 @@ pub spec fn Lens.keeps_hidden(self, stored: [Value], sent: [Value], after: [Valu
   }
 }
 
+// Returns the items that this version sees as `plain`. All but `plain` itself are newer choices.
+spec fn Lens.lookalikes(self, items: [Value], plain: Value) -> [Value] {
+  items.filter(item => @shown_as(item) == plain)
+}
+
+// Returns how many of the `plain` items in `sent` aren't needed to stand for a newer choice.
+spec fn Lens.spare(self, stored: [Value], sent: [Value], plain: Value) -> Int {
+  sent.count(it => it == plain) - stored.count(it => it != plain and @shown_as(it) == plain)
+}
+
+// Returns `items` without any `plain` one after the first `limit`.
+spec fn limited(items: [Value], plain: Value, limit: Int) -> [Value] {
+  claim result.count(it => it == plain) == min(items.count(it => it == plain), max(limit, 0))
+  claim result.size == items.count(it => it != plain) + result.count(it => it == plain)
+  claim every item in result { items.has(item) }
+
+  last = items.last() else return []
+  before = limited(items[..items.size - 1], plain, limit)
+  if last == plain and before.count(it => it == plain) >= limit { before } else { before + [last] }
+}
+
+// Returns the lookalikes of `plain` that an edit keeps. If fewer came back, the ones to drop are
+// the last of those that hide nothing.
+spec fn Lens.kept(self, stored: [Value], sent: [Value], plain: Value) -> [Value] {
+  limited(@lookalikes(stored, plain), plain, @spare(stored, sent, plain))
+}
+
+// Returns what the item `sent[at]` stands for. Items have no ids, so those that look the same are
+// paired off in order, and any that are left over stand for themselves.
+spec fn Lens.paired(self, stored: [Value], sent: [Value], at: Int) -> Value {
+  require 0 <= at < sent.size
+
+  @kept(stored, sent, sent[at]).get(sent[..at].count(it => it == sent[at])) else sent[at]
+}
+
+// Returns whether `after` is exactly what an edit has to store. That's each item that was sent, as
+// what it stands for, and then the items that this version doesn't see.
+pub spec fn Lens.is_merge(self, stored: [Value], sent: [Value], after: [Value]) -> Bool {
+  seen = if @is_list { stored.size } else { min(stored.size, 1) }
+  after.size == sent.size + stored.size - seen
+    and after[sent.size..] == stored[seen..]
+    and every at in 0..sent.size { after[at] == @paired(stored[..seen], sent, at) }
+}
+
+// Returns whether an edit is one of the two that NOTES.md refuses. It clears a value that has items
+// behind it, or it has a stand-in fewer times than there are newer choices behind that.
+pub spec fn Lens.would_erase(self, stored: [Value], sent: [Value]) -> Bool {
+  if @is_list {
+    any plain in sent { @spare(stored, sent, plain) < 0 }
+  } else {
+    sent.size == 0 and stored.size > 1
+  }
+}
+
 pub fn Lens.show(self, stored: [Value]) -> List<Value> {
   // A client is never shown a newer choice, or a list where it expects one value.
   claim if has_choices_below(stored, @choice_count()) { @can_express(result) }
@@ -74,7 +128,11 @@ pub fn Lens.merge(self, stored: [Value], sent: [Value]) -> List<Value> {
   claim if succeeds and @can_express(sent) { @show(result) == sent }
   claim if succeeds and @can_express(sent) { @keeps_hidden(stored, sent, result) }
 
-  // If nothing is hidden, an edit is never refused.
+  // Each newer choice ends up where its stand-in was sent.
+  claim if succeeds and sent != @show(stored) { @is_merge(stored, sent, result) }
+
+  // An edit is refused only if it can't keep what's hidden, and so never if nothing is.
+  claim if fails { @would_erase(stored, sent) }
   claim if @can_express(stored) { succeeds and result == sent }
 
   if sent == @show(stored) { return copy stored }
@@ -85,8 +143,7 @@ pub fn Lens.merge(self, stored: [Value], sent: [Value]) -> List<Value> {
   @restore_choices(visible, sent) + hidden
 }
 
-// Returns `sent`, with each stand-in turned back into the choice that it stood for. Items have no
-// ids, so those that look the same are paired off in order.
+// Returns `sent`, with each stand-in turned back into the choice that it stood for.
 fn Lens.restore_choices(self, stored: [Value], sent: [Value]) -> List<Value> {
   claim if succeeds { result.size == sent.size }
   claim if succeeds {
@@ -101,20 +158,29 @@ fn Lens.restore_choices(self, stored: [Value], sent: [Value]) -> List<Value> {
     }
   }
 
+  claim if succeeds {
+    every i in 0..sent.size { result[i] == @paired(stored, sent, i) }
+  }
+
+  claim if fails {
+    any plain in sent { @spare(stored, sent, plain) < 0 }
+  }
+
   claim if not stored.any(value => @is_disguised(value)) { succeeds and result == sent }
 
   if not stored.any(value => @is_disguised(value)) { return copy sent }
 
-  // If fewer of some lookalikes came back, the ones to drop are those that hide nothing.
-  shown = stored.map(value => @shown_as(value))
-  var unpaired = stored.filter(value => {
-    @is_disguised(value) or sent.count(it => it == value) >= shown.count(it => it == value)
-  })
-
+  var unpaired = @without_surplus(stored, sent)
   var restored = List<Value>()
   for done, value in sent {
     invariant restored.size == done
     invariant every i in 0..done { restored[i] == sent[i] or @shown_as(restored[i]) == sent[i] }
+    invariant every i in 0..done { restored[i] == @paired(stored, sent, i) }
+    invariant every plain: Value {
+      all = @kept(stored, sent, plain)
+      @lookalikes(unpaired, plain) == all[min(sent[..done].count(it => it == plain), all.size)..]
+    }
+
     invariant every kept in stored {
       if @is_disguised(kept) {
         restored.count(it => it == kept) + unpaired.count(it => it == kept)
@@ -123,13 +189,91 @@ fn Lens.restore_choices(self, stored: [Value], sent: [Value]) -> List<Value> {
     }
 
     match unpaired.find_where(it => @shown_as(it) == value) {
-      some(at) => restored.push(unpaired.remove(at))
+      some(at) => {
+        prove every plain: Value {
+          @lookalikes(unpaired, plain)
+            == (if plain == value { [unpaired[at]] } else { [] })
+              + @lookalikes(unpaired.without(at), plain)
+        } by {
+          @first_lookalike(unpaired, at, plain)
+        }
+
+        restored.push(unpaired.remove(at))
+      }
       none => restored.push(value)
     }
   }
 
-  if unpaired.any(value => sent.has(@shown_as(value))) { fail Erasure.drops_hidden_choice }
+  if unpaired.first_where(value => sent.has(@shown_as(value))) is some(left_over) {
+    spec plain = @shown_as(left_over)
+    prove @lookalikes(unpaired, plain).size > 0
+    prove sent[..sent.size].count(it => it == plain) == sent.count(it => it == plain)
+    prove @kept(stored, sent, plain).size > sent.count(it => it == plain)
+    prove @lookalikes(stored, plain).count(it => it != plain)
+      == stored.count(it => it != plain and @shown_as(it) == plain)
+    prove @spare(stored, sent, plain) < 0
+    fail Erasure.drops_hidden_choice
+  }
+
   restored
+}
+
+// Returns the stored items, less the plain ones that `sent` has no place for.
+fn Lens.without_surplus(self, stored: [Value], sent: [Value]) -> List<Value> {
+  claim every plain: Value { @lookalikes(result, plain) == @kept(stored, sent, plain) }
+  claim every value in stored {
+    if @is_disguised(value) {
+      result.count(it => it == value) == stored.count(it => it == value)
+    }
+  }
+
+  var kept = List<Value>()
+  for done, value in stored {
+    invariant every plain: Value {
+      @lookalikes(kept, plain)
+        == limited(@lookalikes(stored[..done], plain), plain, @spare(stored, sent, plain))
+    }
+
+    invariant every newer: Value {
+      if @is_disguised(newer) {
+        kept.count(it => it == newer) == stored[..done].count(it => it == newer)
+      }
+    }
+
+    prove if not @is_disguised(value) {
+      @lookalikes(kept, value).count(it => it == value) == kept.count(it => it == value)
+    }
+
+    if @is_disguised(value) {
+      kept.push(value)
+    } else {
+      standing_in = stored.count(it => it != value and @shown_as(it) == value)
+      if kept.count(it => it == value) + standing_in < sent.count(it => it == value) {
+        kept.push(value)
+      }
+    }
+  }
+
+  kept
+}
+
+// Removing the first of some lookalikes leaves the rest of them, and all others, in order.
+proof fn Lens.first_lookalike(self, items: [Value], at: Int, plain: Value) {
+  require 0 <= at < items.size
+  require every i in 0..at { @shown_as(items[i]) != @shown_as(items[at]) }
+
+  claim @lookalikes(items, plain)
+    == (if plain == @shown_as(items[at]) { [items[at]] } else { [] })
+      + @lookalikes(items.without(at), plain)
+
+  prove items == items[..at] + [items[at]] + items[at + 1..]
+  prove @lookalikes(items, plain)
+    == @lookalikes(items[..at], plain)
+      + @lookalikes([items[at]], plain)
+      + @lookalikes(items[at + 1..], plain)
+  prove @lookalikes(items.without(at), plain)
+    == @lookalikes(items[..at], plain) + @lookalikes(items[at + 1..], plain)
+  prove @lookalikes(items[..at], @shown_as(items[at])).size == 0
 }
 
 fn Lens.visible(self, stored: [Value]) -> [Value] {

@@ -57,3 +57,10 @@ test "a list's newer choices survive reordering, insertion and removal of duplic
   expect lens.merge(spell("xyb"), spell("b")) == spell("b")
   expect lens.merge(spell(each("xy", "xx", "axy")), spell("a")) fails :drops_hidden_choice
 }
+
+test "removing one of several lookalikes leaves the others in order" {
+  lens = knowing(2, is_list: true)
+  expect lens.merge(spell("aax"), spell("aa")) == spell("ax")
+  expect lens.merge(spell("axaya"), spell("abaa")) == spell("abxy")
+  expect lens.merge(spell("axaya"), spell("aaaa")) == spell("axay")
+}

@@ -543,29 +543,19 @@ fn World.edit_field(edit self, version: Size) {
 
   var sent = model.carry_back(@record, since)
   newest_path = model.path_after(since, field.field)
-  was = copy @record[newest_path].items
-  hides_some = sent[field.field].items != was
+  merged = model.merged(@record[newest_path].items, sent[field.field], items)
   sent[field.field].items = items
 
   reply = client.put(@path, with_fields(model.to_json(sent)))
   if field.required and items.is_empty() {
     expect refusal(reply) == "422 invalid_field {field.field}"
-  } else if reply.status() != 200 {
-    expect hides_some and refusal(reply) == "409 would_erase {field.field}"
-  } else {
-    now = model.from_json(@clients[@steps.size].get(@path).json_at("fields"))[newest_path].items
-    expect field.list or was.size <= 1 or now[1..] == was[1..]
-    for item in if field.list { was[..] } else { was.first_items(1) } {
-      var alone = copy @record
-      alone[newest_path].items = [item]
-      shown = model.carry_back(alone, since)[field.field].items[0]
-      if shown != item and items.has(shown) {
-        expect now.count(it => it == item) >= was.count(it => it == item)
-      }
-    }
-
+  } else if merged is some(now) {
     @record[newest_path].items = now
+    expect reply.status() == 200 and model.from_json(reply.json_at("fields")) == sent
+    expect model.from_json(@clients[@steps.size].get(@path).json_at("fields")) == @record
     expect model.carry_back(@record, since) == sent
+  } else {
+    expect refusal(reply) == "409 would_erase {field.field}"
   }
 }
 

@@ -72,6 +72,29 @@ pub fn carry_back(record: Flat, steps: [Step]) -> Flat {
   before
 }
 
+// Returns a field's items after a client that's shown `seen` for `stored` sends `sent`, or none if
+// the edit is refused. It follows NOTES.md.
+pub fn merged(stored: [Text], seen: Cell, sent: [Text]) -> List<Text>? {
+  behind = stored[seen.items.size..]
+  if sent.is_empty() and not behind.is_empty() { return none }
+
+  var pairs = List.filled_by(seen.items.size, at => (copy seen.items[at], copy stored[at]))
+  for item in sent {
+    while pairs.count(pair => pair.0 == item) > sent.count(it => it == item) {
+      _ = pairs.remove(try pairs.find_last_where(pair => pair.1 == item))
+    }
+  }
+
+  var items = List<Text>()
+  for item in sent {
+    items.push(
+      if pairs.find_where(pair => pair.0 == item) is some(at) { pairs.remove(at).1 } else { item }
+    )
+  }
+
+  items + behind
+}
+
 // Returns the start of `path`, as far as its first name that's neither a field nor a group of the
 // record. Returns none if it has no such name, or goes through a field.
 pub fn first_unknown(record: Flat, path: Str) -> Text? {

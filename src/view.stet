@@ -63,11 +63,22 @@ pub fn View.merge(self, stored: Contents, sent: Contents) -> Contents {
     }
   }
 
+  // Any other field is stored as it was sent, with each newer choice where its stand-in was.
+  claim if succeeds {
+    every at, lens in @lenses {
+      if sent[at] != lens.show(stored[at]) { lens.is_merge(stored[at], sent[at], result[at]) }
+    }
+  }
+
   // If nothing is hidden, an edit is never refused.
   claim if @can_express(stored) { succeeds and result == sent }
 
-  // A refusal names a field as this version does.
-  claim if fails WouldErase { path, .. } { @shape.fields.any(field => field.path == path) }
+  // A refusal names a field as this version does, and one whose edit can't keep what's hidden.
+  claim if fails WouldErase { path, .. } {
+    any at, field in @shape.fields {
+      field.path == path and @lenses[at].would_erase(stored[at], sent[at])
+    }
+  }
 
   var merged = Contents()
   for at, lens in @lenses {
