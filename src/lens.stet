@@ -15,17 +15,41 @@ pub table Erasure     | message: Literal {
 
 // `own` is the field as the version has it, and `newest` is the field as it is today.
 pub fn Lens.new(own: Field, newest: Field) -> Lens {
-  claim result.is_list == own.is_list and result.known == own.choices.size
-  claim result.choice_count() == newest.choices.size
+  claim result.is_between(own, newest)
 
   known = own.choices.size
   var stand_ins = List<Size>()
-  for choice in newest.choices[known..] {
+  for done, choice in newest.choices[known..] {
+    invariant stand_ins.size == done
+    invariant every at, stand_in in stand_ins {
+      stand_in < known and stand_in == newest.shown_choice(known + at, known)
+    }
+
     older = choice.stand_in else panic("a choice that was added has a stand-in")
     stand_ins.push(if older < known { older } else { stand_ins[older - known] })
   }
 
   Lens { is_list: own.is_list, known, stand_ins }
+}
+
+pub spec fn Lens.is_between(self, own: Field, newest: Field) -> Bool {
+  @is_list == own.is_list
+    and @known == own.choices.size
+    and @choice_count() == newest.choices.size
+    and every at, stand_in in @stand_ins { stand_in == newest.shown_choice(@known + at, @known) }
+}
+
+// Returns whether `shown` is what a version that has the field as `own` should see of `stored`. It
+// goes by the fields alone, so a mistake in a Lens can't change what it says.
+pub spec fn is_shown(own: Field, newest: Field, stored: [Value], shown: [Value]) -> Bool {
+  shown.size == (if own.is_list { stored.size } else { min(stored.size, 1) })
+    and every at, value in shown {
+      if stored[at] is :choice(number) {
+        value is :choice(older) and older == newest.shown_choice(number, own.choices.size)
+      } else {
+        value == stored[at]
+      }
+    }
 }
 
 pub spec fn Lens.choice_count(self) -> Int { @known + @stand_ins.size }
@@ -112,6 +136,13 @@ pub spec fn Lens.would_erase(self, stored: [Value], sent: [Value]) -> Bool {
 pub fn Lens.show(self, stored: [Value]) -> List<Value> {
   // A client is never shown a newer choice, or a list where it expects one value.
   claim if has_choices_below(stored, @choice_count()) { @can_express(result) }
+
+  // A newer choice is shown as its own stand-in, and any other value as it is.
+  claim every own: Field {
+    every newest: Field {
+      if @is_between(own, newest) { is_shown(own, newest, stored, result) }
+    }
+  }
 
   // Nothing is hidden from a version that could show it.
   claim if @can_express(stored) { result == stored }

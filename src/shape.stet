@@ -44,6 +44,18 @@ pub fn Field.choice_named(self, name: Str) -> Size? {
   @choices.find_where(choice => choice.name == name)
 }
 
+// Returns the choice that's shown for `number` to a version that has only the first `known`. That's
+// its stand-in, or that one's own stand-in if it's newer too.
+pub spec fn Field.shown_choice(self, number: Int, known: Int) -> Int {
+  decreases max(number, 0)
+
+  if number >= known and @choices.get(number)?.stand_in is some(older) and older < number {
+    @shown_choice(older, known)
+  } else {
+    number
+  }
+}
+
 // Returns whether `path` is `group` itself, or is anywhere inside it.
 pub fn is_within(path: Str, group: Str) -> Bool {
   path.starts_with(group) and (path.size == group.size or path[group.size] == '.')

@@ -3,22 +3,29 @@
 // The changes since that version aren't replayed one at a time. Those that move a field need no
 // work, since stored values have no names. The others add up to one Lens for each field.
 import time { Date }
-import ./lens { Erasure, Lens, has_choices_below }
+import ./lens { Erasure, Lens, has_choices_below, is_shown }
 import ./shape { Shape }
 import ./values { Contents }
 
-pub type View { pub readonly date: Date, pub readonly shape: Shape, lenses: List<Lens> }
-  claim @lenses.size == @shape.fields.size
-  claim every at, field in @shape.fields {
-    @lenses[at].is_list == field.is_list and @lenses[at].known == field.choices.size
-  }
+pub type View {
+  pub readonly date: Date,
+  pub readonly shape: Shape,
+  pub readonly newest: ProofOnly<Shape>,
+  lenses: List<Lens>,
+}
+  claim @lenses.size == @shape.fields.size == @newest.fields.size
+  claim every at, lens in @lenses { lens.is_between(@shape.fields[at], @newest.fields[at]) }
 
 pub data WouldErase { path: Text, erasure: Erasure }
 
 // `shape` is the kind's shape on that date, and `newest` is its shape today.
 pub fn View.new(date: Date, take shape: Shape, newest: Shape) -> View {
+  require shape.fields.size == newest.fields.size
+
+  claim result.date == date and result.shape == old shape and result.newest == newest
+
   lenses = List.filled_by(shape.fields.size, at => Lens(shape.fields[at], newest.fields[at]))
-  View { date, shape, lenses }
+  View { date, shape, newest: proof_only(newest), lenses }
 }
 
 // Returns whether these contents could have come from a client of this version.
@@ -33,6 +40,9 @@ pub fn View.show(self, stored: Contents) -> Contents {
   claim result.size == stored.size
   claim every at, lens in @lenses { result[at] == lens.show(stored[at]) }
 
+  // A newer choice is shown as its own stand-in, and a list as its first item if it has to be.
+  claim every at, own in @shape.fields { is_shown(own, @newest.fields[at], stored[at], result[at]) }
+
   // A client is never shown a newer choice, or a list where it expects one value.
   claim if every at, lens in @lenses { has_choices_below(stored[at], lens.choice_count()) } {
     @can_express(result)
@@ -41,7 +51,18 @@ pub fn View.show(self, stored: Contents) -> Contents {
   List.filled_by(@lenses.size, at => @lenses[at].show(stored[at]))
 }
 
-pub fn View.sees_all(self, stored: Contents) -> Bool { @show(stored) == stored }
+// Returns whether the record has neither a newer choice nor an item behind a single value.
+pub fn View.sees_all(self, stored: Contents) -> Bool {
+  require stored.size == @shape.fields.size
+
+  claim if every at, field in @newest.fields { has_choices_below(stored[at], field.choices.size) } {
+    result == every at, own in @shape.fields {
+      (own.is_list or stored[at].size <= 1) and has_choices_below(stored[at], own.choices.size)
+    }
+  }
+
+  @show(stored) == stored
+}
 
 // Carries an edit forward from this version, and returns what to store.
 pub fn View.merge(self, stored: Contents, sent: Contents) -> Contents {
