@@ -2,7 +2,7 @@
 import json { Json }
 import ./shape {
   Choice, ChoiceName, Field, FieldPath, Name, Shape, ValueType, is_within, max_choices, max_fields,
-  overlap,
+  overlap, are_apart, has_distinct_names, lies_in,
 }
 
 pub type Change =
@@ -75,6 +75,11 @@ pub fn Change.applied_to(self, take before: Shape?) -> Shape {
   // This is why a stored record never has to be rewritten.
   claim if succeeds and old before is some(was) { only_widens(was, result) }
 
+  // No change leaves two paths overlapping, or two choices with one name.
+  claim if succeeds and (old before is none or (old before is some(was) and was.is_unambiguous())) {
+    result.is_unambiguous()
+  }
+
   var shape = before else {
     :add_kind(add) = self else fail Refusal.unknown_kind
     return new_shape(add.fields)
@@ -118,6 +123,9 @@ fn split_path(path: Str) -> (Str, Str) {
 
 // Moves a field, or every field of a group.
 fn move(edit shape: Shape, source: Str, to: Str) {
+  claim if succeeds and are_apart(old shape.fields) { are_apart(shape.fields) }
+
+  spec was = shape.fields
   if not shape.fields.any(field => is_within(field.path, source)) { fail Refusal.unknown_field }
   if to == source
       or shape.fields.any(field => not is_within(field.path, source) and overlap(field.path, to)) {
@@ -129,9 +137,38 @@ fn move(edit shape: Shape, source: Str, to: Str) {
       field.path = FieldPath.of(to + field.path[source.size..]) else fail Refusal.too_deep
     }
   }
+
+  prove every at, field in shape.fields {
+    field.path.bytes == moved(was[at].path.bytes, source.bytes, to.bytes)
+  }
+
+  prove every i, one in was {
+    every j, other in was {
+      if not lies_in(one.path.bytes, other.path.bytes) {
+        not lies_in(shape.fields[i].path.bytes, shape.fields[j].path.bytes)
+      }
+    }
+  } by {
+    stay_apart(one.path.bytes, other.path.bytes, source.bytes, to.bytes)
+  }
+}
+
+spec fn moved(path: [u8], source: [u8], to: [u8]) -> [u8] {
+  if lies_in(path, source) { to + path[source.size..] } else { path }
+}
+
+// Two paths that move together keep their difference, and one that moves alone goes where the other
+// isn't.
+proof fn stay_apart(one: [u8], other: [u8], source: [u8], to: [u8]) {
+  require lies_in(one, source) or not (lies_in(one, to) or lies_in(to, one))
+  require lies_in(other, source) or not (lies_in(other, to) or lies_in(to, other))
+
+  claim if lies_in(moved(one, source, to), moved(other, source, to)) { lies_in(one, other) }
 }
 
 fn new_shape(specs: [FieldSpec]) -> Shape {
+  claim if succeeds { result.is_unambiguous() }
+
   if specs.size > max_fields { fail Refusal.too_many_fields }
 
   var fields = List<Field>()
@@ -145,6 +182,8 @@ fn new_shape(specs: [FieldSpec]) -> Shape {
 }
 
 fn FieldSpec.to_field(self) -> Field {
+  claim if succeeds { result.path == @field and has_distinct_names(result.choices) }
+
   names = @choices else []
   if (@value_type is :choice) == names.is_empty() { fail Refusal.needs_choices }
   if Set.of(names).size < names.size { fail Refusal.choice_exists }

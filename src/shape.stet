@@ -56,8 +56,30 @@ pub spec fn Field.shown_choice(self, number: Int, known: Int) -> Int {
   }
 }
 
+// Returns whether a record of this shape has just one reading as JSON: no two of its fields need
+// the same place, and no two of a field's choices have the same name.
+pub spec fn Shape.is_unambiguous(self) -> Bool {
+  are_apart(@fields) and every field in @fields { has_distinct_names(field.choices) }
+}
+
+pub spec fn are_apart(fields: [Field]) -> Bool {
+  every i, one in fields {
+    every j, other in fields { i == j or not lies_in(one.path.bytes, other.path.bytes) }
+  }
+}
+
+pub spec fn has_distinct_names(choices: [Choice]) -> Bool {
+  every j, later in choices {
+    every i in 0..j { choices[i].name != later.name }
+  }
+}
+
+pub spec fn lies_in(path: [u8], group: [u8]) -> Bool { (group + ['.']).is_prefix_of(path + ['.']) }
+
 // Returns whether `path` is `group` itself, or is anywhere inside it.
 pub fn is_within(path: Str, group: Str) -> Bool {
+  claim result == lies_in(path.bytes, group.bytes)
+
   path.starts_with(group) and (path.size == group.size or path[group.size] == '.')
 }
 
