@@ -3,6 +3,7 @@ import error
 import time { Date }
 import server/saved_state { Tx }
 import server/store
+import ./callers { designer_role }
 import ./changes { Change }
 import ./shape { Shape }
 import ./values { Contents }
@@ -36,10 +37,19 @@ pub State is store.Tables
 pub const database = saved_state.Database<State>.new()
 
 // Returns the date of the newest version, or none if nothing has been published.
-pub fn State.current_date(self) -> Date? { @versions.all().reversed().limit(1).keys().first() }
+pub fn State.current_date(self) -> Date? {
+  claim if result is some(current) { @versions.row(current) is not none }
+  claim every date: Date {
+    if @versions.row(date) is not none { result is some(current) and date <= current }
+  }
+
+  @versions.all().reversed().limit(1).keys().first()
+}
 
 // Returns whether `date` is later than every published version's.
 pub fn State.is_new_date(self, date: Date) -> Bool {
+  claim result == every published: Date { @versions.row(published) is none or published < date }
+
   current = @current_date() else return true
   date > current
 }
@@ -83,7 +93,19 @@ pub State is saved_state.Stored {
       before.versions,
       (date, _, _) => before.is_new_date(date),
     ) and shapes.all_changes(before.shapes, ((_, date), _, _) => before.is_new_date(date))
-    tx.guard_rule("history is only added to", history_is_fixed)
+    kept_history = tx.keeps_rule("history is only added to", history_is_fixed)
+    proved require kept_history
+
+    only_designers =
+      tx.role >= designer_role or clients.all_changes(before.clients, (_, _, _) => false)
+    kept_clients = tx.keeps_rule("only a designer adds, moves or removes a client", only_designers)
+    proved require kept_clients
+
+    designers_publish = tx.role >= designer_role
+      or (versions.all_changes(before.versions, (_, _, _) => false)
+        and shapes.all_changes(before.shapes, (_, _, _) => false))
+    kept_publishers = tx.keeps_rule("only a designer publishes", designers_publish)
+    proved require kept_publishers
 
     pins_exist =
       clients.all_new_values(before.clients, it => it.pinned_to, date => versions.has(date))

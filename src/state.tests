@@ -6,14 +6,16 @@ fn june(day: Int) -> Date { Date.of(2026, 6, day) else panic("not a day in June"
 const version = Version { published_at: Moment.epoch(), changes: [] }
 const no_fields = Shape { fields: [] }
 
-// Returns whether the rules allow `change`, in a state with a version from June 10.
-fn allows(change: fn(edit State)) -> Bool {
+// Returns whether the rules allow `change`, in a state with two versions, from June 1 and June 10.
+fn allows(change: fn(edit State), role: Int = designer_role) -> Bool {
   var before = State {}
+  before.versions.insert(june(1), version)
   before.versions.insert(june(10), version)
+  before.clients.insert("ann", Client { ..client_on(june(10)), key_hash: "01" })
   before.shapes.insert(("k", june(10)), no_fields)
   before.records.insert(("k", "r"), Record { revision: 1, contents: [[]] })
 
-  var after = copy before, tx = saved_state.fake_tx("", Moment.epoch())
+  var after = copy before, tx = saved_state.fake_tx("", Moment.epoch(), role)
   change(edit after)
   saved_state.run_rules(before, after, edit tx)
   tx.broken_rule is none
@@ -23,6 +25,11 @@ test "history is only added to" {
   expect allows(state => state.versions.insert(june(11), version))
   expect not allows(state => state.versions.insert(june(9), version))
   expect not allows(state => state.versions.remove(june(10)))
+  expect not allows(state => state.versions.put(june(10), Version {
+    ..version,
+    published_at: june(2).start_of_day(),
+  }))
+
   expect allows(state => state.shapes.insert(("k", june(11)), no_fields))
   expect not allows(state => state.shapes.insert(("new", june(10)), no_fields))
   expect not allows(state => state.shapes.remove(("k", june(10))))
@@ -35,6 +42,19 @@ fn client_on(pinned_to: Date) -> Client {
 test "a client is pinned to a published version" {
   expect allows(state => state.clients.insert("c", client_on(june(10))))
   expect not allows(state => state.clients.insert("c", client_on(june(11))))
+}
+
+test "only a designer adds, moves or removes a client" {
+  role = each(0, designer_role)
+  is_designer = role == designer_role
+  expect allows(state => state.clients.insert("c", client_on(june(10))), role) == is_designer
+  expect allows(state => state.clients.put("ann", client_on(june(1))), role) == is_designer
+  expect allows(state => state.clients.remove("ann"), role) == is_designer
+}
+
+test "only a designer publishes" {
+  expect not allows(state => state.versions.insert(june(11), version), role: 0)
+  expect not allows(state => state.shapes.insert(("k", june(11)), no_fields), role: 0)
 }
 
 fn may_save(record: Record) -> Bool { allows(state => state.records.put(("k", "r"), record)) }

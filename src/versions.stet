@@ -3,6 +3,7 @@ import error
 import json { Json }
 import time { Date }
 import server/http { Created, Request, Response }
+import server/store
 import server/verbs { Verbs }
 import ./callers { Designer }
 import ./changes { Change, FieldSpec, describe }
@@ -27,14 +28,35 @@ fn reply(date: Date, version: Version) -> VersionReply {
 fn publish(designer: Designer, request: Request, new: NewVersion) -> Response {
   database.write(request, designer, (state, tx) => {
     check_date(state, new.date, today: time.date(tx.now))
-    for kind, changed in changed_shapes(state, new) {
-      state.shapes.insert((kind, new.date), changed)
-    }
-
+    add_shapes(edit state.shapes, new.date, changed_shapes(state, new))
     version = Version { published_at: tx.now, changes: new.changes }
     state.versions.insert(new.date, version)
     Created(reply(new.date, version)).respond()
   })
+}
+
+fn add_shapes(
+  edit shapes: store.Table<(Text, Date), Shape>,
+  date: Date,
+  changed: Map<Text, Shape>,
+) {
+  claim every key: (Text, Date) {
+    shapes.row(key)
+      == if key.1 == date and changed.has(key.0) {
+        changed.get(key.0)
+      } else {
+        (old shapes).row(key)
+      }
+  }
+
+  for kind, shape in changed {
+    invariant every key: (Text, Date) {
+      is_done = key.1 == date and changed.has(key.0) and not _rest.has(key.0)
+      shapes.row(key) == if is_done { changed.get(key.0) } else { (old shapes).row(key) }
+    }
+
+    shapes.insert((kind, date), shape)
+  }
 }
 
 fn check_date(state: State, date: Date, today: Date) {
