@@ -59,21 +59,10 @@ pub fn Change.kind(self) -> Str {
   }
 }
 
-// Returns whether each field is still in its position, and still accepts all of its old values.
-spec fn only_widens(before: Shape, after: Shape) -> Bool {
-  after.fields.size == before.fields.size and every at, was in before.fields {
-    now = after.fields[at]
-    now.value_type == was.value_type
-      and now.is_required == was.is_required
-      and (now.is_list or not was.is_list)
-      and now.choices.starts_with(was.choices)
-  }
-}
-
 // Returns the shape that the change's kind has afterward. `before` is none for a new kind.
 pub fn Change.applied_to(self, take before: Shape?) -> Shape {
   // This is why a stored record never has to be rewritten.
-  claim if succeeds and old before is some(was) { only_widens(was, result) }
+  claim if succeeds and old before is some(was) { result.widens(was) }
 
   // No change leaves two paths overlapping, or two choices with one name.
   claim if succeeds and (old before is none or (old before is some(was) and was.is_unambiguous())) {

@@ -56,6 +56,22 @@ pub spec fn Field.shown_choice(self, number: Int, known: Int) -> Int {
   }
 }
 
+// Returns whether each field is still in its position and accepts all of its old values, and each
+// added choice has an earlier one as its stand-in. This only checks changes, and never makes one.
+pub fn Shape.widens(self, before: Shape) -> Bool {
+  @fields.size == before.fields.size and every at, was in before.fields { @fields[at].widens(was) }
+}
+
+pub fn Field.widens(self, was: Field) -> Bool {
+  @value_type == was.value_type
+    and @is_required == was.is_required
+    and (@is_list or not was.is_list)
+    and @choices.first_items(was.choices.size) == was.choices
+    and every number in was.choices.size..@choices.size {
+      @choices[number].stand_in is some(older) and older < number
+    }
+}
+
 // Returns whether a record of this shape has just one reading as JSON: no two of its fields need
 // the same place, and no two of a field's choices have the same name.
 pub spec fn Shape.is_unambiguous(self) -> Bool {

@@ -54,13 +54,47 @@ pub fn State.is_new_date(self, date: Date) -> Bool {
   date > current
 }
 
+// Returns whether `shape` is the kind's latest from `date` or earlier.
+pub spec fn State.has_shape_on(self, kind: Str, date: Date, shape: Shape) -> Bool {
+  any since: Date {
+    since <= date and @shapes.row((kind, since)) == some(shape) and every later: Date {
+      if since < later <= date { @shapes.row((kind, later)) is none }
+    }
+  }
+}
+
+pub spec fn State.has_newest_shape(self, kind: Str, shape: Shape) -> Bool {
+  any since: Date {
+    @shapes.row((kind, since)) == some(shape) and every later: Date {
+      if since < later { @shapes.row((kind, later)) is none }
+    }
+  }
+}
+
 // Returns none if the kind didn't exist yet on that date.
 pub fn State.shape_on(self, kind: Str, date: Date) -> Shape? {
-  @shapes.all().under(kind).through((kind, date)).reversed().limit(1).values().first()
+  claim if result is some(shape) {
+    @has_shape_on(kind, date, shape)
+  } else {
+    every since: Date { since > date or @shapes.row((kind, since)) is none }
+  }
+
+  // This steps over the later rows, since the prover can't follow `through` on a date.
+  for row in @shapes.all().under(kind).reversed() {
+    if row.key().1 <= date { return row.value() }
+  }
+
+  none
 }
 
 pub fn State.newest_shape(self, kind: Str) -> Shape? {
-  @shapes.all().under(kind).reversed().limit(1).values().first()
+  claim if result is some(shape) {
+    @has_newest_shape(kind, shape)
+  } else {
+    every since: Date { @shapes.row((kind, since)) is none }
+  }
+
+  @shapes.get(try @shapes.all().under(kind).reversed().limit(1).keys().first())
 }
 
 // Returns the shape of each kind that existed on that date.
@@ -76,6 +110,26 @@ pub fn State.shapes_on(self, date: Date) -> Map<Text, Shape> {
 }
 
 pub fn State.clients_on(self, date: Date) -> Int { @clients.count_by(it => it.pinned_to, date) }
+
+// What's true of all the rows together. It holds in a new store, and every change is proved to keep
+// it true, so the claims about records can start from it.
+pub spec fn State.is_valid(self) -> Bool { @has_valid_shapes() }
+
+// Each shape belongs to a published version, is unambiguous, and widens all of its kind's earlier
+// ones.
+pub spec fn State.has_valid_shapes(self) -> Bool {
+  every kind: Text {
+    every date: Date {
+      if @shapes.row((kind, date)) is some(shape) {
+        @versions.row(date) is not none and shape.is_unambiguous() and every earlier: Date {
+          if earlier < date and @shapes.row((kind, earlier)) is some(was) { shape.widens(was) }
+        }
+      }
+    }
+  }
+}
+
+pub proof fn new_state_is_valid() { claim State {}.is_valid() }
 
 pub State is saved_state.Stored {
   // A client may be removed while one of its requests is running.
@@ -107,6 +161,14 @@ pub State is saved_state.Stored {
     kept_publishers = tx.keeps_rule("only a designer publishes", designers_publish)
     proved require kept_publishers
 
+    shapes_widen = shapes.all_changes(before.shapes, ((kind, _), _, new_shape) => {
+      (some(was), some(now)) = (before.newest_shape(kind), new_shape) else return true
+      now.widens(was)
+    })
+
+    kept_widening = tx.keeps_rule("a kind's new shape widens the one before", shapes_widen)
+    proved require kept_widening
+
     pins_exist =
       clients.all_new_values(before.clients, it => it.pinned_to, date => versions.has(date))
     kept_pins = tx.keeps_rule("a client is pinned to a published version", pins_exist)
@@ -120,5 +182,9 @@ pub State is saved_state.Stored {
     kept_revisions =
       tx.keeps_rule("a revision rises when its record changes, and only then", counts_edits)
     proved require kept_revisions
+
+    if not tx.skips_proof {
+      proved require if before.is_valid() { after.is_valid() }
+    }
   }
 }

@@ -1,5 +1,6 @@
 // Each test breaks a rule in `State.rules` on purpose, so that it's noticed if the rule is
 // weakened.
+import ./shape { Choice, Field }
 
 fn june(day: Int) -> Date { Date.of(2026, 6, day) else panic("not a day in June") }
 
@@ -13,6 +14,7 @@ fn allows(change: fn(edit State), role: Int = designer_role) -> Bool {
   before.versions.insert(june(10), version)
   before.clients.insert("ann", Client { ..client_on(june(10)), key_hash: "01" })
   before.shapes.insert(("k", june(10)), no_fields)
+  before.shapes.insert(("s", june(10)), Shape { fields: [status] })
   before.records.insert(("k", "r"), Record { revision: 1, contents: [[]] })
 
   var after = copy before, tx = saved_state.fake_tx("", Moment.epoch(), role)
@@ -50,6 +52,38 @@ test "only a designer adds, moves or removes a client" {
   expect allows(state => state.clients.insert("c", client_on(june(10))), role) == is_designer
   expect allows(state => state.clients.put("ann", client_on(june(1))), role) == is_designer
   expect allows(state => state.clients.remove("ann"), role) == is_designer
+}
+
+const status = Field {
+  path: "status",
+  value_type: :choice,
+  is_required: false,
+  is_list: true,
+  choices: [Choice { name: "a" }],
+}
+
+fn may_follow_status(fields: [Field]) -> Bool {
+  allows(state => state.shapes.insert(("s", june(11)), Shape { fields }))
+}
+
+fn with_choices(choices: [Choice]) -> Field { Field { ..status, choices } }
+
+test "a kind's new shape widens the one before" {
+  expect may_follow_status([Field { ..status, path: "renamed" }])
+  expect may_follow_status([with_choices(status.choices + [Choice { name: "b", stand_in: 0 }])])
+  expect not may_follow_status([])
+    and not may_follow_status([status, Field { ..status, path: "b" }])
+  expect not may_follow_status([
+    each(
+      Field { ..status, value_type: :text },
+      Field { ..status, is_required: true },
+      Field { ..status, is_list: false },
+      with_choices([]),
+      with_choices([Choice { name: "b" }]),
+      with_choices(status.choices + [Choice { name: "b" }]),
+      with_choices(status.choices + [Choice { name: "b", stand_in: 1 }]),
+    ),
+  ])
 }
 
 test "only a designer publishes" {

@@ -28,11 +28,31 @@ fn reply(date: Date, version: Version) -> VersionReply {
 fn publish(designer: Designer, request: Request, new: NewVersion) -> Response {
   database.write(request, designer, (state, tx) => {
     check_date(state, new.date, today: time.date(tx.now))
-    add_shapes(edit state.shapes, new.date, changed_shapes(state, new))
     version = Version { published_at: tx.now, changes: new.changes }
-    state.versions.insert(new.date, version)
+    add_version(edit state, new.date, version)
     Created(reply(new.date, version)).respond()
   })
+}
+
+fn add_version(edit state: State, date: Date, version: Version) {
+  proved require state.is_new_date(date)
+
+  claim if succeeds and (old state).has_valid_shapes() { state.has_valid_shapes() }
+
+  spec before = state
+  changed = changed_shapes(state, version.changes)
+  add_shapes(edit state.shapes, date, changed)
+  state.versions.insert(date, version)
+
+  prove if before.has_valid_shapes() {
+    every kind: Text {
+      every earlier: Date {
+        if before.shapes.row((kind, earlier)) is some(was) {
+          earlier < date and if changed.get(kind) is some(now) { now.widens(was) }
+        }
+      }
+    }
+  }
 }
 
 fn add_shapes(
@@ -75,10 +95,32 @@ fn check_date(state: State, date: Date, today: Date) {
   }
 }
 
+// Returns whether each of these shapes can be its kind's next.
+spec fn can_follow(state: State, shapes: Map<Text, Shape>) -> Bool {
+  every kind: Text {
+    if shapes.get(kind) is some(shape) { is_next_shape(state, kind, shape) }
+  }
+}
+
+spec fn is_next_shape(state: State, kind: Str, shape: Shape) -> Bool {
+  (every was: Shape {
+    if state.has_newest_shape(kind, was) { shape.widens(was) }
+  })
+    and if state.has_valid_shapes() {
+      shape.is_unambiguous() and every date: Date {
+        if state.shapes.row((kind, date)) is some(was) { shape.widens(was) }
+      }
+    }
+}
+
 // Returns the new shape of each kind that the version touches. Each change sees the ones before it.
-fn changed_shapes(state: State, new: NewVersion) -> Map<Text, Shape> {
+fn changed_shapes(state: State, changes: [Change]) -> Map<Text, Shape> {
+  claim if succeeds { can_follow(state, result) }
+
   var shapes = Map<Text, Shape>()
-  for index, change in new.changes {
+  for index, change in changes {
+    invariant can_follow(state, shapes)
+
     kind = change.kind()
     before = shapes.swap_remove(kind) else state.newest_shape(kind)
     shapes[kind] = change.applied_to(before) catch refusal {
