@@ -54,12 +54,16 @@ fn list(caller: Caller, request: Request, kind: Str, wanted: PageQuery) -> Recor
   })
 }
 
+fn decoded(view: View, fields: Tree) -> Contents {
+  wire.decode(view.shape, fields) catch wire.Invalid(invalid) { fail invalid.to_error() }
+}
+
 data NewRecord is Json { fields: Tree }
 
 fn create(caller: Caller, request: Request, kind: Str, new: NewRecord) -> Response {
   database.write(request, caller, (state, tx) => {
     view = view_for(state, tx.user_id, kind)
-    contents = wire.decode(view.shape, new.fields.root())
+    contents = decoded(view, new.fields)
     (id, record) = (tx.new_id(), Record { revision: 1, contents })
     state.records.insert((kind, id), record)
     Created(reply(view, id, record)).respond()
@@ -103,7 +107,7 @@ fn update(caller: Caller, request: Request, kind: Str, id: Str, sent: Edit) -> R
 }
 
 fn edited(view: View, stored: Contents, fields: Tree) -> Contents {
-  sent = wire.decode(view.shape, fields.root())
+  sent = decoded(view, fields)
   merged = view.merge(stored, sent) catch refused {
     fail error.with_field(
       error.conflict("{refused.erasure.message}", code: "would_erase"),

@@ -2,6 +2,7 @@
 //
 // A field is identified by its position in the shape, which no change alters. Its path only says
 // where it appears in that version's JSON.
+import ./values { Contents, Value, max_integer, shortest }
 
 pub const max_fields = 200
 pub const max_choices = 2_000  // for all of a kind's fields together
@@ -53,6 +54,30 @@ pub spec fn Field.shown_choice(self, number: Int, known: Int) -> Int {
     @shown_choice(older, known)
   } else {
     number
+  }
+}
+
+// Returns whether a record of this shape can have these contents. Only rules and claims call this.
+pub fn Shape.accepts(self, contents: Contents) -> Bool {
+  contents.size == @fields.size and every at, field in @fields { field.accepts(contents[at]) }
+}
+
+pub fn Field.accepts(self, items: [Value]) -> Bool {
+  (items.size > 0 or not @is_required) and @can_hold(items)
+}
+
+pub fn Field.can_hold(self, items: [Value]) -> Bool {
+  (@is_list or items.size <= 1) and items.all(item => @can_have(item))
+}
+
+pub fn Field.can_have(self, value: Value) -> Bool {
+  match value {
+    :text(_) => @value_type is :text
+    :boolean(_) => @value_type is :boolean
+    :choice(number) => @value_type is :choice and number < @choices.size
+    :integer(integer) => @value_type is :integer and -max_integer <= integer <= max_integer
+    :number(digits) =>
+      @value_type is :number and shortest(digits) is some(again) and again == digits
   }
 }
 

@@ -1,5 +1,6 @@
 // What a record holds. It has no field names, so it's the same in every version.
 import error
+import json
 
 // A number is kept as its shortest JSON text, so that 1.0 and 1 are the same value. A choice is
 // kept as its position among its field's choices.
@@ -7,6 +8,15 @@ pub type Value = text(Text) | integer(Int) | number(Text) | boolean(Bool) | choi
 
 // The values of each field, in the order of the shape's fields. A field that's unset has none.
 pub type Contents = List<List<Value>>
+
+// JavaScript rounds an integer beyond this, so it couldn't write one back unchanged.
+pub const max_integer = (1 << 53) - 1
+
+// Returns the shortest JSON text of the nearest double, or none if the number is too large for one.
+pub fn shortest(digits: Str) -> Text? {
+  number = try digits.to_float()
+  if number == 0.0 { "0" } else { json.encode(number) }  // JavaScript writes -0 as 0.
+}
 
 const max_values = 2_000
 const max_text_bytes = 256 << 10

@@ -1,77 +1,200 @@
 // Reads and writes a record's JSON in one version's shape. Nothing here is given another version's
 // shape, so an error can only name a field as the caller knows it.
 import error
-import json { Node, Tree }
-import ./shape { Field, Shape, is_within }
-import ./values { Contents, Value, check_count, check_size }
+import json { Tree }
+import ./meaning { found_at, means, means_items, means_value, mentions }
+import ./shape { Field, Shape, are_apart, is_within, lies_in }
+import ./values { Contents, Value, check_count, check_size, max_integer, shortest }
 
-// JavaScript rounds an integer beyond this, so it couldn't write one back unchanged.
-const max_integer = (1 << 53) - 1
+// A message is fixed text, so it can't give away a name or a choice.
+pub table Fault | message: Literal {
+  missing       | "is required"
+  dotted_name   | "has a dot in its name: send a nested object"
+  unknown_name  | "isn't a field in your version"
+  not_object    | "must be an object"
+  not_list      | "must be a list"
+  not_text      | "must be text"
+  not_boolean   | "must be true or false"
+  not_choice    | "must be one of the choices that your version has"
+  not_integer   | "must be an integer from -9007199254740991 to 9007199254740991"
+  not_number    | "must be a number that fits in a double"
+}
 
-fn invalid(path: Str, why: error.Sentence) -> error.Error {
-  error.with_field(error.new(422, why, code: "invalid_field"), path)
+// `item` is set if the fault is in one item of a list.
+pub data Invalid { path: Text, fault: Fault, item: Size? = none }
+
+pub fn Invalid.to_error(self) -> error.Error {
+  error.with_field(
+    error.new(422, "{@fault.message}", code: "invalid_field"),
+    if @item is some(at) { "{@path}[{at}]" } else { @path },
+  )
 }
 
 // A field or a group that's left out, or is null, is unset. The record's size is checked as it's
 // read, since other writers are waiting, and a body has room for far more values than a record
 // does.
-pub fn decode(shape: Shape, sent: Node) -> Contents {
-  :object(members) =
-    sent.value() else fail error.with_field(error.bad_request("must be an object"), "fields")
+pub fn decode(shape: Shape, sent: Tree) -> Contents {
+  // What's read fits the caller's version, and is what the JSON says.
+  claim if succeeds { shape.accepts(result) }
+  claim if succeeds and shape.is_unambiguous() { means(shape, sent, result) }
+
+  // An error names a field of this version, or else repeats a name that was sent.
+  claim if fails Invalid { path, .. } {
+    shape.fields.any(field => field.path == path) or mentions(sent, path.bytes)
+  }
+
+  if sent is not :object(_) {
+    fail error.with_field(error.bad_request("must be an object"), "fields")
+  }
 
   var contents = List.filled(shape.fields.size, List<Value>())
-  decode_members(shape, "", members, edit contents)
+  decode_members(shape, "", sent, edit contents)
   for position, field in shape.fields {
     if field.is_required and contents[position].is_empty() {
-      fail invalid(field.path, "is required")
+      fail Invalid { path: field.path, fault: :missing }
     }
   }
 
   contents
 }
 
-fn decode_members(shape: Shape, prefix: Str, members: json.Members, edit contents: Contents) {
-  for member in copy members {
-    path = prefix + member.name
-    if member.name.has('.') {
-      fail invalid(path, "has a dot in its name: send a nested object")
+// Returns what a group's JSON has for a field. `prefix` is the group's path and a dot, or is empty.
+spec fn sent_for(field: Field, prefix: Str, group: Tree) -> Tree? {
+  found_at(group, try field.path.strip_prefix(prefix))
+}
+
+fn decode_members(shape: Shape, prefix: Str, group: Tree, edit contents: Contents) {
+  proved require contents.size == shape.fields.size
+  proved require every at, field in shape.fields { field.can_hold(contents[at]) }
+
+  claim contents.size == shape.fields.size
+  claim every at, field in shape.fields { field.can_hold(contents[at]) }
+  claim if succeeds and are_apart(shape.fields) {
+    every at, field in shape.fields {
+      if sent_for(field, prefix, group) is some(tree) {
+        means_items(field, tree, contents[at])
+      } else {
+        contents[at] == (old contents)[at]
+      }
+    }
+  }
+
+  claim if fails Invalid { path, .. } {
+    prefix.bytes.is_prefix_of(path.bytes) and mentions(group, path.bytes[prefix.size..])
+  }
+
+  :object(members) = group else return
+  for done, name in members.names {
+    invariant contents.size == shape.fields.size
+    invariant every at, field in shape.fields { field.can_hold(contents[at]) }
+    invariant every i in 0..done { not members.names[i].has('.') }
+    invariant if are_apart(shape.fields) {
+      every at, field in shape.fields {
+        is_done = any i in 0..done {
+          lies_in(field.path.bytes, prefix.bytes + members.names[i].bytes)
+        }
+
+        if is_done and sent_for(field, prefix, group) is some(tree) {
+          means_items(field, tree, contents[at])
+        } else {
+          contents[at] == (old contents)[at]
+        }
+      }
+    }
+
+    path = prefix + name
+    if name.has('.') { fail Invalid { path, fault: :dotted_name } }
+
+    member = group.get(name) else panic("the object has that name")
+    prove group.member_named(name) == some(member)
+    prove every field in shape.fields {
+      if lies_in(field.path.bytes, path.bytes) {
+        sent_for(field, prefix, group)
+          == if field.path == path { some(member) } else { sent_for(field, path + ".", member) }
+      } else {
+        sent_for(field, path + ".", member) is none
+      }
+    } by {
+      step_down(field, prefix, group, name, path + ".")
     }
 
     if shape.fields.find_where(field => field.path == path) is some(position) {
-      contents[position] = decode_field(shape.fields[position], member.value)
+      contents[position] = decode_field(shape.fields[position], member)
       check_size(contents)
     } else if shape.fields.any(field => is_within(field.path, path)) {
-      match member.value.value() {
+      match member {
         :null => {}
         // allow(may-not-terminate): it only enters the shape's groups, which are at most 7 deep.
-        :object(inner) => decode_members(shape, "{path}.", inner, edit contents)
-        else => fail invalid(path, "must be an object")
+        :object(_) => decode_members(shape, "{path}.", member, edit contents)
+        else => fail Invalid { path, fault: :not_object }
       }
     } else {
-      fail invalid(path, "isn't a field in your version")
+      fail Invalid { path, fault: :unknown_name }
     }
+  }
+
+  prove every field in shape.fields {
+    if sent_for(field, prefix, group) is not none {
+      any name in members.names { lies_in(field.path.bytes, prefix.bytes + name.bytes) }
+    }
+  } by {
+    found_in_member(field, prefix, group)
   }
 }
 
-fn decode_field(field: Field, sent: Node) -> List<Value> {
-  if sent.value() is :null { return [] }
-  if not field.is_list {
-    return [decode_value(field, sent) else fail invalid(field.path, expectation(field))]
+// A field is looked for under the member whose name its path goes through.
+proof fn step_down(field: Field, prefix: Str, group: Tree, name: Str, inner: Str) {
+  require not name.has('.'), inner.bytes == prefix.bytes + name.bytes + ['.']
+
+  claim if field.path.bytes == prefix.bytes + name.bytes {
+    sent_for(field, prefix, group) == group.member_named(name)
   }
 
-  items = sent.as_list() else fail invalid(field.path, "must be a list")
+  claim if field.path.starts_with(inner) {
+    sent_for(field, prefix, group)
+      == if group.member_named(name) is some(member) {
+        sent_for(field, inner, member)
+      } else {
+        none
+      }
+  }
+
+  claim lies_in(field.path.bytes, prefix.bytes + name.bytes)
+    == (field.path.bytes == prefix.bytes + name.bytes or field.path.starts_with(inner))
+}
+
+proof fn found_in_member(field: Field, prefix: Str, group: Tree) {
+  claim if sent_for(field, prefix, group) is not none {
+    group is :object(members)
+      and any name in members.names { lies_in(field.path.bytes, prefix.bytes + name.bytes) }
+  }
+}
+
+fn decode_field(field: Field, sent: Tree) -> List<Value> {
+  claim if succeeds { field.can_hold(result) and means_items(field, sent, result) }
+  claim if fails Invalid { path, .. } { path == field.path }
+
+  if sent is :null { return [] }
+  if not field.is_list {
+    return [
+      decode_value(field, sent) else fail Invalid { path: field.path, fault: mismatch(field) },
+    ]
+  }
+
+  :list(items) = sent else fail Invalid { path: field.path, fault: :not_list }
   var values = List<Value>()
-  for item in copy items {
-    check_count(values.size + 1)
-    values.push(
-      decode_value(field, item) else fail invalid("{field.path}[{values.size}]", expectation(field))
-    )
+  for at, item in items {
+    check_count(at + 1)
+    values.push(decode_value(field, item)
+      else fail Invalid { path: field.path, fault: mismatch(field), item: at })
   }
 
   values
 }
 
-fn decode_value(field: Field, sent: Node) -> Value? {
+fn decode_value(field: Field, sent: Tree) -> Value? {
+  claim if result is some(value) { field.can_have(value) and means_value(field, sent, value) }
+
   match field.value_type {
     :text => :text(try sent.as_text())
     :boolean => :boolean(try sent.as_bool())
@@ -81,19 +204,23 @@ fn decode_value(field: Field, sent: Node) -> Value? {
       if -max_integer <= integer <= max_integer { :integer(integer) } else { none }
     }
     :number => {
-      number = try sent.as_float()
-      :number(if number == 0.0 { "0" } else { json.encode(number) })  // JavaScript writes -0 as 0.
+      :number(number) = sent else return none
+      digits = try shortest(number.source)
+
+      // The round trip's proof needs this fact about doubles, which the prover doesn't know.
+      if shortest(digits) != some(digits) { panic("a number's shortest text reads back as itself") }
+      :number(digits)
     }
   }
 }
 
-fn expectation(field: Field) -> error.Sentence {
+fn mismatch(field: Field) -> Fault {
   match field.value_type {
-    :text => "must be text"
-    :boolean => "must be true or false"
-    :choice => "must be one of the choices that your version has"
-    :integer => "must be an integer from -{max_integer} to {max_integer}"
-    :number => "must be a number that fits in a double"
+    :text => :not_text
+    :boolean => :not_boolean
+    :choice => :not_choice
+    :integer => :not_integer
+    :number => :not_number
   }
 }
 

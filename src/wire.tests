@@ -7,8 +7,14 @@ fn optional(path: Str, value_type: ValueType) -> Field {
 // Returns what `sent` reads back as, or else the field that's refused and why.
 fn echo(fields: [Field], sent: Str) -> Text {
   shape = Shape { fields }
-  doc = json.parse(sent)
-  contents = decode(shape, doc.root()) catch e { return e.public_message() }
+  tree = json.parse(sent).tree()
+  contents = decode(shape, tree) catch e {
+    return match e {
+      Invalid(invalid) => invalid.to_error().public_message()
+      error.Error(other) => other.public_message()
+    }
+  }
+
   encode(shape, contents).json()
 }
 
@@ -31,7 +37,7 @@ test "a number is one that any client can write back" {
     == "x: must be an integer from -9007199254740991 to 9007199254740991"
   expect echo_value(:number, each("1.50", "15e-1")) == `{"x":1.5}`
   expect echo_value(:number, "-0.0") == `{"x":0}`
-  expect echo_value(:number, each("1e999", `"1"`, `"NaN"`))
+  expect echo_value(:number, each("1e999", `"1"`, `"NaN"`, `"9007199254740993"`))
     == "x: must be a number that fits in a double"
 }
 

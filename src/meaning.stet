@@ -1,0 +1,61 @@
+// What a record's JSON means in one version. The claims on reading and writing it use these terms,
+// which share no code with either.
+import json { Tree }
+import ./shape { Field, Shape }
+import ./values { Contents, Value, shortest }
+
+// Returns whether the JSON gives each field of the shape just these values. A field that's left out
+// counts as null.
+pub spec fn means(shape: Shape, record: Tree, contents: Contents) -> Bool {
+  contents.size == shape.fields.size and every at, field in shape.fields {
+    means_items(field, found_at(record, field.path) else :null, contents[at])
+  }
+}
+
+// Follows a dotted path through nested objects.
+pub spec fn found_at(object: Tree, path: Str) -> Tree? {
+  decreases path.size
+
+  (name, rest) = path.cut('.')
+  member = try object.member_named(name)
+  if rest is some(inner) { found_at(member, inner) } else { member }
+}
+
+pub spec fn means_items(field: Field, tree: Tree, items: [Value]) -> Bool {
+  if tree is :null { return items.size == 0 }
+  if not field.is_list {
+    return items.size == 1 and means_value(field, tree, items[0])
+  }
+
+  tree is :list(trees)
+    and trees.size == items.size
+    and every at, item in items { means_value(field, trees[at], item) }
+}
+
+pub spec fn means_value(field: Field, tree: Tree, value: Value) -> Bool {
+  match value {
+    :text(text) => field.value_type is :text and tree is :text(sent) and sent == text
+    :boolean(flag) => field.value_type is :boolean and tree is :bool(sent) and sent == flag
+    :integer(integer) => field.value_type is :integer and tree.int_value() == some(integer)
+    :number(digits) => field.value_type is :number
+      and tree is :number(sent)
+      and shortest(sent.source) is some(rounded)
+      and rounded == digits
+    :choice(number) => field.value_type is :choice
+      and tree is :text(name)
+      and number < field.choices.size
+      and field.choices[number].name == name
+  }
+}
+
+// Returns whether the JSON itself has a member at this path.
+pub spec fn mentions(object: Tree, path: [u8]) -> Bool {
+  decreases path.size
+
+  object is :object(members) and any name in members.names {
+    path == name.bytes
+      or ((name.bytes + ['.']).is_prefix_of(path)
+        and object.member_named(name) is some(inner)
+        and mentions(inner, path[name.size + 1..]))
+  }
+}
