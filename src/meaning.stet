@@ -1,7 +1,7 @@
 // What a record's JSON means in one version. The claims on reading and writing it use these terms,
 // which share no code with either.
 import json { Tree }
-import ./shape { Field, Shape }
+import ./shape { Field, Shape, has_distinct_names, lies_in }
 import ./values { Contents, Value, shortest }
 
 // Returns whether the JSON gives each field of the shape just these values. A field that's left out
@@ -48,6 +48,19 @@ pub spec fn means_value(field: Field, tree: Tree, value: Value) -> Bool {
   }
 }
 
+// Returns whether this is an object in which each name, at any depth, is that of one of the shape's
+// fields or groups. `prefix` is the object's own path and a dot, or is empty.
+pub spec fn has_known_names(shape: Shape, prefix: [u8], object: Tree) -> Bool {
+  object is :object(members) and every at, name in members.names {
+    path = prefix + name.bytes
+    not name.has('.')
+      and shape.fields.any(field => lies_in(field.path.bytes, path))
+      and (shape.fields.any(field => field.path.bytes == path)
+        or members.values[at] is :null
+        or has_known_names(shape, path + ['.'], members.values[at]))
+  }
+}
+
 // Returns whether the JSON itself has a member at this path.
 pub spec fn mentions(object: Tree, path: [u8]) -> Bool {
   decreases path.size
@@ -58,4 +71,24 @@ pub spec fn mentions(object: Tree, path: [u8]) -> Bool {
         and object.member_named(name) is some(inner)
         and mentions(inner, path[name.size + 1..]))
   }
+}
+
+// JSON can't mean two different records. So if a reply means a record, and reading that reply gives
+// what it means, then reading it gives that record.
+pub proof fn has_one_meaning(shape: Shape, record: Tree, one: Contents, other: Contents) {
+  require shape.is_unambiguous(), means(shape, record, one), means(shape, record, other)
+
+  claim one == other
+
+  prove every at, field in shape.fields { one[at] == other[at] } by {
+    items_have_one_meaning(field, found_at(record, field.path) else :null, one[at], other[at])
+  }
+}
+
+pub proof fn items_have_one_meaning(field: Field, tree: Tree, one: [Value], other: [Value]) {
+  require has_distinct_names(field.choices),
+    means_items(field, tree, one),
+    means_items(field, tree, other)
+
+  claim one == other
 }

@@ -2,7 +2,7 @@
 // shape, so an error can only name a field as the caller knows it.
 import error
 import json { Tree }
-import ./meaning { found_at, means, means_items, means_value, mentions }
+import ./meaning { found_at, has_known_names, means, means_items, means_value, mentions }
 import ./shape { Field, Shape, are_apart, is_within, lies_in }
 import ./values { Contents, Value, check_count, check_size, max_integer, shortest }
 
@@ -37,6 +37,9 @@ pub fn decode(shape: Shape, sent: Tree) -> Contents {
   // What's read fits the caller's version, and is what the JSON says.
   claim if succeeds { shape.accepts(result) }
   claim if succeeds and shape.is_unambiguous() { means(shape, sent, result) }
+  claim every meant: Contents {
+    if succeeds and shape.is_unambiguous() and means(shape, sent, meant) { result == meant }
+  }
 
   // An error names a field of this version, or else repeats a name that was sent.
   claim if fails Invalid { path, .. } {
@@ -53,6 +56,12 @@ pub fn decode(shape: Shape, sent: Tree) -> Contents {
     if field.is_required and contents[position].is_empty() {
       fail Invalid { path: field.path, fault: :missing }
     }
+  }
+
+  prove every meant: Contents {
+    if shape.is_unambiguous() and means(shape, sent, meant) { contents == meant }
+  } by {
+    meaning.has_one_meaning(shape, sent, contents, meant)
   }
 
   contents
@@ -226,17 +235,84 @@ fn mismatch(field: Field) -> Fault {
 
 // Every field of the shape is written, with null or an empty list for one that's unset.
 pub fn encode(shape: Shape, contents: Contents) -> Tree {
-  var object = Tree.read_json("\{}") else panic("that's an empty object")
+  // A reply says just what the record has, and uses no name from another version.
+  claim if shape.is_unambiguous() and shape.accepts(contents) { means(shape, result, contents) }
+  claim has_known_names(shape, [], result)
+
+  encode_group(shape, contents, "")
+}
+
+fn encode_group(shape: Shape, contents: Contents, prefix: Str) -> Tree {
+  claim has_known_names(shape, prefix.bytes, result)
+  claim if are_apart(shape.fields) and shape.accepts(contents) {
+    every at, field in shape.fields {
+      if field.path.starts_with(prefix) {
+        sent_for(field, prefix, result) is some(tree) and means_items(field, tree, contents[at])
+      }
+    }
+  }
+
+  var object = json.from_members([])
   for position, field in shape.fields {
-    if not object.put_at(field.path.split('.').list(), encode_field(field, contents[position])) {
-      panic("a shape's paths don't overlap")
+    invariant has_known_names(shape, prefix.bytes, object)
+    invariant if are_apart(shape.fields) and shape.accepts(contents) {
+      every at, other in shape.fields {
+        if other.path.strip_prefix(prefix) is some(inner)
+            and (at < position or object.member_named(inner.cut('.').0) is not none) {
+          sent_for(other, prefix, object) is some(tree) and means_items(other, tree, contents[at])
+        }
+      }
+    }
+
+    (name, rest) = (field.path.strip_prefix(prefix) else continue).cut('.')
+    if object.get(name) is not none { continue }  // An earlier field wrote this whole group.
+
+    spec before = object
+    group = "{prefix}{name}."
+    member = if rest is none {
+      encode_field(field, contents[position])
+    } else {
+      // allow(may-not-terminate): it only enters the shape's groups, which are at most 7 deep.
+      encode_group(shape, contents, group)
+    }
+
+    spec added = member
+    _ = object.put(name, member)
+    prove lies_in(field.path.bytes, prefix.bytes + name.bytes)
+    prove if rest is none {
+      field.path.bytes == prefix.bytes + name.bytes
+    } else {
+      group.bytes == prefix.bytes + name.bytes + ['.']
+    }
+
+    prove every other in shape.fields {
+      if other.path.strip_prefix(prefix) is some(inner) {
+        if inner.cut('.').0 != name {
+          sent_for(other, prefix, object) == sent_for(other, prefix, before)
+        } else if inner.cut('.').1 is none {
+          other.path.bytes == prefix.bytes + name.bytes
+            and sent_for(other, prefix, object) == some(added)
+        } else {
+          (prefix.bytes + name.bytes + ['.']).is_prefix_of(other.path.bytes)
+            and (rest is none or sent_for(other, prefix, object) == sent_for(other, group, added))
+        }
+      }
     }
   }
 
   object
 }
 
+// Reading a reply gives the values that it was written from.
+pub proof fn reads_back(shape: Shape, contents: Contents) {
+  require shape.is_unambiguous(), shape.accepts(contents)
+
+  claim if decode(shape, encode(shape, contents)) returns again { again == contents }
+}
+
 fn encode_field(field: Field, values: [Value]) -> Tree {
+  claim if field.can_hold(values) { means_items(field, result, values) }
+
   if field.is_list {
     return :list(values.map(value => encode_value(field, value)))
   }
@@ -245,6 +321,8 @@ fn encode_field(field: Field, values: [Value]) -> Tree {
 }
 
 fn encode_value(field: Field, value: Value) -> Tree {
+  claim result is not :null and if field.can_have(value) { means_value(field, result, value) }
+
   match value {
     :text(text) => :text(text)
     :boolean(flag) => :bool(flag)

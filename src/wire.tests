@@ -61,6 +61,12 @@ test "groups are nested objects" {
   expect echo(fields, "[]") == "fields: must be an object"
 }
 
+test "a group isn't mixed up with one whose name begins the same way" {
+  fields = ["a.b.c", "ab.c", "a.bc", "a.b.d"].map(path => optional(path, :integer))
+  full = `{"a":{"b":{"c":1,"d":4},"bc":3},"ab":{"c":2}}`
+  expect echo(fields, full) == full
+}
+
 test "a required field can't be unset" {
   fields = [Field { ..optional("a.b", :text), is_required: true }]
   expect echo(fields, each("\{}", `{"a":null}`, `{"a":{"b":null}}`)) == "a.b: is required"
