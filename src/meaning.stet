@@ -2,7 +2,7 @@
 // which share no code with either.
 import json { Tree }
 import ./shape { Field, Shape, has_distinct_names, lies_in }
-import ./values { Contents, Value, shortest }
+import ./values { Contents, Value, is_small, shortest }
 
 // Returns whether the JSON gives each field of the shape just these values. A field that's left out
 // counts as null.
@@ -10,6 +10,14 @@ pub spec fn means(shape: Shape, record: Tree, contents: Contents) -> Bool {
   contents.size == shape.fields.size and every at, field in shape.fields {
     means_items(field, found_at(record, field.path) else :null, contents[at])
   }
+}
+
+// Returns whether the JSON is a valid way for a client of this version to send these contents.
+pub spec fn is_valid_as(shape: Shape, record: Tree, contents: Contents) -> Bool {
+  shape.accepts(contents)
+    and is_small(contents)
+    and means(shape, record, contents)
+    and has_known_names(shape, [], record)
 }
 
 // Follows a dotted path through nested objects.

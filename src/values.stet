@@ -25,13 +25,40 @@ const max_text_bytes = 256 << 10
 // under this. So a record that can be read is never too large to be sent back.
 pub const max_json_bytes = 4 << 20
 
+// Returns whether a record is within the limits that NOTES.md gives.
+pub spec fn is_small(contents: Contents) -> Bool {
+  contents.sum(values => values.size) <= 2_000
+    and contents.sum(values => text_size(values)) <= 256 * 1024
+}
+
+pub spec fn text_size(values: [Value]) -> Int {
+  claim result >= 0
+
+  values.sum(value => if value is :text(text) { text.size } else { 0 })
+}
+
+// Returns whether each field of `part` takes no more room than it does in `whole`.
+pub spec fn is_no_larger(part: Contents, whole: Contents) -> Bool {
+  part.size == whole.size and every at, values in part {
+    values.size <= whole[at].size and text_size(values) <= text_size(whole[at])
+  }
+}
+
+pub proof fn part_is_small(part: Contents, whole: Contents) {
+  claim if is_no_larger(part, whole) and is_small(whole) { is_small(part) }
+}
+
 pub fn check_count(count: Int) {
+  claim fails == (count > 2_000)
+
   if count > max_values {
     fail error.new(422, "a record can hold at most {max_values} values", code: "record_too_large")
   }
 }
 
 pub fn check_size(contents: Contents) {
+  claim succeeds == is_small(contents)
+
   check_count(contents.sum(values => values.size))
   if contents.sum(values => values.sum(text_bytes)) > max_text_bytes {
     fail error.new(

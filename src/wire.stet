@@ -2,9 +2,13 @@
 // shape, so an error can only name a field as the caller knows it.
 import error
 import json { Tree }
-import ./meaning { found_at, has_known_names, means, means_items, means_value, mentions }
-import ./shape { Field, Shape, are_apart, is_within, lies_in }
-import ./values { Contents, Value, check_count, check_size, max_integer, shortest }
+import ./meaning {
+  found_at, has_known_names, is_valid_as, means, means_items, means_value, mentions,
+}
+import ./shape { Field, Shape, are_apart, has_distinct_names, is_within, lies_in }
+import ./values {
+  Contents, Value, check_count, check_size, is_no_larger, is_small, max_integer, shortest,
+}
 
 // A message is fixed text, so it can't give away a name or a choice.
 pub table Fault | message: Literal {
@@ -41,6 +45,12 @@ pub fn decode(shape: Shape, sent: Tree) -> Contents {
     if succeeds and shape.is_unambiguous() and means(shape, sent, meant) { result == meant }
   }
 
+  // A record is accepted if it's valid, and only then.
+  claim if succeeds and shape.is_unambiguous() { is_valid_as(shape, sent, result) }
+  claim every meant: Contents {
+    if shape.is_unambiguous() and is_valid_as(shape, sent, meant) { succeeds }
+  }
+
   // An error names a field of this version, or else repeats a name that was sent.
   claim if fails Invalid { path, .. } {
     shape.fields.any(field => field.path == path) or mentions(sent, path.bytes)
@@ -52,16 +62,17 @@ pub fn decode(shape: Shape, sent: Tree) -> Contents {
 
   var contents = List.filled(shape.fields.size, List<Value>())
   decode_members(shape, "", sent, edit contents)
-  for position, field in shape.fields {
-    if field.is_required and contents[position].is_empty() {
-      fail Invalid { path: field.path, fault: :missing }
-    }
-  }
 
   prove every meant: Contents {
     if shape.is_unambiguous() and means(shape, sent, meant) { contents == meant }
   } by {
     meaning.has_one_meaning(shape, sent, contents, meant)
+  }
+
+  for position, field in shape.fields {
+    if field.is_required and contents[position].is_empty() {
+      fail Invalid { path: field.path, fault: :missing }
+    }
   }
 
   contents
@@ -70,6 +81,24 @@ pub fn decode(shape: Shape, sent: Tree) -> Contents {
 // Returns what a group's JSON has for a field. `prefix` is the group's path and a dot, or is empty.
 spec fn sent_for(field: Field, prefix: Str, group: Tree) -> Tree? {
   found_at(group, try field.path.strip_prefix(prefix))
+}
+
+// Returns whether the group's JSON is valid for its fields in `meant`, of which `so_far` is a part.
+spec fn leads_to(
+  shape: Shape,
+  prefix: Str,
+  group: Tree,
+  so_far: Contents,
+  meant: Contents,
+) -> Bool {
+  shape.is_unambiguous()
+    and shape.accepts(meant)
+    and is_small(meant)
+    and is_no_larger(so_far, meant)
+    and has_known_names(shape, prefix.bytes, group)
+    and every at, field in shape.fields {
+      if sent_for(field, prefix, group) is some(tree) { means_items(field, tree, meant[at]) }
+    }
 }
 
 fn decode_members(shape: Shape, prefix: Str, group: Tree, edit contents: Contents) {
@@ -88,6 +117,14 @@ fn decode_members(shape: Shape, prefix: Str, group: Tree, edit contents: Content
     }
   }
 
+  claim if succeeds and group is :object(_) { has_known_names(shape, prefix.bytes, group) }
+  claim if succeeds and is_small(old contents) { is_small(contents) }
+  claim every meant: Contents {
+    if leads_to(shape, prefix, group, old contents, meant) {
+      succeeds and is_no_larger(contents, meant)
+    }
+  }
+
   claim if fails Invalid { path, .. } {
     prefix.bytes.is_prefix_of(path.bytes) and mentions(group, path.bytes[prefix.size..])
   }
@@ -97,6 +134,19 @@ fn decode_members(shape: Shape, prefix: Str, group: Tree, edit contents: Content
     invariant contents.size == shape.fields.size
     invariant every at, field in shape.fields { field.can_hold(contents[at]) }
     invariant every i in 0..done { not members.names[i].has('.') }
+    invariant every i in 0..done {
+      named = prefix.bytes + members.names[i].bytes
+      shape.fields.any(field => lies_in(field.path.bytes, named))
+        and (shape.fields.any(field => field.path.bytes == named)
+          or members.values[i] is :null
+          or has_known_names(shape, named + ['.'], members.values[i]))
+    }
+
+    invariant if is_small(old contents) { is_small(contents) }
+    invariant every meant: Contents {
+      if leads_to(shape, prefix, group, old contents, meant) { is_no_larger(contents, meant) }
+    }
+
     invariant if are_apart(shape.fields) {
       every at, field in shape.fields {
         is_done = any i in 0..done {
@@ -128,7 +178,22 @@ fn decode_members(shape: Shape, prefix: Str, group: Tree, edit contents: Content
     }
 
     if shape.fields.find_where(field => field.path == path) is some(position) {
+      prove every meant: Contents {
+        if leads_to(shape, prefix, group, old contents, meant) {
+          means_items(shape.fields[position], member, meant[position])
+            and meant[position].size <= 2_000
+        }
+      }
+
       contents[position] = decode_field(shape.fields[position], member)
+      prove every meant: Contents {
+        if leads_to(shape, prefix, group, old contents, meant) {
+          is_no_larger(contents, meant) and is_small(contents)
+        }
+      } by {
+        values.part_is_small(contents, meant)
+      }
+
       check_size(contents)
     } else if shape.fields.any(field => is_within(field.path, path)) {
       match member {
@@ -182,6 +247,14 @@ proof fn found_in_member(field: Field, prefix: Str, group: Tree) {
 fn decode_field(field: Field, sent: Tree) -> List<Value> {
   claim if succeeds { field.can_hold(result) and means_items(field, sent, result) }
   claim if fails Invalid { path, .. } { path == field.path }
+  claim every meant: List<Value> {
+    if has_distinct_names(field.choices)
+        and field.can_hold(meant)
+        and meant.size <= 2_000
+        and means_items(field, sent, meant) {
+      succeeds and result == meant
+    }
+  }
 
   if sent is :null { return [] }
   if not field.is_list {
@@ -203,6 +276,13 @@ fn decode_field(field: Field, sent: Tree) -> List<Value> {
 
 fn decode_value(field: Field, sent: Tree) -> Value? {
   claim if result is some(value) { field.can_have(value) and means_value(field, sent, value) }
+  claim every meant: Value {
+    if has_distinct_names(field.choices)
+        and field.can_have(meant)
+        and means_value(field, sent, meant) {
+      result == some(meant)
+    }
+  }
 
   match field.value_type {
     :text => :text(try sent.as_text())
@@ -303,11 +383,14 @@ fn encode_group(shape: Shape, contents: Contents, prefix: Str) -> Tree {
   object
 }
 
-// Reading a reply gives the values that it was written from.
-pub proof fn reads_back(shape: Shape, contents: Contents) {
-  require shape.is_unambiguous(), shape.accepts(contents)
+// A reply is accepted if it's sent back, and gives the values that it was written from. This
+// is here for its claim, and nothing calls it.
+pub fn reads_back(shape: Shape, contents: Contents) -> Bool {
+  claim if shape.is_unambiguous() and shape.accepts(contents) and is_small(contents) {
+    succeeds and result
+  }
 
-  claim if decode(shape, encode(shape, contents)) returns again { again == contents }
+  decode(shape, encode(shape, contents)) == contents
 }
 
 fn encode_field(field: Field, values: [Value]) -> Tree {
