@@ -159,6 +159,11 @@ pub fn Lens.merge(self, stored: [Value], sent: [Value]) -> List<Value> {
   claim if succeeds and @can_express(sent) { @show(result) == sent }
   claim if succeeds and @can_express(sent) { @keeps_hidden(stored, sent, result) }
 
+  // It makes up no value.
+  claim if succeeds {
+    every value in result { sent.has(value) or stored.has(value) }
+  }
+
   // Each newer choice ends up where its stand-in was sent.
   claim if succeeds and sent != @show(stored) { @is_merge(stored, sent, result) }
 

@@ -6,8 +6,9 @@ import server/http { Created, Request, Response }
 import server/verbs { Verbs }
 import ./callers { Caller, pinned_date }
 import ./paging { PageQuery }
+import ./shape { Shape }
 import ./state { database, Record, State }
-import ./values { Contents }
+import ./values { Contents, is_small }
 import ./view { View }
 import ./wire
 
@@ -22,6 +23,15 @@ pub fn add_routes(edit router: http.Router<Text>) {
 }
 
 fn view_for(state: State, caller_id: Str, kind: Str) -> View {
+  claim if succeeds { state.has_newest_shape(kind, result.newest) }
+  claim if succeeds and state.is_valid() {
+    result.shape.is_unambiguous() and result.newest.widens(result.shape) and every id: Text {
+      if state.records.row((kind, id)) is some(record) {
+        result.newest.accepts(record.contents) and is_small(record.contents)
+      }
+    }
+  }
+
   date = pinned_date(state, caller_id)
   shape = state.shape_on(kind, date)
     else fail error.new(404, "your version has no such kind of record", code: "unknown_kind")
@@ -62,12 +72,30 @@ data NewRecord is Json { fields: Tree }
 
 fn create(caller: Caller, request: Request, kind: Str, new: NewRecord) -> Response {
   database.write(request, caller, (state, tx) => {
-    view = view_for(state, tx.user_id, kind)
-    contents = decoded(view, new.fields)
-    (id, record) = (tx.new_id(), Record { revision: 1, contents })
-    state.records.insert((kind, id), record)
-    Created(reply(view, id, record)).respond()
+    id = tx.new_id()
+    Created(add_record(edit state, tx.user_id, kind, id, new.fields)).respond()
   })
+}
+
+fn add_record(edit state: State, caller_id: Str, kind: Str, id: Str, fields: Tree) -> RecordReply {
+  claim if succeeds and (old state).is_valid() { was_saved(old state, state, kind, id) }
+
+  view = view_for(state, caller_id, kind)
+  record = Record { revision: 1, contents: decoded(view, fields) }
+  proof shape.still_accepts(view.shape, view.newest, record.contents)
+  state.records.insert((kind, id), record)
+  reply(view, id, record)
+}
+
+// Returns whether just this record was saved, and it fits its kind's newest shape.
+spec fn was_saved(before: State, after: State, kind: Str, id: Str) -> Bool {
+  after.records.differs_only_at(before.records, (kind, id))
+    and after.records.row((kind, id)) is some(record)
+    and is_small(record.contents)
+    and before.has_shape_for(kind, record.contents)
+    and every newest: Shape {
+      if before.has_newest_shape(kind, newest) { newest.accepts(record.contents) }
+    }
 }
 
 // A reply can be sent back whole. Its other members then say what the edit was based on.
@@ -92,18 +120,24 @@ fn Edit.check_basis(self, id: Str, date: Date, revision: Int) {
 
 fn update(caller: Caller, request: Request, kind: Str, id: Str, sent: Edit) -> Response {
   database.write(request, caller, (state, tx) => {
-    view = view_for(state, tx.user_id, kind)
-    var record = error.found(state.records.get((kind, id)))
-    sent.check_basis(id, view.date, record.revision)
-
-    contents = edited(view, record.contents, sent.fields)
-    if contents != record.contents {
-      record = Record { revision: record.revision + 1, contents }
-      state.records.put((kind, id), record)
-    }
-
-    http.json_of(200, reply(view, id, record))
+    http.json_of(200, edit_record(edit state, tx.user_id, kind, id, sent))
   })
+}
+
+fn edit_record(edit state: State, caller_id: Str, kind: Str, id: Str, sent: Edit) -> RecordReply {
+  claim if succeeds and (old state).is_valid() { was_saved(old state, state, kind, id) }
+
+  view = view_for(state, caller_id, kind)
+  var record = error.found(state.records.get((kind, id)))
+  sent.check_basis(id, view.date, record.revision)
+
+  contents = edited(view, record.contents, sent.fields)
+  if contents != record.contents {
+    record = Record { revision: record.revision + 1, contents }
+    state.records.put((kind, id), record)
+  }
+
+  reply(view, id, record)
 }
 
 fn edited(view: View, stored: Contents, fields: Tree) -> Contents {

@@ -97,6 +97,10 @@ pub fn Field.widens(self, was: Field) -> Bool {
     }
 }
 
+pub proof fn still_accepts(before: Shape, after: Shape, contents: Contents) {
+  claim if after.widens(before) and before.accepts(contents) { after.accepts(contents) }
+}
+
 // Returns whether a record of this shape has just one reading as JSON: no two of its fields need
 // the same place, and no two of a field's choices have the same name.
 pub spec fn Shape.is_unambiguous(self) -> Bool {

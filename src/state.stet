@@ -6,7 +6,7 @@ import server/store
 import ./callers { designer_role }
 import ./changes { Change }
 import ./shape { Shape }
-import ./values { Contents }
+import ./values { Contents, is_small }
 
 pub data Version { published_at: Moment, changes: List<Change> }
 
@@ -113,7 +113,7 @@ pub fn State.clients_on(self, date: Date) -> Int { @clients.count_by(it => it.pi
 
 // What's true of all the rows together. It holds in a new store, and every change is proved to keep
 // it true, so the claims about records can start from it.
-pub spec fn State.is_valid(self) -> Bool { @has_valid_shapes() }
+pub spec fn State.is_valid(self) -> Bool { @has_valid_shapes() and @has_valid_records() }
 
 // Each shape belongs to a published version, is unambiguous, and widens all of its kind's earlier
 // ones.
@@ -126,6 +126,21 @@ pub spec fn State.has_valid_shapes(self) -> Bool {
         }
       }
     }
+  }
+}
+
+// Each record is within the limits, and fits one of its kind's shapes, and so the newest too.
+pub spec fn State.has_valid_records(self) -> Bool {
+  every key: (Text, Text) {
+    if @records.row(key) is some(record) {
+      is_small(record.contents) and @has_shape_for(key.0, record.contents)
+    }
+  }
+}
+
+pub spec fn State.has_shape_for(self, kind: Str, contents: Contents) -> Bool {
+  any since: Date {
+    @shapes.row((kind, since)) is some(shape) and shape.accepts(contents)
   }
 }
 
@@ -183,7 +198,15 @@ pub State is saved_state.Stored {
       tx.keeps_rule("a revision rises when its record changes, and only then", counts_edits)
     proved require kept_revisions
 
+    records_fit = records.all_changes(before.records, ((kind, _), _, new_record) => {
+      record = new_record else return true
+      after.newest_shape(kind) is some(newest) and newest.accepts(record.contents)
+    })
+
+    tx.guard_rule("a record fits its kind's newest shape", records_fit)
+
     if not tx.skips_proof {
+      proved require if before.is_valid() { records_fit }
       proved require if before.is_valid() { after.is_valid() }
     }
   }

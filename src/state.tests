@@ -1,11 +1,21 @@
 // Each test breaks a rule in `State.rules` on purpose, so that it's noticed if the rule is
 // weakened.
 import ./shape { Choice, Field }
+import ./values { Value }
 
 fn june(day: Int) -> Date { Date.of(2026, 6, day) else panic("not a day in June") }
 
 const version = Version { published_at: Moment.epoch(), changes: [] }
-const no_fields = Shape { fields: [] }
+
+const count = Field {
+  path: "count",
+  value_type: :integer,
+  is_required: false,
+  is_list: false,
+  choices: [],
+}
+
+const just_count = Shape { fields: [count] }
 
 // Returns whether the rules allow `change`, in a state with two versions, from June 1 and June 10.
 fn allows(change: fn(edit State), role: Int = designer_role) -> Bool {
@@ -13,7 +23,7 @@ fn allows(change: fn(edit State), role: Int = designer_role) -> Bool {
   before.versions.insert(june(1), version)
   before.versions.insert(june(10), version)
   before.clients.insert("ann", Client { ..client_on(june(10)), key_hash: "01" })
-  before.shapes.insert(("k", june(10)), no_fields)
+  before.shapes.insert(("k", june(10)), just_count)
   before.shapes.insert(("s", june(10)), Shape { fields: [status] })
   before.records.insert(("k", "r"), Record { revision: 1, contents: [[]] })
 
@@ -32,8 +42,8 @@ test "history is only added to" {
     published_at: june(2).start_of_day(),
   }))
 
-  expect allows(state => state.shapes.insert(("k", june(11)), no_fields))
-  expect not allows(state => state.shapes.insert(("new", june(10)), no_fields))
+  expect allows(state => state.shapes.insert(("k", june(11)), just_count))
+  expect not allows(state => state.shapes.insert(("new", june(10)), just_count))
   expect not allows(state => state.shapes.remove(("k", june(10))))
 }
 
@@ -88,7 +98,7 @@ test "a kind's new shape widens the one before" {
 
 test "only a designer publishes" {
   expect not allows(state => state.versions.insert(june(11), version), role: 0)
-  expect not allows(state => state.shapes.insert(("k", june(11)), no_fields), role: 0)
+  expect not allows(state => state.shapes.insert(("k", june(11)), just_count), role: 0)
 }
 
 fn may_save(record: Record) -> Bool { allows(state => state.records.put(("k", "r"), record)) }
@@ -97,4 +107,19 @@ test "a revision rises when its record changes, and only then" {
   expect may_save(Record { revision: 2, contents: [[:integer(1)]] })
   expect not may_save(Record { revision: 1, contents: [[:integer(1)]] })
   expect not may_save(Record { revision: 2, contents: [[]] })
+}
+
+fn may_store(kind: Str, contents: Contents) -> Bool {
+  allows(state => state.records.insert((kind, "new"), Record { revision: 1, contents }))
+}
+
+test "a record fits its kind's newest shape" {
+  expect may_store("k", [[:integer(1)]]) and may_store("s", [[:choice(0), :choice(0)]])
+  expect not may_store("unknown", [])
+  expect not may_store("k", []) and not may_store("k", [[], []])
+  expect not may_store("k", [[:integer(1), :integer(2)]])
+  expect not may_store("k", [
+    [each(Value.text("1"), :number("1"), :boolean(true), :choice(0), :integer(1 << 53))],
+  ])
+  expect not may_store("s", [[:choice(1)]])
 }

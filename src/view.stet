@@ -77,6 +77,14 @@ pub fn View.merge(self, stored: Contents, sent: Contents) -> Contents {
     every at, lens in @lenses { lens.keeps_hidden(stored[at], sent[at], result[at]) }
   }
 
+  // What's stored still fits the newest shape.
+  claim if succeeds
+      and @newest.widens(@shape)
+      and @newest.accepts(stored)
+      and @shape.accepts(sent) {
+    @newest.accepts(result)
+  }
+
   // A field that's sent back unchanged is left alone, whatever else is edited.
   claim if succeeds {
     every at, lens in @lenses {
