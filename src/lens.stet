@@ -1,6 +1,6 @@
 // What one version sees of one field's stored values, and how its edits are merged back into them.
 import ./shape { Field }
-import ./values { Value }
+import ./values { Value, text_size }
 
 // A version from before a field became a list sees only the first item. It knows the field's first
 // `known` choices, and `stand_ins` has the one that it's shown for each of the later ones.
@@ -143,6 +143,8 @@ pub fn Lens.show(self, stored: [Value]) -> List<Value> {
       if @is_between(own, newest) { is_shown(own, newest, stored, result) }
     }
   }
+
+  claim result.size <= stored.size and text_size(result) <= text_size(stored)
 
   // Nothing is hidden from a version that could show it.
   claim if @can_express(stored) { result == stored }

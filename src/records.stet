@@ -7,6 +7,7 @@ import server/verbs { Verbs }
 import ./callers { Caller, pinned_date }
 import ./paging { PageQuery }
 import ./shape { Shape }
+import ./sight { appears_as, is_sound, is_view_for, reads_as }
 import ./state { database, Record, State }
 import ./values { Contents, is_small }
 import ./view { View }
@@ -23,12 +24,19 @@ pub fn add_routes(edit router: http.Router<Text>) {
 }
 
 fn view_for(state: State, caller_id: Str, kind: Str) -> View {
-  claim if succeeds { state.has_newest_shape(kind, result.newest) }
+  claim if succeeds { is_view_for(state, caller_id, kind, result) }
+  claim every view: View {
+    if is_view_for(state, caller_id, kind, view) {
+      succeeds
+        and result.date == view.date
+        and result.shape == view.shape
+        and result.newest == view.newest
+    }
+  }
+
   claim if succeeds and state.is_valid() {
     result.shape.is_unambiguous() and result.newest.widens(result.shape) and every id: Text {
-      if state.records.row((kind, id)) is some(record) {
-        result.newest.accepts(record.contents) and is_small(record.contents)
-      }
+      if state.records.row((kind, id)) is some(record) { is_sound(result, record.contents) }
     }
   }
 
@@ -41,15 +49,32 @@ fn view_for(state: State, caller_id: Str, kind: Str) -> View {
 data RecordReply is Json { id: Text, version: Date, revision: Int, fields: Tree }
 
 fn reply(view: View, id: Str, record: Record) -> RecordReply {
-  fields = wire.encode(view.shape, view.show(record.contents))
+  claim result.id == id and result.version == view.date and result.revision == record.revision
+  claim if is_sound(view, record.contents) { reads_as(view, record.contents, result.fields) }
+
+  seen = view.show(record.contents)
+  proof values.part_is_small(seen, record.contents)
+  fields = wire.encode(view.shape, seen)
   RecordReply { id, version: view.date, revision: record.revision, fields }
 }
 
 fn show(caller: Caller, request: Request, kind: Str, id: Str) -> RecordReply {
-  database.read(request, state => {
-    view = view_for(state, caller.id, kind)
-    reply(view, id, error.found(state.records.get((kind, id))))
-  })
+  database.read(request, state => read_record(state, caller.id, kind, id))
+}
+
+fn read_record(state: State, caller_id: Str, kind: Str, id: Str) -> RecordReply {
+  // A reply is the stored record, in the names and choices of the caller's version.
+  claim if succeeds and state.is_valid() { appears_as(state, caller_id, kind, id, result.fields) }
+
+  // Any record can be read by a client whose version has its kind.
+  claim every view: View {
+    if is_view_for(state, caller_id, kind, view) and state.records.row((kind, id)) is not none {
+      succeeds
+    }
+  }
+
+  view = view_for(state, caller_id, kind)
+  reply(view, id, error.found(state.records.get((kind, id))))
 }
 
 data RecordPage { records: List<RecordReply>, next: Text? }
@@ -80,10 +105,18 @@ fn create(caller: Caller, request: Request, kind: Str, new: NewRecord) -> Respon
 fn add_record(edit state: State, caller_id: Str, kind: Str, id: Str, fields: Tree) -> RecordReply {
   claim if succeeds and (old state).is_valid() { was_saved(old state, state, kind, id) }
 
+  // A new record reads back as it was sent, and the reply says the same.
+  claim if succeeds and (old state).is_valid() {
+    appears_as(state, caller_id, kind, id, fields)
+      and appears_as(state, caller_id, kind, id, result.fields)
+  }
+
   view = view_for(state, caller_id, kind)
   record = Record { revision: 1, contents: decoded(view, fields) }
   proof shape.still_accepts(view.shape, view.newest, record.contents)
   state.records.insert((kind, id), record)
+  prove view.shows(record.contents, record.contents)
+  prove is_view_for(state, caller_id, kind, view)
   reply(view, id, record)
 }
 
@@ -100,6 +133,13 @@ spec fn was_saved(before: State, after: State, kind: Str, id: Str) -> Bool {
 
 // A reply can be sent back whole. Its other members then say what the edit was based on.
 data Edit is Json { id: Text?, version: Date?, revision: Int?, fields: Tree }
+
+// Returns whether each member that's sent beside `fields` is as a read would give it now.
+spec fn Edit.is_current(self, state: State, caller_id: Str, kind: Str, id: Str) -> Bool {
+  (@id is none or @id == some(id))
+    and (@version is none or @version == state.clients.row(caller_id)?.pinned_to)
+    and (@revision is none or @revision == state.records.row((kind, id))?.revision)
+}
 
 fn Edit.check_basis(self, id: Str, date: Date, revision: Int) {
   if @id is some(sent) and sent != id {
@@ -127,6 +167,22 @@ fn update(caller: Caller, request: Request, kind: Str, id: Str, sent: Edit) -> R
 fn edit_record(edit state: State, caller_id: Str, kind: Str, id: Str, sent: Edit) -> RecordReply {
   claim if succeeds and (old state).is_valid() { was_saved(old state, state, kind, id) }
 
+  // Writing back what a read gives is accepted, and leaves the stored record identical.
+  claim if (old state).is_valid()
+      and appears_as(old state, caller_id, kind, id, sent.fields)
+      and sent.is_current(old state, caller_id, kind, id) {
+    succeeds and state.records.row((kind, id)) == (old state).records.row((kind, id))
+  }
+
+  // An accepted edit reads back as it was sent, and the reply says the same.
+  claim if succeeds and (old state).is_valid() {
+    appears_as(state, caller_id, kind, id, sent.fields)
+      and appears_as(state, caller_id, kind, id, result.fields)
+  }
+
+  // An edit that's based on an earlier revision or another version is refused.
+  claim if succeeds { sent.is_current(old state, caller_id, kind, id) }
+
   view = view_for(state, caller_id, kind)
   var record = error.found(state.records.get((kind, id)))
   sent.check_basis(id, view.date, record.revision)
@@ -137,10 +193,19 @@ fn edit_record(edit state: State, caller_id: Str, kind: Str, id: Str, sent: Edit
     state.records.put((kind, id), record)
   }
 
+  prove is_view_for(state, caller_id, kind, view)
   reply(view, id, record)
 }
 
 fn edited(view: View, stored: Contents, fields: Tree) -> Contents {
+  claim if succeeds and is_sound(view, stored) {
+    is_sound(view, result) and reads_as(view, result, fields)
+  }
+
+  claim if is_sound(view, stored) and reads_as(view, stored, fields) {
+    succeeds and result == stored
+  }
+
   sent = decoded(view, fields)
   merged = view.merge(stored, sent) catch refused {
     fail error.with_field(

@@ -5,7 +5,7 @@
 import time { Date }
 import ./lens { Erasure, Lens, has_choices_below, is_shown }
 import ./shape { Shape }
-import ./values { Contents }
+import ./values { Contents, is_no_larger }
 
 pub type View {
   pub readonly date: Date,
@@ -33,6 +33,12 @@ spec fn View.can_express(self, contents: Contents) -> Bool {
   contents.size == @lenses.size and every at, lens in @lenses { lens.can_express(contents[at]) }
 }
 
+// Returns whether `seen` is what this version should see of `stored`, going by the shapes alone.
+pub spec fn View.shows(self, stored: Contents, seen: Contents) -> Bool {
+  stored.size == seen.size == @shape.fields.size
+    and every at, own in @shape.fields { is_shown(own, @newest.fields[at], stored[at], seen[at]) }
+}
+
 // Carries a stored record back to this version.
 pub fn View.show(self, stored: Contents) -> Contents {
   require stored.size == @shape.fields.size
@@ -41,7 +47,14 @@ pub fn View.show(self, stored: Contents) -> Contents {
   claim every at, lens in @lenses { result[at] == lens.show(stored[at]) }
 
   // A newer choice is shown as its own stand-in, and a list as its first item if it has to be.
-  claim every at, own in @shape.fields { is_shown(own, @newest.fields[at], stored[at], result[at]) }
+  claim @shows(stored, result)
+  claim every seen: Contents {
+    if @shows(stored, seen) { seen == result }
+  }
+
+  // What's shown could be sent back: it fits this version, and takes no more room.
+  claim if @newest.widens(@shape) and @newest.accepts(stored) { @shape.accepts(result) }
+  claim is_no_larger(result, stored)
 
   // A client is never shown a newer choice, or a list where it expects one value.
   claim if every at, lens in @lenses { has_choices_below(stored[at], lens.choice_count()) } {
@@ -111,8 +124,21 @@ pub fn View.merge(self, stored: Contents, sent: Contents) -> Contents {
 
   var merged = Contents()
   for at, lens in @lenses {
+    invariant merged.size == at
+    invariant if @newest.widens(@shape) and @newest.accepts(stored) and @shape.accepts(sent) {
+      every i in 0..at { @newest.fields[i].accepts(merged[i]) }
+    }
+
     values = lens.merge(stored[at], sent[at]) catch erasure {
       fail WouldErase { path: @shape.fields[at].path, erasure }
+    }
+
+    // Each value was either sent or stored, and both kinds fit the newest field.
+    spec latest = @newest.fields[at]
+    prove if latest.widens(@shape.fields[at])
+        and latest.accepts(stored[at])
+        and @shape.fields[at].accepts(sent[at]) {
+      latest.accepts(values)
     }
 
     merged.push(values)

@@ -1,0 +1,38 @@
+// What a client should see of the stored rows. The claims on the routes use these terms, which go
+// by the tables and the shapes alone, and not by the code that shows a record or merges an edit.
+import json { Tree }
+import ./meaning { is_valid_as }
+import ./state { State }
+import ./values { Contents, is_small }
+import ./view { View }
+
+// Returns whether the view has the client's date, the kind's shape on that date, and its shape
+// today.
+pub spec fn is_view_for(state: State, client_id: Str, kind: Str, view: View) -> Bool {
+  state.clients.row(client_id)?.pinned_to == some(view.date)
+    and state.has_shape_on(kind, view.date, view.shape)
+    and state.has_newest_shape(kind, view.newest)
+}
+
+// Returns whether `fields` is `stored` as this version has it. It then has the right values, and
+// only that version's names and choices.
+pub spec fn reads_as(view: View, stored: Contents, fields: Tree) -> Bool {
+  any seen: Contents {
+    view.shows(stored, seen) and is_valid_as(view.shape, fields, seen)
+  }
+}
+
+// The same, for a record in the store and a client's own version.
+pub spec fn appears_as(state: State, client_id: Str, kind: Str, id: Str, fields: Tree) -> Bool {
+  state.records.row((kind, id)) is some(record) and any view: View {
+    is_view_for(state, client_id, kind, view) and reads_as(view, record.contents, fields)
+  }
+}
+
+// What a valid state guarantees of each record, and of each view of its kind.
+pub spec fn is_sound(view: View, stored: Contents) -> Bool {
+  view.shape.is_unambiguous()
+    and view.newest.widens(view.shape)
+    and view.newest.accepts(stored)
+    and is_small(stored)
+}
