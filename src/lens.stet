@@ -52,6 +52,27 @@ pub spec fn is_shown(own: Field, newest: Field, stored: [Value], shown: [Value])
     }
 }
 
+// Returns whether `after` still has what a version that has the field as `own` can't see in
+// `stored`. That's the items behind a single value, and each newer choice whose stand-in it's still
+// shown.
+pub spec fn loses_nothing(own: Field, newest: Field, stored: [Value], after: [Value]) -> Bool {
+  known = own.choices.size
+  (own.is_list or stored.size <= 1 or (after.size == stored.size and after[1..] == stored[1..]))
+    and every at, value in stored {
+      if (own.is_list or at == 0)
+          and value is :choice(number)
+          and known <= number < newest.choices.size {
+        every i, item in after {
+          if (own.is_list or i == 0)
+              and item is :choice(other)
+              and newest.shown_choice(other, known) == newest.shown_choice(number, known) {
+            after.count(it => it == value) >= stored.count(it => it == value)
+          }
+        }
+      }
+    }
+}
+
 pub spec fn Lens.choice_count(self) -> Int { @known + @stand_ins.size }
 
 // Returns whether these values could have come from a client of this version.
@@ -179,6 +200,21 @@ pub fn Lens.merge(self, stored: [Value], sent: [Value]) -> List<Value> {
   hidden = stored[visible.size..]
   if sent.is_empty() and not hidden.is_empty() { fail Erasure.clears_hidden_items }
   @restore_choices(visible, sent) + hidden
+}
+
+pub proof fn Lens.keeping_loses_nothing(
+  self,
+  own: Field,
+  newest: Field,
+  stored: [Value],
+  sent: [Value],
+  after: [Value],
+) {
+  require @is_between(own, newest),
+    is_shown(own, newest, after, sent),
+    @keeps_hidden(stored, sent, after)
+
+  claim loses_nothing(own, newest, stored, after)
 }
 
 // Returns `sent`, with each stand-in turned back into the choice that it stood for.

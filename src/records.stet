@@ -5,9 +5,10 @@ import time { Date }
 import server/http { Created, Request, Response }
 import server/verbs { Verbs }
 import ./callers { Caller, pinned_date }
+import ./meaning { means }
 import ./paging { PageQuery }
 import ./shape { Shape }
-import ./sight { appears_as, is_sound, is_view_for, reads_as }
+import ./sight { appears_as, is_sound, is_view_for, may_replace, reads_as }
 import ./state { database, Record, State }
 import ./values { Contents, is_small }
 import ./view { View }
@@ -180,6 +181,17 @@ fn edit_record(edit state: State, caller_id: Str, kind: Str, id: Str, sent: Edit
       and appears_as(state, caller_id, kind, id, result.fields)
   }
 
+  // What's stored is the merge of what the JSON says, and that erases nothing.
+  claim if succeeds and (old state).is_valid() {
+    (old state).records.row((kind, id)) is some(was)
+      and state.records.row((kind, id)) is some(now)
+      and may_replace(old state, caller_id, kind, was, now)
+      and any view: View {
+        is_view_for(old state, caller_id, kind, view)
+          and is_edit(view, was.contents, sent.fields, now.contents)
+      }
+  }
+
   // An edit that's based on an earlier revision or another version is refused.
   claim if succeeds { sent.is_current(old state, caller_id, kind, id) }
 
@@ -197,9 +209,19 @@ fn edit_record(edit state: State, caller_id: Str, kind: Str, id: Str, sent: Edit
   reply(view, id, record)
 }
 
+spec fn is_edit(view: View, stored: Contents, fields: Tree, after: Contents) -> Bool {
+  any sent: Contents {
+    means(view.shape, fields, sent) and view.is_merge(stored, sent, after)
+  }
+}
+
 fn edited(view: View, stored: Contents, fields: Tree) -> Contents {
   claim if succeeds and is_sound(view, stored) {
     is_sound(view, result) and reads_as(view, result, fields)
+  }
+
+  claim if succeeds and is_sound(view, stored) {
+    is_edit(view, stored, fields, result) and view.loses_nothing(stored, result)
   }
 
   claim if is_sound(view, stored) and reads_as(view, stored, fields) {
@@ -220,13 +242,27 @@ fn edited(view: View, stored: Contents, fields: Tree) -> Contents {
 
 fn delete(caller: Caller, request: Request, kind: Str, id: Str) -> Response {
   database.write(request, caller, (state, tx) => {
-    view = view_for(state, tx.user_id, kind)
-    record = error.found(state.records.get((kind, id)))
-    if not view.sees_all(record.contents) {
-      fail error.conflict("the record has data that your version can't show", code: "would_erase")
-    }
-
-    state.records.remove((kind, id))
+    delete_record(edit state, tx.user_id, kind, id)
     http.empty(204)
   })
+}
+
+fn delete_record(edit state: State, caller_id: Str, kind: Str, id: Str) {
+  claim state.records.differs_only_at(old state.records, (kind, id))
+  claim if succeeds { state.records.row((kind, id)) is none }
+
+  // A record is deleted if the caller's version can show all of it, and only then.
+  claim if (old state).is_valid() {
+    succeeds
+      == ((old state).records.row((kind, id)) is some(was)
+        and may_replace(old state, caller_id, kind, was, none))
+  }
+
+  view = view_for(state, caller_id, kind)
+  record = error.found(state.records.get((kind, id)))
+  if not view.sees_all(record.contents) {
+    fail error.conflict("the record has data that your version can't show", code: "would_erase")
+  }
+
+  state.records.remove((kind, id))
 }

@@ -2,7 +2,7 @@
 // by the tables and the shapes alone, and not by the code that shows a record or merges an edit.
 import json { Tree }
 import ./meaning { is_valid_as }
-import ./state { State }
+import ./state { Record, State }
 import ./values { Contents, is_small }
 import ./view { View }
 
@@ -35,4 +35,31 @@ pub spec fn is_sound(view: View, stored: Contents) -> Bool {
     and view.newest.widens(view.shape)
     and view.newest.accepts(stored)
     and is_small(stored)
+}
+
+// Returns whether going from `before` to `after` erases nothing that the client can't see. It may
+// only delete a record that its own version could hold.
+pub spec fn erases_nothing(before: State, after: State, client_id: Str) -> Bool {
+  every key: (Text, Text) {
+    if before.records.row(key) is some(was) and after.records.row(key) != some(was) {
+      may_replace(before, client_id, key.0, was, after.records.row(key))
+    }
+  }
+}
+
+pub spec fn may_replace(
+  state: State,
+  client_id: Str,
+  kind: Str,
+  was: Record,
+  now: Record?,
+) -> Bool {
+  any view: View {
+    is_view_for(state, client_id, kind, view)
+      and if now is some(record) {
+        view.loses_nothing(was.contents, record.contents)
+      } else {
+        view.shape.accepts(was.contents)
+      }
+  }
 }

@@ -6,6 +6,7 @@ import server/store
 import ./callers { designer_role }
 import ./changes { Change }
 import ./shape { Shape }
+import ./sight
 import ./values { Contents, is_small }
 
 pub data Version { published_at: Moment, changes: List<Change> }
@@ -208,6 +209,9 @@ pub State is saved_state.Stored {
     if not tx.skips_proof {
       proved require if before.is_valid() { records_fit }
       proved require if before.is_valid() { after.is_valid() }
+
+      // No route erases data that its caller's version can't see.
+      proved require if before.is_valid() { sight.erases_nothing(before, after, tx.user_id) }
     }
   }
 }

@@ -3,7 +3,7 @@
 // The changes since that version aren't replayed one at a time. Those that move a field need no
 // work, since stored values have no names. The others add up to one Lens for each field.
 import time { Date }
-import ./lens { Erasure, Lens, has_choices_below, is_shown }
+import ./lens { Erasure, Lens, has_choices_below, is_shown, loses_nothing }
 import ./shape { Shape }
 import ./values { Contents, is_no_larger }
 
@@ -37,6 +37,24 @@ spec fn View.can_express(self, contents: Contents) -> Bool {
 pub spec fn View.shows(self, stored: Contents, seen: Contents) -> Bool {
   stored.size == seen.size == @shape.fields.size
     and every at, own in @shape.fields { is_shown(own, @newest.fields[at], stored[at], seen[at]) }
+}
+
+pub spec fn View.loses_nothing(self, stored: Contents, after: Contents) -> Bool {
+  stored.size == after.size == @shape.fields.size and every at, own in @shape.fields {
+    loses_nothing(own, @newest.fields[at], stored[at], after[at])
+  }
+}
+
+// Returns whether `after` is exactly what's to be stored for an edit. A field that's sent back
+// unchanged is left alone, and any other has each newer choice where its stand-in was sent.
+pub spec fn View.is_merge(self, stored: Contents, sent: Contents, after: Contents) -> Bool {
+  stored.size == sent.size == after.size == @shape.fields.size and every at, own in @shape.fields {
+    if is_shown(own, @newest.fields[at], stored[at], sent[at]) {
+      after[at] == stored[at]
+    } else {
+      @lenses[at].is_merge(stored[at], sent[at], after[at])
+    }
+  }
 }
 
 // Carries a stored record back to this version.
@@ -74,6 +92,8 @@ pub fn View.sees_all(self, stored: Contents) -> Bool {
     }
   }
 
+  claim if @newest.widens(@shape) and @newest.accepts(stored) { result == @shape.accepts(stored) }
+
   @show(stored) == stored
 }
 
@@ -89,6 +109,8 @@ pub fn View.merge(self, stored: Contents, sent: Contents) -> Contents {
   claim if succeeds and @can_express(sent) {
     every at, lens in @lenses { lens.keeps_hidden(stored[at], sent[at], result[at]) }
   }
+
+  claim if succeeds and @shape.accepts(sent) { @loses_nothing(stored, result) }
 
   // What's stored still fits the newest shape.
   claim if succeeds
@@ -106,11 +128,7 @@ pub fn View.merge(self, stored: Contents, sent: Contents) -> Contents {
   }
 
   // Any other field is stored as it was sent, with each newer choice where its stand-in was.
-  claim if succeeds {
-    every at, lens in @lenses {
-      if sent[at] != lens.show(stored[at]) { lens.is_merge(stored[at], sent[at], result[at]) }
-    }
-  }
+  claim if succeeds { @is_merge(stored, sent, result) }
 
   // If nothing is hidden, an edit is never refused.
   claim if @can_express(stored) { succeeds and result == sent }
@@ -125,6 +143,20 @@ pub fn View.merge(self, stored: Contents, sent: Contents) -> Contents {
   var merged = Contents()
   for at, lens in @lenses {
     invariant merged.size == at
+    invariant if @shape.accepts(sent) {
+      every i in 0..at {
+        loses_nothing(@shape.fields[i], @newest.fields[i], stored[i], merged[i])
+      }
+    }
+
+    invariant every i in 0..at {
+      if is_shown(@shape.fields[i], @newest.fields[i], stored[i], sent[i]) {
+        merged[i] == stored[i]
+      } else {
+        @lenses[i].is_merge(stored[i], sent[i], merged[i])
+      }
+    }
+
     invariant if @newest.widens(@shape) and @newest.accepts(stored) and @shape.accepts(sent) {
       every i in 0..at { @newest.fields[i].accepts(merged[i]) }
     }
@@ -139,6 +171,16 @@ pub fn View.merge(self, stored: Contents, sent: Contents) -> Contents {
         and latest.accepts(stored[at])
         and @shape.fields[at].accepts(sent[at]) {
       latest.accepts(values)
+    }
+
+    prove is_shown(@shape.fields[at], latest, stored[at], sent[at])
+      == (sent[at] == lens.show(stored[at]))
+    prove if @shape.accepts(sent) {
+      loses_nothing(@shape.fields[at], latest, stored[at], values)
+    } by {
+      prove lens.can_express(sent[at])
+      prove lens.show(values) == sent[at]
+      lens.keeping_loses_nothing(@shape.fields[at], latest, stored[at], sent[at], values)
     }
 
     merged.push(values)
