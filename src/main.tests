@@ -5,6 +5,7 @@ import tasks
 import server/access_test { Customer }
 import server/request_search
 import server/scenarios { Reply, TestClient, anonymous, as_user, kill, start }
+import server/two_worlds
 import ./changes { FieldSpec }
 import ./model { Cell, Flat, Step }
 
@@ -141,6 +142,27 @@ test "a client isn't a designer, and its key ends when it's removed" {
     expect designer().delete(path).status() == 204
     expect ann.get("/shapes").status() == 401
     expect designer().delete(path).status() == 404
+  })
+}
+
+test "a client's key is shown once, and its hash never is" {
+  with_server(() => {
+    _ = publish("2026-01-01", [add_order])
+    joined = add_client("ann")
+    (key, id) = (joined.text_at("key"), joined.text_at("id"))
+    shown = json.object()
+      .put("id", id)
+      .put("name", "ann")
+      .put("version", "2026-01-01")
+      .put("joined_at", joined.text_at("joined_at"))
+      .finish()
+    expect joined.body == shown.trim_suffix("}") + `,"key":"` + key + `"}`
+    expect designer().get("/versions/2026-01-01/clients").json_at("clients") == "[{shown}]"
+    expect repin(id, "2026-01-01").body == shown
+
+    retrying = designer().with_header("idempotency-key", "once")
+    first_key = retrying.post("/clients", `{"name":"bo"}`).text_at("key")
+    expect not retrying.post("/clients", `{"name":"bo"}`).contains(first_key)
   })
 }
 
@@ -444,6 +466,44 @@ fn set_up_clients(name: Str) -> Customer {
   _ = newer.delete(create(newer, `{"full_name":"` + name + `"}`))
   _ = repin(joined.text_at("id"), "2026-01-01")
   Customer { people: [newer, older], staff: [designer()] }
+}
+
+const add_ticket = `{"op":"add_kind","kind":"ticket","fields":[{"field":"title","type":"text"},`
+  + `{"field":"status","type":"choice","choices":["open","closed"]}]}`
+
+test "nothing that an old client is sent depends on a later version" {
+  two_worlds.run(with_server, worlds => {
+    _ = publish("2026-01-01", [add_customer, add_ticket])
+    ann = join("ann")
+    path = create(ann, `{"name":"Ada","city":"Oslo","email":"a@x"}`)
+    _ = worlds.secretly(
+      owner: designer(),
+      outsiders: [ann, anonymous()],
+      () => publish("2026-02-01", [
+        rename_name,
+        nest_city,
+        list_email,
+        add_order,
+        `{"op":"add_choice","kind":"ticket","field":"status","choice":"paused","stand_in":"open"}`,
+      ]),
+    )
+
+    // Guessing the later version's names and choices gets the same refusals as if they didn't
+    // exist.
+    for guess in [
+      `{"full_name":"Eve"}`,
+      `{"address":{"city":"Rome"}}`,
+      `{"email":["b@x"]}`,
+      "\{}",
+    ] {
+      expect ann.put(path, with_fields(guess)).status() == 422
+    }
+
+    expect ann.post("/records/ticket", with_fields(`{"status":"paused"}`)).status() == 422
+    expect ann.post("/records/order", with_fields("\{}")).status() == 404
+    expect ann.put(path, `{"version":"2026-02-01","fields":{}}`).status() == 409
+    worlds.also_get([path, "/records/customer", "/records/order"])
+  })
 }
 
 // This sends thousands of generated requests, and fails if one panics or gets a 500.
