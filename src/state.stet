@@ -145,6 +145,18 @@ pub spec fn State.has_shape_for(self, kind: Str, contents: Contents) -> Bool {
   }
 }
 
+spec fn State.has_same_history(self, after: State) -> Bool {
+  every date: Date {
+    if @versions.row(date) is not none {
+      every kind: Text {
+        every shape: Shape {
+          @has_shape_on(kind, date, shape) == after.has_shape_on(kind, date, shape)
+        }
+      }
+    }
+  }
+}
+
 pub proof fn new_state_is_valid() { claim State {}.is_valid() }
 
 pub State is saved_state.Stored {
@@ -209,6 +221,9 @@ pub State is saved_state.Stored {
     if not tx.skips_proof {
       proved require if before.is_valid() { records_fit }
       proved require if before.is_valid() { after.is_valid() }
+
+      // A published date's shapes stay the same, so a client's change only if its pin is moved.
+      proved require before.has_same_history(after)
 
       // No route erases data that its caller's version can't see.
       proved require if before.is_valid() { sight.erases_nothing(before, after, tx.user_id) }
