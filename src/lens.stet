@@ -301,6 +301,7 @@ fn Lens.without_surplus(self, stored: [Value], sent: [Value]) -> List<Value> {
     }
   }
 
+  stand_ins = stored.filter(it => @is_disguised(it)).map(it => @shown_as(it))
   var kept = List<Value>()
   for done, value in stored {
     invariant every plain: Value {
@@ -321,7 +322,8 @@ fn Lens.without_surplus(self, stored: [Value], sent: [Value]) -> List<Value> {
     if @is_disguised(value) {
       kept.push(value)
     } else {
-      standing_in = stored.count(it => it != value and @shown_as(it) == value)
+      standing_in = stand_ins.count(it => it == value)
+      prove standing_in == stored.count(it => it != value and @shown_as(it) == value)
       if kept.count(it => it == value) + standing_in < sent.count(it => it == value) {
         kept.push(value)
       }

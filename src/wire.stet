@@ -319,10 +319,19 @@ pub fn encode(shape: Shape, contents: Contents) -> Tree {
   claim if shape.is_unambiguous() and shape.accepts(contents) { means(shape, result, contents) }
   claim has_known_names(shape, [], result)
 
-  encode_group(shape, contents, "")
+  encode_group(shape, contents, "", List.filled_by(shape.fields.size, at => Size(at)))
 }
 
-fn encode_group(shape: Shape, contents: Contents, prefix: Str) -> Tree {
+// `positions` are those of the fields whose paths begin with `prefix`.
+fn encode_group(shape: Shape, contents: Contents, prefix: Str, positions: [Size]) -> Tree {
+  proved require every at in positions {
+    at < shape.fields.size and shape.fields[at].path.starts_with(prefix)
+  }
+
+  proved require every at, field in shape.fields {
+    if field.path.starts_with(prefix) { positions.has(at) }
+  }
+
   claim has_known_names(shape, prefix.bytes, result)
   claim if are_apart(shape.fields) and shape.accepts(contents) {
     every at, field in shape.fields {
@@ -333,27 +342,30 @@ fn encode_group(shape: Shape, contents: Contents, prefix: Str) -> Tree {
   }
 
   var object = json.from_members([])
-  for position, field in shape.fields {
+  for done, position in positions {
     invariant has_known_names(shape, prefix.bytes, object)
     invariant if are_apart(shape.fields) and shape.accepts(contents) {
       every at, other in shape.fields {
         if other.path.strip_prefix(prefix) is some(inner)
-            and (at < position or object.member_named(inner.cut('.').0) is not none) {
+            and (positions[..done].has(at) or object.member_named(inner.cut('.').0) is not none) {
           sent_for(other, prefix, object) is some(tree) and means_items(other, tree, contents[at])
         }
       }
     }
 
-    (name, rest) = (field.path.strip_prefix(prefix) else continue).cut('.')
+    field = shape.fields[position]
+    (name, rest) = field.path[prefix.size..].cut('.')
     if object.get(name) is not none { continue }  // An earlier field wrote this whole group.
 
     spec before = object
-    group = "{prefix}{name}."
+    group = field.path[..prefix.size + name.size + Int(rest is not none)]
     member = if rest is none {
       encode_field(field, contents[position])
     } else {
+      inside = positions.filter(at => shape.fields[at].path.starts_with(group))
+
       // allow(may-not-terminate): it only enters the shape's groups, which are at most 7 deep.
-      encode_group(shape, contents, group)
+      encode_group(shape, contents, group, inside)
     }
 
     spec added = member
