@@ -19,12 +19,7 @@ pub fn Lens.new(own: Field, newest: Field) -> Lens {
 
   known = own.choices.size
   var stand_ins = List<Size>()
-  for done, choice in newest.choices[known..] {
-    invariant stand_ins.size == done
-    invariant every at, stand_in in stand_ins {
-      stand_in < known and stand_in == newest.shown_choice(known + at, known)
-    }
-
+  for choice in newest.choices[known..] {
     older = choice.stand_in else panic("a choice that was added has a stand-in")
     stand_ins.push(if older < known { older } else { stand_ins[older - known] })
   }
@@ -342,14 +337,12 @@ proof fn Lens.first_lookalike(self, items: [Value], at: Int, plain: Value) {
     == (if plain == @shown_as(items[at]) { [items[at]] } else { [] })
       + @lookalikes(items.without(at), plain)
 
-  prove items == items[..at] + [items[at]] + items[at + 1..]
   prove @lookalikes(items, plain)
     == @lookalikes(items[..at], plain)
       + @lookalikes([items[at]], plain)
       + @lookalikes(items[at + 1..], plain)
   prove @lookalikes(items.without(at), plain)
     == @lookalikes(items[..at], plain) + @lookalikes(items[at + 1..], plain)
-  prove @lookalikes(items[..at], @shown_as(items[at])).size == 0
 }
 
 fn Lens.visible(self, stored: [Value]) -> [Value] {

@@ -1,7 +1,7 @@
 // What a record's JSON means in one version. The claims on reading and writing it use these terms,
-// which share no code with either.
+// which share only `shortest`, the rounding of a number, with the code that they judge.
 import json { Tree }
-import ./shape { Field, Shape, has_distinct_names, lies_in }
+import ./shape { Field, Shape, lies_in }
 import ./values { Contents, Value, is_small, shortest }
 
 // Returns whether the JSON gives each field of the shape just these values. A field that's left out
@@ -85,18 +85,6 @@ pub spec fn mentions(object: Tree, path: [u8]) -> Bool {
 // what it means, then reading it gives that record.
 pub proof fn has_one_meaning(shape: Shape, record: Tree, one: Contents, other: Contents) {
   require shape.is_unambiguous(), means(shape, record, one), means(shape, record, other)
-
-  claim one == other
-
-  prove every at, field in shape.fields { one[at] == other[at] } by {
-    items_have_one_meaning(field, found_at(record, field.path) else :null, one[at], other[at])
-  }
-}
-
-pub proof fn items_have_one_meaning(field: Field, tree: Tree, one: [Value], other: [Value]) {
-  require has_distinct_names(field.choices),
-    means_items(field, tree, one),
-    means_items(field, tree, other)
 
   claim one == other
 }

@@ -205,7 +205,6 @@ fn edit_record(edit state: State, caller_id: Str, kind: Str, id: Str, sent: Edit
     state.records.put((kind, id), record)
   }
 
-  prove is_view_for(state, caller_id, kind, view)
   reply(view, id, record)
 }
 

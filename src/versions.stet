@@ -9,7 +9,6 @@ import ./callers { Designer }
 import ./changes { Change, FieldSpec, describe }
 import ./shape { Shape }
 import ./state { database, State, Version }
-import ./values { Contents }
 
 pub fn add_routes(edit router: http.Router<Text>) {
   router.write("POST /versions", publish)
@@ -41,40 +40,9 @@ fn add_version(edit state: State, date: Date, version: Version) {
   claim if succeeds and (old state).has_valid_shapes() { state.has_valid_shapes() }
   claim if succeeds and (old state).has_valid_records() { state.has_valid_records() }
 
-  spec before = state
   changed = changed_shapes(state, version.changes)
   add_shapes(edit state.shapes, date, changed)
   state.versions.insert(date, version)
-
-  prove every key: (Text, Text) {
-    if state.records.row(key) is some(record) and before.has_shape_for(key.0, record.contents) {
-      state.has_shape_for(key.0, record.contents)
-    }
-  } by {
-    if state.records.row(key) is some(record) {
-      keeps_shape_for(before, state, key.0, record.contents)
-    }
-  }
-
-  prove if before.has_valid_shapes() {
-    every kind: Text {
-      every earlier: Date {
-        if before.shapes.row((kind, earlier)) is some(was) {
-          earlier < date and if changed.get(kind) is some(now) { now.widens(was) }
-        }
-      }
-    }
-  }
-}
-
-proof fn keeps_shape_for(before: State, after: State, kind: Str, contents: Contents) {
-  require every date: Date {
-    if before.shapes.row((kind, date)) is some(shape) {
-      after.shapes.row((kind, date)) == some(shape)
-    }
-  }
-
-  claim if before.has_shape_for(kind, contents) { after.has_shape_for(kind, contents) }
 }
 
 fn add_shapes(
