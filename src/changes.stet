@@ -69,6 +69,11 @@ pub fn Change.applied_to(self, take before: Shape?) -> Shape {
     result.is_unambiguous()
   }
 
+  // A new choice's stand-in is the one that its designer named.
+  claim if succeeds and self is :add_choice(add) {
+    result.fields.any(field => ends_with_choice(field, add))
+  }
+
   var shape = before else {
     :add_kind(add) = self else fail Refusal.unknown_kind
     return new_shape(add.fields)
@@ -86,6 +91,15 @@ pub fn Change.applied_to(self, take before: Shape?) -> Shape {
   }
 
   shape
+}
+
+spec fn ends_with_choice(field: Field, add: AddChoice) -> Bool {
+  field.path == add.field
+    and field.choices.last() is some(added)
+    and added.name == add.choice
+    and added.stand_in is some(older)
+    and field.choices.get(older) is some(stand_in)
+    and stand_in.name == add.stand_in
 }
 
 fn make_list(edit shape: Shape, path: Str) {

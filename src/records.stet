@@ -5,7 +5,7 @@ import time { Date }
 import server/http { Created, Request, Response }
 import server/verbs { Verbs }
 import ./callers { Caller, pinned_date }
-import ./meaning { means }
+import ./meaning { is_valid_as, means }
 import ./paging { PageQuery }
 import ./shape { Shape }
 import ./sight { appears_as, is_sound, is_view_for, may_replace, reads_as }
@@ -27,12 +27,7 @@ pub fn add_routes(edit router: http.Router<Text>) {
 fn view_for(state: State, caller_id: Str, kind: Str) -> View {
   claim if succeeds { is_view_for(state, caller_id, kind, result) }
   claim every view: View {
-    if is_view_for(state, caller_id, kind, view) {
-      succeeds
-        and result.date == view.date
-        and result.shape == view.shape
-        and result.newest == view.newest
-    }
+    if is_view_for(state, caller_id, kind, view) { succeeds and identical(result, view) }
   }
 
   claim if succeeds and state.is_valid() {
@@ -105,6 +100,17 @@ fn create(caller: Caller, request: Request, kind: Str, new: NewRecord) -> Respon
 
 fn add_record(edit state: State, caller_id: Str, kind: Str, id: Str, fields: Tree) -> RecordReply {
   claim if succeeds and (old state).is_valid() { was_saved(old state, state, kind, id) }
+
+  // A valid record is accepted.
+  claim every view: View {
+    every contents: Contents {
+      if (old state).is_valid()
+          and is_view_for(old state, caller_id, kind, view)
+          and is_valid_as(view.shape, fields, contents) {
+        succeeds
+      }
+    }
+  }
 
   // A new record reads back as it was sent, and the reply says the same.
   claim if succeeds and (old state).is_valid() {
@@ -192,6 +198,17 @@ fn edit_record(edit state: State, caller_id: Str, kind: Str, id: Str, sent: Edit
       }
   }
 
+  // A valid edit is accepted, unless it's out of date.
+  claim every view: View {
+    if (old state).is_valid()
+        and is_view_for(old state, caller_id, kind, view)
+        and (old state).records.row((kind, id)) is some(was)
+        and sent.is_current(old state, caller_id, kind, id)
+        and is_valid_edit(view, was.contents, sent.fields) {
+      succeeds
+    }
+  }
+
   // An edit that's based on an earlier revision or another version is refused.
   claim if succeeds { sent.is_current(old state, caller_id, kind, id) }
 
@@ -214,7 +231,20 @@ spec fn is_edit(view: View, stored: Contents, fields: Tree, after: Contents) -> 
   }
 }
 
+// Returns whether the JSON is valid, and its merge can keep what's hidden and stay within the
+// limits.
+spec fn is_valid_edit(view: View, stored: Contents, fields: Tree) -> Bool {
+  any sent: Contents {
+    is_valid_as(view.shape, fields, sent)
+      and not view.would_erase(stored, sent)
+      and every after: Contents {
+        if view.is_merge(stored, sent, after) { is_small(after) }
+      }
+  }
+}
+
 fn edited(view: View, stored: Contents, fields: Tree) -> Contents {
+  claim if is_sound(view, stored) and is_valid_edit(view, stored, fields) { succeeds }
   claim if succeeds and is_sound(view, stored) {
     is_sound(view, result) and reads_as(view, result, fields)
   }

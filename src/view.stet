@@ -23,6 +23,11 @@ pub fn View.new(date: Date, take shape: Shape, newest: Shape) -> View {
   require shape.fields.size == newest.fields.size
 
   claim result.date == date and result.shape == old shape and result.newest == newest
+  claim every view: View {
+    if view.date == date and view.shape == old shape and view.newest == newest {
+      identical(view, result)
+    }
+  }
 
   lenses = List.filled_by(shape.fields.size, at => Lens(shape.fields[at], newest.fields[at]))
   View { date, shape, newest: proof_only(newest), lenses }
@@ -55,6 +60,11 @@ pub spec fn View.is_merge(self, stored: Contents, sent: Contents, after: Content
       @lenses[at].is_merge(stored[at], sent[at], after[at])
     }
   }
+}
+
+pub spec fn View.would_erase(self, stored: Contents, sent: Contents) -> Bool {
+  stored.size == sent.size == @lenses.size
+    and any at, lens in @lenses { lens.would_erase(stored[at], sent[at]) }
 }
 
 // Carries a stored record back to this version.
@@ -132,6 +142,8 @@ pub fn View.merge(self, stored: Contents, sent: Contents) -> Contents {
 
   // If nothing is hidden, an edit is never refused.
   claim if @can_express(stored) { succeeds and result == sent }
+
+  claim if fails { @would_erase(stored, sent) }
 
   // A refusal names a field as this version does, and one whose edit can't keep what's hidden.
   claim if fails WouldErase { path, .. } {
