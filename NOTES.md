@@ -20,6 +20,8 @@ SPEC.md is silent on these. Each says what the service does today.
 4. A write that's accepted reads back, in my version, as I sent it.
 5. My version never changes under me: what's published is never edited, and only a designer moves my pin.
 6. A date isn't reported as unused while a client is pinned to it.
+7. Every stored record fits its kind's newest shape. A shape accepts all that its kind's earlier ones
+   did, and no two of its paths overlap.
 
 ## Other rules
 - All clients share all records. Designers can't read or write them without a client's key.

@@ -86,27 +86,59 @@ A `field` is a dotted path, such as `contact.emails`. `rename` and `nest` can al
 A record is stored as a list of values for each field, by position and with no names, so publishing
 never rewrites it. src/changes.stet works out each version's shape. src/wire.stet reads and writes JSON
 in the caller's shape, and src/view.stet and src/lens.stet carry values between that and what's stored.
+The claims are written in the terms of src/meaning.stet, which says what a record's JSON means, and
+src/sight.stet, which says what a client should see of the stored rows.
 
 ## What's proved, and what's tested
 
-**Proved,** of the code that shows a record's values to a version and merges its edits:
-- Writing back the values that were read is accepted, and gives the stored values exactly. So does any
-  one field that's sent back unchanged in an accepted edit.
-- An accepted edit reads back as it was sent. It keeps the list items behind a single value, and each
-  newer choice whose stand-in is still in the field.
-- The merge refuses no edit to a record that has nothing hidden, and a refusal names a field of the
-  caller's version.
-- A version isn't shown a newer choice, or several values where it has one.
+The numbers are those of the rules in NOTES.md.
 
-These take it that what's sent fits the caller's version, and that what's stored fits the newest.
-It's also proved that:
-- A change keeps each field's position, its type and its earlier choices.
-- No route pins a client to an unpublished date, or changes a record without raising its revision.
-- A date that's reported as unused has no client pinned to it.
+**Proved of every route,** including any that's added later (`State.rules` in src/state.stet):
+- (2) No write loses the list items behind a single value, or a newer choice whose stand-in the caller
+  is still shown in that field. A record is deleted only by a client whose version can show all of it.
+- (5) A published version is never edited or removed, its shapes stay the same, and dates only rise.
+  Only a designer publishes, or adds, moves or removes a client. A pin is to a published date.
+- (7) Each record fits its kind's newest shape, and the size limits. Each shape keeps the positions,
+  types and choices of those before it, and has no overlapping paths or repeated choices.
+- A record's revision rises when it changes, and only then.
 
-**Checked on every write,** by the store: a published version is never edited or removed, and dates only rise.
+**Proved of the functions that read, add, edit and delete one record** (src/records.stet), from the
+parsed JSON to the stored row and back:
+- (3) A read gives the stored record in the shape of the caller's pinned date, with only that shape's
+  names and choices. A newer choice is shown as its stand-in, or that one's own if it's newer too.
+- (1) Writing back what a read gives is accepted, and leaves the stored record identical.
+- (4) An accepted write reads back as it was sent, and its reply says the same.
+- An edit stores just what NOTES.md says: a field that's sent back unchanged is left alone, and in any
+  other, each newer choice that's kept goes where its stand-in was sent.
+- A valid record is accepted. So is a valid edit, unless it's out of date, makes the record too large,
+  or is one of the two that NOTES.md refuses with 409. So is a delete by a client who can see it all.
 
-**Only tested:** reading and writing JSON, which includes renames, nesting, validation and the names in
-its errors; finding a caller's version and the right stand-in; the routes' use of the merge; refusing
-a delete; who may call what; and crashes, races and size limits. One test runs random histories through
-the server, and compares every version with a model that replays the changes one at a time.
+**Also proved:**
+- Decoding what was encoded gives the same values, and what's decoded fits the caller's version.
+- (3) When the decoder or the merge refuses a field, it names one of the caller's version, or repeats
+  a name that the caller sent.
+- `add_choice` gives the new choice the stand-in that it names.
+- (6) A date that's reported as unused has no client pinned to it.
+
+**Where the proofs stop.** They're about calls that return, so they don't rule out a panic, which fails
+the request and saves nothing. They take the library's word for the store and for JSON values. Those
+about records take it that rule 7 held before the request. That's proved of a new store and after
+every change, but rows that an earlier build saved aren't checked at startup.
+
+**Checked at run time:** that a `number`'s stored text reads back as itself, on each write of one. The
+round trips above rest on that check. The store also tests each change against rule 5, the rule about
+revisions, and that its records fit and its shapes widen.
+
+**Only tested:**
+- That each handler passes its caller, path and body to those functions, and sends what they return.
+- Parsing and printing JSON text, rounding a number, that a reply fits in a request's body, and turning
+  a refusal into an HTTP error.
+- That `add_kind`, `rename`, `nest` and `make_list` do what was asked, and that a valid change is accepted.
+- Lists of records, though each item is written by the same proved code as a read. Also `GET /shapes`,
+  and the rest of what designers are sent.
+- Signing in, who may read what, crashes and races.
+
+One test runs random histories through the server: changes, edits, new records, deletes and invalid
+records, of every type and through any version. It compares each version with a model that replays the
+changes one at a time. Another checks that publishing a version makes no difference to what an older
+client is sent. test/largest.py sends the largest inputs through the built server.
