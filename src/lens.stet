@@ -336,13 +336,6 @@ proof fn Lens.first_lookalike(self, items: [Value], at: Int, plain: Value) {
   claim @lookalikes(items, plain)
     == (if plain == @shown_as(items[at]) { [items[at]] } else { [] })
       + @lookalikes(items.without(at), plain)
-
-  prove @lookalikes(items, plain)
-    == @lookalikes(items[..at], plain)
-      + @lookalikes([items[at]], plain)
-      + @lookalikes(items[at + 1..], plain)
-  prove @lookalikes(items.without(at), plain)
-    == @lookalikes(items[..at], plain) + @lookalikes(items[at + 1..], plain)
 }
 
 fn Lens.visible(self, stored: [Value]) -> [Value] {
