@@ -423,6 +423,21 @@ test "what a client read before it was moved isn't taken for its new version" {
   })
 }
 
+test "a retry that comes after a move isn't answered in the version that was left" {
+  with_two_versions(() => {
+    joined = add_client("ann")
+    retrying = signed_in(joined).with_header("idempotency-key", "once")
+    body = with_fields(`{"full_name":"Ada"}`)
+    expect retrying.post("/records/customer", body).status() == 201
+
+    _ = repin(joined.text_at("id"), "2026-01-01")
+    retried = retrying.post("/records/customer", body)
+    expect not retried.contains("full_name")
+    expect retried.status() == 409 and retried.text_at("error") == "already_done"
+    expect retrying.get("/records/customer").int_at("records.size") == 1
+  })
+}
+
 // This runs many times, each with a different crash, power loss or disk fault.
 test "whatever fails, a version is published whole, and a retry adds no second record" {
   with_first_client(ann => {
