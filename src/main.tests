@@ -438,6 +438,59 @@ test "a retry that comes after a move isn't answered in the version that was lef
   })
 }
 
+// Each of `with_two_versions`' dates, and what it calls a customer's name.
+const name_by_date: List<(Text, Text)> = [("2026-01-01", "name"), ("2026-02-01", "full_name")]
+
+// A write that a client may send again, and the reply that it got, until the client is moved.
+data Sent { method: Text, path: Text, body: Text, reply: Text? }
+
+fn Sent.send(self, client: TestClient, key: Int) -> Reply {
+  retrying = client.with_header("idempotency-key", "{key}")
+  if @method == "PUT" { retrying.put(@path, @body) } else { retrying.post(@path, @body) }
+}
+
+test "through any moves and retries, a client is answered in the version it has now" (seed: u32) {
+  with_two_versions(() => {
+    joined = add_client("ann")
+    (ann, bo) = (signed_in(joined), join("bo"))
+    path = create(bo, `{"full_name":"Ada"}`)
+    var rng = random.new(seed), pin = 1, writes = List<Sent>()
+    for _ in 0..6 {
+      (date, name) = name_by_date[pin]
+      body = with_fields(json.object().put(name, "Ada {writes.size}").finish())
+      var write = pick(edit rng, [
+        Sent { method: "POST", path: "/records/customer", body, reply: none },
+        Sent { method: "PUT", path, body, reply: none },
+      ])
+
+      first = write.send(ann, key: writes.size)
+      expect first.text_at("version") == date
+      write.reply = first.body
+      writes.push(write)
+
+      // A move to the version that it already has changes nothing.
+      target = rng.below(2)
+      expect repin(joined.text_at("id"), name_by_date[target].0).status() == 200
+      if target != pin {
+        for edit earlier in writes { earlier.reply = none }
+      }
+
+      pin = target
+      stored = bo.get("/records/customer").body
+      for key, earlier in writes {
+        again = earlier.send(ann, key)
+        if earlier.reply is some(reply) {
+          expect again.body == reply and again.text_at("version") == name_by_date[pin].0
+        } else {
+          expect again.status() == 409 and again.text_at("error") == "already_done"
+        }
+      }
+
+      expect bo.get("/records/customer").body == stored
+    }
+  })
+}
+
 // This runs many times, each with a different crash, power loss or disk fault.
 test "whatever fails, a version is published whole, and a retry adds no second record" {
   with_first_client(ann => {
