@@ -33,6 +33,9 @@ SPEC.md is silent on these. Each says what the service does today.
   `contact.emails[1]`.
 - A write that changes nothing keeps its revision. One without `revision` overwrites what the caller
   can see, even if someone has just changed it.
+- A write that repeats an `idempotency-key` within a day isn't done again, and gets the first reply.
+  It gets 409 `already_done` instead if the client has been moved since, or the reply had a key in it
+  or was too large to keep.
 - List items that an old client sees as the same stand-in are paired off in order. If it sends fewer,
   the last of the plain ones are dropped, and the rest keep their order. If it sends some, but too
   few to keep every newer choice, it gets 409.

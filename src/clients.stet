@@ -65,9 +65,13 @@ fn list_pinned(_: Designer, request: Request, date: Date, wanted: PageQuery) -> 
 data NewPin is Json { version: Date }
 
 fn repin(designer: Designer, request: Request, id: Str, new: NewPin) -> Response {
-  database.write(request, designer, (state, _) => {
+  database.write(request, designer, (state, tx) => {
     var client = error.found(state.clients.get(id))
     check_published(state, new.version)
+
+    // The replies that are kept for the client's retries are in the version that it's leaving.
+    if client.pinned_to != new.version { tx.withhold_stored_responses(id) }
+
     client.pinned_to = new.version
     state.clients.put(id, client)
     http.json_of(200, reply(id, client))
