@@ -51,14 +51,17 @@ def long_choice(number):
     return f"{number:04}".rjust(64, "\x01")  # JSON takes six bytes for each of these.
 
 
-def write_largest_record():
-    """The record is written with short choices, which the old version shows as the longest."""
+def largest_fields():
     deep = [".".join(f"{i:03}{level}".rjust(64, "n") for level in range(8)) for i in range(198)]
-    fields = [{"field": path, "type": "text"} for path in deep] + [
+    return [{"field": path, "type": "text"} for path in deep] + [
         {"field": "note", "type": "text"},
         {"field": "tags", "type": "choice", "list": True, "choices": [long_choice(i) for i in range(1800)]},
     ]
-    old = publish("2020-01-01", [{"op": "add_kind", "kind": "big", "fields": fields}])
+
+
+def write_largest_record():
+    """The record is written with short choices, which the old version shows as the longest."""
+    old = publish("2020-01-01", [{"op": "add_kind", "kind": "big", "fields": largest_fields()}])
     add = {"op": "add_choice", "kind": "big", "field": "tags"}
     new = publish("2020-01-02", [{**add, "choice": f"c{i}", "stand_in": long_choice(1600 + i)} for i in range(200)])
 
@@ -105,6 +108,26 @@ def publish_largest_version():
     call(200, "GET", "/versions/2020-01-03", TOKEN)
 
 
+def kinds_at(path, key):
+    kinds, cursor = [], ""
+    while cursor is not None:
+        page = call(200, "GET", f"{path}?from={cursor}", key)
+        kinds, cursor = kinds + list(page["kinds"]), page.get("next")
+    return kinds
+
+
+def publish_many_kinds():
+    """Nothing limits how many kinds there are, and together these take over 100 MB to describe."""
+    fields = largest_fields()
+    kinds = kinds_at("/versions/2020-01-04", TOKEN)
+    for day in range(75):
+        date = f"2021-{1 + day // 25:02}-{1 + day % 25:02}"
+        added = [f"{date}a", f"{date}b"]
+        key = publish(date, [{"op": "add_kind", "kind": kind, "fields": fields} for kind in added])
+        kinds += added
+    assert kinds_at("/shapes", key) == kinds_at(f"/versions/{date}", TOKEN) == sorted(kinds)
+
+
 server = start()
 try:
     path, key = write_largest_record()
@@ -117,6 +140,7 @@ try:
     server = start()
     assert call(200, "GET", path, key) == saved
     call(204, "DELETE", path, key)
+    publish_many_kinds()
 finally:
     server.kill()
     server.wait()
