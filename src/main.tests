@@ -8,6 +8,7 @@ import server/scenarios { Reply, TestClient, anonymous, as_user, kill, start }
 import server/two_worlds
 import ./changes { FieldSpec }
 import ./model { Cell, Flat, Step }
+import ./shape { ChoiceName }
 
 with scenarios
 
@@ -380,6 +381,61 @@ test "a kind's records are listed in pages, in the caller's shape" {
     expect second.int_at("records.size") == 1 and second.text_at("records.0.fields.name") == "Cy"
     expect second.json_at("next") == "null"
     expect ann.get("/records/order").status() == 404
+  })
+}
+
+// Follows a read to its last page, and returns the names or ids of its `member`'s items.
+fn read_pages(client: TestClient, path: Str, member: Str) -> List<Text> {
+  var found = List<Text>(), from = ""
+  loop {
+    reply = client.get("{path}?from={from}")
+    expect reply.status() == 200 and reply.body.size <= 8 << 20
+
+    page = json.parse(reply.body)
+    if member == "kinds" {
+      for kind in page.at(member).entries() { found.push(kind.name) }
+    } else {
+      for item in page.at(member).items() { found.push(item.at("id").text()) }
+    }
+
+    from = page.at("next").opt_text() else return found
+  }
+}
+
+// Returns the fields of a kind that takes much JSON to describe, by its paths or by its choices.
+fn bulky_fields(has_choices: Bool) -> List<FieldSpec> {
+  if has_choices {
+    choices = List.filled_by(2_000, i => ChoiceName("{i}".pad_start(64, '"')))
+    return [FieldSpec { field: "a", value_type: :choice, choices }]
+  }
+
+  groups = "{"g".repeat(64)}.".repeat(7)
+  List.filled_by(200, i => FieldSpec { field: "{groups}{i}", value_type: :text })
+}
+
+test "however much is stored, a reply has a bounded size, and its pages leave nothing out" {
+  set_time_limit(120s)
+  fields = json.encode(bulky_fields(has_choices: each(false, true)))
+  with_first_client(ann => {
+    var kinds: List<Text> = ["customer"], records = List<Text>()
+    for day in 1..=10 {
+      added = List.filled_by(1_000_000 / fields.size + 1, i => "k{i}-{day}")
+      changes = added.map(kind => `{"op":"add_kind","kind":"` + kind + `","fields":` + fields + "}")
+      expect publish("2026-02-{day.zero_pad(2)}", changes.map(it => it[..])).status() == 201
+      kinds += added
+    }
+
+    for _ in 0..40 {
+      path = create(ann, `{"name":"` + "x".repeat(256 << 10) + `"}`)
+      records.push(path.trim_prefix("/records/customer/"))
+    }
+
+    expect read_pages(ann, "/records/customer", "records") == records
+    expect read_pages(join("bo"), "/shapes", "kinds") == kinds.sorted()
+    expect read_pages(designer(), "/versions/2026-02-10", "kinds") == kinds.sorted()
+    expect read_pages(designer(), "/versions/2026-02-09", "kinds")
+      == kinds.filter(kind => not kind.ends_with("-10")).sorted()
+    expect read_pages(ann, "/shapes", "kinds") == ["customer"]
   })
 }
 
