@@ -69,6 +69,8 @@ api $dana GET /versions
 | `DELETE /records/:kind/:id` | Deletes the record, if the caller can see all of it |
 
 A list of records or clients takes `?limit=` (1 to 100) and `?from=`, which is the last page's `next`.
+A page of large records ends early. If a version's kinds take over 4 MiB to describe, `GET /shapes`
+and `GET /versions/:date` have a `next` too, which is sent back in the same way.
 A write may have an `idempotency-key` header, so that it's safe to retry. `GET /healthz` is public.
 
 | A change's `op` | Its members, besides `kind` | An older client sees |

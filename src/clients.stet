@@ -8,7 +8,7 @@ import server/http { Request, Response }
 import server/verbs { Verbs }
 import ./callers { Caller, Designer, pinned_date }
 import ./changes { FieldSpec }
-import ./paging { PageQuery }
+import ./paging { KindQuery, PageQuery }
 import ./state { database, Client, ClientName, State }
 import ./versions
 
@@ -86,11 +86,12 @@ fn remove(designer: Designer, request: Request, id: Str) -> Response {
   })
 }
 
-data OwnShapes is Json { version: Date, kinds: Map<Text, List<FieldSpec>> }
+data OwnShapes is Json { version: Date, kinds: Map<Text, List<FieldSpec>>, next: Text? }
 
-fn own_shapes(caller: Caller, request: Request) -> OwnShapes {
+fn own_shapes(caller: Caller, request: Request, wanted: KindQuery) -> OwnShapes {
   database.read(request, state => {
     version = pinned_date(state, caller.id)
-    OwnShapes { version, kinds: versions.describe_kinds(state, version) }
+    page = versions.describe_kinds(state, version, wanted.from)
+    OwnShapes { version, kinds: page.kinds, next: page.next }
   })
 }

@@ -98,18 +98,6 @@ pub fn State.newest_shape(self, kind: Str) -> Shape? {
   @shapes.get(try @shapes.all().under(kind).reversed().limit(1).keys().first())
 }
 
-// Returns the shape of each kind that existed on that date.
-pub fn State.shapes_on(self, date: Date) -> Map<Text, Shape> {
-  var found = Map<Text, Shape>()
-  for (kind, since) in @shapes.all().keys() {
-    if since <= date and not found.has(kind) {
-      found[kind] = @shape_on(kind, date) else panic("the kind has a row by that date")
-    }
-  }
-
-  found
-}
-
 pub fn State.clients_on(self, date: Date) -> Int { @clients.count_by(it => it.pinned_to, date) }
 
 // What's true of all the rows together. It holds in a new store, and every change is proved to keep

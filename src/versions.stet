@@ -7,6 +7,7 @@ import server/store
 import server/verbs { Verbs }
 import ./callers { Designer }
 import ./changes { Change, FieldSpec, describe }
+import ./paging { KindQuery }
 import ./shape { Shape }
 import ./state { database, State, Version }
 
@@ -143,15 +144,34 @@ fn report_usage(_: Designer, request: Request) -> UsageReport {
 }
 
 // A version's changes, and every kind's fields once they've been made.
-data VersionDetail is Json { version: VersionReply, kinds: Map<Text, List<FieldSpec>> }
+data VersionDetail is Json { version: VersionReply, kinds: Map<Text, List<FieldSpec>>, next: Text? }
 
-fn show(_: Designer, request: Request, date: Date) -> VersionDetail {
+fn show(_: Designer, request: Request, date: Date, wanted: KindQuery) -> VersionDetail {
   database.read(request, state => {
     version = error.found(state.versions.get(date))
-    VersionDetail { version: reply(date, version), kinds: describe_kinds(state, date) }
+    page = describe_kinds(state, date, wanted.from)
+    VersionDetail { version: reply(date, version), kinds: page.kinds, next: page.next }
   })
 }
 
-pub fn describe_kinds(state: State, date: Date) -> Map<Text, List<FieldSpec>> {
-  Map.of_pairs(state.shapes_on(date).map((kind, found) => (copy kind, found.fields.map(describe))))
+// Nothing limits how many kinds there are, so they're sent in pages. The largest takes under 1 MiB.
+const max_page_bytes = 4 << 20
+
+pub data KindPage { kinds: Map<Text, List<FieldSpec>>, next: Text? = none }
+
+// Describes the kinds that existed on that date, in the order of their names, beginning at `from`.
+pub fn describe_kinds(state: State, date: Date, from: Str) -> KindPage {
+  var kinds = Map<Text, List<FieldSpec>>(), bytes = 0
+  for row in state.shapes.all().from(from) {
+    (kind, since) = row.key()
+    if since > date or kinds.has(kind) { continue }
+
+    shape = state.shape_on(kind, date) else panic("the kind has a row by that date")
+    fields = shape.fields.map(describe)
+    bytes += kind.size + json.encode(fields).size
+    if bytes > max_page_bytes { return KindPage { kinds, next: kind } }
+    kinds[kind] = fields
+  }
+
+  KindPage { kinds }
 }
