@@ -587,9 +587,37 @@ fn set_up_clients(name: Str) -> Customer {
   (older, newer) = (signed_in(joined), join(name))
   path = create(newer, `{"full_name":"` + name + `","email":["a@x","b@x"]}`)
   _ = older.put(path, with_fields(`{"name":"` + name + `","email":"c@x"}`))
+  _ = older.put(path, older.get(path).body)
   _ = newer.delete(create(newer, `{"full_name":"` + name + `"}`))
   _ = repin(joined.text_at("id"), "2026-01-01")
   Customer { people: [newer, older], staff: [designer()] }
+}
+
+// This covers routes that are added later too. All clients share all records.
+test "only designers use their routes, and only current clients reach the records" {
+  set_time_limit(5m)
+  access_test.run(with_version_of_today, set_up_roles, [:shared("/*")])
+}
+
+// The access test moves a request's dates to today.
+fn with_version_of_today(scene: fn()) {
+  with_two_versions(() => {
+    _ = publish("2027-03-01", [add_order])
+    scene()
+  })
+}
+
+fn set_up_roles(name: Str) -> Customer {
+  removed = designer().post("/clients", `{"name":"former ` + name + `","version":"2026-02-01"}`)
+  expect designer().delete("/clients/{removed.text_at("id")}").status() == 204
+  Customer {
+    ..set_up_clients(name),
+    staff_only: ["/versions/*", "/clients/*"],
+    refused: [
+      (designer(), "/* except /versions/* /clients/* /healthz"),
+      (signed_in(removed), "/* except /healthz"),
+    ],
+  }
 }
 
 const add_ticket = `{"op":"add_kind","kind":"ticket","fields":[{"field":"title","type":"text"},`
