@@ -119,8 +119,9 @@ parsed JSON to the stored row and back:
 - Decoding what was encoded gives the same values, and what's decoded fits the caller's version.
 - (3) When the decoder or the merge refuses a field, it names one of the caller's version, or repeats
   a name that the caller sent.
-- `add_choice` gives the new choice the stand-in that it names.
-- (6) A date that's reported as unused has no client pinned to it.
+- One change, if it's accepted, does what was asked to a shape and leaves the other fields alone.
+  `add_choice` gives the new choice the stand-in that it names.
+- (6) A date's entry in the report says that it's in use if a client is pinned to it, and only then.
 
 **Where the proofs stop.** They're about calls that return, so they don't rule out a panic, which fails
 the request and saves nothing. They take the library's word for the store and for JSON values. Those
@@ -135,12 +136,14 @@ revisions, and that its records fit and its shapes widen.
 - That each handler passes its caller, path and body to those functions, and sends what they return.
 - Parsing and printing JSON text, rounding a number, that a reply fits in a request's body, and turning
   a refusal into an HTTP error.
-- That `add_kind`, `rename`, `nest` and `make_list` do what was asked, and that a valid change is accepted.
+- That a valid change is accepted, and that a version applies each of its changes, in order.
+- That a retry isn't done again, or answered in a version that its client has left.
 - Lists of records, though each item is written by the same proved code as a read. Also `GET /shapes`,
-  and the rest of what designers are sent.
+  that the report has every date and its count of clients, and the rest of what designers are sent.
 - Signing in, who may read what, crashes and races.
 
 One test runs random histories through the server: changes, edits, new records, deletes and invalid
 records, of every type and through any version. It compares each version with a model that replays the
 changes one at a time. Another checks that publishing a version makes no difference to what an older
-client is sent. test/largest.py sends the largest inputs through the built server.
+client is sent, and a third calls every route in every role. test/largest.py sends the largest
+inputs through the built server.

@@ -74,6 +74,16 @@ pub fn Change.applied_to(self, take before: Shape?) -> Shape {
     result.fields.any(field => ends_with_choice(field, add))
   }
 
+  // A change does what was asked to the fields that it names, and leaves the others alone.
+  claim if succeeds and old before is some(was) and was.is_unambiguous() {
+    @turns(was.fields, result.fields)
+  }
+
+  claim if succeeds and self is :add_kind(add) {
+    result.fields.size == add.fields.size
+      and every at, declared in add.fields { is_as_declared(result.fields[at], declared) }
+  }
+
   var shape = before else {
     :add_kind(add) = self else fail Refusal.unknown_kind
     return new_shape(add.fields)
@@ -91,6 +101,60 @@ pub fn Change.applied_to(self, take before: Shape?) -> Shape {
   }
 
   shape
+}
+
+// Returns whether `now` is the fields that this change should make of `was`.
+spec fn Change.turns(self, was: [Field], now: [Field]) -> Bool {
+  now.size == was.size and match self {
+    :add_kind(_) => false
+    :rename(rename) => any groups: Text {
+      is_groups_of(groups.bytes, rename.field.bytes)
+        and are_moved(was, now, rename.field.bytes, groups.bytes + rename.to.bytes)
+    }
+    :nest(nest) => any groups: Text {
+      is_groups_of(groups.bytes, nest.field.bytes)
+        and are_moved(
+          was,
+          now,
+          nest.field.bytes,
+          groups.bytes + nest.under.bytes + ['.'] + nest.field.bytes[groups.size..],
+        )
+    }
+    :make_list(make) => every at, field in was {
+      now[at] == Field { ..field, is_list: field.is_list or field.path == make.field }
+    }
+    :add_choice(add) => every at, field in was {
+      now[at] == Field { ..field, choices: now[at].choices }
+        and now[at].choices.size == field.choices.size + Int(field.path == add.field)
+    }
+  }
+}
+
+// Returns whether `groups` is all of `path` but its last name.
+spec fn is_groups_of(groups: [u8], path: [u8]) -> Bool {
+  groups.is_prefix_of(path)
+    and (groups.size == 0 or groups[groups.size - 1] == '.')
+    and not path[groups.size..].has('.')
+}
+
+spec fn are_moved(was: [Field], now: [Field], source: [u8], to: [u8]) -> Bool {
+  now.size == was.size and every at, field in was {
+    now[at].path.bytes == moved(field.path.bytes, source, to)
+      and now[at] == Field { ..field, path: now[at].path }
+  }
+}
+
+spec fn is_as_declared(field: Field, declared: FieldSpec) -> Bool {
+  field.path == declared.field
+    and field.value_type == declared.value_type
+    and field.is_required == declared.required
+    and field.is_list == declared.list
+    and if declared.choices is some(names) {
+      field.choices.size == names.size
+        and every at, name in names { field.choices[at].name == name }
+    } else {
+      field.choices.size == 0
+    }
 }
 
 spec fn ends_with_choice(field: Field, add: AddChoice) -> Bool {
@@ -120,6 +184,8 @@ fn choice_count(fields: [Field]) -> Int { fields.sum(field => field.choices.size
 
 // Splits "a.b.c" into "a.b." and "c".
 fn split_path(path: Str) -> (Str, Str) {
+  claim is_groups_of(result.0.bytes, path.bytes) and result.1.bytes == path.bytes[result.0.size..]
+
   dot = path.find_last('.') else return ("", path)
   (path[..dot + 1], path[dot + 1..])
 }
@@ -127,6 +193,9 @@ fn split_path(path: Str) -> (Str, Str) {
 // Moves a field, or every field of a group.
 fn move(edit shape: Shape, source: Str, to: Str) {
   claim if succeeds and are_apart(old shape.fields) { are_apart(shape.fields) }
+  claim if succeeds {
+    are_moved(old shape.fields, shape.fields, source.bytes, to.bytes)
+  }
 
   spec was = shape.fields
   if not shape.fields.any(field => is_within(field.path, source)) { fail Refusal.unknown_field }
@@ -171,6 +240,10 @@ proof fn stay_apart(one: [u8], other: [u8], source: [u8], to: [u8]) {
 
 fn new_shape(specs: [FieldSpec]) -> Shape {
   claim if succeeds { result.is_unambiguous() }
+  claim if succeeds {
+    result.fields.size == specs.size
+      and every at, declared in specs { is_as_declared(result.fields[at], declared) }
+  }
 
   if specs.size > max_fields { fail Refusal.too_many_fields }
 
@@ -185,7 +258,9 @@ fn new_shape(specs: [FieldSpec]) -> Shape {
 }
 
 fn FieldSpec.to_field(self) -> Field {
-  claim if succeeds { result.path == @field and has_distinct_names(result.choices) }
+  claim if succeeds {
+    is_as_declared(result, self) and has_distinct_names(result.choices)
+  }
 
   names = @choices else []
   if (@value_type is :choice) == names.is_empty() { fail Refusal.needs_choices }

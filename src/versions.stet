@@ -129,9 +129,8 @@ data Usage { date: Date, in_use: Bool, clients: Int }
 data UsageReport is Json { versions: List<Usage> }
 
 fn usage(state: State, date: Date) -> Usage {
-  claim if not result.in_use {
-    every id: Text { state.clients.row(id)?.pinned_to != some(date) }
-  }
+  claim result.date == date
+  claim result.in_use == any id: Text { state.clients.row(id)?.pinned_to == some(date) }
 
   clients = state.clients_on(date)
   Usage { date, in_use: clients > 0, clients }

@@ -102,6 +102,7 @@ spec fn leads_to(
 }
 
 fn decode_members(shape: Shape, prefix: Str, group: Tree, edit contents: Contents) {
+  proved require group is :object(_)
   proved require contents.size == shape.fields.size
   proved require every at, field in shape.fields { field.can_hold(contents[at]) }
 
@@ -117,7 +118,7 @@ fn decode_members(shape: Shape, prefix: Str, group: Tree, edit contents: Content
     }
   }
 
-  claim if succeeds and group is :object(_) { has_known_names(shape, prefix.bytes, group) }
+  claim if succeeds { has_known_names(shape, prefix.bytes, group) }
   claim if succeeds and is_small(old contents) { is_small(contents) }
   claim every meant: Contents {
     if leads_to(shape, prefix, group, old contents, meant) {
@@ -129,7 +130,7 @@ fn decode_members(shape: Shape, prefix: Str, group: Tree, edit contents: Content
     prefix.bytes.is_prefix_of(path.bytes) and mentions(group, path.bytes[prefix.size..])
   }
 
-  :object(members) = group else return
+  :object(members) = group else panic("a group is an object")
   for done, name in members.names {
     invariant contents.size == shape.fields.size
     invariant every at, field in shape.fields { field.can_hold(contents[at]) }
