@@ -3,11 +3,17 @@
 ## Open questions
 SPEC.md is silent on these. Each says what the service does today.
 
-- **May an old client clear a value, or delete a record, that has data it can't see?** No: it gets
-  409. Dropping just a list's first item would show it the second, and a retry would then erase that.
-- **Is replacing a stand-in an erasure?** No. A client that is shown `active` for `paused`, and sends
-  `closed`, has edited a field that it can see, so the field becomes `closed`. If it sends `active`,
-  the field stays `paused`.
+- **Is replacing or clearing a stand-in an erasure?** No. A client that is shown `active` for `paused`,
+  and sends `closed` or null, has edited a field that it can see, so `paused` is gone. If it sends
+  `active`, the field stays `paused`. So a client that may not delete the record can clear the field,
+  and then delete it. The alternative is a 409, which would stop it from ever changing that field.
+- **May an old client clear a value that has list items behind it, or delete a record that has data it
+  can't see?** No: it gets 409. Dropping just a list's first item would show it the second, and a retry
+  would then erase that.
+- **Should a write have to name its version?** It needn't, and a new record can't. So a write that
+  crosses a move is read in the new version, and if two fields have swapped names, so do their values.
+- **Is `7.0` an integer?** No: it gets 422, as does `7e0`. So a client whose JSON library writes every
+  number that way can't send a reply back.
 - **When is a date "in use"?** While a client is pinned to it, however long ago that client last called.
 - **May a version be dated in the future?** No, by the date in UTC. Versions can't be withdrawn and
   their dates only rise, so one mistyped year would stop all publishing.
@@ -26,11 +32,12 @@ SPEC.md is silent on these. Each says what the service does today.
 ## Other rules
 - All clients share all records. Designers can't read or write them without a client's key.
 - A client is pinned to its version's date, not the day it joined, so a backdated version doesn't move it.
-- There's one version for each date, and it has 1 to 200 changes. Fields can't be added to a kind or removed.
+- There's one version for each date, and it has 1 to 200 changes, in up to 2 MB of JSON. Fields can't
+  be added to a kind or removed.
 - In a write, a field that's left out or null is unset, and an unknown field is refused. A reply has
   every field, with null or `[]` for one that's unset. A required list needs at least one item.
 - An error reports the first fault found. For a record, its `field` is a path inside `fields`, as in
-  `contact.emails[1]`.
+  `contact.emails[1]`. A 400 for a body that can't be read has a path from the top of the body, if any.
 - A write that changes nothing keeps its revision. One without `revision` overwrites what the caller
   can see, even if someone has just changed it.
 - A write that repeats an `idempotency-key` within a day isn't done again, and gets the first reply.
@@ -39,9 +46,10 @@ SPEC.md is silent on these. Each says what the service does today.
 - List items that an old client sees as the same stand-in are paired off in order. If it sends fewer,
   the last of the plain ones are dropped, and the rest keep their order. If it sends some, but too
   few to keep every newer choice, it gets 409.
-- An `integer` is within ±(2^53 − 1), and a `number` is rounded to a double, so that any client can
-  write them back unchanged.
+- An `integer` is within ±(2^53 − 1), and a `number` is rounded to a double, so that a client that
+  holds numbers as doubles doesn't change them.
 - A name is 1 to 64 ASCII letters, digits, underscores or hyphens, a path has up to 8 names, and a
   choice is 1 to 64 bytes. A kind has up to 200 fields and 2,000 choices.
 - A record holds up to 2,000 values and 256 KiB of text, counting what the caller can't see. Clients
-  have no quota, since designers admit each one.
+  have no quota, since designers admit each one. The replies that are kept for retries can take half
+  of the server's memory for a day.
