@@ -240,6 +240,59 @@ test "a record's text is limited" {
   })
 }
 
+const add_person = `{"op":"add_kind","kind":"person","fields":[`
+  + `{"field":"first","type":"text"},{"field":"last","type":"text"},`
+  + `{"field":"visits","type":"integer"},{"field":"scores","type":"integer","list":true}]}`
+
+test "a client that holds every number as a double can write back what it read" {
+  with_server(() => {
+    _ = publish("2026-01-01", [add_person])
+    ann = join("ann")
+    added = ann.post(
+      "/records/person",
+      with_fields(`{"first":"Ada","last":"Byron","visits":7,"scores":[0,9007199254740991]}`),
+    )
+
+    plain = `"visits":7,"scores":[0,9007199254740991]`
+    as_doubles = added.body.replace(plain, `"visits":7.0,"scores":[-0.0,9.007199254740991E15]`)
+    path = "/records/person/{added.text_at("id")}"
+    saved = ann.put(path, as_doubles)
+    expect saved.status() == 200 and saved.int_at("revision") == 1
+    expect saved.body == added.body and saved.body.contains(plain)
+
+    // Only the numbers in `fields` can be written that way.
+    refused = ann.put(path, as_doubles.replace(`"revision":1`, `"revision":1.0`))
+    expect refused.status() == 400 and refused.text_at("field") == "revision"
+  })
+}
+
+test "an integer can be written in any way, but nothing is rounded to make one" {
+  with_server(() => {
+    _ = publish("2026-01-01", [add_person])
+    ann = join("ann")
+    added = ann.post(
+      "/records/person",
+      with_fields(`{"visits":1200e-2,"scores":[7e0,-0.5e1,0e999999999]}`),
+    )
+
+    expect added.status() == 201 and added.body.contains(`"visits":12,"scores":[7,-5,0]`)
+
+    for visits in [
+      "7.5",
+      "7.0000000000000000001",
+      "9007199254740992.0",
+      "1e999999999",
+      "1e-999999999",
+    ] {
+      expect refusal(ann.post("/records/person", with_fields(`{"visits":` + visits + "}")))
+        == "422 invalid_field visits"
+    }
+
+    expect refusal(ann.post("/records/person", with_fields(`{"scores":[1.0,2.5]}`)))
+      == "422 invalid_field scores[1]"
+  })
+}
+
 const rename_name = `{"op":"rename","kind":"customer","field":"name","to":"full_name"}`
 const nest_city = `{"op":"nest","kind":"customer","field":"city","under":"address"}`
 
