@@ -921,11 +921,14 @@ const fixed_reasons: List<Text> = [
 
 fn World.pick_version(edit self) -> Size { @rng.below(@clients.size) }
 
-fn World.check_every_version(self) {
+fn World.check_every_version(edit self) {
   for version, client in @clients {
     seen = client.get(@path)
     expect model.from_json(seen.json_at("fields")) == model.carry_back(@record, @steps[version..])
     expect client.put(@path, seen.body).body == seen.body  // The revision is the same too.
+
+    respelled = model.with_numbers_respelled(edit @rng, model.from_json(seen.json_at("fields")))
+    expect client.put(@path, with_fields(model.to_json(respelled))).body == seen.body
     expect client.get("/records/customer").json_at("records") == "[{seen.body}]"
   }
 }

@@ -44,7 +44,10 @@ pub spec fn means_value(field: Field, tree: Tree, value: Value) -> Bool {
   match value {
     :text(text) => field.value_type is :text and tree is :text(sent) and sent == text
     :boolean(flag) => field.value_type is :boolean and tree is :bool(sent) and sent == flag
-    :integer(integer) => field.value_type is :integer and tree.int_value() == some(integer)
+    // It's the number's exact value that counts, and not how it's written.
+    :integer(integer) => field.value_type is :integer
+      and tree is :number(_)
+      and tree.decimal_value(places: 0) == some(integer)
     :number(digits) => field.value_type is :number
       and tree is :number(sent)
       and shortest(sent.source) is some(rounded)

@@ -1,6 +1,7 @@
 // A plain model of SPEC.md, which shares no code with the service. It keeps a record by its field
 // names, in the newest shape, and carries it through the changes one at a time.
 import json { Node, Tree }
+import random { Rng }
 
 // One field's value as a client sees it. Each item is its JSON text, whatever its type.
 pub data Cell { is_list: Bool, items: List<Text> }
@@ -140,4 +141,35 @@ pub fn to_json(record: Flat) -> Text {
   }
 
   tree.json()
+}
+
+// Returns some way to write a number that has no exponent, with exactly the same value. It adds
+// zeros at both ends, moves the point, and makes up for that in the exponent.
+pub fn respelled(edit rng: Rng, plain: Str) -> Text {
+  (whole, fraction) = plain.trim_prefix("-").cut('.')
+  (leading, trailing) = (rng.below(25), rng.below(25))
+  digits = "0".repeat(leading) + whole + (fraction else "") + "0".repeat(trailing)
+  point = if rng.below(4) == 0 { leading + whole.size } else { 1 + rng.below(digits.size) }
+  exponent = leading + whole.size - point
+
+  is_negative = plain.starts_with("-") or (plain == "0" and rng.below(2) == 0)
+  var text: Text = if is_negative { "-" } else { "" }
+  text.add(digits[min(digits.skip(0, "0"), point - 1)..point])
+  if point < digits.size { text.add(".{digits[point..]}") }
+  if exponent == 0 and rng.below(2) == 0 { return text }
+
+  sign = if exponent < 0 { "-" } else { ["", "+"][rng.below(2)] }
+  "{text}{["e", "E"][rng.below(2)]}{sign}{exponent.abs().zero_pad(1 + rng.below(3))}"
+}
+
+// Returns the same record, as some other JSON library might write its numbers.
+pub fn with_numbers_respelled(edit rng: Rng, record: Flat) -> Flat {
+  var same = copy record
+  for _, edit cell in same {
+    for edit item in cell.items {
+      if json.Number.of(item) is not none { item = respelled(edit rng, item) }
+    }
+  }
+
+  same
 }

@@ -419,6 +419,9 @@ fn encode_field(field: Field, values: [Value]) -> Tree {
 fn encode_value(field: Field, value: Value) -> Tree {
   claim result is not :null and if field.can_have(value) { means_value(field, result, value) }
 
+  // An integer is written with no point or exponent.
+  claim if value is :integer(integer) { result.int_value() == some(integer) }
+
   match value {
     :text(text) => :text(text)
     :boolean(flag) => :bool(flag)

@@ -1,3 +1,5 @@
+import random
+import ./model { respelled }
 import ./shape { ValueType }
 
 fn optional(path: Str, value_type: ValueType) -> Field {
@@ -31,14 +33,44 @@ test "a value has to have its field's type" {
   expect echo_value(:boolean, "0") == "x: must be true or false"
 }
 
+const not_an_integer = "x: must be an integer from -9007199254740991 to 9007199254740991"
+
 test "a number is one that any client can write back" {
   expect echo_value(:integer, "-9007199254740991") == `{"x":-9007199254740991}`
   expect echo_value(:integer, each("9007199254740992", "-9007199254740992", "1.5", `"1"`))
-    == "x: must be an integer from -9007199254740991 to 9007199254740991"
+    == not_an_integer
   expect echo_value(:number, each("1.50", "15e-1")) == `{"x":1.5}`
   expect echo_value(:number, "-0.0") == `{"x":0}`
   expect echo_value(:number, each("1e999", `"1"`, `"NaN"`, `"9007199254740993"`))
     == "x: must be a number that fits in a double"
+}
+
+test "an integer is read by its exact value, however it's written" (drawn: Int, seed: u32) {
+  var rng = random.new(seed)
+  for integer in [drawn, drawn % (1 << 53), (1 << 53) - 1, 1 - (1 << 53), 1 << 53, -(1 << 53)] {
+    sent = respelled(edit rng, "{integer}")
+    expect echo_value(:integer, sent)
+      == if -(1 << 53) < integer < 1 << 53 { `{"x":` + "{integer}}" } else { not_an_integer }
+
+    expect echo_value(:integer, json.quote(sent)) == not_an_integer
+
+    // A double would round many of these to a whole number.
+    for fraction in ["0".repeat(rng.below(30)) + "1", "9".repeat(1 + rng.below(30))] {
+      expect echo_value(:integer, respelled(edit rng, "{integer}.{fraction}")) == not_an_integer
+    }
+  }
+}
+
+test "an integer's exponent and digits can be of any length" {
+  // The last two would be 0 if they wrapped around.
+  huge = each("9".repeat(1_000), "4294967296", "18446744073709551616")
+  expect echo_value(:integer, each("0e{huge}", "-0.0e-{huge}")) == `{"x":0}`
+  expect echo_value(:integer, each("7e{huge}", "7e-{huge}")) == not_an_integer
+
+  zeros = "0".repeat(1_000)
+  expect echo_value(:integer, each("7.{zeros}", "7{zeros}e-1000", "0.{zeros}7e1001", "7e{zeros}"))
+    == `{"x":7}`
+  expect echo_value(:integer, each("7{zeros}", "7.{zeros}1")) == not_an_integer
 }
 
 test "a number reads back as the same value" (number: F64) {
