@@ -12,15 +12,14 @@ SPEC.md is silent on these. Each says what the service does today.
   would then erase that.
 - **Should a write have to name its version?** It needn't, and a new record can't. So a write that
   crosses a move is read in the new version, and if two fields have swapped names, so do their values.
-- **Is `7.0` an integer?** No: it gets 422, as does `7e0`. So a client whose JSON library writes every
-  number that way can't send a reply back.
 - **When is a date "in use"?** While a client is pinned to it, however long ago that client last called.
 - **May a version be dated in the future?** No, by the date in UTC. Versions can't be withdrawn and
   their dates only rise, so one mistyped year would stop all publishing.
 - **Can a group of fields become a list?** No, only a field that holds one value can.
 
 ## Rules that must always hold
-1. If I read a record and write it back unchanged, in any version, the stored record is identical.
+1. If I read a record and write back the same values, in any version, the stored record is identical,
+   however my JSON library spells the numbers in its fields.
 2. My edit never erases data that my version can't see.
 3. Replies and errors use only the field names and choices that my version knows.
 4. A write that's accepted reads back, in my version, as I sent it.
@@ -28,6 +27,7 @@ SPEC.md is silent on these. Each says what the service does today.
 6. A date isn't reported as unused while a client is pinned to it.
 7. Every stored record fits its kind's newest shape. A shape accepts all that its kind's earlier ones
    did, and no two of its paths overlap.
+8. An integer that's accepted is stored as exactly the number that I sent.
 
 ## Other rules
 - All clients share all records. Designers can't read or write them without a client's key.
@@ -48,6 +48,9 @@ SPEC.md is silent on these. Each says what the service does today.
   few to keep every newer choice, it gets 409.
 - An `integer` is within ±(2^53 − 1), and a `number` is rounded to a double, so that a client that
   holds numbers as doubles doesn't change them.
+- An `integer` may be sent as any JSON number whose exact value is whole, such as `7.0` or `70e-1`, and
+  `-0.0` is 0. Nothing is rounded to make it whole, and a reply has plain digits. A `revision` may be
+  sent as `7` or `7.0`, but `7.00` and `7e0` get 400.
 - A name is 1 to 64 ASCII letters, digits, underscores or hyphens, a path has up to 8 names, and a
   choice is 1 to 64 bytes. A kind has up to 200 fields and 2,000 choices.
 - A record holds up to 2,000 values and 256 KiB of text, counting what the caller can't see. Clients

@@ -260,8 +260,9 @@ test "a client that holds every number as a double can write back what it read" 
     expect saved.status() == 200 and saved.int_at("revision") == 1
     expect saved.body == added.body and saved.body.contains(plain)
 
-    // Only the numbers in `fields` can be written that way.
-    refused = ann.put(path, as_doubles.replace(`"revision":1`, `"revision":1.0`))
+    // A revision can end in .0 too, but can't have an exponent.
+    expect ann.put(path, as_doubles.replace(`"revision":1`, `"revision":1.0`)).body == added.body
+    refused = ann.put(path, as_doubles.replace(`"revision":1`, `"revision":1e0`))
     expect refused.status() == 400 and refused.text_at("field") == "revision"
   })
 }

@@ -290,8 +290,8 @@ fn decode_value(field: Field, sent: Tree) -> Value? {
     :boolean => :boolean(try sent.as_bool())
     :choice => :choice(try field.choice_named(try sent.as_text()))
     :integer => {
-      integer = try sent.as_int()
-      if -max_integer <= integer <= max_integer { :integer(integer) } else { none }
+      if sent is not :number(_) { return none }  // `decimal` would take a long number in quotes.
+      :integer(sent.root().decimal(-max_integer, max_integer, places: 0) catch _ { return none })
     }
     :number => {
       :number(number) = sent else return none

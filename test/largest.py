@@ -128,6 +128,25 @@ def publish_many_kinds():
     assert kinds_at("/shapes", key) == kinds_at(f"/versions/{date}", TOKEN) == sorted(kinds)
 
 
+def send_longest_integers():
+    """Working out any of these powers of ten would take the server past its limit on CPU time."""
+    fields = [{"field": "items", "type": "integer", "list": True}]
+    key = publish("2022-01-01", [{"op": "add_kind", "kind": "counts", "fields": fields}])
+
+    def post(status, items):
+        return call(status, "POST", "/records/counts", key, '{"fields":{"items":[' + ",".join(items) + "]}}")
+
+    for count in [1, 2000]:
+        size = MAX_BODY // count - 50
+        zeros, nines = "0" * size, "9" * size
+        for sent in [f"7.{zeros}", f"7{zeros}e-{size}", f"0.{zeros}7e{size + 1}", f"7e{zeros}"]:
+            assert post(201, [sent] * count)["fields"]["items"] == [7] * count
+        assert post(201, [f"0e{nines}"] * count)["fields"]["items"] == [0] * count
+
+        for sent in [nines, f"7.{zeros}1", f"6.{nines}", f"7e{nines}", f"7e-{nines}"]:
+            assert post(422, ["7.0"] * (count - 1) + [sent])["field"] == f"items[{count - 1}]"
+
+
 server = start()
 try:
     path, key = write_largest_record()
@@ -141,6 +160,7 @@ try:
     assert call(200, "GET", path, key) == saved
     call(204, "DELETE", path, key)
     publish_many_kinds()
+    send_longest_integers()
 finally:
     server.kill()
     server.wait()
