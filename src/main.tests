@@ -548,6 +548,57 @@ test "a retry that comes after a move isn't answered in the version that was lef
   })
 }
 
+const swap_names: List<Str> = [
+  `{"op":"rename","kind":"person","field":"first","to":"spare"}`,
+  `{"op":"rename","kind":"person","field":"last","to":"first"}`,
+  `{"op":"rename","kind":"person","field":"spare","to":"last"}`,
+  `{"op":"rename","kind":"person","field":"visits","to":"calls"}`,
+]
+
+// Runs a scene in which 2026-02-01 has swapped a person's names. It's given two clients who are
+// still pinned to 2026-01-01, and the first one's id.
+fn with_swapped_names(scene: fn(TestClient, TestClient, Str)) {
+  with_server(() => {
+    _ = publish("2026-01-01", [add_person])
+    (joined, bo) = (add_client("ann"), join("bo"))
+    expect publish("2026-02-01", swap_names).status() == 201
+    scene(signed_in(joined), bo, joined.text_at("id"))
+  })
+}
+
+fn in_version(date: Str, fields: Str) -> Text {
+  `{"version":"` + date + `","fields":` + fields + "}"
+}
+
+fn outcome(reply: Reply) -> Text { "{reply.status()} {reply.text_at("error")}" }
+
+test "a new record that crosses a move is refused, and isn't stored with its names swapped" {
+  with_swapped_names((ann, bo, ann_id) => {
+    (people, retrying) = ("/records/person", ann.with_header("idempotency-key", "once"))
+    mary = in_version("2026-01-01", `{"first":"Mary","last":"Shelley"}`)
+    expect retrying.post(people, mary).status() == 201
+    listed = bo.get(people)
+    expect listed.int_at("records.size") == 1
+
+    _ = repin(ann_id, "2026-02-01")
+    expect outcome(retrying.post(people, mary)) == "409 already_done"
+    expect outcome(ann.post(people, mary)) == "409 wrong_version"
+    expect outcome(ann.post(people, in_version("2026-01-01", `{"visits":1}`)))
+      == "409 wrong_version"
+    expect bo.get(people).body == listed.body
+
+    expect outcome(bo.post(people, in_version("2026-02-01", "\{}"))) == "409 wrong_version"
+    expect refusal(bo.post(people, in_version("soon", "\{}"))) == "400 bad_request version"
+    expect bo.post(people, `{"version":null,"fields":{}}`).status() == 201
+
+    jane =
+      ann.post(people, in_version("2026-02-01", `{"last":"Jane","first":"Austen","calls":3.0}`))
+    expect jane.status() == 201
+    expect bo.get("{people}/{jane.text_at("id")}").json_at("fields")
+      == `{"first":"Jane","last":"Austen","visits":3,"scores":[]}`
+  })
+}
+
 // Each of `with_two_versions`' dates, and what it calls a customer's name.
 const name_by_date: List<(Text, Text)> = [("2026-01-01", "name"), ("2026-02-01", "full_name")]
 
