@@ -599,6 +599,78 @@ test "a new record that crosses a move is refused, and isn't stored with its nam
   })
 }
 
+// Each of `with_swapped_names`' dates, and how it writes the same person.
+const ada_by_date: List<(Text, Text)> = [
+  ("2026-01-01", `{"first":"Ada","last":"Byron"}`),
+  ("2026-02-01", `{"first":"Byron","last":"Ada"}`),
+]
+
+// Sends a new person, or an edit of the one who has this id.
+fn write_person(client: TestClient, is_new: Bool, id: Str, body: Str) -> Reply {
+  if is_new {
+    client.post("/records/person", body)
+  } else {
+    client.put("/records/person/{id}", body)
+  }
+}
+
+fn add_blank_person(client: TestClient) -> Text {
+  client.post("/records/person", with_fields("\{}")).text_at("id")
+}
+
+// Returns whether a write saved Ada Byron, as a client on 2026-01-01 reads it.
+fn saved_ada(reader: TestClient, written: Reply) -> Bool {
+  saved = reader.get("/records/person/{written.text_at("id")}")
+  saved.text_at("fields.first") == "Ada" and saved.text_at("fields.last") == "Byron"
+}
+
+test "any write that names a version is read in that one, or refused whatever its fields are" {
+  (is_new, (pin, ada)) = (each(true, false), ada_by_date[each(0, 1)])
+  with_swapped_names((ann, bo, ann_id) => {
+    _ = repin(ann_id, pin)
+    id = add_blank_person(bo)
+    before = bo.get("/records/person").body
+    for named in ["0001-01-01", "2026-01-01", "2026-01-15", "2026-02-01", "9999-12-31"] {
+      if named == pin { continue }
+      for fields in [ada[..], "\{}", `{"visits":1}`, `{"calls":1}`, `{"first":7}`, "[]", "null"] {
+        refused = write_person(ann, is_new, id, in_version(named, fields))
+        expect outcome(refused) == "409 wrong_version"
+        expect bo.get("/records/person").body == before
+      }
+    }
+
+    // One that names no version is read in the caller's own.
+    for body in [in_version(pin, ada), with_fields(ada)] {
+      expect saved_ada(bo, write_person(ann, is_new, add_blank_person(bo), body))
+    }
+  })
+}
+
+test "a write that names a version isn't read in another, if its client is moved at the same time" {
+  (is_new, start) = (each(true, false), each(0, 1))
+  ((date, ada), (target, _)) = (ada_by_date[start], ada_by_date[1 - start])
+  with_swapped_names((ann, bo, ann_id) => {
+    _ = repin(ann_id, date)
+    id = add_blank_person(bo)
+    before = bo.get("/records/person").body
+    replies = simulate(only: [], () => tasks.map_index(2, i => {
+      if i == 0 {
+        write_person(ann, is_new, id, in_version(date, ada))
+      } else {
+        repin(ann_id, target)
+      }
+    }))
+
+    expect replies[1].status() == 200
+    if replies[0].status() < 300 {
+      expect saved_ada(bo, replies[0])
+    } else {
+      expect outcome(replies[0]) == "409 wrong_version"
+      expect bo.get("/records/person").body == before
+    }
+  })
+}
+
 // Each of `with_two_versions`' dates, and what it calls a customer's name.
 const name_by_date: List<(Text, Text)> = [("2026-01-01", "name"), ("2026-02-01", "full_name")]
 
