@@ -10,8 +10,6 @@ SPEC.md is silent on these. Each says what the service does today.
 - **May an old client clear a value that has list items behind it, or delete a record that has data it
   can't see?** No: it gets 409. Dropping just a list's first item would show it the second, and a retry
   would then erase that.
-- **Should a write have to name its version?** It needn't, and a new record can't. So a write that
-  crosses a move is read in the new version, and if two fields have swapped names, so do their values.
 - **When is a date "in use"?** While a client is pinned to it, however long ago that client last called.
 - **May a version be dated in the future?** No, by the date in UTC. Versions can't be withdrawn and
   their dates only rise, so one mistyped year would stop all publishing.
@@ -28,6 +26,7 @@ SPEC.md is silent on these. Each says what the service does today.
 7. Every stored record fits its kind's newest shape. A shape accepts all that its kind's earlier ones
    did, and no two of its paths overlap.
 8. An integer that's accepted is stored as exactly the number that I sent.
+9. A write that names a version is never read in another one.
 
 ## Other rules
 - All clients share all records. Designers can't read or write them without a client's key.
@@ -40,6 +39,9 @@ SPEC.md is silent on these. Each says what the service does today.
   `contact.emails[1]`. A 400 for a body that can't be read has a path from the top of the body, if any.
 - A write that changes nothing keeps its revision. One without `revision` overwrites what the caller
   can see, even if someone has just changed it.
+- A new record or an edit may name its `version`, and null names none. Any date but the caller's pinned
+  one gets 409 `wrong_version`, whatever is in `fields`. Before that come the 400 for a body that
+  can't be read, and the 404 for a kind that the caller's version lacks or a record that isn't there.
 - A write that repeats an `idempotency-key` within a day isn't done again, and gets the first reply.
   It gets 409 `already_done` instead if the client has been moved since, or the reply had a key in it
   or was too large to keep.

@@ -62,7 +62,7 @@ api $dana GET /versions
 | For clients | |
 |-|-|
 | `GET /shapes` | The caller's version, and every kind's fields in it |
-| `POST /records/:kind` | Adds `{fields}` |
+| `POST /records/:kind` | Adds `{fields}`. If `version` is sent and isn't the caller's, it gets 409 |
 | `GET /records/:kind` | Lists the records |
 | `GET /records/:kind/:id` | `{id, version, revision, fields}` |
 | `PUT /records/:kind/:id` | Replaces the `fields` that the caller can see. If `version` or `revision` is sent and is out of date, it gets 409, so send back the whole reply |
@@ -72,6 +72,13 @@ A list of records or clients takes `?limit=` (1 to 100) and `?from=`, which is t
 A page of large records ends early. If a version's kinds take over 4 MiB to describe, `GET /shapes`
 and `GET /versions/:date` have a `next` too, which is sent back in the same way.
 A write may have an `idempotency-key` header, so that it's safe to retry. `GET /healthz` is public.
+
+**Send `version` with every new record and edit,** as in `{"version": "2026-01-01", "fields": {…}}`.
+It's optional, but a designer may move you to another version while a write is on its way. A write
+that names its version then gets 409 `wrong_version`, and nothing is stored. One that doesn't is read
+in the version that you were moved to. If two fields have swapped names there, it succeeds, and their
+values are stored swapped. A retry under the `idempotency-key` of a write that was done before the
+move gets 409 `already_done`, so don't send that record again.
 
 | A change's `op` | Its members, besides `kind` | An older client sees |
 |-|-|-|

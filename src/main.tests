@@ -599,6 +599,24 @@ test "a new record that crosses a move is refused, and isn't stored with its nam
   })
 }
 
+test "a new record can name its version, but not its id or revision" {
+  with_first_client(ann => {
+    member = each("id", "revision")
+    body = in_version("2026-01-01", `{"name":"Ada"},"` + member + `":null`)
+    expect refusal(ann.post("/records/customer", body)) == "400 unknown_name {member}"
+  })
+}
+
+test "a kind that the caller's version lacks gets 404, whichever version a write names" {
+  with_first_client(ann => {
+    _ = publish("2026-02-01", [add_order])
+    body = in_version("2026-02-01", `{"total":5}`)
+    id = join("bo").post("/records/order", body).text_at("id")
+    expect outcome(ann.post("/records/order", body)) == "404 unknown_kind"
+    expect outcome(ann.put("/records/order/{id}", body)) == "404 unknown_kind"
+  })
+}
+
 // Each of `with_swapped_names`' dates, and how it writes the same person.
 const ada_by_date: List<(Text, Text)> = [
   ("2026-01-01", `{"first":"Ada","last":"Byron"}`),
@@ -635,6 +653,8 @@ test "any write that names a version is read in that one, or refused whatever it
       for fields in [ada[..], "\{}", `{"visits":1}`, `{"calls":1}`, `{"first":7}`, "[]", "null"] {
         refused = write_person(ann, is_new, id, in_version(named, fields))
         expect outcome(refused) == "409 wrong_version"
+        expect refused.text_at("message")
+          == "you're pinned to another version, so write in the one that GET /shapes gives"
         expect bo.get("/records/person").body == before
       }
     }
@@ -765,6 +785,7 @@ fn set_up_clients(name: Str) -> Customer {
   path = create(newer, `{"full_name":"` + name + `","email":["a@x","b@x"]}`)
   _ = older.put(path, with_fields(`{"name":"` + name + `","email":"c@x"}`))
   _ = older.put(path, older.get(path).body)
+  _ = older.post("/records/customer", in_version("2026-01-01", `{"name":"` + name + `"}`))
   _ = newer.delete(create(newer, `{"full_name":"` + name + `"}`))
   _ = repin(joined.text_at("id"), "2026-01-01")
   Customer { people: [newer, older], staff: [designer()] }

@@ -89,24 +89,46 @@ fn decoded(view: View, fields: Tree) -> Contents {
   wire.decode(view.shape, fields) catch wire.Invalid(invalid) { fail invalid.to_error() }
 }
 
-data NewRecord is Json { fields: Tree }
+// Returns whether a write names the version that its caller is pinned to, or names none.
+spec fn names_no_other_version(state: State, caller_id: Str, version: Date?) -> Bool {
+  version is none or version == state.clients.row(caller_id)?.pinned_to
+}
+
+// A client may be moved while its write is on the way, and a name may mean another field there.
+fn check_version(sent: Date?, pinned_to: Date) {
+  if sent is some(date) and date != pinned_to {
+    fail error.conflict(
+      "you're pinned to another version, so write in the one that GET /shapes gives",
+      code: "wrong_version",
+    )
+  }
+}
+
+data NewRecord is Json { version: Date?, fields: Tree }
 
 fn create(caller: Caller, request: Request, kind: Str, new: NewRecord) -> Response {
   database.write(request, caller, (state, tx) => {
     id = tx.new_id()
-    Created(add_record(edit state, tx.user_id, kind, id, new.fields)).respond()
+    Created(add_record(edit state, tx.user_id, kind, id, new)).respond()
   })
 }
 
-fn add_record(edit state: State, caller_id: Str, kind: Str, id: Str, fields: Tree) -> RecordReply {
+fn add_record(
+  edit state: State,
+  caller_id: Str,
+  kind: Str,
+  id: Str,
+  new: NewRecord,
+) -> RecordReply {
   claim if succeeds and (old state).is_valid() { was_saved(old state, state, kind, id) }
 
-  // A valid record is accepted.
+  // A valid record is accepted, unless it names another version.
   claim every view: View {
     every contents: Contents {
       if (old state).is_valid()
           and is_view_for(old state, caller_id, kind, view)
-          and is_valid_as(view.shape, fields, contents) {
+          and names_no_other_version(old state, caller_id, new.version)
+          and is_valid_as(view.shape, new.fields, contents) {
         succeeds
       }
     }
@@ -114,12 +136,19 @@ fn add_record(edit state: State, caller_id: Str, kind: Str, id: Str, fields: Tre
 
   // A new record reads back as it was sent, and the reply says the same.
   claim if succeeds and (old state).is_valid() {
-    appears_as(state, caller_id, kind, id, fields)
+    appears_as(state, caller_id, kind, id, new.fields)
       and appears_as(state, caller_id, kind, id, result.fields)
   }
 
+  // A record that names another version is refused, and nothing is stored.
+  claim if not names_no_other_version(old state, caller_id, new.version) {
+    fails and identical(state, old state)
+  }
+
   view = view_for(state, caller_id, kind)
-  record = Record { revision: 1, contents: decoded(view, fields) }
+  check_version(new.version, view.date)
+
+  record = Record { revision: 1, contents: decoded(view, new.fields) }
   proof shape.still_accepts(view.shape, view.newest, record.contents)
   state.records.insert((kind, id), record)
   prove view.shows(record.contents, record.contents)
@@ -144,7 +173,7 @@ data Edit is Json { id: Text?, version: Date?, revision: Int?, fields: Tree }
 // Returns whether each member that's sent beside `fields` is as a read would give it now.
 spec fn Edit.is_current(self, state: State, caller_id: Str, kind: Str, id: Str) -> Bool {
   (@id is none or @id == some(id))
-    and (@version is none or @version == state.clients.row(caller_id)?.pinned_to)
+    and names_no_other_version(state, caller_id, @version)
     and (@revision is none or @revision == state.records.row((kind, id))?.revision)
 }
 
@@ -153,12 +182,7 @@ fn Edit.check_basis(self, id: Str, date: Date, revision: Int) {
     fail error.with_field(error.bad_request("must be the one in the path"), "id")
   }
 
-  if @version is some(sent) and sent != date {
-    fail error.conflict(
-      "you're pinned to another version, so read the record again",
-      code: "wrong_version",
-    )
-  }
+  check_version(@version, date)
 
   if @revision is some(sent) and sent != revision {
     fail error.conflict("the record has changed since you read it", code: "stale_revision")
