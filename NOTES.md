@@ -1,20 +1,5 @@
 # Notes
 
-## Open questions
-SPEC.md is silent on these. Each says what the service does today.
-
-- **Is replacing or clearing a stand-in an erasure?** No. A client that is shown `active` for `paused`,
-  and sends `closed` or null, has edited a field that it can see, so `paused` is gone. If it sends
-  `active`, the field stays `paused`. So a client that may not delete the record can clear the field,
-  and then delete it. The alternative is a 409, which would stop it from ever changing that field.
-- **May an old client clear a value that has list items behind it, or delete a record that has data it
-  can't see?** No: it gets 409. Dropping just a list's first item would show it the second, and a retry
-  would then erase that.
-- **When is a date "in use"?** While a client is pinned to it, however long ago that client last called.
-- **May a version be dated in the future?** No, by the date in UTC. Versions can't be withdrawn and
-  their dates only rise, so one mistyped year would stop all publishing.
-- **Can a group of fields become a list?** No, only a field that holds one value can.
-
 ## Rules that must always hold
 1. If I read a record and write back the same values, in any version, the stored record is identical,
    however my JSON library spells the numbers in its fields.
@@ -31,8 +16,10 @@ SPEC.md is silent on these. Each says what the service does today.
 ## Other rules
 - All clients share all records. Designers can't read or write them without a client's key.
 - A client is pinned to its version's date, not the day it joined, so a backdated version doesn't move it.
-- There's one version for each date, and it has 1 to 200 changes, in up to 2 MB of JSON. Fields can't
-  be added to a kind or removed.
+- A date is in use while a client is pinned to it, however long ago that client last called.
+- There's one version for each date, and it has 1 to 200 changes, in up to 2 MB of JSON. It can't be
+  dated in the future, by the date in UTC.
+- Fields can't be added to a kind or removed. A field can become a list, but a group can't.
 - In a write, a field that's left out or null is unset, and an unknown field is refused. A reply has
   every field, with null or `[]` for one that's unset. A required list needs at least one item.
 - An error reports the first fault found. For a record, its `field` is a path inside `fields`, as in
@@ -45,6 +32,11 @@ SPEC.md is silent on these. Each says what the service does today.
 - A write that repeats an `idempotency-key` within a day isn't done again, and gets the first reply.
   It gets 409 `already_done` instead if the client has been moved since, or the reply had a key in it
   or was too large to keep.
+- Replacing or clearing a stand-in is a deliberate edit of a field that the client can see, and is
+  allowed, even though that client may then delete the record. So if it's shown `active` for `paused`,
+  and sends `closed` or null, `paused` is gone. If it sends `active`, the field stays `paused`.
+- Clearing a value that has hidden list items behind it gets 409, as does deleting a record that has
+  hidden data.
 - List items that an old client sees as the same stand-in are paired off in order. If it sends fewer,
   the last of the plain ones are dropped, and the rest keep their order. If it sends some, but too
   few to keep every newer choice, it gets 409.

@@ -2,7 +2,7 @@
 
 An HTTP service that keeps one copy of each record, and lets every client read and write it in the
 shape that was current when that client joined. Designers publish dated changes, and see which dates
-are still in use. SPEC.md has the brief, and NOTES.md has the rules, the limits and the open questions.
+are still in use. SPEC.md has the brief, and NOTES.md has the rules and the limits.
 
 ## Running it
 
