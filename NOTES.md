@@ -28,7 +28,8 @@
   can see, even if someone has just changed it.
 - A new record or an edit may name its `version`, and null names none. Any date but the caller's pinned
   one gets 409 `wrong_version`, whatever is in `fields`. Before that come the 400 for a body that
-  can't be read, and the 404 for a kind that the caller's version lacks or a record that isn't there.
+  can't be read or has the wrong `id`, and the 404 for a kind that the caller's version lacks or a
+  record that isn't there.
 - A write that repeats an `idempotency-key` within a day isn't done again, and gets the first reply.
   It gets 409 `already_done` instead if the client has been moved since, or the reply had a key in it
   or was too large to keep.

@@ -115,12 +115,16 @@ The numbers are those of the rules in NOTES.md.
 parsed JSON to the stored row and back:
 - (3) A read gives the stored record in the shape of the caller's pinned date, with only that shape's
   names and choices. A newer choice is shown as its stand-in, or that one's own if it's newer too.
-- (1) Writing back what a read gives is accepted, and leaves the stored record identical.
-- (4) An accepted write reads back as it was sent, and its reply says the same.
+- (1) Writing back the values that a read gives is accepted, and leaves the stored record identical,
+  however its integers are spelled. The same goes for any `number` that rounds to the same double.
+- (4, 8) An accepted write reads back as it was sent, and its reply says the same. For an integer,
+  that's the exact value of the number that was sent.
+- (9) A new record or an edit that names any version but the caller's is refused.
 - An edit stores just what NOTES.md says: a field that's sent back unchanged is left alone, and in any
   other, each newer choice that's kept goes where its stand-in was sent.
-- A valid record is accepted. So is a valid edit, unless it's out of date, makes the record too large,
-  or is one of the two that NOTES.md refuses with 409. So is a delete by a client who can see it all.
+- A valid record is accepted, unless it names another version. So is a valid edit, unless it's out of
+  date, makes the record too large, or gets one of NOTES.md's two 409s for hidden list items or newer
+  choices. So is a delete by a client who can see it all.
 
 **Also proved:**
 - Decoding what was encoded gives the same values, and what's decoded fits the caller's version.
@@ -131,9 +135,10 @@ parsed JSON to the stored row and back:
 - (6) A date's entry in the report says that it's in use if a client is pinned to it, and only then.
 
 **Where the proofs stop.** They're about calls that return, so they don't rule out a panic, which fails
-the request and saves nothing. They take the library's word for the store and for JSON values. Those
-about records take it that rule 7 held before the request. That's proved of a new store and after
-every change, but rows that an earlier build saved aren't checked at startup.
+the request and saves nothing. They take the library's word for the store and for JSON values,
+including a number's exact value. Those about records take it that rule 7 held before the request.
+That's proved of a new store and after every change, but rows that an earlier build saved aren't
+checked at startup.
 
 **Checked at run time:** that a `number`'s stored text reads back as itself, on each write of one. The
 round trips above rest on that check. The store also tests each change against rule 5, the rule about
@@ -143,6 +148,9 @@ revisions, and that its records fit and its shapes widen.
 - That each handler passes its caller, path and body to those functions, and sends what they return.
 - Parsing and printing JSON text, rounding a number, that a reply fits in a request's body, and turning
   a refusal into an HTTP error.
+- That different spellings of a `number` round to the same double, and that a huge exponent or a long
+  run of digits is answered promptly.
+- That a write that names another version gets 409 `wrong_version`, even if its fields are invalid.
 - That a valid change is accepted, and that a version applies each of its changes, in order.
 - That a retry isn't done again, or answered in a version that its client has left.
 - Lists of records, though each item is written by the same proved code as a read. Also `GET /shapes`,
@@ -151,6 +159,6 @@ revisions, and that its records fit and its shapes widen.
 
 One test runs random histories through the server: changes, edits, new records, deletes and invalid
 records, of every type and through any version. It compares each version with a model that replays the
-changes one at a time. Another checks that publishing a version makes no difference to what an older
-client is sent, and a third calls every route in every role. test/largest.py sends the largest
-inputs through the built server.
+changes one at a time, and writes the record back with its numbers spelled in other ways. Another
+checks that publishing a version makes no difference to what an older client is sent, and a third
+calls every route in every role. test/largest.py sends the largest inputs through the built server.
