@@ -11,6 +11,7 @@ pub type Change =
   | nest(Nest)
   | make_list(MakeList)
   | add_choice(AddChoice)
+  | add_field(AddField)
 
 pub Change is Json { tag = :member("op") }
 
@@ -35,6 +36,27 @@ pub data FieldSpec {
 
 pub FieldSpec is Json { value_type as "type" }
 
+pub data AddField {
+  kind: Name,
+  field: FieldPath,
+  value_type: ValueType,
+  required: Bool = false,
+  list: Bool = false,
+  choices: List<ChoiceName>? = none,
+}
+
+pub AddField is Json { value_type as "type" }
+
+fn AddField.declared(self) -> FieldSpec {
+  FieldSpec {
+    field: @field,
+    value_type: @value_type,
+    required: @required,
+    list: @list,
+    choices: @choices,
+  }
+}
+
 pub table Refusal  | message: Literal {
   kind_exists      | "that kind already exists"
   unknown_kind     | "there's no such kind"
@@ -47,6 +69,7 @@ pub table Refusal  | message: Literal {
   too_many_choices | "a kind can have at most 2000 choices"
   too_many_fields  | "a kind can have at most 200 fields"
   path_taken       | "another field or group already has that place"
+  needs_default    | "a required field needs a default"
 }
 
 pub fn Change.kind(self) -> Str {
@@ -56,6 +79,7 @@ pub fn Change.kind(self) -> Str {
     :nest(nest) => nest.kind
     :make_list(make) => make.kind
     :add_choice(add) => add.kind
+    :add_field(add) => add.kind
   }
 }
 
@@ -98,6 +122,7 @@ pub fn Change.applied_to(self, take before: Shape?) -> Shape {
     }
     :make_list(make) => make_list(edit shape, make.field)
     :add_choice(add) => add_choice(edit shape, add)
+    :add_field(add) => add_field(edit shape, add)
   }
 
   shape
@@ -105,7 +130,7 @@ pub fn Change.applied_to(self, take before: Shape?) -> Shape {
 
 // Returns whether `now` is the fields that this change should make of `was`.
 spec fn Change.turns(self, was: [Field], now: [Field]) -> Bool {
-  now.size == was.size and match self {
+  now.size == was.size + Int(self is :add_field(_)) and match self {
     :add_kind(_) => false
     :rename(rename) => any groups: Text {
       is_groups_of(groups.bytes, rename.field.bytes)
@@ -127,6 +152,7 @@ spec fn Change.turns(self, was: [Field], now: [Field]) -> Bool {
       now[at] == Field { ..field, choices: now[at].choices }
         and now[at].choices.size == field.choices.size + Int(field.path == add.field)
     }
+    :add_field(add) => now[..was.size] == was and is_as_declared(now[was.size], add.declared())
   }
 }
 
@@ -178,6 +204,15 @@ fn add_choice(edit shape: Shape, add: AddChoice) {
   stand_in = field.choice_named(add.stand_in) else fail Refusal.unknown_stand_in
   if field.choice_named(add.choice) is not none { fail Refusal.choice_exists }
   field.choices.push(Choice { name: add.choice, stand_in })
+}
+
+fn add_field(edit shape: Shape, add: AddField) {
+  if shape.fields.size >= max_fields { fail Refusal.too_many_fields }
+  if shape.fields.any(field => overlap(field.path, add.field)) { fail Refusal.path_taken }
+  if add.required { fail Refusal.needs_default }
+
+  shape.fields.push(add.declared().to_field())
+  if choice_count(shape.fields) > max_choices { fail Refusal.too_many_choices }
 }
 
 fn choice_count(fields: [Field]) -> Int { fields.sum(field => field.choices.size) }

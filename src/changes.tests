@@ -86,3 +86,25 @@ test "a kind has at most 2000 choices" {
   expect with_choices(:choice, names + ["x"]).add_choice("y", "c0") fails :too_many_choices
   expect with_choices(:choice, names + ["x", "y"]) fails :too_many_choices
 }
+
+fn Shape.add(self, field: Str) -> Shape {
+  Change.add_field(AddField { kind: "k", field, value_type: :text }).applied_to(self)
+}
+
+test "a field is added to a new group or to one that's there, but can't overlap another" {
+  shape = with_fields(["a.b", "c"])
+  expect shape.add("a.c").add("d.e").add("ab").paths() == ["a.b", "c", "a.c", "d.e", "ab"]
+  expect shape.add(each("a", "a.b", "a.b.c", "c", "c.d")) fails :path_taken
+}
+
+test "an added field counts toward its kind's fields and choices" {
+  names = List.filled_by(199, i => "f{i}")
+  full = with_fields(names.map(name => name[..])).add("last")
+  expect full.add("more") fails :too_many_fields
+
+  shape = with_choices(:choice, List.filled_by(1_998, i => ChoiceName("c{i}")))
+  two = AddField { kind: "k", field: "plan", value_type: :choice, choices: ["a", "b"] }
+  expect Change.add_field(two).applied_to(shape).fields.size == 2
+  expect Change.add_field(two).applied_to(shape.add_choice("x", "c0")) fails :too_many_choices
+  expect Change.add_field(AddField { ..two, choices: none }).applied_to(shape) fails :needs_choices
+}

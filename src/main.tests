@@ -422,6 +422,32 @@ test "a record is deleted only by a client who can see all of it" {
   })
 }
 
+const add_phone = `{"op":"add_field","kind":"customer","field":"contact.phone","type":"text"}`
+
+test "an added field is unset in older records, and an older client can't see or erase it" {
+  with_first_client(ann => {
+    (path, shapes) = (create(ann, `{"name":"Ada"}`), ann.get("/shapes").body)
+    before = ann.get(path).body
+    expect publish("2026-02-01", [add_phone]).status() == 201
+    expect ann.get(path).body == before and ann.get("/shapes").body == shapes
+
+    bo = join("bo")
+    seen = bo.get(path)
+    expect seen.json_at("fields")
+      == `{"name":"Ada","city":null,"email":null,"contact":{"phone":null}}`
+    expect bo.put(path, seen.body).body == seen.body and ann.put(path, before).body == before
+
+    with_phone = with_fields(`{"name":"Ada","contact":{"phone":"777"}}`)
+    expect refusal(ann.put(path, with_phone)) == "422 invalid_field contact"
+    expect bo.put(path, with_phone).int_at("revision") == 2
+    expect ann.put(path, with_fields(`{"name":"Eve"}`)).int_at("revision") == 3
+    expect bo.get(path).text_at("fields.contact.phone") == "777"
+
+    expect outcome(ann.delete(path)) == "409 would_erase"
+    expect ann.delete(create(bo, `{"name":"Bob"}`)).status() == 204
+  })
+}
+
 test "a kind's records are listed in pages, in the caller's shape" {
   with_first_client(ann => {
     _ = publish("2026-02-01", [rename_name, add_order])

@@ -14,7 +14,7 @@ pub spec fn means(shape: Shape, record: Tree, contents: Contents) -> Bool {
 
 // Returns whether the JSON is a valid way for a client of this version to send these contents.
 pub spec fn is_valid_as(shape: Shape, record: Tree, contents: Contents) -> Bool {
-  shape.accepts(contents)
+  shape.can_send(contents)
     and is_small(contents)
     and means(shape, record, contents)
     and has_known_names(shape, [], record)

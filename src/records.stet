@@ -148,10 +148,8 @@ fn add_record(
   view = view_for(state, caller_id, kind)
   check_version(new.version, view.date)
 
-  record = Record { revision: 1, contents: decoded(view, new.fields) }
-  proof shape.still_accepts(view.shape, view.newest, record.contents)
+  record = Record { revision: 1, contents: view.complete(decoded(view, new.fields)) }
   state.records.insert((kind, id), record)
-  prove view.shows(record.contents, record.contents)
   prove is_view_for(state, caller_id, kind, view)
   reply(view, id, record)
 }
@@ -163,7 +161,9 @@ spec fn was_saved(before: State, after: State, kind: Str, id: Str) -> Bool {
     and is_small(record.contents)
     and before.has_shape_for(kind, record.contents)
     and every newest: Shape {
-      if before.has_newest_shape(kind, newest) { newest.accepts(record.contents) }
+      if before.has_newest_shape(kind, newest) {
+        record.contents.size == newest.fields.size and newest.accepts(record.contents)
+      }
     }
 }
 
@@ -241,7 +241,7 @@ fn edit_record(edit state: State, caller_id: Str, kind: Str, id: Str, sent: Edit
   sent.check_basis(id, view.date, record.revision)
 
   contents = edited(view, record.contents, sent.fields)
-  if contents != record.contents {
+  if not view.newest.holds_same(contents, record.contents) {
     record = Record { revision: record.revision + 1, contents }
     state.records.put((kind, id), record)
   }
@@ -278,7 +278,7 @@ fn edited(view: View, stored: Contents, fields: Tree) -> Contents {
   }
 
   claim if is_sound(view, stored) and reads_as(view, stored, fields) {
-    succeeds and result == stored
+    succeeds and view.newest.holds_same(result, stored)
   }
 
   sent = decoded(view, fields)
@@ -313,7 +313,7 @@ fn delete_record(edit state: State, caller_id: Str, kind: Str, id: Str) {
 
   view = view_for(state, caller_id, kind)
   record = error.found(state.records.get((kind, id)))
-  if not view.sees_all(record.contents) {
+  if not view.can_delete(record.contents) {
     fail error.conflict("the record has data that your version can't show", code: "would_erase")
   }
 

@@ -41,6 +41,9 @@ pub data Field {
 
 pub data Shape { fields: List<Field> }
 
+// Returns whether this version has the field at that position in its kind's newest shape.
+pub fn Shape.has_field(self, at: Int) -> Bool { 0 <= at < @fields.size }
+
 pub fn Field.choice_named(self, name: Str) -> Size? {
   @choices.find_where(choice => choice.name == name)
 }
@@ -57,8 +60,26 @@ pub spec fn Field.shown_choice(self, number: Int, known: Int) -> Int {
   }
 }
 
+// Returns what a stored record holds in a field, even one that was added after it was saved.
+pub fn Shape.held(self, contents: Contents, at: Int) -> [Value] {
+  require 0 <= at < @fields.size
+
+  contents.get(at) else []
+}
+
+// Returns whether these are the same record, though one may have been saved with fewer fields.
+pub fn Shape.holds_same(self, one: Contents, other: Contents) -> Bool {
+  every at in 0..@fields.size { @held(one, at) == @held(other, at) }
+}
+
 // Returns whether a record of this shape can have these contents. Only rules and claims call this.
 pub fn Shape.accepts(self, contents: Contents) -> Bool {
+  contents.size <= @fields.size
+    and every at, field in @fields { field.accepts(@held(contents, at)) }
+}
+
+// Returns whether a client of this version can send these contents, or be shown them.
+pub spec fn Shape.can_send(self, contents: Contents) -> Bool {
   contents.size == @fields.size and every at, field in @fields { field.accepts(contents[at]) }
 }
 
@@ -81,10 +102,13 @@ pub fn Field.can_have(self, value: Value) -> Bool {
   }
 }
 
-// Returns whether each field is still in its position and accepts all of its old values, and each
-// added choice has an earlier one as its stand-in. This only checks changes, and never makes one.
+// Returns whether each field is still in its position and accepts all of its old values, each added
+// field accepts what older records hold there, and each added choice has an earlier one as its
+// stand-in. This only checks changes, and never makes one.
 pub fn Shape.widens(self, before: Shape) -> Bool {
-  @fields.size == before.fields.size and every at, was in before.fields { @fields[at].widens(was) }
+  @fields.size >= before.fields.size and every at, field in @fields {
+    if before.fields.get(at) is some(was) { field.widens(was) } else { field.accepts([]) }
+  }
 }
 
 pub fn Field.widens(self, was: Field) -> Bool {

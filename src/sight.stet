@@ -59,7 +59,7 @@ pub spec fn may_replace(
       and if now is some(record) {
         view.loses_nothing(was.contents, record.contents)
       } else {
-        view.shape.accepts(was.contents)
+        view.allows_delete(was.contents)
       }
   }
 }

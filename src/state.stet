@@ -98,6 +98,12 @@ pub fn State.newest_shape(self, kind: Str) -> Shape? {
   @shapes.get(try @shapes.all().under(kind).reversed().limit(1).keys().first())
 }
 
+// Saving a record again with the fields that its kind has gained doesn't make it a different one.
+fn State.differ(self, kind: Str, was: Contents, now: Contents) -> Bool {
+  if was.size == now.size { return was != now }
+  @newest_shape(kind) is some(newest) and not newest.holds_same(was, now)
+}
+
 pub fn State.clients_on(self, date: Date) -> Int { @clients.count_by(it => it.pinned_to, date) }
 
 // What's true of all the rows together. It holds in a new store, and every change is proved to keep
@@ -190,9 +196,9 @@ pub State is saved_state.Stored {
     kept_pins = tx.keeps_rule("a client is pinned to a published version", pins_exist)
     proved require kept_pins
 
-    counts_edits = records.all_changes(before.records, (_, old_record, new_record) => {
+    counts_edits = records.all_changes(before.records, ((kind, _), old_record, new_record) => {
       (some(was), some(now)) = (old_record, new_record) else return true
-      now == was or (now.contents != was.contents and now.revision > was.revision)
+      now == was or (after.differ(kind, was.contents, now.contents) and now.revision > was.revision)
     })
 
     kept_revisions =
@@ -201,7 +207,9 @@ pub State is saved_state.Stored {
 
     records_fit = records.all_changes(before.records, ((kind, _), _, new_record) => {
       record = new_record else return true
-      after.newest_shape(kind) is some(newest) and newest.accepts(record.contents)
+      after.newest_shape(kind) is some(newest)
+        and record.contents.size == newest.fields.size
+        and newest.accepts(record.contents)
     })
 
     tx.guard_rule("a record fits its kind's newest shape", records_fit)

@@ -26,6 +26,7 @@ fn allows(change: fn(edit State), role: Int = designer_role) -> Bool {
   before.shapes.insert(("k", june(10)), just_count)
   before.shapes.insert(("s", june(10)), Shape { fields: [status] })
   before.records.insert(("k", "r"), Record { revision: 1, contents: [[]] })
+  before.records.insert(("k", "old"), Record { revision: 1, contents: [] })
 
   var after = copy before, tx = saved_state.fake_tx("", Moment.epoch(), role)
   change(edit after)
@@ -81,8 +82,9 @@ fn with_choices(choices: [Choice]) -> Field { Field { ..status, choices } }
 test "a kind's new shape widens the one before" {
   expect may_follow_status([Field { ..status, path: "renamed" }])
   expect may_follow_status([with_choices(status.choices + [Choice { name: "b", stand_in: 0 }])])
+  expect may_follow_status([status, Field { ..status, path: "b" }])
   expect not may_follow_status([])
-    and not may_follow_status([status, Field { ..status, path: "b" }])
+    and not may_follow_status([status, Field { ..status, path: "b", is_required: true }])
   expect not may_follow_status([
     each(
       Field { ..status, value_type: :text },
@@ -107,6 +109,17 @@ test "a revision rises when its record changes, and only then" {
   expect may_save(Record { revision: 2, contents: [[:integer(1)]] })
   expect not may_save(Record { revision: 1, contents: [[:integer(1)]] })
   expect not may_save(Record { revision: 2, contents: [[]] })
+
+  // A record that was saved before its kind gained a field is no different with that written out.
+  expect allows(state => state.records.put(("k", "old"), Record {
+    revision: 2,
+    contents: [[:integer(1)]],
+  }))
+
+  expect not allows(state => state.records.put(("k", "old"), Record {
+    revision: 2,
+    contents: [[]],
+  }))
 }
 
 fn may_store(kind: Str, contents: Contents) -> Bool {

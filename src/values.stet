@@ -6,7 +6,9 @@ import json
 // kept as its position among its field's choices.
 pub type Value = text(Text) | integer(Int) | number(Text) | boolean(Bool) | choice(Size)
 
-// The values of each field, in the order of the shape's fields. A field that's unset has none.
+// The values of each field, in the order of the shape's fields. A field that's unset has none. A
+// stored record has just the fields that its kind had when it was saved, so read it by
+// `Shape.held`.
 pub type Contents = List<List<Value>>
 
 // JavaScript rounds an integer beyond this, so it couldn't write one back unchanged.

@@ -39,7 +39,7 @@ pub fn Invalid.to_error(self) -> error.Error {
 // does.
 pub fn decode(shape: Shape, sent: Tree) -> Contents {
   // What's read fits the caller's version, and is what the JSON says.
-  claim if succeeds { shape.accepts(result) }
+  claim if succeeds { shape.can_send(result) }
   claim if succeeds and shape.is_unambiguous() { means(shape, sent, result) }
   claim every meant: Contents {
     if succeeds and shape.is_unambiguous() and means(shape, sent, meant) { result == meant }
@@ -92,7 +92,7 @@ spec fn leads_to(
   meant: Contents,
 ) -> Bool {
   shape.is_unambiguous()
-    and shape.accepts(meant)
+    and shape.can_send(meant)
     and is_small(meant)
     and is_no_larger(so_far, meant)
     and has_known_names(shape, prefix.bytes, group)
@@ -317,7 +317,7 @@ fn mismatch(field: Field) -> Fault {
 // Every field of the shape is written, with null or an empty list for one that's unset.
 pub fn encode(shape: Shape, contents: Contents) -> Tree {
   // A reply says just what the record has, and uses no name from another version.
-  claim if shape.is_unambiguous() and shape.accepts(contents) { means(shape, result, contents) }
+  claim if shape.is_unambiguous() and shape.can_send(contents) { means(shape, result, contents) }
   claim has_known_names(shape, [], result)
 
   encode_group(shape, contents, "", List.filled_by(shape.fields.size, at => Size(at)))
@@ -334,7 +334,7 @@ fn encode_group(shape: Shape, contents: Contents, prefix: Str, positions: [Size]
   }
 
   claim has_known_names(shape, prefix.bytes, result)
-  claim if are_apart(shape.fields) and shape.accepts(contents) {
+  claim if are_apart(shape.fields) and shape.can_send(contents) {
     every at, field in shape.fields {
       if field.path.starts_with(prefix) {
         sent_for(field, prefix, result) is some(tree) and means_items(field, tree, contents[at])
@@ -345,7 +345,7 @@ fn encode_group(shape: Shape, contents: Contents, prefix: Str, positions: [Size]
   var object = json.from_members([])
   for done, position in positions {
     invariant has_known_names(shape, prefix.bytes, object)
-    invariant if are_apart(shape.fields) and shape.accepts(contents) {
+    invariant if are_apart(shape.fields) and shape.can_send(contents) {
       every at, other in shape.fields {
         if other.path.strip_prefix(prefix) is some(inner)
             and (positions[..done].has(at) or object.member_named(inner.cut('.').0) is not none) {
@@ -399,7 +399,7 @@ fn encode_group(shape: Shape, contents: Contents, prefix: Str, positions: [Size]
 // A reply is accepted if it's sent back, and gives the values that it was written from. This
 // is here for its claim, and nothing calls it.
 pub fn reads_back(shape: Shape, contents: Contents) -> Bool {
-  claim if shape.is_unambiguous() and shape.accepts(contents) and is_small(contents) {
+  claim if shape.is_unambiguous() and shape.can_send(contents) and is_small(contents) {
     succeeds and result
   }
 
