@@ -1,9 +1,12 @@
 // The changes that designers publish, and what each does to a shape.
-import json { Json }
+import error
+import json { Json, Tree }
 import ./shape {
   Choice, ChoiceName, Field, FieldPath, Name, Shape, ValueType, is_within, max_choices, max_fields,
   overlap, are_apart, has_distinct_names, lies_in,
 }
+import ./values { Default, max_default_bytes, max_default_values }
+import ./wire
 
 pub type Change =
   | add_kind(AddKind)
@@ -43,6 +46,7 @@ pub data AddField {
   required: Bool = false,
   list: Bool = false,
   choices: List<ChoiceName>? = none,
+  default: Tree? = none,
 }
 
 pub AddField is Json { value_type as "type" }
@@ -57,19 +61,21 @@ fn AddField.declared(self) -> FieldSpec {
   }
 }
 
-pub table Refusal  | message: Literal {
-  kind_exists      | "that kind already exists"
-  unknown_kind     | "there's no such kind"
-  unknown_field    | "that kind has no such field"
-  too_deep         | "a field's path can have at most 8 names"
-  already_a_list   | "that field is already a list"
-  needs_choices    | "a field lists choices if its type is choice, and only then"
-  choice_exists    | "that field already has that choice"
-  unknown_stand_in | "the stand-in must be a choice that the field already has"
-  too_many_choices | "a kind can have at most 2000 choices"
-  too_many_fields  | "a kind can have at most 200 fields"
-  path_taken       | "another field or group already has that place"
-  needs_default    | "a required field needs a default"
+pub table Refusal    | message: Literal {
+  kind_exists        | "that kind already exists"
+  unknown_kind       | "there's no such kind"
+  unknown_field      | "that kind has no such field"
+  too_deep           | "a field's path can have at most 8 names"
+  already_a_list     | "that field is already a list"
+  needs_choices      | "a field lists choices if its type is choice, and only then"
+  choice_exists      | "that field already has that choice"
+  unknown_stand_in   | "the stand-in must be a choice that the field already has"
+  too_many_choices   | "a kind can have at most 2000 choices"
+  too_many_fields    | "a kind can have at most 200 fields"
+  path_taken         | "another field or group already has that place"
+  needs_default      | "a required field needs a default"
+  invalid_default    | "the default must be a value that the field can hold"
+  defaults_too_large | "a kind's defaults can hold at most 400 values and 16384 bytes of text"
 }
 
 pub fn Change.kind(self) -> Str {
@@ -209,10 +215,32 @@ fn add_choice(edit shape: Shape, add: AddChoice) {
 fn add_field(edit shape: Shape, add: AddField) {
   if shape.fields.size >= max_fields { fail Refusal.too_many_fields }
   if shape.fields.any(field => overlap(field.path, add.field)) { fail Refusal.path_taken }
-  if add.required { fail Refusal.needs_default }
 
-  shape.fields.push(add.declared().to_field())
+  var field = add.declared().to_field()
+  field.defaults.when_added = read_default(field, add.default)
+  shape.fields.push(field)
   if choice_count(shape.fields) > max_choices { fail Refusal.too_many_choices }
+  check_defaults(shape.fields)
+}
+
+// A default is read just as the field's value is in a write.
+fn read_default(field: Field, sent: Tree?) -> Default {
+  values = wire.decode_field(field, sent else :null) catch e {
+    match e {
+      wire.Invalid(_) => fail Refusal.invalid_default
+      error.Error(_) => fail Refusal.defaults_too_large
+    }
+  }
+
+  if field.is_required and values.is_empty() { fail Refusal.needs_default }
+  Default.of(values) else fail Refusal.defaults_too_large
+}
+
+fn check_defaults(fields: [Field]) {
+  if fields.sum(field => field.defaults.count()) > max_default_values
+      or fields.sum(field => field.defaults.text_bytes()) > max_default_bytes {
+    fail Refusal.defaults_too_large
+  }
 }
 
 fn choice_count(fields: [Field]) -> Int { fields.sum(field => field.choices.size) }

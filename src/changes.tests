@@ -108,3 +108,59 @@ test "an added field counts toward its kind's fields and choices" {
   expect Change.add_field(two).applied_to(shape.add_choice("x", "c0")) fails :too_many_choices
   expect Change.add_field(AddField { ..two, choices: none }).applied_to(shape) fails :needs_choices
 }
+
+fn tree(text: Str) -> Tree { json.parse(text).tree() }
+
+fn Shape.add_with(
+  self,
+  field: Str,
+  value_type: ValueType,
+  default: Str,
+  list: Bool = false,
+  required: Bool = false,
+) -> Shape {
+  Change.add_field(AddField {
+    kind: "k",
+    field,
+    value_type,
+    required,
+    list,
+    default: tree(default),
+  }).applied_to(self)
+}
+
+test "a default is written as the field's value would be" {
+  shape = with_fields([])
+  expect shape.add_with("a", :integer, "7.0").held([], 0) == [:integer(7)]
+  expect shape.add_with("a", :text, `[""]`, list: true).held([], 0) == [:text("")]
+  expect shape.add_with("a", :text, each("null", "[]"), list: true).held([], 0).is_empty()
+  expect shape.add_with(
+    "a",
+    :integer,
+    each("7.5", `"7"`, "[7]", "[]", "\{}"),
+  ) fails :invalid_default
+  expect shape.add_with("a", :integer, each("7", "[null]"), list: true) fails :invalid_default
+  expect shape.add_with(
+    "a",
+    :text,
+    each("null", "[]"),
+    list: true,
+    required: true,
+  ) fails :needs_default
+}
+
+fn zeros(count: Size) -> Text { "[{List.filled(count, "0").join(",")}]" }
+
+test "a kind's defaults together hold at most 400 values and 16 KiB of text" {
+  shape = with_fields([])
+    .add_with("a", :integer, zeros(398), list: true)
+    .add_with("b", :text, json.quote("é".repeat(8_191)))
+  expect shape.add_with("c", :text, `"é"`).add("d").fields.size == 4
+  expect shape.add_with("c", :text, `"é!"`) fails :defaults_too_large
+  expect shape.add_with(
+    "c",
+    :integer,
+    zeros(each(2, 401, 2_001)),
+    list: true,
+  ) fails :defaults_too_large
+}

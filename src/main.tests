@@ -448,6 +448,43 @@ test "an added field is unset in older records, and an older client can't see or
   })
 }
 
+const add_plan = `{"op":"add_field","kind":"customer","field":"plan","type":"choice",`
+  + `"required":true,"choices":["basic","pro"],"default":"basic"}`
+
+test "a default fills in only for a version that lacks its field" {
+  with_first_client(ann => {
+    earlier = create(ann, `{"name":"Ada"}`)
+    add_note = `{"op":"add_field","kind":"customer","field":"note","type":"text","default":"new"}`
+    _ = publish("2026-02-01", [add_plan, add_note])
+    bo = join("bo")
+    for path in [earlier, create(ann, `{"name":"Ada"}`)] {
+      expect bo.get(path).json_at("fields")
+        == `{"name":"Ada","city":null,"email":null,"plan":"basic","note":"new"}`
+      expect refusal(bo.put(path, with_fields(`{"name":"Ada"}`))) == "422 invalid_field plan"
+      cleared = bo.put(path, with_fields(`{"name":"Ada","plan":"basic"}`))
+      expect cleared.json_at("fields.note") == "null" and cleared.int_at("revision") == 2
+      expect ann.delete(path).status() == 204
+    }
+
+    expect bo.get(create(bo, `{"name":"Bob","plan":"pro"}`)).json_at("fields.note") == "null"
+    expect designer().get("/versions/2026-02-01").text_at("version.changes.0.default") == "basic"
+    expect not bo.get("/shapes").contains("default")
+  })
+}
+
+test "a default's text doesn't count toward a record's size, until it's changed" {
+  with_first_client(ann => {
+    path = create(ann, `{"name":"` + "x".repeat(256 << 10) + `"}`)
+    _ = publish("2026-02-01", [add_phone.replace("}", `,"default":"unknown"}`)])
+    bo = join("bo")
+    seen = bo.get(path)
+    expect bo.put(path, seen.body).body == seen.body
+    expect bo.post("/records/customer", with_fields(seen.json_at("fields"))).status() == 201
+    expect outcome(bo.put(path, seen.body.replace("unknown", "7"))) == "422 record_too_large"
+    expect ann.put(path, ann.get(path).body.replace("xx", "yy")).int_at("revision") == 2
+  })
+}
+
 test "a kind's records are listed in pages, in the caller's shape" {
   with_first_client(ann => {
     _ = publish("2026-02-01", [rename_name, add_order])

@@ -2,7 +2,7 @@
 // which share only `shortest`, the rounding of a number, with the code that they judge.
 import json { Tree }
 import ./shape { Field, Shape, lies_in }
-import ./values { Contents, Value, is_small, shortest }
+import ./values { Contents, Value, shortest }
 
 // Returns whether the JSON gives each field of the shape just these values. A field that's left out
 // counts as null.
@@ -12,12 +12,10 @@ pub spec fn means(shape: Shape, record: Tree, contents: Contents) -> Bool {
   }
 }
 
-// Returns whether the JSON is a valid way for a client of this version to send these contents.
+// Returns whether the JSON is a valid way for a client of this version to send these contents,
+// whatever their size.
 pub spec fn is_valid_as(shape: Shape, record: Tree, contents: Contents) -> Bool {
-  shape.can_send(contents)
-    and is_small(contents)
-    and means(shape, record, contents)
-    and has_known_names(shape, [], record)
+  shape.can_send(contents) and means(shape, record, contents) and has_known_names(shape, [], record)
 }
 
 // Follows a dotted path through nested objects.

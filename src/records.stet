@@ -49,7 +49,6 @@ fn reply(view: View, id: Str, record: Record) -> RecordReply {
   claim if is_sound(view, record.contents) { reads_as(view, record.contents, result.fields) }
 
   seen = view.show(record.contents)
-  proof values.part_is_small(seen, record.contents)
   fields = wire.encode(view.shape, seen)
   RecordReply { id, version: view.date, revision: record.revision, fields }
 }
@@ -86,7 +85,9 @@ fn list(caller: Caller, request: Request, kind: Str, wanted: PageQuery) -> Recor
 }
 
 fn decoded(view: View, fields: Tree) -> Contents {
-  wire.decode(view.shape, fields) catch wire.Invalid(invalid) { fail invalid.to_error() }
+  wire.decode(view.shape, view.shown_defaults(), fields) catch wire.Invalid(invalid) {
+    fail invalid.to_error()
+  }
 }
 
 // Returns whether a write names the version that its caller is pinned to, or names none.
@@ -128,7 +129,8 @@ fn add_record(
       if (old state).is_valid()
           and is_view_for(old state, caller_id, kind, view)
           and names_no_other_version(old state, caller_id, new.version)
-          and is_valid_as(view.shape, new.fields, contents) {
+          and is_valid_as(view.shape, new.fields, contents)
+          and is_small(contents, view.shown_defaults()) {
         succeeds
       }
     }
@@ -158,11 +160,10 @@ fn add_record(
 spec fn was_saved(before: State, after: State, kind: Str, id: Str) -> Bool {
   after.records.differs_only_at(before.records, (kind, id))
     and after.records.row((kind, id)) is some(record)
-    and is_small(record.contents)
     and before.has_shape_for(kind, record.contents)
     and every newest: Shape {
       if before.has_newest_shape(kind, newest) {
-        record.contents.size == newest.fields.size and newest.accepts(record.contents)
+        record.contents.size == newest.fields.size and newest.can_store(record.contents)
       }
     }
 }
@@ -260,9 +261,10 @@ spec fn is_edit(view: View, stored: Contents, fields: Tree, after: Contents) -> 
 spec fn is_valid_edit(view: View, stored: Contents, fields: Tree) -> Bool {
   any sent: Contents {
     is_valid_as(view.shape, fields, sent)
+      and is_small(sent, view.shown_defaults())
       and not view.would_erase(stored, sent)
       and every after: Contents {
-        if view.is_merge(stored, sent, after) { is_small(after) }
+        if view.is_merge(stored, sent, after) { is_small(after, view.newest.defaults()) }
       }
   }
 }
@@ -289,7 +291,7 @@ fn edited(view: View, stored: Contents, fields: Tree) -> Contents {
     )
   }
 
-  values.check_size(merged)
+  values.check_size(merged, view.newest.defaults())
   merged
 }
 

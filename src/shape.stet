@@ -2,7 +2,7 @@
 //
 // A field is identified by its position in the shape, which no change alters. Its path only says
 // where it appears in that version's JSON.
-import ./values { Contents, Value, max_integer, shortest }
+import ./values { Contents, Defaults, Value, is_small, max_integer, shortest }
 
 pub const max_fields = 200
 pub const max_choices = 2_000  // for all of a kind's fields together
@@ -37,12 +37,15 @@ pub data Field {
   is_required: Bool,
   is_list: Bool,
   choices: List<Choice>,
+  defaults: Defaults = Defaults {},
 }
 
 pub data Shape { fields: List<Field> }
 
 // Returns whether this version has the field at that position in its kind's newest shape.
 pub fn Shape.has_field(self, at: Int) -> Bool { 0 <= at < @fields.size }
+
+pub fn Shape.defaults(self) -> List<Defaults> { @fields.map(field => field.defaults) }
 
 pub fn Field.choice_named(self, name: Str) -> Size? {
   @choices.find_where(choice => choice.name == name)
@@ -64,7 +67,7 @@ pub spec fn Field.shown_choice(self, number: Int, known: Int) -> Int {
 pub fn Shape.held(self, contents: Contents, at: Int) -> [Value] {
   require 0 <= at < @fields.size
 
-  contents.get(at) else []
+  contents.get(at) else @fields[at].defaults.when_added
 }
 
 // Returns whether these are the same record, though one may have been saved with fewer fields.
@@ -76,6 +79,11 @@ pub fn Shape.holds_same(self, one: Contents, other: Contents) -> Bool {
 pub fn Shape.accepts(self, contents: Contents) -> Bool {
   contents.size <= @fields.size
     and every at, field in @fields { field.accepts(@held(contents, at)) }
+}
+
+// The same, and within the limits on a record's size.
+pub spec fn Shape.can_store(self, contents: Contents) -> Bool {
+  @accepts(contents) and is_small(contents, @defaults())
 }
 
 // Returns whether a client of this version can send these contents, or be shown them.
@@ -107,7 +115,11 @@ pub fn Field.can_have(self, value: Value) -> Bool {
 // stand-in. This only checks changes, and never makes one.
 pub fn Shape.widens(self, before: Shape) -> Bool {
   @fields.size >= before.fields.size and every at, field in @fields {
-    if before.fields.get(at) is some(was) { field.widens(was) } else { field.accepts([]) }
+    if before.fields.get(at) is some(was) {
+      field.widens(was)
+    } else {
+      field.accepts(field.defaults.when_added)
+    }
   }
 }
 
@@ -115,6 +127,7 @@ pub fn Field.widens(self, was: Field) -> Bool {
   @value_type == was.value_type
     and @is_required == was.is_required
     and (@is_list or not was.is_list)
+    and @defaults == was.defaults
     and @choices.first_items(was.choices.size) == was.choices
     and every number in was.choices.size..@choices.size {
       @choices[number].stand_in is some(older) and older < number
@@ -123,6 +136,7 @@ pub fn Field.widens(self, was: Field) -> Bool {
 
 pub proof fn still_accepts(before: Shape, after: Shape, contents: Contents) {
   claim if after.widens(before) and before.accepts(contents) { after.accepts(contents) }
+  claim if after.widens(before) and before.can_store(contents) { after.can_store(contents) }
 }
 
 // Returns whether a record of this shape has just one reading as JSON: no two of its fields need

@@ -3,7 +3,7 @@
 import json { Tree }
 import ./meaning { is_valid_as }
 import ./state { Record, State }
-import ./values { Contents, is_small }
+import ./values { Contents }
 import ./view { View }
 
 // Returns whether the view has the client's date, the kind's shape on that date, and its shape
@@ -31,10 +31,7 @@ pub spec fn appears_as(state: State, client_id: Str, kind: Str, id: Str, fields:
 
 // What a valid state guarantees of each record, and of each view of its kind.
 pub spec fn is_sound(view: View, stored: Contents) -> Bool {
-  view.shape.is_unambiguous()
-    and view.newest.widens(view.shape)
-    and view.newest.accepts(stored)
-    and is_small(stored)
+  view.shape.is_unambiguous() and view.newest.widens(view.shape) and view.newest.can_store(stored)
 }
 
 // Returns whether going from `before` to `after` erases nothing that the client can't see. It may

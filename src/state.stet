@@ -7,7 +7,7 @@ import ./callers { designer_role }
 import ./changes { Change }
 import ./shape { Shape }
 import ./sight
-import ./values { Contents, is_small }
+import ./values { Contents }
 
 pub data Version { published_at: Moment, changes: List<Change> }
 
@@ -127,15 +127,13 @@ pub spec fn State.has_valid_shapes(self) -> Bool {
 // Each record is within the limits, and fits one of its kind's shapes, and so the newest too.
 pub spec fn State.has_valid_records(self) -> Bool {
   every key: (Text, Text) {
-    if @records.row(key) is some(record) {
-      is_small(record.contents) and @has_shape_for(key.0, record.contents)
-    }
+    if @records.row(key) is some(record) { @has_shape_for(key.0, record.contents) }
   }
 }
 
 pub spec fn State.has_shape_for(self, kind: Str, contents: Contents) -> Bool {
   any since: Date {
-    @shapes.row((kind, since)) is some(shape) and shape.accepts(contents)
+    @shapes.row((kind, since)) is some(shape) and shape.can_store(contents)
   }
 }
 

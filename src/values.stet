@@ -11,6 +11,22 @@ pub type Value = text(Text) | integer(Int) | number(Text) | boolean(Bool) | choi
 // `Shape.held`.
 pub type Contents = List<List<Value>>
 
+// These are for all of a kind's defaults together.
+pub const max_default_values = 400
+pub const max_default_bytes = 16 << 10
+
+// A default has values just as a stored field does, and has none if there's no default.
+pub type Default = List<Value> where it.size <= max_default_values
+
+// What a field holds in a record that was made without it.
+pub data Defaults { when_added: Default = [] }
+
+fn Defaults.include(self, values: [Value]) -> Bool { values == @when_added }
+
+pub fn Defaults.count(self) -> Int { @when_added.size }
+
+pub fn Defaults.text_bytes(self) -> Int { @when_added.sum(text_bytes) }
+
 // JavaScript rounds an integer beyond this, so it couldn't write one back unchanged.
 pub const max_integer = (1 << 53) - 1
 
@@ -27,10 +43,33 @@ const max_text_bytes = 256 << 10
 // under this. So a record that can be read is never too large to be sent back.
 pub const max_json_bytes = 4 << 20
 
-// Returns whether a record is within the limits that NOTES.md gives.
-pub spec fn is_small(contents: Contents) -> Bool {
-  contents.sum(values => values.size) <= 2_000
-    and contents.sum(values => text_size(values)) <= 256 * 1024
+// Returns whether a record is within the limits that NOTES.md gives. `defaults` are its fields'.
+pub spec fn is_small(contents: Contents, defaults: [Defaults]) -> Bool {
+  counted_values(contents, defaults, contents.size) <= 2_000
+    and counted_bytes(contents, defaults, contents.size) <= 256 * 1024
+}
+
+// Returns a field's values, or none of them if it holds just one of its defaults.
+pub spec fn counted(contents: Contents, defaults: [Defaults], at: Int) -> [Value] {
+  values = contents.get(at) else return []
+  if defaults.get(at) is some(own) and values == own.when_added { [] } else { values }
+}
+
+// These two add up the fields before `end`.
+spec fn counted_values(contents: Contents, defaults: [Defaults], end: Int) -> Int {
+  decreases max(end, 0)
+  claim result >= 0
+
+  if end <= 0 { return 0 }
+  counted_values(contents, defaults, end - 1) + counted(contents, defaults, end - 1).size
+}
+
+spec fn counted_bytes(contents: Contents, defaults: [Defaults], end: Int) -> Int {
+  decreases max(end, 0)
+  claim result >= 0
+
+  if end <= 0 { return 0 }
+  counted_bytes(contents, defaults, end - 1) + text_size(counted(contents, defaults, end - 1))
 }
 
 pub spec fn text_size(values: [Value]) -> Int {
@@ -40,14 +79,28 @@ pub spec fn text_size(values: [Value]) -> Int {
 }
 
 // Returns whether each field of `part` takes no more room than it does in `whole`.
-pub spec fn is_no_larger(part: Contents, whole: Contents) -> Bool {
-  part.size == whole.size and every at, values in part {
-    values.size <= whole[at].size and text_size(values) <= text_size(whole[at])
+pub spec fn is_no_larger(
+  part: Contents,
+  part_defaults: [Defaults],
+  whole: Contents,
+  whole_defaults: [Defaults],
+) -> Bool {
+  every at in 0..part.size {
+    (less, more) = (counted(part, part_defaults, at), counted(whole, whole_defaults, at))
+    less.size <= more.size and text_size(less) <= text_size(more)
   }
 }
 
-pub proof fn part_is_small(part: Contents, whole: Contents) {
-  claim if is_no_larger(part, whole) and is_small(whole) { is_small(part) }
+pub proof fn part_is_small(
+  part: Contents,
+  part_defaults: [Defaults],
+  whole: Contents,
+  whole_defaults: [Defaults],
+) {
+  claim if is_no_larger(part, part_defaults, whole, whole_defaults)
+      and is_small(whole, whole_defaults) {
+    is_small(part, part_defaults)
+  }
 }
 
 pub fn check_count(count: Int) {
@@ -58,11 +111,23 @@ pub fn check_count(count: Int) {
   }
 }
 
-pub fn check_size(contents: Contents) {
-  claim succeeds == is_small(contents)
+pub fn check_size(contents: Contents, defaults: [Defaults]) {
+  require contents.size <= defaults.size
 
-  check_count(contents.sum(values => values.size))
-  if contents.sum(values => values.sum(text_bytes)) > max_text_bytes {
+  claim succeeds == is_small(contents, defaults)
+
+  var count = 0, bytes = 0
+  for at, values in contents {
+    invariant count == counted_values(contents, defaults, at)
+    invariant bytes == counted_bytes(contents, defaults, at)
+
+    if defaults[at].include(values) { continue }
+    count += values.size
+    bytes += values.sum(text_bytes)
+  }
+
+  check_count(count)
+  if bytes > max_text_bytes {
     fail error.new(
       422,
       "a record can hold at most {max_text_bytes} bytes of text",

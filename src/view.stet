@@ -6,7 +6,7 @@
 import time { Date }
 import ./lens { Erasure, Lens, is_shown, loses_nothing }
 import ./shape { Shape }
-import ./values { Contents, Value, is_no_larger }
+import ./values { Contents, Defaults, Value, is_small }
 
 pub type View {
   pub readonly date: Date,
@@ -73,6 +73,13 @@ spec fn View.is_merged_field(self, at: Int, was: [Value], sent: Contents, now: [
   }
 }
 
+// Returns whether `after` is exactly what's to be stored for a new record.
+pub spec fn View.is_completion(self, sent: Contents, after: Contents) -> Bool {
+  after.size == @newest.fields.size and every at, latest in @newest.fields {
+    after[at] == if sent.get(at) is some(values) { values } else { latest.defaults.when_added }
+  }
+}
+
 pub spec fn View.would_erase(self, stored: Contents, sent: Contents) -> Bool {
   sent.size == @lenses.size and any at, lens in @lenses {
     @shape.has_field(at) and lens.would_erase(@newest.held(stored, at), sent[at])
@@ -81,9 +88,13 @@ pub spec fn View.would_erase(self, stored: Contents, sent: Contents) -> Bool {
 
 // Returns whether NOTES.md lets this version delete the record, going by the shapes alone.
 pub spec fn View.allows_delete(self, stored: Contents) -> Bool {
-  every at in 0..@newest.fields.size {
+  every at, latest in @newest.fields {
     values = @newest.held(stored, at)
-    if @shape.fields.get(at) is some(own) { own.accepts(values) } else { values.size == 0 }
+    if @shape.fields.get(at) is some(own) {
+      own.accepts(values)
+    } else {
+      values.size == 0 or values == latest.defaults.when_added
+    }
   }
 }
 
@@ -98,19 +109,28 @@ pub fn View.show(self, stored: Contents) -> Contents {
   // What's shown could be sent back. So it has no newer choice, no list in place of one value, and
   // no required field that's unset.
   claim if @newest.widens(@shape) and @newest.accepts(stored) { @shape.can_send(result) }
-  claim is_no_larger(result, stored)
+  claim if @newest.widens(@shape) and @newest.can_store(stored) {
+    is_small(result, @shown_defaults())
+  }
 
   List.filled_by(@lenses.size, at => @lenses[at].show(@newest.held(stored, at)))
 }
 
+// Returns the defaults of this version's fields, as it's shown them.
+pub fn View.shown_defaults(self) -> List<Defaults> { @shape.defaults() }
+
 // Returns whether the record has no newer choice, no item behind a single value, and nothing in a
-// newer field.
+// newer field but the default that it was added with.
 pub fn View.can_delete(self, stored: Contents) -> Bool {
   claim if @newest.widens(@shape) and @newest.accepts(stored) { result == @allows_delete(stored) }
 
-  every at in 0..@newest.fields.size {
+  every at, latest in @newest.fields {
     values = @newest.held(stored, at)
-    if @lenses.get(at) is some(lens) { lens.show(values) == values } else { values.is_empty() }
+    if @lenses.get(at) is some(lens) {
+      lens.show(values) == values
+    } else {
+      values.is_empty() or values == latest.defaults.when_added
+    }
   }
 }
 
@@ -178,6 +198,8 @@ pub fn View.complete(self, take sent: Contents) -> Contents {
     @newest.accepts(result) and @shows(result, old sent)
   }
 
-  sent.grow_to(@newest.fields.size, [])
+  claim @is_completion(old sent, result)
+
+  for field in @newest.fields[sent.size..] { sent.push(field.defaults.when_added) }
   sent
 }

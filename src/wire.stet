@@ -7,7 +7,7 @@ import ./meaning {
 }
 import ./shape { Field, Shape, are_apart, has_distinct_names, is_within, lies_in }
 import ./values {
-  Contents, Value, check_count, check_size, is_no_larger, is_small, max_integer, shortest,
+  Contents, Defaults, Value, check_count, check_size, is_small, max_integer, shortest,
 }
 
 // A message is fixed text, so it can't give away a name or a choice.
@@ -36,8 +36,10 @@ pub fn Invalid.to_error(self) -> error.Error {
 
 // A field or a group that's left out, or is null, is unset. The record's size is checked as it's
 // read, since other writers are waiting, and a body has room for far more values than a record
-// does.
-pub fn decode(shape: Shape, sent: Tree) -> Contents {
+// does. `defaults` are each field's, as this version is shown them, and don't count toward that.
+pub fn decode(shape: Shape, defaults: [Defaults], sent: Tree) -> Contents {
+  require defaults.size == shape.fields.size
+
   // What's read fits the caller's version, and is what the JSON says.
   claim if succeeds { shape.can_send(result) }
   claim if succeeds and shape.is_unambiguous() { means(shape, sent, result) }
@@ -46,9 +48,14 @@ pub fn decode(shape: Shape, sent: Tree) -> Contents {
   }
 
   // A record is accepted if it's valid, and only then.
-  claim if succeeds and shape.is_unambiguous() { is_valid_as(shape, sent, result) }
+  claim if succeeds and shape.is_unambiguous() {
+    is_valid_as(shape, sent, result) and is_small(result, defaults)
+  }
+
   claim every meant: Contents {
-    if shape.is_unambiguous() and is_valid_as(shape, sent, meant) { succeeds }
+    if shape.is_unambiguous() and is_valid_as(shape, sent, meant) and is_small(meant, defaults) {
+      succeeds
+    }
   }
 
   // An error names a field of this version, or else repeats a name that was sent.
@@ -61,7 +68,7 @@ pub fn decode(shape: Shape, sent: Tree) -> Contents {
   }
 
   var contents = List.filled(shape.fields.size, List<Value>())
-  decode_members(shape, "", sent, edit contents)
+  decode_members(shape, defaults, "", sent, edit contents)
 
   prove every meant: Contents {
     if shape.is_unambiguous() and means(shape, sent, meant) { contents == meant }
@@ -83,9 +90,14 @@ spec fn sent_for(field: Field, prefix: Str, group: Tree) -> Tree? {
   found_at(group, try field.path.strip_prefix(prefix))
 }
 
+spec fn is_part_of(part: Contents, whole: Contents) -> Bool {
+  part.size == whole.size and every at, values in part { values.size == 0 or values == whole[at] }
+}
+
 // Returns whether the group's JSON is valid for its fields in `meant`, of which `so_far` is a part.
 spec fn leads_to(
   shape: Shape,
+  defaults: [Defaults],
   prefix: Str,
   group: Tree,
   so_far: Contents,
@@ -93,15 +105,21 @@ spec fn leads_to(
 ) -> Bool {
   shape.is_unambiguous()
     and shape.can_send(meant)
-    and is_small(meant)
-    and is_no_larger(so_far, meant)
+    and is_small(meant, defaults)
+    and is_part_of(so_far, meant)
     and has_known_names(shape, prefix.bytes, group)
     and every at, field in shape.fields {
       if sent_for(field, prefix, group) is some(tree) { means_items(field, tree, meant[at]) }
     }
 }
 
-fn decode_members(shape: Shape, prefix: Str, group: Tree, edit contents: Contents) {
+fn decode_members(
+  shape: Shape,
+  defaults: [Defaults],
+  prefix: Str,
+  group: Tree,
+  edit contents: Contents,
+) {
   proved require group is :object(_)
   proved require contents.size == shape.fields.size
   proved require every at, field in shape.fields { field.can_hold(contents[at]) }
@@ -119,10 +137,10 @@ fn decode_members(shape: Shape, prefix: Str, group: Tree, edit contents: Content
   }
 
   claim if succeeds { has_known_names(shape, prefix.bytes, group) }
-  claim if succeeds and is_small(old contents) { is_small(contents) }
+  claim if succeeds and is_small(old contents, defaults) { is_small(contents, defaults) }
   claim every meant: Contents {
-    if leads_to(shape, prefix, group, old contents, meant) {
-      succeeds and is_no_larger(contents, meant)
+    if leads_to(shape, defaults, prefix, group, old contents, meant) {
+      succeeds and is_part_of(contents, meant)
     }
   }
 
@@ -143,9 +161,11 @@ fn decode_members(shape: Shape, prefix: Str, group: Tree, edit contents: Content
           or has_known_names(shape, named + ['.'], members.values[i]))
     }
 
-    invariant if is_small(old contents) { is_small(contents) }
+    invariant if is_small(old contents, defaults) { is_small(contents, defaults) }
     invariant every meant: Contents {
-      if leads_to(shape, prefix, group, old contents, meant) { is_no_larger(contents, meant) }
+      if leads_to(shape, defaults, prefix, group, old contents, meant) {
+        is_part_of(contents, meant)
+      }
     }
 
     invariant if are_apart(shape.fields) {
@@ -180,7 +200,7 @@ fn decode_members(shape: Shape, prefix: Str, group: Tree, edit contents: Content
 
     if shape.fields.find_where(field => field.path == path) is some(position) {
       prove every meant: Contents {
-        if leads_to(shape, prefix, group, old contents, meant) {
+        if leads_to(shape, defaults, prefix, group, old contents, meant) {
           means_items(shape.fields[position], member, meant[position])
             and meant[position].size <= 2_000
         }
@@ -188,19 +208,19 @@ fn decode_members(shape: Shape, prefix: Str, group: Tree, edit contents: Content
 
       contents[position] = decode_field(shape.fields[position], member)
       prove every meant: Contents {
-        if leads_to(shape, prefix, group, old contents, meant) {
-          is_no_larger(contents, meant) and is_small(contents)
+        if leads_to(shape, defaults, prefix, group, old contents, meant) {
+          is_part_of(contents, meant) and is_small(contents, defaults)
         }
       } by {
-        values.part_is_small(contents, meant)
+        values.part_is_small(contents, defaults, meant, defaults)
       }
 
-      check_size(contents)
+      check_size(contents, defaults)
     } else if shape.fields.any(field => is_within(field.path, path)) {
       match member {
         :null => {}
         // allow(may-not-terminate): it only enters the shape's groups, which are at most 7 deep.
-        :object(_) => decode_members(shape, "{path}.", member, edit contents)
+        :object(_) => decode_members(shape, defaults, "{path}.", member, edit contents)
         else => fail Invalid { path, fault: :not_object }
       }
     } else {
@@ -245,7 +265,7 @@ proof fn found_in_member(field: Field, prefix: Str, group: Tree) {
   }
 }
 
-fn decode_field(field: Field, sent: Tree) -> List<Value> {
+pub fn decode_field(field: Field, sent: Tree) -> List<Value> {
   claim if succeeds { field.can_hold(result) and means_items(field, sent, result) }
   claim if fails Invalid { path, .. } { path == field.path }
   claim every meant: List<Value> {
@@ -398,12 +418,14 @@ fn encode_group(shape: Shape, contents: Contents, prefix: Str, positions: [Size]
 
 // A reply is accepted if it's sent back, and gives the values that it was written from. This
 // is here for its claim, and nothing calls it.
-pub fn reads_back(shape: Shape, contents: Contents) -> Bool {
-  claim if shape.is_unambiguous() and shape.can_send(contents) and is_small(contents) {
+pub fn reads_back(shape: Shape, defaults: [Defaults], contents: Contents) -> Bool {
+  require defaults.size == shape.fields.size
+
+  claim if shape.is_unambiguous() and shape.can_send(contents) and is_small(contents, defaults) {
     succeeds and result
   }
 
-  decode(shape, encode(shape, contents)) == contents
+  decode(shape, defaults, encode(shape, contents)) == contents
 }
 
 fn encode_field(field: Field, values: [Value]) -> Tree {

@@ -10,7 +10,7 @@ fn optional(path: Str, value_type: ValueType) -> Field {
 fn echo(fields: [Field], sent: Str) -> Text {
   shape = Shape { fields }
   tree = json.parse(sent).tree()
-  contents = decode(shape, tree) catch e {
+  contents = decode(shape, shape.defaults(), tree) catch e {
     return match e {
       Invalid(invalid) => invalid.to_error().public_message()
       error.Error(other) => other.public_message()
@@ -118,5 +118,14 @@ test "reading stops at the first value that's over the limit" {
   full = `{"a":[` + List.filled(2_000, "0").join(",")
   expect echo(fields, full + `],"b":[]}`) == full + `],"b":[]}`
   expect echo(fields, full + each(`,"bad"]}`, `],"b":[0],"bad":0}`))
+    == "a record can hold at most 2000 values"
+}
+
+test "a field that's sent as its default doesn't count toward the limit" {
+  items = Field { ..optional("a", :integer), is_list: true }
+  fields = [items, Field { ..items, path: "b", defaults: Defaults { when_added: [:integer(7)] } }]
+  full = `{"a":[` + List.filled(2_000, "0").join(",") + `],"b":`
+  expect echo(fields, full + "[7.0]}") == full + "[7]}"
+  expect echo(fields, full + each("[8]", "[7,7]") + `,"bad":0}`)
     == "a record can hold at most 2000 values"
 }
