@@ -1,11 +1,12 @@
 // The changes that designers publish, and what each does to a shape.
 import error
 import json { Json, Tree }
+import ./meaning { means_items }
 import ./shape {
-  Choice, ChoiceName, Field, FieldPath, Name, Shape, ValueType, is_within, max_choices, max_fields,
-  overlap, are_apart, has_distinct_names, lies_in,
+  Choice, ChoiceName, Field, FieldPath, Name, Shape, ValueType, max_choices, max_fields, are_apart,
+  has_distinct_names, lies_in,
 }
-import ./values { Default, max_default_bytes, max_default_values }
+import ./values { Default, Defaults, max_default_bytes, max_default_values }
 import ./wire
 
 pub type Change =
@@ -15,6 +16,7 @@ pub type Change =
   | make_list(MakeList)
   | add_choice(AddChoice)
   | add_field(AddField)
+  | retire_field(RetireField)
 
 pub Change is Json { tag = :member("op") }
 
@@ -61,6 +63,8 @@ fn AddField.declared(self) -> FieldSpec {
   }
 }
 
+pub data RetireField { kind: Name, field: FieldPath, default: Tree? = none }
+
 pub table Refusal    | message: Literal {
   kind_exists        | "that kind already exists"
   unknown_kind       | "there's no such kind"
@@ -86,6 +90,7 @@ pub fn Change.kind(self) -> Str {
     :make_list(make) => make.kind
     :add_choice(add) => add.kind
     :add_field(add) => add.kind
+    :retire_field(retire) => retire.kind
   }
 }
 
@@ -97,6 +102,12 @@ pub fn Change.applied_to(self, take before: Shape?) -> Shape {
   // No change leaves two paths overlapping, or two choices with one name.
   claim if succeeds and (old before is none or (old before is some(was) and was.is_unambiguous())) {
     result.is_unambiguous()
+  }
+
+  // A new record can be given a value for each retired field that needs one.
+  claim if succeeds
+      and (old before is none or (old before is some(was) and was.has_sound_defaults())) {
+    result.has_sound_defaults()
   }
 
   // A new choice's stand-in is the one that its designer named.
@@ -129,6 +140,7 @@ pub fn Change.applied_to(self, take before: Shape?) -> Shape {
     :make_list(make) => make_list(edit shape, make.field)
     :add_choice(add) => add_choice(edit shape, add)
     :add_field(add) => add_field(edit shape, add)
+    :retire_field(retire) => retire_field(edit shape, retire)
   }
 
   shape
@@ -152,13 +164,29 @@ spec fn Change.turns(self, was: [Field], now: [Field]) -> Bool {
         )
     }
     :make_list(make) => every at, field in was {
-      now[at] == Field { ..field, is_list: field.is_list or field.path == make.field }
+      now[at] == Field { ..field, is_list: field.is_list or field.is_at(make.field) }
     }
     :add_choice(add) => every at, field in was {
       now[at] == Field { ..field, choices: now[at].choices }
-        and now[at].choices.size == field.choices.size + Int(field.path == add.field)
+        and now[at].choices.size == field.choices.size + Int(field.is_at(add.field))
     }
-    :add_field(add) => now[..was.size] == was and is_as_declared(now[was.size], add.declared())
+    :add_field(add) => now[..was.size] == was
+      and is_as_declared(now[was.size], add.declared())
+      and means_items(now[was.size], add.default else :null, now[was.size].defaults.when_added)
+    :retire_field(retire) => was.any(field => field.is_at(retire.field))
+      and every at, field in was {
+        if field.is_at(retire.field) {
+          when_retired = now[at].defaults.when_retired
+          means_items(field, retire.default else :null, when_retired)
+            and now[at] == Field {
+              ..field,
+              is_retired: true,
+              defaults: Defaults { ..field.defaults, when_retired },
+            }
+        } else {
+          now[at] == field
+        }
+      }
   }
 }
 
@@ -171,13 +199,13 @@ spec fn is_groups_of(groups: [u8], path: [u8]) -> Bool {
 
 spec fn are_moved(was: [Field], now: [Field], source: [u8], to: [u8]) -> Bool {
   now.size == was.size and every at, field in was {
-    now[at].path.bytes == moved(field.path.bytes, source, to)
+    now[at].path.bytes == path_after(field, source, to)
       and now[at] == Field { ..field, path: now[at].path }
   }
 }
 
 spec fn is_as_declared(field: Field, declared: FieldSpec) -> Bool {
-  field.path == declared.field
+  field.is_at(declared.field)
     and field.value_type == declared.value_type
     and field.is_required == declared.required
     and field.is_list == declared.list
@@ -190,7 +218,7 @@ spec fn is_as_declared(field: Field, declared: FieldSpec) -> Bool {
 }
 
 spec fn ends_with_choice(field: Field, add: AddChoice) -> Bool {
-  field.path == add.field
+  field.is_at(add.field)
     and field.choices.last() is some(added)
     and added.name == add.choice
     and added.stand_in is some(older)
@@ -199,14 +227,14 @@ spec fn ends_with_choice(field: Field, add: AddChoice) -> Bool {
 }
 
 fn make_list(edit shape: Shape, path: Str) {
-  edit field = shape.fields.first_where(it => it.path == path) else fail Refusal.unknown_field
+  edit field = shape.fields.first_where(it => it.is_at(path)) else fail Refusal.unknown_field
   if field.is_list { fail Refusal.already_a_list }
   field.is_list = true
 }
 
 fn add_choice(edit shape: Shape, add: AddChoice) {
   if choice_count(shape.fields) >= max_choices { fail Refusal.too_many_choices }
-  edit field = shape.fields.first_where(it => it.path == add.field) else fail Refusal.unknown_field
+  edit field = shape.fields.first_where(it => it.is_at(add.field)) else fail Refusal.unknown_field
   stand_in = field.choice_named(add.stand_in) else fail Refusal.unknown_stand_in
   if field.choice_named(add.choice) is not none { fail Refusal.choice_exists }
   field.choices.push(Choice { name: add.choice, stand_in })
@@ -214,12 +242,20 @@ fn add_choice(edit shape: Shape, add: AddChoice) {
 
 fn add_field(edit shape: Shape, add: AddField) {
   if shape.fields.size >= max_fields { fail Refusal.too_many_fields }
-  if shape.fields.any(field => overlap(field.path, add.field)) { fail Refusal.path_taken }
+  if shape.fields.any(field => field.overlaps(add.field)) { fail Refusal.path_taken }
 
   var field = add.declared().to_field()
   field.defaults.when_added = read_default(field, add.default)
   shape.fields.push(field)
   if choice_count(shape.fields) > max_choices { fail Refusal.too_many_choices }
+  check_defaults(shape.fields)
+}
+
+fn retire_field(edit shape: Shape, retire: RetireField) {
+  edit field =
+    shape.fields.first_where(it => it.is_at(retire.field)) else fail Refusal.unknown_field
+  field.defaults.when_retired = read_default(field, retire.default)
+  field.is_retired = true
   check_defaults(shape.fields)
 }
 
@@ -261,31 +297,38 @@ fn move(edit shape: Shape, source: Str, to: Str) {
   }
 
   spec was = shape.fields
-  if not shape.fields.any(field => is_within(field.path, source)) { fail Refusal.unknown_field }
-  if to == source
-      or shape.fields.any(field => not is_within(field.path, source) and overlap(field.path, to)) {
+  if not shape.fields.any(field => field.is_in(source)) { fail Refusal.unknown_field }
+  if to == source or shape.fields.any(field => not field.is_in(source) and field.overlaps(to)) {
     fail Refusal.path_taken
   }
 
   for edit field in shape.fields {
-    if is_within(field.path, source) {
+    if field.is_in(source) {
       field.path = FieldPath.of(to + field.path[source.size..]) else fail Refusal.too_deep
     }
   }
 
   prove every at, field in shape.fields {
-    field.path.bytes == moved(was[at].path.bytes, source.bytes, to.bytes)
+    field.path.bytes == path_after(was[at], source.bytes, to.bytes)
   }
 
   prove every i, one in was {
     every j, other in was {
-      if not lies_in(one.path.bytes, other.path.bytes) {
+      if not one.is_retired
+          and not other.is_retired
+          and not lies_in(one.path.bytes, other.path.bytes) {
         not lies_in(shape.fields[i].path.bytes, shape.fields[j].path.bytes)
       }
     }
   } by {
-    stay_apart(one.path.bytes, other.path.bytes, source.bytes, to.bytes)
+    if not one.is_retired and not other.is_retired {
+      stay_apart(one.path.bytes, other.path.bytes, source.bytes, to.bytes)
+    }
   }
+}
+
+spec fn path_after(field: Field, source: [u8], to: [u8]) -> [u8] {
+  if field.is_retired { field.path.bytes } else { moved(field.path.bytes, source, to) }
 }
 
 spec fn moved(path: [u8], source: [u8], to: [u8]) -> [u8] {
@@ -312,7 +355,7 @@ fn new_shape(specs: [FieldSpec]) -> Shape {
 
   var fields = List<Field>()
   for declared in specs {
-    if fields.any(field => overlap(field.path, declared.field)) { fail Refusal.path_taken }
+    if fields.any(field => field.overlaps(declared.field)) { fail Refusal.path_taken }
     fields.push(declared.to_field())
   }
 

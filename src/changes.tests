@@ -4,7 +4,9 @@ fn with_fields(paths: [Str]) -> Shape {
   Change.add_kind(AddKind { kind: "k", fields }).applied_to(none)
 }
 
-fn Shape.paths(self) -> List<Text> { @fields.map(field => field.path) }
+fn Shape.paths(self) -> List<Text> {
+  @fields.filter(field => not field.is_retired).map(field => field.path)
+}
 
 test "a new kind's fields can't overlap" {
   expect with_fields(["a.b", "a.c", "ab"]).paths() == ["a.b", "a.c", "ab"]
@@ -163,4 +165,60 @@ test "a kind's defaults together hold at most 400 values and 16 KiB of text" {
     zeros(each(2, 401, 2_001)),
     list: true,
   ) fails :defaults_too_large
+}
+
+fn Shape.retire(self, field: Str, default: Str = "null") -> Shape {
+  Change.retire_field(RetireField { kind: "k", field, default: tree(default) }).applied_to(self)
+}
+
+test "a field is retired once, a group never is, and no later change can name either" {
+  expect with_fields(["a.b"]).retire(each("a", "b")) fails :unknown_field
+
+  shape = with_fields(["a.b", "c"]).retire("a.b")
+  expect shape.paths() == ["c"] and shape.retire("c").paths().is_empty()
+  expect shape.retire("a.b") fails :unknown_field
+  expect shape.make_list("a.b") fails :unknown_field
+  expect shape.rename(each("a", "a.b"), "z") fails :unknown_field
+  expect shape.nest(each("a", "a.b"), "z") fails :unknown_field
+  expect with_choices(:choice, ["a"]).retire("status").add_choice("b", "a") fails :unknown_field
+}
+
+test "a retired field's path is free, and a later change goes to the field that took it" {
+  shape = with_fields(["a.b", "c"]).retire("a.b")
+  expect shape.rename("c", "a").paths() == ["a"] and shape.add("a.b.c").paths() == ["c", "a.b.c"]
+  expect shape.add("a.b").make_list("a.b").fields.map(field => field.is_list)
+    == [false, false, true]
+  expect shape.add("a.b").retire("a.b").paths() == ["c"]
+
+  // It would be too deep, if it moved with its group.
+  deep = "1.2.3.4.5.6.7.8"
+  expect with_fields([deep, "1.a"]).retire(deep).nest("1", "0").paths() == ["0.1.a"]
+}
+
+test "a field is retired with a default that it can hold by then" {
+  shape = with_choices(:choice, ["a"])
+  expect shape.retire("status", each(`"b"`, `["a"]`)) fails :invalid_default
+
+  later = shape.add_choice("b", "a").make_list("status")
+  expect later.retire("status", `["b"]`).fields[0].defaults.when_retired == [:choice(1)]
+  expect later.retire("status", `"a"`) fails :invalid_default
+
+  required = with_fields([]).add_with("a", :text, `["x"]`, list: true, required: true)
+  expect required.retire("a", each("null", "[]")) fails :needs_default
+}
+
+test "a retired field still counts toward its kind's fields, choices and defaults" {
+  names = List.filled_by(200, i => "f{i}")
+  expect with_fields(names.map(name => name[..])).retire("f0").add("f0") fails :too_many_fields
+
+  shape = with_choices(:choice, List.filled_by(2_000, i => ChoiceName("c{i}"))).retire("status")
+  one = AddField { kind: "k", field: "status", value_type: :choice, choices: ["a"] }
+  expect Change.add_field(one).applied_to(shape) fails :too_many_choices
+
+  half = with_fields([]).add_with("a", :integer, zeros(200), list: true)
+  expect half.retire("a", zeros(200)).add_with("b", :integer, "0") fails :defaults_too_large
+  expect half.retire("a", zeros(201)) fails :defaults_too_large
+
+  longest = json.quote("x".repeat(16 << 10))
+  expect with_fields(["a", "b"]).retire("a", longest).retire("b", `"x"`) fails :defaults_too_large
 }

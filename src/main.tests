@@ -485,6 +485,77 @@ test "a default's text doesn't count toward a record's size, until it's changed"
   })
 }
 
+fn retire(field: Str, default: Str = "null") -> Text {
+  `{"op":"retire_field","kind":"customer","field":"` + field + `","default":` + default + "}"
+}
+
+test "a retired field's default is shown and counted like any value that a newer client stored" {
+  with_first_client(ann => {
+    add_scores =
+      `{"op":"add_field","kind":"customer","field":"scores","type":"integer","list":true}`
+    _ = publish("2026-02-01", [list_email, add_scores])
+    bo = join("bo")
+    _ = publish("2026-03-01", [retire("email", `["a@x","b@x"]`)])
+    cy = join("cy")
+    expect not cy.get("/shapes").contains("email")
+
+    // Only the default takes this record past 2,000 values, and Ann sees just part of that.
+    scores = `"scores":[` + List.filled(1_999, "0").join(",") + "]"
+    path = create(cy, `{"name":"Ada",` + scores + "}")
+    expect ann.get(path).text_at("fields.email") == "a@x"
+    for client in [copy ann, copy bo, copy cy] {
+      seen = client.get(path).body
+      expect client.put(path, seen).body == seen
+    }
+
+    expect outcome(ann.put(path, with_fields(`{"name":"Ada","email":"c@x"}`)))
+      == "422 record_too_large"
+    expect refusal(ann.put(path, with_fields(`{"name":"Ada"}`))) == "409 would_erase email"
+    expect outcome(ann.delete(create(cy, `{"name":"Bob"}`))) == "409 would_erase"
+    expect bo.delete(path).status() == 204
+
+    // What Ann is shown of the default isn't the default, if she adds it herself.
+    largest = `{"name":"` + "x".repeat(256 << 10) + `"`
+    seen = ann.get(create(cy, largest + "}"))
+    expect ann.put("/records/customer/{seen.text_at("id")}", seen.body).body == seen.body
+    expect outcome(ann.post("/records/customer", with_fields(seen.json_at("fields"))))
+      == "422 record_too_large"
+  })
+}
+
+test "a retired field's values count toward a record's size, and never block a newer delete" {
+  with_first_client(ann => {
+    path = create(ann, `{"name":"A","city":"` + "x".repeat((256 << 10) - 1) + `"}`)
+    _ = publish("2026-02-01", [retire("city")])
+    bo = join("bo")
+    expect outcome(bo.put(path, with_fields(`{"name":"Al"}`))) == "422 record_too_large"
+    expect bo.delete(path).status() == 204
+  })
+}
+
+test "a newer field blocks a delete if it holds the default that it was retired with" {
+  with_first_client(ann => {
+    _ = publish("2026-02-01", [add_plan, retire("plan", `"pro"`)])
+    expect outcome(ann.delete(create(join("bo"), `{"name":"Ada"}`))) == "409 would_erase"
+    expect ann.delete(create(ann, `{"name":"Ada"}`)).status() == 204
+  })
+}
+
+test "two clients can edit different fields of one name at the same time" {
+  with_first_client(ann => {
+    path = create(ann, `{"name":"Ada","city":"Oslo"}`)
+    add_city = `{"op":"add_field","kind":"customer","field":"city","type":"text"}`
+    _ = publish("2026-02-01", [retire("city"), add_city])
+    edits = [(copy ann, "Rome"), (join("bo"), "Bern")]
+    statuses = simulate(only: [], () => tasks.map_index(2, i => {
+      edits[i].0.put(path, with_fields(`{"name":"Ada","city":"` + edits[i].1 + `"}`)).status()
+    }))
+
+    expect statuses == [200, 200]
+    for (client, city) in edits { expect client.get(path).text_at("fields.city") == city }
+  })
+}
+
 test "a kind's records are listed in pages, in the caller's shape" {
   with_first_client(ann => {
     _ = publish("2026-02-01", [rename_name, add_order])

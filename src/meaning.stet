@@ -1,14 +1,18 @@
 // What a record's JSON means in one version. The claims on reading and writing it use these terms,
 // which share only `shortest`, the rounding of a number, with the code that they judge.
 import json { Tree }
-import ./shape { Field, Shape, lies_in }
+import ./shape { Field, Shape }
 import ./values { Contents, Value, shortest }
 
 // Returns whether the JSON gives each field of the shape just these values. A field that's left out
-// counts as null.
+// counts as null, and so does a retired one, whatever is at its path.
 pub spec fn means(shape: Shape, record: Tree, contents: Contents) -> Bool {
   contents.size == shape.fields.size and every at, field in shape.fields {
-    means_items(field, found_at(record, field.path) else :null, contents[at])
+    if field.is_retired {
+      contents[at].size == 0
+    } else {
+      means_items(field, found_at(record, field.path) else :null, contents[at])
+    }
   }
 }
 
@@ -63,8 +67,8 @@ pub spec fn has_known_names(shape: Shape, prefix: [u8], object: Tree) -> Bool {
   object is :object(members) and every at, name in members.names {
     path = prefix + name.bytes
     not name.has('.')
-      and shape.fields.any(field => lies_in(field.path.bytes, path))
-      and (shape.fields.any(field => field.path.bytes == path)
+      and shape.fields.any(field => field.lies_in(path))
+      and (shape.fields.any(field => not field.is_retired and field.path.bytes == path)
         or members.values[at] is :null
         or has_known_names(shape, path + ['.'], members.values[at]))
   }

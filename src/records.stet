@@ -123,14 +123,17 @@ fn add_record(
 ) -> RecordReply {
   claim if succeeds and (old state).is_valid() { was_saved(old state, state, kind, id) }
 
-  // A valid record is accepted, unless it names another version.
+  // A valid record is accepted, unless it names another version or is too large.
   claim every view: View {
     every contents: Contents {
       if (old state).is_valid()
           and is_view_for(old state, caller_id, kind, view)
           and names_no_other_version(old state, caller_id, new.version)
           and is_valid_as(view.shape, new.fields, contents)
-          and is_small(contents, view.shown_defaults()) {
+          and is_small(contents, view.shown_defaults())
+          and (every after: Contents {
+            if view.is_completion(contents, after) { is_small(after, view.newest.defaults()) }
+          }) {
         succeeds
       }
     }
@@ -151,6 +154,7 @@ fn add_record(
   check_version(new.version, view.date)
 
   record = Record { revision: 1, contents: view.complete(decoded(view, new.fields)) }
+  values.check_size(record.contents, view.newest.defaults())
   state.records.insert((kind, id), record)
   prove is_view_for(state, caller_id, kind, view)
   reply(view, id, record)

@@ -1,7 +1,8 @@
 // The shape of one kind of record, in one version.
 //
 // A field is identified by its position in the shape, which no change alters. Its path only says
-// where it appears in that version's JSON.
+// where it appears in that version's JSON. A retired field keeps its position, for its values'
+// sake, but appears nowhere, so its path means nothing.
 import ./values { Contents, Defaults, Value, is_small, max_integer, shortest }
 
 pub const max_fields = 200
@@ -38,14 +39,33 @@ pub data Field {
   is_list: Bool,
   choices: List<Choice>,
   defaults: Defaults = Defaults {},
+  is_retired: Bool = false,
 }
 
 pub data Shape { fields: List<Field> }
 
 // Returns whether this version has the field at that position in its kind's newest shape.
-pub fn Shape.has_field(self, at: Int) -> Bool { 0 <= at < @fields.size }
+pub fn Shape.has_field(self, at: Int) -> Bool {
+  @fields.get(at) is some(field) and not field.is_retired
+}
 
 pub fn Shape.defaults(self) -> List<Defaults> { @fields.map(field => field.defaults) }
+
+// Whatever looks for a field by its path goes through these three, which a retired one never
+// passes.
+pub fn Field.is_at(self, path: Str) -> Bool { not @is_retired and @path == path }
+
+pub fn Field.is_in(self, group: Str) -> Bool {
+  claim result == @lies_in(group.bytes)
+
+  not @is_retired and is_within(@path, group)
+}
+
+pub fn Field.overlaps(self, path: Str) -> Bool { not @is_retired and overlap(@path, path) }
+
+pub spec fn Field.lies_in(self, group: [u8]) -> Bool {
+  not @is_retired and lies_in(@path.bytes, group)
+}
 
 pub fn Field.choice_named(self, name: Str) -> Size? {
   @choices.find_where(choice => choice.name == name)
@@ -86,9 +106,12 @@ pub spec fn Shape.can_store(self, contents: Contents) -> Bool {
   @accepts(contents) and is_small(contents, @defaults())
 }
 
-// Returns whether a client of this version can send these contents, or be shown them.
+// Returns whether a client of this version can send these contents, or be shown them. They have
+// nothing in a retired field.
 pub spec fn Shape.can_send(self, contents: Contents) -> Bool {
-  contents.size == @fields.size and every at, field in @fields { field.accepts(contents[at]) }
+  contents.size == @fields.size and every at, field in @fields {
+    if field.is_retired { contents[at].size == 0 } else { field.accepts(contents[at]) }
+  }
 }
 
 pub fn Field.accepts(self, items: [Value]) -> Bool {
@@ -127,7 +150,8 @@ pub fn Field.widens(self, was: Field) -> Bool {
   @value_type == was.value_type
     and @is_required == was.is_required
     and (@is_list or not was.is_list)
-    and @defaults == was.defaults
+    and @defaults.when_added == was.defaults.when_added
+    and (not was.is_retired or self == was)
     and @choices.first_items(was.choices.size) == was.choices
     and every number in was.choices.size..@choices.size {
       @choices[number].stand_in is some(older) and older < number
@@ -136,7 +160,21 @@ pub fn Field.widens(self, was: Field) -> Bool {
 
 pub proof fn still_accepts(before: Shape, after: Shape, contents: Contents) {
   claim if after.widens(before) and before.accepts(contents) { after.accepts(contents) }
-  claim if after.widens(before) and before.can_store(contents) { after.can_store(contents) }
+  claim if after.widens(before) and before.has_sound_defaults() and before.can_store(contents) {
+    after.can_store(contents)
+  }
+}
+
+// Returns whether each retired field accepts what a new record holds there, and no other field has
+// such a default.
+pub spec fn Shape.has_sound_defaults(self) -> Bool {
+  every field in @fields {
+    if field.is_retired {
+      field.accepts(field.defaults.when_retired)
+    } else {
+      field.defaults.when_retired.size == 0
+    }
+  }
 }
 
 // Returns whether a record of this shape has just one reading as JSON: no two of its fields need
@@ -147,7 +185,9 @@ pub spec fn Shape.is_unambiguous(self) -> Bool {
 
 pub spec fn are_apart(fields: [Field]) -> Bool {
   every i, one in fields {
-    every j, other in fields { i == j or not lies_in(one.path.bytes, other.path.bytes) }
+    every j, other in fields {
+      i == j or other.is_retired or not one.lies_in(other.path.bytes)
+    }
   }
 }
 
@@ -160,14 +200,14 @@ pub spec fn has_distinct_names(choices: [Choice]) -> Bool {
 pub spec fn lies_in(path: [u8], group: [u8]) -> Bool { (group + ['.']).is_prefix_of(path + ['.']) }
 
 // Returns whether `path` is `group` itself, or is anywhere inside it.
-pub fn is_within(path: Str, group: Str) -> Bool {
+fn is_within(path: Str, group: Str) -> Bool {
   claim result == lies_in(path.bytes, group.bytes)
 
   path.starts_with(group) and (path.size == group.size or path[group.size] == '.')
 }
 
 // Returns whether fields at these two paths would need the same place in a JSON object.
-pub fn overlap(a: Str, b: Str) -> Bool { is_within(a, b) or is_within(b, a) }
+fn overlap(a: Str, b: Str) -> Bool { is_within(a, b) or is_within(b, a) }
 
 expect overlap("a", "a") and overlap("a.b", "a") and overlap("a", "a.b.c")
 expect not overlap("a", "ab") and not overlap("a.b", "a.c")

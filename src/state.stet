@@ -110,15 +110,18 @@ pub fn State.clients_on(self, date: Date) -> Int { @clients.count_by(it => it.pi
 // it true, so the claims about records can start from it.
 pub spec fn State.is_valid(self) -> Bool { @has_valid_shapes() and @has_valid_records() }
 
-// Each shape belongs to a published version, is unambiguous, and widens all of its kind's earlier
-// ones.
+// Each shape belongs to a published version, is unambiguous, has sound defaults, and widens all of
+// its kind's earlier ones.
 pub spec fn State.has_valid_shapes(self) -> Bool {
   every kind: Text {
     every date: Date {
       if @shapes.row((kind, date)) is some(shape) {
-        @versions.row(date) is not none and shape.is_unambiguous() and every earlier: Date {
-          if earlier < date and @shapes.row((kind, earlier)) is some(was) { shape.widens(was) }
-        }
+        @versions.row(date) is not none
+          and shape.is_unambiguous()
+          and shape.has_sound_defaults()
+          and every earlier: Date {
+            if earlier < date and @shapes.row((kind, earlier)) is some(was) { shape.widens(was) }
+          }
       }
     }
   }

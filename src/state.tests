@@ -1,7 +1,7 @@
 // Each test breaks a rule in `State.rules` on purpose, so that it's noticed if the rule is
 // weakened.
 import ./shape { Choice, Field }
-import ./values { Value }
+import ./values { Defaults, Value }
 
 fn june(day: Int) -> Date { Date.of(2026, 6, day) else panic("not a day in June") }
 
@@ -25,6 +25,7 @@ fn allows(change: fn(edit State), role: Int = designer_role) -> Bool {
   before.clients.insert("ann", Client { ..client_on(june(10)), key_hash: "01" })
   before.shapes.insert(("k", june(10)), just_count)
   before.shapes.insert(("s", june(10)), Shape { fields: [status] })
+  before.shapes.insert(("r", june(10)), Shape { fields: [Field { ..status, is_retired: true }] })
   before.records.insert(("k", "r"), Record { revision: 1, contents: [[]] })
   before.records.insert(("k", "old"), Record { revision: 1, contents: [] })
 
@@ -96,6 +97,20 @@ test "a kind's new shape widens the one before" {
       with_choices(status.choices + [Choice { name: "b", stand_in: 1 }]),
     ),
   ])
+}
+
+test "a retired field stays as it was, and no field's first default changes" {
+  retired = Field { ..status, is_retired: true }
+  expect may_follow_status([retired])
+  expect not may_follow_status([
+    Field { ..status, defaults: Defaults { when_added: [:choice(0)] } },
+  ])
+
+  next =
+    each(retired, status, Field { ..retired, defaults: Defaults { when_retired: [:choice(0)] } })
+
+  expect allows(state => state.shapes.insert(("r", june(11)), Shape { fields: [next] }))
+    == (next == retired)
 }
 
 test "only a designer publishes" {

@@ -18,14 +18,19 @@ pub const max_default_bytes = 16 << 10
 // A default has values just as a stored field does, and has none if there's no default.
 pub type Default = List<Value> where it.size <= max_default_values
 
-// What a field holds in a record that was made without it.
-pub data Defaults { when_added: Default = [] }
+// What a field holds in a record that was made without it: before it was added, or once it was
+// retired.
+pub data Defaults { when_added: Default = [], when_retired: Default = [] }
 
-fn Defaults.include(self, values: [Value]) -> Bool { values == @when_added }
+fn Defaults.include(self, values: [Value]) -> Bool {
+  values == @when_added or values == @when_retired
+}
 
-pub fn Defaults.count(self) -> Int { @when_added.size }
+pub fn Defaults.count(self) -> Int { @when_added.size + @when_retired.size }
 
-pub fn Defaults.text_bytes(self) -> Int { @when_added.sum(text_bytes) }
+pub fn Defaults.text_bytes(self) -> Int {
+  @when_added.sum(text_bytes) + @when_retired.sum(text_bytes)
+}
 
 // JavaScript rounds an integer beyond this, so it couldn't write one back unchanged.
 pub const max_integer = (1 << 53) - 1
@@ -52,7 +57,11 @@ pub spec fn is_small(contents: Contents, defaults: [Defaults]) -> Bool {
 // Returns a field's values, or none of them if it holds just one of its defaults.
 pub spec fn counted(contents: Contents, defaults: [Defaults], at: Int) -> [Value] {
   values = contents.get(at) else return []
-  if defaults.get(at) is some(own) and values == own.when_added { [] } else { values }
+  if defaults.get(at) is some(own) and (values == own.when_added or values == own.when_retired) {
+    []
+  } else {
+    values
+  }
 }
 
 // These two add up the fields before `end`.

@@ -98,7 +98,7 @@ spec fn is_next_shape(state: State, kind: Str, shape: Shape) -> Bool {
     if state.has_newest_shape(kind, was) { shape.widens(was) }
   })
     and if state.has_valid_shapes() {
-      shape.is_unambiguous() and every date: Date {
+      shape.is_unambiguous() and shape.has_sound_defaults() and every date: Date {
         if state.shapes.row((kind, date)) is some(was) { shape.widens(was) }
       }
     }
@@ -166,7 +166,7 @@ pub fn describe_kinds(state: State, date: Date, from: Str) -> KindPage {
     if since > date or kinds.has(kind) { continue }
 
     shape = state.shape_on(kind, date) else panic("the kind has a row by that date")
-    fields = shape.fields.map(describe)
+    fields = shape.fields.filter_map(field => if field.is_retired { none } else { describe(field) })
     bytes += kind.size + json.encode(fields).size
     if bytes > max_page_bytes { return KindPage { kinds, next: kind } }
     kinds[kind] = fields

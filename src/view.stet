@@ -37,7 +37,11 @@ pub fn View.new(date: Date, take shape: Shape, take newest: Shape) -> View {
 // Returns whether `seen` is what this version should see of `stored`, going by the shapes alone.
 pub spec fn View.shows(self, stored: Contents, seen: Contents) -> Bool {
   seen.size == @shape.fields.size and every at, own in @shape.fields {
-    is_shown(own, @newest.fields[at], @newest.held(stored, at), seen[at])
+    if own.is_retired {
+      seen[at].size == 0
+    } else {
+      is_shown(own, @newest.fields[at], @newest.held(stored, at), seen[at])
+    }
   }
 }
 
@@ -75,9 +79,18 @@ spec fn View.is_merged_field(self, at: Int, was: [Value], sent: Contents, now: [
 
 // Returns whether `after` is exactly what's to be stored for a new record.
 pub spec fn View.is_completion(self, sent: Contents, after: Contents) -> Bool {
-  after.size == @newest.fields.size and every at, latest in @newest.fields {
-    after[at] == if sent.get(at) is some(values) { values } else { latest.defaults.when_added }
-  }
+  sent.size == @shape.fields.size
+    and after.size == @newest.fields.size
+    and every at, latest in @newest.fields {
+      after[at]
+        == if at >= @shape.fields.size {
+          latest.defaults.when_added
+        } else if @shape.has_field(at) {
+          sent[at]
+        } else {
+          latest.defaults.when_retired
+        }
+    }
 }
 
 pub spec fn View.would_erase(self, stored: Contents, sent: Contents) -> Bool {
@@ -91,7 +104,7 @@ pub spec fn View.allows_delete(self, stored: Contents) -> Bool {
   every at, latest in @newest.fields {
     values = @newest.held(stored, at)
     if @shape.fields.get(at) is some(own) {
-      own.accepts(values)
+      own.is_retired or own.accepts(values)
     } else {
       values.size == 0 or values == latest.defaults.when_added
     }
@@ -113,21 +126,33 @@ pub fn View.show(self, stored: Contents) -> Contents {
     is_small(result, @shown_defaults())
   }
 
-  List.filled_by(@lenses.size, at => @lenses[at].show(@newest.held(stored, at)))
+  List.filled_by(@lenses.size, at => {
+    if @shape.has_field(at) { @lenses[at].show(@newest.held(stored, at)) } else { [] }
+  })
 }
 
-// Returns the defaults of this version's fields, as it's shown them.
-pub fn View.shown_defaults(self) -> List<Defaults> { @shape.defaults() }
+// Returns the defaults of this version's fields, as it's shown them. A later version may have
+// retired one with a default that has newer choices or more items.
+pub fn View.shown_defaults(self) -> List<Defaults> {
+  List.filled_by(@lenses.size, at => {
+    (lens, defaults) = (@lenses[at], @newest.fields[at].defaults)
+    Defaults {
+      when_added: lens.show(defaults.when_added),
+      when_retired: lens.show(defaults.when_retired),
+    }
+  })
+}
 
 // Returns whether the record has no newer choice, no item behind a single value, and nothing in a
-// newer field but the default that it was added with.
+// newer field but the default that it was added with. Fields that this version has retired are
+// ignored.
 pub fn View.can_delete(self, stored: Contents) -> Bool {
   claim if @newest.widens(@shape) and @newest.accepts(stored) { result == @allows_delete(stored) }
 
   every at, latest in @newest.fields {
     values = @newest.held(stored, at)
     if @lenses.get(at) is some(lens) {
-      lens.show(values) == values
+      not @shape.has_field(at) or lens.show(values) == values
     } else {
       values.is_empty() or values == latest.defaults.when_added
     }
@@ -194,11 +219,15 @@ fn View.merge_field(self, at: Int, was: [Value], sent: [Value]) -> List<Value> {
 pub fn View.complete(self, take sent: Contents) -> Contents {
   require sent.size == @shape.fields.size
 
-  claim if @newest.widens(@shape) and @shape.can_send(old sent) {
+  claim if @newest.widens(@shape) and @shape.has_sound_defaults() and @shape.can_send(old sent) {
     @newest.accepts(result) and @shows(result, old sent)
   }
 
   claim @is_completion(old sent, result)
+
+  for at, edit values in sent {
+    if not @shape.has_field(at) { values = @newest.fields[at].defaults.when_retired }
+  }
 
   for field in @newest.fields[sent.size..] { sent.push(field.defaults.when_added) }
   sent

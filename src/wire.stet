@@ -5,7 +5,7 @@ import json { Tree }
 import ./meaning {
   found_at, has_known_names, is_valid_as, means, means_items, means_value, mentions,
 }
-import ./shape { Field, Shape, are_apart, has_distinct_names, is_within, lies_in }
+import ./shape { Field, Shape, are_apart, has_distinct_names }
 import ./values {
   Contents, Defaults, Value, check_count, check_size, is_small, max_integer, shortest,
 }
@@ -60,7 +60,7 @@ pub fn decode(shape: Shape, defaults: [Defaults], sent: Tree) -> Contents {
 
   // An error names a field of this version, or else repeats a name that was sent.
   claim if fails Invalid { path, .. } {
-    shape.fields.any(field => field.path == path) or mentions(sent, path.bytes)
+    shape.fields.any(field => field.is_at(path)) or mentions(sent, path.bytes)
   }
 
   if sent is not :object(_) {
@@ -77,7 +77,7 @@ pub fn decode(shape: Shape, defaults: [Defaults], sent: Tree) -> Contents {
   }
 
   for position, field in shape.fields {
-    if field.is_required and contents[position].is_empty() {
+    if field.is_required and not field.is_retired and contents[position].is_empty() {
       fail Invalid { path: field.path, fault: :missing }
     }
   }
@@ -87,6 +87,7 @@ pub fn decode(shape: Shape, defaults: [Defaults], sent: Tree) -> Contents {
 
 // Returns what a group's JSON has for a field. `prefix` is the group's path and a dot, or is empty.
 spec fn sent_for(field: Field, prefix: Str, group: Tree) -> Tree? {
+  if field.is_retired { return none }
   found_at(group, try field.path.strip_prefix(prefix))
 }
 
@@ -155,8 +156,8 @@ fn decode_members(
     invariant every i in 0..done { not members.names[i].has('.') }
     invariant every i in 0..done {
       named = prefix.bytes + members.names[i].bytes
-      shape.fields.any(field => lies_in(field.path.bytes, named))
-        and (shape.fields.any(field => field.path.bytes == named)
+      shape.fields.any(field => field.lies_in(named))
+        and (shape.fields.any(field => not field.is_retired and field.path.bytes == named)
           or members.values[i] is :null
           or has_known_names(shape, named + ['.'], members.values[i]))
     }
@@ -170,9 +171,7 @@ fn decode_members(
 
     invariant if are_apart(shape.fields) {
       every at, field in shape.fields {
-        is_done = any i in 0..done {
-          lies_in(field.path.bytes, prefix.bytes + members.names[i].bytes)
-        }
+        is_done = any i in 0..done { field.lies_in(prefix.bytes + members.names[i].bytes) }
 
         if is_done and sent_for(field, prefix, group) is some(tree) {
           means_items(field, tree, contents[at])
@@ -188,7 +187,7 @@ fn decode_members(
     member = group.get(name) else panic("the object has that name")
     prove group.member_named(name) == some(member)
     prove every field in shape.fields {
-      if lies_in(field.path.bytes, path.bytes) {
+      if field.lies_in(path.bytes) {
         sent_for(field, prefix, group)
           == if field.path == path { some(member) } else { sent_for(field, path + ".", member) }
       } else {
@@ -198,7 +197,7 @@ fn decode_members(
       step_down(field, prefix, group, name, path + ".")
     }
 
-    if shape.fields.find_where(field => field.path == path) is some(position) {
+    if shape.fields.find_where(field => field.is_at(path)) is some(position) {
       prove every meant: Contents {
         if leads_to(shape, defaults, prefix, group, old contents, meant) {
           means_items(shape.fields[position], member, meant[position])
@@ -216,7 +215,7 @@ fn decode_members(
       }
 
       check_size(contents, defaults)
-    } else if shape.fields.any(field => is_within(field.path, path)) {
+    } else if shape.fields.any(field => field.is_in(path)) {
       match member {
         :null => {}
         // allow(may-not-terminate): it only enters the shape's groups, which are at most 7 deep.
@@ -230,7 +229,7 @@ fn decode_members(
 
   prove every field in shape.fields {
     if sent_for(field, prefix, group) is not none {
-      any name in members.names { lies_in(field.path.bytes, prefix.bytes + name.bytes) }
+      any name in members.names { field.lies_in(prefix.bytes + name.bytes) }
     }
   } by {
     found_in_member(field, prefix, group)
@@ -241,7 +240,7 @@ fn decode_members(
 proof fn step_down(field: Field, prefix: Str, group: Tree, name: Str, inner: Str) {
   require not name.has('.'), inner.bytes == prefix.bytes + name.bytes + ['.']
 
-  claim if field.path.bytes == prefix.bytes + name.bytes {
+  claim if not field.is_retired and field.path.bytes == prefix.bytes + name.bytes {
     sent_for(field, prefix, group) == group.member_named(name)
   }
 
@@ -254,14 +253,15 @@ proof fn step_down(field: Field, prefix: Str, group: Tree, name: Str, inner: Str
       }
   }
 
-  claim lies_in(field.path.bytes, prefix.bytes + name.bytes)
-    == (field.path.bytes == prefix.bytes + name.bytes or field.path.starts_with(inner))
+  claim field.lies_in(prefix.bytes + name.bytes)
+    == (not field.is_retired
+      and (field.path.bytes == prefix.bytes + name.bytes or field.path.starts_with(inner)))
 }
 
 proof fn found_in_member(field: Field, prefix: Str, group: Tree) {
   claim if sent_for(field, prefix, group) is not none {
     group is :object(members)
-      and any name in members.names { lies_in(field.path.bytes, prefix.bytes + name.bytes) }
+      and any name in members.names { field.lies_in(prefix.bytes + name.bytes) }
   }
 }
 
@@ -334,29 +334,31 @@ fn mismatch(field: Field) -> Fault {
   }
 }
 
-// Every field of the shape is written, with null or an empty list for one that's unset.
+// Every field that isn't retired is written, with null or an empty list for one that's unset.
 pub fn encode(shape: Shape, contents: Contents) -> Tree {
   // A reply says just what the record has, and uses no name from another version.
   claim if shape.is_unambiguous() and shape.can_send(contents) { means(shape, result, contents) }
   claim has_known_names(shape, [], result)
 
-  encode_group(shape, contents, "", List.filled_by(shape.fields.size, at => Size(at)))
+  var positions = List.filled_by(shape.fields.size, at => Size(at))
+  positions.retain(at => shape.has_field(at))
+  encode_group(shape, contents, "", positions)
 }
 
 // `positions` are those of the fields whose paths begin with `prefix`.
 fn encode_group(shape: Shape, contents: Contents, prefix: Str, positions: [Size]) -> Tree {
   proved require every at in positions {
-    at < shape.fields.size and shape.fields[at].path.starts_with(prefix)
+    shape.has_field(at) and shape.fields[at].path.starts_with(prefix)
   }
 
   proved require every at, field in shape.fields {
-    if field.path.starts_with(prefix) { positions.has(at) }
+    if not field.is_retired and field.path.starts_with(prefix) { positions.has(at) }
   }
 
   claim has_known_names(shape, prefix.bytes, result)
   claim if are_apart(shape.fields) and shape.can_send(contents) {
     every at, field in shape.fields {
-      if field.path.starts_with(prefix) {
+      if not field.is_retired and field.path.starts_with(prefix) {
         sent_for(field, prefix, result) is some(tree) and means_items(field, tree, contents[at])
       }
     }
@@ -367,7 +369,8 @@ fn encode_group(shape: Shape, contents: Contents, prefix: Str, positions: [Size]
     invariant has_known_names(shape, prefix.bytes, object)
     invariant if are_apart(shape.fields) and shape.can_send(contents) {
       every at, other in shape.fields {
-        if other.path.strip_prefix(prefix) is some(inner)
+        if not other.is_retired
+            and other.path.strip_prefix(prefix) is some(inner)
             and (positions[..done].has(at) or object.member_named(inner.cut('.').0) is not none) {
           sent_for(other, prefix, object) is some(tree) and means_items(other, tree, contents[at])
         }
@@ -391,7 +394,7 @@ fn encode_group(shape: Shape, contents: Contents, prefix: Str, positions: [Size]
 
     spec added = member
     _ = object.put(name, member)
-    prove lies_in(field.path.bytes, prefix.bytes + name.bytes)
+    prove field.lies_in(prefix.bytes + name.bytes)
     prove if rest is none {
       field.path.bytes == prefix.bytes + name.bytes
     } else {
@@ -399,7 +402,7 @@ fn encode_group(shape: Shape, contents: Contents, prefix: Str, positions: [Size]
     }
 
     prove every other in shape.fields {
-      if other.path.strip_prefix(prefix) is some(inner) {
+      if not other.is_retired and other.path.strip_prefix(prefix) is some(inner) {
         if inner.cut('.').0 != name {
           sent_for(other, prefix, object) == sent_for(other, prefix, before)
         } else if inner.cut('.').1 is none {
