@@ -94,6 +94,17 @@ pub fn Change.kind(self) -> Str {
   }
 }
 
+// Returns a published change as designers are shown it.
+pub fn Change.shown(self) -> Change {
+  match self {
+    :add_field(add) =>
+      :add_field(AddField { ..add, default: add.default.map(wire.with_plain_numbers) })
+    :retire_field(retire) =>
+      :retire_field(RetireField { ..retire, default: retire.default.map(wire.with_plain_numbers) })
+    else => copy self
+  }
+}
+
 // Returns the shape that the change's kind has afterward. `before` is none for a new kind.
 pub fn Change.applied_to(self, take before: Shape?) -> Shape {
   // This is why a stored record never has to be rewritten.

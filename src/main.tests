@@ -485,6 +485,19 @@ test "a default's text doesn't count toward a record's size, until it's changed"
   })
 }
 
+test "designers see a default with its numbers written as in a record, even after a crash" {
+  with_first_client(_ => {
+    add = `{"op":"add_field","kind":"customer","field":"a","type":"integer","required":false,`
+      + `"list":true,"default":[7.0,-0.0]}`
+    published = publish("2026-02-01", [add, retire("a", "[12e1]"), retire("city")])
+    shown = "[{add.replace("7.0,-0.0", "7,0")},{retire("a", "[120]")},{retire("city")}]"
+    expect published.json_at("changes") == shown
+    kill()
+    start([])
+    expect designer().get("/versions/2026-02-01").json_at("version.changes") == shown
+  })
+}
+
 fn retire(field: Str, default: Str = "null") -> Text {
   `{"op":"retire_field","kind":"customer","field":"` + field + `","default":` + default + "}"
 }

@@ -23,7 +23,8 @@ data NewVersion is Json { date: Date, changes: Changes }
 data VersionReply is Json { date: Date, published_at: Moment, changes: List<Change> }
 
 fn reply(date: Date, version: Version) -> VersionReply {
-  VersionReply { date, published_at: version.published_at, changes: version.changes }
+  changes = version.changes.map(change => change.shown())
+  VersionReply { date, published_at: version.published_at, changes }
 }
 
 fn publish(designer: Designer, request: Request, new: NewVersion) -> Response {

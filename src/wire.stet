@@ -309,10 +309,7 @@ fn decode_value(field: Field, sent: Tree) -> Value? {
     :text => :text(try sent.as_text())
     :boolean => :boolean(try sent.as_bool())
     :choice => :choice(try field.choice_named(try sent.as_text()))
-    :integer => {
-      if sent is not :number(_) { return none }  // `decimal` would take a long number in quotes.
-      :integer(sent.root().decimal(-max_integer, max_integer, places: 0) catch _ { return none })
-    }
+    :integer => :integer(try decode_integer(sent))
     :number => {
       :number(number) = sent else return none
       digits = try shortest(number.source)
@@ -322,6 +319,11 @@ fn decode_value(field: Field, sent: Tree) -> Value? {
       :number(digits)
     }
   }
+}
+
+fn decode_integer(sent: Tree) -> Int? {
+  if sent is not :number(_) { return none }  // `decimal` would take a long number in quotes.
+  sent.root().decimal(-max_integer, max_integer, places: 0) catch _ { return none }
 }
 
 fn mismatch(field: Field) -> Fault {
@@ -452,6 +454,22 @@ fn encode_value(field: Field, value: Value) -> Tree {
     :boolean(flag) => :bool(flag)
     :choice(number) => :text(field.choices[number].name)
     :integer(integer) => :number(json.Number.from_int(integer))
-    :number(digits) => :number(json.Number.of(digits) else panic("it was written as JSON"))
+    :number(digits) => encode_number(digits)
   }
+}
+
+fn encode_number(digits: Str) -> Tree {
+  :number(json.Number.of(digits) else panic("it was written as JSON"))
+}
+
+// Returns a valid default with each number written as it would be in a reply. That's the same for
+// an integer and for a `number` that's whole and within an integer's range, so no field is needed.
+pub fn with_plain_numbers(sent: Tree) -> Tree {
+  if sent is :list(items) { :list(items.map(plain_number)) } else { plain_number(sent) }
+}
+
+fn plain_number(sent: Tree) -> Tree {
+  :number(number) = sent else return copy sent
+  if decode_integer(sent) is some(integer) { return :number(json.Number.from_int(integer)) }
+  encode_number(shortest(number.source) else panic("its field accepted it"))
 }

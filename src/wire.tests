@@ -80,6 +80,22 @@ test "a number reads back as the same value" (number: F64) {
   expect json.parse(shown).at("x").float() == number and echo(fields, shown) == shown
 }
 
+test "a default's number is shown as its field would show it" (drawn: Int, number: F64, seed: u32) {
+  var rng = random.new(seed)
+  integer = respelled(edit rng, "{drawn % (1 << 53)}")
+  var cases: List<(ValueType, Text)> = [
+    (:integer, integer),
+    (:number, integer),
+    (:number, respelled(edit rng, "{drawn}")),
+  ]
+
+  if number.is_finite() { cases.push((:number, json.encode(number))) }
+  for (value_type, sent) in cases {
+    shown = with_plain_numbers(json.parse(sent).tree()).json()
+    expect echo_value(value_type, sent) == `{"x":` + shown + "}"
+  }
+}
+
 test "groups are nested objects" {
   fields = [optional("a.b.c", :text), optional("d", :text), optional("a.0", :text)]
   full = `{"a":{"b":{"c":"1"},"0":"3"},"d":"2"}`
