@@ -569,6 +569,139 @@ test "two clients can edit different fields of one name at the same time" {
   })
 }
 
+// The next test follows one kind through four versions, with a client on each.
+const add_faxing_customer = `{"op":"add_kind","kind":"customer","fields":[`
+  + `{"field":"name","type":"text","required":true},{"field":"fax","type":"text","required":true},`
+  + `{"field":"contact.email","type":"text"},{"field":"scores","type":"integer","list":true}]}`
+
+fn add_field(members: Str) -> Text { `{"op":"add_field","kind":"customer",` + members + "}" }
+
+fn expect_written_back(client: TestClient, path: Str, revision: Int) {
+  seen = client.get(path)
+  saved = client.put(path, seen.body)
+  expect saved.status() == 200 and saved.body == seen.body and saved.int_at("revision") == revision
+}
+
+// Reads a record, replaces some of its JSON, and writes it back.
+fn put_changed(client: TestClient, path: Str, was: Str, now: Str) -> Reply {
+  client.put(path, client.get(path).body.replace(was, now))
+}
+
+fn expect_bad_field_changes_refused() {
+  for (change, code) in [
+    (add_field(`"field":"x","type":"text","required":true`), "needs_default"),
+    (
+      add_field(`"field":"x","type":"text","required":true,"list":true,"default":[]`),
+      "needs_default",
+    ),
+    (add_field(`"field":"x","type":"integer","default":7.5`), "invalid_default"),
+    (add_field(`"field":"x","type":"choice","choices":["a"],"default":"b"`), "invalid_default"),
+    (
+      add_field(`"field":"x","type":"text","default":"` + "x".repeat(16_385) + `"`),
+      "defaults_too_large",
+    ),
+    (add_field(`"field":"contact","type":"text"`), "path_taken"),
+    (add_field(`"field":"name.first","type":"text"`), "path_taken"),
+    (Text(`{"op":"retire_field","kind":"customer","field":"fax"}`), "needs_default"),
+    (retire("contact"), "unknown_field"),
+  ] {
+    expect refusal(publish("2026-03-01", [change])) == "422 {code} changes[0]"
+  }
+}
+
+test "fields are added and retired among other changes, and every client carries on" {
+  with_server(() => {
+    _ = publish("2026-01-01", [add_faxing_customer])
+    a = join("a")
+    ada = create(a, `{"name":"Ada","fax":"555-1"}`)
+    max = create(
+      a,
+      `{"name":"Max","fax":"555-9","scores":[` + List.filled(1_998, "1").join(",") + "]}",
+    )
+    before = (a.get(ada).body, a.get("/shapes").body)
+
+    expect publish("2026-02-01", [add_plan, add_phone]).status() == 201
+    b = join("b")
+    expect b.get(ada).json_at("fields")
+      == `{"name":"Ada","fax":"555-1","contact":{"email":null,"phone":null},"scores":[],"plan":"basic"}`
+    expect_written_back(b, ada, revision: 1)
+    expect (a.get(ada).body, a.get("/shapes").body) == before
+    expect refusal(b.post("/records/customer", with_fields(`{"name":"X","fax":"1"}`)))
+      == "422 invalid_field plan"
+    expect refusal(a.post("/records/customer", with_fields(`{"name":"X","fax":"1","plan":"pro"}`)))
+      == "422 invalid_field plan"
+
+    expect b.get(max).text_at("fields.plan") == "basic"
+    expect_written_back(b, max, revision: 1)
+    expect outcome(put_changed(b, max, "basic", "pro")) == "422 record_too_large"
+
+    _ = b.put(
+      ada,
+      with_fields(`{"name":"Ada","fax":"555-1","plan":"pro","contact":{"phone":"777"}}`),
+    )
+    expect a.put(ada, with_fields(`{"name":"Ada L","fax":"555-1","contact":null}`)).status() == 200
+    expect b.get(ada).json_at("fields")
+      == `{"name":"Ada L","fax":"555-1","contact":{"email":null,"phone":"777"},"scores":[],"plan":"pro"}`
+    expect outcome(a.delete(ada)) == "409 would_erase"
+    bob = create(a, `{"name":"Bob","fax":"555-3"}`)
+    expect b.get(bob).text_at("fields.plan") == "basic" and a.delete(bob).status() == 204
+
+    expect_bad_field_changes_refused()
+    expect publish("2026-03-01", [
+      retire("fax", `"none"`),
+      add_field(`"field":"fax","type":"boolean","default":false`),
+      retire("contact.email"),
+      retire("contact.phone"),
+    ]).status() == 201
+
+    c = join("c")
+    expect c.get(ada).json_at("fields") == `{"name":"Ada L","scores":[],"plan":"pro","fax":false}`
+    expect put_changed(c, ada, "false", "true").status() == 200
+    expect a.get(ada).text_at("fields.fax") == "555-1"
+    expect put_changed(a, ada, "555-1", "555-2").text_at("fields.fax") == "555-2"
+    expect c.get(ada).json_at("fields.fax") == "true"
+    expect b.get(ada).text_at("fields.contact.phone") == "777"
+    expect refusal(c.put(ada, with_fields(`{"name":"Ada L","plan":"pro","contact":{}}`)))
+      == "422 invalid_field contact"
+
+    added = c.post("/records/customer", with_fields(`{"name":"Cy","plan":"basic"}`))
+    expect added.status() == 201 and added.json_at("fields.fax") == "null"
+    cy = "/records/customer/{added.text_at("id")}"
+    expect a.get(cy).text_at("fields.fax") == "none"
+    expect_written_back(a, cy, revision: 1)
+    expect a.delete(cy).status() == 204
+
+    expect refusal(publish("2026-04-01", [list_email.replace("email", "contact.email")]))
+      == "422 unknown_field changes[0]"
+    expect publish("2026-04-01", [
+      `{"op":"rename","kind":"customer","field":"plan","to":"tier"}`,
+      `{"op":"make_list","kind":"customer","field":"tier"}`,
+    ]).status() == 201
+
+    d = join("d")
+    expect d.get(create(a, `{"name":"Di","fax":"555-4"}`)).json_at("fields")
+      == `{"name":"Di","scores":[],"tier":["basic"],"fax":false}`
+
+    clients = [copy a, copy b, copy c, copy d]
+    seen = clients.map(client => client.get(ada).body)
+    kill()
+    start([])
+    expect clients.map(client => client.get(ada).body) == seen
+    expect outcome(b.delete(ada)) == "409 would_erase" and c.delete(ada).status() == 204
+  })
+}
+
+test "a kind can lose all of its fields" {
+  with_first_client(ann => {
+    _ = publish("2026-02-01", [retire("name", `"?"`), retire("city"), retire("email")])
+    bo = join("bo")
+    path = create(bo, "\{}")
+    expect bo.get("/shapes").json_at("kinds") == `{"customer":[]}`
+    expect bo.get(path).json_at("fields") == "\{}" and ann.get(path).text_at("fields.name") == "?"
+    expect_written_back(bo, path, revision: 1)
+  })
+}
+
 test "a kind's records are listed in pages, in the caller's shape" {
   with_first_client(ann => {
     _ = publish("2026-02-01", [rename_name, add_order])
@@ -891,11 +1024,13 @@ test "through any moves and retries, a client is answered in the version it has 
   })
 }
 
+const retire_email = `{"op":"retire_field","kind":"customer","field":"email"}`
+
 // This runs many times, each with a different crash, power loss or disk fault.
 test "whatever fails, a version is published whole, and a retry adds no second record" {
   with_first_client(ann => {
     retrying = ann.with_header("idempotency-key", "once")
-    changes = [rename_name, nest_city, add_order]
+    changes = [rename_name, nest_city, add_order, add_plan, retire_email]
     (published, created) = simulate(
       () => (
         publish("2026-02-01", changes),
@@ -913,7 +1048,7 @@ test "whatever fails, a version is published whole, and a retry adds no second r
     records = bo.get("/records/customer")
     expect records.int_at("records.size") == 1
     expect records.json_at("records.0.fields")
-      == `{"full_name":"Ada","address":{"city":null},"email":null}`
+      == `{"full_name":"Ada","address":{"city":null},"plan":"basic"}`
     expect bo.get("/records/order").status() == 200
   })
 }
@@ -981,6 +1116,9 @@ test "nothing that an old client is sent depends on a later version" {
         nest_city,
         list_email,
         add_order,
+        add_plan,
+        retire("address.city", `"Rome"`),
+        add_field(`"field":"city","type":"integer","default":7`),
         `{"op":"add_choice","kind":"ticket","field":"status","choice":"paused","stand_in":"open"}`,
       ]),
     )
@@ -991,6 +1129,8 @@ test "nothing that an old client is sent depends on a later version" {
       `{"full_name":"Eve"}`,
       `{"address":{"city":"Rome"}}`,
       `{"email":["b@x"]}`,
+      `{"name":"Eve","plan":"basic"}`,
+      `{"name":"Eve","city":7}`,
       "\{}",
     ] {
       expect ann.put(path, with_fields(guess)).status() == 422
