@@ -8,7 +8,7 @@ import server/scenarios { Reply, TestClient, anonymous, as_user, kill, start }
 import server/two_worlds
 import ./changes { FieldSpec }
 import ./model { Cell, Flat, Step }
-import ./shape { ChoiceName }
+import ./shape { ChoiceName, FieldPath, ValueType }
 
 with scenarios
 
@@ -1158,10 +1158,13 @@ fn fields_of(client: TestClient) -> List<FieldSpec> {
   json.decode<List<FieldSpec>>(client.get("/shapes").json_at("kinds.customer"))
 }
 
-// Half the time this is a choice field, since those have the most to go wrong.
+// Half the time this is a choice field, since those have the most to go wrong, unless the fields
+// that are left are all of one sort.
 fn pick_field(edit rng: Rng, client: TestClient) -> FieldSpec {
   wants_choice = rng.below(2) == 0
-  pick(edit rng, fields_of(client).filter(field => (field.choices is not none) == wants_choice))
+  fields = fields_of(client)
+  wanted = fields.filter(field => (field.choices is not none) == wants_choice)
+  pick(edit rng, if wanted.is_empty() { fields } else { wanted })
 }
 
 // Returns some values that the field can have, as JSON.
@@ -1180,12 +1183,13 @@ fn random_items(edit rng: Rng, field: FieldSpec, at_least: Size) -> List<Text> {
   List.filled_by(count, _ => pick(edit rng, samples(field)))
 }
 
+fn random_cell(edit rng: Rng, field: FieldSpec) -> Cell {
+  Cell { is_list: field.list, items: random_items(edit rng, field, at_least: Int(field.required)) }
+}
+
 fn random_record(edit rng: Rng, client: TestClient) -> Flat {
   var record = Flat()
-  for field in fields_of(client) {
-    items = random_items(edit rng, field, at_least: Int(field.required))
-    record[field.field] = Cell { is_list: field.list, items }
-  }
+  for field in fields_of(client) { record[field.field] = random_cell(edit rng, field) }
 
   record
 }
@@ -1221,16 +1225,59 @@ fn random_change(edit rng: Rng, field: FieldSpec) -> (Text, Step) {
 fn World.publish_change(edit self) {
   field = pick_field(edit @rng, @clients[@steps.size])
   (change, step) = random_change(edit @rng, field)
-  published = publish("2026-02-{(@steps.size + 1).zero_pad(2)}", [change])
-  if published.status() != 201 {
-    expect published.text_at("error") is "path_taken" | "already_a_list" | "choice_exists"
-      | "too_deep"
-    return
+  if @publish_step(change, step) is some(code) {
+    expect code is "path_taken" | "already_a_list" | "choice_exists" | "too_deep"
   }
+}
+
+// Returns the error's code if the change is refused.
+fn World.publish_step(edit self, change: Str, step: Step) -> Text? {
+  older = @clients[@pick_version()]
+  before = (older.get(@path).body, older.get("/shapes").body)
+  published = publish("2026-02-{(@steps.size + 1).zero_pad(2)}", [change])
+  expect (older.get(@path).body, older.get("/shapes").body) == before
+  if published.status() != 201 { return published.text_at("error") }
 
   @record = model.carry_forward(@record, step)
   @steps.push(step)
   @clients.push(join("client {@clients.size}"))
+  none
+}
+
+// Half the time, this tries a path that some version has, which may have been retired.
+fn World.add_field(edit self) {
+  path = if @rng.below(2) == 0 {
+    pick_field(edit @rng, @clients[@pick_version()]).field
+  } else {
+    FieldPath(List.filled_by(1 + @rng.below(2), _ => pick(edit @rng, few_names)).join("."))
+  }
+
+  value_type = pick(edit @rng, ValueType.all)
+  field = FieldSpec {
+    field: path,
+    value_type,
+    required: @rng.below(3) == 0,
+    list: @rng.below(3) == 0,
+    choices: if value_type is :choice { ["p", "q"] } else { none },
+  }
+
+  default = random_cell(edit @rng, field)
+  is_taken =
+    @record.any((other, _) => "{other}.".starts_with("{path}.") or path.starts_with("{other}."))
+  members = json.encode(field).trim_prefix("\{").trim_suffix("}")
+  change = add_field(members + `,"default":` + default.tree().json())
+  expect @publish_step(change, :gained(path, default)) == if is_taken { "path_taken" } else { none }
+}
+
+// The last field stays, since the other steps each need one.
+fn World.retire_field(edit self) {
+  newest = @clients[@steps.size]
+  if fields_of(newest).size == 1 { return }
+
+  field = pick_field(edit @rng, newest)
+  default = random_cell(edit @rng, field)
+  step = Step.retired(field.field, "~{@steps.size}", default)
+  expect @publish_step(retire(field.field, default.tree().json()), step) is none
 }
 
 fn World.edit_field(edit self, version: Size) {
@@ -1249,7 +1296,8 @@ fn World.edit_field(edit self, version: Size) {
   } else if merged is some(now) {
     @record[newest_path].items = now
     expect reply.status() == 200 and model.from_json(reply.json_at("fields")) == sent
-    expect model.from_json(@clients[@steps.size].get(@path).json_at("fields")) == @record
+    expect model.from_json(@clients[@steps.size].get(@path).json_at("fields"))
+      == model.carry_back(@record, [])
     expect model.carry_back(@record, since) == sent
   } else {
     expect refusal(reply) == "409 would_erase {field.field}"
@@ -1262,7 +1310,7 @@ fn World.add_record(edit self, version: Size) {
   reply = @clients[version].post("/records/customer", with_fields(model.to_json(sent)))
   expect reply.status() == 201 and model.from_json(reply.json_at("fields")) == sent
   @path = "/records/customer/{reply.text_at("id")}"
-  @record = model.created(sent, @steps[version..])
+  @record = model.created(sent, @steps, version)
 }
 
 // Tries to delete the record, and adds another if that works.
@@ -1366,6 +1414,7 @@ fn World.check_every_version(edit self) {
 }
 
 test "any history of changes and writes agrees with the model" (seed: u32) {
+  set_time_limit(120s)
   with_server(() => {
     _ = publish("2026-01-01", [
       `{"op":"add_kind","kind":"customer","fields":[{"field":"a","type":"text","required":true},`
@@ -1386,11 +1435,26 @@ test "any history of changes and writes agrees with the model" (seed: u32) {
     world.add_record(version: 0)
     for round in 0..12 {
       world.publish_change()
+      match world.rng.below(4) {
+        0 | 1 => world.add_field()
+        2 => world.retire_field()
+        else => {}
+      }
+
       world.edit_field(version: world.steps.size)
       world.edit_field(world.pick_version())
       world.send_bad_record(world.pick_version())
       if round % 2 == 1 { world.delete_record(world.pick_version()) }
       world.check_every_version()
+    }
+
+    // Each version fills in different defaults, which may block another's delete, though never
+    // the newest version's.
+    for version in 0..world.clients.size by 3 {
+      expect world.clients[world.steps.size].delete(world.path).status() == 204
+      world.add_record(version)
+      world.check_every_version()
+      world.delete_record(world.pick_version())
     }
   })
 }

@@ -6,13 +6,16 @@ import random { Rng }
 // One field's value as a client sees it. Each item is its JSON text, whatever its type.
 pub data Cell { is_list: Bool, items: List<Text> }
 
-// A record's fields, by their dotted paths.
+// A record's fields, by their dotted paths. A retired one is put away under a name that begins with
+// a tilde, which no path can.
 pub type Flat = Map<Text, Cell>
 
 pub type Step =
   | moved(source: Text, target: Text)
   | listed(path: Text)
   | added(path: Text, choice: Text, stand_in: Text)
+  | gained(path: Text, default: Cell)
+  | retired(path: Text, put_away: Text, default: Cell)
 
 fn moved(path: Str, source: Str, target: Str) -> Text {
   if path == source { return target }
@@ -23,7 +26,9 @@ fn moved(path: Str, source: Str, target: Str) -> Text {
 pub fn path_after(steps: [Step], path: Str) -> Text {
   var now: Text = path
   for step in steps {
-    if step is :moved(source, target) { now = moved(now, source, target) }
+    if step is :moved(source, target) | :retired(source, target, _) {
+      now = moved(now, source, target)
+    }
   }
 
   now
@@ -38,28 +43,38 @@ pub fn carry_forward(record: Flat, step: Step) -> Flat {
     }
   }
 
+  if step is :gained(path, default) { after[path] = default }
   after
 }
 
-// Returns the record in the newest shape, when a client from before `steps` adds it.
-pub fn created(sent: Flat, steps: [Step]) -> Flat {
+// Returns the record in the newest shape, when it's added by a client whose version has had just
+// the first `version` of `steps`.
+pub fn created(sent: Flat, steps: [Step], version: Size) -> Flat {
   var record = copy sent
-  for step in steps { record = carry_forward(record, step) }
+  for step in steps[..version] {
+    if step is :retired(_, put_away, default) { record[put_away] = default }
+  }
+
+  for step in steps[version..] { record = carry_forward(record, step) }
   record
 }
 
-// Returns whether a client from before `steps` would lose something by copying the record.
+// Returns whether a client from before `steps` would lose something by copying the record. It can't
+// lose a newer field that's unset, and those that were retired before `steps` don't count.
 pub fn hides_some(record: Flat, steps: [Step]) -> Bool {
-  created(carry_back(record, steps), steps) != record
+  created(carry_back(record, steps), steps, version: 0)
+    .any((path, cell) => not record[path].items.is_empty() and record[path] != cell)
 }
 
+// Returns what a client from before `steps` is shown.
 pub fn carry_back(record: Flat, steps: [Step]) -> Flat {
   var before = copy record
   for step in steps.reversed() {
     match step {
-      :moved(source, target) => {
+      :moved(source, target) | :retired(source, target, _) => {
         before = Map.of_pairs(before.map((path, cell) => (moved(path, target, source), copy cell)))
       }
+      :gained(path, _) => _ = before.swap_remove(path)
       :listed(path) => before[path] = Cell {
         is_list: false,
         items: before[path].items.first_items(1),
@@ -70,6 +85,7 @@ pub fn carry_back(record: Flat, steps: [Step]) -> Flat {
     }
   }
 
+  before.retain((path, _) => not path.starts_with("~"))
   before
 }
 
@@ -132,13 +148,14 @@ fn flatten(node: Node, names: [Text], edit record: Flat) {
   }
 }
 
+pub fn Cell.tree(self) -> Tree {
+  items = @items.map(item => json.parse(item).tree())
+  if @is_list { :list(items) } else { items.first() else :null }
+}
+
 pub fn to_json(record: Flat) -> Text {
   var tree = json.parse("\{}").tree()
-  for path, cell in record {
-    items = cell.items.map(item => json.parse(item).tree())
-    value: Tree = if cell.is_list { :list(items) } else { items.first() else :null }
-    expect tree.put_at(path.split('.').list(), value)
-  }
+  for path, cell in record { expect tree.put_at(path.split('.').list(), cell.tree()) }
 
   tree.json()
 }
