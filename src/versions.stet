@@ -12,7 +12,8 @@ import ./shape { Shape }
 import ./state { database, State, Version }
 
 pub fn add_routes(edit router: http.Router<Text>) {
-  router.write("POST /versions", publish)
+  // A default can be any JSON until it's checked, and that's as slow to parse as a record's.
+  router.with(http.Options { cpu: 2s }, group => group.write("POST /versions", publish))
   router.read("GET /versions", report_usage)
   router.read("GET /versions/:date", show)
 }

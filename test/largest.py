@@ -147,6 +147,53 @@ def send_longest_integers():
             assert post(422, ["7.0"] * (count - 1) + [sent])["field"] == f"items[{count - 1}]"
 
 
+def write_largest_defaults():
+    """Each field is added with a default and retired with another, around records that are full."""
+    fields = [{"field": "note", "type": "text"}, {"field": "items", "type": "integer", "list": True}]
+    old = publish("2022-02-01", [{"op": "add_kind", "kind": "grown", "fields": fields}])
+    record = {"note": "\x01" * (256 << 10), "items": [0] * 1999}
+    created = call(201, "POST", "/records/grown", old, {"fields": record})
+    for _ in range(2000):
+        assert send("POST", "/records/grown", old, {"fields": {}})[0] == 201
+
+    deep = [field["field"] for field in largest_fields()[:198]]
+    add = {"op": "add_field", "kind": "grown", "type": "text", "required": True}
+    middle = publish("2022-02-02", [{**add, "field": path, "default": "\x01" * 41} for path in deep])
+    retire = {"op": "retire_field", "kind": "grown"}
+    retired = [{**retire, "field": path, "default": "\x02" * 41} for path in deep]
+    rest = [{**retire, "field": "note", "default": "\x02" * 148}, {**retire, "field": "items", "default": [1] * 3}]
+    new = publish("2022-02-03", retired + rest)
+
+    path = f"/records/grown/{created['id']}"
+    assert call(200, "GET", path, old) == created
+    for target in [path, f"/records/grown/{call(201, 'POST', '/records/grown', new, {'fields': {}})['id']}"]:
+        for key in [old, middle, new]:
+            seen = call(200, "GET", target, key)
+            assert call(200, "PUT", target, key, seen) == seen
+
+    call(201, "POST", "/records/grown", middle, {"fields": call(200, "GET", path, middle)["fields"]})
+    cursor = call(200, "GET", "/records/grown?limit=100", middle)["next"]
+    call(200, "GET", f"/records/grown?limit=100&from={cursor}", middle)
+    call(409, "DELETE", target, old)
+    call(204, "DELETE", path, old)
+
+
+def send_oversized_defaults():
+    def post(status, default):
+        change = '{"op":"add_field","kind":"counts","field":"more","type":"integer","list":true,"default":'
+        return call(status, "POST", "/versions", TOKEN, '{"date":"2022-03-01","changes":[' + change + default + "}]}")
+
+    size = 2_000_000 - 200
+    for item in ["0", "{}", '""', "[0]"]:
+        assert post(422, "[" + ",".join([item] * (size // (len(item) + 1))) + "]")["field"] == "changes[0]"
+    assert post(422, json.dumps({f"{i:x}": 0 for i in range(150_000)}))["field"] == "changes[0]"
+    post(400, "[" * (size // 2) + "]" * (size // 2))
+
+    longest = "7." + "0" * (size // 400 - 3)
+    assert post(201, "[" + ",".join([longest] * 400) + "]")["changes"][0]["default"] == [7] * 400
+    call(200, "GET", "/versions/2022-03-01", TOKEN)
+
+
 server = start()
 try:
     path, key = write_largest_record()
@@ -161,6 +208,8 @@ try:
     call(204, "DELETE", path, key)
     publish_many_kinds()
     send_longest_integers()
+    write_largest_defaults()
+    send_oversized_defaults()
 finally:
     server.kill()
     server.wait()
