@@ -145,6 +145,15 @@ fn add_record(
       and appears_as(state, caller_id, kind, id, result.fields)
   }
 
+  // Each field that the caller's version lacks holds the default that NOTES.md gives it.
+  claim if succeeds and (old state).is_valid() {
+    state.records.row((kind, id)) is some(record) and any view: View {
+      is_view_for(old state, caller_id, kind, view) and any sent: Contents {
+        means(view.shape, new.fields, sent) and view.is_completion(sent, record.contents)
+      }
+    }
+  }
+
   // A record that names another version is refused, and nothing is stored.
   claim if not names_no_other_version(old state, caller_id, new.version) {
     fails and identical(state, old state)
@@ -160,14 +169,17 @@ fn add_record(
   reply(view, id, record)
 }
 
-// Returns whether just this record was saved, and it fits its kind's newest shape.
+// Returns whether just this record was saved, and it fits its kind's newest shape. It has all of
+// that shape's fields, unless it's as it was.
 spec fn was_saved(before: State, after: State, kind: Str, id: Str) -> Bool {
   after.records.differs_only_at(before.records, (kind, id))
     and after.records.row((kind, id)) is some(record)
     and before.has_shape_for(kind, record.contents)
     and every newest: Shape {
       if before.has_newest_shape(kind, newest) {
-        record.contents.size == newest.fields.size and newest.can_store(record.contents)
+        newest.can_store(record.contents)
+          and (record.contents.size == newest.fields.size
+            or before.records.row((kind, id)) == some(record))
       }
     }
 }
@@ -287,6 +299,8 @@ fn edited(view: View, stored: Contents, fields: Tree) -> Contents {
     succeeds and view.newest.holds_same(result, stored)
   }
 
+  // What a read gives isn't too large to decode, and nor is the record that it merges back into.
+  proof view.shown_is_small(stored)
   sent = decoded(view, fields)
   merged = view.merge(stored, sent) catch refused {
     fail error.with_field(
@@ -295,6 +309,7 @@ fn edited(view: View, stored: Contents, fields: Tree) -> Contents {
     )
   }
 
+  proof shape.same_record_is_small(view.newest, stored, merged)
   values.check_size(merged, view.newest.defaults())
   merged
 }

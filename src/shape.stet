@@ -163,6 +163,19 @@ pub proof fn still_accepts(before: Shape, after: Shape, contents: Contents) {
   claim if after.widens(before) and before.has_sound_defaults() and before.can_store(contents) {
     after.can_store(contents)
   }
+
+  values.part_is_small(contents, after.defaults(), contents, before.defaults())
+}
+
+// Writing out the defaults that a record already holds doesn't make it larger.
+pub proof fn same_record_is_small(shape: Shape, stored: Contents, same: Contents) {
+  claim if shape.can_store(stored)
+      and same.size <= shape.fields.size
+      and shape.holds_same(same, stored) {
+    is_small(same, shape.defaults())
+  }
+
+  values.part_is_small(same, shape.defaults(), stored, shape.defaults())
 }
 
 // Returns whether each retired field accepts what a new record holds there, and no other field has

@@ -110,6 +110,30 @@ pub proof fn part_is_small(
       and is_small(whole, whole_defaults) {
     is_small(part, part_defaults)
   }
+
+  if is_no_larger(part, part_defaults, whole, whole_defaults) {
+    adds_up_to_less(part, part_defaults, whole, whole_defaults, max(part.size, whole.size))
+  }
+}
+
+proof fn adds_up_to_less(
+  part: Contents,
+  part_defaults: [Defaults],
+  whole: Contents,
+  whole_defaults: [Defaults],
+  end: Int,
+) {
+  require end >= 0, is_no_larger(part, part_defaults, whole, whole_defaults)
+  decreases end
+
+  claim counted_values(part, part_defaults, min(end, part.size))
+    <= counted_values(whole, whole_defaults, min(end, whole.size))
+  claim counted_bytes(part, part_defaults, min(end, part.size))
+    <= counted_bytes(whole, whole_defaults, min(end, whole.size))
+
+  if end > 0 {
+    adds_up_to_less(part, part_defaults, whole, whole_defaults, end - 1)
+  }
 }
 
 pub fn check_count(count: Int) {

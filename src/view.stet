@@ -6,7 +6,7 @@
 import time { Date }
 import ./lens { Erasure, Lens, is_shown, loses_nothing }
 import ./shape { Shape }
-import ./values { Contents, Defaults, Value, is_small }
+import ./values { Contents, Defaults, Value, counted, is_small, text_size }
 
 pub type View {
   pub readonly date: Date,
@@ -122,9 +122,6 @@ pub fn View.show(self, stored: Contents) -> Contents {
   // What's shown could be sent back. So it has no newer choice, no list in place of one value, and
   // no required field that's unset.
   claim if @newest.widens(@shape) and @newest.accepts(stored) { @shape.can_send(result) }
-  claim if @newest.widens(@shape) and @newest.can_store(stored) {
-    is_small(result, @shown_defaults())
-  }
 
   List.filled_by(@lenses.size, at => {
     if @shape.has_field(at) { @lenses[at].show(@newest.held(stored, at)) } else { [] }
@@ -134,6 +131,12 @@ pub fn View.show(self, stored: Contents) -> Contents {
 // Returns the defaults of this version's fields, as it's shown them. A later version may have
 // retired one with a default that has newer choices or more items.
 pub fn View.shown_defaults(self) -> List<Defaults> {
+  claim result.size == @shape.fields.size and every at, own in @shape.fields {
+    latest = @newest.fields[at]
+    is_shown(own, latest, latest.defaults.when_added, result[at].when_added)
+      and is_shown(own, latest, latest.defaults.when_retired, result[at].when_retired)
+  }
+
   List.filled_by(@lenses.size, at => {
     (lens, defaults) = (@lenses[at], @newest.fields[at].defaults)
     Defaults {
@@ -141,6 +144,28 @@ pub fn View.shown_defaults(self) -> List<Defaults> {
       when_retired: lens.show(defaults.when_retired),
     }
   })
+}
+
+// What's shown takes no more room than what's stored, since a default is shown as a default.
+pub proof fn View.shown_is_small(self, stored: Contents) {
+  claim every seen: Contents {
+    if @newest.can_store(stored) and @shows(stored, seen) { is_small(seen, @shown_defaults()) }
+  } by {
+    if @newest.can_store(stored) and @shows(stored, seen) {
+      spec (shown, defaults) = (@shown_defaults(), @newest.defaults())
+      prove every at in 0..seen.size {
+        (less, more) = (counted(seen, shown, at), counted(stored, defaults, at))
+        less.size <= more.size and text_size(less) <= text_size(more)
+      } by {
+        if @shape.has_field(at) {
+          prove seen[at] == @lenses[at].show(@newest.held(stored, at))
+          prove defaults[at] == @newest.fields[at].defaults
+        }
+      }
+
+      values.part_is_small(seen, shown, stored, defaults)
+    }
+  }
 }
 
 // Returns whether the record has no newer choice, no item behind a single value, and nothing in a

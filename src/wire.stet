@@ -114,6 +114,10 @@ spec fn leads_to(
     }
 }
 
+spec fn may_be_read(field: Field, items: [Value]) -> Bool {
+  if field.is_retired { items.size == 0 } else { field.can_hold(items) }
+}
+
 fn decode_members(
   shape: Shape,
   defaults: [Defaults],
@@ -123,10 +127,10 @@ fn decode_members(
 ) {
   proved require group is :object(_)
   proved require contents.size == shape.fields.size
-  proved require every at, field in shape.fields { field.can_hold(contents[at]) }
+  proved require every at, field in shape.fields { may_be_read(field, contents[at]) }
 
   claim contents.size == shape.fields.size
-  claim every at, field in shape.fields { field.can_hold(contents[at]) }
+  claim every at, field in shape.fields { may_be_read(field, contents[at]) }
   claim if succeeds and are_apart(shape.fields) {
     every at, field in shape.fields {
       if sent_for(field, prefix, group) is some(tree) {
@@ -152,7 +156,7 @@ fn decode_members(
   :object(members) = group else panic("a group is an object")
   for done, name in members.names {
     invariant contents.size == shape.fields.size
-    invariant every at, field in shape.fields { field.can_hold(contents[at]) }
+    invariant every at, field in shape.fields { may_be_read(field, contents[at]) }
     invariant every i in 0..done { not members.names[i].has('.') }
     invariant every i in 0..done {
       named = prefix.bytes + members.names[i].bytes
