@@ -158,6 +158,18 @@ pub fn Field.widens(self, was: Field) -> Bool {
     }
 }
 
+// Later changes don't alter which choice is shown for one that the field already had.
+pub proof fn same_choice_is_shown(was: Field, now: Field, number: Int, known: Int) {
+  require now.widens(was), number < was.choices.size
+  decreases max(number, 0)
+
+  claim now.shown_choice(number, known) == was.shown_choice(number, known)
+
+  if was.choices.get(number)?.stand_in is some(older) and older < number {
+    same_choice_is_shown(was, now, older, known)
+  }
+}
+
 pub proof fn still_accepts(before: Shape, after: Shape, contents: Contents) {
   claim if after.widens(before) and before.accepts(contents) { after.accepts(contents) }
   claim if after.widens(before) and before.has_sound_defaults() and before.can_store(contents) {

@@ -1,7 +1,9 @@
 // What a client should see of the stored rows. The claims on the routes use these terms, which go
 // by the tables and the shapes alone, and not by the code that shows a record or merges an edit.
 import json { Tree }
+import time { Date }
 import ./meaning { is_valid_as }
+import ./shape { Shape }
 import ./state { Record, State }
 import ./values { Contents }
 import ./view { View }
@@ -32,6 +34,94 @@ pub spec fn appears_as(state: State, client_id: Str, kind: Str, id: Str, fields:
 // What a valid state guarantees of each record, and of each view of its kind.
 pub spec fn is_sound(view: View, stored: Contents) -> Bool {
   view.shape.is_unambiguous() and view.newest.widens(view.shape) and view.newest.can_store(stored)
+}
+
+// Returns whether each record is as it was, with its revision, and each client that's pinned to a
+// published date reads it as before.
+pub spec fn changes_no_read(before: State, after: State) -> Bool {
+  every key: (Text, Text) {
+    after.records.row(key) == before.records.row(key) and every client_id: Text {
+      every was: View {
+        every now: View {
+          if before.records.row(key) is some(record)
+              and is_view_for(before, client_id, key.0, was)
+              and is_view_for(after, client_id, key.0, now)
+              and before.versions.row(was.date) is not none {
+            reads_alike(was, now, record.contents)
+          }
+        }
+      }
+    }
+  }
+}
+
+spec fn reads_alike(was: View, now: View, stored: Contents) -> Bool {
+  now.date == was.date
+    and now.shape == was.shape
+    and every seen: Contents { now.shows(stored, seen) == was.shows(stored, seen) }
+}
+
+// Returns whether the clients and records are the same, and so are the shapes of all but a new
+// date.
+pub spec fn only_adds_shapes(before: State, after: State, new_date: Date) -> Bool {
+  identical(after.records, before.records)
+    and identical(after.clients, before.clients)
+    and (every date: Date {
+      if before.versions.row(date) is not none { date < new_date }
+    })
+    and every key: (Text, Date) {
+      key.1 == new_date or after.shapes.row(key) == before.shapes.row(key)
+    }
+}
+
+pub proof fn new_shapes_change_no_read(before: State, after: State, new_date: Date) {
+  require before.is_valid(), after.has_valid_shapes(), only_adds_shapes(before, after, new_date)
+
+  claim changes_no_read(before, after)
+
+  prove every key: (Text, Text) {
+    every client_id: Text {
+      every was: View {
+        every now: View {
+          if is_view_for(before, client_id, key.0, was)
+              and is_view_for(after, client_id, key.0, now)
+              and before.versions.row(was.date) is not none {
+            now.date == was.date
+              and now.shape == was.shape
+              and (now.newest == was.newest or now.newest.widens(was.newest))
+          }
+        }
+      }
+    }
+  }
+
+  prove every key: (Text, Text) {
+    every newest: Shape {
+      if before.records.row(key) is some(record) and before.has_newest_shape(key.0, newest) {
+        newest.accepts(record.contents)
+      }
+    }
+  } by {
+    if before.records.row(key) is some(record) and before.has_newest_shape(key.0, newest) {
+      before.newest_accepts(key.0, record.contents, newest)
+    }
+  }
+
+  prove every was: View {
+    every now: View {
+      every stored: Contents {
+        every seen: Contents {
+          if now.shape == was.shape
+              and now.newest.widens(was.newest)
+              and was.newest.accepts(stored) {
+            now.shows(stored, seen) == was.shows(stored, seen)
+          }
+        }
+      }
+    }
+  } by {
+    was.shows_the_same(now, stored, seen)
+  }
 }
 
 // Returns whether going from `before` to `after` erases nothing that the client can't see. It may

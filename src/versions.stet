@@ -9,6 +9,7 @@ import ./callers { Designer }
 import ./changes { Change, FieldSpec, describe }
 import ./paging { KindQuery }
 import ./shape { Shape }
+import ./sight
 import ./state { database, State, Version }
 
 pub fn add_routes(edit router: http.Router<Text>) {
@@ -41,7 +42,14 @@ fn add_version(edit state: State, date: Date, version: Version) {
   proved require state.is_new_date(date)
 
   claim if succeeds and (old state).has_valid_shapes() { state.has_valid_shapes() }
-  claim if succeeds and (old state).has_valid_records() { state.has_valid_records() }
+  claim if succeeds and (old state).has_valid_records() { state.has_valid_records() } by {
+    (old state).keeps_records_valid(state)
+  }
+
+  // Publishing changes nothing that a client reads.
+  claim if succeeds and (old state).is_valid() { sight.changes_no_read(old state, state) } by {
+    sight.new_shapes_change_no_read(old state, state, date)
+  }
 
   changed = changed_shapes(state, version.changes)
   add_shapes(edit state.shapes, date, changed)
@@ -62,7 +70,15 @@ fn add_shapes(
       }
   }
 
+  claim every key: (Text, Date) {
+    (old shapes).row(key) is none or shapes.row(key) == (old shapes).row(key)
+  }
+
   for kind, shape in changed {
+    invariant every key: (Text, Date) {
+      (old shapes).row(key) is none or shapes.row(key) == (old shapes).row(key)
+    }
+
     invariant every key: (Text, Date) {
       is_done = key.1 == date and changed.has(key.0) and not _rest.has(key.0)
       shapes.row(key) == if is_done { changed.get(key.0) } else { (old shapes).row(key) }

@@ -168,6 +168,32 @@ pub proof fn View.shown_is_small(self, stored: Contents) {
   }
 }
 
+// A version is shown the same of a record, however its kind changes later.
+pub proof fn View.shows_the_same(self, later: View, stored: Contents, seen: Contents) {
+  require later.shape == @shape, later.newest.widens(@newest), @newest.accepts(stored)
+
+  claim later.shows(stored, seen) == @shows(stored, seen)
+
+  prove every at, own in @shape.fields {
+    (was, now) = (@newest.fields[at], later.newest.fields[at])
+    every number in 0..was.choices.size {
+      now.shown_choice(number, own.choices.size) == was.shown_choice(number, own.choices.size)
+    }
+  } by {
+    prove every number in 0..@newest.fields[at].choices.size {
+      later.newest.fields[at].shown_choice(number, own.choices.size)
+        == @newest.fields[at].shown_choice(number, own.choices.size)
+    } by {
+      shape.same_choice_is_shown(
+        @newest.fields[at],
+        later.newest.fields[at],
+        number,
+        own.choices.size,
+      )
+    }
+  }
+}
+
 // Returns whether the record has no newer choice, no item behind a single value, and nothing in a
 // newer field but the default that it was added with. Fields that this version has retired are
 // ignored.
