@@ -165,7 +165,6 @@ fn add_record(
   record = Record { revision: 1, contents: view.complete(decoded(view, new.fields)) }
   values.check_size(record.contents, view.newest.defaults())
   state.records.insert((kind, id), record)
-  prove is_view_for(state, caller_id, kind, view)
   reply(view, id, record)
 }
 

@@ -80,22 +80,6 @@ pub proof fn new_shapes_change_no_read(before: State, after: State, new_date: Da
   claim changes_no_read(before, after)
 
   prove every key: (Text, Text) {
-    every client_id: Text {
-      every was: View {
-        every now: View {
-          if is_view_for(before, client_id, key.0, was)
-              and is_view_for(after, client_id, key.0, now)
-              and before.versions.row(was.date) is not none {
-            now.date == was.date
-              and now.shape == was.shape
-              and (now.newest == was.newest or now.newest.widens(was.newest))
-          }
-        }
-      }
-    }
-  }
-
-  prove every key: (Text, Text) {
     every newest: Shape {
       if before.records.row(key) is some(record) and before.has_newest_shape(key.0, newest) {
         newest.accepts(record.contents)

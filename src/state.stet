@@ -140,16 +140,7 @@ pub spec fn State.has_shape_for(self, kind: Str, contents: Contents) -> Bool {
   }
 }
 
-// A record still has the shape that it fits, if no shape is replaced.
-pub proof fn State.keeps_records_valid(self, after: State) {
-  require @has_valid_records(), identical(after.records, @records)
-  require every key: (Text, Date) {
-    @shapes.row(key) is none or after.shapes.row(key) == @shapes.row(key)
-  }
-
-  claim after.has_valid_records()
-}
-
+// A record fits the shape that it was saved in, and the newest one widens that.
 pub proof fn State.newest_accepts(self, kind: Str, contents: Contents, newest: Shape) {
   require @has_valid_shapes(), @has_shape_for(kind, contents), @has_newest_shape(kind, newest)
 
@@ -157,8 +148,6 @@ pub proof fn State.newest_accepts(self, kind: Str, contents: Contents, newest: S
 
   prove every was: Shape {
     if newest.widens(was) and was.accepts(contents) { newest.accepts(contents) }
-  } by {
-    shape.still_accepts(was, newest, contents)
   }
 }
 

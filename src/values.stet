@@ -151,6 +151,7 @@ pub fn check_size(contents: Contents, defaults: [Defaults]) {
 
   var count = 0, bytes = 0
   for at, values in contents {
+    // Both totals are those of the fields so far.
     invariant count == counted_values(contents, defaults, at)
     invariant bytes == counted_bytes(contents, defaults, at)
 

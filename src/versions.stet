@@ -42,9 +42,7 @@ fn add_version(edit state: State, date: Date, version: Version) {
   proved require state.is_new_date(date)
 
   claim if succeeds and (old state).has_valid_shapes() { state.has_valid_shapes() }
-  claim if succeeds and (old state).has_valid_records() { state.has_valid_records() } by {
-    (old state).keeps_records_valid(state)
-  }
+  claim if succeeds and (old state).has_valid_records() { state.has_valid_records() }
 
   // Publishing changes nothing that a client reads.
   claim if succeeds and (old state).is_valid() { sight.changes_no_read(old state, state) } by {
@@ -75,10 +73,6 @@ fn add_shapes(
   }
 
   for kind, shape in changed {
-    invariant every key: (Text, Date) {
-      (old shapes).row(key) is none or shapes.row(key) == (old shapes).row(key)
-    }
-
     invariant every key: (Text, Date) {
       is_done = key.1 == date and changed.has(key.0) and not _rest.has(key.0)
       shapes.row(key) == if is_done { changed.get(key.0) } else { (old shapes).row(key) }

@@ -155,9 +155,6 @@ fn decode_members(
 
   :object(members) = group else panic("a group is an object")
   for done, name in members.names {
-    invariant contents.size == shape.fields.size
-    invariant every at, field in shape.fields { may_be_read(field, contents[at]) }
-    invariant every i in 0..done { not members.names[i].has('.') }
     invariant every i in 0..done {
       named = prefix.bytes + members.names[i].bytes
       shape.fields.any(field => field.lies_in(named))
@@ -230,14 +227,6 @@ fn decode_members(
       fail Invalid { path, fault: :unknown_name }
     }
   }
-
-  prove every field in shape.fields {
-    if sent_for(field, prefix, group) is not none {
-      any name in members.names { field.lies_in(prefix.bytes + name.bytes) }
-    }
-  } by {
-    found_in_member(field, prefix, group)
-  }
 }
 
 // A field is looked for under the member whose name its path goes through.
@@ -260,13 +249,6 @@ proof fn step_down(field: Field, prefix: Str, group: Tree, name: Str, inner: Str
   claim field.lies_in(prefix.bytes + name.bytes)
     == (not field.is_retired
       and (field.path.bytes == prefix.bytes + name.bytes or field.path.starts_with(inner)))
-}
-
-proof fn found_in_member(field: Field, prefix: Str, group: Tree) {
-  claim if sent_for(field, prefix, group) is not none {
-    group is :object(members)
-      and any name in members.names { field.lies_in(prefix.bytes + name.bytes) }
-  }
 }
 
 pub fn decode_field(field: Field, sent: Tree) -> List<Value> {
