@@ -155,7 +155,7 @@ pub fn check_size(contents: Contents, defaults: [Defaults]) {
     invariant count == counted_values(contents, defaults, at)
     invariant bytes == counted_bytes(contents, defaults, at)
 
-    if defaults[at].include(values) { continue }
+    if values.is_empty() or defaults[at].include(values) { continue }
     count += values.size
     bytes += values.sum(text_bytes)
   }
