@@ -66,7 +66,7 @@ api $dana GET /versions
 | `GET /records/:kind` | Lists the records |
 | `GET /records/:kind/:id` | `{id, version, revision, fields}` |
 | `PUT /records/:kind/:id` | Replaces the `fields` that the caller can see. If `version` or `revision` is sent and is out of date, it gets 409, so send back the whole reply |
-| `DELETE /records/:kind/:id` | Deletes the record, if the caller can see all of it |
+| `DELETE /records/:kind/:id` | Deletes the record, unless that would erase data that the caller can't see |
 
 A list of records or clients takes `?limit=` (1 to 100) and `?from=`, which is the last page's `next`.
 A page of large records ends early. If a version's kinds take over 4 MiB to describe, `GET /shapes`
@@ -87,14 +87,27 @@ move gets 409 `already_done`, so don't send that record again.
 | `nest` | `field`, and the group to put it `under` | The field in its old place |
 | `make_list` | `field` | The first item |
 | `add_choice` | `field`, `choice` and an existing `stand_in` | The stand-in, or that one's own stand-in if it's newer too |
+| `add_field` | Those of one field in `add_kind`, and optionally a `default` | No such field |
+| `retire_field` | `field`, and optionally a `default` | The field, as before |
 
 A `field` is a dotted path, such as `contact.emails`. `rename` and `nest` can also name a whole group.
+
+A `default` is what the field holds in a record that was made in a version without it, so a required
+field needs one. A client's edit leaves alone the fields that its version lacks. A newer field blocks
+its delete, unless that's unset or holds just the default that it was added with. A field that its
+version has retired never does.
+
+A build from before `add_field` and `retire_field` refuses the shapes that this one saves, so keep a
+backup if you may need to go back.
 
 ## How it works
 
 A record is stored as a list of values for each field, by position and with no names, so publishing
-never rewrites it. src/changes.stet works out each version's shape. src/wire.stet reads and writes JSON
-in the caller's shape, and src/view.stet and src/lens.stet carry values between that and what's stored.
+never rewrites it. An added field takes the next position, and a record that ends before that is read
+as holding its default. A retired field keeps its position, and gives up its path.
+
+src/changes.stet works out each version's shape. src/wire.stet reads and writes JSON in the caller's
+shape, and src/view.stet and src/lens.stet carry values between that and what's stored.
 The claims are written in the terms of src/meaning.stet, which says what a record's JSON means, and
 src/sight.stet, which says what a client should see of the stored rows.
 
@@ -104,41 +117,53 @@ The numbers are those of the rules in NOTES.md.
 
 **Proved of every route,** including any that's added later (`State.rules` in src/state.stet):
 - (2) No write loses the list items behind a single value, or a newer choice whose stand-in the caller
-  is still shown in that field. A record is deleted only by a client whose version can show all of it.
+  is still shown in that field. A record is deleted only by a client whose version can show all of it,
+  apart from fields that it has retired, and newer ones that hold just the default they were added with.
+- (11) No write changes a field that the caller's version lacks, in a record that's already there.
 - (5) A published version is never edited or removed, its shapes stay the same, and dates only rise.
   Only a designer publishes, or adds, moves or removes a client. A pin is to a published date.
 - (7) Each record fits its kind's newest shape, and the size limits. Each shape keeps the positions,
-  types and choices of those before it, and has no overlapping paths or repeated choices.
+  types and choices of those before it, and has no repeated choices, or overlapping paths among the
+  fields that aren't retired. A retired field never changes or comes back.
 - A record's revision rises when it changes, and only then.
 
 **Proved of the functions that read, add, edit and delete one record** (src/records.stet), from the
 parsed JSON to the stored row and back:
 - (3) A read gives the stored record in the shape of the caller's pinned date, with only that shape's
   names and choices. A newer choice is shown as its stand-in, or that one's own if it's newer too.
-- (1) Writing back the values that a read gives is accepted, and leaves the stored record identical,
-  however its integers are spelled. The same goes for any `number` that rounds to the same double.
+- (10) Any record can be read in any version that has its kind, and no required field is unset there.
+- (1, 10) Writing back the values that a read gives is accepted, and leaves the stored record
+  identical, however its integers are spelled. The same goes for any `number` that rounds to the same
+  double.
 - (4, 8) An accepted write reads back as it was sent, and its reply says the same. For an integer,
   that's the exact value of the number that was sent.
 - (9) A new record or an edit that names any version but the caller's is refused.
 - An edit stores just what NOTES.md says: a field that's sent back unchanged is left alone, and in any
   other, each newer choice that's kept goes where its stand-in was sent.
-- A valid record is accepted, unless it names another version. So is a valid edit, unless it's out of
-  date, makes the record too large, or gets one of NOTES.md's two 409s for hidden list items or newer
-  choices. So is a delete by a client who can see it all.
+- In a new record, a field that the caller's version has retired holds the default that it was retired
+  with, and a newer field holds the one that it was added with.
+- A valid record is accepted, unless it names another version or is too large. So is a valid edit,
+  unless it's out of date, makes the record too large, or gets one of NOTES.md's two 409s for hidden
+  list items or newer choices. So is a delete that NOTES.md allows.
 
 **Also proved:**
 - Decoding what was encoded gives the same values, and what's decoded fits the caller's version.
 - (3) When the decoder or the merge refuses a field, it names one of the caller's version, or repeats
   a name that the caller sent.
 - One change, if it's accepted, does what was asked to a shape and leaves the other fields alone.
-  `add_choice` gives the new choice the stand-in that it names.
+  `add_choice` gives the new choice the stand-in that it names, and a default has the values that its
+  JSON says.
+- (12) Publishing leaves each record and its revision alone, and each client is shown the same values
+  of it, in the same shape.
 - (6) A date's entry in the report says that it's in use if a client is pinned to it, and only then.
 
 **Where the proofs stop.** They're about calls that return, so they don't rule out a panic, which fails
 the request and saves nothing. They take the library's word for the store and for JSON values,
 including a number's exact value. Those about records take it that rule 7 held before the request.
 That's proved of a new store and after every change, but rows that an earlier build saved aren't
-checked at startup.
+checked at startup. The claims share a few one-line helpers with the code, so it's only tested that an
+older record holds an added field's default (`Shape.held`), and that a change passes over a retired
+field when it looks for a path (`Field.is_at`).
 
 **Checked at run time:** that a `number`'s stored text reads back as itself, on each write of one. The
 round trips above rest on that check. The store also tests each change against rule 5, the rule about
@@ -152,13 +177,15 @@ revisions, and that its records fit and its shapes widen.
   run of digits is answered promptly.
 - That a write that names another version gets 409 `wrong_version`, even if its fields are invalid.
 - That a valid change is accepted, and that a version applies each of its changes, in order.
+- The limits on a kind's fields, choices and defaults.
 - That a retry isn't done again, or answered in a version that its client has left.
 - Lists of records, though each item is written by the same proved code as a read. Also `GET /shapes`,
   that the report has every date and its count of clients, and the rest of what designers are sent.
 - Signing in, who may read what, crashes and races.
 
 One test runs random histories through the server: changes, edits, new records, deletes and invalid
-records, of every type and through any version. It compares each version with a model that replays the
-changes one at a time, and writes the record back with its numbers spelled in other ways. Another
-checks that publishing a version makes no difference to what an older client is sent, and a third
-calls every route in every role. test/largest.py sends the largest inputs through the built server.
+records, of every type and through any version, as fields come and go. It compares each version with a
+model that replays the changes one at a time, and writes the record back with its numbers spelled in
+other ways. Another checks that publishing a version makes no difference to what an older client is
+sent, and a third calls every route in every role. test/largest.py sends the largest inputs through the
+built server.
