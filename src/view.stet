@@ -4,7 +4,7 @@
 // work, since stored values have no names. The others add up to one Lens for each field, and some
 // fields that the version lacks.
 import time { Date }
-import ./lens { Erasure, Lens, is_shown, loses_nothing }
+import ./lens { Erasure, Lens, has_choices_below, is_shown, loses_nothing }
 import ./shape { Shape }
 import ./values { Contents, Defaults, Value, counted, is_small, text_size }
 
@@ -122,6 +122,11 @@ pub fn View.show(self, stored: Contents) -> Contents {
   // What's shown could be sent back. So it has no newer choice, no list in place of one value, and
   // no required field that's unset.
   claim if @newest.widens(@shape) and @newest.accepts(stored) { @shape.can_send(result) }
+  claim every at, lens in @lenses {
+    if has_choices_below(@newest.held(stored, at), lens.choice_count()) {
+      lens.can_express(result[at])
+    }
+  }
 
   List.filled_by(@lenses.size, at => {
     if @shape.has_field(at) { @lenses[at].show(@newest.held(stored, at)) } else { [] }
@@ -199,6 +204,14 @@ pub proof fn View.shows_the_same(self, later: View, stored: Contents, seen: Cont
 // ignored.
 pub fn View.can_delete(self, stored: Contents) -> Bool {
   claim if @newest.widens(@shape) and @newest.accepts(stored) { result == @allows_delete(stored) }
+  claim if result {
+    every at, own in @shape.fields {
+      values = @newest.held(stored, at)
+      if not own.is_retired and has_choices_below(values, @newest.fields[at].choices.size) {
+        (own.is_list or values.size <= 1) and has_choices_below(values, own.choices.size)
+      }
+    }
+  }
 
   every at, latest in @newest.fields {
     values = @newest.held(stored, at)
@@ -221,6 +234,15 @@ pub fn View.merge(self, stored: Contents, sent: Contents) -> Contents {
 
   // An edit reads back as it was sent, and erases nothing that its version can't see.
   claim if succeeds and @shape.can_send(sent) { @shows(result, sent) }
+  claim if succeeds {
+    every at, lens in @lenses {
+      if @shape.has_field(at) and lens.can_express(sent[at]) {
+        lens.show(result[at]) == sent[at]
+          and lens.keeps_hidden(@newest.held(stored, at), sent[at], result[at])
+      }
+    }
+  }
+
   claim if succeeds and @shape.can_send(sent) { @loses_nothing(stored, result) }
 
   // What's stored still fits the newest shape.
@@ -253,6 +275,11 @@ pub fn View.merge(self, stored: Contents, sent: Contents) -> Contents {
 
   var merged = Contents()
   for at in 0..@newest.fields.size {
+    // Each field so far is as it should be stored. This also keeps the proof quick.
+    invariant merged.size == at and every i in 0..at {
+      @is_merged_field(i, @newest.held(stored, i), sent, merged[i])
+    }
+
     was = @newest.held(stored, at)
     merged.push(if @shape.has_field(at) { @merge_field(at, was, sent[at]) } else { copy was })
   }
