@@ -1,5 +1,12 @@
 # Notes
 
+## Open questions
+- How much may an edit keep of a text that's over its version's `max_length`? Another version or a
+  default can put one in a record, and refusing it on the way back would break rules 1 and 10. So a field
+  that's sent back just as the caller is shown it isn't held to its limit, even if other fields are
+  edited. Any change to a list holds all of its items to the limit, including those that were there.
+  Should those be let through too?
+
 ## Rules that must always hold
 1. If I read a record and write back the same values, in any version, the stored record is identical,
    however my JSON library spells the numbers in its fields.
@@ -10,13 +17,17 @@
 6. A date isn't reported as unused while a client is pinned to it.
 7. Every stored record fits its kind's newest shape, counting retired fields, and the defaults of those
    that were added since it was saved. A shape accepts all that its kind's earlier ones did, and no two
-   of its paths overlap, unless one is a retired field's.
+   of its paths overlap, unless one is a retired field's. A `max_length` limits what's sent, and not what
+   a record may hold.
 8. An integer that's accepted is stored as exactly the number that I sent.
 9. A write that names a version is never read in another one.
 10. Whichever version made or edited a record, every version that has its kind can read it and write it
     back unchanged. No one is ever shown a required field that's unset.
 11. My edit never changes a field that my version lacks, even one with the same name as one of mine.
 12. Publishing changes nothing that an older client reads, and no record's revision.
+13. I can't add a record by sending a text that's longer than my version allows.
+14. A limit never binds a client whose version is older than it.
+15. A text is never cut short to fit.
 
 ## Other rules
 - All clients share all records. Designers can't read or write them without a client's key.
@@ -36,6 +47,14 @@
   field needs one to be added or retired, and `[]` won't do. It follows its field through later changes,
   like a stored value. Designers see it in a version's changes, with its numbers written as in a
   record's reply, and shapes don't list it.
+- A text field's `max_length` is 1 to 100,000 Unicode code points, for each item if it's a list. Only
+  `limit_length` sets it. It follows its field through later changes, until another replaces it, and a
+  field that takes a retired one's path starts with none.
+- A new record with a text over my version's limit gets 422 `invalid_field`, even if that text also makes
+  the record too large. So does an edit, unless it leaves that field as I'm shown it now. A longer text
+  that's already stored is shown whole, and doesn't block my delete.
+- The default that a field is retired with must be within its limit at that change. The one that it was
+  added with needn't be within a later limit.
 - In a write, a field of my version that's left out or null is unset, whatever its defaults are. Any
   other is refused as unknown. A reply has every field of my version, with null or `[]` for one that's
   unset. A required list needs at least one item.
@@ -64,8 +83,8 @@
 - An `integer` is within ±(2^53 − 1), and a `number` is rounded to a double, so that a client that
   holds numbers as doubles doesn't change them.
 - An `integer` may be sent as any JSON number whose exact value is whole, such as `7.0` or `70e-1`, and
-  `-0.0` is 0. Nothing is rounded to make it whole, and a reply has plain digits. A `revision` may be
-  sent as `7` or `7.0`, but `7.00` and `7e0` get 400.
+  `-0.0` is 0. Nothing is rounded to make it whole, and a reply has plain digits. A `revision` or a
+  `max_length` may be sent as `7` or `7.0`, but `7.00` and `7e0` get 400.
 - A name is 1 to 64 ASCII letters, digits, underscores or hyphens, a path has up to 8 names, and a
   choice is 1 to 64 bytes. A kind has up to 200 fields and 2,000 choices, counting retired ones. All of
   its defaults together hold up to 400 values and 16 KiB of text, and one that's given both to add a
