@@ -3,8 +3,8 @@ import error
 import json { Json, Tree }
 import ./meaning { means_items }
 import ./shape {
-  Choice, ChoiceName, Field, FieldPath, Name, Shape, ValueType, max_choices, max_fields, are_apart,
-  has_distinct_names, lies_in,
+  Choice, ChoiceName, Field, FieldPath, MaxLength, Name, Shape, ValueType, max_choices, max_fields,
+  are_apart, has_distinct_names, lies_in,
 }
 import ./values { Default, Defaults, max_default_bytes, max_default_values }
 import ./wire
@@ -17,6 +17,7 @@ pub type Change =
   | add_choice(AddChoice)
   | add_field(AddField)
   | retire_field(RetireField)
+  | limit_length(LimitLength)
 
 pub Change is Json { tag = :member("op") }
 
@@ -30,7 +31,7 @@ pub data Nest { kind: Name, field: FieldPath, under: Name }
 pub data MakeList { kind: Name, field: FieldPath }
 pub data AddChoice { kind: Name, field: FieldPath, choice: ChoiceName, stand_in: ChoiceName }
 
-// A field as designers declare it, and as it's described to callers.
+// A field as designers declare it.
 pub data FieldSpec {
   field: FieldPath,
   value_type: ValueType,
@@ -64,6 +65,7 @@ fn AddField.declared(self) -> FieldSpec {
 }
 
 pub data RetireField { kind: Name, field: FieldPath, default: Tree? = none }
+pub data LimitLength { kind: Name, field: FieldPath, max_length: MaxLength }
 
 pub table Refusal    | message: Literal {
   kind_exists        | "that kind already exists"
@@ -80,6 +82,7 @@ pub table Refusal    | message: Literal {
   needs_default      | "a required field needs a default"
   invalid_default    | "the default must be a value that the field can hold"
   defaults_too_large | "a kind's defaults can hold at most 400 values and 16384 bytes of text"
+  not_text           | "only a text field can have a limit on its length"
 }
 
 pub fn Change.kind(self) -> Str {
@@ -91,6 +94,7 @@ pub fn Change.kind(self) -> Str {
     :add_choice(add) => add.kind
     :add_field(add) => add.kind
     :retire_field(retire) => retire.kind
+    :limit_length(limit) => limit.kind
   }
 }
 
@@ -152,6 +156,7 @@ pub fn Change.applied_to(self, take before: Shape?) -> Shape {
     :add_choice(add) => add_choice(edit shape, add)
     :add_field(add) => add_field(edit shape, add)
     :retire_field(retire) => retire_field(edit shape, retire)
+    :limit_length(limit) => limit_length(edit shape, limit)
   }
 
   shape
@@ -194,6 +199,14 @@ spec fn Change.turns(self, was: [Field], now: [Field]) -> Bool {
               is_retired: true,
               defaults: Defaults { ..field.defaults, when_retired },
             }
+        } else {
+          now[at] == field
+        }
+      }
+    :limit_length(limit) => was.any(field => field.is_at(limit.field) and field.value_type is :text)
+      and every at, field in was {
+        if field.is_at(limit.field) {
+          now[at] == Field { ..field, max_length: limit.max_length }
         } else {
           now[at] == field
         }
@@ -268,6 +281,12 @@ fn retire_field(edit shape: Shape, retire: RetireField) {
   field.defaults.when_retired = read_default(field, retire.default)
   field.is_retired = true
   check_defaults(shape.fields)
+}
+
+fn limit_length(edit shape: Shape, limit: LimitLength) {
+  edit field = shape.fields.first_where(it => it.is_at(limit.field)) else fail Refusal.unknown_field
+  if field.value_type is not :text { fail Refusal.not_text }
+  field.max_length = limit.max_length
 }
 
 // A default is read just as the field's value is in a write.
@@ -387,8 +406,20 @@ fn FieldSpec.to_field(self) -> Field {
   Field { path: @field, value_type: @value_type, is_required: @required, is_list: @list, choices }
 }
 
-pub fn describe(field: Field) -> FieldSpec {
-  FieldSpec {
+// A field as it's described to callers. It isn't a FieldSpec, since none is declared with a limit.
+pub data FieldReply {
+  field: FieldPath,
+  value_type: ValueType,
+  required: Bool,
+  list: Bool,
+  choices: List<ChoiceName>?,
+  max_length: MaxLength?,
+}
+
+pub FieldReply is Json { value_type as "type" }
+
+pub fn describe(field: Field) -> FieldReply {
+  FieldReply {
     field: field.path,
     value_type: field.value_type,
     required: field.is_required,
@@ -398,5 +429,6 @@ pub fn describe(field: Field) -> FieldSpec {
     } else {
       none
     },
+    max_length: field.max_length,
   }
 }

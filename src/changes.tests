@@ -222,3 +222,30 @@ test "a retired field still counts toward its kind's fields, choices and default
   longest = json.quote("x".repeat(16 << 10))
   expect with_fields(["a", "b"]).retire("a", longest).retire("b", `"x"`) fails :defaults_too_large
 }
+
+fn Shape.limit(self, field: Str, max_length: MaxLength) -> Shape {
+  Change.limit_length(LimitLength { kind: "k", field, max_length }).applied_to(self)
+}
+
+fn Shape.limits(self) -> List<MaxLength?> { @fields.map(field => field.max_length) }
+
+test "only a text field that's there can be limited" {
+  shape = with_fields(["a.b", "c"])
+  expect shape.limit("c", 5).limits() == [none, 5]
+  expect shape.limit(each("a", "b"), 5) fails :unknown_field
+  expect shape.retire("c").limit("c", 5) fails :unknown_field
+  expect shape.add_with("d", each(:integer, :number, :boolean), "null")
+    .limit("d", 5) fails :not_text
+  expect with_choices(:choice, ["a"]).limit("status", 5) fails :not_text
+}
+
+test "a limit follows its field, and not its path, until another replaces it" {
+  shape = with_fields(["a", "b"]).limit("a", 5)
+  moved = shape.rename("a", "c").nest("c", "d").make_list("d.c").rename("b", "a")
+  expect moved.limits() == [5, none]
+
+  later = each(1, 5, 100_000)
+  expect moved.limit("d.c", later).limits() == [later, none]
+  expect shape.retire("a").add("a").limits() == [5, none, none]
+  expect shape.retire("a").add("a").limit("a", 9).limits() == [5, none, 9]
+}

@@ -7,7 +7,7 @@ import server/auth
 import server/http { Request, Response }
 import server/verbs { Verbs }
 import ./callers { Caller, Designer, pinned_date }
-import ./changes { FieldSpec }
+import ./changes { FieldReply }
 import ./paging { KindQuery, PageQuery }
 import ./state { database, Client, ClientName, State }
 import ./versions
@@ -86,7 +86,7 @@ fn remove(designer: Designer, request: Request, id: Str) -> Response {
   })
 }
 
-data OwnShapes is Json { version: Date, kinds: Map<Text, List<FieldSpec>>, next: Text? }
+data OwnShapes is Json { version: Date, kinds: Map<Text, List<FieldReply>>, next: Text? }
 
 fn own_shapes(caller: Caller, request: Request, wanted: KindQuery) -> OwnShapes {
   database.read(request, state => {

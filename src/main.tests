@@ -702,6 +702,45 @@ test "a kind can lose all of its fields" {
   })
 }
 
+fn limit(field: Str, max_length: Int) -> Text {
+  `{"op":"limit_length","kind":"customer","field":"` + field + `","max_length":` + "{max_length}}"
+}
+
+test "a limit is among its version's changes, and in the shapes from then on" {
+  with_first_client(ann => {
+    before = ann.get("/shapes").body
+    change = limit("city", 100_000)
+    expect publish("2026-02-01", [change.replace("}", ".0}")]).json_at("changes") == "[{change}]"
+    _ = publish("2026-03-01", [rename_name])
+    kill()
+    start([])
+
+    city = `{"field":"city","type":"text","required":false,"list":false,"max_length":100000}`
+    shown = designer().get("/versions/2026-02-01")
+    expect shown.json_at("version.changes") == "[{change}]"
+    expect shown.json_at("kinds.customer.1") == city
+    expect join("bo").get("/shapes").json_at("kinds.customer.1") == city
+    expect ann.get("/shapes").body == before and not before.contains("max_length")
+  })
+}
+
+test "a limit is a whole number in its range, and a field can't be declared with one" {
+  with_first_client(_ => {
+    for wrong in ["0", "-1", "100001", "5.5", "5e0", `"5"`, "null"] {
+      refused = publish("2026-02-01", [limit("name", 5).replace("5", wrong)])
+      expect refused.status() == 400 and refused.text_at("field") == "changes[0].max_length"
+    }
+
+    members = `"field":"note","type":"text","max_length":5`
+    expect refusal(publish("2026-02-01", [add_field(members)]))
+      == "400 unknown_name changes[0].max_length"
+    expect refusal(publish("2026-02-01", [
+      `{"op":"add_kind","kind":"k","fields":[{` + members + "}]}",
+    ])) == "400 unknown_name changes[0].fields[0].max_length"
+    expect designer().get("/versions").int_at("versions.size") == 1
+  })
+}
+
 test "a kind's records are listed in pages, in the caller's shape" {
   with_first_client(ann => {
     _ = publish("2026-02-01", [rename_name, add_order])

@@ -32,6 +32,9 @@ pub type ChoiceName = Text where 1 <= it.size <= 64
 // the choices that a field began with.
 pub data Choice { name: ChoiceName, stand_in: Size? = none }
 
+// In Unicode code points.
+pub type MaxLength = Int where 1 <= it <= 100_000
+
 pub data Field {
   path: FieldPath,
   value_type: ValueType,
@@ -40,6 +43,8 @@ pub data Field {
   choices: List<Choice>,
   defaults: Defaults = Defaults {},
   is_retired: Bool = false,
+  // This limits each text that the version's clients send. Others may have stored longer ones.
+  max_length: MaxLength? = none,
 }
 
 pub data Shape { fields: List<Field> }

@@ -6,7 +6,7 @@ import server/http { Created, Request, Response }
 import server/store
 import server/verbs { Verbs }
 import ./callers { Designer }
-import ./changes { Change, FieldSpec, describe }
+import ./changes { Change, FieldReply, describe }
 import ./paging { KindQuery }
 import ./shape { Shape }
 import ./sight
@@ -155,7 +155,11 @@ fn report_usage(_: Designer, request: Request) -> UsageReport {
 }
 
 // A version's changes, and every kind's fields once they've been made.
-data VersionDetail is Json { version: VersionReply, kinds: Map<Text, List<FieldSpec>>, next: Text? }
+data VersionDetail is Json {
+  version: VersionReply,
+  kinds: Map<Text, List<FieldReply>>,
+  next: Text?,
+}
 
 fn show(_: Designer, request: Request, date: Date, wanted: KindQuery) -> VersionDetail {
   database.read(request, state => {
@@ -168,11 +172,11 @@ fn show(_: Designer, request: Request, date: Date, wanted: KindQuery) -> Version
 // Nothing limits how many kinds there are, so they're sent in pages. The largest takes under 1 MiB.
 const max_page_bytes = 4 << 20
 
-pub data KindPage { kinds: Map<Text, List<FieldSpec>>, next: Text? = none }
+pub data KindPage { kinds: Map<Text, List<FieldReply>>, next: Text? = none }
 
 // Describes the kinds that existed on that date, in the order of their names, beginning at `from`.
 pub fn describe_kinds(state: State, date: Date, from: Str) -> KindPage {
-  var kinds = Map<Text, List<FieldSpec>>(), bytes = 0
+  var kinds = Map<Text, List<FieldReply>>(), bytes = 0
   for row in state.shapes.all().from(from) {
     (kind, since) = row.key()
     if since > date or kinds.has(kind) { continue }
