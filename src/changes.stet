@@ -289,9 +289,9 @@ fn limit_length(edit shape: Shape, limit: LimitLength) {
   field.max_length = limit.max_length
 }
 
-// A default is read just as the field's value is in a write.
+// A default is read just as the field's value is in a new record.
 fn read_default(field: Field, sent: Tree?) -> Default {
-  values = wire.decode_field(field, sent else :null) catch e {
+  values = wire.decode_field(field, seen: [], sent else :null) catch e {
     match e {
       wire.Invalid(_) => fail Refusal.invalid_default
       error.Error(_) => fail Refusal.defaults_too_large

@@ -249,3 +249,12 @@ test "a limit follows its field, and not its path, until another replaces it" {
   expect shape.retire("a").add("a").limits() == [5, none, none]
   expect shape.retire("a").add("a").limit("a", 9).limits() == [5, none, 9]
 }
+
+test "a field is retired with a default that's within its limit, whatever it was added with" {
+  shape = with_fields([]).add_with("a", :text, `"unknown"`).limit("a", 4)
+  expect shape.held([], 0) == [:text("unknown")]
+  expect shape.retire("a", `"none"`).fields[0].defaults.when_retired == [:text("none")]
+  expect shape.retire("a", `"unknown"`) fails :invalid_default
+  expect shape.make_list("a").retire("a", `["none","other"]`) fails :invalid_default
+  expect shape.limit("a", 7).retire("a", `"unknown"`).paths().is_empty()
+}

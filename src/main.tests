@@ -741,6 +741,87 @@ test "a limit is a whole number in its range, and a field can't be declared with
   })
 }
 
+test "a longer text that's already there can be written back, but not changed or copied" {
+  with_first_client(ann => {
+    earlier = create(ann, `{"name":"Alexandra"}`)
+    _ = publish("2026-02-01", [limit("name", 5), limit("city", 5)])
+    bo = join("bo")
+    for path in [earlier, create(ann, `{"name":"Alexandra"}`)] {
+      expect_written_back(bo, path, revision: 1)
+      in_oslo = with_fields(`{"name":"Alexandra","city":"Oslo"}`)
+      expect bo.put(path, in_oslo).int_at("revision") == 2
+      expect refusal(put_changed(bo, path, "Alexandra", "Alexandr")) == "422 invalid_field name"
+      expect refusal(put_changed(bo, path, "Oslo", "Alexandra")) == "422 invalid_field city"
+      expect refusal(bo.post("/records/customer", in_oslo)) == "422 invalid_field name"
+      expect ann.get(path).json_at("fields") == `{"name":"Alexandra","city":"Oslo","email":null}`
+
+      // Once it's been replaced, Bo can't bring it back.
+      expect put_changed(ann, path, "Alexandra", "Cassandra").int_at("revision") == 3
+      expect refusal(bo.put(path, in_oslo)) == "422 invalid_field name"
+      expect bo.delete(path).status() == 204
+    }
+  })
+}
+
+test "a list that's changed is held to the limit, apart from the items that its client can't see" {
+  with_first_client(_ => {
+    _ = publish("2026-02-01", [limit("email", 3)])
+    single = join("bo")
+    _ = publish("2026-03-01", [list_email])
+    strict = join("cy")
+    _ = publish("2026-04-01", [limit("email", 9)])
+    path = create(join("di"), `{"name":"Ada","email":["first@x","second@x"]}`)
+    expect_written_back(single, path, revision: 1)
+    expect_written_back(strict, path, revision: 1)
+
+    expect refusal(put_changed(single, path, "first@x", "second@x")) == "422 invalid_field email"
+    expect put_changed(single, path, "first@x", "a@x").status() == 200
+    expect strict.get(path).json_at("fields.email") == `["a@x","second@x"]`
+    expect refusal(put_changed(strict, path, "a@x", "b@x")) == "422 invalid_field email[1]"
+    expect put_changed(strict, path, "second@x", "b@x").json_at("fields.email") == `["a@x","b@x"]`
+  })
+}
+
+test "a default that's over a client's limit can be written back, but not sent in a new record" {
+  with_first_client(ann => {
+    earlier = create(ann, `{"name":"Ada"}`)
+    add_note = add_field(`"field":"note","type":"text","required":true,"default":"unknown"`)
+    expect publish("2026-02-01", [add_note, limit("note", 3)]).status() == 201
+    bo = join("bo")
+    expect publish("2026-03-01", [limit("note", 7), retire("note", `"retired"`)]).status() == 201
+
+    for (path, note) in [
+      (earlier, "unknown"),
+      (create(ann, `{"name":"Ada"}`), "unknown"),
+      (create(join("cy"), `{"name":"Ada"}`), "retired"),
+    ] {
+      seen = bo.get(path)
+      expect seen.text_at("fields.note") == note
+      expect_written_back(bo, path, revision: 1)
+      expect refusal(bo.post("/records/customer", with_fields(seen.json_at("fields"))))
+        == "422 invalid_field note"
+    }
+  })
+}
+
+test "writing back a longer text never restores one that's shortened at the same time" {
+  with_first_client(ann => {
+    path = create(ann, `{"name":"Alexandra"}`)
+    _ = publish("2026-02-01", [limit("name", 5)])
+    edits = [(copy ann, `{"name":"Al"}`), (join("bo"), `{"name":"Alexandra"}`)]
+    replies = simulate(only: [], () => tasks.map_index(2, i => {
+      edits[i].0.put(path, with_fields(edits[i].1))
+    }))
+
+    expect replies[0].int_at("revision") == 2 and ann.get(path).body == replies[0].body
+    if replies[1].status() == 200 {
+      expect replies[1].int_at("revision") == 1
+    } else {
+      expect refusal(replies[1]) == "422 invalid_field name"
+    }
+  })
+}
+
 test "a kind's records are listed in pages, in the caller's shape" {
   with_first_client(ann => {
     _ = publish("2026-02-01", [rename_name, add_order])

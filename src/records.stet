@@ -84,8 +84,8 @@ fn list(caller: Caller, request: Request, kind: Str, wanted: PageQuery) -> Recor
   })
 }
 
-fn decoded(view: View, fields: Tree) -> Contents {
-  wire.decode(view.shape, view.shown_defaults(), fields) catch wire.Invalid(invalid) {
+fn decoded(view: View, seen: Contents, fields: Tree) -> Contents {
+  wire.decode(view.shape, view.shown_defaults(), seen, fields) catch wire.Invalid(invalid) {
     fail invalid.to_error()
   }
 }
@@ -162,7 +162,7 @@ fn add_record(
   view = view_for(state, caller_id, kind)
   check_version(new.version, view.date)
 
-  record = Record { revision: 1, contents: view.complete(decoded(view, new.fields)) }
+  record = Record { revision: 1, contents: view.complete(decoded(view, seen: [], new.fields)) }
   values.check_size(record.contents, view.newest.defaults())
   state.records.insert((kind, id), record)
   reply(view, id, record)
@@ -300,7 +300,7 @@ fn edited(view: View, stored: Contents, fields: Tree) -> Contents {
 
   // What a read gives isn't too large to decode, and nor is the record that it merges back into.
   proof view.shown_is_small(stored)
-  sent = decoded(view, fields)
+  sent = decoded(view, seen: view.show(stored), fields)
   merged = view.merge(stored, sent) catch refused {
     fail error.with_field(
       error.conflict("{refused.erasure.message}", code: "would_erase"),

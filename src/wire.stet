@@ -5,23 +5,39 @@ import json { Tree }
 import ./meaning {
   found_at, has_known_names, is_valid_as, means, means_items, means_value, mentions,
 }
-import ./shape { Field, Shape, are_apart, has_distinct_names }
+import ./shape { Field, MaxLength, Shape, are_apart, has_distinct_names }
 import ./values {
   Contents, Defaults, Value, check_count, check_size, is_small, max_integer, shortest,
 }
 
-// A message is fixed text, so it can't give away a name or a choice.
-pub table Fault | message: Literal {
-  missing       | "is required"
-  dotted_name   | "has a dot in its name: send a nested object"
-  unknown_name  | "isn't a field in your version"
-  not_object    | "must be an object"
-  not_list      | "must be a list"
-  not_text      | "must be text"
-  not_boolean   | "must be true or false"
-  not_choice    | "must be one of the choices that your version has"
-  not_integer   | "must be an integer from -9007199254740991 to 9007199254740991"
-  not_number    | "must be a number that fits in a double"
+pub type Fault =
+  | missing
+  | dotted_name
+  | unknown_name
+  | not_object
+  | not_list
+  | not_text
+  | not_boolean
+  | not_choice
+  | not_integer
+  | not_number
+  | too_long(MaxLength)
+
+// A Sentence holds no outside text, so a message can't give away a name or a choice.
+fn Fault.message(self) -> error.Sentence {
+  match self {
+    :missing => "is required"
+    :dotted_name => "has a dot in its name: send a nested object"
+    :unknown_name => "isn't a field in your version"
+    :not_object => "must be an object"
+    :not_list => "must be a list"
+    :not_text => "must be text"
+    :not_boolean => "must be true or false"
+    :not_choice => "must be one of the choices that your version has"
+    :not_integer => "must be an integer from -9007199254740991 to 9007199254740991"
+    :not_number => "must be a number that fits in a double"
+    :too_long(limit) => "must be at most {limit} characters"
+  }
 }
 
 // `item` is set if the fault is in one item of a list.
@@ -29,7 +45,7 @@ pub data Invalid { path: Text, fault: Fault, item: Size? = none }
 
 pub fn Invalid.to_error(self) -> error.Error {
   error.with_field(
-    error.new(422, "{@fault.message}", code: "invalid_field"),
+    error.new(422, @fault.message(), code: "invalid_field"),
     if @item is some(at) { "{@path}[{at}]" } else { @path },
   )
 }
@@ -37,7 +53,8 @@ pub fn Invalid.to_error(self) -> error.Error {
 // A field or a group that's left out, or is null, is unset. The record's size is checked as it's
 // read, since other writers are waiting, and a body has room for far more values than a record
 // does. `defaults` are each field's, as this version is shown them, and don't count toward that.
-pub fn decode(shape: Shape, defaults: [Defaults], sent: Tree) -> Contents {
+// `seen` is what the caller is shown of the record that it's editing, and is empty for a new one.
+pub fn decode(shape: Shape, defaults: [Defaults], seen: Contents, sent: Tree) -> Contents {
   require defaults.size == shape.fields.size
 
   // What's read fits the caller's version, and is what the JSON says.
@@ -68,7 +85,7 @@ pub fn decode(shape: Shape, defaults: [Defaults], sent: Tree) -> Contents {
   }
 
   var contents = List.filled(shape.fields.size, List<Value>())
-  decode_members(shape, defaults, "", sent, edit contents)
+  decode_members(shape, defaults, seen, "", sent, edit contents)
 
   prove every meant: Contents {
     if shape.is_unambiguous() and means(shape, sent, meant) { contents == meant }
@@ -121,6 +138,7 @@ spec fn may_be_read(field: Field, items: [Value]) -> Bool {
 fn decode_members(
   shape: Shape,
   defaults: [Defaults],
+  seen: Contents,
   prefix: Str,
   group: Tree,
   edit contents: Contents,
@@ -206,7 +224,7 @@ fn decode_members(
         }
       }
 
-      contents[position] = decode_field(shape.fields[position], member)
+      contents[position] = decode_field(shape.fields[position], seen.get(position) else [], member)
       prove every meant: Contents {
         if leads_to(shape, defaults, prefix, group, old contents, meant) {
           is_part_of(contents, meant) and is_small(contents, defaults)
@@ -220,7 +238,7 @@ fn decode_members(
       match member {
         :null => {}
         // allow(may-not-terminate): it only enters the shape's groups, which are at most 7 deep.
-        :object(_) => decode_members(shape, defaults, "{path}.", member, edit contents)
+        :object(_) => decode_members(shape, defaults, seen, "{path}.", member, edit contents)
         else => fail Invalid { path, fault: :not_object }
       }
     } else {
@@ -251,7 +269,21 @@ proof fn step_down(field: Field, prefix: Str, group: Tree, name: Str, inner: Str
       and (field.path.bytes == prefix.bytes + name.bytes or field.path.starts_with(inner)))
 }
 
-pub fn decode_field(field: Field, sent: Tree) -> List<Value> {
+// A field that's sent back as it was `seen` isn't held to its limit. Another version or a default
+// may have put a longer text there, and what a client reads it must be able to write back.
+pub fn decode_field(field: Field, seen: [Value], sent: Tree) -> List<Value> {
+  items = decode_items(field, sent)
+  if field.max_length is some(limit)
+      and items != seen
+      and items.find_where(item => item is :text(text) and text.char_count() > limit) is some(at) {
+    item = if field.is_list { some(at) } else { none }
+    fail Invalid { path: field.path, fault: :too_long(limit), item }
+  }
+
+  items
+}
+
+fn decode_items(field: Field, sent: Tree) -> List<Value> {
   claim if succeeds { field.can_hold(result) and means_items(field, sent, result) }
   claim if fails Invalid { path, .. } { path == field.path }
   claim every meant: List<Value> {
@@ -416,7 +448,7 @@ pub fn reads_back(shape: Shape, defaults: [Defaults], contents: Contents) -> Boo
     succeeds and result
   }
 
-  decode(shape, defaults, encode(shape, contents)) == contents
+  decode(shape, defaults, seen: contents, encode(shape, contents)) == contents
 }
 
 fn encode_field(field: Field, values: [Value]) -> Tree {

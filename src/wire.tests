@@ -10,7 +10,7 @@ fn optional(path: Str, value_type: ValueType) -> Field {
 fn echo(fields: [Field], sent: Str) -> Text {
   shape = Shape { fields }
   tree = json.parse(sent).tree()
-  contents = decode(shape, shape.defaults(), tree) catch e {
+  contents = decode(shape, shape.defaults(), seen: [], tree) catch e {
     return match e {
       Invalid(invalid) => invalid.to_error().public_message()
       error.Error(other) => other.public_message()
@@ -144,4 +144,35 @@ test "a field that's sent as its default doesn't count toward the limit" {
   expect echo(fields, full + "[7.0]}") == full + "[7]}"
   expect echo(fields, full + each("[8]", "[7,7]") + `,"bad":0}`)
     == "a record can hold at most 2000 values"
+}
+
+test "a limit counts code points, and not bytes, escapes or what looks like one letter" {
+  fields = [Field { ..optional("a.b", :text), max_length: 2 }]
+  (sent, shown) = each(
+    ("x", "x"),
+    (" ", " "),
+    ("é", "é"),
+    ("😀", "😀"),
+    (`\ud83d\ude00`, "😀"),
+    (`\u0301`, "\u{301}"),  // an accent, which joins the one before it
+    (`\u0000`, `\u0000`),
+  )
+
+  expect echo(fields, `{"a":{"b":"` + sent.repeat(2) + `"}}`)
+    == `{"a":{"b":"` + shown.repeat(2) + `"}}`
+  expect echo(fields, `{"a":{"b":"` + sent.repeat(3) + `"}}`) == "a.b: must be at most 2 characters"
+}
+
+test "a list's limit is for each item" {
+  fields = [Field { ..optional("tags", :text), is_list: true, max_length: 2 }]
+  expect echo(fields, `{"tags":["ab","","cd"]}`) == `{"tags":["ab","","cd"]}`
+  expect echo(fields, `{"tags":["ab","cde","fgh"]}`) == "tags[1]: must be at most 2 characters"
+}
+
+test "a text that's over its limit is named, even if it makes the record too large" {
+  fields = [Field { ..optional("x", :text), max_length: 100_000 }]
+  expect echo(fields, `{"x":"` + "😀".repeat(100_001) + `"}`)
+    == "x: must be at most 100000 characters"
+  expect echo(fields, `{"x":"` + "😀".repeat(100_000) + `"}`)
+    == "a record can hold at most 262144 bytes of text"
 }
