@@ -822,6 +822,89 @@ test "writing back a longer text never restores one that's shortened at the same
   })
 }
 
+const add_tagged_customer = `{"op":"add_kind","kind":"customer","fields":[`
+  + `{"field":"name","type":"text","required":true},{"field":"contact.email","type":"text"},`
+  + `{"field":"tags","type":"text","list":true},{"field":"age","type":"integer"}]}`
+
+fn post(client: TestClient, fields: Str) -> Reply {
+  client.post("/records/customer", with_fields(fields))
+}
+
+fn expect_bad_limits_refused() {
+  for (field, code) in [
+    ("age", "not_text"),
+    ("contact", "unknown_field"),
+    ("nickname", "unknown_field"),
+  ] {
+    expect refusal(publish("2026-03-01", [limit(field, 5)])) == "422 {code} changes[0]"
+  }
+
+  missing = Text(`{"op":"limit_length","kind":"customer","field":"name"}`)
+  for change in [limit("name", 0), limit("name", 100_001), missing] {
+    refused = publish("2026-03-01", [change])
+    expect refused.status() == 400 and refused.text_at("field") == "changes[0].max_length"
+  }
+}
+
+test "lengths are limited among other changes, and each client keeps its own version's limits" {
+  with_server(() => {
+    _ = publish("2026-01-01", [add_tagged_customer])
+    a = join("a")
+    first_shapes = a.get("/shapes").body
+
+    expect publish("2026-02-01", [limit("name", 5), limit("tags", 3)]).status() == 201
+    b = join("b")
+    expect a.get("/shapes").body == first_shapes
+    expect b.get("/shapes").json_at("kinds.customer")
+      == `[{"field":"name","type":"text","required":true,"list":false,"max_length":5},`
+        + `{"field":"contact.email","type":"text","required":false,"list":false},`
+        + `{"field":"tags","type":"text","required":false,"list":true,"max_length":3},`
+        + `{"field":"age","type":"integer","required":false,"list":false}]`
+
+    grace = create(b, `{"name":"Grace","tags":["vip",""]}`)
+    expect post(b, `{"name":"😀😀😀😀😀"}`).status() == 201
+    gracie = post(b, `{"name":"Gracie"}`)
+    expect refusal(gracie) == "422 invalid_field name"
+    expect gracie.text_at("message") == "name: must be at most 5 characters"
+    expect refusal(post(b, `{"name":"Al","tags":["vip","gold"]}`)) == "422 invalid_field tags[1]"
+    expect b.get("/records/customer").int_at("records.size") == 2
+
+    before = b.get(grace)
+    expect refusal(put_changed(b, grace, "Grace", "Gracie")) == "422 invalid_field name"
+    expect b.get(grace).body == before.body and before.int_at("revision") == 1
+    gray = put_changed(b, grace, "Grace", "Gray")
+    expect gray.status() == 200 and gray.int_at("revision") == 2
+
+    expect a.get(create(a, `{"name":"Alexandra"}`)).text_at("fields.name") == "Alexandra"
+    expect_bad_limits_refused()
+
+    expect publish("2026-03-01", [
+      `{"op":"rename","kind":"customer","field":"name","to":"names"}`,
+      `{"op":"make_list","kind":"customer","field":"names"}`,
+      limit("tags", 4),
+    ]).status() == 201
+
+    c = join("c")
+    expect refusal(post(c, `{"names":["Al","Gracie"]}`)) == "422 invalid_field names[1]"
+    expect post(c, `{"names":["Al"],"tags":["gold"]}`).status() == 201
+    expect refusal(post(b, `{"name":"Al","tags":["gold"]}`)) == "422 invalid_field tags[0]"
+
+    expect refusal(publish("2026-04-01", [retire("names", `["unknown"]`)]))
+      == "422 invalid_default changes[0]"
+    add_names = add_field(`"field":"names","type":"text"`)
+    expect publish("2026-04-01", [retire("names", `["none"]`), add_names]).status() == 201
+    d = join("d")
+    expect post(d, `{"names":"Alexandra"}`).status() == 201
+
+    clients = [copy a, copy b, copy c, copy d]
+    shapes = clients.map(client => client.get("/shapes").body)
+    kill()
+    start([])
+    expect clients.map(client => client.get("/shapes").body) == shapes
+    expect refusal(post(b, `{"name":"Gracie"}`)) == "422 invalid_field name"
+  })
+}
+
 test "a kind's records are listed in pages, in the caller's shape" {
   with_first_client(ann => {
     _ = publish("2026-02-01", [rename_name, add_order])
@@ -1237,6 +1320,7 @@ test "nothing that an old client is sent depends on a later version" {
         list_email,
         add_order,
         add_plan,
+        limit("full_name", 1),
         retire("address.city", `"Rome"`),
         add_field(`"field":"city","type":"integer","default":7`),
         `{"op":"add_choice","kind":"ticket","field":"status","choice":"paused","stand_in":"open"}`,
@@ -1259,6 +1343,7 @@ test "nothing that an old client is sent depends on a later version" {
     expect ann.post("/records/ticket", with_fields(`{"status":"paused"}`)).status() == 422
     expect ann.post("/records/order", with_fields("\{}")).status() == 404
     expect ann.put(path, `{"version":"2026-02-01","fields":{}}`).status() == 409
+    expect ann.put(path, with_fields(`{"name":"Alexandra"}`)).status() == 200
     worlds.also_get([path, "/records/customer", "/records/order"])
   })
 }
