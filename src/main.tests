@@ -6,7 +6,7 @@ import server/access_test { Customer }
 import server/request_search
 import server/scenarios { Reply, TestClient, anonymous, as_user, kill, start }
 import server/two_worlds
-import ./changes { FieldSpec }
+import ./changes { FieldReply, FieldSpec }
 import ./model { Cell, Flat, Step }
 import ./shape { ChoiceName, FieldPath, ValueType }
 
@@ -1375,7 +1375,7 @@ fn pick_field(edit rng: Rng, client: TestClient) -> FieldSpec {
 // Returns some values that the field can have, as JSON.
 fn samples(field: FieldSpec) -> List<Text> {
   match field.value_type {
-    :text => [`"x"`, `""`, `"é\n"`, `"7"`]
+    :text => [`"x"`, `""`, `"é\n"`, `"7"`, `"😀😀😀"`, `"four"`]
     :integer => ["0", "7", "9007199254740991", "-9007199254740991"]
     :number => ["0", "7", "0.1", "-2.5", "0.30000000000000004"]
     :boolean => ["true", "false"]
@@ -1482,22 +1482,43 @@ fn World.retire_field(edit self) {
   field = pick_field(edit @rng, newest)
   default = random_cell(edit @rng, field)
   step = Step.retired(field.field, "~{@steps.size}", default)
-  expect @publish_step(retire(field.field, default.tree().json()), step) is none
+  is_too_long = model.first_too_long(@steps, field.field, default) is not none
+  expect @publish_step(retire(field.field, default.tree().json()), step)
+    == if is_too_long { "invalid_default" } else { none }
 }
 
-fn World.edit_field(edit self, version: Size) {
+// Limits a text field, if any is left, and edits it through the versions on each side of that.
+fn World.limit_length(edit self) {
+  texts = fields_of(@clients[@steps.size]).filter(field => field.value_type is :text)
+  if texts.is_empty() { return }
+
+  (field, max_length) = (pick(edit @rng, texts), 1 + @rng.below(3))
+  expect @publish_step(limit(field.field, max_length), :limited(field.field, max_length)) is none
+  @edit_field(@steps.size - 1, field)
+  @edit_field(@steps.size, field)
+}
+
+fn World.edit_any_field(edit self, version: Size) {
+  field = pick_field(edit @rng, @clients[version])
+  @edit_field(version, field)
+}
+
+fn World.edit_field(edit self, version: Size, field: FieldSpec) {
   (client, since) = (@clients[version], @steps[version..])
-  field = pick_field(edit @rng, client)
   items = random_items(edit @rng, field, at_least: 0)
 
   var sent = model.carry_back(@record, since)
   newest_path = model.path_after(since, field.field)
   merged = model.merged(@record[newest_path].items, sent[field.field], items)
+  is_changed = sent[field.field].items != items
   sent[field.field].items = items
+  too_long = model.first_too_long(@steps[..version], field.field, sent[field.field])
 
   reply = client.put(@path, with_fields(model.to_json(sent)))
   if field.required and items.is_empty() {
     expect refusal(reply) == "422 invalid_field {field.field}"
+  } else if is_changed and too_long is some(named) {
+    expect refusal(reply) == "422 invalid_field {named}"
   } else if merged is some(now) {
     @record[newest_path].items = now
     expect reply.status() == 200 and model.from_json(reply.json_at("fields")) == sent
@@ -1509,9 +1530,16 @@ fn World.edit_field(edit self, version: Size) {
   }
 }
 
-// Adds the world's record through one version.
+// Adds the world's record through one version, at the second try if a text is too long.
 fn World.add_record(edit self, version: Size) {
-  sent = random_record(edit @rng, @clients[version])
+  drawn = random_record(edit @rng, @clients[version])
+  too_long = drawn.filter_map((path, cell) => model.first_too_long(@steps[..version], path, cell))
+  if not too_long.is_empty() {
+    refused = post(@clients[version], model.to_json(drawn))
+    expect outcome(refused) == "422 invalid_field" and too_long.has(refused.text_at("field"))
+  }
+
+  sent = model.within_limits(drawn, @steps[..version])
   reply = @clients[version].post("/records/customer", with_fields(model.to_json(sent)))
   expect reply.status() == 201 and model.from_json(reply.json_at("fields")) == sent
   @path = "/records/customer/{reply.text_at("id")}"
@@ -1583,7 +1611,7 @@ fn World.spoil(edit self, edit sent: Flat, field: FieldSpec) -> Text {
 // Sends a record that has one fault, both as an edit and as a new record. Neither may be saved.
 fn World.send_bad_record(edit self, version: Size) {
   client = @clients[version]
-  var sent = random_record(edit @rng, client)
+  var sent = model.within_limits(random_record(edit @rng, client), @steps[..version])
   named = @spoil(edit sent, pick_field(edit @rng, client))
   body = with_fields(model.to_json(sent))
   for reply in [client.put(@path, body), client.post("/records/customer", body)] {
@@ -1618,6 +1646,14 @@ fn World.check_every_version(edit self) {
   }
 }
 
+fn World.check_every_limit(self) {
+  for version, client in @clients {
+    for field in json.decode<List<FieldReply>>(client.get("/shapes").json_at("kinds.customer")) {
+      expect field.max_length == model.limit_after(@steps[..version], field.field)
+    }
+  }
+}
+
 test "any history of changes and writes agrees with the model" (seed: u32) {
   set_time_limit(120s)
   with_server(() => {
@@ -1646,12 +1682,15 @@ test "any history of changes and writes agrees with the model" (seed: u32) {
         else => {}
       }
 
-      world.edit_field(version: world.steps.size)
-      world.edit_field(world.pick_version())
+      if round % 3 == 0 { world.limit_length() }
+      world.edit_any_field(version: world.steps.size)
+      world.edit_any_field(world.pick_version())
       world.send_bad_record(world.pick_version())
       if round % 2 == 1 { world.delete_record(world.pick_version()) }
       world.check_every_version()
     }
+
+    world.check_every_limit()
 
     // Each version fills in different defaults, which may block another's delete, though never
     // the newest version's.

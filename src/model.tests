@@ -16,6 +16,7 @@ pub type Step =
   | added(path: Text, choice: Text, stand_in: Text)
   | gained(path: Text, default: Cell)
   | retired(path: Text, put_away: Text, default: Cell)
+  | limited(path: Text, max_length: Int)
 
 fn moved(path: Str, source: Str, target: Str) -> Text {
   if path == source { return target }
@@ -75,6 +76,7 @@ pub fn carry_back(record: Flat, steps: [Step]) -> Flat {
         before = Map.of_pairs(before.map((path, cell) => (moved(path, target, source), copy cell)))
       }
       :gained(path, _) => _ = before.swap_remove(path)
+      :limited(_, _) => {}
       :listed(path) => before[path] = Cell {
         is_list: false,
         items: before[path].items.first_items(1),
@@ -110,6 +112,39 @@ pub fn merged(stored: [Text], seen: Cell, sent: [Text]) -> List<Text>? {
   }
 
   items + behind
+}
+
+// Returns the latest limit on the field that has this path after `steps`.
+pub fn limit_after(steps: [Step], path: Str) -> Int? {
+  for at, step in reverse steps {
+    if step is :limited(named, max_length) and path_after(steps[at..], named) == path {
+      return max_length
+    }
+  }
+
+  none
+}
+
+fn is_too_long(steps: [Step], path: Str, item: Str) -> Bool {
+  limit_after(steps, path) is some(limit) and json.decode<Text>(item).char_list().size > limit
+}
+
+// Returns what an error calls the cell's first item that's too long after `steps`, if there is one.
+pub fn first_too_long(steps: [Step], path: Str, cell: Cell) -> Text? {
+  at = try cell.items.find_where(item => is_too_long(steps, path, item))
+  if cell.is_list { "{path}[{at}]" } else { path }
+}
+
+// Returns the record with an empty text in place of each one that's too long after `steps`.
+pub fn within_limits(record: Flat, steps: [Step]) -> Flat {
+  var short = copy record
+  for path, edit cell in short {
+    for edit item in cell.items {
+      if is_too_long(steps, path, item) { item = `""` }
+    }
+  }
+
+  short
 }
 
 // Returns the start of `path`, as far as its first name that's neither a field nor a group of the
