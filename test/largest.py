@@ -194,6 +194,28 @@ def send_oversized_defaults():
     call(200, "GET", "/versions/2022-03-01", TOKEN)
 
 
+def send_longest_texts():
+    """Every field is limited, around records that are full of texts that are too long for that."""
+    fields = [{"field": f"f{i}", "type": "text", "list": i > 0} for i in range(200)]
+    old = publish("2022-04-01", [{"op": "add_kind", "kind": "texts", "fields": fields}])
+    records = [{"f0": "\x01" * (256 << 10)}, {"f1": ["\x01" * 130] * 1999 + ["\x01" * 131]}]
+    ids = [call(201, "POST", "/records/texts", old, {"fields": record})["id"] for record in records]
+
+    limit = {"op": "limit_length", "kind": "texts"}
+    new = publish("2022-04-02", [{**limit, "field": f"f{i}", "max_length": 130 if i else 100_000} for i in range(200)])
+    for id in ids:
+        seen = call(200, "GET", f"/records/texts/{id}", new)
+        assert call(200, "PUT", f"/records/texts/{id}", new, seen) == seen
+
+    def post(status, record):
+        return call(status, "POST", "/records/texts", new, {"fields": record})
+
+    assert [post(422, record)["field"] for record in records] == ["f0", "f1[1999]"]
+    assert post(201, {"f0": "é" * 100_000})["fields"]["f0"] == "é" * 100_000
+    for text in ["é" * 100_001, "x" * (MAX_BODY - 100)]:
+        assert post(422, {"f0": text})["message"] == "f0: must be at most 100000 characters"
+
+
 server = start()
 try:
     path, key = write_largest_record()
@@ -210,6 +232,7 @@ try:
     send_longest_integers()
     write_largest_defaults()
     send_oversized_defaults()
+    send_longest_texts()
 finally:
     server.kill()
     server.wait()
