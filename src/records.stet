@@ -298,9 +298,13 @@ fn edited(view: View, stored: Contents, fields: Tree) -> Contents {
     succeeds and view.newest.holds_same(result, stored)
   }
 
+  // Only a limit looks at what the caller sees now, and showing that takes a copy of the record.
+  has_limit = view.shape.fields.any(field => field.max_length is not none)
+  seen = if has_limit { view.show(stored) } else { Contents() }
+
   // What a read gives isn't too large to decode, and nor is the record that it merges back into.
   proof view.shown_is_small(stored)
-  sent = decoded(view, seen: view.show(stored), fields)
+  sent = decoded(view, seen, fields)
   merged = view.merge(stored, sent) catch refused {
     fail error.with_field(
       error.conflict("{refused.erasure.message}", code: "would_erase"),
