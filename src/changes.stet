@@ -1,7 +1,7 @@
 // The changes that designers publish, and what each does to a shape.
 import error
 import json { Json, Tree }
-import ./meaning { means_items }
+import ./meaning { is_within_limit, means_items }
 import ./shape {
   Choice, ChoiceName, Field, FieldPath, MaxLength, Name, Shape, ValueType, max_choices, max_fields,
   are_apart, has_distinct_names, lies_in,
@@ -194,6 +194,7 @@ spec fn Change.turns(self, was: [Field], now: [Field]) -> Bool {
         if field.is_at(retire.field) {
           when_retired = now[at].defaults.when_retired
           means_items(field, retire.default else :null, when_retired)
+            and is_within_limit(field, when_retired)
             and now[at] == Field {
               ..field,
               is_retired: true,
@@ -233,6 +234,7 @@ spec fn is_as_declared(field: Field, declared: FieldSpec) -> Bool {
     and field.value_type == declared.value_type
     and field.is_required == declared.required
     and field.is_list == declared.list
+    and field.max_length is none
     and if declared.choices is some(names) {
       field.choices.size == names.size
         and every at, name in names { field.choices[at].name == name }

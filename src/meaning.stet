@@ -17,9 +17,24 @@ pub spec fn means(shape: Shape, record: Tree, contents: Contents) -> Bool {
 }
 
 // Returns whether the JSON is a valid way for a client of this version to send these contents,
-// whatever their size.
+// whatever their size and the length of their texts.
 pub spec fn is_valid_as(shape: Shape, record: Tree, contents: Contents) -> Bool {
   shape.can_send(contents) and means(shape, record, contents) and has_known_names(shape, [], record)
+}
+
+// Returns whether none of these texts has more code points than the field allows.
+pub spec fn is_within_limit(field: Field, items: [Value]) -> Bool {
+  every item in items {
+    if item is :text(text) and field.max_length is some(limit) { text.char_count() <= limit }
+  }
+}
+
+// Returns whether each field that's sent is within its limit, or is just as the client has `seen`
+// it. Nothing has been seen of a new record.
+pub spec fn keeps_limits(shape: Shape, seen: Contents, sent: Contents) -> Bool {
+  sent.size == shape.fields.size and every at, field in shape.fields {
+    is_within_limit(field, sent[at]) or (at < seen.size and sent[at] == seen[at])
+  }
 }
 
 // Follows a dotted path through nested objects.

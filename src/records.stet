@@ -5,7 +5,7 @@ import time { Date }
 import server/http { Created, Request, Response }
 import server/verbs { Verbs }
 import ./callers { Caller, pinned_date }
-import ./meaning { is_valid_as, means }
+import ./meaning { is_valid_as, keeps_limits, means }
 import ./paging { PageQuery }
 import ./shape { Shape }
 import ./sight { appears_as, is_sound, is_view_for, may_replace, reads_as }
@@ -123,13 +123,15 @@ fn add_record(
 ) -> RecordReply {
   claim if succeeds and (old state).is_valid() { was_saved(old state, state, kind, id) }
 
-  // A valid record is accepted, unless it names another version or is too large.
+  // A valid record is accepted, unless it names another version, is too large, or has a text that's
+  // too long for the caller's own version.
   claim every view: View {
     every contents: Contents {
       if (old state).is_valid()
           and is_view_for(old state, caller_id, kind, view)
           and names_no_other_version(old state, caller_id, new.version)
           and is_valid_as(view.shape, new.fields, contents)
+          and keeps_limits(view.shape, seen: [], contents)
           and is_small(contents, view.shown_defaults())
           and (every after: Contents {
             if view.is_completion(contents, after) { is_small(after, view.newest.defaults()) }
@@ -150,6 +152,19 @@ fn add_record(
     state.records.row((kind, id)) is some(record) and any view: View {
       is_view_for(old state, caller_id, kind, view) and any sent: Contents {
         means(view.shape, new.fields, sent) and view.is_completion(sent, record.contents)
+      }
+    }
+  }
+
+  // A record with a text that's too long for the caller's version is refused, and nothing is
+  // stored.
+  claim every view: View {
+    every sent: Contents {
+      if (old state).is_valid()
+          and is_view_for(old state, caller_id, kind, view)
+          and means(view.shape, new.fields, sent)
+          and not keeps_limits(view.shape, seen: [], sent) {
+        fails and identical(state, old state)
       }
     }
   }
@@ -227,7 +242,8 @@ fn edit_record(edit state: State, caller_id: Str, kind: Str, id: Str, sent: Edit
       and appears_as(state, caller_id, kind, id, result.fields)
   }
 
-  // What's stored is the merge of what the JSON says, and that erases nothing.
+  // What's stored is the merge of what the JSON says, and that erases nothing. Each field that it
+  // changes is within the caller's limit.
   claim if succeeds and (old state).is_valid() {
     (old state).records.row((kind, id)) is some(was)
       and state.records.row((kind, id)) is some(now)
@@ -267,7 +283,9 @@ fn edit_record(edit state: State, caller_id: Str, kind: Str, id: Str, sent: Edit
 
 spec fn is_edit(view: View, stored: Contents, fields: Tree, after: Contents) -> Bool {
   any sent: Contents {
-    means(view.shape, fields, sent) and view.is_merge(stored, sent, after)
+    means(view.shape, fields, sent)
+      and view.edits_within_limits(stored, sent)
+      and view.is_merge(stored, sent, after)
   }
 }
 
@@ -276,6 +294,7 @@ spec fn is_edit(view: View, stored: Contents, fields: Tree, after: Contents) -> 
 spec fn is_valid_edit(view: View, stored: Contents, fields: Tree) -> Bool {
   any sent: Contents {
     is_valid_as(view.shape, fields, sent)
+      and view.edits_within_limits(stored, sent)
       and is_small(sent, view.shown_defaults())
       and not view.would_erase(stored, sent)
       and every after: Contents {

@@ -5,6 +5,7 @@
 // fields that the version lacks.
 import time { Date }
 import ./lens { Erasure, Lens, has_choices_below, is_shown, loses_nothing }
+import ./meaning { is_within_limit }
 import ./shape { Shape }
 import ./values { Contents, Defaults, Value, counted, is_small, text_size }
 
@@ -96,6 +97,14 @@ pub spec fn View.is_completion(self, sent: Contents, after: Contents) -> Bool {
 pub spec fn View.would_erase(self, stored: Contents, sent: Contents) -> Bool {
   sent.size == @lenses.size and any at, lens in @lenses {
     @shape.has_field(at) and lens.would_erase(@newest.held(stored, at), sent[at])
+  }
+}
+
+// Returns whether each field that an edit changes is within this version's own limit.
+pub spec fn View.edits_within_limits(self, stored: Contents, sent: Contents) -> Bool {
+  sent.size == @shape.fields.size and every at, own in @shape.fields {
+    is_within_limit(own, sent[at])
+      or is_shown(own, @newest.fields[at], @newest.held(stored, at), sent[at])
   }
 }
 

@@ -3,7 +3,8 @@
 import error
 import json { Tree }
 import ./meaning {
-  found_at, has_known_names, is_valid_as, means, means_items, means_value, mentions,
+  found_at, has_known_names, is_valid_as, is_within_limit, keeps_limits, means, means_items,
+  means_value, mentions,
 }
 import ./shape { Field, MaxLength, Shape, are_apart, has_distinct_names }
 import ./values {
@@ -64,13 +65,17 @@ pub fn decode(shape: Shape, defaults: [Defaults], seen: Contents, sent: Tree) ->
     if succeeds and shape.is_unambiguous() and means(shape, sent, meant) { result == meant }
   }
 
-  // A record is accepted if it's valid, and only then.
+  // A record is accepted if it's valid and within its limits, and only then.
+  claim if succeeds { keeps_limits(shape, seen, result) }
   claim if succeeds and shape.is_unambiguous() {
     is_valid_as(shape, sent, result) and is_small(result, defaults)
   }
 
   claim every meant: Contents {
-    if shape.is_unambiguous() and is_valid_as(shape, sent, meant) and is_small(meant, defaults) {
+    if shape.is_unambiguous()
+        and is_valid_as(shape, sent, meant)
+        and is_small(meant, defaults)
+        and keeps_limits(shape, seen, meant) {
       succeeds
     }
   }
@@ -116,6 +121,7 @@ spec fn is_part_of(part: Contents, whole: Contents) -> Bool {
 spec fn leads_to(
   shape: Shape,
   defaults: [Defaults],
+  seen: Contents,
   prefix: Str,
   group: Tree,
   so_far: Contents,
@@ -124,6 +130,7 @@ spec fn leads_to(
   shape.is_unambiguous()
     and shape.can_send(meant)
     and is_small(meant, defaults)
+    and keeps_limits(shape, seen, meant)
     and is_part_of(so_far, meant)
     and has_known_names(shape, prefix.bytes, group)
     and every at, field in shape.fields {
@@ -161,8 +168,9 @@ fn decode_members(
 
   claim if succeeds { has_known_names(shape, prefix.bytes, group) }
   claim if succeeds and is_small(old contents, defaults) { is_small(contents, defaults) }
+  claim if keeps_limits(shape, seen, old contents) { keeps_limits(shape, seen, contents) }
   claim every meant: Contents {
-    if leads_to(shape, defaults, prefix, group, old contents, meant) {
+    if leads_to(shape, defaults, seen, prefix, group, old contents, meant) {
       succeeds and is_part_of(contents, meant)
     }
   }
@@ -182,8 +190,9 @@ fn decode_members(
     }
 
     invariant if is_small(old contents, defaults) { is_small(contents, defaults) }
+    invariant if keeps_limits(shape, seen, old contents) { keeps_limits(shape, seen, contents) }
     invariant every meant: Contents {
-      if leads_to(shape, defaults, prefix, group, old contents, meant) {
+      if leads_to(shape, defaults, seen, prefix, group, old contents, meant) {
         is_part_of(contents, meant)
       }
     }
@@ -218,7 +227,7 @@ fn decode_members(
 
     if shape.fields.find_where(field => field.is_at(path)) is some(position) {
       prove every meant: Contents {
-        if leads_to(shape, defaults, prefix, group, old contents, meant) {
+        if leads_to(shape, defaults, seen, prefix, group, old contents, meant) {
           means_items(shape.fields[position], member, meant[position])
             and meant[position].size <= 2_000
         }
@@ -226,7 +235,7 @@ fn decode_members(
 
       contents[position] = decode_field(shape.fields[position], seen.get(position) else [], member)
       prove every meant: Contents {
-        if leads_to(shape, defaults, prefix, group, old contents, meant) {
+        if leads_to(shape, defaults, seen, prefix, group, old contents, meant) {
           is_part_of(contents, meant) and is_small(contents, defaults)
         }
       } by {
@@ -272,6 +281,19 @@ proof fn step_down(field: Field, prefix: Str, group: Tree, name: Str, inner: Str
 // A field that's sent back as it was `seen` isn't held to its limit. Another version or a default
 // may have put a longer text there, and what a client reads it must be able to write back.
 pub fn decode_field(field: Field, seen: [Value], sent: Tree) -> List<Value> {
+  claim if succeeds { field.can_hold(result) and means_items(field, sent, result) }
+  claim if succeeds { is_within_limit(field, result) or result == seen }
+  claim if fails Invalid { path, .. } { path == field.path }
+  claim every meant: List<Value> {
+    if has_distinct_names(field.choices)
+        and field.can_hold(meant)
+        and meant.size <= 2_000
+        and means_items(field, sent, meant)
+        and (is_within_limit(field, meant) or meant == seen) {
+      succeeds and result == meant
+    }
+  }
+
   items = decode_items(field, sent)
   if field.max_length is some(limit)
       and items != seen
