@@ -189,8 +189,6 @@ fn decode_members(
           or has_known_names(shape, named + ['.'], members.values[i]))
     }
 
-    invariant if is_small(old contents, defaults) { is_small(contents, defaults) }
-    invariant if keeps_limits(shape, seen, old contents) { keeps_limits(shape, seen, contents) }
     invariant every meant: Contents {
       if leads_to(shape, defaults, seen, prefix, group, old contents, meant) {
         is_part_of(contents, meant)
