@@ -89,6 +89,7 @@ move gets 409 `already_done`, so don't send that record again.
 | `add_choice` | `field`, `choice` and an existing `stand_in` | The stand-in, or that one's own stand-in if it's newer too |
 | `add_field` | Those of one field in `add_kind`, and optionally a `default` | No such field |
 | `retire_field` | `field`, and optionally a `default` | The field, as before |
+| `limit_length` | A text `field`, and its `max_length`, from 1 to 100,000 code points | Its own version's limit, if any |
 
 A `field` is a dotted path, such as `contact.emails`. `rename` and `nest` can also name a whole group.
 
@@ -97,8 +98,13 @@ field needs one. A client's edit leaves alone the fields that its version lacks.
 its delete, unless that's unset or holds just the default that it was added with. A field that its
 version has retired never does.
 
-A build from before `add_field` and `retire_field` refuses the shapes that this one saves, so keep a
-backup if you may need to go back.
+A `max_length` is listed in its field's shape, and in a list it's for each item. A write that gives the
+field a longer text gets 422. **You may still read a longer one,** since another version or a default
+can put it there. An edit can send that field back as it is, but if it changes the field, every item
+that it sends has to fit.
+
+A build from before `limit_length` refuses the shapes that this one saves, so keep a backup if you may
+need to go back.
 
 ## How it works
 
@@ -134,17 +140,20 @@ parsed JSON to the stored row and back:
 - (10) Any record can be read in any version that has its kind, and no required field is unset there.
 - (1, 10) Writing back the values that a read gives is accepted, and leaves the stored record
   identical, however its integers are spelled. The same goes for any `number` that rounds to the same
-  double.
-- (4, 8) An accepted write reads back as it was sent, and its reply says the same. For an integer,
-  that's the exact value of the number that was sent.
+  double, and for a text that's over the caller's limit.
+- (4, 8, 15) An accepted write reads back as it was sent, and its reply says the same. For an integer,
+  that's the exact value of the number that was sent, and for a text, it's all of it.
+- (13) A new record with a text that's over the limit in the caller's version is refused, and nothing is
+  stored. An edit that sends one is refused too, unless it sends that field just as the caller is shown it.
 - (9) A new record or an edit that names any version but the caller's is refused.
 - An edit stores just what NOTES.md says: a field that's sent back unchanged is left alone, and in any
   other, each newer choice that's kept goes where its stand-in was sent.
 - In a new record, a field that the caller's version has retired holds the default that it was retired
   with, and a newer field holds the one that it was added with.
-- A valid record is accepted, unless it names another version or is too large. So is a valid edit,
+- (14) A valid record is accepted, unless it names another version or is too large. So is a valid edit,
   unless it's out of date, makes the record too large, or gets one of NOTES.md's two 409s for hidden
-  list items or newer choices. So is a delete that NOTES.md allows.
+  list items or newer choices. So is a delete that NOTES.md allows. To be valid, a text has to meet only
+  the limit in the caller's own version.
 
 **Also proved:**
 - Decoding what was encoded gives the same values, and what's decoded fits the caller's version.
@@ -152,7 +161,8 @@ parsed JSON to the stored row and back:
   a name that the caller sent.
 - One change, if it's accepted, does what was asked to a shape and leaves the other fields alone.
   `add_choice` gives the new choice the stand-in that it names, and a default has the values that its
-  JSON says.
+  JSON says. Only `limit_length` sets or changes a limit, on just the text field that it names, and the
+  default that a field is retired with is within its limit.
 - (12) Publishing leaves each record and its revision alone, and each client is shown the same values
   of it, in the same shape.
 - (6) A date's entry in the report says that it's in use if a client is pinned to it, and only then.
@@ -176,6 +186,7 @@ revisions, and that its records fit and its shapes widen.
 - That different spellings of a `number` round to the same double, and that a huge exponent or a long
   run of digits is answered promptly.
 - That a write that names another version gets 409 `wrong_version`, even if its fields are invalid.
+- Which field and item are named when a text is too long, and the limit that the message gives.
 - That a valid change is accepted, and that a version applies each of its changes, in order.
 - The limits on a kind's fields, choices and defaults.
 - That a retry isn't done again, or answered in a version that its client has left.
@@ -184,8 +195,8 @@ revisions, and that its records fit and its shapes widen.
 - Signing in, who may read what, crashes and races.
 
 One test runs random histories through the server: changes, edits, new records, deletes and invalid
-records, of every type and through any version, as fields come and go. It compares each version with a
-model that replays the changes one at a time, and writes the record back with its numbers spelled in
-other ways. Another checks that publishing a version makes no difference to what an older client is
-sent, and a third calls every route in every role. test/largest.py sends the largest inputs through the
-built server.
+records, of every type and through any version, as fields come and go and limits change. It compares
+each version with a model that replays the changes one at a time, and writes the record back with its
+numbers spelled in other ways. Another checks that publishing a version makes no difference to what an
+older client is sent, and a third calls every route in every role. test/largest.py sends the largest
+inputs through the built server.
