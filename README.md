@@ -119,18 +119,20 @@ src/sight.stet, which says what a client should see of the stored rows.
 
 ## What's proved, and what's tested
 
-The numbers are those of the rules in NOTES.md.
+The numbers are those of the rules in NOTES.md. A version's *shape* for a kind is its list of fields.
 
 **Proved of every route,** including any that's added later (`State.rules` in src/state.stet):
-- (2) No write loses the list items behind a single value, or a newer choice whose stand-in the caller
-  is still shown in that field. A record is deleted only by a client whose version can show all of it,
-  apart from fields that it has retired, and newer ones that hold just the default they were added with.
+- (2) No write loses the list items behind a single value. Nor does it lose a newer choice, as long as
+  the caller keeps its stand-in in that field. Replacing or clearing the stand-in does erase the choice.
+- (2) A record is deleted only by a client whose version can show all of it, apart from fields that it
+  has retired, and newer ones that are unset or hold just the default they were added with.
 - (11) No write changes a field that the caller's version lacks, in a record that's already there.
 - (5) A published version is never edited or removed, its shapes stay the same, and dates only rise.
   Only a designer publishes, or adds, moves or removes a client. A pin is to a published date.
-- (7) Each record fits its kind's newest shape, and the size limits. Each shape keeps the positions,
-  types and choices of those before it, and has no repeated choices, or overlapping paths among the
-  fields that aren't retired. A retired field never changes or comes back.
+- (7) Each record has the types, choices and required fields of its kind's newest shape, and is within
+  the limits on a record's size. It may hold a text that's over a `max_length`.
+- (7) Each shape keeps the fields, types and choices of those before it. No field lists a choice twice,
+  and no two paths overlap, unless one is a retired field's. A retired field never changes or comes back.
 - A record's revision rises when it changes, and only then.
 
 **Proved of the functions that read, add, edit and delete one record** (src/records.stet), from the
@@ -142,7 +144,7 @@ parsed JSON to the stored row and back:
   identical, however its integers are spelled. The same goes for any `number` that rounds to the same
   double, and for a text that's over the caller's limit.
 - (4, 8, 15) An accepted write reads back as it was sent, and its reply says the same. For an integer,
-  that's the exact value of the number that was sent, and for a text, it's all of it.
+  that's its exact value, and for a text, it's all of it. A `number` is rounded to a double.
 - (13) A new record with a text that's over the limit in the caller's version is refused, and nothing is
   stored. An edit that sends one is refused too, unless it sends that field just as the caller is shown it.
 - (9) A new record or an edit that names any version but the caller's is refused.
@@ -150,30 +152,38 @@ parsed JSON to the stored row and back:
   other, each newer choice that's kept goes where its stand-in was sent.
 - In a new record, a field that the caller's version has retired holds the default that it was retired
   with, and a newer field holds the one that it was added with.
-- (14) A valid record is accepted, unless it names another version or is too large. So is a valid edit,
+- A valid record is accepted, unless it names another version or is too large. So is a valid edit,
   unless it's out of date, makes the record too large, or gets one of NOTES.md's two 409s for hidden
-  list items or newer choices. So is a delete that NOTES.md allows. To be valid, a text has to meet only
-  the limit in the caller's own version.
+  list items or newer choices. So is a delete that NOTES.md allows.
+- (14) The only `max_length` that a text has to meet is the one in the caller's own version.
 
 **Also proved:**
-- Decoding what was encoded gives the same values, and what's decoded fits the caller's version.
-- (3) When the decoder or the merge refuses a field, it names one of the caller's version, or repeats
+- A record's JSON in a reply can be read back in as the same values, and whatever is read in has the
+  types, choices and required fields of the caller's version.
+- (3) When a field in a write is refused, the refusal names a field of the caller's version, or repeats
   a name that the caller sent.
-- One change, if it's accepted, does what was asked to a shape and leaves the other fields alone.
-  `add_choice` gives the new choice the stand-in that it names, and a default has the values that its
-  JSON says. Only `limit_length` sets or changes a limit, on just the text field that it names, and the
-  default that a field is retired with is within its limit.
+- One change, if it's accepted, does what was asked to the fields that it names, and leaves the others
+  alone. A new choice gets the stand-in that was named, and a default is the value that was sent. The
+  exception is `add_field`: it's only tested that the new field gets the `type`, `required`, `list` and
+  `choices` that were asked for.
+- Only `limit_length` sets or changes a limit, and on just the text field that it names. The default
+  that a field is retired with is within its limit.
 - (12) Publishing leaves each record and its revision alone, and each client is shown the same values
   of it, in the same shape.
 - (6) A date's entry in the report says that it's in use if a client is pinned to it, and only then.
 
-**Where the proofs stop.** They're about calls that return, so they don't rule out a panic, which fails
-the request and saves nothing. They take the library's word for the store and for JSON values,
-including a number's exact value. Those about records take it that rule 7 held before the request.
-That's proved of a new store and after every change, but rows that an earlier build saved aren't
-checked at startup. The claims share a few one-line helpers with the code, so it's only tested that an
-older record holds an added field's default (`Shape.held`), and that a change passes over a retired
-field when it looks for a path (`Field.is_at`).
+**Where the proofs stop:**
+- The rules about records go by the shape that was saved for each version. It's only tested that
+  publishing applies every change, in order, to the kind that it names, and saves the result. So it's
+  proved that a saved limit is enforced, and only tested that a limit you publish is saved. The same
+  goes for names, stand-ins and defaults.
+- They don't rule out a panic, which fails the request and saves nothing.
+- They take the library's word for the store and for JSON values, including a number's exact value.
+- Those about records take it that rule 7 held before the request. That's proved of a new store and
+  after every write, but rows that an earlier build saved aren't checked at startup.
+- The claims share a few one-line helpers with the code. So it's only tested that an older record holds
+  an added field's default (`Shape.held`), and that a change passes over a retired field when it looks
+  for a path (`Field.is_at`).
 
 **Checked at run time:** that a `number`'s stored text reads back as itself, on each write of one. The
 round trips above rest on that check. The store also tests each change against rule 5, the rule about
@@ -187,7 +197,8 @@ revisions, and that its records fit and its shapes widen.
   run of digits is answered promptly.
 - That a write that names another version gets 409 `wrong_version`, even if its fields are invalid.
 - Which field and item are named when a text is too long, and the limit that the message gives.
-- That a valid change is accepted, and that a version applies each of its changes, in order.
+- That a valid change is accepted, and that one that would do nothing is refused, such as `make_list`
+  on a field that isn't there.
 - The limits on a kind's fields, choices and defaults.
 - That a retry isn't done again, or answered in a version that its client has left.
 - Lists of records, though each item is written by the same proved code as a read. Also `GET /shapes`,
