@@ -197,8 +197,8 @@ revisions, and that its records fit and its shapes widen.
   run of digits is answered promptly.
 - That a write that names another version gets 409 `wrong_version`, even if its fields are invalid.
 - Which field and item are named when a text is too long, and the limit that the message gives.
-- That a valid change is accepted, and that one that would do nothing is refused, such as `make_list`
-  on a field that isn't there.
+- That a valid change is accepted, and that `rename`, `nest` and `make_list` refuse a field that isn't
+  there.
 - The limits on a kind's fields, choices and defaults.
 - That a retry isn't done again, or answered in a version that its client has left.
 - Lists of records, though each item is written by the same proved code as a read. Also `GET /shapes`,
