@@ -1174,6 +1174,82 @@ test "a write that names a version isn't read in another, if its client is moved
   })
 }
 
+// A and M joined on 2026-01-01, and B on 2026-02-01.
+data Trio { a: TestClient, a_id: Text, m: TestClient, m_id: Text, b: TestClient }
+
+// Runs a scene in which 2026-02-01 has added a field and a choice, and limited two texts.
+fn with_trio(scene: fn(Trio)) {
+  with_server(() => {
+    _ = publish("2026-01-01", [
+      `{"op":"add_kind","kind":"customer","fields":[{"field":"name","type":"text"},`
+        + `{"field":"initial","type":"text"},{"field":"tags","type":"text","list":true},`
+        + `{"field":"status","type":"choice","choices":["active","closed"]}]}`,
+    ])
+
+    (a, m) = (add_client("a"), add_client("m"))
+    expect publish("2026-02-01", [
+      add_field(`"field":"phone","type":"text"`),
+      `{"op":"add_choice","kind":"customer","field":"status","choice":"paused","stand_in":"active"}`,
+      limit("tags", 3),
+      limit("initial", 1),
+    ]).status() == 201
+
+    scene(Trio {
+      a: signed_in(a),
+      a_id: a.text_at("id"),
+      m: signed_in(m),
+      m_id: m.text_at("id"),
+      b: join("b"),
+    })
+  })
+}
+
+const paused_ada = `{"name":"Ada","status":"paused","phone":"555"}`
+
+test "an edit that crosses a move can't erase what its client hadn't been shown" {
+  with_trio(Trio { m, m_id, b, .. } => {
+    ada = create(b, paused_ada)
+    (before, seen) = (b.get(ada), m.get(ada).json_at("fields"))
+    _ = repin(m_id, "2026-02-01")
+
+    members = `"revision":1,"fields":` + seen + "}"
+    expect outcome(m.put(ada, "\{" + members)) == "409 version_required"
+    expect outcome(m.put(ada, `{"version":"2026-01-01",` + members)) == "409 wrong_version"
+    expect b.get(ada).body == before.body
+    expect before.text_at("fields.status") == "paused" and before.text_at("fields.phone") == "555"
+    expect_written_back(m, ada, revision: 1)
+  })
+}
+
+test "a client that's been moved names its version in every write, even once it's moved back" {
+  with_trio(Trio { a, a_id, m, m_id, b } => {
+    (ada, al) = (create(b, paused_ada), `{"name":"Al"}`)
+    _ = repin(m_id, "2026-02-01")
+    for refused in [
+      post(m, al),
+      m.post("/records/customer", `{"version":null,"fields":` + al + "}"),
+      post(m, `{"name":7}`),
+      m.delete(ada),
+    ] {
+      expect outcome(refused) == "409 version_required"
+    }
+
+    expect m.put("{ada}0", with_fields(al)).status() == 404
+    expect refusal(m.put(ada, `{"id":"0","fields":{}}`)) == "400 bad_request id"
+    expect outcome(m.put(ada, `{"revision":2,"fields":{}}`)) == "409 version_required"
+    added = m.post("/records/customer", in_version("2026-02-01", al))
+    expect added.status() == 201
+    expect m.delete("/records/customer/{added.text_at("id")}?version=2026-02-01").status() == 204
+
+    _ = repin(m_id, "2026-01-01")
+    _ = repin(a_id, "2026-01-01")
+    kill()
+    start([])
+    expect outcome(post(m, al)) == "409 version_required"
+    expect post(a, al).status() == 201 and post(b, al).status() == 201
+  })
+}
+
 // Each of `with_two_versions`' dates, and what it calls a customer's name.
 const name_by_date: List<(Text, Text)> = [("2026-01-01", "name"), ("2026-02-01", "full_name")]
 
