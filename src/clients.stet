@@ -69,11 +69,14 @@ fn repin(designer: Designer, request: Request, id: Str, new: NewPin) -> Response
     var client = error.found(state.clients.get(id))
     check_published(state, new.version)
 
-    // The replies that are kept for the client's retries are in the version that it's leaving.
-    if client.pinned_to != new.version { tx.withhold_stored_responses(id) }
+    if client.pinned_to != new.version {
+      // The replies that are kept for the client's retries are in the version that it's leaving.
+      tx.withhold_stored_responses(id)
+      client.pinned_to = new.version
+      client.moves += 1
+      state.clients.put(id, client)
+    }
 
-    client.pinned_to = new.version
-    state.clients.put(id, client)
     http.json_of(200, reply(id, client))
   })
 }

@@ -90,9 +90,11 @@ fn decoded(view: View, seen: Contents, fields: Tree) -> Contents {
   }
 }
 
-// Returns whether a write names the version that its caller is pinned to, or names none.
-spec fn names_no_other_version(state: State, caller_id: Str, version: Date?) -> Bool {
-  version is none or version == state.clients.row(caller_id)?.pinned_to
+// Returns whether a write can only be meant for the version that its caller is pinned to. Either it
+// names that one, or it names none and the caller has never had another.
+spec fn is_in_own_version(state: State, caller_id: Str, version: Date?) -> Bool {
+  state.clients.row(caller_id) is some(client)
+    and if version is some(date) { date == client.pinned_to } else { client.moves == 0 }
 }
 
 // A client may be moved while its write is on the way, and a name may mean another field there.
@@ -123,13 +125,13 @@ fn add_record(
 ) -> RecordReply {
   claim if succeeds and (old state).is_valid() { was_saved(old state, state, kind, id) }
 
-  // A valid record is accepted, unless it names another version, is too large, or has a text that's
-  // too long for the caller's own version.
+  // A valid record is accepted, unless it may be in another version, is too large, or has a text
+  // that's too long for the caller's own version.
   claim every view: View {
     every contents: Contents {
       if (old state).is_valid()
           and is_view_for(old state, caller_id, kind, view)
-          and names_no_other_version(old state, caller_id, new.version)
+          and is_in_own_version(old state, caller_id, new.version)
           and is_valid_as(view.shape, new.fields, contents)
           and keeps_limits(view.shape, seen: [], contents)
           and is_small(contents, view.shown_defaults())
@@ -169,8 +171,8 @@ fn add_record(
     }
   }
 
-  // A record that names another version is refused, and nothing is stored.
-  claim if not names_no_other_version(old state, caller_id, new.version) {
+  // A record that may be in another version is refused, and nothing is stored.
+  claim if not is_in_own_version(old state, caller_id, new.version) {
     fails and identical(state, old state)
   }
 
@@ -201,10 +203,11 @@ spec fn was_saved(before: State, after: State, kind: Str, id: Str) -> Bool {
 // A reply can be sent back whole. Its other members then say what the edit was based on.
 data Edit is Json { id: Text?, version: Date?, revision: Int?, fields: Tree }
 
-// Returns whether each member that's sent beside `fields` is as a read would give it now.
+// Returns whether each member that's sent beside `fields` is as a read would give it now, and none
+// that's needed is left out.
 spec fn Edit.is_current(self, state: State, caller_id: Str, kind: Str, id: Str) -> Bool {
   (@id is none or @id == some(id))
-    and names_no_other_version(state, caller_id, @version)
+    and is_in_own_version(state, caller_id, @version)
     and (@revision is none or @revision == state.records.row((kind, id))?.revision)
 }
 
@@ -265,7 +268,7 @@ fn edit_record(edit state: State, caller_id: Str, kind: Str, id: Str, sent: Edit
     }
   }
 
-  // An edit that's based on an earlier revision or another version is refused.
+  // An edit that's based on an earlier revision, or may be in another version, is refused.
   claim if succeeds { sent.is_current(old state, caller_id, kind, id) }
 
   view = view_for(state, caller_id, kind)
@@ -347,8 +350,11 @@ fn delete_record(edit state: State, caller_id: Str, kind: Str, id: Str) {
   claim state.records.differs_only_at(old state.records, (kind, id))
   claim if succeeds { state.records.row((kind, id)) is none }
 
-  // A record is deleted if the caller's version can show all of it, and only then.
-  claim if (old state).is_valid() {
+  // A delete that may be in another version is refused.
+  claim if succeeds { is_in_own_version(old state, caller_id, none) }
+
+  // Otherwise, a record is deleted if the caller's version can show all of it, and only then.
+  claim if (old state).is_valid() and is_in_own_version(old state, caller_id, none) {
     succeeds
       == ((old state).records.row((kind, id)) is some(was)
         and may_replace(old state, caller_id, kind, was, none))

@@ -13,7 +13,14 @@ pub data Version { published_at: Moment, changes: List<Change> }
 
 pub type ClientName = Text where 1 <= it.char_count() <= 200
 
-pub data Client { name: ClientName, key_hash: Text, pinned_to: Date, joined_at: Moment }
+pub data Client {
+  name: ClientName,
+  key_hash: Text,
+  pinned_to: Date,
+  joined_at: Moment,
+  moves: Size = 0,  // how many times its pin has changed
+}
+
 pub data ClientIndexes { key_hash: store.Index<Text>, pinned_to: store.Index<Date> }
 
 ClientIndexes is store.Indexes<Text, Client> {
@@ -207,6 +214,16 @@ pub State is saved_state.Stored {
       clients.all_new_values(before.clients, it => it.pinned_to, date => versions.has(date))
     kept_pins = tx.keeps_rule("a client is pinned to a published version", pins_exist)
     proved require kept_pins
+
+    counts_moves = clients.all_changes(before.clients, (_, old_client, new_client) => {
+      now = new_client else return true
+      was = old_client else return now.moves == 0
+      if now.pinned_to == was.pinned_to { now.moves == was.moves } else { now.moves > was.moves }
+    })
+
+    kept_moves =
+      tx.keeps_rule("a client's moves rise when its pin changes, and only then", counts_moves)
+    proved require kept_moves
 
     counts_edits = records.all_changes(before.records, ((kind, _), old_record, new_record) => {
       (some(was), some(now)) = (old_record, new_record) else return true

@@ -22,7 +22,7 @@ fn allows(change: fn(edit State), role: Int = designer_role) -> Bool {
   var before = State {}
   before.versions.insert(june(1), version)
   before.versions.insert(june(10), version)
-  before.clients.insert("ann", Client { ..client_on(june(10)), key_hash: "01" })
+  before.clients.insert("ann", Client { ..client_on(june(10)), key_hash: "01", moves: 1 })
   before.shapes.insert(("k", june(10)), just_count)
   before.shapes.insert(("s", june(10)), Shape { fields: [status] })
   before.shapes.insert(("r", june(10)), Shape { fields: [Field { ..status, is_retired: true }] })
@@ -62,8 +62,17 @@ test "only a designer adds, moves or removes a client" {
   role = each(0, designer_role)
   is_designer = role == designer_role
   expect allows(state => state.clients.insert("c", client_on(june(10))), role) == is_designer
-  expect allows(state => state.clients.put("ann", client_on(june(1))), role) == is_designer
+  expect allows(state => state.clients.put("ann", Client { ..client_on(june(1)), moves: 2 }), role)
+    == is_designer
   expect allows(state => state.clients.remove("ann"), role) == is_designer
+}
+
+test "a client's moves rise when its pin changes, and only then" {
+  (day, moves) = (each(1, 10), each(0, 1, 2))
+  client = Client { ..client_on(june(day)), moves }
+  expect allows(state => state.clients.put("ann", client))
+    == (moves == if day == 10 { 1 } else { 2 })
+  expect allows(state => state.clients.insert("c", client)) == (moves == 0)
 }
 
 const status = Field {
