@@ -28,6 +28,7 @@
 13. I can't add a record by sending a text that's longer than my version allows.
 14. A limit never binds a client whose version is older than it.
 15. A text is never cut short to fit.
+16. Once I've been moved, none of my writes is carried out unless it names the version that I'm pinned to.
 
 ## Other rules
 - All clients share all records. Designers can't read or write them without a client's key.
@@ -63,10 +64,9 @@
   `contact.emails[1]`. A 400 for a body that can't be read has a path from the top of the body, if any.
 - A write that changes nothing keeps its revision. One without `revision` overwrites what the caller
   can see, even if someone has just changed it.
-- A new record or an edit may name its `version`, and null names none. Any date but the caller's pinned
-  one gets 409 `wrong_version`, whatever is in `fields`. Before that come the 400 for a body that
-  can't be read or has the wrong `id`, and the 404 for a kind that the caller's version lacks or a
-  record that isn't there.
+- A `version` of null names none. 409 `wrong_version` and `version_required` come whatever is in
+  `fields`. Before them come the 400 for a body that can't be read or has the wrong `id`, and the 404
+  for a kind that the caller's version lacks or a record that isn't there.
 - A write that repeats an `idempotency-key` within a day isn't done again, and gets the first reply.
   It gets 409 `already_done` instead if the client has been moved since, or the reply had a key in it
   or was too large to keep.

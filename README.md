@@ -56,13 +56,13 @@ api $dana GET /versions
 | `GET /versions/:date` | That version's changes, and every kind's fields in it |
 | `GET /versions/:date/clients` | The clients that are pinned to it |
 | `POST /clients` | Adds `{name}`, pinned to the newest version unless `version` names another. Its `key` is shown once |
-| `PUT /clients/:id/version` | Moves a client to `{version}` |
+| `PUT /clients/:id/version` | Moves a client to `{version}`. From then on, each of its writes has to name its version |
 | `DELETE /clients/:id` | Removes a client, and ends its key |
 
 | For clients | |
 |-|-|
 | `GET /shapes` | The caller's version, and every kind's fields in it |
-| `POST /records/:kind` | Adds `{fields}`. If `version` is sent and isn't the caller's, it gets 409 |
+| `POST /records/:kind` | Adds `{version, fields}` |
 | `GET /records/:kind` | Lists the records |
 | `GET /records/:kind/:id` | `{id, version, revision, fields}` |
 | `PUT /records/:kind/:id` | Replaces the `fields` that the caller can see. If `version` or `revision` is sent and is out of date, it gets 409, so send back the whole reply |
@@ -73,12 +73,18 @@ A page of large records ends early. If a version's kinds take over 4 MiB to desc
 and `GET /versions/:date` have a `next` too, which is sent back in the same way.
 A write may have an `idempotency-key` header, so that it's safe to retry. `GET /healthz` is public.
 
-**Send `version` with every new record and edit,** as in `{"version": "2026-01-01", "fields": {…}}`.
-It's optional, but a designer may move you to another version while a write is on its way. A write
-that names its version then gets 409 `wrong_version`, and nothing is stored. One that doesn't is read
-in the version that you were moved to. If two fields have swapped names there, it succeeds, and their
-values are stored swapped. A retry under the `idempotency-key` of a write that was done before the
-move gets 409 `already_done`, so don't send that record again.
+**Clients: name your `version` in every write,** as in `{"version": "2026-01-01", "fields": {…}}`, or
+`?version=2026-01-01` for a delete. A write that names any date but the one you're pinned to gets 409
+`wrong_version`. You may leave it out until a designer first moves you to another date. From then on, a
+new record, edit or delete without it gets 409 `version_required`, even after a restart or a move back.
+Neither refusal changes anything. After a move, read a record again before you edit it. A retry under
+the `idempotency-key` of a write that was done before the move gets 409 `already_done`, so don't send
+that record again.
+
+**Designers: check that a client names its version before you move it.** If it doesn't, all of its
+writes are refused from then on, and moving it back won't undo that. Pinning a client to the date that
+it's on isn't a move. A client in the data of a build from before `version_required` counts as never
+moved, until its next move.
 
 | A change's `op` | Its members, besides `kind` | An older client sees |
 |-|-|-|
@@ -103,8 +109,8 @@ field a longer text gets 422. **You may still read a longer one,** since another
 can put it there. An edit can send that field back as it is, but if it changes the field, every item
 that it sends has to fit.
 
-A build from before `limit_length` refuses the shapes that this one saves, so keep a backup if you may
-need to go back.
+An earlier build may refuse the shapes and clients that this one saves, so keep a backup if you may need
+to go back.
 
 ## How it works
 
@@ -134,6 +140,7 @@ The numbers are those of the rules in NOTES.md. A version's *shape* for a kind i
 - (7) Each shape keeps the fields, types and choices of those before it. No field lists a choice twice,
   and no two paths overlap, unless one is a retired field's. A retired field never changes or comes back.
 - A record's revision rises when it changes, and only then.
+- (16) A client counts as moved once its pin has changed, and only then, and that's never undone.
 
 **Proved of the functions that read, add, edit and delete one record** (src/records.stet), from the
 parsed JSON to the stored row and back:
@@ -147,12 +154,13 @@ parsed JSON to the stored row and back:
   that's its exact value, and for a text, it's all of it. A `number` is rounded to a double.
 - (13) A new record with a text that's over the limit in the caller's version is refused, and nothing is
   stored. An edit that sends one is refused too, unless it sends that field just as the caller is shown it.
-- (9) A new record or an edit that names any version but the caller's is refused.
+- (9, 16) A new record, an edit or a delete that names any version but the caller's is refused. So is
+  one that names none, if its caller has been moved.
 - An edit stores just what NOTES.md says: a field that's sent back unchanged is left alone, and in any
   other, each newer choice that's kept goes where its stand-in was sent.
 - In a new record, a field that the caller's version has retired holds the default that it was retired
   with, and a newer field holds the one that it was added with.
-- A valid record is accepted, unless it names another version or is too large. So is a valid edit,
+- A valid record is accepted, unless it's refused for its version or is too large. So is a valid edit,
   unless it's out of date, makes the record too large, or gets one of NOTES.md's two 409s for hidden
   list items or newer choices. So is a delete that NOTES.md allows.
 - (14) The only `max_length` that a text has to meet is the one in the caller's own version.
@@ -186,8 +194,8 @@ parsed JSON to the stored row and back:
   for a path (`Field.is_at`).
 
 **Checked at run time:** that a `number`'s stored text reads back as itself, on each write of one. The
-round trips above rest on that check. The store also tests each change against rule 5, the rule about
-revisions, and that its records fit and its shapes widen.
+round trips above rest on that check. The store also tests each change against rule 5, the rules about
+revisions and moves, and that its records fit and its shapes widen.
 
 **Only tested:**
 - That each handler passes its caller, path and body to those functions, and sends what they return.
@@ -195,7 +203,7 @@ revisions, and that its records fit and its shapes widen.
   a refusal into an HTTP error.
 - That different spellings of a `number` round to the same double, and that a huge exponent or a long
   run of digits is answered promptly.
-- That a write that names another version gets 409 `wrong_version`, even if its fields are invalid.
+- Which 409 a write gets for its version, and that it gets that even if its fields are invalid.
 - Which field and item are named when a text is too long, and the limit that the message gives.
 - That a valid change is accepted, and that `rename`, `nest` and `make_list` refuse a field that isn't
   there.

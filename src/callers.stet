@@ -1,11 +1,10 @@
 // Who may call the service. Designers have tokens from a setting, and they issue keys to clients.
 import codec
 import error
-import time { Date }
 import server/auth
 import server/config
 import server/http
-import ./state { database, State }
+import ./state { database, Client, State }
 
 const client_role = 0
 pub const designer_role = 1
@@ -24,8 +23,7 @@ pub fn sign_in(designers: config.Tokens, request: http.SignInRequest) -> auth.Si
   })
 }
 
-// Returns the date of the version that a caller is pinned to. A designer has none, and is refused.
-pub fn pinned_date(state: State, caller_id: Str) -> Date {
-  client = state.clients.get(caller_id) else fail error.forbidden("this needs a client's key")
-  client.pinned_to
+// Returns the client who's calling. A designer isn't one, and is refused.
+pub fn calling_client(state: State, caller_id: Str) -> Client {
+  state.clients.get(caller_id) else fail error.forbidden("this needs a client's key")
 }

@@ -6,7 +6,7 @@ import time { Date }
 import server/auth
 import server/http { Request, Response }
 import server/verbs { Verbs }
-import ./callers { Caller, Designer, pinned_date }
+import ./callers { Caller, Designer, calling_client }
 import ./changes { FieldReply }
 import ./paging { KindQuery, PageQuery }
 import ./state { database, Client, ClientName, State }
@@ -93,7 +93,7 @@ data OwnShapes is Json { version: Date, kinds: Map<Text, List<FieldReply>>, next
 
 fn own_shapes(caller: Caller, request: Request, wanted: KindQuery) -> OwnShapes {
   database.read(request, state => {
-    version = pinned_date(state, caller.id)
+    version = calling_client(state, caller.id).pinned_to
     page = versions.describe_kinds(state, version, wanted.from)
     OwnShapes { version, kinds: page.kinds, next: page.next }
   })

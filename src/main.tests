@@ -1142,9 +1142,14 @@ test "any write that names a version is read in that one, or refused whatever it
       }
     }
 
-    // One that names no version is read in the caller's own.
-    for body in [in_version(pin, ada), with_fields(ada)] {
-      expect saved_ada(bo, write_person(ann, is_new, add_blank_person(bo), body))
+    expect saved_ada(bo, write_person(ann, is_new, add_blank_person(bo), in_version(pin, ada)))
+
+    // One that names no version is read in the caller's own, if that's the only one it has had.
+    unnamed = write_person(ann, is_new, add_blank_person(bo), with_fields(ada))
+    if pin == "2026-01-01" {
+      expect saved_ada(bo, unnamed)
+    } else {
+      expect outcome(unnamed) == "409 version_required"
     }
   })
 }
@@ -1221,6 +1226,30 @@ test "an edit that crosses a move can't erase what its client hadn't been shown"
   })
 }
 
+test "a write that names no version erases nothing, if its client is moved at the same time" {
+  is_delete = each(false, true)
+  with_trio(Trio { m, m_id, b, .. } => {
+    ada = create(b, paused_ada)
+    (before, seen) = (b.get(ada).body, with_fields(m.get(ada).json_at("fields")))
+    replies = simulate(only: [], () => tasks.map_index(2, i => {
+      if i == 0 {
+        repin(m_id, "2026-02-01")
+      } else if is_delete {
+        m.delete(ada)
+      } else {
+        m.put(ada, seen)
+      }
+    }))
+
+    expect replies[0].status() == 200 and b.get(ada).body == before
+    if replies[1].status() == 200 {
+      expect not is_delete and replies[1].text_at("version") == "2026-01-01"
+    } else if outcome(replies[1]) != "409 version_required" {
+      expect is_delete and outcome(replies[1]) == "409 would_erase"
+    }
+  })
+}
+
 test "a client that's been moved names its version in every write, even once it's moved back" {
   with_trio(Trio { a, a_id, m, m_id, b } => {
     (ada, al) = (create(b, paused_ada), `{"name":"Al"}`)
@@ -1269,7 +1298,7 @@ test "through any moves and retries, a client is answered in the version it has 
     var rng = random.new(seed), pin = 1, writes = List<Sent>()
     for _ in 0..6 {
       (date, name) = name_by_date[pin]
-      body = with_fields(json.object().put(name, "Ada {writes.size}").finish())
+      body = in_version(date, json.object().put(name, "Ada {writes.size}").finish())
       var write = pick(edit rng, [
         Sent { method: "POST", path: "/records/customer", body, reply: none },
         Sent { method: "PUT", path, body, reply: none },

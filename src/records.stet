@@ -4,12 +4,12 @@ import json { Json, Tree }
 import time { Date }
 import server/http { Created, Request, Response }
 import server/verbs { Verbs }
-import ./callers { Caller, pinned_date }
+import ./callers { Caller, calling_client }
 import ./meaning { is_valid_as, keeps_limits, means }
 import ./paging { PageQuery }
 import ./shape { Shape }
 import ./sight { appears_as, is_sound, is_view_for, may_replace, reads_as }
-import ./state { database, Record, State }
+import ./state { database, Client, Record, State }
 import ./values { Contents, is_small }
 import ./view { View }
 import ./wire
@@ -36,7 +36,7 @@ fn view_for(state: State, caller_id: Str, kind: Str) -> View {
     }
   }
 
-  date = pinned_date(state, caller_id)
+  date = calling_client(state, caller_id).pinned_to
   shape = state.shape_on(kind, date)
     else fail error.new(404, "your version has no such kind of record", code: "unknown_kind")
   View(date, shape, newest: state.newest_shape(kind) else panic("a kind is never removed"))
@@ -97,9 +97,17 @@ spec fn is_in_own_version(state: State, caller_id: Str, version: Date?) -> Bool 
     and if version is some(date) { date == client.pinned_to } else { client.moves == 0 }
 }
 
-// A client may be moved while its write is on the way, and a name may mean another field there.
-fn check_version(sent: Date?, pinned_to: Date) {
-  if sent is some(date) and date != pinned_to {
+// A client may be moved after it reads, or while its write is on the way. In its new version, a
+// name may mean another field, and a field that it never saw would be erased by being left out.
+fn check_version(sent: Date?, client: Client) {
+  if sent is none and client.moves > 0 {
+    fail error.conflict(
+      "you've been moved to another version, so name yours in each write",
+      code: "version_required",
+    )
+  }
+
+  if sent is some(date) and date != client.pinned_to {
     fail error.conflict(
       "you're pinned to another version, so write in the one that GET /shapes gives",
       code: "wrong_version",
@@ -177,7 +185,7 @@ fn add_record(
   }
 
   view = view_for(state, caller_id, kind)
-  check_version(new.version, view.date)
+  check_version(new.version, calling_client(state, caller_id))
 
   record = Record { revision: 1, contents: view.complete(decoded(view, seen: [], new.fields)) }
   values.check_size(record.contents, view.newest.defaults())
@@ -211,12 +219,12 @@ spec fn Edit.is_current(self, state: State, caller_id: Str, kind: Str, id: Str) 
     and (@revision is none or @revision == state.records.row((kind, id))?.revision)
 }
 
-fn Edit.check_basis(self, id: Str, date: Date, revision: Int) {
+fn Edit.check_basis(self, id: Str, client: Client, revision: Int) {
   if @id is some(sent) and sent != id {
     fail error.with_field(error.bad_request("must be the one in the path"), "id")
   }
 
-  check_version(@version, date)
+  check_version(@version, client)
 
   if @revision is some(sent) and sent != revision {
     fail error.conflict("the record has changed since you read it", code: "stale_revision")
@@ -273,7 +281,7 @@ fn edit_record(edit state: State, caller_id: Str, kind: Str, id: Str, sent: Edit
 
   view = view_for(state, caller_id, kind)
   var record = error.found(state.records.get((kind, id)))
-  sent.check_basis(id, view.date, record.revision)
+  sent.check_basis(id, calling_client(state, caller_id), record.revision)
 
   contents = edited(view, record.contents, sent.fields)
   if not view.newest.holds_same(contents, record.contents) {
@@ -339,22 +347,26 @@ fn edited(view: View, stored: Contents, fields: Tree) -> Contents {
   merged
 }
 
-fn delete(caller: Caller, request: Request, kind: Str, id: Str) -> Response {
+// An empty value is refused, since a delete that was meant to name something would go unchecked.
+data DeleteQuery { version: Date? }
+DeleteQuery is http.Query { null_is_none = false }
+
+fn delete(caller: Caller, request: Request, kind: Str, id: Str, sent: DeleteQuery) -> Response {
   database.write(request, caller, (state, tx) => {
-    delete_record(edit state, tx.user_id, kind, id)
+    delete_record(edit state, tx.user_id, kind, id, sent)
     http.empty(204)
   })
 }
 
-fn delete_record(edit state: State, caller_id: Str, kind: Str, id: Str) {
+fn delete_record(edit state: State, caller_id: Str, kind: Str, id: Str, sent: DeleteQuery) {
   claim state.records.differs_only_at(old state.records, (kind, id))
   claim if succeeds { state.records.row((kind, id)) is none }
 
   // A delete that may be in another version is refused.
-  claim if succeeds { is_in_own_version(old state, caller_id, none) }
+  claim if succeeds { is_in_own_version(old state, caller_id, sent.version) }
 
   // Otherwise, a record is deleted if the caller's version can show all of it, and only then.
-  claim if (old state).is_valid() and is_in_own_version(old state, caller_id, none) {
+  claim if (old state).is_valid() and is_in_own_version(old state, caller_id, sent.version) {
     succeeds
       == ((old state).records.row((kind, id)) is some(was)
         and may_replace(old state, caller_id, kind, was, none))
@@ -362,6 +374,8 @@ fn delete_record(edit state: State, caller_id: Str, kind: Str, id: Str) {
 
   view = view_for(state, caller_id, kind)
   record = error.found(state.records.get((kind, id)))
+  check_version(sent.version, calling_client(state, caller_id))
+
   if not view.can_delete(record.contents) {
     fail error.conflict("the record has data that your version can't show", code: "would_erase")
   }
