@@ -1279,6 +1279,21 @@ test "a client that's been moved names its version in every write, even once it'
   })
 }
 
+test "a delete that names an earlier revision leaves a later edit alone" {
+  with_trio(Trio { a, b, .. } => {
+    ada = create(b, paused_ada)
+    expect put_changed(b, ada, "Ada", "Ann").int_at("revision") == 2
+
+    expect outcome(b.delete("{ada}?revision=1")) == "409 stale_revision"
+    expect outcome(b.delete("{ada}?version=2026-01-01&revision=1")) == "409 wrong_version"
+    expect refusal(b.delete("{ada}?revision=x")) == "400 bad_request revision"
+    expect outcome(a.delete("{ada}?revision=1")) == "409 stale_revision"
+    expect outcome(a.delete("{ada}?revision=2")) == "409 would_erase"
+    expect b.delete("{ada}?version=2026-02-01&revision=2").status() == 204
+    expect b.delete("{ada}?version=2026-02-01&revision=2").status() == 404
+  })
+}
+
 // Each of `with_two_versions`' dates, and what it calls a customer's name.
 const name_by_date: List<(Text, Text)> = [("2026-01-01", "name"), ("2026-02-01", "full_name")]
 
