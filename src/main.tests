@@ -1294,6 +1294,50 @@ test "a delete that names an earlier revision leaves a later edit alone" {
   })
 }
 
+test "a version and a revision mean the same in a delete as in an edit" {
+  with_trio(Trio { m, m_id, b, .. } => {
+    _ = repin(m_id, "2026-02-01")
+    for client in [m, b] {
+      for version in ["", "2026-01-01", "2026-02-01", "soon"] {
+        for revision in ["", "-1", "0", "1", "2", "3", "2.0", "2.5", "2e0", "9".repeat(20)] {
+          path = create(b, paused_ada)
+          saved = put_changed(b, path, "Ada", "Ann")
+          var members = "", query = ""
+          if version != "" {
+            members += `"version":"` + version + `",`
+            query += "version={version}&"
+          }
+
+          if revision != "" {
+            members += `"revision":` + revision + ","
+            query += "revision={revision}"
+          }
+
+          edited = client.put(path, "\{" + members + `"fields":` + saved.json_at("fields") + "}")
+          deleted = client.delete("{path}?{query}")
+          if edited.status() == 200 {
+            expect deleted.status() == 204 and b.get(path).status() == 404
+          } else {
+            expect outcome(deleted) == outcome(edited) and b.get(path).body == saved.body
+          }
+        }
+      }
+    }
+  })
+}
+
+test "when an edit and a delete name one revision at once, only one succeeds" {
+  with_trio(Trio { a, b, .. } => {
+    path = create(a, `{"name":"Ada"}`)
+    edit_body = b.get(path).body.replace("Ada", "Ann")
+    statuses = simulate(only: [], () => tasks.map_index(2, i => {
+      (if i == 0 { b.put(path, edit_body) } else { a.delete("{path}?revision=1") }).status()
+    }))
+
+    expect statuses == if b.get(path).status() == 200 { [200, 409] } else { [404, 204] }
+  })
+}
+
 // Each of `with_two_versions`' dates, and what it calls a customer's name.
 const name_by_date: List<(Text, Text)> = [("2026-01-01", "name"), ("2026-02-01", "full_name")]
 

@@ -208,6 +208,11 @@ spec fn was_saved(before: State, after: State, kind: Str, id: Str) -> Bool {
     }
 }
 
+// Returns whether a write names the revision that its record has now, or names none.
+spec fn names_no_other_revision(state: State, kind: Str, id: Str, revision: Int?) -> Bool {
+  revision is none or revision == state.records.row((kind, id))?.revision
+}
+
 // A reply can be sent back whole. Its other members then say what the edit was based on.
 data Edit is Json { id: Text?, version: Date?, revision: Int?, fields: Tree }
 
@@ -216,7 +221,7 @@ data Edit is Json { id: Text?, version: Date?, revision: Int?, fields: Tree }
 spec fn Edit.is_current(self, state: State, caller_id: Str, kind: Str, id: Str) -> Bool {
   (@id is none or @id == some(id))
     and is_in_own_version(state, caller_id, @version)
-    and (@revision is none or @revision == state.records.row((kind, id))?.revision)
+    and names_no_other_revision(state, kind, id, @revision)
 }
 
 fn Edit.check_basis(self, id: Str, client: Client, revision: Int) {
@@ -348,8 +353,13 @@ fn edited(view: View, stored: Contents, fields: Tree) -> Contents {
 }
 
 // An empty value is refused, since a delete that was meant to name something would go unchecked.
-data DeleteQuery { version: Date? }
+data DeleteQuery { version: Date?, revision: Int? }
 DeleteQuery is http.Query { null_is_none = false }
+
+spec fn DeleteQuery.is_current(self, state: State, caller_id: Str, kind: Str, id: Str) -> Bool {
+  is_in_own_version(state, caller_id, @version)
+    and names_no_other_revision(state, kind, id, @revision)
+}
 
 fn delete(caller: Caller, request: Request, kind: Str, id: Str, sent: DeleteQuery) -> Response {
   database.write(request, caller, (state, tx) => {
@@ -360,13 +370,13 @@ fn delete(caller: Caller, request: Request, kind: Str, id: Str, sent: DeleteQuer
 
 fn delete_record(edit state: State, caller_id: Str, kind: Str, id: Str, sent: DeleteQuery) {
   claim state.records.differs_only_at(old state.records, (kind, id))
-  claim if succeeds { state.records.row((kind, id)) is none }
+  claim if succeeds { state.records.row((kind, id)) is none } else { identical(state, old state) }
 
-  // A delete that may be in another version is refused.
-  claim if succeeds { is_in_own_version(old state, caller_id, sent.version) }
+  // A delete that names another revision, or may be in another version, is refused.
+  claim if succeeds { sent.is_current(old state, caller_id, kind, id) }
 
   // Otherwise, a record is deleted if the caller's version can show all of it, and only then.
-  claim if (old state).is_valid() and is_in_own_version(old state, caller_id, sent.version) {
+  claim if (old state).is_valid() and sent.is_current(old state, caller_id, kind, id) {
     succeeds
       == ((old state).records.row((kind, id)) is some(was)
         and may_replace(old state, caller_id, kind, was, none))
