@@ -29,6 +29,7 @@
 14. A limit never binds a client whose version is older than it.
 15. A text is never cut short to fit.
 16. Once I've been moved, none of my writes is carried out unless it names the version that I'm pinned to.
+17. A delete that names a revision never deletes any other.
 
 ## Other rules
 - All clients share all records. Designers can't read or write them without a client's key.
@@ -62,8 +63,10 @@
 - My edit leaves alone the fields that my version lacks, even if I clear the group that they're in.
 - An error reports the first fault found. For a record, its `field` is a path inside `fields`, as in
   `contact.emails[1]`. A 400 for a body that can't be read has a path from the top of the body, if any.
-- A write that changes nothing keeps its revision. One without `revision` overwrites what the caller
-  can see, even if someone has just changed it.
+- A write that changes nothing keeps its revision. One without `revision` overwrites or deletes what
+  the caller can see, even if someone has just changed it.
+- In a delete's query, a `version` or a `revision` that's empty or is sent twice gets 400. Other names
+  are ignored.
 - A `version` of null names none. 409 `wrong_version` and `version_required` come whatever is in
   `fields`. Before them come the 400 for a body that can't be read or has the wrong `id`, and the 404
   for a kind that the caller's version lacks or a record that isn't there.

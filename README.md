@@ -66,12 +66,16 @@ api $dana GET /versions
 | `GET /records/:kind` | Lists the records |
 | `GET /records/:kind/:id` | `{id, version, revision, fields}` |
 | `PUT /records/:kind/:id` | Replaces the `fields` that the caller can see. If `version` or `revision` is sent and is out of date, it gets 409, so send back the whole reply |
-| `DELETE /records/:kind/:id` | Deletes the record, unless that would erase data that the caller can't see |
+| `DELETE /records/:kind/:id` | Deletes the record, unless that would erase data that the caller can't see. Its query may name a `version`, a `revision` or both, which mean what they do in an edit |
 
 A list of records or clients takes `?limit=` (1 to 100) and `?from=`, which is the last page's `next`.
 A page of large records ends early. If a version's kinds take over 4 MiB to describe, `GET /shapes`
 and `GET /versions/:date` have a `next` too, which is sent back in the same way.
 A write may have an `idempotency-key` header, so that it's safe to retry. `GET /healthz` is public.
+
+**A delete's body is ignored,** so put what it's based on in its query, as in
+`?version=2026-01-01&revision=2`. Its refusals come in this order: 400 for a query that can't be read,
+404, and then the 409s `version_required` or `wrong_version`, `stale_revision` and `would_erase`.
 
 **Clients: name your `version` in every write,** as in `{"version": "2026-01-01", "fields": {…}}`, or
 `?version=2026-01-01` for a delete. A write that names any date but the one you're pinned to gets 409
@@ -156,6 +160,8 @@ parsed JSON to the stored row and back:
   stored. An edit that sends one is refused too, unless it sends that field just as the caller is shown it.
 - (9, 16) A new record, an edit or a delete that names any version but the caller's is refused. So is
   one that names none, if its caller has been moved.
+- (17) An edit or a delete that names any revision but the record's is refused. A delete that's refused
+  changes nothing.
 - An edit stores just what NOTES.md says: a field that's sent back unchanged is left alone, and in any
   other, each newer choice that's kept goes where its stand-in was sent.
 - In a new record, a field that the caller's version has retired holds the default that it was retired
@@ -198,12 +204,13 @@ round trips above rest on that check. The store also tests each change against r
 revisions and moves, and that its records fit and its shapes widen.
 
 **Only tested:**
-- That each handler passes its caller, path and body to those functions, and sends what they return.
+- That each handler passes its caller, path, query and body to those functions, and sends what they return.
 - Parsing and printing JSON text, rounding a number, that a reply fits in a request's body, and turning
   a refusal into an HTTP error.
 - That different spellings of a `number` round to the same double, and that a huge exponent or a long
   run of digits is answered promptly.
-- Which 409 a write gets for its version, and that it gets that even if its fields are invalid.
+- Which 409 a write gets for its version, and that it gets that even if its fields are invalid. Also
+  the order of a delete's refusals, and reading its query.
 - Which field and item are named when a text is too long, and the limit that the message gives.
 - That a valid change is accepted, and that `rename`, `nest` and `make_list` refuse a field that isn't
   there.

@@ -1326,6 +1326,22 @@ test "a version and a revision mean the same in a delete as in an edit" {
   })
 }
 
+test "a delete's query is read before its record is looked for, and its body never is" {
+  with_trio(Trio { b, .. } => {
+    ada = create(b, paused_ada)
+    for path in [ada[..], "{ada}0", "/records/order/0"] {
+      for query in [
+        "revision=", "revision=1.00", "revision=1&revision=2", "version=", "version=1",
+      ] {
+        expect refusal(b.delete("{path}?{query}")) == "400 bad_request {query.cut('=').0}"
+      }
+    }
+
+    expect b.delete("{ada}0?version=2026-01-01&revision=2").status() == 404
+    expect b.call("DELETE", ada, `{"version":"2026-01-01","revision":2}`).status() == 204
+  })
+}
+
 test "when an edit and a delete name one revision at once, only one succeeds" {
   with_trio(Trio { a, b, .. } => {
     path = create(a, `{"name":"Ada"}`)

@@ -213,6 +213,12 @@ spec fn names_no_other_revision(state: State, kind: Str, id: Str, revision: Int?
   revision is none or revision == state.records.row((kind, id))?.revision
 }
 
+fn check_revision(sent: Int?, current: Int) {
+  if sent is some(revision) and revision != current {
+    fail error.conflict("the record has changed since you read it", code: "stale_revision")
+  }
+}
+
 // A reply can be sent back whole. Its other members then say what the edit was based on.
 data Edit is Json { id: Text?, version: Date?, revision: Int?, fields: Tree }
 
@@ -230,10 +236,7 @@ fn Edit.check_basis(self, id: Str, client: Client, revision: Int) {
   }
 
   check_version(@version, client)
-
-  if @revision is some(sent) and sent != revision {
-    fail error.conflict("the record has changed since you read it", code: "stale_revision")
-  }
+  check_revision(@revision, revision)
 }
 
 fn update(caller: Caller, request: Request, kind: Str, id: Str, sent: Edit) -> Response {
@@ -352,13 +355,24 @@ fn edited(view: View, stored: Contents, fields: Tree) -> Contents {
   merged
 }
 
+// A revision in a query, which may end in ".0" as one in an edit may.
+data QueryRevision { number: Int }
+
+QueryRevision is Shown, FromText {
+  misfit = "must be an integer"
+  fn text(self) -> Text { "{@number}" }
+  fn read(text: Str) -> QueryRevision? {
+    QueryRevision { number: try text.trim_suffix(".0").to_int() }
+  }
+}
+
 // An empty value is refused, since a delete that was meant to name something would go unchecked.
-data DeleteQuery { version: Date?, revision: Int? }
+data DeleteQuery { version: Date?, revision: QueryRevision? }
 DeleteQuery is http.Query { null_is_none = false }
 
 spec fn DeleteQuery.is_current(self, state: State, caller_id: Str, kind: Str, id: Str) -> Bool {
   is_in_own_version(state, caller_id, @version)
-    and names_no_other_revision(state, kind, id, @revision)
+    and names_no_other_revision(state, kind, id, @revision?.number)
 }
 
 fn delete(caller: Caller, request: Request, kind: Str, id: Str, sent: DeleteQuery) -> Response {
@@ -385,6 +399,7 @@ fn delete_record(edit state: State, caller_id: Str, kind: Str, id: Str, sent: De
   view = view_for(state, caller_id, kind)
   record = error.found(state.records.get((kind, id)))
   check_version(sent.version, calling_client(state, caller_id))
+  check_revision(sent.revision?.number, record.revision)
 
   if not view.can_delete(record.contents) {
     fail error.conflict("the record has data that your version can't show", code: "would_erase")
