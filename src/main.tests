@@ -1354,6 +1354,33 @@ test "when an edit and a delete name one revision at once, only one succeeds" {
   })
 }
 
+fn put_tags(client: TestClient, path: Str, tags: Str) -> Reply {
+  client.put(path, with_fields(`{"tags":` + tags + "}"))
+}
+
+test "someone else's long item doesn't block edits to its list, but can't be copied or brought back" {
+  with_trio(Trio { a, b, .. } => {
+    path = create(a, `{"tags":["gold","vip"]}`)
+    for tags in [`["gold","vip","new"]`, `["vip","gold"]`, `["gold"]`] {
+      expect put_tags(b, path, tags).status() == 200 and a.get(path).json_at("fields.tags") == tags
+    }
+
+    expect refusal(put_tags(b, path, `["gold","gold"]`)) == "422 invalid_field tags[1]"
+    expect refusal(put_tags(b, path, `["blue","gold"]`)) == "422 invalid_field tags[0]"
+    expect put_tags(b, path, `["vip"]`).status() == 200
+    expect refusal(put_tags(b, path, `["vip","gold"]`)) == "422 invalid_field tags[1]"
+  })
+}
+
+test "a refusal gives its limit in the singular or the plural" {
+  with_trio(Trio { b, .. } => {
+    (initial, tags) = (post(b, `{"initial":"Bo"}`), post(b, `{"tags":["gold"]}`))
+    expect initial.status() == 422 and tags.status() == 422
+    expect initial.text_at("message") == "initial: must be at most 1 character"
+    expect tags.text_at("message") == "tags[0]: must be at most 3 characters"
+  })
+}
+
 // Each of `with_two_versions`' dates, and what it calls a customer's name.
 const name_by_date: List<(Text, Text)> = [("2026-01-01", "name"), ("2026-02-01", "full_name")]
 
