@@ -1717,14 +1717,14 @@ fn World.edit_field(edit self, version: Size, field: FieldSpec) {
   var sent = model.carry_back(@record, since)
   newest_path = model.path_after(since, field.field)
   merged = model.merged(@record[newest_path].items, sent[field.field], items)
-  is_changed = sent[field.field].items != items
+  shown = copy sent[field.field].items
   sent[field.field].items = items
-  too_long = model.first_too_long(@steps[..version], field.field, sent[field.field])
+  too_long = model.first_too_long(@steps[..version], field.field, sent[field.field], shown)
 
   reply = client.put(@path, with_fields(model.to_json(sent)))
   if field.required and items.is_empty() {
     expect refusal(reply) == "422 invalid_field {field.field}"
-  } else if is_changed and too_long is some(named) {
+  } else if too_long is some(named) {
     expect refusal(reply) == "422 invalid_field {named}"
   } else if merged is some(now) {
     @record[newest_path].items = now

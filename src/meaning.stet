@@ -29,12 +29,20 @@ pub spec fn is_within_limit(field: Field, items: [Value]) -> Bool {
   }
 }
 
-// Returns whether each field that's sent is within its limit, or is just as the client has `seen`
-// it. Nothing has been seen of a new record.
-pub spec fn keeps_limits(shape: Shape, seen: Contents, sent: Contents) -> Bool {
-  sent.size == shape.fields.size and every at, field in shape.fields {
-    is_within_limit(field, sent[at]) or (at < seen.size and sent[at] == seen[at])
+// Returns whether `after` has no text that's over the field's limit more times than `before` does.
+pub spec fn adds_no_long_text(field: Field, before: [Value], after: [Value]) -> Bool {
+  every item in after {
+    if item is :text(text) and field.max_length is some(limit) and text.char_count() > limit {
+      after.count(it => it == item) <= before.count(it => it == item)
+    }
   }
+}
+
+// Returns whether each text that's sent over its limit is one that the client has `seen` in that
+// field, at least as many times. Nothing has been seen of a new record.
+pub spec fn keeps_limits(shape: Shape, seen: Contents, sent: Contents) -> Bool {
+  sent.size == shape.fields.size
+    and every at, field in shape.fields { adds_no_long_text(field, seen.get(at) else [], sent[at]) }
 }
 
 // Follows a dotted path through nested objects.

@@ -130,9 +130,18 @@ fn is_too_long(steps: [Step], path: Str, item: Str) -> Bool {
 }
 
 // Returns what an error calls the cell's first item that's too long after `steps`, if there is one.
-pub fn first_too_long(steps: [Step], path: Str, cell: Cell) -> Text? {
-  at = try cell.items.find_where(item => is_too_long(steps, path, item))
-  if cell.is_list { "{path}[{at}]" } else { path }
+// Each item that an edit's client is `shown` lets one copy of itself through.
+pub fn first_too_long(steps: [Step], path: Str, cell: Cell, shown: [Text] = []) -> Text? {
+  var unused = copy shown
+  for at, item in cell.items {
+    if unused.find(item) is some(position) {
+      _ = unused.remove(position)
+    } else if is_too_long(steps, path, item) {
+      return if cell.is_list { "{path}[{at}]" } else { path }
+    }
+  }
+
+  none
 }
 
 // Returns the record with an empty text in place of each one that's too long after `steps`.

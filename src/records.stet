@@ -261,8 +261,8 @@ fn edit_record(edit state: State, caller_id: Str, kind: Str, id: Str, sent: Edit
       and appears_as(state, caller_id, kind, id, result.fields)
   }
 
-  // What's stored is the merge of what the JSON says, and that erases nothing. Each field that it
-  // changes is within the caller's limit.
+  // What's stored is the merge of what the JSON says, and that erases nothing. It has no text
+  // over the caller's limit, but those that the caller was shown.
   claim if succeeds and (old state).is_valid() {
     (old state).records.row((kind, id)) is some(was)
       and state.records.row((kind, id)) is some(now)
@@ -270,6 +270,16 @@ fn edit_record(edit state: State, caller_id: Str, kind: Str, id: Str, sent: Edit
       and any view: View {
         is_view_for(old state, caller_id, kind, view)
           and is_edit(view, was.contents, sent.fields, now.contents)
+      }
+  }
+
+  // An edit never adds a text that's over the caller's limit to a field, nor another copy of one.
+  claim if succeeds and (old state).is_valid() {
+    (old state).records.row((kind, id)) is some(was)
+      and state.records.row((kind, id)) is some(now)
+      and any view: View {
+        is_view_for(old state, caller_id, kind, view)
+          and view.adds_no_long_text(was.contents, now.contents)
       }
   }
 
@@ -332,6 +342,7 @@ fn edited(view: View, stored: Contents, fields: Tree) -> Contents {
     is_edit(view, stored, fields, result) and view.loses_nothing(stored, result)
   }
 
+  claim if succeeds and is_sound(view, stored) { view.adds_no_long_text(stored, result) }
   claim if is_sound(view, stored) and reads_as(view, stored, fields) {
     succeeds and view.newest.holds_same(result, stored)
   }

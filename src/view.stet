@@ -5,7 +5,7 @@
 // fields that the version lacks.
 import time { Date }
 import ./lens { Erasure, Lens, has_choices_below, is_shown, loses_nothing }
-import ./meaning { is_within_limit }
+import ./meaning { keeps_limits }
 import ./shape { Shape }
 import ./values { Contents, Defaults, Value, counted, is_small, text_size }
 
@@ -100,11 +100,18 @@ pub spec fn View.would_erase(self, stored: Contents, sent: Contents) -> Bool {
   }
 }
 
-// Returns whether each field that an edit changes is within this version's own limit.
+// Returns whether an edit is within this version's own limits, but for texts that it's shown.
 pub spec fn View.edits_within_limits(self, stored: Contents, sent: Contents) -> Bool {
-  sent.size == @shape.fields.size and every at, own in @shape.fields {
-    is_within_limit(own, sent[at])
-      or is_shown(own, @newest.fields[at], @newest.held(stored, at), sent[at])
+  every seen: Contents {
+    if @shows(stored, seen) { keeps_limits(@shape, seen, sent) }
+  }
+}
+
+// Returns whether no field has gained a text that's over this version's limit, or another copy of
+// one. That counts the items that this version can't see.
+pub spec fn View.adds_no_long_text(self, stored: Contents, after: Contents) -> Bool {
+  every at, own in @shape.fields {
+    meaning.adds_no_long_text(own, @newest.held(stored, at), @newest.held(after, at))
   }
 }
 

@@ -3,7 +3,7 @@
 import error
 import json { Tree }
 import ./meaning {
-  found_at, has_known_names, is_valid_as, is_within_limit, keeps_limits, means, means_items,
+  adds_no_long_text, found_at, has_known_names, is_valid_as, keeps_limits, means, means_items,
   means_value, mentions,
 }
 import ./shape { Field, MaxLength, Shape, are_apart, has_distinct_names }
@@ -280,14 +280,14 @@ proof fn step_down(field: Field, prefix: Str, group: Tree, name: Str, inner: Str
 // may have put a longer text there, and what a client reads it must be able to write back.
 pub fn decode_field(field: Field, seen: [Value], sent: Tree) -> List<Value> {
   claim if succeeds { field.can_hold(result) and means_items(field, sent, result) }
-  claim if succeeds { is_within_limit(field, result) or result == seen }
+  claim if succeeds { adds_no_long_text(field, seen, result) }
   claim if fails Invalid { path, .. } { path == field.path }
   claim every meant: List<Value> {
     if has_distinct_names(field.choices)
         and field.can_hold(meant)
         and meant.size <= 2_000
         and means_items(field, sent, meant)
-        and (is_within_limit(field, meant) or meant == seen) {
+        and adds_no_long_text(field, seen, meant) {
       succeeds and result == meant
     }
   }

@@ -169,6 +169,36 @@ test "a list's limit is for each item" {
   expect echo(fields, `{"tags":["ab","cde","fgh"]}`) == "tags[1]: must be at most 2 characters"
 }
 
+// Returns every list of up to three texts, of which two are over a limit of 2.
+fn short_lists() -> List<List<Text>> {
+  var lists: List<List<Text>> = [[]]
+  for at in 0..13 {
+    for text in ["ok", "long", "other"] { lists.push(lists[at] + [Text(text)]) }
+  }
+
+  lists
+}
+
+test "whatever a list was shown as and is sent as, the item that's refused is the model's" {
+  field = Field { ..optional("tags", :text), is_list: true, max_length: 2 }
+  for seen in short_lists() {
+    for sent in short_lists() {
+      cell = model.Cell { is_list: true, items: sent.map(text => json.quote(text)) }
+      shown = seen.map(text => json.quote(text))
+      var refused: Text? = none
+      _ = decode_field(
+        field,
+        seen.map(text => Value.text(text)),
+        cell.tree(),
+      ) catch Invalid(invalid) {
+        refused = error.field_of(invalid.to_error())
+      }
+
+      expect refused == model.first_too_long([:limited("tags", 2)], "tags", cell, shown)
+    }
+  }
+}
+
 test "a text that's over its limit is named, even if it makes the record too large" {
   fields = [Field { ..optional("x", :text), max_length: 100_000 }]
   expect echo(fields, `{"x":"` + "😀".repeat(100_001) + `"}`)
