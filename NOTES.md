@@ -1,11 +1,7 @@
 # Notes
 
 ## Open questions
-- How much may an edit keep of a text that's over its version's `max_length`? Another version or a
-  default can put one in a record, and refusing it on the way back would break rules 1 and 10. So a field
-  that's sent back just as the caller is shown it isn't held to its limit, even if other fields are
-  edited. Any change to a list holds all of its items to the limit, including those that were there.
-  Should those be let through too?
+None.
 
 ## Rules that must always hold
 1. If I read a record and write back the same values, in any version, the stored record is identical,
@@ -30,6 +26,7 @@
 15. A text is never cut short to fit.
 16. Once I've been moved, none of my writes is carried out unless it names the version that I'm pinned to.
 17. A delete that names a revision never deletes any other.
+18. My edit never adds a text that's over my limit to a field, nor another copy of one.
 
 ## Other rules
 - All clients share all records. Designers can't read or write them without a client's key.
@@ -53,7 +50,8 @@
   `limit_length` sets it. It follows its field through later changes, until another replaces it, and a
   field that takes a retired one's path starts with none.
 - A new record with a text over my version's limit gets 422 `invalid_field`, even if that text also makes
-  the record too large. So does an edit, unless it leaves that field as I'm shown it now. A longer text
+  the record too large. So does an edit that has such a text more times than I'm shown it now in that
+  field. Going from the start of a list, the error names the first long item beyond those. A longer text
   that's already stored is shown whole, and doesn't block my delete.
 - The default that a field is retired with must be within its limit at that change. The one that it was
   added with needn't be within a later limit.

@@ -110,8 +110,8 @@ version has retired never does.
 
 A `max_length` is listed in its field's shape, and in a list it's for each item. A write that gives the
 field a longer text gets 422. **You may still read a longer one,** since another version or a default
-can put it there. An edit can send that field back as it is, but if it changes the field, every item
-that it sends has to fit.
+can put it there. An edit can keep such a text, in any place in its list, and up to as many times as
+you're shown it now in that field.
 
 An earlier build may refuse the shapes and clients that this one saves, so keep a backup if you may need
 to go back.
@@ -157,7 +157,10 @@ parsed JSON to the stored row and back:
 - (4, 8, 15) An accepted write reads back as it was sent, and its reply says the same. For an integer,
   that's its exact value, and for a text, it's all of it. A `number` is rounded to a double.
 - (13) A new record with a text that's over the limit in the caller's version is refused, and nothing is
-  stored. An edit that sends one is refused too, unless it sends that field just as the caller is shown it.
+  stored. An edit that sends one is refused too, if it sends it more times than the caller is shown it in
+  that field.
+- (18) No field of an edited record gains a text that's over the caller's limit, or another copy of one,
+  even counting the items that the caller can't see.
 - (9, 16) A new record, an edit or a delete that names any version but the caller's is refused. So is
   one that names none, if its caller has been moved.
 - (17) An edit or a delete that names any revision but the record's is refused. A delete that's refused
@@ -169,7 +172,8 @@ parsed JSON to the stored row and back:
 - A valid record is accepted, unless it's refused for its version or is too large. So is a valid edit,
   unless it's out of date, makes the record too large, or gets one of NOTES.md's two 409s for hidden
   list items or newer choices. So is a delete that NOTES.md allows.
-- (14) The only `max_length` that a text has to meet is the one in the caller's own version.
+- (14) The only `max_length` that a text has to meet is the one in the caller's own version. An edit
+  isn't refused for the length of texts that it was shown, whatever else it does to their list.
 
 **Also proved:**
 - A record's JSON in a reply can be read back in as the same values, and whatever is read in has the

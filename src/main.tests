@@ -763,7 +763,7 @@ test "a longer text that's already there can be written back, but not changed or
   })
 }
 
-test "a list that's changed is held to the limit, apart from the items that its client can't see" {
+test "an edit can keep a long item that its client is shown, but not copy one that it can't see" {
   with_first_client(_ => {
     _ = publish("2026-02-01", [limit("email", 3)])
     single = join("bo")
@@ -777,8 +777,9 @@ test "a list that's changed is held to the limit, apart from the items that its 
     expect refusal(put_changed(single, path, "first@x", "second@x")) == "422 invalid_field email"
     expect put_changed(single, path, "first@x", "a@x").status() == 200
     expect strict.get(path).json_at("fields.email") == `["a@x","second@x"]`
-    expect refusal(put_changed(strict, path, "a@x", "b@x")) == "422 invalid_field email[1]"
-    expect put_changed(strict, path, "second@x", "b@x").json_at("fields.email") == `["a@x","b@x"]`
+    expect put_changed(strict, path, "a@x", "c@x").json_at("fields.email") == `["c@x","second@x"]`
+    expect refusal(put_changed(strict, path, "c@x", "second@x")) == "422 invalid_field email[1]"
+    expect put_changed(strict, path, "second@x", "b@x").json_at("fields.email") == `["c@x","b@x"]`
   })
 }
 

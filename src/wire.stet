@@ -37,6 +37,7 @@ fn Fault.message(self) -> error.Sentence {
     :not_choice => "must be one of the choices that your version has"
     :not_integer => "must be an integer from -9007199254740991 to 9007199254740991"
     :not_number => "must be a number that fits in a double"
+    :too_long(1) => "must be at most 1 character"
     :too_long(limit) => "must be at most {limit} characters"
   }
 }
@@ -276,8 +277,8 @@ proof fn step_down(field: Field, prefix: Str, group: Tree, name: Str, inner: Str
       and (field.path.bytes == prefix.bytes + name.bytes or field.path.starts_with(inner)))
 }
 
-// A field that's sent back as it was `seen` isn't held to its limit. Another version or a default
-// may have put a longer text there, and what a client reads it must be able to write back.
+// A text that's over the limit is let through as many times as it was `seen`. Another version or a
+// default may have put it there, and that mustn't stop a client from editing around it.
 pub fn decode_field(field: Field, seen: [Value], sent: Tree) -> List<Value> {
   claim if succeeds { field.can_hold(result) and means_items(field, sent, result) }
   claim if succeeds { adds_no_long_text(field, seen, result) }
@@ -293,14 +294,40 @@ pub fn decode_field(field: Field, seen: [Value], sent: Tree) -> List<Value> {
   }
 
   items = decode_items(field, sent)
-  if field.max_length is some(limit)
-      and items != seen
-      and items.find_where(item => item is :text(text) and text.char_count() > limit) is some(at) {
+  if field.max_length is some(limit) and first_added_long(limit, seen, items) is some(at) {
     item = if field.is_list { some(at) } else { none }
     fail Invalid { path: field.path, fault: :too_long(limit), item }
   }
 
   items
+}
+
+// Returns the position of the first text that's over the limit, beyond those that were `seen`.
+fn first_added_long(limit: MaxLength, seen: [Value], items: [Value]) -> Size? {
+  claim every field: Field {
+    if field.max_length == some(limit) { (result is none) == adds_no_long_text(field, seen, items) }
+  }
+
+  if items == seen { return none }  // This only saves time.
+
+  for at, item in items {
+    invariant every earlier in items[..at] {
+      if earlier is :text(text) and text.char_count() > limit {
+        items[..at].count(it => it == earlier) <= seen.count(it => it == earlier)
+      }
+    }
+
+    if item is :text(text)
+        and text.char_count() > limit
+        and items[..at].count(it => it == item) >= seen.count(it => it == item) {
+      proof count_join(items[..at], items[at..], it => it == item)
+      prove items[..at] + items[at..] == items
+      prove items[at..].count(it => it == item) >= 1
+      return at
+    }
+  }
+
+  none
 }
 
 fn decode_items(field: Field, sent: Tree) -> List<Value> {

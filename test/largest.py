@@ -215,6 +215,12 @@ def send_longest_texts():
     for text in ["é" * 100_001, "x" * (MAX_BODY - 100)]:
         assert post(422, {"f0": text})["message"] == "f0: must be at most 100000 characters"
 
+    # Each item is over the limit, and differs from the others only at its end.
+    items = [f"{i:04}".rjust(131, "\x01") for i in range(2000)]
+    path = f"/records/texts/{call(201, 'POST', '/records/texts', old, {'fields': {'f1': items}})['id']}"
+    assert call(200, "PUT", path, new, {"fields": {"f1": items[::-1]}})["fields"]["f1"] == items[::-1]
+    assert call(422, "PUT", path, new, {"fields": {"f1": items[:-1] + items[:1]}})["field"] == "f1[1999]"
+
 
 server = start()
 try:
