@@ -1,50 +1,10 @@
 #!/usr/bin/env python3
 """Sends the largest shapes, records and bodies through the built server, and kills it once."""
-import http.client
 import json
-import os
-import subprocess
-import time
 
-TOKEN = "a-token-for-this-script-only"
+from service import TOKEN, call, publish, send, start
+
 MAX_BODY = 4 << 20
-
-
-def send(method, path, key, body=None):
-    connection = http.client.HTTPConnection("127.0.0.1", int(os.environ["PORT"]), timeout=60)
-    if body is not None and not isinstance(body, str):
-        body = json.dumps(body)
-    headers = {"authorization": f"Bearer {key}", "content-type": "application/json"}
-    connection.request(method, path, body, headers)
-    reply = connection.getresponse()
-    return reply.status, reply.read()
-
-
-def call(status, method, path, key, body=None):
-    began = time.monotonic()
-    got, reply = send(method, path, key, body)
-    print(f"{method} {path[:30]}: {got}, {len(reply)} bytes, {time.monotonic() - began:.3f} s")
-    assert got == status, reply[:300]
-    return json.loads(reply) if reply else None
-
-
-def start():
-    settings = {**os.environ, "DATA": "data", "DESIGNER_TOKENS": f"dana:{TOKEN}"}
-    server = subprocess.Popen([os.environ["PROGRAM"]], env=settings)
-    for _ in range(300):
-        try:
-            send("GET", "/healthz", TOKEN)
-            return server
-        except OSError:
-            time.sleep(0.1)
-    server.kill()
-    raise SystemExit("the server didn't start")
-
-
-def publish(date, changes):
-    """Returns the key of a client who's pinned to the new version."""
-    call(201, "POST", "/versions", TOKEN, {"date": date, "changes": changes})
-    return call(201, "POST", "/clients", TOKEN, {"name": date})["key"]
 
 
 def long_choice(number):
