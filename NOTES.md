@@ -92,5 +92,5 @@ None.
   field and to retire it counts twice.
 - A record holds up to 2,000 values and 256 KiB of text, counting what the caller can't see, such as
   retired fields. A field that holds just one of its defaults doesn't count, whoever put that there.
-- Clients have no quota, since designers admit each one. The replies that are kept for retries can take
-  half of the server's memory for a day.
+- A client's only quota is README.md's limit on idempotency keys, which each designer has too. The
+  replies that are kept for retries can take half of the server's memory for a day.

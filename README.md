@@ -71,7 +71,12 @@ api $dana GET /versions
 A list of records or clients takes `?limit=` (1 to 100) and `?from=`, which is the last page's `next`.
 A page of large records ends early. If a version's kinds take over 4 MiB to describe, `GET /shapes`
 and `GET /versions/:date` have a `next` too, which is sent back in the same way.
-A write may have an `idempotency-key` header, so that it's safe to retry. `GET /healthz` is public.
+`GET /healthz` is public.
+
+A write may have an `idempotency-key` header, so that it's safe to retry for a day. **Each client can use
+1,000,000 keys in a day,** memory permitting. Past that, a write with a new key gets 429 `too_many`,
+with a `retry-after`, while retries and writes with no key still work. If the server's memory runs
+short first, it gets 507.
 
 **A delete's body is ignored,** so put what it's based on in its query, as in
 `?version=2026-01-01&revision=2`. Its refusals come in this order: 400 for a query that can't be read,

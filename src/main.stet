@@ -26,10 +26,11 @@ fn main() {
   port = settings.port("PORT") else 8080
   designers = config.tokens_from_env("DESIGNER_TOKENS")
   http_config = http.Config { staff_role: callers.designer_role }
+  store_options = saved_state.Options { max_idempotency_keys_per_caller: 1_000_000 }
 
   // Check the settings first, since opening the data may upgrade it, and that can't be undone.
   http_config.validate(host)
-  with saved_state.Store = database.open() {
+  with saved_state.Store = database.open(store_options) {
     cores.each(config.core_count(port), _ => {
       http.serve(
         host,

@@ -4,8 +4,6 @@ import json
 import os
 import subprocess
 import time
-from concurrent.futures import ThreadPoolExecutor
-from contextlib import closing
 
 TOKEN = "a-token-for-this-script-only"
 
@@ -14,16 +12,24 @@ def connect():
     return http.client.HTTPConnection("127.0.0.1", int(os.environ["PORT"]), timeout=60)
 
 
-def send(method, path, key, body=None, idempotency_key=None, connection=None):
-    connection = connection or connect()
+def request(connection, method, path, key, body=None, idempotency_key=None):
     if body is not None and not isinstance(body, str):
         body = json.dumps(body)
     headers = {"authorization": f"Bearer {key}", "content-type": "application/json"}
     if idempotency_key is not None:
         headers["idempotency-key"] = idempotency_key
     connection.request(method, path, body, headers)
+
+
+def answer(connection):
     reply = connection.getresponse()
     return reply.status, reply.read()
+
+
+def send(method, path, key, body=None):
+    connection = connect()
+    request(connection, method, path, key, body)
+    return answer(connection)
 
 
 def call(status, method, path, key, body=None):
@@ -56,20 +62,25 @@ def publish(date, changes):
 ADD_CUSTOMER = {"op": "add_kind", "kind": "customer", "fields": [{"field": "name", "type": "text"}]}
 
 
-def add_customer(key, number, version=None, connection=None):
-    """Adds a record under the idempotency key `number`, or repeats that request."""
+def request_customer(connection, key, number, version=None):
+    """Asks for a new record under the idempotency key `number`, or repeats that request."""
     body = {"version": version, "fields": {"name": f"customer {number}"}}
-    return send("POST", "/records/customer", key, body, str(number), connection)
+    request(connection, "POST", "/records/customer", key, body, str(number))
+
+
+def add_customer(key, number, version=None, connection=None):
+    connection = connection or connect()
+    request_customer(connection, key, number, version)
+    return answer(connection)
 
 
 def import_customers(key, numbers):
-    """Adds a record under each of those keys, 16 at a time, and expects 201 for each."""
-
-    def add_all(part):
-        with closing(connect()) as connection:
-            for number in part:
-                status, reply = add_customer(key, number, connection=connection)
-                assert status == 201, (number, status, reply)
-
-    with ThreadPoolExecutor(16) as pool:
-        list(pool.map(add_all, [numbers[first::16] for first in range(16)]))
+    """Adds a record under each of those keys, 64 at a time, and expects 201 for each."""
+    connections = [connect() for _ in range(64)]
+    for at in range(0, len(numbers), len(connections)):
+        batch = list(zip(connections, numbers[at : at + len(connections)]))
+        for connection, number in batch:
+            request_customer(connection, key, number)
+        for connection, number in batch:
+            status, reply = answer(connection)
+            assert status == 201, (number, status, reply)
