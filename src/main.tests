@@ -4,7 +4,7 @@ import random { Rng }
 import tasks
 import server/access_test { Customer }
 import server/request_search
-import server/scenarios { Reply, TestClient, anonymous, as_user, kill, start }
+import server/scenarios { Reply, TestClient, anonymous, as_user, kill, move_clock, start }
 import server/two_worlds
 import ./changes { FieldReply, FieldSpec }
 import ./model { Cell, Flat, Step }
@@ -1379,6 +1379,23 @@ test "a refusal gives its limit in the singular or the plural" {
     expect initial.status() == 422 and tags.status() == 422
     expect initial.text_at("message") == "initial: must be at most 1 character"
     expect tags.text_at("message") == "tags[0]: must be at most 3 characters"
+  })
+}
+
+test "a write that's made just after a move keeps its reply, until the next move" {
+  with_trio(Trio { m, m_id, b, .. } => {
+    expect post(m.with_header("idempotency-key", "earlier"), "\{}").status() == 201
+    move_clock(-30s)  // The store's time then stands still, so the rest is in one millisecond.
+    expect post(b.with_header("idempotency-key", "once"), "\{}").status() == 201
+    _ = repin(m_id, "2026-02-01")
+
+    (retrying, body) = (m.with_header("idempotency-key", "once"), in_version("2026-02-01", "\{}"))
+    first = retrying.post("/records/customer", body)
+    again = retrying.post("/records/customer", body)
+    expect first.status() == 201 and again.status() == 201 and again.body == first.body
+
+    _ = repin(m_id, "2026-01-01")
+    expect outcome(retrying.post("/records/customer", body)) == "409 already_done"
   })
 }
 
