@@ -1403,30 +1403,42 @@ test "a write that's made just after a move keeps its reply, until the next move
 const name_by_date: List<(Text, Text)> = [("2026-01-01", "name"), ("2026-02-01", "full_name")]
 
 // A write that a client may send again, and the reply that it got, until the client is moved.
-data Sent { method: Text, path: Text, body: Text, reply: Text? }
+data Sent { method: Text, path: Text, body: Text, reply: Reply? }
 
 fn Sent.send(self, client: TestClient, key: Int) -> Reply {
-  retrying = client.with_header("idempotency-key", "{key}")
-  if @method == "PUT" { retrying.put(@path, @body) } else { retrying.post(@path, @body) }
+  client.with_header("idempotency-key", "{key}").call(@method, @path, @body)
 }
 
+fn header_names(reply: Reply) -> List<Text> {
+  reply.header_text.lines().map(line => Text(line.cut(':').0)).sorted()
+}
+
+// The clock may be set back, by so little that the store's time stands still, or by more.
 test "through any moves and retries, a client is answered in the version it has now" (seed: u32) {
   with_two_versions(() => {
     joined = add_client("ann")
     (ann, bo) = (signed_in(joined), join("bo"))
     path = create(bo, `{"full_name":"Ada"}`)
     var rng = random.new(seed), pin = 1, writes = List<Sent>()
-    for _ in 0..6 {
+    for round in 0..6 {
       (date, name) = name_by_date[pin]
       body = in_version(date, json.object().put(name, "Ada {writes.size}").finish())
+      spare = create(bo.with_header("idempotency-key", "{round}"), `{"full_name":"Bob"}`)
+      move_clock(pick(edit rng, [0s, -5s, -10m, 10m]))
       var write = pick(edit rng, [
         Sent { method: "POST", path: "/records/customer", body, reply: none },
         Sent { method: "PUT", path, body, reply: none },
+        Sent { method: "DELETE", path: "{spare}?version={date}", body: "", reply: none },
       ])
 
       first = write.send(ann, key: writes.size)
-      expect first.text_at("version") == date
-      write.reply = first.body
+      expect if write.method == "DELETE" {
+        first.status() == 204
+      } else {
+        first.text_at("version") == date
+      }
+
+      write.reply = first
       writes.push(write)
 
       // A move to the version that it already has changes nothing.
@@ -1437,17 +1449,42 @@ test "through any moves and retries, a client is answered in the version it has 
       }
 
       pin = target
+      if rng.below(6) == 0 {
+        kill()
+        start([])
+      }
+
       stored = bo.get("/records/customer").body
       for key, earlier in writes {
         again = earlier.send(ann, key)
+        expect again.header("x-already-done") == "1"
         if earlier.reply is some(reply) {
-          expect again.body == reply and again.text_at("version") == name_by_date[pin].0
+          expect again.status() == reply.status() and again.body == reply.body
+          expect earlier.method == "DELETE" or again.text_at("version") == name_by_date[pin].0
+          expect header_names(again) == (header_names(reply) + ["x-already-done"]).sorted()
         } else {
-          expect again.status() == 409 and again.text_at("error") == "already_done"
+          expect outcome(again) == "409 already_done"
         }
       }
 
       expect bo.get("/records/customer").body == stored
+    }
+  })
+}
+
+test "a write and its retry are done once, if their client is moved at the same time" {
+  with_trio(Trio { m, m_id, b, .. } => {
+    expect post(m.with_header("idempotency-key", "earlier"), "\{}").status() == 201
+    move_clock(-30s)
+    (retrying, body) = (m.with_header("idempotency-key", "once"), in_version("2026-02-01", "\{}"))
+    replies = simulate(only: [], () => tasks.map_index(3, i => {
+      if i == 0 { repin(m_id, "2026-02-01") } else { retrying.post("/records/customer", body) }
+    }))
+
+    last = retrying.post("/records/customer", body)
+    expect last.status() == 201 and b.get("/records/customer").int_at("records.size") == 2
+    for reply in replies[1..] {
+      expect reply.body == last.body or outcome(reply) == "409 wrong_version"
     }
   })
 }
