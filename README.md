@@ -129,6 +129,7 @@ as holding its default. A retired field keeps its position, and gives up its pat
 
 src/changes.stet works out each version's shape. src/wire.stet reads and writes JSON in the caller's
 shape, and src/view.stet and src/lens.stet carry values between that and what's stored.
+src/retries.stet withholds a kept reply from a client that's been moved since.
 The claims are written in the terms of src/meaning.stet, which says what a record's JSON means, and
 src/sight.stet, which says what a client should see of the stored rows.
 
@@ -224,7 +225,8 @@ revisions and moves, and that its records fit and its shapes widen.
 - That a valid change is accepted, and that `rename`, `nest` and `make_list` refuse a field that isn't
   there.
 - The limits on a kind's fields, choices and defaults.
-- That a retry isn't done again, or answered in a version that its client has left.
+- That a retry isn't done again, and gets its first reply unless its client has been moved since,
+  whatever the clock does. Also the limit on idempotency keys.
 - Lists of records, though each item is written by the same proved code as a read. Also `GET /shapes`,
   that the report has every date and its count of clients, and the rest of what designers are sent.
 - Signing in, who may read what, crashes and races.
@@ -234,4 +236,5 @@ records, of every type and through any version, as fields come and go and limits
 each version with a model that replays the changes one at a time, and writes the record back with its
 numbers spelled in other ways. Another checks that publishing a version makes no difference to what an
 older client is sent, and a third calls every route in every role. test/largest.py sends the largest
-inputs through the built server.
+inputs through the built server, and the other scripts there send it 100,001 idempotency keys, and
+retries straight after moves. slow/all_keys.py, which is run by hand, uses all 1,000,000 keys.

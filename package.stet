@@ -8,3 +8,5 @@ limits src/main.stet
   may edit ($DATA or data) including $MORE_DATA
   // A change that skipped the proofs could leave rows that State.is_valid rules out.
   nobody may use saved_state.Tx.skip_proof
+  // A client's writes go through src/retries, so that none is answered in a version that it has left.
+  only src/clients, src/retries, src/versions may use saved_state.Database.write

@@ -65,13 +65,11 @@ fn list_pinned(_: Designer, request: Request, date: Date, wanted: PageQuery) -> 
 data NewPin is Json { version: Date }
 
 fn repin(designer: Designer, request: Request, id: Str, new: NewPin) -> Response {
-  database.write(request, designer, (state, tx) => {
+  database.write(request, designer, (state, _) => {
     var client = error.found(state.clients.get(id))
     check_published(state, new.version)
 
     if client.pinned_to != new.version {
-      // The replies that are kept for the client's retries are in the version that it's leaving.
-      tx.withhold_stored_responses(id)
       client.pinned_to = new.version
       client.moves += 1
       state.clients.put(id, client)

@@ -1472,6 +1472,24 @@ test "through any moves and retries, a client is answered in the version it has 
   })
 }
 
+test "what's kept for a retry doesn't show in a client's replies" {
+  with_trio(Trio { m, m_id, .. } => {
+    (retrying, joining) =
+      (m.with_header("idempotency-key", "once"), designer().with_header("idempotency-key", "once"))
+    (added, joined) = (post(retrying, "\{}"), joining.post("/clients", `{"name":"c"}`))
+    expect header_names(added) == header_names(joined)
+      and added.header("content-type") == "application/json"
+    expect header_names(m.delete(create(m, "\{}")))
+      == header_names(designer().delete("/clients/{joined.text_at("id")}"))
+
+    // The library itself withholds the second, which had a key in it.
+    _ = repin(m_id, "2026-02-01")
+    (moved, secret) = (post(retrying, "\{}"), joining.post("/clients", `{"name":"c"}`))
+    expect outcome(moved) == "409 already_done" and moved.body == secret.body
+    expect header_names(moved) == header_names(secret)
+  })
+}
+
 test "a write and its retry are done once, if their client is moved at the same time" {
   with_trio(Trio { m, m_id, b, .. } => {
     expect post(m.with_header("idempotency-key", "earlier"), "\{}").status() == 201

@@ -7,6 +7,7 @@ import server/verbs { Verbs }
 import ./callers { Caller, calling_client }
 import ./meaning { is_valid_as, keeps_limits, means }
 import ./paging { PageQuery }
+import ./retries
 import ./shape { Shape }
 import ./sight { appears_as, is_sound, is_view_for, may_replace, reads_as }
 import ./state { database, Client, Record, State }
@@ -118,7 +119,7 @@ fn check_version(sent: Date?, client: Client) {
 data NewRecord is Json { version: Date?, fields: Tree }
 
 fn create(caller: Caller, request: Request, kind: Str, new: NewRecord) -> Response {
-  database.write(request, caller, (state, tx) => {
+  retries.write(request, caller, (state, tx) => {
     id = tx.new_id()
     Created(add_record(edit state, tx.user_id, kind, id, new)).respond()
   })
@@ -240,7 +241,7 @@ fn Edit.check_basis(self, id: Str, client: Client, revision: Int) {
 }
 
 fn update(caller: Caller, request: Request, kind: Str, id: Str, sent: Edit) -> Response {
-  database.write(request, caller, (state, tx) => {
+  retries.write(request, caller, (state, tx) => {
     http.json_of(200, edit_record(edit state, tx.user_id, kind, id, sent))
   })
 }
@@ -387,7 +388,7 @@ spec fn DeleteQuery.is_current(self, state: State, caller_id: Str, kind: Str, id
 }
 
 fn delete(caller: Caller, request: Request, kind: Str, id: Str, sent: DeleteQuery) -> Response {
-  database.write(request, caller, (state, tx) => {
+  retries.write(request, caller, (state, tx) => {
     delete_record(edit state, tx.user_id, kind, id, sent)
     http.empty(204)
   })
