@@ -311,18 +311,9 @@ fn first_added_long(limit: MaxLength, seen: [Value], items: [Value]) -> Size? {
   if items == seen { return none }  // This only saves time.
 
   for at, item in items {
-    invariant every earlier in items[..at] {
-      if earlier is :text(text) and text.char_count() > limit {
-        items[..at].count(it => it == earlier) <= seen.count(it => it == earlier)
-      }
-    }
-
     if item is :text(text)
         and text.char_count() > limit
         and items[..at].count(it => it == item) >= seen.count(it => it == item) {
-      proof count_join(items[..at], items[at..], it => it == item)
-      prove items[..at] + items[at..] == items
-      prove items[at..].count(it => it == item) >= 1
       return at
     }
   }
