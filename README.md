@@ -179,7 +179,7 @@ parsed JSON to the stored row and back:
   unless it's out of date, makes the record too large, or gets one of NOTES.md's two 409s for hidden
   list items or newer choices. So is a delete that NOTES.md allows.
 - (14) The only `max_length` that a text has to meet is the one in the caller's own version. An edit
-  isn't refused for the length of texts that it was shown, whatever else it does to their list.
+  isn't refused for keeping the longer ones that it was shown, even if it changes the rest of their list.
 
 **Also proved:**
 - A record's JSON in a reply can be read back in as the same values, and whatever is read in has the
@@ -214,7 +214,8 @@ round trips above rest on that check. The store also tests each change against r
 revisions and moves, and that its records fit and its shapes widen.
 
 **Only tested:**
-- That each handler passes its caller, path, query and body to those functions, and sends what they return.
+- That each handler passes its caller, path, query and body to those functions, and sends what they
+  return.
 - Parsing and printing JSON text, rounding a number, that a reply fits in a request's body, and turning
   a refusal into an HTTP error.
 - That different spellings of a `number` round to the same double, and that a huge exponent or a long

@@ -262,8 +262,8 @@ fn edit_record(edit state: State, caller_id: Str, kind: Str, id: Str, sent: Edit
       and appears_as(state, caller_id, kind, id, result.fields)
   }
 
-  // What's stored is the merge of what the JSON says, and that erases nothing. It has no text
-  // over the caller's limit, but those that the caller was shown.
+  // What's stored is the merge of what the JSON says, and that erases nothing. The JSON has no
+  // text over the caller's limit, but those that the caller was shown.
   claim if succeeds and (old state).is_valid() {
     (old state).records.row((kind, id)) is some(was)
       and state.records.row((kind, id)) is some(now)
