@@ -76,7 +76,7 @@ and `GET /versions/:date` have a `next` too, which is sent back in the same way.
 A write may have an `idempotency-key` header, so that it's safe to retry for a day. **Each client can use
 1,000,000 keys in a day,** memory permitting. Past that, a write with a new key gets 429 `too_many`,
 with a `retry-after`, while retries and writes with no key still work. If the server's memory runs
-short first, it gets 507.
+short first, it gets 507 or 503.
 
 **A delete's body is ignored,** so put what it's based on in its query, as in
 `?version=2026-01-01&revision=2`. Its refusals come in this order: 400 for a query that can't be read,
