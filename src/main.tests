@@ -26,9 +26,11 @@ fn publish(date: Str, changes: [Str]) -> Reply {
   designer().post("/versions", `{"date":"` + date + `","changes":[` + changes.join(",") + "]}")
 }
 
-// Returns a refusal's status, its code and the field that it names.
+// Returns a refusal's status and its code, and the field that it names, if any.
 fn refusal(reply: Reply) -> Text {
-  "{reply.status()} {reply.text_at("error")} {reply.text_at("field")}"
+  summary = "{reply.status()} {reply.text_at("error")}"
+  field = json.parse(reply.body).at("field").opt_text() else return summary
+  "{summary} {field}"
 }
 
 const add_customer = `{"op":"add_kind","kind":"customer","fields":[`
@@ -443,7 +445,7 @@ test "an added field is unset in older records, and an older client can't see or
     expect ann.put(path, with_fields(`{"name":"Eve"}`)).int_at("revision") == 3
     expect bo.get(path).text_at("fields.contact.phone") == "777"
 
-    expect outcome(ann.delete(path)) == "409 would_erase"
+    expect refusal(ann.delete(path)) == "409 would_erase"
     expect ann.delete(create(bo, `{"name":"Bob"}`)).status() == 204
   })
 }
@@ -480,7 +482,7 @@ test "a default's text doesn't count toward a record's size, until it's changed"
     seen = bo.get(path)
     expect bo.put(path, seen.body).body == seen.body
     expect bo.post("/records/customer", with_fields(seen.json_at("fields"))).status() == 201
-    expect outcome(bo.put(path, seen.body.replace("unknown", "7"))) == "422 record_too_large"
+    expect refusal(bo.put(path, seen.body.replace("unknown", "7"))) == "422 record_too_large"
     expect ann.put(path, ann.get(path).body.replace("xx", "yy")).int_at("revision") == 2
   })
 }
@@ -521,17 +523,17 @@ test "a retired field's default is shown and counted like any value that a newer
       expect client.put(path, seen).body == seen
     }
 
-    expect outcome(ann.put(path, with_fields(`{"name":"Ada","email":"c@x"}`)))
+    expect refusal(ann.put(path, with_fields(`{"name":"Ada","email":"c@x"}`)))
       == "422 record_too_large"
     expect refusal(ann.put(path, with_fields(`{"name":"Ada"}`))) == "409 would_erase email"
-    expect outcome(ann.delete(create(cy, `{"name":"Bob"}`))) == "409 would_erase"
+    expect refusal(ann.delete(create(cy, `{"name":"Bob"}`))) == "409 would_erase"
     expect bo.delete(path).status() == 204
 
     // What Ann is shown of the default isn't the default, if she adds it herself.
     largest = `{"name":"` + "x".repeat(256 << 10) + `"`
     seen = ann.get(create(cy, largest + "}"))
     expect ann.put("/records/customer/{seen.text_at("id")}", seen.body).body == seen.body
-    expect outcome(ann.post("/records/customer", with_fields(seen.json_at("fields"))))
+    expect refusal(ann.post("/records/customer", with_fields(seen.json_at("fields"))))
       == "422 record_too_large"
   })
 }
@@ -541,7 +543,7 @@ test "a retired field's values count toward a record's size, and never block a n
     path = create(ann, `{"name":"A","city":"` + "x".repeat((256 << 10) - 1) + `"}`)
     _ = publish("2026-02-01", [retire("city")])
     bo = join("bo")
-    expect outcome(bo.put(path, with_fields(`{"name":"Al"}`))) == "422 record_too_large"
+    expect refusal(bo.put(path, with_fields(`{"name":"Al"}`))) == "422 record_too_large"
     expect bo.delete(path).status() == 204
   })
 }
@@ -549,7 +551,7 @@ test "a retired field's values count toward a record's size, and never block a n
 test "a newer field blocks a delete if it holds the default that it was retired with" {
   with_first_client(ann => {
     _ = publish("2026-02-01", [add_plan, retire("plan", `"pro"`)])
-    expect outcome(ann.delete(create(join("bo"), `{"name":"Ada"}`))) == "409 would_erase"
+    expect refusal(ann.delete(create(join("bo"), `{"name":"Ada"}`))) == "409 would_erase"
     expect ann.delete(create(ann, `{"name":"Ada"}`)).status() == 204
   })
 }
@@ -633,7 +635,7 @@ test "fields are added and retired among other changes, and every client carries
 
     expect b.get(max).text_at("fields.plan") == "basic"
     expect_written_back(b, max, revision: 1)
-    expect outcome(put_changed(b, max, "basic", "pro")) == "422 record_too_large"
+    expect refusal(put_changed(b, max, "basic", "pro")) == "422 record_too_large"
 
     _ = b.put(
       ada,
@@ -642,7 +644,7 @@ test "fields are added and retired among other changes, and every client carries
     expect a.put(ada, with_fields(`{"name":"Ada L","fax":"555-1","contact":null}`)).status() == 200
     expect b.get(ada).json_at("fields")
       == `{"name":"Ada L","fax":"555-1","contact":{"email":null,"phone":"777"},"scores":[],"plan":"pro"}`
-    expect outcome(a.delete(ada)) == "409 would_erase"
+    expect refusal(a.delete(ada)) == "409 would_erase"
     bob = create(a, `{"name":"Bob","fax":"555-3"}`)
     expect b.get(bob).text_at("fields.plan") == "basic" and a.delete(bob).status() == 204
 
@@ -687,7 +689,7 @@ test "fields are added and retired among other changes, and every client carries
     kill()
     start([])
     expect clients.map(client => client.get(ada).body) == seen
-    expect outcome(b.delete(ada)) == "409 would_erase" and c.delete(ada).status() == 204
+    expect refusal(b.delete(ada)) == "409 would_erase" and c.delete(ada).status() == 204
   })
 }
 
@@ -1027,7 +1029,7 @@ test "a retry that comes after a move isn't answered in the version that was lef
     _ = repin(joined.text_at("id"), "2026-01-01")
     retried = retrying.post("/records/customer", body)
     expect not retried.contains("full_name")
-    expect retried.status() == 409 and retried.text_at("error") == "already_done"
+    expect refusal(retried) == "409 already_done"
     expect retrying.get("/records/customer").int_at("records.size") == 1
   })
 }
@@ -1054,8 +1056,6 @@ fn in_version(date: Str, fields: Str) -> Text {
   `{"version":"` + date + `","fields":` + fields + "}"
 }
 
-fn outcome(reply: Reply) -> Text { "{reply.status()} {reply.text_at("error")}" }
-
 test "a new record that crosses a move is refused, and isn't stored with its names swapped" {
   with_swapped_names((ann, bo, ann_id) => {
     (people, retrying) = ("/records/person", ann.with_header("idempotency-key", "once"))
@@ -1065,13 +1065,13 @@ test "a new record that crosses a move is refused, and isn't stored with its nam
     expect listed.int_at("records.size") == 1
 
     _ = repin(ann_id, "2026-02-01")
-    expect outcome(retrying.post(people, mary)) == "409 already_done"
-    expect outcome(ann.post(people, mary)) == "409 wrong_version"
-    expect outcome(ann.post(people, in_version("2026-01-01", `{"visits":1}`)))
+    expect refusal(retrying.post(people, mary)) == "409 already_done"
+    expect refusal(ann.post(people, mary)) == "409 wrong_version"
+    expect refusal(ann.post(people, in_version("2026-01-01", `{"visits":1}`)))
       == "409 wrong_version"
     expect bo.get(people).body == listed.body
 
-    expect outcome(bo.post(people, in_version("2026-02-01", "\{}"))) == "409 wrong_version"
+    expect refusal(bo.post(people, in_version("2026-02-01", "\{}"))) == "409 wrong_version"
     expect refusal(bo.post(people, in_version("soon", "\{}"))) == "400 bad_request version"
     expect bo.post(people, `{"version":null,"fields":{}}`).status() == 201
 
@@ -1096,8 +1096,8 @@ test "a kind that the caller's version lacks gets 404, whichever version a write
     _ = publish("2026-02-01", [add_order])
     body = in_version("2026-02-01", `{"total":5}`)
     id = join("bo").post("/records/order", body).text_at("id")
-    expect outcome(ann.post("/records/order", body)) == "404 unknown_kind"
-    expect outcome(ann.put("/records/order/{id}", body)) == "404 unknown_kind"
+    expect refusal(ann.post("/records/order", body)) == "404 unknown_kind"
+    expect refusal(ann.put("/records/order/{id}", body)) == "404 unknown_kind"
   })
 }
 
@@ -1136,7 +1136,7 @@ test "any write that names a version is read in that one, or refused whatever it
       if named == pin { continue }
       for fields in [ada[..], "\{}", `{"visits":1}`, `{"calls":1}`, `{"first":7}`, "[]", "null"] {
         refused = write_person(ann, is_new, id, in_version(named, fields))
-        expect outcome(refused) == "409 wrong_version"
+        expect refusal(refused) == "409 wrong_version"
         expect refused.text_at("message")
           == "you're pinned to another version, so write in the one that GET /shapes gives"
         expect bo.get("/records/person").body == before
@@ -1150,7 +1150,7 @@ test "any write that names a version is read in that one, or refused whatever it
     if pin == "2026-01-01" {
       expect saved_ada(bo, unnamed)
     } else {
-      expect outcome(unnamed) == "409 version_required"
+      expect refusal(unnamed) == "409 version_required"
     }
   })
 }
@@ -1174,7 +1174,7 @@ test "a write that names a version isn't read in another, if its client is moved
     if replies[0].status() < 300 {
       expect saved_ada(bo, replies[0])
     } else {
-      expect outcome(replies[0]) == "409 wrong_version"
+      expect refusal(replies[0]) == "409 wrong_version"
       expect bo.get("/records/person").body == before
     }
   })
@@ -1219,8 +1219,8 @@ test "an edit that crosses a move can't erase what its client hadn't been shown"
     _ = repin(m_id, "2026-02-01")
 
     members = `"revision":1,"fields":` + seen + "}"
-    expect outcome(m.put(ada, "\{" + members)) == "409 version_required"
-    expect outcome(m.put(ada, `{"version":"2026-01-01",` + members)) == "409 wrong_version"
+    expect refusal(m.put(ada, "\{" + members)) == "409 version_required"
+    expect refusal(m.put(ada, `{"version":"2026-01-01",` + members)) == "409 wrong_version"
     expect b.get(ada).body == before.body
     expect before.text_at("fields.status") == "paused" and before.text_at("fields.phone") == "555"
     expect_written_back(m, ada, revision: 1)
@@ -1245,8 +1245,8 @@ test "a write that names no version erases nothing, if its client is moved at th
     expect replies[0].status() == 200 and b.get(ada).body == before
     if replies[1].status() == 200 {
       expect not is_delete and replies[1].text_at("version") == "2026-01-01"
-    } else if outcome(replies[1]) != "409 version_required" {
-      expect is_delete and outcome(replies[1]) == "409 would_erase"
+    } else if refusal(replies[1]) != "409 version_required" {
+      expect is_delete and refusal(replies[1]) == "409 would_erase"
     }
   })
 }
@@ -1261,12 +1261,12 @@ test "a client that's been moved names its version in every write, even once it'
       post(m, `{"name":7}`),
       m.delete(ada),
     ] {
-      expect outcome(refused) == "409 version_required"
+      expect refusal(refused) == "409 version_required"
     }
 
     expect m.put("{ada}0", with_fields(al)).status() == 404
     expect refusal(m.put(ada, `{"id":"0","fields":{}}`)) == "400 bad_request id"
-    expect outcome(m.put(ada, `{"revision":2,"fields":{}}`)) == "409 version_required"
+    expect refusal(m.put(ada, `{"revision":2,"fields":{}}`)) == "409 version_required"
     added = m.post("/records/customer", in_version("2026-02-01", al))
     expect added.status() == 201
     expect m.delete("/records/customer/{added.text_at("id")}?version=2026-02-01").status() == 204
@@ -1275,7 +1275,7 @@ test "a client that's been moved names its version in every write, even once it'
     _ = repin(a_id, "2026-01-01")
     kill()
     start([])
-    expect outcome(post(m, al)) == "409 version_required"
+    expect refusal(post(m, al)) == "409 version_required"
     expect post(a, al).status() == 201 and post(b, al).status() == 201
   })
 }
@@ -1285,11 +1285,11 @@ test "a delete that names an earlier revision leaves a later edit alone" {
     ada = create(b, paused_ada)
     expect put_changed(b, ada, "Ada", "Ann").int_at("revision") == 2
 
-    expect outcome(b.delete("{ada}?revision=1")) == "409 stale_revision"
-    expect outcome(b.delete("{ada}?version=2026-01-01&revision=1")) == "409 wrong_version"
+    expect refusal(b.delete("{ada}?revision=1")) == "409 stale_revision"
+    expect refusal(b.delete("{ada}?version=2026-01-01&revision=1")) == "409 wrong_version"
     expect refusal(b.delete("{ada}?revision=x")) == "400 bad_request revision"
-    expect outcome(a.delete("{ada}?revision=1")) == "409 stale_revision"
-    expect outcome(a.delete("{ada}?revision=2")) == "409 would_erase"
+    expect refusal(a.delete("{ada}?revision=1")) == "409 stale_revision"
+    expect refusal(a.delete("{ada}?revision=2")) == "409 would_erase"
     expect b.delete("{ada}?version=2026-02-01&revision=2").status() == 204
     expect b.delete("{ada}?version=2026-02-01&revision=2").status() == 404
   })
@@ -1319,7 +1319,7 @@ test "a version and a revision mean the same in a delete as in an edit" {
           if edited.status() == 200 {
             expect deleted.status() == 204 and b.get(path).status() == 404
           } else {
-            expect outcome(deleted) == outcome(edited) and b.get(path).body == saved.body
+            expect refusal(deleted) == refusal(edited) and b.get(path).body == saved.body
           }
         }
       }
@@ -1395,7 +1395,7 @@ test "a write that's made just after a move keeps its reply, until the next move
     expect first.status() == 201 and again.status() == 201 and again.body == first.body
 
     _ = repin(m_id, "2026-01-01")
-    expect outcome(retrying.post("/records/customer", body)) == "409 already_done"
+    expect refusal(retrying.post("/records/customer", body)) == "409 already_done"
   })
 }
 
@@ -1463,7 +1463,7 @@ test "through any moves and retries, a client is answered in the version it has 
           expect earlier.method == "DELETE" or again.text_at("version") == name_by_date[pin].0
           expect header_names(again) == (header_names(reply) + ["x-already-done"]).sorted()
         } else {
-          expect outcome(again) == "409 already_done"
+          expect refusal(again) == "409 already_done"
         }
       }
 
@@ -1485,7 +1485,7 @@ test "what's kept for a retry doesn't show in a client's replies" {
     // The library itself withholds the second, which had a key in it.
     _ = repin(m_id, "2026-02-01")
     (moved, secret) = (post(retrying, "\{}"), joining.post("/clients", `{"name":"c"}`))
-    expect outcome(moved) == "409 already_done" and moved.body == secret.body
+    expect refusal(moved) == "409 already_done" and moved.body == secret.body
     expect header_names(moved) == header_names(secret)
   })
 }
@@ -1502,7 +1502,7 @@ test "a write and its retry are done once, if their client is moved at the same 
     last = retrying.post("/records/customer", body)
     expect last.status() == 201 and b.get("/records/customer").int_at("records.size") == 2
     for reply in replies[1..] {
-      expect reply.body == last.body or outcome(reply) == "409 wrong_version"
+      expect reply.body == last.body or refusal(reply) == "409 wrong_version"
     }
   })
 }
@@ -1816,7 +1816,7 @@ fn World.add_record(edit self, version: Size) {
   too_long = drawn.filter_map((path, cell) => model.first_too_long(@steps[..version], path, cell))
   if not too_long.is_empty() {
     refused = post(@clients[version], model.to_json(drawn))
-    expect outcome(refused) == "422 invalid_field" and too_long.has(refused.text_at("field"))
+    expect too_long.any(named => refusal(refused) == "422 invalid_field {named}")
   }
 
   sent = model.within_limits(drawn, @steps[..version])
@@ -1830,7 +1830,7 @@ fn World.add_record(edit self, version: Size) {
 fn World.delete_record(edit self, version: Size) {
   reply = @clients[version].delete(@path)
   if model.hides_some(@record, @steps[version..]) {
-    expect reply.status() == 409 and reply.text_at("error") == "would_erase"
+    expect refusal(reply) == "409 would_erase"
     return
   }
 
