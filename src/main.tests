@@ -163,17 +163,39 @@ test "a client's key is shown once, and its hash never is" {
     expect designer().get("/versions/2026-01-01/clients").json_at("clients") == "[{shown}]"
     expect repin(id, "2026-01-01").body == shown
 
-    retrying = designer().with_header("idempotency-key", "once")
+    retrying = under_key(designer(), "once")
     first_key = retrying.post("/clients", `{"name":"bo"}`).text_at("key")
     expect not retrying.post("/clients", `{"name":"bo"}`).contains(first_key)
   })
 }
 
-fn with_fields(fields: Str) -> Text { `{"fields":` + fields + "}" }
+// Returns the same client, sending this idempotency key with each request.
+fn under_key(client: TestClient, key: Str) -> TestClient {
+  client.with_header("idempotency-key", key)
+}
 
-// Adds a customer, and returns its path.
-fn create(client: TestClient, fields: Str) -> Text {
-  "/records/customer/{client.post("/records/customer", with_fields(fields)).text_at("id")}"
+fn record_body(fields: Str, version: Str?) -> Text {
+  date = version else return `{"fields":` + fields + "}"
+  `{"version":"` + date + `","fields":` + fields + "}"
+}
+
+// Sends a new record.
+fn post(client: TestClient, fields: Str, kind: Str = "customer", version: Str? = none) -> Reply {
+  client.post("/records/{kind}", record_body(fields, version))
+}
+
+// Sends an edit.
+fn put(client: TestClient, path: Str, fields: Str, version: Str? = none) -> Reply {
+  client.put(path, record_body(fields, version))
+}
+
+fn path_of(record: Reply, kind: Str = "customer") -> Text {
+  "/records/{kind}/{record.text_at("id")}"
+}
+
+// Adds a record, and returns its path.
+fn create(client: TestClient, fields: Str, kind: Str = "customer") -> Text {
+  path_of(post(client, fields, kind), kind)
 }
 
 // Runs a scene with one version, and a client who's pinned to it.
@@ -187,15 +209,15 @@ fn with_first_client(scene: fn(TestClient)) {
 test "every client reads and writes the same record" {
   with_first_client(ann => {
     path = create(ann, `{"name":"Ada","city":"Oslo"}`)
-    expect join("bo").put(path, with_fields(`{"name":"Ada","email":"a@x"}`)).status() == 200
+    expect put(join("bo"), path, `{"name":"Ada","email":"a@x"}`).status() == 200
     kill()
     start([])
     expect ann.get(path).json_at("fields") == `{"name":"Ada","city":null,"email":"a@x"}`
     expect ann.get(path).int_at("revision") == 2
 
-    expect refusal(ann.put(path, with_fields(`{"name":7}`))) == "422 invalid_field name"
+    expect refusal(put(ann, path, `{"name":7}`)) == "422 invalid_field name"
     expect ann.get("{path}0").status() == 404
-    expect ann.put("{path}0", with_fields(`{"name":"Ada"}`)).status() == 404
+    expect put(ann, "{path}0", `{"name":"Ada"}`).status() == 404
     expect designer().get(path).status() == 403 and anonymous().get(path).status() == 401
   })
 }
@@ -203,7 +225,7 @@ test "every client reads and writes the same record" {
 test "a kind that's newer than a client's version isn't there for it" {
   with_first_client(ann => {
     _ = publish("2026-02-01", [add_order])
-    id = join("bo").post("/records/order", with_fields(`{"total":5}`)).text_at("id")
+    id = post(join("bo"), `{"total":5}`, kind: "order").text_at("id")
     expect ann.get("/records/order/{id}").text_at("error") == "unknown_kind"
     expect ann.get("/records/customer/{id}").status() == 404
   })
@@ -236,9 +258,9 @@ test "a record's text is limited" {
   with_first_client(ann => {
     name = "x".repeat(256 << 10)
     path = create(ann, `{"name":"` + name + `"}`)
-    too_much = with_fields(`{"city":"y","name":"` + name + `"}`)
-    expect ann.put(path, too_much).text_at("error") == "record_too_large"
-    expect ann.post("/records/customer", too_much).text_at("error") == "record_too_large"
+    too_much = `{"city":"y","name":"` + name + `"}`
+    expect put(ann, path, too_much).text_at("error") == "record_too_large"
+    expect post(ann, too_much).text_at("error") == "record_too_large"
   })
 }
 
@@ -250,14 +272,15 @@ test "a client that holds every number as a double can write back what it read" 
   with_server(() => {
     _ = publish("2026-01-01", [add_person])
     ann = join("ann")
-    added = ann.post(
-      "/records/person",
-      with_fields(`{"first":"Ada","last":"Byron","visits":7,"scores":[0,9007199254740991]}`),
+    added = post(
+      ann,
+      `{"first":"Ada","last":"Byron","visits":7,"scores":[0,9007199254740991]}`,
+      kind: "person",
     )
 
     plain = `"visits":7,"scores":[0,9007199254740991]`
     as_doubles = added.body.replace(plain, `"visits":7.0,"scores":[-0.0,9.007199254740991E15]`)
-    path = "/records/person/{added.text_at("id")}"
+    path = path_of(added, kind: "person")
     saved = ann.put(path, as_doubles)
     expect saved.status() == 200 and saved.int_at("revision") == 1
     expect saved.body == added.body and saved.body.contains(plain)
@@ -273,10 +296,7 @@ test "an integer can be written in any way, but nothing is rounded to make one" 
   with_server(() => {
     _ = publish("2026-01-01", [add_person])
     ann = join("ann")
-    added = ann.post(
-      "/records/person",
-      with_fields(`{"visits":1200e-2,"scores":[7e0,-0.5e1,0e999999999]}`),
-    )
+    added = post(ann, `{"visits":1200e-2,"scores":[7e0,-0.5e1,0e999999999]}`, kind: "person")
 
     expect added.status() == 201 and added.body.contains(`"visits":12,"scores":[7,-5,0]`)
 
@@ -287,11 +307,11 @@ test "an integer can be written in any way, but nothing is rounded to make one" 
       "1e999999999",
       "1e-999999999",
     ] {
-      expect refusal(ann.post("/records/person", with_fields(`{"visits":` + visits + "}")))
+      expect refusal(post(ann, `{"visits":` + visits + "}", kind: "person"))
         == "422 invalid_field visits"
     }
 
-    expect refusal(ann.post("/records/person", with_fields(`{"scores":[1.0,2.5]}`)))
+    expect refusal(post(ann, `{"scores":[1.0,2.5]}`, kind: "person"))
       == "422 invalid_field scores[1]"
   })
 }
@@ -307,14 +327,14 @@ test "renamed and nested fields keep their old places for an old client, in erro
     expect bo.get(path).json_at("fields")
       == `{"full_name":"Ada","address":{"city":"Oslo"},"email":null}`
 
-    _ = bo.put(path, with_fields(`{"full_name":"Eve","address":{"city":"Rome"}}`))
+    _ = put(bo, path, `{"full_name":"Eve","address":{"city":"Rome"}}`)
     expect ann.get(path).json_at("fields") == `{"name":"Eve","city":"Rome","email":null}`
 
-    expect ann.put(path, with_fields("\{}")).text_at("message") == "name: is required"
-    expect bo.put(path, with_fields("\{}")).text_at("message") == "full_name: is required"
-    expect ann.put(path, with_fields(`{"city":1}`)).text_at("field") == "city"
-    expect bo.put(path, with_fields(`{"address":{"city":1}}`)).text_at("field") == "address.city"
-    expect ann.put(path, with_fields(`{"full_name":"Eve"}`)).text_at("field") == "full_name"
+    expect put(ann, path, "\{}").text_at("message") == "name: is required"
+    expect put(bo, path, "\{}").text_at("message") == "full_name: is required"
+    expect put(ann, path, `{"city":1}`).text_at("field") == "city"
+    expect put(bo, path, `{"address":{"city":1}}`).text_at("field") == "address.city"
+    expect put(ann, path, `{"full_name":"Eve"}`).text_at("field") == "full_name"
   })
 }
 
@@ -348,13 +368,13 @@ test "an old client edits a list's first item, and can't erase the others" {
     bo = join("bo")
     expect bo.get(path).json_at("fields.emails") == `["a@x"]`
 
-    _ = bo.put(path, with_fields(`{"name":"Ada","emails":["b@x","c@x"]}`))
+    _ = put(bo, path, `{"name":"Ada","emails":["b@x","c@x"]}`)
     seen = ann.get(path)
     expect seen.text_at("fields.email") == "b@x"
     expect ann.put(path, seen.body).int_at("revision") == 2
 
     expect ann.put(path, seen.body.replace("b@x", "d@x")).status() == 200
-    expect refusal(ann.put(path, with_fields(`{"name":"Eve"}`))) == "409 would_erase email"
+    expect refusal(put(ann, path, `{"name":"Eve"}`)) == "409 would_erase email"
     expect bo.get(path).json_at("fields") == `{"name":"Ada","city":null,"emails":["d@x","c@x"]}`
   })
 }
@@ -368,7 +388,7 @@ test "an old client's edit keeps the items that a new client adds at the same ti
       (join("bo"), `{"name":"Ada","email":["a@x","b@x"]}`),
     ]
     statuses = simulate(only: [], () => tasks.map_index(2, i => {
-      edits[i].0.put(path, with_fields(edits[i].1)).status()
+      put(edits[i].0, path, edits[i].1).status()
     }))
 
     expect statuses == [200, 200] and edits[1].0.get(path).text_at("fields.email.1") == "b@x"
@@ -380,7 +400,7 @@ test "the values that a client can't see count toward a record's limit" {
     _ = publish("2026-02-01", [list_email])
     emails = List.filled(1_999, `"a@x"`).join(",")
     path = create(join("bo"), `{"name":"Ada","email":[` + emails + "]}")
-    expect ann.put(path, with_fields(`{"name":"Ada","city":"Oslo","email":"a@x"}`)).text_at("error")
+    expect put(ann, path, `{"name":"Ada","city":"Oslo","email":"a@x"}`).text_at("error")
       == "record_too_large"
   })
 }
@@ -399,14 +419,14 @@ test "an old client sees a new choice's stand-in, and its edits keep the choice"
 
     bo = join("bo")
     path = create(bo, `{"name":"Ada","status":"paused"}`)
-    edited = ann.put(path, with_fields(`{"name":"Eve","status":"active"}`))
+    edited = put(ann, path, `{"name":"Eve","status":"active"}`)
     expect edited.json_at("fields") == `{"name":"Eve","status":"active"}`
     expect bo.get(path).json_at("fields") == `{"name":"Eve","status":"paused"}`
 
     expect ann.get("/shapes").json_at("kinds.customer.1.choices") == `["active","closed"]`
     expect ann.delete(path).text_at("error") == "would_erase"
-    expect refusal(ann.put(path, with_fields(`{"status":"paused"}`))) == "422 invalid_field status"
-    _ = ann.put(path, with_fields(`{"status":"closed"}`))
+    expect refusal(put(ann, path, `{"status":"paused"}`)) == "422 invalid_field status"
+    _ = put(ann, path, `{"status":"closed"}`)
     expect bo.get(path).text_at("fields.status") == "closed"
   })
 }
@@ -439,10 +459,10 @@ test "an added field is unset in older records, and an older client can't see or
       == `{"name":"Ada","city":null,"email":null,"contact":{"phone":null}}`
     expect bo.put(path, seen.body).body == seen.body and ann.put(path, before).body == before
 
-    with_phone = with_fields(`{"name":"Ada","contact":{"phone":"777"}}`)
-    expect refusal(ann.put(path, with_phone)) == "422 invalid_field contact"
-    expect bo.put(path, with_phone).int_at("revision") == 2
-    expect ann.put(path, with_fields(`{"name":"Eve"}`)).int_at("revision") == 3
+    with_phone = `{"name":"Ada","contact":{"phone":"777"}}`
+    expect refusal(put(ann, path, with_phone)) == "422 invalid_field contact"
+    expect put(bo, path, with_phone).int_at("revision") == 2
+    expect put(ann, path, `{"name":"Eve"}`).int_at("revision") == 3
     expect bo.get(path).text_at("fields.contact.phone") == "777"
 
     expect refusal(ann.delete(path)) == "409 would_erase"
@@ -462,8 +482,8 @@ test "a default fills in only for a version that lacks its field" {
     for path in [earlier, create(ann, `{"name":"Ada"}`)] {
       expect bo.get(path).json_at("fields")
         == `{"name":"Ada","city":null,"email":null,"plan":"basic","note":"new"}`
-      expect refusal(bo.put(path, with_fields(`{"name":"Ada"}`))) == "422 invalid_field plan"
-      cleared = bo.put(path, with_fields(`{"name":"Ada","plan":"basic"}`))
+      expect refusal(put(bo, path, `{"name":"Ada"}`)) == "422 invalid_field plan"
+      cleared = put(bo, path, `{"name":"Ada","plan":"basic"}`)
       expect cleared.json_at("fields.note") == "null" and cleared.int_at("revision") == 2
       expect ann.delete(path).status() == 204
     }
@@ -481,7 +501,7 @@ test "a default's text doesn't count toward a record's size, until it's changed"
     bo = join("bo")
     seen = bo.get(path)
     expect bo.put(path, seen.body).body == seen.body
-    expect bo.post("/records/customer", with_fields(seen.json_at("fields"))).status() == 201
+    expect post(bo, seen.json_at("fields")).status() == 201
     expect refusal(bo.put(path, seen.body.replace("unknown", "7"))) == "422 record_too_large"
     expect ann.put(path, ann.get(path).body.replace("xx", "yy")).int_at("revision") == 2
   })
@@ -523,18 +543,16 @@ test "a retired field's default is shown and counted like any value that a newer
       expect client.put(path, seen).body == seen
     }
 
-    expect refusal(ann.put(path, with_fields(`{"name":"Ada","email":"c@x"}`)))
-      == "422 record_too_large"
-    expect refusal(ann.put(path, with_fields(`{"name":"Ada"}`))) == "409 would_erase email"
+    expect refusal(put(ann, path, `{"name":"Ada","email":"c@x"}`)) == "422 record_too_large"
+    expect refusal(put(ann, path, `{"name":"Ada"}`)) == "409 would_erase email"
     expect refusal(ann.delete(create(cy, `{"name":"Bob"}`))) == "409 would_erase"
     expect bo.delete(path).status() == 204
 
     // What Ann is shown of the default isn't the default, if she adds it herself.
     largest = `{"name":"` + "x".repeat(256 << 10) + `"`
     seen = ann.get(create(cy, largest + "}"))
-    expect ann.put("/records/customer/{seen.text_at("id")}", seen.body).body == seen.body
-    expect refusal(ann.post("/records/customer", with_fields(seen.json_at("fields"))))
-      == "422 record_too_large"
+    expect ann.put(path_of(seen), seen.body).body == seen.body
+    expect refusal(post(ann, seen.json_at("fields"))) == "422 record_too_large"
   })
 }
 
@@ -543,7 +561,7 @@ test "a retired field's values count toward a record's size, and never block a n
     path = create(ann, `{"name":"A","city":"` + "x".repeat((256 << 10) - 1) + `"}`)
     _ = publish("2026-02-01", [retire("city")])
     bo = join("bo")
-    expect refusal(bo.put(path, with_fields(`{"name":"Al"}`))) == "422 record_too_large"
+    expect refusal(put(bo, path, `{"name":"Al"}`)) == "422 record_too_large"
     expect bo.delete(path).status() == 204
   })
 }
@@ -563,7 +581,7 @@ test "two clients can edit different fields of one name at the same time" {
     _ = publish("2026-02-01", [retire("city"), add_city])
     edits = [(copy ann, "Rome"), (join("bo"), "Bern")]
     statuses = simulate(only: [], () => tasks.map_index(2, i => {
-      edits[i].0.put(path, with_fields(`{"name":"Ada","city":"` + edits[i].1 + `"}`)).status()
+      put(edits[i].0, path, `{"name":"Ada","city":"` + edits[i].1 + `"}`).status()
     }))
 
     expect statuses == [200, 200]
@@ -628,20 +646,15 @@ test "fields are added and retired among other changes, and every client carries
       == `{"name":"Ada","fax":"555-1","contact":{"email":null,"phone":null},"scores":[],"plan":"basic"}`
     expect_written_back(b, ada, revision: 1)
     expect (a.get(ada).body, a.get("/shapes").body) == before
-    expect refusal(b.post("/records/customer", with_fields(`{"name":"X","fax":"1"}`)))
-      == "422 invalid_field plan"
-    expect refusal(a.post("/records/customer", with_fields(`{"name":"X","fax":"1","plan":"pro"}`)))
-      == "422 invalid_field plan"
+    expect refusal(post(b, `{"name":"X","fax":"1"}`)) == "422 invalid_field plan"
+    expect refusal(post(a, `{"name":"X","fax":"1","plan":"pro"}`)) == "422 invalid_field plan"
 
     expect b.get(max).text_at("fields.plan") == "basic"
     expect_written_back(b, max, revision: 1)
     expect refusal(put_changed(b, max, "basic", "pro")) == "422 record_too_large"
 
-    _ = b.put(
-      ada,
-      with_fields(`{"name":"Ada","fax":"555-1","plan":"pro","contact":{"phone":"777"}}`),
-    )
-    expect a.put(ada, with_fields(`{"name":"Ada L","fax":"555-1","contact":null}`)).status() == 200
+    _ = put(b, ada, `{"name":"Ada","fax":"555-1","plan":"pro","contact":{"phone":"777"}}`)
+    expect put(a, ada, `{"name":"Ada L","fax":"555-1","contact":null}`).status() == 200
     expect b.get(ada).json_at("fields")
       == `{"name":"Ada L","fax":"555-1","contact":{"email":null,"phone":"777"},"scores":[],"plan":"pro"}`
     expect refusal(a.delete(ada)) == "409 would_erase"
@@ -663,12 +676,12 @@ test "fields are added and retired among other changes, and every client carries
     expect put_changed(a, ada, "555-1", "555-2").text_at("fields.fax") == "555-2"
     expect c.get(ada).json_at("fields.fax") == "true"
     expect b.get(ada).text_at("fields.contact.phone") == "777"
-    expect refusal(c.put(ada, with_fields(`{"name":"Ada L","plan":"pro","contact":{}}`)))
+    expect refusal(put(c, ada, `{"name":"Ada L","plan":"pro","contact":{}}`))
       == "422 invalid_field contact"
 
-    added = c.post("/records/customer", with_fields(`{"name":"Cy","plan":"basic"}`))
+    added = post(c, `{"name":"Cy","plan":"basic"}`)
     expect added.status() == 201 and added.json_at("fields.fax") == "null"
-    cy = "/records/customer/{added.text_at("id")}"
+    cy = path_of(added)
     expect a.get(cy).text_at("fields.fax") == "none"
     expect_written_back(a, cy, revision: 1)
     expect a.delete(cy).status() == 204
@@ -750,16 +763,16 @@ test "a longer text that's already there can be written back, but not changed or
     bo = join("bo")
     for path in [earlier, create(ann, `{"name":"Alexandra"}`)] {
       expect_written_back(bo, path, revision: 1)
-      in_oslo = with_fields(`{"name":"Alexandra","city":"Oslo"}`)
-      expect bo.put(path, in_oslo).int_at("revision") == 2
+      in_oslo = `{"name":"Alexandra","city":"Oslo"}`
+      expect put(bo, path, in_oslo).int_at("revision") == 2
       expect refusal(put_changed(bo, path, "Alexandra", "Alexandr")) == "422 invalid_field name"
       expect refusal(put_changed(bo, path, "Oslo", "Alexandra")) == "422 invalid_field city"
-      expect refusal(bo.post("/records/customer", in_oslo)) == "422 invalid_field name"
+      expect refusal(post(bo, in_oslo)) == "422 invalid_field name"
       expect ann.get(path).json_at("fields") == `{"name":"Alexandra","city":"Oslo","email":null}`
 
       // Once it's been replaced, Bo can't bring it back.
       expect put_changed(ann, path, "Alexandra", "Cassandra").int_at("revision") == 3
-      expect refusal(bo.put(path, in_oslo)) == "422 invalid_field name"
+      expect refusal(put(bo, path, in_oslo)) == "422 invalid_field name"
       expect bo.delete(path).status() == 204
     }
   })
@@ -801,8 +814,7 @@ test "a default that's over a client's limit can be written back, but not sent i
       seen = bo.get(path)
       expect seen.text_at("fields.note") == note
       expect_written_back(bo, path, revision: 1)
-      expect refusal(bo.post("/records/customer", with_fields(seen.json_at("fields"))))
-        == "422 invalid_field note"
+      expect refusal(post(bo, seen.json_at("fields"))) == "422 invalid_field note"
     }
   })
 }
@@ -812,9 +824,8 @@ test "writing back a longer text never restores one that's shortened at the same
     path = create(ann, `{"name":"Alexandra"}`)
     _ = publish("2026-02-01", [limit("name", 5)])
     edits = [(copy ann, `{"name":"Al"}`), (join("bo"), `{"name":"Alexandra"}`)]
-    replies = simulate(only: [], () => tasks.map_index(2, i => {
-      edits[i].0.put(path, with_fields(edits[i].1))
-    }))
+    replies =
+      simulate(only: [], () => tasks.map_index(2, i => { put(edits[i].0, path, edits[i].1) }))
 
     expect replies[0].int_at("revision") == 2 and ann.get(path).body == replies[0].body
     if replies[1].status() == 200 {
@@ -828,10 +839,6 @@ test "writing back a longer text never restores one that's shortened at the same
 const add_tagged_customer = `{"op":"add_kind","kind":"customer","fields":[`
   + `{"field":"name","type":"text","required":true},{"field":"contact.email","type":"text"},`
   + `{"field":"tags","type":"text","list":true},{"field":"age","type":"integer"}]}`
-
-fn post(client: TestClient, fields: Str) -> Reply {
-  client.post("/records/customer", with_fields(fields))
-}
 
 fn expect_bad_limits_refused() {
   for (field, code) in [
@@ -912,7 +919,7 @@ test "a kind's records are listed in pages, in the caller's shape" {
   with_first_client(ann => {
     _ = publish("2026-02-01", [rename_name, add_order])
     bo = join("bo")
-    _ = bo.post("/records/order", with_fields(`{"total":5}`))
+    _ = post(bo, `{"total":5}`, kind: "order")
     for name in ["Ada", "Bob", "Cy"] { _ = create(bo, `{"full_name":"` + name + `"}`) }
 
     first = ann.get("/records/customer?limit=2")
@@ -1023,11 +1030,10 @@ test "a retry that comes after a move isn't answered in the version that was lef
   with_two_versions(() => {
     joined = add_client("ann")
     retrying = signed_in(joined).with_header("idempotency-key", "once")
-    body = with_fields(`{"full_name":"Ada"}`)
-    expect retrying.post("/records/customer", body).status() == 201
+    expect post(retrying, `{"full_name":"Ada"}`).status() == 201
 
     _ = repin(joined.text_at("id"), "2026-01-01")
-    retried = retrying.post("/records/customer", body)
+    retried = post(retrying, `{"full_name":"Ada"}`)
     expect not retried.contains("full_name")
     expect refusal(retried) == "409 already_done"
     expect retrying.get("/records/customer").int_at("records.size") == 1
@@ -1052,33 +1058,34 @@ fn with_swapped_names(scene: fn(TestClient, TestClient, Str)) {
   })
 }
 
-fn in_version(date: Str, fields: Str) -> Text {
-  `{"version":"` + date + `","fields":` + fields + "}"
-}
-
 test "a new record that crosses a move is refused, and isn't stored with its names swapped" {
   with_swapped_names((ann, bo, ann_id) => {
-    (people, retrying) = ("/records/person", ann.with_header("idempotency-key", "once"))
-    mary = in_version("2026-01-01", `{"first":"Mary","last":"Shelley"}`)
-    expect retrying.post(people, mary).status() == 201
+    (people, retrying) = ("/records/person", under_key(ann, "once"))
+    mary = `{"first":"Mary","last":"Shelley"}`
+    expect post(retrying, mary, kind: "person", version: "2026-01-01").status() == 201
     listed = bo.get(people)
     expect listed.int_at("records.size") == 1
 
     _ = repin(ann_id, "2026-02-01")
-    expect refusal(retrying.post(people, mary)) == "409 already_done"
-    expect refusal(ann.post(people, mary)) == "409 wrong_version"
-    expect refusal(ann.post(people, in_version("2026-01-01", `{"visits":1}`)))
+    expect refusal(post(retrying, mary, kind: "person", version: "2026-01-01"))
+      == "409 already_done"
+    expect refusal(post(ann, mary, kind: "person", version: "2026-01-01")) == "409 wrong_version"
+    expect refusal(post(ann, `{"visits":1}`, kind: "person", version: "2026-01-01"))
       == "409 wrong_version"
     expect bo.get(people).body == listed.body
 
-    expect refusal(bo.post(people, in_version("2026-02-01", "\{}"))) == "409 wrong_version"
-    expect refusal(bo.post(people, in_version("soon", "\{}"))) == "400 bad_request version"
+    expect refusal(post(bo, "\{}", kind: "person", version: "2026-02-01")) == "409 wrong_version"
+    expect refusal(post(bo, "\{}", kind: "person", version: "soon")) == "400 bad_request version"
     expect bo.post(people, `{"version":null,"fields":{}}`).status() == 201
 
-    jane =
-      ann.post(people, in_version("2026-02-01", `{"last":"Jane","first":"Austen","calls":3.0}`))
+    jane = post(
+      ann,
+      `{"last":"Jane","first":"Austen","calls":3.0}`,
+      kind: "person",
+      version: "2026-02-01",
+    )
     expect jane.status() == 201
-    expect bo.get("{people}/{jane.text_at("id")}").json_at("fields")
+    expect bo.get(path_of(jane, kind: "person")).json_at("fields")
       == `{"first":"Jane","last":"Austen","visits":3,"scores":[]}`
   })
 }
@@ -1086,7 +1093,7 @@ test "a new record that crosses a move is refused, and isn't stored with its nam
 test "a new record can name its version, but not its id or revision" {
   with_first_client(ann => {
     member = each("id", "revision")
-    body = in_version("2026-01-01", `{"name":"Ada"},"` + member + `":null`)
+    body = `{"version":"2026-01-01","fields":{"name":"Ada"},"` + member + `":null}`
     expect refusal(ann.post("/records/customer", body)) == "400 unknown_name {member}"
   })
 }
@@ -1094,10 +1101,10 @@ test "a new record can name its version, but not its id or revision" {
 test "a kind that the caller's version lacks gets 404, whichever version a write names" {
   with_first_client(ann => {
     _ = publish("2026-02-01", [add_order])
-    body = in_version("2026-02-01", `{"total":5}`)
-    id = join("bo").post("/records/order", body).text_at("id")
-    expect refusal(ann.post("/records/order", body)) == "404 unknown_kind"
-    expect refusal(ann.put("/records/order/{id}", body)) == "404 unknown_kind"
+    (order, version) = (`{"total":5}`, "2026-02-01")
+    path = path_of(post(join("bo"), order, kind: "order", version), kind: "order")
+    expect refusal(post(ann, order, kind: "order", version)) == "404 unknown_kind"
+    expect refusal(put(ann, path, order, version)) == "404 unknown_kind"
   })
 }
 
@@ -1107,22 +1114,20 @@ const ada_by_date: List<(Text, Text)> = [
   ("2026-02-01", `{"first":"Byron","last":"Ada"}`),
 ]
 
-// Sends a new person, or an edit of the one who has this id.
-fn write_person(client: TestClient, is_new: Bool, id: Str, body: Str) -> Reply {
+// Sends a new person, or an edit of the one at `path`.
+fn write_person(client: TestClient, is_new: Bool, path: Str, fields: Str, version: Str?) -> Reply {
   if is_new {
-    client.post("/records/person", body)
+    post(client, fields, kind: "person", version)
   } else {
-    client.put("/records/person/{id}", body)
+    put(client, path, fields, version)
   }
 }
 
-fn add_blank_person(client: TestClient) -> Text {
-  client.post("/records/person", with_fields("\{}")).text_at("id")
-}
+fn add_blank_person(client: TestClient) -> Text { create(client, "\{}", kind: "person") }
 
 // Returns whether a write saved Ada Byron, as a client on 2026-01-01 reads it.
 fn saved_ada(reader: TestClient, written: Reply) -> Bool {
-  saved = reader.get("/records/person/{written.text_at("id")}")
+  saved = reader.get(path_of(written, kind: "person"))
   saved.text_at("fields.first") == "Ada" and saved.text_at("fields.last") == "Byron"
 }
 
@@ -1130,12 +1135,12 @@ test "any write that names a version is read in that one, or refused whatever it
   (is_new, (pin, ada)) = (each(true, false), ada_by_date[each(0, 1)])
   with_swapped_names((ann, bo, ann_id) => {
     _ = repin(ann_id, pin)
-    id = add_blank_person(bo)
+    path = add_blank_person(bo)
     before = bo.get("/records/person").body
     for named in ["0001-01-01", "2026-01-01", "2026-01-15", "2026-02-01", "9999-12-31"] {
       if named == pin { continue }
       for fields in [ada[..], "\{}", `{"visits":1}`, `{"calls":1}`, `{"first":7}`, "[]", "null"] {
-        refused = write_person(ann, is_new, id, in_version(named, fields))
+        refused = write_person(ann, is_new, path, fields, version: named)
         expect refusal(refused) == "409 wrong_version"
         expect refused.text_at("message")
           == "you're pinned to another version, so write in the one that GET /shapes gives"
@@ -1143,10 +1148,10 @@ test "any write that names a version is read in that one, or refused whatever it
       }
     }
 
-    expect saved_ada(bo, write_person(ann, is_new, add_blank_person(bo), in_version(pin, ada)))
+    expect saved_ada(bo, write_person(ann, is_new, add_blank_person(bo), ada, version: pin))
 
     // One that names no version is read in the caller's own, if that's the only one it has had.
-    unnamed = write_person(ann, is_new, add_blank_person(bo), with_fields(ada))
+    unnamed = write_person(ann, is_new, add_blank_person(bo), ada, version: none)
     if pin == "2026-01-01" {
       expect saved_ada(bo, unnamed)
     } else {
@@ -1160,11 +1165,11 @@ test "a write that names a version isn't read in another, if its client is moved
   ((date, ada), (target, _)) = (ada_by_date[start], ada_by_date[1 - start])
   with_swapped_names((ann, bo, ann_id) => {
     _ = repin(ann_id, date)
-    id = add_blank_person(bo)
+    path = add_blank_person(bo)
     before = bo.get("/records/person").body
     replies = simulate(only: [], () => tasks.map_index(2, i => {
       if i == 0 {
-        write_person(ann, is_new, id, in_version(date, ada))
+        write_person(ann, is_new, path, ada, version: date)
       } else {
         repin(ann_id, target)
       }
@@ -1231,14 +1236,14 @@ test "a write that names no version erases nothing, if its client is moved at th
   is_delete = each(false, true)
   with_trio(Trio { m, m_id, b, .. } => {
     ada = create(b, paused_ada)
-    (before, seen) = (b.get(ada).body, with_fields(m.get(ada).json_at("fields")))
+    (before, seen) = (b.get(ada).body, m.get(ada).json_at("fields"))
     replies = simulate(only: [], () => tasks.map_index(2, i => {
       if i == 0 {
         repin(m_id, "2026-02-01")
       } else if is_delete {
         m.delete(ada)
       } else {
-        m.put(ada, seen)
+        put(m, ada, seen)
       }
     }))
 
@@ -1264,12 +1269,12 @@ test "a client that's been moved names its version in every write, even once it'
       expect refusal(refused) == "409 version_required"
     }
 
-    expect m.put("{ada}0", with_fields(al)).status() == 404
+    expect put(m, "{ada}0", al).status() == 404
     expect refusal(m.put(ada, `{"id":"0","fields":{}}`)) == "400 bad_request id"
     expect refusal(m.put(ada, `{"revision":2,"fields":{}}`)) == "409 version_required"
-    added = m.post("/records/customer", in_version("2026-02-01", al))
+    added = post(m, al, version: "2026-02-01")
     expect added.status() == 201
-    expect m.delete("/records/customer/{added.text_at("id")}?version=2026-02-01").status() == 204
+    expect m.delete("{path_of(added)}?version=2026-02-01").status() == 204
 
     _ = repin(m_id, "2026-01-01")
     _ = repin(a_id, "2026-01-01")
@@ -1356,7 +1361,7 @@ test "when an edit and a delete name one revision at once, only one succeeds" {
 }
 
 fn put_tags(client: TestClient, path: Str, tags: Str) -> Reply {
-  client.put(path, with_fields(`{"tags":` + tags + "}"))
+  put(client, path, `{"tags":` + tags + "}")
 }
 
 test "someone else's long item doesn't block edits to its list, but can't be copied or brought back" {
@@ -1384,18 +1389,18 @@ test "a refusal gives its limit in the singular or the plural" {
 
 test "a write that's made just after a move keeps its reply, until the next move" {
   with_trio(Trio { m, m_id, b, .. } => {
-    expect post(m.with_header("idempotency-key", "earlier"), "\{}").status() == 201
+    expect post(under_key(m, "earlier"), "\{}").status() == 201
     move_clock(-30s)  // The store's time then stands still, so the rest is in one millisecond.
-    expect post(b.with_header("idempotency-key", "once"), "\{}").status() == 201
+    expect post(under_key(b, "once"), "\{}").status() == 201
     _ = repin(m_id, "2026-02-01")
 
-    (retrying, body) = (m.with_header("idempotency-key", "once"), in_version("2026-02-01", "\{}"))
-    first = retrying.post("/records/customer", body)
-    again = retrying.post("/records/customer", body)
+    retrying = under_key(m, "once")
+    first = post(retrying, "\{}", version: "2026-02-01")
+    again = post(retrying, "\{}", version: "2026-02-01")
     expect first.status() == 201 and again.status() == 201 and again.body == first.body
 
     _ = repin(m_id, "2026-01-01")
-    expect refusal(retrying.post("/records/customer", body)) == "409 already_done"
+    expect refusal(post(retrying, "\{}", version: "2026-02-01")) == "409 already_done"
   })
 }
 
@@ -1406,7 +1411,7 @@ const name_by_date: List<(Text, Text)> = [("2026-01-01", "name"), ("2026-02-01",
 data Sent { method: Text, path: Text, body: Text, reply: Reply? }
 
 fn Sent.send(self, client: TestClient, key: Int) -> Reply {
-  client.with_header("idempotency-key", "{key}").call(@method, @path, @body)
+  under_key(client, "{key}").call(@method, @path, @body)
 }
 
 fn header_names(reply: Reply) -> List<Text> {
@@ -1422,8 +1427,8 @@ test "through any moves and retries, a client is answered in the version it has 
     var rng = random.new(seed), pin = 1, writes = List<Sent>()
     for round in 0..6 {
       (date, name) = name_by_date[pin]
-      body = in_version(date, json.object().put(name, "Ada {writes.size}").finish())
-      spare = create(bo.with_header("idempotency-key", "{round}"), `{"full_name":"Bob"}`)
+      body = record_body(json.object().put(name, "Ada {writes.size}").finish(), version: date)
+      spare = create(under_key(bo, "{round}"), `{"full_name":"Bob"}`)
       move_clock(pick(edit rng, [0s, -5s, -10m, 10m]))
       var write = pick(edit rng, [
         Sent { method: "POST", path: "/records/customer", body, reply: none },
@@ -1474,8 +1479,7 @@ test "through any moves and retries, a client is answered in the version it has 
 
 test "what's kept for a retry doesn't show in a client's replies" {
   with_trio(Trio { m, m_id, .. } => {
-    (retrying, joining) =
-      (m.with_header("idempotency-key", "once"), designer().with_header("idempotency-key", "once"))
+    (retrying, joining) = (under_key(m, "once"), under_key(designer(), "once"))
     (added, joined) = (post(retrying, "\{}"), joining.post("/clients", `{"name":"c"}`))
     expect header_names(added) == header_names(joined)
       and added.header("content-type") == "application/json"
@@ -1492,14 +1496,14 @@ test "what's kept for a retry doesn't show in a client's replies" {
 
 test "a write and its retry are done once, if their client is moved at the same time" {
   with_trio(Trio { m, m_id, b, .. } => {
-    expect post(m.with_header("idempotency-key", "earlier"), "\{}").status() == 201
+    expect post(under_key(m, "earlier"), "\{}").status() == 201
     move_clock(-30s)
-    (retrying, body) = (m.with_header("idempotency-key", "once"), in_version("2026-02-01", "\{}"))
+    retrying = under_key(m, "once")
     replies = simulate(only: [], () => tasks.map_index(3, i => {
-      if i == 0 { repin(m_id, "2026-02-01") } else { retrying.post("/records/customer", body) }
+      if i == 0 { repin(m_id, "2026-02-01") } else { post(retrying, "\{}", version: "2026-02-01") }
     }))
 
-    last = retrying.post("/records/customer", body)
+    last = post(retrying, "\{}", version: "2026-02-01")
     expect last.status() == 201 and b.get("/records/customer").int_at("records.size") == 2
     for reply in replies[1..] {
       expect reply.body == last.body or refusal(reply) == "409 wrong_version"
@@ -1512,18 +1516,14 @@ const retire_email = `{"op":"retire_field","kind":"customer","field":"email"}`
 // This runs many times, each with a different crash, power loss or disk fault.
 test "whatever fails, a version is published whole, and a retry adds no second record" {
   with_first_client(ann => {
-    retrying = ann.with_header("idempotency-key", "once")
+    retrying = under_key(ann, "once")
     changes = [rename_name, nest_city, add_order, add_plan, retire_email]
-    (published, created) = simulate(
-      () => (
-        publish("2026-02-01", changes),
-        retrying.post("/records/customer", with_fields(`{"name":"Ada"}`)),
-      )
-    )
+    (published, created) =
+      simulate(() => (publish("2026-02-01", changes), post(retrying, `{"name":"Ada"}`)))
 
     again = publish("2026-02-01", changes).status()
     expect again == 409 or (again == 201 and published.end is not :status(201))
-    retried = retrying.post("/records/customer", with_fields(`{"name":"Ada"}`))
+    retried = post(retrying, `{"name":"Ada"}`)
     expect retried.status() == 201
     if created.end is :status(201) { expect retried.body == created.body }
 
@@ -1548,9 +1548,9 @@ fn set_up_clients(name: Str) -> Customer {
   joined = designer().post("/clients", `{"name":"old ` + name + `","version":"2026-01-01"}`)
   (older, newer) = (signed_in(joined), join(name))
   path = create(newer, `{"full_name":"` + name + `","email":["a@x","b@x"]}`)
-  _ = older.put(path, with_fields(`{"name":"` + name + `","email":"c@x"}`))
+  _ = put(older, path, `{"name":"` + name + `","email":"c@x"}`)
   _ = older.put(path, older.get(path).body)
-  _ = older.post("/records/customer", in_version("2026-01-01", `{"name":"` + name + `"}`))
+  _ = post(older, `{"name":"` + name + `"}`, version: "2026-01-01")
   _ = newer.delete(create(newer, `{"full_name":"` + name + `"}`))
   _ = repin(joined.text_at("id"), "2026-01-01")
   Customer { people: [newer, older], staff: [designer()] }
@@ -1617,13 +1617,13 @@ test "nothing that an old client is sent depends on a later version" {
       `{"name":"Eve","city":7}`,
       "\{}",
     ] {
-      expect ann.put(path, with_fields(guess)).status() == 422
+      expect put(ann, path, guess).status() == 422
     }
 
-    expect ann.post("/records/ticket", with_fields(`{"status":"paused"}`)).status() == 422
-    expect ann.post("/records/order", with_fields("\{}")).status() == 404
+    expect post(ann, `{"status":"paused"}`, kind: "ticket").status() == 422
+    expect post(ann, "\{}", kind: "order").status() == 404
     expect ann.put(path, `{"version":"2026-02-01","fields":{}}`).status() == 409
-    expect ann.put(path, with_fields(`{"name":"Alexandra"}`)).status() == 200
+    expect put(ann, path, `{"name":"Alexandra"}`).status() == 200
     worlds.also_get([path, "/records/customer", "/records/order"])
   })
 }
@@ -1794,7 +1794,7 @@ fn World.edit_field(edit self, version: Size, field: FieldSpec) {
   sent[field.field].items = items
   too_long = model.first_too_long(@steps[..version], field.field, sent[field.field], shown)
 
-  reply = client.put(@path, with_fields(model.to_json(sent)))
+  reply = put(client, @path, model.to_json(sent))
   if field.required and items.is_empty() {
     expect refusal(reply) == "422 invalid_field {field.field}"
   } else if too_long is some(named) {
@@ -1820,9 +1820,9 @@ fn World.add_record(edit self, version: Size) {
   }
 
   sent = model.within_limits(drawn, @steps[..version])
-  reply = @clients[version].post("/records/customer", with_fields(model.to_json(sent)))
+  reply = post(@clients[version], model.to_json(sent))
   expect reply.status() == 201 and model.from_json(reply.json_at("fields")) == sent
-  @path = "/records/customer/{reply.text_at("id")}"
+  @path = path_of(reply)
   @record = model.created(sent, @steps, version)
 }
 
@@ -1893,8 +1893,8 @@ fn World.send_bad_record(edit self, version: Size) {
   client = @clients[version]
   var sent = model.within_limits(random_record(edit @rng, client), @steps[..version])
   named = @spoil(edit sent, pick_field(edit @rng, client))
-  body = with_fields(model.to_json(sent))
-  for reply in [client.put(@path, body), client.post("/records/customer", body)] {
+  fields = model.to_json(sent)
+  for reply in [put(client, @path, fields), post(client, fields)] {
     expect refusal(reply) == "422 invalid_field {named}"
     expect fixed_reasons.any(reason => reply.text_at("message") == "{named}: {reason}")
   }
@@ -1921,7 +1921,7 @@ fn World.check_every_version(edit self) {
     expect client.put(@path, seen.body).body == seen.body  // The revision is the same too.
 
     respelled = model.with_numbers_respelled(edit @rng, model.from_json(seen.json_at("fields")))
-    expect client.put(@path, with_fields(model.to_json(respelled))).body == seen.body
+    expect put(client, @path, model.to_json(respelled)).body == seen.body
     expect client.get("/records/customer").json_at("records") == "[{seen.body}]"
   }
 }
