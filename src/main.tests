@@ -22,7 +22,7 @@ fn designer() -> TestClient {
   as_user("dana").with_header("authorization", "Bearer {designer_token}")
 }
 
-fn publish(date: Str, changes: [Str]) -> Reply {
+fn publish(date: Str, changes: [Text]) -> Reply {
   designer().post("/versions", `{"date":"` + date + `","changes":[` + changes.join(",") + "]}")
 }
 
@@ -33,12 +33,62 @@ fn refusal(reply: Reply) -> Text {
   "{summary} {field}"
 }
 
-const add_customer = `{"op":"add_kind","kind":"customer","fields":[`
-  + `{"field":"name","type":"text","required":true},`
-  + `{"field":"city","type":"text"},`
-  + `{"field":"email","type":"text"}]}`
+// These return a change as JSON. Unless they take a kind, it's to `customer`.
+fn add_kind(kind: Str, fields: [Text]) -> Text {
+  `{"op":"add_kind","kind":"` + kind + `","fields":[` + fields.join(",") + "]}"
+}
 
-const add_order = `{"op":"add_kind","kind":"order","fields":[{"field":"total","type":"integer"}]}`
+fn add_field(members: Str) -> Text { `{"op":"add_field","kind":"customer",` + members + "}" }
+
+fn change_to(kind: Str, field: Str, op: Str, members: Str) -> Text {
+  `{"op":"` + op + `","kind":"` + kind + `","field":"` + field + `"` + members + "}"
+}
+
+fn rename(field: Str, to: Str, kind: Str = "customer") -> Text {
+  change_to(kind, field, "rename", `,"to":"` + to + `"`)
+}
+
+fn nest(field: Str, under: Str) -> Text {
+  change_to("customer", field, "nest", `,"under":"` + under + `"`)
+}
+
+fn make_list(field: Str) -> Text { change_to("customer", field, "make_list", "") }
+
+fn add_choice(field: Str, choice: Str, stand_in: Str, kind: Str = "customer") -> Text {
+  change_to(kind, field, "add_choice", `,"choice":"` + choice + `","stand_in":"` + stand_in + `"`)
+}
+
+fn retire(field: Str, default: Str? = none) -> Text {
+  members = if default is some(value) { `,"default":` + value } else { "" }
+  change_to("customer", field, "retire_field", members)
+}
+
+fn limit(field: Str, max_length: Int) -> Text {
+  change_to("customer", field, "limit_length", `,"max_length":` + "{max_length}")
+}
+
+const add_customer = add_kind("customer", [
+  `{"field":"name","type":"text","required":true}`,
+  `{"field":"city","type":"text"}`,
+  `{"field":"email","type":"text"}`,
+])
+
+const add_order = add_kind("order", [`{"field":"total","type":"integer"}`])
+
+const add_person = add_kind("person", [
+  `{"field":"first","type":"text"}`,
+  `{"field":"last","type":"text"}`,
+  `{"field":"visits","type":"integer"}`,
+  `{"field":"scores","type":"integer","list":true}`,
+])
+
+const rename_name = rename("name", to: "full_name")
+const nest_city = nest("city", under: "address")
+const add_phone = add_field(`"field":"contact.phone","type":"text"`)
+
+const add_plan = add_field(
+  `"field":"plan","type":"choice","required":true,"choices":["basic","pro"],"default":"basic"`
+)
 
 test "dates only rise, up to today, even after a crash" {
   with_server(() => {
@@ -264,10 +314,6 @@ test "a record's text is limited" {
   })
 }
 
-const add_person = `{"op":"add_kind","kind":"person","fields":[`
-  + `{"field":"first","type":"text"},{"field":"last","type":"text"},`
-  + `{"field":"visits","type":"integer"},{"field":"scores","type":"integer","list":true}]}`
-
 test "a client that holds every number as a double can write back what it read" {
   with_server(() => {
     _ = publish("2026-01-01", [add_person])
@@ -316,9 +362,6 @@ test "an integer can be written in any way, but nothing is rounded to make one" 
   })
 }
 
-const rename_name = `{"op":"rename","kind":"customer","field":"name","to":"full_name"}`
-const nest_city = `{"op":"nest","kind":"customer","field":"city","under":"address"}`
-
 test "renamed and nested fields keep their old places for an old client, in errors too" {
   with_first_client(ann => {
     path = create(ann, `{"name":"Ada","city":"Oslo"}`)
@@ -343,8 +386,8 @@ test "two fields can swap names in one version" {
     path = create(ann, `{"name":"Ada","city":"Oslo"}`)
     _ = publish("2026-02-01", [
       rename_name,
-      `{"op":"rename","kind":"customer","field":"city","to":"name"}`,
-      `{"op":"rename","kind":"customer","field":"full_name","to":"city"}`,
+      rename("city", to: "name"),
+      rename("full_name", to: "city"),
     ])
 
     expect join("bo").get(path).json_at("fields") == `{"city":"Ada","name":"Oslo","email":null}`
@@ -358,13 +401,10 @@ test "a change needs its kind" {
   })
 }
 
-const list_email = `{"op":"make_list","kind":"customer","field":"email"}`
-const rename_email = `{"op":"rename","kind":"customer","field":"email","to":"emails"}`
-
 test "an old client edits a list's first item, and can't erase the others" {
   with_first_client(ann => {
     path = create(ann, `{"name":"Ada","email":"a@x"}`)
-    _ = publish("2026-02-01", [list_email, rename_email])
+    _ = publish("2026-02-01", [make_list("email"), rename("email", to: "emails")])
     bo = join("bo")
     expect bo.get(path).json_at("fields.emails") == `["a@x"]`
 
@@ -382,7 +422,7 @@ test "an old client edits a list's first item, and can't erase the others" {
 test "an old client's edit keeps the items that a new client adds at the same time" {
   with_first_client(ann => {
     path = create(ann, `{"name":"Ada","email":"a@x"}`)
-    _ = publish("2026-02-01", [list_email])
+    _ = publish("2026-02-01", [make_list("email")])
     edits = [
       (copy ann, `{"name":"Ada","email":"z@x"}`),
       (join("bo"), `{"name":"Ada","email":["a@x","b@x"]}`),
@@ -397,7 +437,7 @@ test "an old client's edit keeps the items that a new client adds at the same ti
 
 test "the values that a client can't see count toward a record's limit" {
   with_first_client(ann => {
-    _ = publish("2026-02-01", [list_email])
+    _ = publish("2026-02-01", [make_list("email")])
     emails = List.filled(1_999, `"a@x"`).join(",")
     path = create(join("bo"), `{"name":"Ada","email":[` + emails + "]}")
     expect put(ann, path, `{"name":"Ada","city":"Oslo","email":"a@x"}`).text_at("error")
@@ -408,14 +448,14 @@ test "the values that a client can't see count toward a record's limit" {
 test "an old client sees a new choice's stand-in, and its edits keep the choice" {
   with_server(() => {
     _ = publish("2026-01-01", [
-      `{"op":"add_kind","kind":"customer","fields":[{"field":"name","type":"text"},`
-        + `{"field":"status","type":"choice","choices":["active","closed"]}]}`,
+      add_kind("customer", [
+        `{"field":"name","type":"text"}`,
+        `{"field":"status","type":"choice","choices":["active","closed"]}`,
+      ]),
     ])
 
     ann = join("ann")
-    _ = publish("2026-02-01", [
-      `{"op":"add_choice","kind":"customer","field":"status","choice":"paused","stand_in":"active"}`,
-    ])
+    _ = publish("2026-02-01", [add_choice("status", "paused", stand_in: "active")])
 
     bo = join("bo")
     path = create(bo, `{"name":"Ada","status":"paused"}`)
@@ -433,7 +473,7 @@ test "an old client sees a new choice's stand-in, and its edits keep the choice"
 
 test "a record is deleted only by a client who can see all of it" {
   with_first_client(ann => {
-    _ = publish("2026-02-01", [list_email])
+    _ = publish("2026-02-01", [make_list("email")])
     bo = join("bo")
     plain = create(bo, `{"name":"Ada","email":["a@x"]}`)
     richer = create(bo, `{"name":"Bob","email":["b@x","c@x"]}`)
@@ -443,8 +483,6 @@ test "a record is deleted only by a client who can see all of it" {
     expect bo.delete(richer).status() == 204
   })
 }
-
-const add_phone = `{"op":"add_field","kind":"customer","field":"contact.phone","type":"text"}`
 
 test "an added field is unset in older records, and an older client can't see or erase it" {
   with_first_client(ann => {
@@ -470,13 +508,10 @@ test "an added field is unset in older records, and an older client can't see or
   })
 }
 
-const add_plan = `{"op":"add_field","kind":"customer","field":"plan","type":"choice",`
-  + `"required":true,"choices":["basic","pro"],"default":"basic"}`
-
 test "a default fills in only for a version that lacks its field" {
   with_first_client(ann => {
     earlier = create(ann, `{"name":"Ada"}`)
-    add_note = `{"op":"add_field","kind":"customer","field":"note","type":"text","default":"new"}`
+    add_note = add_field(`"field":"note","type":"text","default":"new"`)
     _ = publish("2026-02-01", [add_plan, add_note])
     bo = join("bo")
     for path in [earlier, create(ann, `{"name":"Ada"}`)] {
@@ -497,7 +532,9 @@ test "a default fills in only for a version that lacks its field" {
 test "a default's text doesn't count toward a record's size, until it's changed" {
   with_first_client(ann => {
     path = create(ann, `{"name":"` + "x".repeat(256 << 10) + `"}`)
-    _ = publish("2026-02-01", [add_phone.replace("}", `,"default":"unknown"}`)])
+    _ = publish("2026-02-01", [
+      add_field(`"field":"contact.phone","type":"text","default":"unknown"`),
+    ])
     bo = join("bo")
     seen = bo.get(path)
     expect bo.put(path, seen.body).body == seen.body
@@ -509,10 +546,11 @@ test "a default's text doesn't count toward a record's size, until it's changed"
 
 test "designers see a default with its numbers written as in a record, even after a crash" {
   with_first_client(_ => {
-    add = `{"op":"add_field","kind":"customer","field":"a","type":"integer","required":false,`
-      + `"list":true,"default":[7.0,-0.0]}`
-    published = publish("2026-02-01", [add, retire("a", "[12e1]"), retire("city")])
-    shown = "[{add.replace("7.0,-0.0", "7,0")},{retire("a", "[120]")},{retire("city")}]"
+    add = add_field(
+      `"field":"a","type":"integer","required":false,"list":true,"default":[7.0,-0.0]`
+    )
+    published = publish("2026-02-01", [add, retire("a", "[12e1]"), retire("city", "null")])
+    shown = "[{add.replace("7.0,-0.0", "7,0")},{retire("a", "[120]")},{retire("city", "null")}]"
     expect published.json_at("changes") == shown
     kill()
     start([])
@@ -520,15 +558,10 @@ test "designers see a default with its numbers written as in a record, even afte
   })
 }
 
-fn retire(field: Str, default: Str = "null") -> Text {
-  `{"op":"retire_field","kind":"customer","field":"` + field + `","default":` + default + "}"
-}
-
 test "a retired field's default is shown and counted like any value that a newer client stored" {
   with_first_client(ann => {
-    add_scores =
-      `{"op":"add_field","kind":"customer","field":"scores","type":"integer","list":true}`
-    _ = publish("2026-02-01", [list_email, add_scores])
+    add_scores = add_field(`"field":"scores","type":"integer","list":true`)
+    _ = publish("2026-02-01", [make_list("email"), add_scores])
     bo = join("bo")
     _ = publish("2026-03-01", [retire("email", `["a@x","b@x"]`)])
     cy = join("cy")
@@ -577,7 +610,7 @@ test "a newer field blocks a delete if it holds the default that it was retired 
 test "two clients can edit different fields of one name at the same time" {
   with_first_client(ann => {
     path = create(ann, `{"name":"Ada","city":"Oslo"}`)
-    add_city = `{"op":"add_field","kind":"customer","field":"city","type":"text"}`
+    add_city = add_field(`"field":"city","type":"text"`)
     _ = publish("2026-02-01", [retire("city"), add_city])
     edits = [(copy ann, "Rome"), (join("bo"), "Bern")]
     statuses = simulate(only: [], () => tasks.map_index(2, i => {
@@ -590,11 +623,12 @@ test "two clients can edit different fields of one name at the same time" {
 }
 
 // The next test follows one kind through four versions, with a client on each.
-const add_faxing_customer = `{"op":"add_kind","kind":"customer","fields":[`
-  + `{"field":"name","type":"text","required":true},{"field":"fax","type":"text","required":true},`
-  + `{"field":"contact.email","type":"text"},{"field":"scores","type":"integer","list":true}]}`
-
-fn add_field(members: Str) -> Text { `{"op":"add_field","kind":"customer",` + members + "}" }
+const add_faxing_customer = add_kind("customer", [
+  `{"field":"name","type":"text","required":true}`,
+  `{"field":"fax","type":"text","required":true}`,
+  `{"field":"contact.email","type":"text"}`,
+  `{"field":"scores","type":"integer","list":true}`,
+])
 
 fn expect_written_back(client: TestClient, path: Str, revision: Int) {
   seen = client.get(path)
@@ -622,7 +656,7 @@ fn expect_bad_field_changes_refused() {
     ),
     (add_field(`"field":"contact","type":"text"`), "path_taken"),
     (add_field(`"field":"name.first","type":"text"`), "path_taken"),
-    (Text(`{"op":"retire_field","kind":"customer","field":"fax"}`), "needs_default"),
+    (retire("fax"), "needs_default"),
     (retire("contact"), "unknown_field"),
   ] {
     expect refusal(publish("2026-03-01", [change])) == "422 {code} changes[0]"
@@ -686,12 +720,9 @@ test "fields are added and retired among other changes, and every client carries
     expect_written_back(a, cy, revision: 1)
     expect a.delete(cy).status() == 204
 
-    expect refusal(publish("2026-04-01", [list_email.replace("email", "contact.email")]))
+    expect refusal(publish("2026-04-01", [make_list("contact.email")]))
       == "422 unknown_field changes[0]"
-    expect publish("2026-04-01", [
-      `{"op":"rename","kind":"customer","field":"plan","to":"tier"}`,
-      `{"op":"make_list","kind":"customer","field":"tier"}`,
-    ]).status() == 201
+    expect publish("2026-04-01", [rename("plan", to: "tier"), make_list("tier")]).status() == 201
 
     d = join("d")
     expect d.get(create(a, `{"name":"Di","fax":"555-4"}`)).json_at("fields")
@@ -715,10 +746,6 @@ test "a kind can lose all of its fields" {
     expect bo.get(path).json_at("fields") == "\{}" and ann.get(path).text_at("fields.name") == "?"
     expect_written_back(bo, path, revision: 1)
   })
-}
-
-fn limit(field: Str, max_length: Int) -> Text {
-  `{"op":"limit_length","kind":"customer","field":"` + field + `","max_length":` + "{max_length}}"
 }
 
 test "a limit is among its version's changes, and in the shapes from then on" {
@@ -749,9 +776,8 @@ test "a limit is a whole number in its range, and a field can't be declared with
     members = `"field":"note","type":"text","max_length":5`
     expect refusal(publish("2026-02-01", [add_field(members)]))
       == "400 unknown_name changes[0].max_length"
-    expect refusal(publish("2026-02-01", [
-      `{"op":"add_kind","kind":"k","fields":[{` + members + "}]}",
-    ])) == "400 unknown_name changes[0].fields[0].max_length"
+    expect refusal(publish("2026-02-01", [add_kind("k", ["\{" + members + "}"])]))
+      == "400 unknown_name changes[0].fields[0].max_length"
     expect designer().get("/versions").int_at("versions.size") == 1
   })
 }
@@ -782,7 +808,7 @@ test "an edit can keep a long item that its client is shown, but not copy one th
   with_first_client(_ => {
     _ = publish("2026-02-01", [limit("email", 3)])
     single = join("bo")
-    _ = publish("2026-03-01", [list_email])
+    _ = publish("2026-03-01", [make_list("email")])
     strict = join("cy")
     _ = publish("2026-04-01", [limit("email", 9)])
     path = create(join("di"), `{"name":"Ada","email":["first@x","second@x"]}`)
@@ -836,9 +862,12 @@ test "writing back a longer text never restores one that's shortened at the same
   })
 }
 
-const add_tagged_customer = `{"op":"add_kind","kind":"customer","fields":[`
-  + `{"field":"name","type":"text","required":true},{"field":"contact.email","type":"text"},`
-  + `{"field":"tags","type":"text","list":true},{"field":"age","type":"integer"}]}`
+const add_tagged_customer = add_kind("customer", [
+  `{"field":"name","type":"text","required":true}`,
+  `{"field":"contact.email","type":"text"}`,
+  `{"field":"tags","type":"text","list":true}`,
+  `{"field":"age","type":"integer"}`,
+])
 
 fn expect_bad_limits_refused() {
   for (field, code) in [
@@ -889,8 +918,8 @@ test "lengths are limited among other changes, and each client keeps its own ver
     expect_bad_limits_refused()
 
     expect publish("2026-03-01", [
-      `{"op":"rename","kind":"customer","field":"name","to":"names"}`,
-      `{"op":"make_list","kind":"customer","field":"names"}`,
+      rename("name", to: "names"),
+      make_list("names"),
       limit("tags", 4),
     ]).status() == 201
 
@@ -962,13 +991,13 @@ fn bulky_fields(has_choices: Bool) -> List<FieldSpec> {
 
 test "however much is stored, a reply has a bounded size, and its pages leave nothing out" {
   set_time_limit(120s)
-  fields = json.encode(bulky_fields(has_choices: each(false, true)))
+  fields = bulky_fields(has_choices: each(false, true)).map(field => json.encode(field))
   with_first_client(ann => {
     var kinds: List<Text> = ["customer"], records = List<Text>()
     for day in 1..=10 {
-      added = List.filled_by(1_000_000 / fields.size + 1, i => "k{i}-{day}")
-      changes = added.map(kind => `{"op":"add_kind","kind":"` + kind + `","fields":` + fields + "}")
-      expect publish("2026-02-{day.zero_pad(2)}", changes.map(it => it[..])).status() == 201
+      added = List.filled_by(1_000_000 / fields.join(",").size + 1, i => "k{i}-{day}")
+      changes = added.map(kind => add_kind(kind, fields))
+      expect publish("2026-02-{day.zero_pad(2)}", changes).status() == 201
       kinds += added
     }
 
@@ -1040,11 +1069,11 @@ test "a retry that comes after a move isn't answered in the version that was lef
   })
 }
 
-const swap_names: List<Str> = [
-  `{"op":"rename","kind":"person","field":"first","to":"spare"}`,
-  `{"op":"rename","kind":"person","field":"last","to":"first"}`,
-  `{"op":"rename","kind":"person","field":"spare","to":"last"}`,
-  `{"op":"rename","kind":"person","field":"visits","to":"calls"}`,
+const swap_names: List<Text> = [
+  rename("first", to: "spare", kind: "person"),
+  rename("last", to: "first", kind: "person"),
+  rename("spare", to: "last", kind: "person"),
+  rename("visits", to: "calls", kind: "person"),
 ]
 
 // Runs a scene in which 2026-02-01 has swapped a person's names. It's given two clients who are
@@ -1192,15 +1221,18 @@ data Trio { a: TestClient, a_id: Text, m: TestClient, m_id: Text, b: TestClient 
 fn with_trio(scene: fn(Trio)) {
   with_server(() => {
     _ = publish("2026-01-01", [
-      `{"op":"add_kind","kind":"customer","fields":[{"field":"name","type":"text"},`
-        + `{"field":"initial","type":"text"},{"field":"tags","type":"text","list":true},`
-        + `{"field":"status","type":"choice","choices":["active","closed"]}]}`,
+      add_kind("customer", [
+        `{"field":"name","type":"text"}`,
+        `{"field":"initial","type":"text"}`,
+        `{"field":"tags","type":"text","list":true}`,
+        `{"field":"status","type":"choice","choices":["active","closed"]}`,
+      ]),
     ])
 
     (a, m) = (add_client("a"), add_client("m"))
     expect publish("2026-02-01", [
       add_field(`"field":"phone","type":"text"`),
-      `{"op":"add_choice","kind":"customer","field":"status","choice":"paused","stand_in":"active"}`,
+      add_choice("status", "paused", stand_in: "active"),
       limit("tags", 3),
       limit("initial", 1),
     ]).status() == 201
@@ -1511,13 +1543,11 @@ test "a write and its retry are done once, if their client is moved at the same 
   })
 }
 
-const retire_email = `{"op":"retire_field","kind":"customer","field":"email"}`
-
 // This runs many times, each with a different crash, power loss or disk fault.
 test "whatever fails, a version is published whole, and a retry adds no second record" {
   with_first_client(ann => {
     retrying = under_key(ann, "once")
-    changes = [rename_name, nest_city, add_order, add_plan, retire_email]
+    changes = [rename_name, nest_city, add_order, add_plan, retire("email")]
     (published, created) =
       simulate(() => (publish("2026-02-01", changes), post(retrying, `{"name":"Ada"}`)))
 
@@ -1539,7 +1569,7 @@ test "whatever fails, a version is published whole, and a retry adds no second r
 fn with_two_versions(scene: fn()) {
   with_server(() => {
     _ = publish("2026-01-01", [add_customer])
-    _ = publish("2026-02-01", [list_email, rename_name, nest_city])
+    _ = publish("2026-02-01", [make_list("email"), rename_name, nest_city])
     scene()
   })
 }
@@ -1583,8 +1613,10 @@ fn set_up_roles(name: Str) -> Customer {
   }
 }
 
-const add_ticket = `{"op":"add_kind","kind":"ticket","fields":[{"field":"title","type":"text"},`
-  + `{"field":"status","type":"choice","choices":["open","closed"]}]}`
+const add_ticket = add_kind("ticket", [
+  `{"field":"title","type":"text"}`,
+  `{"field":"status","type":"choice","choices":["open","closed"]}`,
+])
 
 test "nothing that an old client is sent depends on a later version" {
   two_worlds.run(with_server, worlds => {
@@ -1597,13 +1629,13 @@ test "nothing that an old client is sent depends on a later version" {
       () => publish("2026-02-01", [
         rename_name,
         nest_city,
-        list_email,
+        make_list("email"),
         add_order,
         add_plan,
         limit("full_name", 1),
         retire("address.city", `"Rome"`),
         add_field(`"field":"city","type":"integer","default":7`),
-        `{"op":"add_choice","kind":"ticket","field":"status","choice":"paused","stand_in":"open"}`,
+        add_choice("status", "paused", stand_in: "open", kind: "ticket"),
       ]),
     )
 
@@ -1688,21 +1720,13 @@ fn random_change(edit rng: Rng, field: FieldSpec) -> (Text, Step) {
   depth = rng.below(names.size)
   (groups, source) = (names[..depth], names[..depth + 1].join("."))
   name = pick(edit rng, few_names)
-  change = json.object().put("kind", "customer")
   match rng.below(if field.choices is none { 3 } else { 6 }) {
-    0 => (
-      change.put("op", "rename").put("field", source).put("to", name).finish(),
-      :moved(source, (groups + [name]).join(".")),
-    )
-    1 => (
-      change.put("op", "nest").put("field", source).put("under", name).finish(),
-      :moved(source, (groups + [name, names[depth]]).join(".")),
-    )
-    2 => (change.put("op", "make_list").put("field", field.field).finish(), :listed(field.field))
+    0 => (rename(source, to: name), :moved(source, (groups + [name]).join(".")))
+    1 => (nest(source, under: name), :moved(source, (groups + [name, names[depth]]).join(".")))
+    2 => (make_list(field.field), :listed(field.field))
     else => {
       stand_in = pick(edit rng, field.choices else [])
-      added = change.put("op", "add_choice").put("field", field.field).put("choice", name)
-      (added.put("stand_in", stand_in).finish(), :added(field.field, name, stand_in))
+      (add_choice(field.field, name, stand_in), :added(field.field, name, stand_in))
     }
   }
 }
@@ -1938,11 +1962,14 @@ test "any history of changes and writes agrees with the model" (seed: u32) {
   set_time_limit(120s)
   with_server(() => {
     _ = publish("2026-01-01", [
-      `{"op":"add_kind","kind":"customer","fields":[{"field":"a","type":"text","required":true},`
-        + `{"field":"b.a","type":"choice","choices":["p","q"]},`
-        + `{"field":"b.b","type":"choice","choices":["p","q"],"list":true},`
-        + `{"field":"c.a.a","type":"integer"},{"field":"d","type":"number"},`
-        + `{"field":"c.b","type":"boolean"}]}`,
+      add_kind("customer", [
+        `{"field":"a","type":"text","required":true}`,
+        `{"field":"b.a","type":"choice","choices":["p","q"]}`,
+        `{"field":"b.b","type":"choice","choices":["p","q"],"list":true}`,
+        `{"field":"c.a.a","type":"integer"}`,
+        `{"field":"d","type":"number"}`,
+        `{"field":"c.b","type":"boolean"}`,
+      ]),
     ])
 
     var world = World {
