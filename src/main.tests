@@ -33,6 +33,16 @@ fn refusal(reply: Reply) -> Text {
   "{summary} {field}"
 }
 
+// Makes the calls at the same time. The test then runs again for other orders of their tasks.
+fn at_once(count: Int, call: concurrent fn(Int) -> Reply) -> List<Reply> {
+  simulate(only: [], () => tasks.map_index(count, call))
+}
+
+fn race(one: concurrent fn() -> Reply, other: concurrent fn() -> Reply) -> (Reply, Reply) {
+  replies = at_once(2, i => if i == 0 { one() } else { other() })
+  (replies[0], replies[1])
+}
+
 // These return a change as JSON. Unless they take a kind, it's to `customer`.
 fn add_kind(kind: Str, fields: [Text]) -> Text {
   `{"op":"add_kind","kind":"` + kind + `","fields":[` + fields.join(",") + "]}"
@@ -111,11 +121,10 @@ test "a stranger can't publish" {
 
 test "when two designers publish one date at once, only one succeeds" {
   with_server(() => {
-    statuses = simulate(only: [], () => tasks.map_index(2, i => {
-      publish("2026-06-01", [[add_customer, add_order][i]]).status()
-    }))
+    (one, other) =
+      race(() => publish("2026-06-01", [add_customer]), () => publish("2026-06-01", [add_order]))
 
-    expect statuses.sorted() == [201, 409]
+    expect [one.status(), other.status()].sorted() == [201, 409]
   })
 }
 
@@ -294,13 +303,14 @@ test "a reply can be sent back whole, unless it's out of date or for another rec
 
 test "when two clients edit one revision at once, only one succeeds" {
   with_first_client(ann => {
-    (path, clients) = (create(ann, `{"name":"Ada"}`), [copy ann, join("bo")])
+    (path, bo) = (create(ann, `{"name":"Ada"}`), join("bo"))
     seen = ann.get(path).body
-    statuses = simulate(only: [], () => tasks.map_index(2, i => {
-      clients[i].put(path, seen.replace("Ada", "Eve {i}")).status()
-    }))
+    (by_ann, by_bo) = race(
+      () => ann.put(path, seen.replace("Ada", "Eve")),
+      () => bo.put(path, seen.replace("Ada", "Ida")),
+    )
 
-    expect statuses.sorted() == [200, 409]
+    expect [by_ann.status(), by_bo.status()].sorted() == [200, 409]
   })
 }
 
@@ -423,15 +433,14 @@ test "an old client's edit keeps the items that a new client adds at the same ti
   with_first_client(ann => {
     path = create(ann, `{"name":"Ada","email":"a@x"}`)
     _ = publish("2026-02-01", [make_list("email")])
-    edits = [
-      (copy ann, `{"name":"Ada","email":"z@x"}`),
-      (join("bo"), `{"name":"Ada","email":["a@x","b@x"]}`),
-    ]
-    statuses = simulate(only: [], () => tasks.map_index(2, i => {
-      put(edits[i].0, path, edits[i].1).status()
-    }))
+    bo = join("bo")
+    (by_ann, by_bo) = race(
+      () => put(ann, path, `{"name":"Ada","email":"z@x"}`),
+      () => put(bo, path, `{"name":"Ada","email":["a@x","b@x"]}`),
+    )
 
-    expect statuses == [200, 200] and edits[1].0.get(path).text_at("fields.email.1") == "b@x"
+    expect by_ann.status() == 200 and by_bo.status() == 200
+    expect bo.get(path).text_at("fields.email.1") == "b@x"
   })
 }
 
@@ -612,13 +621,14 @@ test "two clients can edit different fields of one name at the same time" {
     path = create(ann, `{"name":"Ada","city":"Oslo"}`)
     add_city = add_field(`"field":"city","type":"text"`)
     _ = publish("2026-02-01", [retire("city"), add_city])
-    edits = [(copy ann, "Rome"), (join("bo"), "Bern")]
-    statuses = simulate(only: [], () => tasks.map_index(2, i => {
-      put(edits[i].0, path, `{"name":"Ada","city":"` + edits[i].1 + `"}`).status()
-    }))
+    bo = join("bo")
+    (by_ann, by_bo) = race(
+      () => put(ann, path, `{"name":"Ada","city":"Rome"}`),
+      () => put(bo, path, `{"name":"Ada","city":"Bern"}`),
+    )
 
-    expect statuses == [200, 200]
-    for (client, city) in edits { expect client.get(path).text_at("fields.city") == city }
+    expect by_ann.status() == 200 and ann.get(path).text_at("fields.city") == "Rome"
+    expect by_bo.status() == 200 and bo.get(path).text_at("fields.city") == "Bern"
   })
 }
 
@@ -849,15 +859,15 @@ test "writing back a longer text never restores one that's shortened at the same
   with_first_client(ann => {
     path = create(ann, `{"name":"Alexandra"}`)
     _ = publish("2026-02-01", [limit("name", 5)])
-    edits = [(copy ann, `{"name":"Al"}`), (join("bo"), `{"name":"Alexandra"}`)]
-    replies =
-      simulate(only: [], () => tasks.map_index(2, i => { put(edits[i].0, path, edits[i].1) }))
+    bo = join("bo")
+    (shortened, written_back) =
+      race(() => put(ann, path, `{"name":"Al"}`), () => put(bo, path, `{"name":"Alexandra"}`))
 
-    expect replies[0].int_at("revision") == 2 and ann.get(path).body == replies[0].body
-    if replies[1].status() == 200 {
-      expect replies[1].int_at("revision") == 1
+    expect shortened.int_at("revision") == 2 and ann.get(path).body == shortened.body
+    if written_back.status() == 200 {
+      expect written_back.int_at("revision") == 1
     } else {
-      expect refusal(replies[1]) == "422 invalid_field name"
+      expect refusal(written_back) == "422 invalid_field name"
     }
   })
 }
@@ -1196,19 +1206,14 @@ test "a write that names a version isn't read in another, if its client is moved
     _ = repin(ann_id, date)
     path = add_blank_person(bo)
     before = bo.get("/records/person").body
-    replies = simulate(only: [], () => tasks.map_index(2, i => {
-      if i == 0 {
-        write_person(ann, is_new, path, ada, version: date)
-      } else {
-        repin(ann_id, target)
-      }
-    }))
+    (written, moved) =
+      race(() => write_person(ann, is_new, path, ada, version: date), () => repin(ann_id, target))
 
-    expect replies[1].status() == 200
-    if replies[0].status() < 300 {
-      expect saved_ada(bo, replies[0])
+    expect moved.status() == 200
+    if written.status() < 300 {
+      expect saved_ada(bo, written)
     } else {
-      expect refusal(replies[0]) == "409 wrong_version"
+      expect refusal(written) == "409 wrong_version"
       expect bo.get("/records/person").body == before
     }
   })
@@ -1269,21 +1274,16 @@ test "a write that names no version erases nothing, if its client is moved at th
   with_trio(Trio { m, m_id, b, .. } => {
     ada = create(b, paused_ada)
     (before, seen) = (b.get(ada).body, m.get(ada).json_at("fields"))
-    replies = simulate(only: [], () => tasks.map_index(2, i => {
-      if i == 0 {
-        repin(m_id, "2026-02-01")
-      } else if is_delete {
-        m.delete(ada)
-      } else {
-        put(m, ada, seen)
-      }
-    }))
+    (moved, written) = race(
+      () => repin(m_id, "2026-02-01"),
+      () => if is_delete { m.delete(ada) } else { put(m, ada, seen) },
+    )
 
-    expect replies[0].status() == 200 and b.get(ada).body == before
-    if replies[1].status() == 200 {
-      expect not is_delete and replies[1].text_at("version") == "2026-01-01"
-    } else if refusal(replies[1]) != "409 version_required" {
-      expect is_delete and refusal(replies[1]) == "409 would_erase"
+    expect moved.status() == 200 and b.get(ada).body == before
+    if written.status() == 200 {
+      expect not is_delete and written.text_at("version") == "2026-01-01"
+    } else if refusal(written) != "409 version_required" {
+      expect is_delete and refusal(written) == "409 would_erase"
     }
   })
 }
@@ -1384,11 +1384,10 @@ test "when an edit and a delete name one revision at once, only one succeeds" {
   with_trio(Trio { a, b, .. } => {
     path = create(a, `{"name":"Ada"}`)
     edit_body = b.get(path).body.replace("Ada", "Ann")
-    statuses = simulate(only: [], () => tasks.map_index(2, i => {
-      (if i == 0 { b.put(path, edit_body) } else { a.delete("{path}?revision=1") }).status()
-    }))
+    (edited, deleted) = race(() => b.put(path, edit_body), () => a.delete("{path}?revision=1"))
 
-    expect statuses == if b.get(path).status() == 200 { [200, 409] } else { [404, 204] }
+    expect (edited.status(), deleted.status())
+      == if b.get(path).status() == 200 { (200, 409) } else { (404, 204) }
   })
 }
 
@@ -1531,9 +1530,9 @@ test "a write and its retry are done once, if their client is moved at the same 
     expect post(under_key(m, "earlier"), "\{}").status() == 201
     move_clock(-30s)
     retrying = under_key(m, "once")
-    replies = simulate(only: [], () => tasks.map_index(3, i => {
+    replies = at_once(3, i => {
       if i == 0 { repin(m_id, "2026-02-01") } else { post(retrying, "\{}", version: "2026-02-01") }
-    }))
+    })
 
     last = post(retrying, "\{}", version: "2026-02-01")
     expect last.status() == 201 and b.get("/records/customer").int_at("records.size") == 2
