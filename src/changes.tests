@@ -1,5 +1,5 @@
 // Returns the shape of a new kind that has a text field at each of these paths.
-fn with_fields(paths: [Str]) -> Shape {
+fn shape_of(paths: [Str]) -> Shape {
   fields = paths.map(path => FieldSpec { field: path, value_type: :text })
   Change.add_kind(AddKind { kind: "k", fields }).applied_to(none)
 }
@@ -9,16 +9,16 @@ fn Shape.paths(self) -> List<Text> {
 }
 
 test "a new kind's fields can't overlap" {
-  expect with_fields(["a.b", "a.c", "ab"]).paths() == ["a.b", "a.c", "ab"]
-  expect with_fields(["a", "a"]) fails :path_taken
-  expect with_fields(["a.b", "a"]) fails :path_taken
-  expect with_fields(["a", "a.b"]) fails :path_taken
+  expect shape_of(["a.b", "a.c", "ab"]).paths() == ["a.b", "a.c", "ab"]
+  expect shape_of(["a", "a"]) fails :path_taken
+  expect shape_of(["a.b", "a"]) fails :path_taken
+  expect shape_of(["a", "a.b"]) fails :path_taken
 }
 
 test "a kind has at most 200 fields" {
   names = List.filled_by(201, i => "f{i}")
-  expect with_fields(names[..200].map(name => name[..])).fields.size == 200
-  expect with_fields(names.map(name => name[..])) fails :too_many_fields
+  expect shape_of(names[..200].map(name => name[..])).fields.size == 200
+  expect shape_of(names.map(name => name[..])) fails :too_many_fields
 }
 
 fn Shape.rename(self, field: Str, to: Str) -> Shape {
@@ -30,7 +30,7 @@ fn Shape.nest(self, field: Str, under: Str) -> Shape {
 }
 
 test "a field or a group is renamed within its group" {
-  shape = with_fields(["a.b", "a.c", "ab"])
+  shape = shape_of(["a.b", "a.c", "ab"])
   expect shape.rename("a.b", "ab").paths() == ["a.ab", "a.c", "ab"]
   expect shape.rename("a", "z").paths() == ["z.b", "z.c", "ab"]
   expect shape.rename("a.b", each("b", "c")) fails :path_taken
@@ -39,13 +39,13 @@ test "a field or a group is renamed within its group" {
 }
 
 test "a field or a group is nested in a new group, or in one that's there" {
-  shape = with_fields(["a.b", "b", "c"])
+  shape = shape_of(["a.b", "b", "c"])
   expect shape.nest("c", "a").paths() == ["a.b", "b", "a.c"]
   expect shape.nest("c", "c").paths() == ["a.b", "b", "c.c"]
   expect shape.nest("a", "z").paths() == ["z.a.b", "b", "c"]
   expect shape.nest("a.b", "z").paths() == ["a.z.b", "b", "c"]
   expect shape.nest("b", each("a", "c")) fails :path_taken
-  expect with_fields(["1.2.3.4.5.6.7.8"]).nest("1", "0") fails :too_deep
+  expect shape_of(["1.2.3.4.5.6.7.8"]).nest("1", "0") fails :too_deep
 }
 
 fn Shape.make_list(self, field: Str) -> Shape {
@@ -53,13 +53,14 @@ fn Shape.make_list(self, field: Str) -> Shape {
 }
 
 test "a single value becomes a list once, and a group never does" {
-  shape = with_fields(["a.b", "c"]).make_list("c")
+  shape = shape_of(["a.b", "c"]).make_list("c")
   expect shape.fields.map(field => field.is_list) == [false, true]
   expect shape.make_list("c") fails :already_a_list
   expect shape.make_list("a") fails :unknown_field
 }
 
-fn with_choices(value_type: ValueType, take choices: List<ChoiceName>?) -> Shape {
+// Returns the shape of a new kind whose only field is `status`.
+fn status_shape(value_type: ValueType, take choices: List<ChoiceName>?) -> Shape {
   fields = [FieldSpec { field: "status", value_type, choices }]
   Change.add_kind(AddKind { kind: "k", fields }).applied_to(none)
 }
@@ -69,24 +70,24 @@ fn Shape.add_choice(self, choice: Str, stand_in: Str) -> Shape {
 }
 
 test "a choice field begins with some choices, all different" {
-  expect with_choices(:choice, none) fails :needs_choices
-  expect with_choices(:text, ["a"]) fails :needs_choices
-  expect with_choices(:choice, ["a", "a"]) fails :choice_exists
+  expect status_shape(:choice, none) fails :needs_choices
+  expect status_shape(:text, ["a"]) fails :needs_choices
+  expect status_shape(:choice, ["a", "a"]) fails :choice_exists
 }
 
 test "a new choice needs a stand-in that's already there" {
-  shape = with_choices(:choice, ["a", "b"])
+  shape = status_shape(:choice, ["a", "b"])
   expect shape.add_choice("c", "b").fields[0].choices[2] == Choice { name: "c", stand_in: 1 }
   expect shape.add_choice("c", "c") fails :unknown_stand_in
   expect shape.add_choice("a", "b") fails :choice_exists
-  expect with_fields(["status"]).add_choice("c", "a") fails :unknown_stand_in
+  expect shape_of(["status"]).add_choice("c", "a") fails :unknown_stand_in
 }
 
 test "a kind has at most 2000 choices" {
   names = List.filled_by(1_999, i => ChoiceName("c{i}"))
-  expect with_choices(:choice, names).add_choice("x", "c0").fields[0].choices.size == 2_000
-  expect with_choices(:choice, names + ["x"]).add_choice("y", "c0") fails :too_many_choices
-  expect with_choices(:choice, names + ["x", "y"]) fails :too_many_choices
+  expect status_shape(:choice, names).add_choice("x", "c0").fields[0].choices.size == 2_000
+  expect status_shape(:choice, names + ["x"]).add_choice("y", "c0") fails :too_many_choices
+  expect status_shape(:choice, names + ["x", "y"]) fails :too_many_choices
 }
 
 fn Shape.add(self, field: Str) -> Shape {
@@ -94,17 +95,17 @@ fn Shape.add(self, field: Str) -> Shape {
 }
 
 test "a field is added to a new group or to one that's there, but can't overlap another" {
-  shape = with_fields(["a.b", "c"])
+  shape = shape_of(["a.b", "c"])
   expect shape.add("a.c").add("d.e").add("ab").paths() == ["a.b", "c", "a.c", "d.e", "ab"]
   expect shape.add(each("a", "a.b", "a.b.c", "c", "c.d")) fails :path_taken
 }
 
 test "an added field counts toward its kind's fields and choices" {
   names = List.filled_by(199, i => "f{i}")
-  full = with_fields(names.map(name => name[..])).add("last")
+  full = shape_of(names.map(name => name[..])).add("last")
   expect full.add("more") fails :too_many_fields
 
-  shape = with_choices(:choice, List.filled_by(1_998, i => ChoiceName("c{i}")))
+  shape = status_shape(:choice, List.filled_by(1_998, i => ChoiceName("c{i}")))
   two = AddField { kind: "k", field: "plan", value_type: :choice, choices: ["a", "b"] }
   expect Change.add_field(two).applied_to(shape).fields.size == 2
   expect Change.add_field(two).applied_to(shape.add_choice("x", "c0")) fails :too_many_choices
@@ -132,7 +133,7 @@ fn Shape.add_with(
 }
 
 test "a default is written as the field's value would be" {
-  shape = with_fields([])
+  shape = shape_of([])
   expect shape.add_with("a", :integer, "7.0").held([], 0) == [:integer(7)]
   expect shape.add_with("a", :text, `[""]`, list: true).held([], 0) == [:text("")]
   expect shape.add_with("a", :text, each("null", "[]"), list: true).held([], 0).is_empty()
@@ -154,7 +155,7 @@ test "a default is written as the field's value would be" {
 fn zeros(count: Size) -> Text { "[{List.filled(count, "0").join(",")}]" }
 
 test "a kind's defaults together hold at most 400 values and 16 KiB of text" {
-  shape = with_fields([])
+  shape = shape_of([])
     .add_with("a", :integer, zeros(398), list: true)
     .add_with("b", :text, json.quote("é".repeat(8_191)))
   expect shape.add_with("c", :text, `"é"`).add("d").fields.size == 4
@@ -172,19 +173,19 @@ fn Shape.retire(self, field: Str, default: Str = "null") -> Shape {
 }
 
 test "a field is retired once, a group never is, and no later change can name either" {
-  expect with_fields(["a.b"]).retire(each("a", "b")) fails :unknown_field
+  expect shape_of(["a.b"]).retire(each("a", "b")) fails :unknown_field
 
-  shape = with_fields(["a.b", "c"]).retire("a.b")
+  shape = shape_of(["a.b", "c"]).retire("a.b")
   expect shape.paths() == ["c"] and shape.retire("c").paths().is_empty()
   expect shape.retire("a.b") fails :unknown_field
   expect shape.make_list("a.b") fails :unknown_field
   expect shape.rename(each("a", "a.b"), "z") fails :unknown_field
   expect shape.nest(each("a", "a.b"), "z") fails :unknown_field
-  expect with_choices(:choice, ["a"]).retire("status").add_choice("b", "a") fails :unknown_field
+  expect status_shape(:choice, ["a"]).retire("status").add_choice("b", "a") fails :unknown_field
 }
 
 test "a retired field's path is free, and a later change goes to the field that took it" {
-  shape = with_fields(["a.b", "c"]).retire("a.b")
+  shape = shape_of(["a.b", "c"]).retire("a.b")
   expect shape.rename("c", "a").paths() == ["a"] and shape.add("a.b.c").paths() == ["c", "a.b.c"]
   expect shape.add("a.b").make_list("a.b").fields.map(field => field.is_list)
     == [false, false, true]
@@ -192,35 +193,35 @@ test "a retired field's path is free, and a later change goes to the field that 
 
   // It would be too deep, if it moved with its group.
   deep = "1.2.3.4.5.6.7.8"
-  expect with_fields([deep, "1.a"]).retire(deep).nest("1", "0").paths() == ["0.1.a"]
+  expect shape_of([deep, "1.a"]).retire(deep).nest("1", "0").paths() == ["0.1.a"]
 }
 
 test "a field is retired with a default that it can hold by then" {
-  shape = with_choices(:choice, ["a"])
+  shape = status_shape(:choice, ["a"])
   expect shape.retire("status", each(`"b"`, `["a"]`)) fails :invalid_default
 
   later = shape.add_choice("b", "a").make_list("status")
   expect later.retire("status", `["b"]`).fields[0].defaults.when_retired == [:choice(1)]
   expect later.retire("status", `"a"`) fails :invalid_default
 
-  required = with_fields([]).add_with("a", :text, `["x"]`, list: true, required: true)
+  required = shape_of([]).add_with("a", :text, `["x"]`, list: true, required: true)
   expect required.retire("a", each("null", "[]")) fails :needs_default
 }
 
 test "a retired field still counts toward its kind's fields, choices and defaults" {
   names = List.filled_by(200, i => "f{i}")
-  expect with_fields(names.map(name => name[..])).retire("f0").add("f0") fails :too_many_fields
+  expect shape_of(names.map(name => name[..])).retire("f0").add("f0") fails :too_many_fields
 
-  shape = with_choices(:choice, List.filled_by(2_000, i => ChoiceName("c{i}"))).retire("status")
+  shape = status_shape(:choice, List.filled_by(2_000, i => ChoiceName("c{i}"))).retire("status")
   one = AddField { kind: "k", field: "status", value_type: :choice, choices: ["a"] }
   expect Change.add_field(one).applied_to(shape) fails :too_many_choices
 
-  half = with_fields([]).add_with("a", :integer, zeros(200), list: true)
+  half = shape_of([]).add_with("a", :integer, zeros(200), list: true)
   expect half.retire("a", zeros(200)).add_with("b", :integer, "0") fails :defaults_too_large
   expect half.retire("a", zeros(201)) fails :defaults_too_large
 
   longest = json.quote("x".repeat(16 << 10))
-  expect with_fields(["a", "b"]).retire("a", longest).retire("b", `"x"`) fails :defaults_too_large
+  expect shape_of(["a", "b"]).retire("a", longest).retire("b", `"x"`) fails :defaults_too_large
 }
 
 fn Shape.limit(self, field: Str, max_length: MaxLength) -> Shape {
@@ -230,17 +231,17 @@ fn Shape.limit(self, field: Str, max_length: MaxLength) -> Shape {
 fn Shape.limits(self) -> List<MaxLength?> { @fields.map(field => field.max_length) }
 
 test "only a text field that's there can be limited" {
-  shape = with_fields(["a.b", "c"])
+  shape = shape_of(["a.b", "c"])
   expect shape.limit("c", 5).limits() == [none, 5]
   expect shape.limit(each("a", "b"), 5) fails :unknown_field
   expect shape.retire("c").limit("c", 5) fails :unknown_field
   expect shape.add_with("d", each(:integer, :number, :boolean), "null")
     .limit("d", 5) fails :not_text
-  expect with_choices(:choice, ["a"]).limit("status", 5) fails :not_text
+  expect status_shape(:choice, ["a"]).limit("status", 5) fails :not_text
 }
 
 test "a limit follows its field, and not its path, until another replaces it" {
-  shape = with_fields(["a", "b"]).limit("a", 5)
+  shape = shape_of(["a", "b"]).limit("a", 5)
   moved = shape.rename("a", "c").nest("c", "d").make_list("d.c").rename("b", "a")
   expect moved.limits() == [5, none]
 
@@ -251,7 +252,7 @@ test "a limit follows its field, and not its path, until another replaces it" {
 }
 
 test "a field is retired with a default that's within its limit, whatever it was added with" {
-  shape = with_fields([]).add_with("a", :text, `"unknown"`).limit("a", 4)
+  shape = shape_of([]).add_with("a", :text, `"unknown"`).limit("a", 4)
   expect shape.held([], 0) == [:text("unknown")]
   expect shape.retire("a", `"none"`).fields[0].defaults.when_retired == [:text("none")]
   expect shape.retire("a", `"unknown"`) fails :invalid_default

@@ -1722,10 +1722,10 @@ fn random_change(edit rng: Rng, field: FieldSpec) -> (Text, Step) {
   match rng.below(if field.choices is none { 3 } else { 6 }) {
     0 => (rename(source, to: name), :moved(source, (groups + [name]).join(".")))
     1 => (nest(source, under: name), :moved(source, (groups + [name, names[depth]]).join(".")))
-    2 => (make_list(field.field), :listed(field.field))
+    2 => (make_list(field.field), :made_list(field.field))
     else => {
       stand_in = pick(edit rng, field.choices else [])
-      (add_choice(field.field, name, stand_in), :added(field.field, name, stand_in))
+      (add_choice(field.field, name, stand_in), :added_choice(field.field, name, stand_in))
     }
   }
 }
@@ -1774,7 +1774,8 @@ fn World.add_field(edit self) {
     @record.any((other, _) => "{other}.".starts_with("{path}.") or path.starts_with("{other}."))
   members = json.encode(field).trim_prefix("\{").trim_suffix("}")
   change = add_field(members + `,"default":` + default.tree().json())
-  expect @publish_step(change, :gained(path, default)) == if is_taken { "path_taken" } else { none }
+  expect @publish_step(change, :added_field(path, default))
+    == if is_taken { "path_taken" } else { none }
 }
 
 // The last field stays, since the other steps each need one.

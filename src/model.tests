@@ -12,9 +12,9 @@ pub type Flat = Map<Text, Cell>
 
 pub type Step =
   | moved(source: Text, target: Text)
-  | listed(path: Text)
-  | added(path: Text, choice: Text, stand_in: Text)
-  | gained(path: Text, default: Cell)
+  | made_list(path: Text)
+  | added_choice(path: Text, choice: Text, stand_in: Text)
+  | added_field(path: Text, default: Cell)
   | retired(path: Text, put_away: Text, default: Cell)
   | limited(path: Text, max_length: Int)
 
@@ -40,11 +40,11 @@ pub fn carry_forward(record: Flat, step: Step) -> Flat {
   for path, cell in record {
     after[path_after([step], path)] = Cell {
       ..cell,
-      is_list: cell.is_list or step == :listed(path),
+      is_list: cell.is_list or step == :made_list(path),
     }
   }
 
-  if step is :gained(path, default) { after[path] = default }
+  if step is :added_field(path, default) { after[path] = default }
   after
 }
 
@@ -75,13 +75,13 @@ pub fn carry_back(record: Flat, steps: [Step]) -> Flat {
       :moved(source, target) | :retired(source, target, _) => {
         before = Map.of_pairs(before.map((path, cell) => (moved(path, target, source), copy cell)))
       }
-      :gained(path, _) => _ = before.swap_remove(path)
+      :added_field(path, _) => _ = before.swap_remove(path)
       :limited(_, _) => {}
-      :listed(path) => before[path] = Cell {
+      :made_list(path) => before[path] = Cell {
         is_list: false,
         items: before[path].items.first_items(1),
       }
-      :added(path, choice, stand_in) => for edit item in before[path].items {
+      :added_choice(path, choice, stand_in) => for edit item in before[path].items {
         if item == json.quote(choice) { item = json.quote(stand_in) }
       }
     }

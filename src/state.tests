@@ -87,11 +87,11 @@ fn may_follow_status(fields: [Field]) -> Bool {
   allows(state => state.shapes.insert(("s", june(11)), Shape { fields }))
 }
 
-fn with_choices(choices: [Choice]) -> Field { Field { ..status, choices } }
+fn status_with(choices: [Choice]) -> Field { Field { ..status, choices } }
 
 test "a kind's new shape widens the one before" {
   expect may_follow_status([Field { ..status, path: "renamed" }])
-  expect may_follow_status([with_choices(status.choices + [Choice { name: "b", stand_in: 0 }])])
+  expect may_follow_status([status_with(status.choices + [Choice { name: "b", stand_in: 0 }])])
   expect may_follow_status([status, Field { ..status, path: "b" }])
   expect not may_follow_status([])
     and not may_follow_status([status, Field { ..status, path: "b", is_required: true }])
@@ -100,10 +100,10 @@ test "a kind's new shape widens the one before" {
       Field { ..status, value_type: :text },
       Field { ..status, is_required: true },
       Field { ..status, is_list: false },
-      with_choices([]),
-      with_choices([Choice { name: "b" }]),
-      with_choices(status.choices + [Choice { name: "b" }]),
-      with_choices(status.choices + [Choice { name: "b", stand_in: 1 }]),
+      status_with([]),
+      status_with([Choice { name: "b" }]),
+      status_with(status.choices + [Choice { name: "b" }]),
+      status_with(status.choices + [Choice { name: "b", stand_in: 1 }]),
     ),
   ])
 }
