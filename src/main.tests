@@ -1,104 +1,30 @@
 // These tests run the real server on a simulated network, disk and clock. It's 2027-03-01 there.
 import json
 import random { Rng }
-import tasks
 import server/access_test { Customer }
 import server/request_search
-import server/scenarios { Reply, TestClient, anonymous, as_user, kill, move_clock, start }
+import server/scenarios { Reply, TestClient, anonymous, kill, move_clock, start }
 import server/two_worlds
 import ./changes { FieldReply, FieldSpec }
 import ./model { Cell, Flat, Step }
+import ./scenes/calls {
+  add_client, at_once, create, designer, expect_written_back, join, path_of, post, publish, put,
+  put_changed, race, record_body, refusal, repin, signed_in, under_key,
+}
+import ./scenes/ops {
+  add_choice, add_customer, add_field, add_kind, add_order, add_person, add_phone, add_plan, limit,
+  make_list, nest, nest_city, rename, rename_name, retire,
+}
+import ./scenes/setups { Trio, paused_ada, with_first_client, with_trio, with_two_versions }
 import ./shape { ChoiceName, FieldPath, ValueType }
 
 with scenarios
 
-const designer_token = "a-token-for-the-tests-only"
+pub const designer_token = "a-token-for-the-tests-only"
 
-fn with_server(scene: fn()) {
+pub fn with_server(scene: fn()) {
   scenarios.run(main, settings: ["DESIGNER_TOKENS=dana:{designer_token}"], scene)
 }
-
-fn designer() -> TestClient {
-  as_user("dana").with_header("authorization", "Bearer {designer_token}")
-}
-
-fn publish(date: Str, changes: [Text]) -> Reply {
-  designer().post("/versions", `{"date":"` + date + `","changes":[` + changes.join(",") + "]}")
-}
-
-// Returns a refusal's status and its code, and the field that it names, if any.
-fn refusal(reply: Reply) -> Text {
-  summary = "{reply.status()} {reply.text_at("error")}"
-  field = json.parse(reply.body).at("field").opt_text() else return summary
-  "{summary} {field}"
-}
-
-// Makes the calls at the same time. The test then runs again for other orders of their tasks.
-fn at_once(count: Int, call: concurrent fn(Int) -> Reply) -> List<Reply> {
-  simulate(only: [], () => tasks.map_index(count, call))
-}
-
-fn race(one: concurrent fn() -> Reply, other: concurrent fn() -> Reply) -> (Reply, Reply) {
-  replies = at_once(2, i => if i == 0 { one() } else { other() })
-  (replies[0], replies[1])
-}
-
-// These return a change as JSON. Unless they take a kind, it's to `customer`.
-fn add_kind(kind: Str, fields: [Text]) -> Text {
-  `{"op":"add_kind","kind":"` + kind + `","fields":[` + fields.join(",") + "]}"
-}
-
-fn add_field(members: Str) -> Text { `{"op":"add_field","kind":"customer",` + members + "}" }
-
-fn change_to(kind: Str, field: Str, op: Str, members: Str) -> Text {
-  `{"op":"` + op + `","kind":"` + kind + `","field":"` + field + `"` + members + "}"
-}
-
-fn rename(field: Str, to: Str, kind: Str = "customer") -> Text {
-  change_to(kind, field, "rename", `,"to":"` + to + `"`)
-}
-
-fn nest(field: Str, under: Str) -> Text {
-  change_to("customer", field, "nest", `,"under":"` + under + `"`)
-}
-
-fn make_list(field: Str) -> Text { change_to("customer", field, "make_list", "") }
-
-fn add_choice(field: Str, choice: Str, stand_in: Str, kind: Str = "customer") -> Text {
-  change_to(kind, field, "add_choice", `,"choice":"` + choice + `","stand_in":"` + stand_in + `"`)
-}
-
-fn retire(field: Str, default: Str? = none) -> Text {
-  members = if default is some(value) { `,"default":` + value } else { "" }
-  change_to("customer", field, "retire_field", members)
-}
-
-fn limit(field: Str, max_length: Int) -> Text {
-  change_to("customer", field, "limit_length", `,"max_length":` + "{max_length}")
-}
-
-const add_customer = add_kind("customer", [
-  `{"field":"name","type":"text","required":true}`,
-  `{"field":"city","type":"text"}`,
-  `{"field":"email","type":"text"}`,
-])
-
-const add_order = add_kind("order", [`{"field":"total","type":"integer"}`])
-
-const add_person = add_kind("person", [
-  `{"field":"first","type":"text"}`,
-  `{"field":"last","type":"text"}`,
-  `{"field":"visits","type":"integer"}`,
-  `{"field":"scores","type":"integer","list":true}`,
-])
-
-const rename_name = rename("name", to: "full_name")
-const nest_city = nest("city", under: "address")
-const add_phone = add_field(`"field":"contact.phone","type":"text"`)
-
-const add_plan = add_field(
-  `"field":"plan","type":"choice","required":true,"choices":["basic","pro"],"default":"basic"`
-)
 
 test "dates only rise, up to today, even after a crash" {
   with_server(() => {
@@ -149,15 +75,6 @@ test "if one change is refused, none of its version is published" {
     expect publish("2026-01-01", [add_order]).status() == 201
   })
 }
-
-fn signed_in(joined: Reply) -> TestClient {
-  as_user(joined.text_at("name")).with_login(joined, token_at: "key")
-}
-
-fn add_client(name: Str) -> Reply { designer().post("/clients", `{"name":"` + name + `"}`) }
-
-// Returns a new client, which is pinned to the current version.
-fn join(name: Str) -> TestClient { signed_in(add_client(name)) }
 
 test "a client stays on the version that was current when it joined" {
   with_server(() => {
@@ -225,43 +142,6 @@ test "a client's key is shown once, and its hash never is" {
     retrying = under_key(designer(), "once")
     first_key = retrying.post("/clients", `{"name":"bo"}`).text_at("key")
     expect not retrying.post("/clients", `{"name":"bo"}`).contains(first_key)
-  })
-}
-
-// Returns the same client, sending this idempotency key with each request.
-fn under_key(client: TestClient, key: Str) -> TestClient {
-  client.with_header("idempotency-key", key)
-}
-
-fn record_body(fields: Str, version: Str?) -> Text {
-  date = version else return `{"fields":` + fields + "}"
-  `{"version":"` + date + `","fields":` + fields + "}"
-}
-
-// Sends a new record.
-fn post(client: TestClient, fields: Str, kind: Str = "customer", version: Str? = none) -> Reply {
-  client.post("/records/{kind}", record_body(fields, version))
-}
-
-// Sends an edit.
-fn put(client: TestClient, path: Str, fields: Str, version: Str? = none) -> Reply {
-  client.put(path, record_body(fields, version))
-}
-
-fn path_of(record: Reply, kind: Str = "customer") -> Text {
-  "/records/{kind}/{record.text_at("id")}"
-}
-
-// Adds a record, and returns its path.
-fn create(client: TestClient, fields: Str, kind: Str = "customer") -> Text {
-  path_of(post(client, fields, kind), kind)
-}
-
-// Runs a scene with one version, and a client who's pinned to it.
-fn with_first_client(scene: fn(TestClient)) {
-  with_server(() => {
-    expect publish("2026-01-01", [add_customer]).status() == 201
-    scene(join("ann"))
   })
 }
 
@@ -640,17 +520,6 @@ const add_faxing_customer = add_kind("customer", [
   `{"field":"scores","type":"integer","list":true}`,
 ])
 
-fn expect_written_back(client: TestClient, path: Str, revision: Int) {
-  seen = client.get(path)
-  saved = client.put(path, seen.body)
-  expect saved.status() == 200 and saved.body == seen.body and saved.int_at("revision") == revision
-}
-
-// Reads a record, replaces some of its JSON, and writes it back.
-fn put_changed(client: TestClient, path: Str, was: Str, now: Str) -> Reply {
-  client.put(path, client.get(path).body.replace(was, now))
-}
-
 fn expect_bad_field_changes_refused() {
   for (change, code) in [
     (add_field(`"field":"x","type":"text","required":true`), "needs_default"),
@@ -1025,10 +894,6 @@ test "however much is stored, a reply has a bounded size, and its pages leave no
   })
 }
 
-fn repin(id: Str, date: Str) -> Reply {
-  designer().put("/clients/{id}/version", `{"version":"` + date + `"}`)
-}
-
 test "a date is in use until its last client has moved or left" {
   with_server(() => {
     _ = publish("2026-01-01", [add_customer])
@@ -1218,41 +1083,6 @@ test "a write that names a version isn't read in another, if its client is moved
     }
   })
 }
-
-// A and M joined on 2026-01-01, and B on 2026-02-01.
-data Trio { a: TestClient, a_id: Text, m: TestClient, m_id: Text, b: TestClient }
-
-// Runs a scene in which 2026-02-01 has added a field and a choice, and limited two texts.
-fn with_trio(scene: fn(Trio)) {
-  with_server(() => {
-    _ = publish("2026-01-01", [
-      add_kind("customer", [
-        `{"field":"name","type":"text"}`,
-        `{"field":"initial","type":"text"}`,
-        `{"field":"tags","type":"text","list":true}`,
-        `{"field":"status","type":"choice","choices":["active","closed"]}`,
-      ]),
-    ])
-
-    (a, m) = (add_client("a"), add_client("m"))
-    expect publish("2026-02-01", [
-      add_field(`"field":"phone","type":"text"`),
-      add_choice("status", "paused", stand_in: "active"),
-      limit("tags", 3),
-      limit("initial", 1),
-    ]).status() == 201
-
-    scene(Trio {
-      a: signed_in(a),
-      a_id: a.text_at("id"),
-      m: signed_in(m),
-      m_id: m.text_at("id"),
-      b: join("b"),
-    })
-  })
-}
-
-const paused_ada = `{"name":"Ada","status":"paused","phone":"555"}`
 
 test "an edit that crosses a move can't erase what its client hadn't been shown" {
   with_trio(Trio { m, m_id, b, .. } => {
@@ -1562,14 +1392,6 @@ test "whatever fails, a version is published whole, and a retry adds no second r
     expect records.json_at("records.0.fields")
       == `{"full_name":"Ada","address":{"city":null},"plan":"basic"}`
     expect bo.get("/records/order").status() == 200
-  })
-}
-
-fn with_two_versions(scene: fn()) {
-  with_server(() => {
-    _ = publish("2026-01-01", [add_customer])
-    _ = publish("2026-02-01", [make_list("email"), rename_name, nest_city])
-    scene()
   })
 }
 
