@@ -204,6 +204,8 @@ pub fn to_json(record: Flat) -> Text {
   tree.json()
 }
 
+pub fn pick<T: Copy>(edit rng: Rng, items: [T]) -> T { items[rng.below(items.size)] }
+
 // Returns some way to write a number that has no exponent, with exactly the same value. It adds
 // zeros at both ends, moves the point, and makes up for that in the exponent.
 pub fn respelled(edit rng: Rng, plain: Str) -> Text {
