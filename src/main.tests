@@ -1,12 +1,11 @@
 // These tests run the real server on a simulated network, disk and clock. It's 2027-03-01 there.
 import json
 import random
-import server/access_test { Customer }
 import server/request_search
 import server/scenarios { Reply, TestClient, anonymous, kill, move_clock, start }
-import server/two_worlds
 import ./changes { FieldSpec }
 import ./model { pick }
+import ./scenes/access { set_up_clients }
 import ./scenes/calls {
   add_client, at_once, create, designer, expect_written_back, join, path_of, post, publish, put,
   put_changed, race, record_body, refusal, repin, signed_in, under_key,
@@ -24,125 +23,6 @@ pub const designer_token = "a-token-for-the-tests-only"
 
 pub fn with_server(scene: fn()) {
   scenarios.run(main, settings: ["DESIGNER_TOKENS=dana:{designer_token}"], scene)
-}
-
-test "dates only rise, up to today, even after a crash" {
-  with_server(() => {
-    expect publish("2026-06-01", [add_customer]).status() == 201
-    kill()
-    start([])
-    expect refusal(publish("2026-06-01", [add_order])) == "409 old_date date"
-    expect refusal(publish("2026-05-31", [add_order])) == "409 old_date date"
-    expect refusal(publish("2027-03-02", [add_order])) == "422 future_date date"
-    expect publish("2027-02-30", [add_order]).status() == 400
-    expect publish("2027-03-01", [add_order]).status() == 201
-  })
-}
-
-test "a stranger can't publish" {
-  with_server(() => {
-    expect anonymous().post("/versions", `{"date":"2026-06-01"}`).status() == 401
-  })
-}
-
-test "when two designers publish one date at once, only one succeeds" {
-  with_server(() => {
-    (one, other) =
-      race(() => publish("2026-06-01", [add_customer]), () => publish("2026-06-01", [add_order]))
-
-    expect [one.status(), other.status()].sorted() == [201, 409]
-  })
-}
-
-test "a version has the kinds that were added by its date" {
-  with_server(() => {
-    _ = publish("2026-01-01", [add_order])
-    _ = publish("2026-02-01", [add_customer])
-    expect designer().get("/versions/2026-01-01").json_at("kinds")
-      == `{"order":[{"field":"total","type":"integer","required":false,"list":false}]}`
-
-    second = designer().get("/versions/2026-02-01")
-    expect second.int_at("kinds.order.size") == 1 and second.int_at("kinds.customer.size") == 3
-    expect second.text_at("version.changes.0.op") == "add_kind"
-    expect designer().get("/versions/2026-01-15").status() == 404
-  })
-}
-
-test "if one change is refused, none of its version is published" {
-  with_server(() => {
-    expect refusal(publish("2026-01-01", [add_order, add_order])) == "422 kind_exists changes[1]"
-    expect publish("2026-01-01", []).status() == 400
-    expect publish("2026-01-01", [add_order]).status() == 201
-  })
-}
-
-test "a client stays on the version that was current when it joined" {
-  with_server(() => {
-    expect add_client("early").text_at("error") == "no_versions"
-    _ = publish("2026-01-01", [add_order])
-    ann = join("ann")
-    _ = publish("2026-02-01", [add_customer])
-    bo = join("bo")
-    kill()
-    start([])
-
-    expect ann.get("/shapes").text_at("version") == "2026-01-01"
-    expect not ann.get("/shapes").contains("customer")
-    expect bo.get("/shapes").text_at("version") == "2026-02-01"
-    expect bo.get("/shapes").text_at("kinds.customer.0.field") == "name"
-  })
-}
-
-test "a client can be started on an older version" {
-  with_server(() => {
-    _ = publish("2026-01-01", [add_order])
-    _ = publish("2026-02-01", [add_customer])
-    ann = signed_in(designer().post("/clients", `{"name":"ann","version":"2026-01-01"}`))
-    expect ann.get("/shapes").text_at("version") == "2026-01-01"
-    expect refusal(designer().post("/clients", `{"name":"bo","version":"2026-01-02"}`))
-      == "422 unknown_version version"
-  })
-}
-
-test "a client isn't a designer, and its key ends when it's removed" {
-  with_server(() => {
-    _ = publish("2026-01-01", [add_order])
-    joined = add_client("ann")
-    (ann, path) = (signed_in(joined), "/clients/{joined.text_at("id")}")
-    expect ann.post("/versions", "\{}").status() == 403
-    expect ann.get("/versions/2026-01-01").status() == 403
-    expect ann.post("/clients", `{"name":"bo"}`).status() == 403
-    expect ann.delete(path).status() == 403
-    expect ann.put("{path}/version", `{"version":"2026-01-01"}`).status() == 403
-    expect ann.get("/versions").status() == 403
-    expect ann.get("/versions/2026-01-01/clients").status() == 403
-    expect designer().get("/shapes").status() == 403
-
-    expect designer().delete(path).status() == 204
-    expect ann.get("/shapes").status() == 401
-    expect designer().delete(path).status() == 404
-  })
-}
-
-test "a client's key is shown once, and its hash never is" {
-  with_server(() => {
-    _ = publish("2026-01-01", [add_order])
-    joined = add_client("ann")
-    (key, id) = (joined.text_at("key"), joined.text_at("id"))
-    shown = json.object()
-      .put("id", id)
-      .put("name", "ann")
-      .put("version", "2026-01-01")
-      .put("joined_at", joined.text_at("joined_at"))
-      .finish()
-    expect joined.body == shown.trim_suffix("}") + `,"key":"` + key + `"}`
-    expect designer().get("/versions/2026-01-01/clients").json_at("clients") == "[{shown}]"
-    expect repin(id, "2026-01-01").body == shown
-
-    retrying = under_key(designer(), "once")
-    first_key = retrying.post("/clients", `{"name":"bo"}`).text_at("key")
-    expect not retrying.post("/clients", `{"name":"bo"}`).contains(first_key)
-  })
 }
 
 test "every client reads and writes the same record" {
@@ -282,12 +162,6 @@ test "two fields can swap names in one version" {
 
     expect join("bo").get(path).json_at("fields") == `{"city":"Ada","name":"Oslo","email":null}`
     expect ann.get(path).json_at("fields") == `{"name":"Ada","city":"Oslo","email":null}`
-  })
-}
-
-test "a change needs its kind" {
-  with_server(() => {
-    expect refusal(publish("2026-01-01", [rename_name])) == "422 unknown_kind changes[0]"
   })
 }
 
@@ -894,27 +768,6 @@ test "however much is stored, a reply has a bounded size, and its pages leave no
   })
 }
 
-test "a date is in use until its last client has moved or left" {
-  with_server(() => {
-    _ = publish("2026-01-01", [add_customer])
-    (ann_id, bo_id) = (add_client("ann").text_at("id"), add_client("bo").text_at("id"))
-    _ = publish("2026-02-01", [rename_name])
-    expect designer().get("/versions").json_at("versions")
-      == `[{"date":"2026-01-01","in_use":true,"clients":2},{"date":"2026-02-01","in_use":false,"clients":0}]`
-
-    expect refusal(repin(ann_id, "2026-02-02")) == "422 unknown_version version"
-    expect repin("nobody", "2026-02-01").status() == 404
-    expect repin(ann_id, "2026-02-01").text_at("version") == "2026-02-01"
-    holdouts = designer().get("/versions/2026-01-01/clients")
-    expect holdouts.int_at("clients.size") == 1 and holdouts.text_at("clients.0.name") == "bo"
-    expect designer().get("/versions/2026-01-02/clients").status() == 404
-
-    _ = designer().delete("/clients/{bo_id}")
-    expect designer().get("/versions").json_at("versions")
-      == `[{"date":"2026-01-01","in_use":false,"clients":0},{"date":"2026-02-01","in_use":true,"clients":1}]`
-  })
-}
-
 test "what a client read before it was moved isn't taken for its new version" {
   with_server(() => {
     _ = publish("2026-01-01", [add_customer])
@@ -1392,92 +1245,6 @@ test "whatever fails, a version is published whole, and a retry adds no second r
     expect records.json_at("records.0.fields")
       == `{"full_name":"Ada","address":{"city":null},"plan":"basic"}`
     expect bo.get("/records/order").status() == 200
-  })
-}
-
-fn set_up_clients(name: Str) -> Customer {
-  joined = designer().post("/clients", `{"name":"old ` + name + `","version":"2026-01-01"}`)
-  (older, newer) = (signed_in(joined), join(name))
-  path = create(newer, `{"full_name":"` + name + `","email":["a@x","b@x"]}`)
-  _ = put(older, path, `{"name":"` + name + `","email":"c@x"}`)
-  _ = older.put(path, older.get(path).body)
-  _ = post(older, `{"name":"` + name + `"}`, version: "2026-01-01")
-  _ = newer.delete(create(newer, `{"full_name":"` + name + `"}`))
-  _ = repin(joined.text_at("id"), "2026-01-01")
-  Customer { people: [newer, older], staff: [designer()] }
-}
-
-// This covers routes that are added later too. All clients share all records.
-test "only designers use their routes, and only current clients reach the records" {
-  set_time_limit(5m)
-  access_test.run(with_version_of_today, set_up_roles, [:shared("/*")])
-}
-
-// The access test moves a request's dates to today.
-fn with_version_of_today(scene: fn()) {
-  with_two_versions(() => {
-    _ = publish("2027-03-01", [add_order])
-    scene()
-  })
-}
-
-fn set_up_roles(name: Str) -> Customer {
-  removed = designer().post("/clients", `{"name":"former ` + name + `","version":"2026-02-01"}`)
-  expect designer().delete("/clients/{removed.text_at("id")}").status() == 204
-  Customer {
-    ..set_up_clients(name),
-    staff_only: ["/versions/*", "/clients/*"],
-    refused: [
-      (designer(), "/* except /versions/* /clients/* /healthz"),
-      (signed_in(removed), "/* except /healthz"),
-    ],
-  }
-}
-
-const add_ticket = add_kind("ticket", [
-  `{"field":"title","type":"text"}`,
-  `{"field":"status","type":"choice","choices":["open","closed"]}`,
-])
-
-test "nothing that an old client is sent depends on a later version" {
-  two_worlds.run(with_server, worlds => {
-    _ = publish("2026-01-01", [add_customer, add_ticket])
-    ann = join("ann")
-    path = create(ann, `{"name":"Ada","city":"Oslo","email":"a@x"}`)
-    _ = worlds.secretly(
-      owner: designer(),
-      outsiders: [ann, anonymous()],
-      () => publish("2026-02-01", [
-        rename_name,
-        nest_city,
-        make_list("email"),
-        add_order,
-        add_plan,
-        limit("full_name", 1),
-        retire("address.city", `"Rome"`),
-        add_field(`"field":"city","type":"integer","default":7`),
-        add_choice("status", "paused", stand_in: "open", kind: "ticket"),
-      ]),
-    )
-
-    // Guessing the later version's names and choices gets the same refusals as if they didn't
-    // exist.
-    for guess in [
-      `{"full_name":"Eve"}`,
-      `{"address":{"city":"Rome"}}`,
-      `{"email":["b@x"]}`,
-      `{"name":"Eve","plan":"basic"}`,
-      `{"name":"Eve","city":7}`,
-      "\{}",
-    ] {
-      expect put(ann, path, guess).status() == 422
-    }
-
-    expect post(ann, `{"status":"paused"}`, kind: "ticket").status() == 422
-    expect post(ann, "\{}", kind: "order").status() == 404
-    expect ann.put(path, `{"version":"2026-02-01","fields":{}}`).status() == 409
-    expect put(ann, path, `{"name":"Alexandra"}`).status() == 200
-    worlds.also_get([path, "/records/customer", "/records/order"])
   })
 }
 
