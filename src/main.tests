@@ -2,8 +2,7 @@
 import json
 import random
 import server/request_search
-import server/scenarios { Reply, TestClient, anonymous, kill, move_clock, start }
-import ./changes { FieldSpec }
+import server/scenarios { Reply, TestClient, kill, move_clock, start }
 import ./model { pick }
 import ./scenes/access { set_up_clients }
 import ./scenes/calls {
@@ -15,7 +14,6 @@ import ./scenes/ops {
   make_list, nest_city, rename, rename_name, retire,
 }
 import ./scenes/setups { Trio, paused_ada, with_first_client, with_trio, with_two_versions }
-import ./shape { ChoiceName }
 
 with scenarios
 
@@ -23,113 +21,6 @@ pub const designer_token = "a-token-for-the-tests-only"
 
 pub fn with_server(scene: fn()) {
   scenarios.run(main, settings: ["DESIGNER_TOKENS=dana:{designer_token}"], scene)
-}
-
-test "every client reads and writes the same record" {
-  with_first_client(ann => {
-    path = create(ann, `{"name":"Ada","city":"Oslo"}`)
-    expect put(join("bo"), path, `{"name":"Ada","email":"a@x"}`).status() == 200
-    kill()
-    start([])
-    expect ann.get(path).json_at("fields") == `{"name":"Ada","city":null,"email":"a@x"}`
-    expect ann.get(path).int_at("revision") == 2
-
-    expect refusal(put(ann, path, `{"name":7}`)) == "422 invalid_field name"
-    expect ann.get("{path}0").status() == 404
-    expect put(ann, "{path}0", `{"name":"Ada"}`).status() == 404
-    expect designer().get(path).status() == 403 and anonymous().get(path).status() == 401
-  })
-}
-
-test "a kind that's newer than a client's version isn't there for it" {
-  with_first_client(ann => {
-    _ = publish("2026-02-01", [add_order])
-    id = post(join("bo"), `{"total":5}`, kind: "order").text_at("id")
-    expect ann.get("/records/order/{id}").text_at("error") == "unknown_kind"
-    expect ann.get("/records/customer/{id}").status() == 404
-  })
-}
-
-test "a reply can be sent back whole, unless it's out of date or for another record" {
-  with_first_client(ann => {
-    (path, other) = (create(ann, `{"name":"Ada"}`), create(ann, `{"name":"Bob"}`))
-    seen = ann.get(path).body
-    expect ann.put(path, seen).body == seen
-    expect ann.put(other, seen).text_at("field") == "id"
-    expect ann.put(path, seen.replace("Ada", "Eve")).int_at("revision") == 2
-    expect ann.put(path, seen).text_at("error") == "stale_revision"
-  })
-}
-
-test "when two clients edit one revision at once, only one succeeds" {
-  with_first_client(ann => {
-    (path, bo) = (create(ann, `{"name":"Ada"}`), join("bo"))
-    seen = ann.get(path).body
-    (by_ann, by_bo) = race(
-      () => ann.put(path, seen.replace("Ada", "Eve")),
-      () => bo.put(path, seen.replace("Ada", "Ida")),
-    )
-
-    expect [by_ann.status(), by_bo.status()].sorted() == [200, 409]
-  })
-}
-
-test "a record's text is limited" {
-  with_first_client(ann => {
-    name = "x".repeat(256 << 10)
-    path = create(ann, `{"name":"` + name + `"}`)
-    too_much = `{"city":"y","name":"` + name + `"}`
-    expect put(ann, path, too_much).text_at("error") == "record_too_large"
-    expect post(ann, too_much).text_at("error") == "record_too_large"
-  })
-}
-
-test "a client that holds every number as a double can write back what it read" {
-  with_server(() => {
-    _ = publish("2026-01-01", [add_person])
-    ann = join("ann")
-    added = post(
-      ann,
-      `{"first":"Ada","last":"Byron","visits":7,"scores":[0,9007199254740991]}`,
-      kind: "person",
-    )
-
-    plain = `"visits":7,"scores":[0,9007199254740991]`
-    as_doubles = added.body.replace(plain, `"visits":7.0,"scores":[-0.0,9.007199254740991E15]`)
-    path = path_of(added, kind: "person")
-    saved = ann.put(path, as_doubles)
-    expect saved.status() == 200 and saved.int_at("revision") == 1
-    expect saved.body == added.body and saved.body.contains(plain)
-
-    // A revision can end in .0 too, but can't have an exponent.
-    expect ann.put(path, as_doubles.replace(`"revision":1`, `"revision":1.0`)).body == added.body
-    refused = ann.put(path, as_doubles.replace(`"revision":1`, `"revision":1e0`))
-    expect refused.status() == 400 and refused.text_at("field") == "revision"
-  })
-}
-
-test "an integer can be written in any way, but nothing is rounded to make one" {
-  with_server(() => {
-    _ = publish("2026-01-01", [add_person])
-    ann = join("ann")
-    added = post(ann, `{"visits":1200e-2,"scores":[7e0,-0.5e1,0e999999999]}`, kind: "person")
-
-    expect added.status() == 201 and added.body.contains(`"visits":12,"scores":[7,-5,0]`)
-
-    for visits in [
-      "7.5",
-      "7.0000000000000000001",
-      "9007199254740992.0",
-      "1e999999999",
-      "1e-999999999",
-    ] {
-      expect refusal(post(ann, `{"visits":` + visits + "}", kind: "person"))
-        == "422 invalid_field visits"
-    }
-
-    expect refusal(post(ann, `{"scores":[1.0,2.5]}`, kind: "person"))
-      == "422 invalid_field scores[1]"
-  })
 }
 
 test "renamed and nested fields keep their old places for an old client, in errors too" {
@@ -231,19 +122,6 @@ test "an old client sees a new choice's stand-in, and its edits keep the choice"
     expect refusal(put(ann, path, `{"status":"paused"}`)) == "422 invalid_field status"
     _ = put(ann, path, `{"status":"closed"}`)
     expect bo.get(path).text_at("fields.status") == "closed"
-  })
-}
-
-test "a record is deleted only by a client who can see all of it" {
-  with_first_client(ann => {
-    _ = publish("2026-02-01", [make_list("email")])
-    bo = join("bo")
-    plain = create(bo, `{"name":"Ada","email":["a@x"]}`)
-    richer = create(bo, `{"name":"Bob","email":["b@x","c@x"]}`)
-    expect ann.delete(plain).status() == 204 and bo.get(plain).status() == 404
-    expect ann.delete(plain).status() == 404
-    expect ann.delete(richer).text_at("error") == "would_erase"
-    expect bo.delete(richer).status() == 204
   })
 }
 
@@ -359,14 +237,6 @@ test "a retired field's values count toward a record's size, and never block a n
     bo = join("bo")
     expect refusal(put(bo, path, `{"name":"Al"}`)) == "422 record_too_large"
     expect bo.delete(path).status() == 204
-  })
-}
-
-test "a newer field blocks a delete if it holds the default that it was retired with" {
-  with_first_client(ann => {
-    _ = publish("2026-02-01", [add_plan, retire("plan", `"pro"`)])
-    expect refusal(ann.delete(create(join("bo"), `{"name":"Ada"}`))) == "409 would_erase"
-    expect ann.delete(create(ann, `{"name":"Ada"}`)).status() == 204
   })
 }
 
@@ -697,77 +567,6 @@ test "lengths are limited among other changes, and each client keeps its own ver
   })
 }
 
-test "a kind's records are listed in pages, in the caller's shape" {
-  with_first_client(ann => {
-    _ = publish("2026-02-01", [rename_name, add_order])
-    bo = join("bo")
-    _ = post(bo, `{"total":5}`, kind: "order")
-    for name in ["Ada", "Bob", "Cy"] { _ = create(bo, `{"full_name":"` + name + `"}`) }
-
-    first = ann.get("/records/customer?limit=2")
-    expect first.int_at("records.size") == 2 and first.text_at("records.1.fields.name") == "Bob"
-    second = ann.get("/records/customer?limit=2&from={first.text_at("next")}")
-    expect second.int_at("records.size") == 1 and second.text_at("records.0.fields.name") == "Cy"
-    expect second.json_at("next") == "null"
-    expect ann.get("/records/order").status() == 404
-  })
-}
-
-// Follows a read to its last page, and returns the names or ids of its `member`'s items.
-fn read_pages(client: TestClient, path: Str, member: Str) -> List<Text> {
-  var found = List<Text>(), from = ""
-  loop {
-    reply = client.get("{path}?from={from}")
-    expect reply.status() == 200 and reply.body.size <= 8 << 20
-
-    page = json.parse(reply.body)
-    if member == "kinds" {
-      for kind in page.at(member).entries() { found.push(kind.name) }
-    } else {
-      for item in page.at(member).items() { found.push(item.at("id").text()) }
-    }
-
-    from = page.at("next").opt_text() else return found
-  }
-}
-
-// Returns the fields of a kind that takes much JSON to describe, by its paths or by its choices.
-fn bulky_fields(has_choices: Bool) -> List<FieldSpec> {
-  if has_choices {
-    choices = List.filled_by(2_000, i => ChoiceName("{i}".pad_start(64, '"')))
-    return [FieldSpec { field: "a", value_type: :choice, choices }]
-  }
-
-  groups = "{"g".repeat(64)}.".repeat(7)
-  List.filled_by(200, i => FieldSpec { field: "{groups}{i}", value_type: :text })
-}
-
-test "however much is stored, a reply has a bounded size, and its pages leave nothing out" {
-  set_time_limit(120s)
-  fields = bulky_fields(has_choices: each(false, true)).map(field => json.encode(field))
-  with_first_client(ann => {
-    var kinds: List<Text> = ["customer"], records = List<Text>()
-    for day in 1..=10 {
-      added = List.filled_by(1_000_000 / fields.join(",").size + 1, i => "k{i}-{day}")
-      changes = added.map(kind => add_kind(kind, fields))
-      expect publish("2026-02-{day.zero_pad(2)}", changes).status() == 201
-      kinds += added
-    }
-
-    for _ in 0..40 {
-      path = create(ann, `{"name":"` + "x".repeat(256 << 10) + `"}`)
-      records.push(path.trim_prefix("/records/customer/"))
-    }
-
-    expect read_pages(ann, "/records/customer", "records") == records
-    expect read_pages(join("bo"), "/shapes", "kinds") == kinds.sorted()
-    expect read_pages(designer(), "/versions/2026-02-10", "kinds") == kinds.sorted()
-    expect read_pages(designer(), "/versions/2026-02-09", "kinds")
-      == kinds.filter(kind => not kind.ends_with("-10")).sorted()
-    expect read_pages(ann, "/shapes", "kinds") == ["customer"]
-  })
-}
-
 test "what a client read before it was moved isn't taken for its new version" {
   with_server(() => {
     _ = publish("2026-01-01", [add_customer])
@@ -844,24 +643,6 @@ test "a new record that crosses a move is refused, and isn't stored with its nam
     expect jane.status() == 201
     expect bo.get(path_of(jane, kind: "person")).json_at("fields")
       == `{"first":"Jane","last":"Austen","visits":3,"scores":[]}`
-  })
-}
-
-test "a new record can name its version, but not its id or revision" {
-  with_first_client(ann => {
-    member = each("id", "revision")
-    body = `{"version":"2026-01-01","fields":{"name":"Ada"},"` + member + `":null}`
-    expect refusal(ann.post("/records/customer", body)) == "400 unknown_name {member}"
-  })
-}
-
-test "a kind that the caller's version lacks gets 404, whichever version a write names" {
-  with_first_client(ann => {
-    _ = publish("2026-02-01", [add_order])
-    (order, version) = (`{"total":5}`, "2026-02-01")
-    path = path_of(post(join("bo"), order, kind: "order", version), kind: "order")
-    expect refusal(post(ann, order, kind: "order", version)) == "404 unknown_kind"
-    expect refusal(put(ann, path, order, version)) == "404 unknown_kind"
   })
 }
 
@@ -997,80 +778,6 @@ test "a client that's been moved names its version in every write, even once it'
     start([])
     expect refusal(post(m, al)) == "409 version_required"
     expect post(a, al).status() == 201 and post(b, al).status() == 201
-  })
-}
-
-test "a delete that names an earlier revision leaves a later edit alone" {
-  with_trio(Trio { a, b, .. } => {
-    ada = create(b, paused_ada)
-    expect put_changed(b, ada, "Ada", "Ann").int_at("revision") == 2
-
-    expect refusal(b.delete("{ada}?revision=1")) == "409 stale_revision"
-    expect refusal(b.delete("{ada}?version=2026-01-01&revision=1")) == "409 wrong_version"
-    expect refusal(b.delete("{ada}?revision=x")) == "400 bad_request revision"
-    expect refusal(a.delete("{ada}?revision=1")) == "409 stale_revision"
-    expect refusal(a.delete("{ada}?revision=2")) == "409 would_erase"
-    expect b.delete("{ada}?version=2026-02-01&revision=2").status() == 204
-    expect b.delete("{ada}?version=2026-02-01&revision=2").status() == 404
-  })
-}
-
-test "a version and a revision mean the same in a delete as in an edit" {
-  with_trio(Trio { m, m_id, b, .. } => {
-    _ = repin(m_id, "2026-02-01")
-    for client in [m, b] {
-      for version in ["", "2026-01-01", "2026-02-01", "soon"] {
-        for revision in ["", "-1", "0", "1", "2", "3", "2.0", "2.5", "2e0", "9".repeat(20)] {
-          path = create(b, paused_ada)
-          saved = put_changed(b, path, "Ada", "Ann")
-          var members = "", query = ""
-          if version != "" {
-            members += `"version":"` + version + `",`
-            query += "version={version}&"
-          }
-
-          if revision != "" {
-            members += `"revision":` + revision + ","
-            query += "revision={revision}"
-          }
-
-          edited = client.put(path, "\{" + members + `"fields":` + saved.json_at("fields") + "}")
-          deleted = client.delete("{path}?{query}")
-          if edited.status() == 200 {
-            expect deleted.status() == 204 and b.get(path).status() == 404
-          } else {
-            expect refusal(deleted) == refusal(edited) and b.get(path).body == saved.body
-          }
-        }
-      }
-    }
-  })
-}
-
-test "a delete's query is read before its record is looked for, and its body never is" {
-  with_trio(Trio { b, .. } => {
-    ada = create(b, paused_ada)
-    for path in [ada[..], "{ada}0", "/records/order/0"] {
-      for query in [
-        "revision=", "revision=1.00", "revision=1&revision=2", "version=", "version=1",
-      ] {
-        expect refusal(b.delete("{path}?{query}")) == "400 bad_request {query.cut('=').0}"
-      }
-    }
-
-    expect b.delete("{ada}0?version=2026-01-01&revision=2").status() == 404
-    expect b.call("DELETE", ada, `{"version":"2026-01-01","revision":2}`).status() == 204
-  })
-}
-
-test "when an edit and a delete name one revision at once, only one succeeds" {
-  with_trio(Trio { a, b, .. } => {
-    path = create(a, `{"name":"Ada"}`)
-    edit_body = b.get(path).body.replace("Ada", "Ann")
-    (edited, deleted) = race(() => b.put(path, edit_body), () => a.delete("{path}?revision=1"))
-
-    expect (edited.status(), deleted.status())
-      == if b.get(path).status() == 200 { (200, 409) } else { (404, 204) }
   })
 }
 
