@@ -1,18 +1,11 @@
 // These tests run the real server on a simulated network, disk and clock. It's 2027-03-01 there.
-import json
-import random
+// The ones here are about the server as a whole, and those in scenes/ are each about one subject.
 import server/request_search
-import server/scenarios { Reply, TestClient, kill, move_clock, start }
-import ./model { pick }
+import server/scenarios
 import ./scenes/access { set_up_clients }
-import ./scenes/calls {
-  add_client, at_once, create, designer, expect_written_back, join, path_of, post, publish, put,
-  race, record_body, refusal, repin, signed_in, under_key,
-}
-import ./scenes/ops {
-  add_customer, add_order, add_person, add_plan, nest_city, rename, rename_name, retire,
-}
-import ./scenes/setups { Trio, paused_ada, with_first_client, with_trio, with_two_versions }
+import ./scenes/calls { join, post, publish, under_key }
+import ./scenes/ops { add_order, add_plan, nest_city, rename_name, retire }
+import ./scenes/setups { with_first_client, with_two_versions }
 
 with scenarios
 
@@ -20,344 +13,6 @@ pub const designer_token = "a-token-for-the-tests-only"
 
 pub fn with_server(scene: fn()) {
   scenarios.run(main, settings: ["DESIGNER_TOKENS=dana:{designer_token}"], scene)
-}
-
-test "what a client read before it was moved isn't taken for its new version" {
-  with_server(() => {
-    _ = publish("2026-01-01", [add_customer])
-    joined = add_client("ann")
-    ann = signed_in(joined)
-    path = create(ann, `{"name":"Ada"}`)
-    seen = ann.get(path).body
-
-    _ = publish("2026-02-01", [rename_name])
-    _ = repin(joined.text_at("id"), "2026-02-01")
-    expect ann.put(path, seen).text_at("error") == "wrong_version"
-    expect ann.get(path).text_at("fields.full_name") == "Ada"
-  })
-}
-
-test "a retry that comes after a move isn't answered in the version that was left" {
-  with_two_versions(() => {
-    joined = add_client("ann")
-    retrying = signed_in(joined).with_header("idempotency-key", "once")
-    expect post(retrying, `{"full_name":"Ada"}`).status() == 201
-
-    _ = repin(joined.text_at("id"), "2026-01-01")
-    retried = post(retrying, `{"full_name":"Ada"}`)
-    expect not retried.contains("full_name")
-    expect refusal(retried) == "409 already_done"
-    expect retrying.get("/records/customer").int_at("records.size") == 1
-  })
-}
-
-const swap_names: List<Text> = [
-  rename("first", to: "spare", kind: "person"),
-  rename("last", to: "first", kind: "person"),
-  rename("spare", to: "last", kind: "person"),
-  rename("visits", to: "calls", kind: "person"),
-]
-
-// Runs a scene in which 2026-02-01 has swapped a person's names. It's given two clients who are
-// still pinned to 2026-01-01, and the first one's id.
-fn with_swapped_names(scene: fn(TestClient, TestClient, Str)) {
-  with_server(() => {
-    _ = publish("2026-01-01", [add_person])
-    (joined, bo) = (add_client("ann"), join("bo"))
-    expect publish("2026-02-01", swap_names).status() == 201
-    scene(signed_in(joined), bo, joined.text_at("id"))
-  })
-}
-
-test "a new record that crosses a move is refused, and isn't stored with its names swapped" {
-  with_swapped_names((ann, bo, ann_id) => {
-    (people, retrying) = ("/records/person", under_key(ann, "once"))
-    mary = `{"first":"Mary","last":"Shelley"}`
-    expect post(retrying, mary, kind: "person", version: "2026-01-01").status() == 201
-    listed = bo.get(people)
-    expect listed.int_at("records.size") == 1
-
-    _ = repin(ann_id, "2026-02-01")
-    expect refusal(post(retrying, mary, kind: "person", version: "2026-01-01"))
-      == "409 already_done"
-    expect refusal(post(ann, mary, kind: "person", version: "2026-01-01")) == "409 wrong_version"
-    expect refusal(post(ann, `{"visits":1}`, kind: "person", version: "2026-01-01"))
-      == "409 wrong_version"
-    expect bo.get(people).body == listed.body
-
-    expect refusal(post(bo, "\{}", kind: "person", version: "2026-02-01")) == "409 wrong_version"
-    expect refusal(post(bo, "\{}", kind: "person", version: "soon")) == "400 bad_request version"
-    expect bo.post(people, `{"version":null,"fields":{}}`).status() == 201
-
-    jane = post(
-      ann,
-      `{"last":"Jane","first":"Austen","calls":3.0}`,
-      kind: "person",
-      version: "2026-02-01",
-    )
-    expect jane.status() == 201
-    expect bo.get(path_of(jane, kind: "person")).json_at("fields")
-      == `{"first":"Jane","last":"Austen","visits":3,"scores":[]}`
-  })
-}
-
-// Each of `with_swapped_names`' dates, and how it writes the same person.
-const ada_by_date: List<(Text, Text)> = [
-  ("2026-01-01", `{"first":"Ada","last":"Byron"}`),
-  ("2026-02-01", `{"first":"Byron","last":"Ada"}`),
-]
-
-// Sends a new person, or an edit of the one at `path`.
-fn write_person(client: TestClient, is_new: Bool, path: Str, fields: Str, version: Str?) -> Reply {
-  if is_new {
-    post(client, fields, kind: "person", version)
-  } else {
-    put(client, path, fields, version)
-  }
-}
-
-fn add_blank_person(client: TestClient) -> Text { create(client, "\{}", kind: "person") }
-
-// Returns whether a write saved Ada Byron, as a client on 2026-01-01 reads it.
-fn saved_ada(reader: TestClient, written: Reply) -> Bool {
-  saved = reader.get(path_of(written, kind: "person"))
-  saved.text_at("fields.first") == "Ada" and saved.text_at("fields.last") == "Byron"
-}
-
-test "any write that names a version is read in that one, or refused whatever its fields are" {
-  (is_new, (pin, ada)) = (each(true, false), ada_by_date[each(0, 1)])
-  with_swapped_names((ann, bo, ann_id) => {
-    _ = repin(ann_id, pin)
-    path = add_blank_person(bo)
-    before = bo.get("/records/person").body
-    for named in ["0001-01-01", "2026-01-01", "2026-01-15", "2026-02-01", "9999-12-31"] {
-      if named == pin { continue }
-      for fields in [ada[..], "\{}", `{"visits":1}`, `{"calls":1}`, `{"first":7}`, "[]", "null"] {
-        refused = write_person(ann, is_new, path, fields, version: named)
-        expect refusal(refused) == "409 wrong_version"
-        expect refused.text_at("message")
-          == "you're pinned to another version, so write in the one that GET /shapes gives"
-        expect bo.get("/records/person").body == before
-      }
-    }
-
-    expect saved_ada(bo, write_person(ann, is_new, add_blank_person(bo), ada, version: pin))
-
-    // One that names no version is read in the caller's own, if that's the only one it has had.
-    unnamed = write_person(ann, is_new, add_blank_person(bo), ada, version: none)
-    if pin == "2026-01-01" {
-      expect saved_ada(bo, unnamed)
-    } else {
-      expect refusal(unnamed) == "409 version_required"
-    }
-  })
-}
-
-test "a write that names a version isn't read in another, if its client is moved at the same time" {
-  (is_new, start) = (each(true, false), each(0, 1))
-  ((date, ada), (target, _)) = (ada_by_date[start], ada_by_date[1 - start])
-  with_swapped_names((ann, bo, ann_id) => {
-    _ = repin(ann_id, date)
-    path = add_blank_person(bo)
-    before = bo.get("/records/person").body
-    (written, moved) =
-      race(() => write_person(ann, is_new, path, ada, version: date), () => repin(ann_id, target))
-
-    expect moved.status() == 200
-    if written.status() < 300 {
-      expect saved_ada(bo, written)
-    } else {
-      expect refusal(written) == "409 wrong_version"
-      expect bo.get("/records/person").body == before
-    }
-  })
-}
-
-test "an edit that crosses a move can't erase what its client hadn't been shown" {
-  with_trio(Trio { m, m_id, b, .. } => {
-    ada = create(b, paused_ada)
-    (before, seen) = (b.get(ada), m.get(ada).json_at("fields"))
-    _ = repin(m_id, "2026-02-01")
-
-    members = `"revision":1,"fields":` + seen + "}"
-    expect refusal(m.put(ada, "\{" + members)) == "409 version_required"
-    expect refusal(m.put(ada, `{"version":"2026-01-01",` + members)) == "409 wrong_version"
-    expect b.get(ada).body == before.body
-    expect before.text_at("fields.status") == "paused" and before.text_at("fields.phone") == "555"
-    expect_written_back(m, ada, revision: 1)
-  })
-}
-
-test "a write that names no version erases nothing, if its client is moved at the same time" {
-  is_delete = each(false, true)
-  with_trio(Trio { m, m_id, b, .. } => {
-    ada = create(b, paused_ada)
-    (before, seen) = (b.get(ada).body, m.get(ada).json_at("fields"))
-    (moved, written) = race(
-      () => repin(m_id, "2026-02-01"),
-      () => if is_delete { m.delete(ada) } else { put(m, ada, seen) },
-    )
-
-    expect moved.status() == 200 and b.get(ada).body == before
-    if written.status() == 200 {
-      expect not is_delete and written.text_at("version") == "2026-01-01"
-    } else if refusal(written) != "409 version_required" {
-      expect is_delete and refusal(written) == "409 would_erase"
-    }
-  })
-}
-
-test "a client that's been moved names its version in every write, even once it's moved back" {
-  with_trio(Trio { a, a_id, m, m_id, b } => {
-    (ada, al) = (create(b, paused_ada), `{"name":"Al"}`)
-    _ = repin(m_id, "2026-02-01")
-    for refused in [
-      post(m, al),
-      m.post("/records/customer", `{"version":null,"fields":` + al + "}"),
-      post(m, `{"name":7}`),
-      m.delete(ada),
-    ] {
-      expect refusal(refused) == "409 version_required"
-    }
-
-    expect put(m, "{ada}0", al).status() == 404
-    expect refusal(m.put(ada, `{"id":"0","fields":{}}`)) == "400 bad_request id"
-    expect refusal(m.put(ada, `{"revision":2,"fields":{}}`)) == "409 version_required"
-    added = post(m, al, version: "2026-02-01")
-    expect added.status() == 201
-    expect m.delete("{path_of(added)}?version=2026-02-01").status() == 204
-
-    _ = repin(m_id, "2026-01-01")
-    _ = repin(a_id, "2026-01-01")
-    kill()
-    start([])
-    expect refusal(post(m, al)) == "409 version_required"
-    expect post(a, al).status() == 201 and post(b, al).status() == 201
-  })
-}
-
-test "a write that's made just after a move keeps its reply, until the next move" {
-  with_trio(Trio { m, m_id, b, .. } => {
-    expect post(under_key(m, "earlier"), "\{}").status() == 201
-    move_clock(-30s)  // The store's time then stands still, so the rest is in one millisecond.
-    expect post(under_key(b, "once"), "\{}").status() == 201
-    _ = repin(m_id, "2026-02-01")
-
-    retrying = under_key(m, "once")
-    first = post(retrying, "\{}", version: "2026-02-01")
-    again = post(retrying, "\{}", version: "2026-02-01")
-    expect first.status() == 201 and again.status() == 201 and again.body == first.body
-
-    _ = repin(m_id, "2026-01-01")
-    expect refusal(post(retrying, "\{}", version: "2026-02-01")) == "409 already_done"
-  })
-}
-
-// Each of `with_two_versions`' dates, and what it calls a customer's name.
-const name_by_date: List<(Text, Text)> = [("2026-01-01", "name"), ("2026-02-01", "full_name")]
-
-// A write that a client may send again, and the reply that it got, until the client is moved.
-data Sent { method: Text, path: Text, body: Text, reply: Reply? }
-
-fn Sent.send(self, client: TestClient, key: Int) -> Reply {
-  under_key(client, "{key}").call(@method, @path, @body)
-}
-
-fn header_names(reply: Reply) -> List<Text> {
-  reply.header_text.lines().map(line => Text(line.cut(':').0)).sorted()
-}
-
-// The clock may be set back, by so little that the store's time stands still, or by more.
-test "through any moves and retries, a client is answered in the version it has now" (seed: u32) {
-  with_two_versions(() => {
-    joined = add_client("ann")
-    (ann, bo) = (signed_in(joined), join("bo"))
-    path = create(bo, `{"full_name":"Ada"}`)
-    var rng = random.new(seed), pin = 1, writes = List<Sent>()
-    for round in 0..6 {
-      (date, name) = name_by_date[pin]
-      body = record_body(json.object().put(name, "Ada {writes.size}").finish(), version: date)
-      spare = create(under_key(bo, "{round}"), `{"full_name":"Bob"}`)
-      move_clock(pick(edit rng, [0s, -5s, -10m, 10m]))
-      var write = pick(edit rng, [
-        Sent { method: "POST", path: "/records/customer", body, reply: none },
-        Sent { method: "PUT", path, body, reply: none },
-        Sent { method: "DELETE", path: "{spare}?version={date}", body: "", reply: none },
-      ])
-
-      first = write.send(ann, key: writes.size)
-      expect if write.method == "DELETE" {
-        first.status() == 204
-      } else {
-        first.text_at("version") == date
-      }
-
-      write.reply = first
-      writes.push(write)
-
-      // A move to the version that it already has changes nothing.
-      target = rng.below(2)
-      expect repin(joined.text_at("id"), name_by_date[target].0).status() == 200
-      if target != pin {
-        for edit earlier in writes { earlier.reply = none }
-      }
-
-      pin = target
-      if rng.below(6) == 0 {
-        kill()
-        start([])
-      }
-
-      stored = bo.get("/records/customer").body
-      for key, earlier in writes {
-        again = earlier.send(ann, key)
-        expect again.header("x-already-done") == "1"
-        if earlier.reply is some(reply) {
-          expect again.status() == reply.status() and again.body == reply.body
-          expect earlier.method == "DELETE" or again.text_at("version") == name_by_date[pin].0
-          expect header_names(again) == (header_names(reply) + ["x-already-done"]).sorted()
-        } else {
-          expect refusal(again) == "409 already_done"
-        }
-      }
-
-      expect bo.get("/records/customer").body == stored
-    }
-  })
-}
-
-test "what's kept for a retry doesn't show in a client's replies" {
-  with_trio(Trio { m, m_id, .. } => {
-    (retrying, joining) = (under_key(m, "once"), under_key(designer(), "once"))
-    (added, joined) = (post(retrying, "\{}"), joining.post("/clients", `{"name":"c"}`))
-    expect header_names(added) == header_names(joined)
-      and added.header("content-type") == "application/json"
-    expect header_names(m.delete(create(m, "\{}")))
-      == header_names(designer().delete("/clients/{joined.text_at("id")}"))
-
-    // The library itself withholds the second, which had a key in it.
-    _ = repin(m_id, "2026-02-01")
-    (moved, secret) = (post(retrying, "\{}"), joining.post("/clients", `{"name":"c"}`))
-    expect refusal(moved) == "409 already_done" and moved.body == secret.body
-    expect header_names(moved) == header_names(secret)
-  })
-}
-
-test "a write and its retry are done once, if their client is moved at the same time" {
-  with_trio(Trio { m, m_id, b, .. } => {
-    expect post(under_key(m, "earlier"), "\{}").status() == 201
-    move_clock(-30s)
-    retrying = under_key(m, "once")
-    replies = at_once(3, i => {
-      if i == 0 { repin(m_id, "2026-02-01") } else { post(retrying, "\{}", version: "2026-02-01") }
-    })
-
-    last = post(retrying, "\{}", version: "2026-02-01")
-    expect last.status() == 201 and b.get("/records/customer").int_at("records.size") == 2
-    for reply in replies[1..] {
-      expect reply.body == last.body or refusal(reply) == "409 wrong_version"
-    }
-  })
 }
 
 // This runs many times, each with a different crash, power loss or disk fault.
