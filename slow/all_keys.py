@@ -6,11 +6,10 @@ with the path of tmp/main in PROGRAM and a free port in PORT.
 """
 import json
 import pathlib
-import subprocess
 import sys
 
 sys.path.append(str(pathlib.Path(__file__).resolve().parent.parent / "test"))
-from service import ADD_CUSTOMER, TOKEN, add_customer, call, import_customers, publish, start
+from service import ADD_CUSTOMER, TOKEN, Server, add_customer, call, import_customers, publish
 
 LIMIT = 1_000_000
 
@@ -25,17 +24,11 @@ def check_only_new_keys_are_refused(key, first):
     assert add_customer(other, LIMIT)[0] == 201
 
 
-server = start(log=subprocess.DEVNULL)  # It logs every write.
-try:
+with Server(quiet=True) as server:
     key = publish("2026-01-01", [ADD_CUSTOMER])
     first = add_customer(key, 0)
     import_customers(key, range(1, LIMIT))
     check_only_new_keys_are_refused(key, first)
 
-    server.kill()
-    server.wait()
-    server = start(log=subprocess.DEVNULL)
+    server.kill_and_restart()
     check_only_new_keys_are_refused(key, first)
-finally:
-    server.kill()
-    server.wait()

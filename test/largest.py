@@ -2,7 +2,7 @@
 """Sends the largest shapes, records and bodies through the built server, and kills it once."""
 import json
 
-from service import TOKEN, call, publish, send, start
+from service import TOKEN, Server, call, publish, send
 
 MAX_BODY = 4 << 20
 
@@ -182,16 +182,13 @@ def send_longest_texts():
     assert call(422, "PUT", path, new, {"fields": {"f1": items[:-1] + items[:1]}})["field"] == "f1[1999]"
 
 
-server = start()
-try:
+with Server() as server:
     path, key = write_largest_record()
     saved = call(200, "GET", path, key)
     send_oversized_bodies(path, key)
     publish_largest_version()
 
-    server.kill()
-    server.wait()
-    server = start()
+    server.kill_and_restart()
     assert call(200, "GET", path, key) == saved
     call(204, "DELETE", path, key)
     publish_many_kinds()
@@ -199,6 +196,3 @@ try:
     write_largest_defaults()
     send_oversized_defaults()
     send_longest_texts()
-finally:
-    server.kill()
-    server.wait()

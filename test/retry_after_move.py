@@ -1,14 +1,12 @@
 #!/usr/bin/env python3
 """Moves a client between another's write and its own, fast enough that they share a millisecond."""
 import json
-import subprocess
 
-from service import ADD_CUSTOMER, TOKEN, add_customer, answer, call, connect, publish, request, start
+from service import ADD_CUSTOMER, TOKEN, Server, add_customer, answer, call, connect, publish, request
 
 DATES = ["2026-01-01", "2026-02-01"]
 
-server = start(log=subprocess.DEVNULL)  # It logs every write.
-try:
+with Server(quiet=True):
     other = publish(DATES[0], [ADD_CUSTOMER])
     publish(DATES[1], [{"op": "add_field", "kind": "customer", "field": "phone", "type": "text"}])
     client = call(201, "POST", "/clients", TOKEN, {"name": "moved"})
@@ -29,6 +27,3 @@ try:
     move(DATES[0])
     status, reply = add_customer(client["key"], number, date)
     assert (status, json.loads(reply)["error"]) == (409, "already_done")
-finally:
-    server.kill()
-    server.wait()

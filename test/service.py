@@ -40,17 +40,38 @@ def call(status, method, path, key, body=None):
     return json.loads(reply) if reply else None
 
 
-def start(log=None):
-    settings = {**os.environ, "DATA": "data", "DESIGNER_TOKENS": f"dana:{TOKEN}"}
-    server = subprocess.Popen([os.environ["PROGRAM"]], env=settings, stderr=log)
-    for _ in range(300):
-        try:
-            send("GET", "/healthz", TOKEN)
-            return server
-        except OSError:
-            time.sleep(0.1)
-    server.kill()
-    raise SystemExit("the server didn't start")
+class Server:
+    """Runs the built server for the length of a `with` block. It logs every write, unless it's quiet."""
+
+    def __init__(self, quiet=False):
+        self.log = subprocess.DEVNULL if quiet else None
+
+    def __enter__(self):
+        self.start()
+        return self
+
+    def __exit__(self, *_):
+        self.kill()
+
+    def start(self):
+        settings = {**os.environ, "DATA": "data", "DESIGNER_TOKENS": f"dana:{TOKEN}"}
+        self.process = subprocess.Popen([os.environ["PROGRAM"]], env=settings, stderr=self.log)
+        for _ in range(300):
+            try:
+                send("GET", "/healthz", TOKEN)
+                return
+            except OSError:
+                time.sleep(0.1)
+        self.kill()
+        raise SystemExit("the server didn't start")
+
+    def kill(self):
+        self.process.kill()
+        self.process.wait()
+
+    def kill_and_restart(self):
+        self.kill()
+        self.start()
 
 
 def publish(date, changes):
