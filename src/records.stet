@@ -4,13 +4,14 @@ import json { Json, Tree }
 import time { Date }
 import server/http { Created, Request, Response }
 import server/verbs { Verbs }
+import ./basis { Basis }
 import ./callers { Caller, calling_client }
 import ./meaning { is_valid_as, keeps_limits, means }
 import ./paging { PageQuery }
 import ./retries
 import ./shape { Shape }
-import ./sight { appears_as, is_sound, is_view_for, may_replace, reads_as }
-import ./state { database, Client, Record, State }
+import ./sight { appears_as, is_current, is_sound, is_view_for, may_replace, reads_as }
+import ./state { database, Record, State }
 import ./values { Contents, is_small }
 import ./view { View }
 import ./wire
@@ -91,32 +92,14 @@ fn decoded(view: View, seen: Contents, fields: Tree) -> Contents {
   }
 }
 
-// Returns whether a write can only be meant for the version that its caller is pinned to. Either it
-// names that one, or it names none and the caller has never had another.
-spec fn is_in_own_version(state: State, caller_id: Str, version: Date?) -> Bool {
-  state.clients.row(caller_id) is some(client)
-    and if version is some(date) { date == client.pinned_to } else { client.moves == 0 }
-}
-
-// A client may be moved after it reads, or while its write is on the way. In its new version, a
-// name may mean another field, and a field that it never saw would be erased by being left out.
-fn check_version(sent: Date?, client: Client) {
-  if sent is none and client.moves > 0 {
-    fail error.conflict(
-      "you've been moved to another version, so name yours in each write",
-      code: "version_required",
-    )
-  }
-
-  if sent is some(date) and date != client.pinned_to {
-    fail error.conflict(
-      "you're pinned to another version, so write in the one that GET /shapes gives",
-      code: "wrong_version",
-    )
-  }
-}
-
 data NewRecord is Json { version: Date?, fields: Tree }
+
+// Each `basis` has a claim, since the claims about its write call it too.
+fn NewRecord.basis(self) -> Basis {
+  claim result.version == @version and result.revision is none
+
+  Basis { version: @version, revision: none }
+}
 
 fn create(caller: Caller, request: Request, kind: Str, new: NewRecord) -> Response {
   retries.write(request, caller, (state, tx) => {
@@ -140,7 +123,7 @@ fn add_record(
     every contents: Contents {
       if (old state).is_valid()
           and is_view_for(old state, caller_id, kind, view)
-          and is_in_own_version(old state, caller_id, new.version)
+          and is_current(old state, caller_id, kind, id, new.basis())
           and is_valid_as(view.shape, new.fields, contents)
           and keeps_limits(view.shape, seen: [], contents)
           and is_small(contents, view.shown_defaults())
@@ -181,12 +164,12 @@ fn add_record(
   }
 
   // A record that may be in another version is refused, and nothing is stored.
-  claim if not is_in_own_version(old state, caller_id, new.version) {
+  claim if not is_current(old state, caller_id, kind, id, new.basis()) {
     fails and identical(state, old state)
   }
 
   view = view_for(state, caller_id, kind)
-  check_version(new.version, calling_client(state, caller_id))
+  new.basis().check(calling_client(state, caller_id), revision: none)
 
   record = Record { revision: 1, contents: view.complete(decoded(view, seen: [], new.fields)) }
   values.check_size(record.contents, view.newest.defaults())
@@ -209,35 +192,13 @@ spec fn was_saved(before: State, after: State, kind: Str, id: Str) -> Bool {
     }
 }
 
-// Returns whether a write names the revision that its record has now, or names none.
-spec fn names_no_other_revision(state: State, kind: Str, id: Str, revision: Int?) -> Bool {
-  revision is none or revision == state.records.row((kind, id))?.revision
-}
-
-fn check_revision(sent: Int?, current: Int) {
-  if sent is some(revision) and revision != current {
-    fail error.conflict("the record has changed since you read it", code: "stale_revision")
-  }
-}
-
 // A reply can be sent back whole. Its other members then say what the edit was based on.
 data Edit is Json { id: Text?, version: Date?, revision: Int?, fields: Tree }
 
-// Returns whether each member that's sent beside `fields` is as a read would give it now, and none
-// that's needed is left out.
-spec fn Edit.is_current(self, state: State, caller_id: Str, kind: Str, id: Str) -> Bool {
-  (@id is none or @id == some(id))
-    and is_in_own_version(state, caller_id, @version)
-    and names_no_other_revision(state, kind, id, @revision)
-}
+fn Edit.basis(self) -> Basis {
+  claim result.version == @version and result.revision == @revision
 
-fn Edit.check_basis(self, id: Str, client: Client, revision: Int) {
-  if @id is some(sent) and sent != id {
-    fail error.with_field(error.bad_request("must be the one in the path"), "id")
-  }
-
-  check_version(@version, client)
-  check_revision(@revision, revision)
+  Basis { version: @version, revision: @revision }
 }
 
 fn update(caller: Caller, request: Request, kind: Str, id: Str, sent: Edit) -> Response {
@@ -247,12 +208,16 @@ fn update(caller: Caller, request: Request, kind: Str, id: Str, sent: Edit) -> R
 }
 
 fn edit_record(edit state: State, caller_id: Str, kind: Str, id: Str, sent: Edit) -> RecordReply {
+  // Each member beside `fields` is as a read would give it now, and none that's needed is left out.
+  spec is_up_to_date = (sent.id is none or sent.id == some(id))
+    and is_current(old state, caller_id, kind, id, sent.basis())
+
   claim if succeeds and (old state).is_valid() { was_saved(old state, state, kind, id) }
 
   // Writing back what a read gives is accepted, and leaves the stored record identical.
   claim if (old state).is_valid()
       and appears_as(old state, caller_id, kind, id, sent.fields)
-      and sent.is_current(old state, caller_id, kind, id) {
+      and is_up_to_date {
     succeeds and state.records.row((kind, id)) == (old state).records.row((kind, id))
   }
 
@@ -289,18 +254,22 @@ fn edit_record(edit state: State, caller_id: Str, kind: Str, id: Str, sent: Edit
     if (old state).is_valid()
         and is_view_for(old state, caller_id, kind, view)
         and (old state).records.row((kind, id)) is some(was)
-        and sent.is_current(old state, caller_id, kind, id)
+        and is_up_to_date
         and is_valid_edit(view, was.contents, sent.fields) {
       succeeds
     }
   }
 
   // An edit that's based on an earlier revision, or may be in another version, is refused.
-  claim if succeeds { sent.is_current(old state, caller_id, kind, id) }
+  claim if succeeds { is_up_to_date }
 
   view = view_for(state, caller_id, kind)
   var record = error.found(state.records.get((kind, id)))
-  sent.check_basis(id, calling_client(state, caller_id), record.revision)
+  if sent.id is some(named) and named != id {
+    fail error.with_field(error.bad_request("must be the one in the path"), "id")
+  }
+
+  sent.basis().check(calling_client(state, caller_id), record.revision)
 
   contents = edited(view, record.contents, sent.fields)
   if not view.newest.holds_same(contents, record.contents) {
@@ -382,27 +351,28 @@ QueryRevision is Shown, FromText {
 data DeleteQuery { version: Date?, revision: QueryRevision? }
 DeleteQuery is http.Query { null_is_none = false }
 
-spec fn DeleteQuery.is_current(self, state: State, caller_id: Str, kind: Str, id: Str) -> Bool {
-  is_in_own_version(state, caller_id, @version)
-    and names_no_other_revision(state, kind, id, @revision?.number)
+fn DeleteQuery.basis(self) -> Basis {
+  claim result.version == @version and result.revision == @revision?.number
+
+  Basis { version: @version, revision: @revision?.number }
 }
 
 fn delete(caller: Caller, request: Request, kind: Str, id: Str, sent: DeleteQuery) -> Response {
   retries.write(request, caller, (state, tx) => {
-    delete_record(edit state, tx.user_id, kind, id, sent)
+    delete_record(edit state, tx.user_id, kind, id, sent.basis())
     http.empty(204)
   })
 }
 
-fn delete_record(edit state: State, caller_id: Str, kind: Str, id: Str, sent: DeleteQuery) {
+fn delete_record(edit state: State, caller_id: Str, kind: Str, id: Str, basis: Basis) {
   claim state.records.differs_only_at(old state.records, (kind, id))
   claim if succeeds { state.records.row((kind, id)) is none } else { identical(state, old state) }
 
   // A delete that names another revision, or may be in another version, is refused.
-  claim if succeeds { sent.is_current(old state, caller_id, kind, id) }
+  claim if succeeds { is_current(old state, caller_id, kind, id, basis) }
 
   // Otherwise, a record is deleted if the caller's version can show all of it, and only then.
-  claim if (old state).is_valid() and sent.is_current(old state, caller_id, kind, id) {
+  claim if (old state).is_valid() and is_current(old state, caller_id, kind, id, basis) {
     succeeds
       == ((old state).records.row((kind, id)) is some(was)
         and may_replace(old state, caller_id, kind, was, none))
@@ -410,8 +380,7 @@ fn delete_record(edit state: State, caller_id: Str, kind: Str, id: Str, sent: De
 
   view = view_for(state, caller_id, kind)
   record = error.found(state.records.get((kind, id)))
-  check_version(sent.version, calling_client(state, caller_id))
-  check_revision(sent.revision?.number, record.revision)
+  basis.check(calling_client(state, caller_id), record.revision)
 
   if not view.can_delete(record.contents) {
     fail error.conflict("the record has data that your version can't show", code: "would_erase")

@@ -2,6 +2,7 @@
 // by the tables and the shapes alone, and not by the code that shows a record or merges an edit.
 import json { Tree }
 import time { Date }
+import ./basis { Basis }
 import ./meaning { is_valid_as }
 import ./shape { Shape }
 import ./state { Record, State }
@@ -29,6 +30,14 @@ pub spec fn appears_as(state: State, client_id: Str, kind: Str, id: Str, fields:
   state.records.row((kind, id)) is some(record) and any view: View {
     is_view_for(state, client_id, kind, view) and reads_as(view, record.contents, fields)
   }
+}
+
+// Returns whether a write can only be meant for the version that its client is pinned to, and names
+// no revision but its record's. It may leave its version out if the client has never had another.
+pub spec fn is_current(state: State, client_id: Str, kind: Str, id: Str, basis: Basis) -> Bool {
+  state.clients.row(client_id) is some(client)
+    and (if basis.version is some(date) { date == client.pinned_to } else { client.moves == 0 })
+    and (basis.revision is none or basis.revision == state.records.row((kind, id))?.revision)
 }
 
 // What a valid state guarantees of each record, and of each view of its kind.
