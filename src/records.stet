@@ -9,8 +9,11 @@ import ./callers { Caller, calling_client }
 import ./meaning { is_valid_as, keeps_limits, means }
 import ./paging { PageQuery }
 import ./retries
-import ./shape { Shape }
-import ./sight { appears_as, is_current, is_sound, is_view_for, may_replace, reads_as }
+import ./shape
+import ./sight {
+  appears_as, is_current, is_edit, is_sound, is_valid_edit, is_view_for, may_replace, reads_as,
+  was_saved,
+}
 import ./state { database, Record, State }
 import ./values { Contents, is_small }
 import ./view { View }
@@ -177,21 +180,6 @@ fn add_record(
   reply(view, id, record)
 }
 
-// Returns whether just this record was saved, and it fits its kind's newest shape. It has all of
-// that shape's fields, unless it's as it was.
-spec fn was_saved(before: State, after: State, kind: Str, id: Str) -> Bool {
-  after.records.differs_only_at(before.records, (kind, id))
-    and after.records.row((kind, id)) is some(record)
-    and before.has_shape_for(kind, record.contents)
-    and every newest: Shape {
-      if before.has_newest_shape(kind, newest) {
-        newest.can_store(record.contents)
-          and (record.contents.size == newest.fields.size
-            or before.records.row((kind, id)) == some(record))
-      }
-    }
-}
-
 // A reply can be sent back whole. Its other members then say what the edit was based on.
 data Edit is Json { id: Text?, version: Date?, revision: Int?, fields: Tree }
 
@@ -278,28 +266,6 @@ fn edit_record(edit state: State, caller_id: Str, kind: Str, id: Str, sent: Edit
   }
 
   reply(view, id, record)
-}
-
-spec fn is_edit(view: View, stored: Contents, fields: Tree, after: Contents) -> Bool {
-  any sent: Contents {
-    means(view.shape, fields, sent)
-      and view.edits_within_limits(stored, sent)
-      and view.is_merge(stored, sent, after)
-  }
-}
-
-// Returns whether the JSON is valid, and its merge can keep what's hidden and stay within the
-// limits.
-spec fn is_valid_edit(view: View, stored: Contents, fields: Tree) -> Bool {
-  any sent: Contents {
-    is_valid_as(view.shape, fields, sent)
-      and view.edits_within_limits(stored, sent)
-      and is_small(sent, view.shown_defaults())
-      and not view.would_erase(stored, sent)
-      and every after: Contents {
-        if view.is_merge(stored, sent, after) { is_small(after, view.newest.defaults()) }
-      }
-  }
 }
 
 fn edited(view: View, stored: Contents, fields: Tree) -> Contents {

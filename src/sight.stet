@@ -1,12 +1,13 @@
-// What a client should see of the stored rows. The claims on the routes use these terms, which go
-// by the tables and the shapes alone, and not by the code that shows a record or merges an edit.
+// What a client should see of the stored rows, and what its writes may do to them. The claims on
+// records and routes use these terms, which go by the tables and the shapes, and not by the code
+// that shows a record or merges an edit.
 import json { Tree }
 import time { Date }
 import ./basis { Basis }
-import ./meaning { is_valid_as }
+import ./meaning { is_valid_as, means }
 import ./shape { Shape }
 import ./state { Record, State }
-import ./values { Contents }
+import ./values { Contents, is_small }
 import ./view { View }
 
 // Returns whether the view has the client's date, the kind's shape on that date, and its shape
@@ -43,6 +44,44 @@ pub spec fn is_current(state: State, client_id: Str, kind: Str, id: Str, basis: 
 // What a valid state guarantees of each record, and of each view of its kind.
 pub spec fn is_sound(view: View, stored: Contents) -> Bool {
   view.shape.is_unambiguous() and view.newest.widens(view.shape) and view.newest.can_store(stored)
+}
+
+// Returns whether just this record was saved, and it fits its kind's newest shape. It has all of
+// that shape's fields, unless it's as it was.
+pub spec fn was_saved(before: State, after: State, kind: Str, id: Str) -> Bool {
+  after.records.differs_only_at(before.records, (kind, id))
+    and after.records.row((kind, id)) is some(record)
+    and before.has_shape_for(kind, record.contents)
+    and every newest: Shape {
+      if before.has_newest_shape(kind, newest) {
+        newest.can_store(record.contents)
+          and (record.contents.size == newest.fields.size
+            or before.records.row((kind, id)) == some(record))
+      }
+    }
+}
+
+// Returns whether `after` is what's to be stored for an edit whose JSON is `fields`.
+pub spec fn is_edit(view: View, stored: Contents, fields: Tree, after: Contents) -> Bool {
+  any sent: Contents {
+    means(view.shape, fields, sent)
+      and view.edits_within_limits(stored, sent)
+      and view.is_merge(stored, sent, after)
+  }
+}
+
+// Returns whether the JSON is valid, and its merge can keep what's hidden and stay within the
+// limits.
+pub spec fn is_valid_edit(view: View, stored: Contents, fields: Tree) -> Bool {
+  any sent: Contents {
+    is_valid_as(view.shape, fields, sent)
+      and view.edits_within_limits(stored, sent)
+      and is_small(sent, view.shown_defaults())
+      and not view.would_erase(stored, sent)
+      and every after: Contents {
+        if view.is_merge(stored, sent, after) { is_small(after, view.newest.defaults()) }
+      }
+  }
 }
 
 // Returns whether each record is as it was, with its revision, and each client that's pinned to a
