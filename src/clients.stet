@@ -8,7 +8,7 @@ import server/http { Request, Response }
 import server/verbs { Verbs }
 import ./callers { Caller, Designer, calling_client }
 import ./changes { FieldReply }
-import ./paging { KindQuery, PageQuery }
+import ./queries { KindQuery, PageQuery }
 import ./state { database, Client, ClientName, State }
 import ./versions
 

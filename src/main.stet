@@ -9,14 +9,14 @@ import server/http
 import server/saved_state
 import ./callers
 import ./clients
-import ./records
+import ./record_routes
 import ./state { database }
 import ./versions
 
 fn add_routes(edit router: http.Router<Text>) {
   versions.add_routes(edit router)
   clients.add_routes(edit router)
-  records.add_routes(edit router)
+  record_routes.add_routes(edit router)
   router.health("/healthz", () => true)
 }
 

@@ -1,35 +1,22 @@
-// The routes by which clients read and write records, each in its own version's shape.
+// Reads, adds, edits and deletes one record, from a client's JSON to the stored row and back. The
+// claims here are the service's main promises, and src/record_routes.stet has the routes.
 import error
 import json { Json, Tree }
 import time { Date }
-import server/http { Created, Request, Response }
-import server/verbs { Verbs }
 import ./basis { Basis }
-import ./callers { Caller, calling_client }
+import ./callers { calling_client }
 import ./meaning { is_valid_as, keeps_limits, means }
-import ./paging { PageQuery }
-import ./retries
 import ./shape
 import ./sight {
   appears_as, is_current, is_edit, is_sound, is_valid_edit, is_view_for, may_replace, reads_as,
   was_saved,
 }
-import ./state { database, Record, State }
+import ./state { Record, State }
 import ./values { Contents, is_small }
 import ./view { View }
 import ./wire
 
-pub fn add_routes(edit router: http.Router<Text>) {
-  router.read("GET /records/:kind", list)
-  router.read("GET /records/:kind/:id", show)
-  router.write("DELETE /records/:kind/:id", delete)
-  router.with(http.Options { max_body: values.max_json_bytes, cpu: 2s }, group => {
-    group.write("POST /records/:kind", create)
-    group.write("PUT /records/:kind/:id", update)
-  })
-}
-
-fn view_for(state: State, caller_id: Str, kind: Str) -> View {
+pub fn view_for(state: State, caller_id: Str, kind: Str) -> View {
   claim if succeeds { is_view_for(state, caller_id, kind, result) }
   claim every view: View {
     if is_view_for(state, caller_id, kind, view) { succeeds and identical(result, view) }
@@ -47,9 +34,10 @@ fn view_for(state: State, caller_id: Str, kind: Str) -> View {
   View(date, shape, newest: state.newest_shape(kind) else panic("a kind is never removed"))
 }
 
-data RecordReply is Json { id: Text, version: Date, revision: Int, fields: Tree }
+pub data RecordReply { id: Text, version: Date, revision: Int, fields: Tree }
+pub RecordReply is Json
 
-fn reply(view: View, id: Str, record: Record) -> RecordReply {
+pub fn reply(view: View, id: Str, record: Record) -> RecordReply {
   claim result.id == id and result.version == view.date and result.revision == record.revision
   claim if is_sound(view, record.contents) { reads_as(view, record.contents, result.fields) }
 
@@ -58,11 +46,7 @@ fn reply(view: View, id: Str, record: Record) -> RecordReply {
   RecordReply { id, version: view.date, revision: record.revision, fields }
 }
 
-fn show(caller: Caller, request: Request, kind: Str, id: Str) -> RecordReply {
-  database.read(request, state => read_record(state, caller.id, kind, id))
-}
-
-fn read_record(state: State, caller_id: Str, kind: Str, id: Str) -> RecordReply {
+pub fn read_record(state: State, caller_id: Str, kind: Str, id: Str) -> RecordReply {
   // A reply is the stored record, in the names and choices of the caller's version.
   claim if succeeds and state.is_valid() { appears_as(state, caller_id, kind, id, result.fields) }
 
@@ -77,25 +61,14 @@ fn read_record(state: State, caller_id: Str, kind: Str, id: Str) -> RecordReply 
   reply(view, id, error.found(state.records.get((kind, id))))
 }
 
-data RecordPage { records: List<RecordReply>, next: Text? }
-RecordPage is Json { writes_null = true }
-
-fn list(caller: Caller, request: Request, kind: Str, wanted: PageQuery) -> RecordPage {
-  database.read(request, state => {
-    view = view_for(state, caller.id, kind)
-    rows = state.records.all().under(kind)
-    page = rows.page(wanted.from, wanted.limit, ((_, id), record) => some(reply(view, id, record)))
-    RecordPage { records: page.items, next: page.next }
-  })
-}
-
 fn decoded(view: View, seen: Contents, fields: Tree) -> Contents {
   wire.decode(view.shape, view.shown_defaults(), seen, fields) catch wire.Invalid(invalid) {
     fail invalid.to_error()
   }
 }
 
-data NewRecord is Json { version: Date?, fields: Tree }
+pub data NewRecord { version: Date?, fields: Tree }
+pub NewRecord is Json
 
 // Each `basis` has a claim, since the claims about its write call it too.
 fn NewRecord.basis(self) -> Basis {
@@ -104,14 +77,7 @@ fn NewRecord.basis(self) -> Basis {
   Basis { version: @version, revision: none }
 }
 
-fn create(caller: Caller, request: Request, kind: Str, new: NewRecord) -> Response {
-  retries.write(request, caller, (state, tx) => {
-    id = tx.new_id()
-    Created(add_record(edit state, tx.user_id, kind, id, new)).respond()
-  })
-}
-
-fn add_record(
+pub fn add_record(
   edit state: State,
   caller_id: Str,
   kind: Str,
@@ -181,7 +147,8 @@ fn add_record(
 }
 
 // A reply can be sent back whole. Its other members then say what the edit was based on.
-data Edit is Json { id: Text?, version: Date?, revision: Int?, fields: Tree }
+pub data Edit { id: Text?, version: Date?, revision: Int?, fields: Tree }
+pub Edit is Json
 
 fn Edit.basis(self) -> Basis {
   claim result.version == @version and result.revision == @revision
@@ -189,13 +156,13 @@ fn Edit.basis(self) -> Basis {
   Basis { version: @version, revision: @revision }
 }
 
-fn update(caller: Caller, request: Request, kind: Str, id: Str, sent: Edit) -> Response {
-  retries.write(request, caller, (state, tx) => {
-    http.json_of(200, edit_record(edit state, tx.user_id, kind, id, sent))
-  })
-}
-
-fn edit_record(edit state: State, caller_id: Str, kind: Str, id: Str, sent: Edit) -> RecordReply {
+pub fn edit_record(
+  edit state: State,
+  caller_id: Str,
+  kind: Str,
+  id: Str,
+  sent: Edit,
+) -> RecordReply {
   // Each member beside `fields` is as a read would give it now, and none that's needed is left out.
   spec is_up_to_date = (sent.id is none or sent.id == some(id))
     and is_current(old state, caller_id, kind, id, sent.basis())
@@ -302,35 +269,7 @@ fn edited(view: View, stored: Contents, fields: Tree) -> Contents {
   merged
 }
 
-// A revision in a query, which may end in ".0" as one in an edit may.
-data QueryRevision { number: Int }
-
-QueryRevision is Shown, FromText {
-  misfit = "must be an integer"
-  fn text(self) -> Text { "{@number}" }
-  fn read(text: Str) -> QueryRevision? {
-    QueryRevision { number: try text.trim_suffix(".0").to_int() }
-  }
-}
-
-// An empty value is refused, since a delete that was meant to name something would go unchecked.
-data DeleteQuery { version: Date?, revision: QueryRevision? }
-DeleteQuery is http.Query { null_is_none = false }
-
-fn DeleteQuery.basis(self) -> Basis {
-  claim result.version == @version and result.revision == @revision?.number
-
-  Basis { version: @version, revision: @revision?.number }
-}
-
-fn delete(caller: Caller, request: Request, kind: Str, id: Str, sent: DeleteQuery) -> Response {
-  retries.write(request, caller, (state, tx) => {
-    delete_record(edit state, tx.user_id, kind, id, sent.basis())
-    http.empty(204)
-  })
-}
-
-fn delete_record(edit state: State, caller_id: Str, kind: Str, id: Str, basis: Basis) {
+pub fn delete_record(edit state: State, caller_id: Str, kind: Str, id: Str, basis: Basis) {
   claim state.records.differs_only_at(old state.records, (kind, id))
   claim if succeeds { state.records.row((kind, id)) is none } else { identical(state, old state) }
 

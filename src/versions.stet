@@ -7,7 +7,7 @@ import server/store
 import server/verbs { Verbs }
 import ./callers { Designer }
 import ./changes { Change, FieldReply, describe }
-import ./paging { KindQuery }
+import ./queries { KindQuery }
 import ./shape { Shape }
 import ./sight
 import ./state { database, State, Version }
