@@ -1,4 +1,6 @@
 // What one version sees of one field's stored values, and how its edits are merged back into them.
+//
+// The claims here are steps, one field at a time, toward the promises in src/view.stet.
 import ./shape { Field }
 import ./values { Value, text_size }
 
@@ -78,20 +80,6 @@ pub spec fn Lens.can_express(self, values: [Value]) -> Bool {
 pub spec fn has_choices_below(values: [Value], count: Int) -> Bool {
   every value in values {
     if value is :choice(number) { number < count }
-  }
-}
-
-// Returns whether `after` has all that this version couldn't see in `stored`. That's the items
-// behind a single value, and each newer choice whose stand-in was sent back.
-pub spec fn Lens.keeps_hidden(self, stored: [Value], sent: [Value], after: [Value]) -> Bool {
-  keeps_items =
-    @is_list or stored.size <= 1 or (after.size == stored.size and after[1..] == stored[1..])
-  keeps_items and every at, value in stored {
-    if (@is_list or at == 0) and value is :choice(number) and @known <= number < @choice_count() {
-      if sent.has(:choice(@stand_ins[number - @known])) {
-        after.count(it => it == value) >= stored.count(it => it == value)
-      }
-    }
   }
 }
 
@@ -175,7 +163,13 @@ pub fn Lens.merge(self, stored: [Value], sent: [Value]) -> List<Value> {
 
   // An edit reads back as it was sent, and erases nothing that its version can't see.
   claim if succeeds and @can_express(sent) { @show(result) == sent }
-  claim if succeeds and @can_express(sent) { @keeps_hidden(stored, sent, result) }
+  claim every own: Field {
+    every newest: Field {
+      if succeeds and @is_between(own, newest) and @can_express(sent) {
+        loses_nothing(own, newest, stored, result)
+      }
+    }
+  }
 
   // It makes up no value.
   claim if succeeds {
@@ -195,21 +189,6 @@ pub fn Lens.merge(self, stored: [Value], sent: [Value]) -> List<Value> {
   hidden = stored[visible.size..]
   if sent.is_empty() and not hidden.is_empty() { fail Erasure.clears_hidden_items }
   @restore_choices(visible, sent) + hidden
-}
-
-pub proof fn Lens.keeping_loses_nothing(
-  self,
-  own: Field,
-  newest: Field,
-  stored: [Value],
-  sent: [Value],
-  after: [Value],
-) {
-  require @is_between(own, newest),
-    is_shown(own, newest, after, sent),
-    @keeps_hidden(stored, sent, after)
-
-  claim loses_nothing(own, newest, stored, after)
 }
 
 // Returns `sent`, with each stand-in turned back into the choice that it stood for.

@@ -3,6 +3,9 @@
 // The changes since that version aren't replayed one at a time. Those that move a field need no
 // work, since stored values have no names. The others add up to one Lens for each field, and some
 // fields that the version lacks.
+//
+// The claims here are promises about what a client sees and what's stored, unless they're marked as
+// steps, which only serve a caller's proof.
 import time { Date }
 import ./lens { Erasure, Lens, has_choices_below, is_shown, loses_nothing }
 import ./meaning { keeps_limits }
@@ -24,6 +27,7 @@ pub data WouldErase { path: Text, erasure: Erasure }
 pub fn View.new(date: Date, take shape: Shape, take newest: Shape) -> View {
   require shape.fields.size <= newest.fields.size
 
+  // Two steps: a view has just these parts, so only one view has them.
   claim result.date == date and result.shape == old shape and result.newest == old newest
   claim every view: View {
     if view.date == date and view.shape == old shape and view.newest == old newest {
@@ -131,17 +135,14 @@ pub spec fn View.allows_delete(self, stored: Contents) -> Bool {
 pub fn View.show(self, stored: Contents) -> Contents {
   // A newer choice is shown as its own stand-in, and a list as its first item if it has to be.
   claim @shows(stored, result)
-  claim every seen: Contents {
-    if @shows(stored, seen) { seen == result }
-  }
 
   // What's shown could be sent back. So it has no newer choice, no list in place of one value, and
   // no required field that's unset.
   claim if @newest.widens(@shape) and @newest.accepts(stored) { @shape.can_send(result) }
-  claim every at, lens in @lenses {
-    if has_choices_below(@newest.held(stored, at), lens.choice_count()) {
-      lens.can_express(result[at])
-    }
+
+  // A step: there's no other way to show it.
+  claim every seen: Contents {
+    if @shows(stored, seen) { seen == result }
   }
 
   List.filled_by(@lenses.size, at => {
@@ -152,6 +153,7 @@ pub fn View.show(self, stored: Contents) -> Contents {
 // Returns the defaults of this version's fields, as it's shown them. A later version may have
 // retired one with a default that has newer choices or more items.
 pub fn View.shown_defaults(self) -> List<Defaults> {
+  // A step toward `shown_is_small`.
   claim result.size == @shape.fields.size and every at, own in @shape.fields {
     latest = @newest.fields[at]
     is_shown(own, latest, latest.defaults.when_added, result[at].when_added)
@@ -219,7 +221,11 @@ pub proof fn View.shows_the_same(self, later: View, stored: Contents, seen: Cont
 // newer field but the default that it was added with. Fields that this version has retired are
 // ignored.
 pub fn View.can_delete(self, stored: Contents) -> Bool {
+  // A record that fits its kind can be deleted just when NOTES.md says so.
   claim if @newest.widens(@shape) and @newest.accepts(stored) { result == @allows_delete(stored) }
+
+  // No hidden item or newer choice is deleted. This needs no record that fits, so it also covers
+  // rows from an earlier build, which nothing has checked.
   claim if result {
     every at, own in @shape.fields {
       values = @newest.held(stored, at)
@@ -240,25 +246,30 @@ pub fn View.can_delete(self, stored: Contents) -> Bool {
 }
 
 // Carries an edit forward from this version, and returns what to store.
-pub fn View.merge(self, stored: Contents, sent: Contents) -> Contents {
+pub fn View.merge(self, stored: Contents, sent: Contents) -> Contents fails WouldErase {
   require sent.size == @shape.fields.size
 
-  claim if succeeds { result.size == @newest.fields.size }
+  // A field that's sent back unchanged is left alone, whatever else is edited. Any other is stored
+  // as it was sent, with each newer choice where its stand-in was.
+  claim if succeeds {
+    result.size == @newest.fields.size and @is_merge(stored, sent, result)
+  }
 
-  // Writing back what was read changes nothing.
+  // A refusal names a field as this version does, and one whose edit can't keep what's hidden.
+  claim if fails WouldErase { path, .. } {
+    any at, field in @shape.fields {
+      @shape.has_field(at)
+        and field.path == path
+        and @lenses[at].would_erase(@newest.held(stored, at), sent[at])
+    }
+  }
+
+  // Those two restate the rule in the lenses' terms, so they'd share a mistake in it. The rest
+  // don't rely on the rule. First, writing back what was read changes nothing.
   claim if @shows(stored, sent) { succeeds and @newest.holds_same(result, stored) }
 
   // An edit reads back as it was sent, and erases nothing that its version can't see.
   claim if succeeds and @shape.can_send(sent) { @shows(result, sent) }
-  claim if succeeds {
-    every at, lens in @lenses {
-      if @shape.has_field(at) and lens.can_express(sent[at]) {
-        lens.show(result[at]) == sent[at]
-          and lens.keeps_hidden(@newest.held(stored, at), sent[at], result[at])
-      }
-    }
-  }
-
   claim if succeeds and @shape.can_send(sent) { @loses_nothing(stored, result) }
 
   // What's stored still fits the newest shape.
@@ -269,24 +280,9 @@ pub fn View.merge(self, stored: Contents, sent: Contents) -> Contents {
     @newest.accepts(result)
   }
 
-  // A field that's sent back unchanged is left alone, whatever else is edited. Any other is stored
-  // as it was sent, with each newer choice where its stand-in was.
-  claim if succeeds { @is_merge(stored, sent, result) }
-
   // If nothing is hidden in this version's own fields, an edit is never refused.
   claim if every at, lens in @lenses { lens.can_express(@newest.held(stored, at)) } {
     succeeds and every at, values in sent { not @shape.has_field(at) or result[at] == values }
-  }
-
-  claim if fails { @would_erase(stored, sent) }
-
-  // A refusal names a field as this version does, and one whose edit can't keep what's hidden.
-  claim if fails WouldErase { path, .. } {
-    any at, field in @shape.fields {
-      @shape.has_field(at)
-        and field.path == path
-        and @lenses[at].would_erase(@newest.held(stored, at), sent[at])
-    }
   }
 
   var merged = Contents()
