@@ -1,7 +1,7 @@
 // The changes that designers publish, and what each does to a shape.
 import error
 import json { Json, Tree }
-import ./meaning { is_within_limit, means_items }
+import ./meaning { adds_no_long_text, means_items }
 import ./shape {
   Choice, ChoiceName, Field, FieldPath, MaxLength, Name, Shape, ValueType, max_choices, max_fields,
   are_apart, has_distinct_names, lies_in,
@@ -194,7 +194,7 @@ spec fn Change.turns(self, was: [Field], now: [Field]) -> Bool {
         if field.is_at(retire.field) {
           when_retired = now[at].defaults.when_retired
           means_items(field, retire.default else :null, when_retired)
-            and is_within_limit(field, when_retired)
+            and adds_no_long_text(field, before: [], when_retired)
             and now[at] == Field {
               ..field,
               is_retired: true,

@@ -94,20 +94,20 @@ spec fn Lens.spare(self, stored: [Value], sent: [Value], plain: Value) -> Int {
 }
 
 // Returns `items` without any `plain` one after the first `limit`.
-spec fn limited(items: [Value], plain: Value, limit: Int) -> [Value] {
+spec fn with_at_most(items: [Value], plain: Value, limit: Int) -> [Value] {
   claim result.count(it => it == plain) == min(items.count(it => it == plain), max(limit, 0))
   claim result.size == items.count(it => it != plain) + result.count(it => it == plain)
   claim every item in result { items.has(item) }
 
   last = items.last() else return []
-  before = limited(items[..items.size - 1], plain, limit)
+  before = with_at_most(items[..items.size - 1], plain, limit)
   if last == plain and before.count(it => it == plain) >= limit { before } else { before + [last] }
 }
 
 // Returns the lookalikes of `plain` that an edit keeps. If fewer came back, the ones to drop are
 // the last of those that hide nothing.
 spec fn Lens.kept(self, stored: [Value], sent: [Value], plain: Value) -> [Value] {
-  limited(@lookalikes(stored, plain), plain, @spare(stored, sent, plain))
+  with_at_most(@lookalikes(stored, plain), plain, @spare(stored, sent, plain))
 }
 
 // Returns what the item `sent[at]` stands for. Items have no ids, so those that look the same are
@@ -280,7 +280,7 @@ fn Lens.without_surplus(self, stored: [Value], sent: [Value]) -> List<Value> {
   for done, value in stored {
     invariant every plain: Value {
       @lookalikes(kept, plain)
-        == limited(@lookalikes(stored[..done], plain), plain, @spare(stored, sent, plain))
+        == with_at_most(@lookalikes(stored[..done], plain), plain, @spare(stored, sent, plain))
     }
 
     invariant every newer: Value {

@@ -22,14 +22,8 @@ pub spec fn is_valid_as(shape: Shape, record: Tree, contents: Contents) -> Bool 
   shape.can_send(contents) and means(shape, record, contents) and has_known_names(shape, [], record)
 }
 
-// Returns whether none of these texts has more code points than the field allows.
-pub spec fn is_within_limit(field: Field, items: [Value]) -> Bool {
-  every item in items {
-    if item is :text(text) and field.max_length is some(limit) { text.char_count() <= limit }
-  }
-}
-
-// Returns whether `after` has no text that's over the field's limit more times than `before` does.
+// The rule on lengths: `after` has no text that's over the field's limit more times than `before`
+// does. So if `before` is empty, every text is within the limit.
 pub spec fn adds_no_long_text(field: Field, before: [Value], after: [Value]) -> Bool {
   every item in after {
     if item is :text(text) and field.max_length is some(limit) and text.char_count() > limit {
@@ -38,8 +32,8 @@ pub spec fn adds_no_long_text(field: Field, before: [Value], after: [Value]) -> 
   }
 }
 
-// Returns whether each text that's sent over its limit is one that the client has `seen` in that
-// field, at least as many times. Nothing has been seen of a new record.
+// Returns whether each field that's sent keeps that rule, against what the client has `seen` there.
+// Nothing has been seen of a new record.
 pub spec fn keeps_limits(shape: Shape, seen: Contents, sent: Contents) -> Bool {
   sent.size == shape.fields.size
     and every at, field in shape.fields { adds_no_long_text(field, seen.get(at) else [], sent[at]) }

@@ -9,7 +9,7 @@ import ./meaning { is_valid_as, keeps_limits, means }
 import ./shape
 import ./sight {
   appears_as, is_current, is_edit, is_sound, is_valid_edit, is_view_for, may_replace, reads_as,
-  was_saved,
+  stores_no_long_text, was_saved,
 }
 import ./state { Record, State }
 import ./values { Contents, is_small }
@@ -200,7 +200,7 @@ pub fn edit_record(
       and state.records.row((kind, id)) is some(now)
       and any view: View {
         is_view_for(old state, caller_id, kind, view)
-          and view.adds_no_long_text(was.contents, now.contents)
+          and stores_no_long_text(view, was.contents, now.contents)
       }
   }
 
@@ -245,7 +245,7 @@ fn edited(view: View, stored: Contents, fields: Tree) -> Contents {
     is_edit(view, stored, fields, result) and view.loses_nothing(stored, result)
   }
 
-  claim if succeeds and is_sound(view, stored) { view.adds_no_long_text(stored, result) }
+  claim if succeeds and is_sound(view, stored) { stores_no_long_text(view, stored, result) }
   claim if is_sound(view, stored) and reads_as(view, stored, fields) {
     succeeds and view.newest.holds_same(result, stored)
   }

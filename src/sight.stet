@@ -4,7 +4,7 @@
 import json { Tree }
 import time { Date }
 import ./basis { Basis }
-import ./meaning { is_valid_as, means }
+import ./meaning { adds_no_long_text, is_valid_as, keeps_limits, means }
 import ./shape { Shape }
 import ./state { Record, State }
 import ./values { Contents, is_small }
@@ -61,12 +61,15 @@ pub spec fn was_saved(before: State, after: State, kind: Str, id: Str) -> Bool {
     }
 }
 
-// Returns whether `after` is what's to be stored for an edit whose JSON is `fields`.
+// Returns whether `after` is what's to be stored for an edit whose JSON is `fields`, and that has
+// no long text but those that the client is shown.
 pub spec fn is_edit(view: View, stored: Contents, fields: Tree, after: Contents) -> Bool {
   any sent: Contents {
     means(view.shape, fields, sent)
-      and view.edits_within_limits(stored, sent)
       and view.is_merge(stored, sent, after)
+      and every seen: Contents {
+        if view.shows(stored, seen) { keeps_limits(view.shape, seen, sent) }
+      }
   }
 }
 
@@ -75,12 +78,22 @@ pub spec fn is_edit(view: View, stored: Contents, fields: Tree, after: Contents)
 pub spec fn is_valid_edit(view: View, stored: Contents, fields: Tree) -> Bool {
   any sent: Contents {
     is_valid_as(view.shape, fields, sent)
-      and view.edits_within_limits(stored, sent)
       and is_small(sent, view.shown_defaults())
       and not view.would_erase(stored, sent)
+      and (every seen: Contents {
+        if view.shows(stored, seen) { keeps_limits(view.shape, seen, sent) }
+      })
       and every after: Contents {
         if view.is_merge(stored, sent, after) { is_small(after, view.newest.defaults()) }
       }
+  }
+}
+
+// Returns whether the stored fields keep the rule on lengths too, by the view's own limits. Unlike
+// `keeps_limits`, this counts the items that the client can't see.
+pub spec fn stores_no_long_text(view: View, stored: Contents, after: Contents) -> Bool {
+  every at, own in view.shape.fields {
+    adds_no_long_text(own, view.newest.held(stored, at), view.newest.held(after, at))
   }
 }
 

@@ -8,7 +8,6 @@
 // steps, which only serve a caller's proof.
 import time { Date }
 import ./lens { Erasure, Lens, has_choices_below, is_shown, loses_nothing }
-import ./meaning { keeps_limits }
 import ./shape { Shape }
 import ./values { Contents, Defaults, Value, counted, is_small, text_size }
 
@@ -101,21 +100,6 @@ pub spec fn View.is_completion(self, sent: Contents, after: Contents) -> Bool {
 pub spec fn View.would_erase(self, stored: Contents, sent: Contents) -> Bool {
   sent.size == @lenses.size and any at, lens in @lenses {
     @shape.has_field(at) and lens.would_erase(@newest.held(stored, at), sent[at])
-  }
-}
-
-// Returns whether an edit is within this version's own limits, but for texts that it's shown.
-pub spec fn View.edits_within_limits(self, stored: Contents, sent: Contents) -> Bool {
-  every seen: Contents {
-    if @shows(stored, seen) { keeps_limits(@shape, seen, sent) }
-  }
-}
-
-// Returns whether no field has gained a text that's over this version's limit, or another copy of
-// one. That counts the items that this version can't see.
-pub spec fn View.adds_no_long_text(self, stored: Contents, after: Contents) -> Bool {
-  every at, own in @shape.fields {
-    meaning.adds_no_long_text(own, @newest.held(stored, at), @newest.held(after, at))
   }
 }
 
