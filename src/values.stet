@@ -48,9 +48,13 @@ const max_text_bytes = 256 << 10
 // under this. So a record that can be read is never too large to be sent back.
 pub const max_json_bytes = 4 << 20
 
+// The claims have their own copy of each limit, here and in `is_small`, so that a slip in one of
+// the constants above fails a proof.
+pub spec fn are_few_enough(values: Int) -> Bool { values <= 2_000 }
+
 // Returns whether a record is within the limits that NOTES.md gives. `defaults` are its fields'.
 pub spec fn is_small(contents: Contents, defaults: [Defaults]) -> Bool {
-  counted_values(contents, defaults, contents.size) <= 2_000
+  are_few_enough(counted_values(contents, defaults, contents.size))
     and counted_bytes(contents, defaults, contents.size) <= 256 * 1024
 }
 
@@ -137,7 +141,7 @@ proof fn adds_up_to_less(
 }
 
 pub fn check_count(count: Int) {
-  claim fails == (count > 2_000)
+  claim succeeds == are_few_enough(count)
 
   if count > max_values {
     fail error.new(422, "a record can hold at most {max_values} values", code: "record_too_large")

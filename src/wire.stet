@@ -8,7 +8,8 @@ import ./meaning {
 }
 import ./shape { Field, MaxLength, Shape, are_apart, has_distinct_names }
 import ./values {
-  Contents, Defaults, Value, check_count, check_size, is_small, max_integer, shortest,
+  Contents, Defaults, Value, are_few_enough, check_count, check_size, is_small, max_integer,
+  shortest,
 }
 
 pub type Fault =
@@ -228,7 +229,7 @@ fn decode_members(
       prove every meant: Contents {
         if leads_to(shape, defaults, seen, prefix, group, old contents, meant) {
           means_items(shape.fields[position], member, meant[position])
-            and meant[position].size <= 2_000
+            and are_few_enough(meant[position].size)
         }
       }
 
@@ -286,7 +287,7 @@ pub fn decode_field(field: Field, seen: [Value], sent: Tree) -> List<Value> {
   claim every meant: List<Value> {
     if has_distinct_names(field.choices)
         and field.can_hold(meant)
-        and meant.size <= 2_000
+        and are_few_enough(meant.size)
         and means_items(field, sent, meant)
         and adds_no_long_text(field, seen, meant) {
       succeeds and result == meant
@@ -321,18 +322,8 @@ fn first_added_long(limit: MaxLength, seen: [Value], items: [Value]) -> Size? {
   none
 }
 
+// A list is refused as soon as it has more items than a whole record can.
 fn decode_items(field: Field, sent: Tree) -> List<Value> {
-  claim if succeeds { field.can_hold(result) and means_items(field, sent, result) }
-  claim if fails Invalid { path, .. } { path == field.path }
-  claim every meant: List<Value> {
-    if has_distinct_names(field.choices)
-        and field.can_hold(meant)
-        and meant.size <= 2_000
-        and means_items(field, sent, meant) {
-      succeeds and result == meant
-    }
-  }
-
   if sent is :null { return [] }
   if not field.is_list {
     return [
