@@ -92,7 +92,7 @@ pub fn decode(shape: Shape, defaults: [Defaults], seen: Contents, sent: Tree) ->
   }
 
   var contents = List.filled(shape.fields.size, List<Value>())
-  decode_members(shape, defaults, seen, "", sent, edit contents)
+  Decoder { shape, defaults, seen }.read_group("", sent, edit contents)
 
   prove every meant: Contents {
     if shape.is_unambiguous() and means(shape, sent, meant) { contents == meant }
@@ -109,72 +109,29 @@ pub fn decode(shape: Shape, defaults: [Defaults], seen: Contents, sent: Tree) ->
   contents
 }
 
-// Returns what a group's JSON has for a field. `prefix` is the group's path and a dot, or is empty.
-spec fn sent_for(field: Field, prefix: Str, group: Tree) -> Tree? {
-  if field.is_retired { return none }
-  found_at(group, try field.path.strip_prefix(prefix))
-}
+// What `decode` reads a record against, which is the same for each of its groups.
+type Decoder { shape: read Shape, defaults: [Defaults], seen: read Contents }
 
-spec fn is_part_of(part: Contents, whole: Contents) -> Bool {
-  part.size == whole.size and every at, values in part { values.size == 0 or values == whole[at] }
-}
+// Reads a group's members into `contents`. `prefix` is its path and a dot, or is empty.
+fn Decoder.read_group(self, prefix: Str, group: Tree, edit contents: Contents) {
+  proved require group is :object(_) and @can_hold(contents)
 
-// Returns whether the group's JSON is valid for its fields in `meant`, of which `so_far` is a part.
-spec fn leads_to(
-  shape: Shape,
-  defaults: [Defaults],
-  seen: Contents,
-  prefix: Str,
-  group: Tree,
-  so_far: Contents,
-  meant: Contents,
-) -> Bool {
-  shape.is_unambiguous()
-    and shape.can_send(meant)
-    and is_small(meant, defaults)
-    and keeps_limits(shape, seen, meant)
-    and is_part_of(so_far, meant)
-    and has_known_names(shape, prefix.bytes, group)
-    and every at, field in shape.fields {
-      if sent_for(field, prefix, group) is some(tree) { means_items(field, tree, meant[at]) }
-    }
-}
-
-spec fn may_be_read(field: Field, items: [Value]) -> Bool {
-  if field.is_retired { items.size == 0 } else { field.can_hold(items) }
-}
-
-fn decode_members(
-  shape: Shape,
-  defaults: [Defaults],
-  seen: Contents,
-  prefix: Str,
-  group: Tree,
-  edit contents: Contents,
-) {
-  proved require group is :object(_)
-  proved require contents.size == shape.fields.size
-  proved require every at, field in shape.fields { may_be_read(field, contents[at]) }
-
-  claim contents.size == shape.fields.size
-  claim every at, field in shape.fields { may_be_read(field, contents[at]) }
-  claim if succeeds and are_apart(shape.fields) {
-    every at, field in shape.fields {
-      if sent_for(field, prefix, group) is some(tree) {
-        means_items(field, tree, contents[at])
-      } else {
-        contents[at] == (old contents)[at]
-      }
+  // These are `decode`'s claims, for one group. What's read fits, and is what the JSON says.
+  claim @can_hold(contents)
+  claim if succeeds { has_known_names(@shape, prefix.bytes, group) }
+  claim if succeeds and are_apart(@shape.fields) {
+    every at, field in @shape.fields {
+      holds_sent(field, sent_for(field, prefix, group), (old contents)[at], contents[at])
     }
   }
 
-  claim if succeeds { has_known_names(shape, prefix.bytes, group) }
-  claim if succeeds and is_small(old contents, defaults) { is_small(contents, defaults) }
-  claim if keeps_limits(shape, seen, old contents) { keeps_limits(shape, seen, contents) }
+  // It stays within the limits.
+  claim if succeeds and is_small(old contents, @defaults) { is_small(contents, @defaults) }
+  claim if keeps_limits(@shape, @seen, old contents) { keeps_limits(@shape, @seen, contents) }
+
+  // A valid group is accepted, and an error repeats a name that was sent.
   claim every meant: Contents {
-    if leads_to(shape, defaults, seen, prefix, group, old contents, meant) {
-      succeeds and is_part_of(contents, meant)
-    }
+    if @leads_to(prefix, group, old contents, meant) { succeeds and is_part_of(contents, meant) }
   }
 
   claim if fails Invalid { path, .. } {
@@ -184,75 +141,156 @@ fn decode_members(
   :object(members) = group else panic("a group is an object")
   for done, name in members.names {
     invariant every i in 0..done {
-      named = prefix.bytes + members.names[i].bytes
-      shape.fields.any(field => field.lies_in(named))
-        and (shape.fields.any(field => not field.is_retired and field.path.bytes == named)
-          or members.values[i] is :null
-          or has_known_names(shape, named + ['.'], members.values[i]))
+      is_known(@shape, prefix.bytes + members.names[i].bytes, members.values[i])
     }
+
+    invariant if are_apart(@shape.fields) { @has_read(prefix, group, done, old contents, contents) }
 
     invariant every meant: Contents {
-      if leads_to(shape, defaults, seen, prefix, group, old contents, meant) {
-        is_part_of(contents, meant)
-      }
-    }
-
-    invariant if are_apart(shape.fields) {
-      every at, field in shape.fields {
-        is_done = any i in 0..done { field.lies_in(prefix.bytes + members.names[i].bytes) }
-
-        if is_done and sent_for(field, prefix, group) is some(tree) {
-          means_items(field, tree, contents[at])
-        } else {
-          contents[at] == (old contents)[at]
-        }
-      }
+      if @leads_to(prefix, group, old contents, meant) { is_part_of(contents, meant) }
     }
 
     path = prefix + name
     if name.has('.') { fail Invalid { path, fault: :dotted_name } }
 
     member = group.get(name) else panic("the object has that name")
-    prove group.member_named(name) == some(member)
-    prove every field in shape.fields {
-      if field.lies_in(path.bytes) {
-        sent_for(field, prefix, group)
-          == if field.path == path { some(member) } else { sent_for(field, path + ".", member) }
-      } else {
-        sent_for(field, path + ".", member) is none
-      }
-    } by {
-      step_down(field, prefix, group, name, path + ".")
-    }
+    proof @enter_member(prefix, group, name, path, member)
 
-    if shape.fields.find_where(field => field.is_at(path)) is some(position) {
-      prove every meant: Contents {
-        if leads_to(shape, defaults, seen, prefix, group, old contents, meant) {
-          means_items(shape.fields[position], member, meant[position])
-            and are_few_enough(meant[position].size)
-        }
-      }
-
-      contents[position] = decode_field(shape.fields[position], seen.get(position) else [], member)
-      prove every meant: Contents {
-        if leads_to(shape, defaults, seen, prefix, group, old contents, meant) {
-          is_part_of(contents, meant) and is_small(contents, defaults)
-        }
-      } by {
-        values.part_is_small(contents, defaults, meant, defaults)
-      }
-
-      check_size(contents, defaults)
-    } else if shape.fields.any(field => field.is_in(path)) {
+    if @shape.fields.find_where(field => field.is_at(path)) is some(position) {
+      @read_field(position, member, edit contents)
+    } else if @shape.fields.any(field => field.is_in(path)) {
       match member {
         :null => {}
         // allow(may-not-terminate): it only enters the shape's groups, which are at most 7 deep.
-        :object(_) => decode_members(shape, defaults, seen, "{path}.", member, edit contents)
+        :object(_) => @read_group("{path}.", member, edit contents)
         else => fail Invalid { path, fault: :not_object }
       }
     } else {
       fail Invalid { path, fault: :unknown_name }
     }
+  }
+}
+
+fn Decoder.read_field(self, position: Size, sent: Tree, edit contents: Contents) {
+  proved require @shape.has_field(position) and @can_hold(contents)
+
+  // These are steps toward `read_group`'s claims.
+  claim @can_hold(contents)
+  claim every at, values in contents { at == position or values == (old contents)[at] }
+  claim if succeeds {
+    means_items(@shape.fields[position], sent, contents[position]) and is_small(contents, @defaults)
+  }
+
+  claim if keeps_limits(@shape, @seen, old contents) { keeps_limits(@shape, @seen, contents) }
+  claim if fails Invalid { path, .. } { path == @shape.fields[position].path }
+  claim every meant: Contents {
+    if @can_become(old contents, meant)
+        and means_items(@shape.fields[position], sent, meant[position]) {
+      succeeds and is_part_of(contents, meant)
+    }
+  }
+
+  contents[position] = decode_field(@shape.fields[position], @seen.get(position) else [], sent)
+
+  // A part of a valid record is never too large.
+  prove every meant: Contents {
+    if is_part_of(contents, meant) and is_small(meant, @defaults) { is_small(contents, @defaults) }
+  } by {
+    values.part_is_small(contents, @defaults, meant, @defaults)
+  }
+
+  check_size(contents, @defaults)
+}
+
+// The terms and lemmas from here to `decode_field` are for `read_group`'s proof.
+
+// Returns whether each field can hold what's been read for it. A required one may still be unset.
+spec fn Decoder.can_hold(self, contents: Contents) -> Bool {
+  contents.size == @shape.fields.size and every at, field in @shape.fields {
+    if field.is_retired { contents[at].size == 0 } else { field.can_hold(contents[at]) }
+  }
+}
+
+// Returns what a group's JSON has for a field. `encode_group`'s claims use this too.
+spec fn sent_for(field: Field, prefix: Str, group: Tree) -> Tree? {
+  if field.is_retired { return none }
+  found_at(group, try field.path.strip_prefix(prefix))
+}
+
+// Returns whether a field now holds what was sent for it, or is as it was if nothing was.
+spec fn holds_sent(field: Field, sent: Tree?, was: [Value], now: [Value]) -> Bool {
+  if sent is some(tree) { means_items(field, tree, now) } else { now == was }
+}
+
+// What `has_known_names` asks of one member.
+spec fn is_known(shape: Shape, path: [u8], member: Tree) -> Bool {
+  shape.fields.any(field => field.lies_in(path))
+    and (shape.fields.any(field => not field.is_retired and field.path.bytes == path)
+      or member is :null
+      or has_known_names(shape, path + ['.'], member))
+}
+
+spec fn is_part_of(part: Contents, whole: Contents) -> Bool {
+  part.size == whole.size and every at, values in part { values.size == 0 or values == whole[at] }
+}
+
+// Returns whether `meant` is a record to accept, and `so_far` is a part of it.
+spec fn Decoder.can_become(self, so_far: Contents, meant: Contents) -> Bool {
+  @shape.is_unambiguous()
+    and @shape.can_send(meant)
+    and is_small(meant, @defaults)
+    and keeps_limits(@shape, @seen, meant)
+    and is_part_of(so_far, meant)
+}
+
+// The same, and the group's JSON is valid for its fields in `meant`.
+spec fn Decoder.leads_to(
+  self,
+  prefix: Str,
+  group: Tree,
+  so_far: Contents,
+  meant: Contents,
+) -> Bool {
+  @can_become(so_far, meant)
+    and has_known_names(@shape, prefix.bytes, group)
+    and every at, field in @shape.fields {
+      if sent_for(field, prefix, group) is some(tree) { means_items(field, tree, meant[at]) }
+    }
+}
+
+// Returns whether just the first `done` members have been read, to get from `was` to `now`.
+spec fn Decoder.has_read(
+  self,
+  prefix: Str,
+  group: Tree,
+  done: Int,
+  was: Contents,
+  now: Contents,
+) -> Bool {
+  group is :object(members) and every at, field in @shape.fields {
+    if any i in 0..done { field.lies_in(prefix.bytes + members.names[i].bytes) } {
+      holds_sent(field, sent_for(field, prefix, group), was[at], now[at])
+    } else {
+      now[at] == was[at]
+    }
+  }
+}
+
+// A member has all that its group has for the fields at or under its path, and nothing for others.
+proof fn Decoder.enter_member(self, prefix: Str, group: Tree, name: Str, path: Str, member: Tree) {
+  require not name.has('.'),
+    path.bytes == prefix.bytes + name.bytes,
+    group.member_named(name) == some(member)
+
+  claim every field in @shape.fields {
+    if field.lies_in(path.bytes) {
+      sent_for(field, prefix, group)
+        == if field.path == path { some(member) } else { sent_for(field, path + ".", member) }
+    } else {
+      sent_for(field, path + ".", member) is none
+    }
+  } by {
+    step_down(field, prefix, group, name, path + ".")
   }
 }
 
