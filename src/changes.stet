@@ -407,30 +407,3 @@ fn FieldSpec.to_field(self) -> Field {
   choices = names.map(name => Choice { name })
   Field { path: @field, value_type: @value_type, is_required: @required, is_list: @list, choices }
 }
-
-// A field as it's described to callers. It isn't a FieldSpec, since none is declared with a limit.
-pub data FieldReply {
-  field: FieldPath,
-  value_type: ValueType,
-  required: Bool,
-  list: Bool,
-  choices: List<ChoiceName>?,
-  max_length: MaxLength?,
-}
-
-pub FieldReply is Json { value_type as "type" }
-
-pub fn describe(field: Field) -> FieldReply {
-  FieldReply {
-    field: field.path,
-    value_type: field.value_type,
-    required: field.is_required,
-    list: field.is_list,
-    choices: if field.value_type is :choice {
-      field.choices.map(choice => choice.name)
-    } else {
-      none
-    },
-    max_length: field.max_length,
-  }
-}

@@ -7,10 +7,9 @@ import server/auth
 import server/http { Request, Response }
 import server/verbs { Verbs }
 import ./callers { Caller, Designer, calling_client }
-import ./changes { FieldReply }
+import ./descriptions { FieldReply, describe_kinds }
 import ./queries { KindQuery, PageQuery }
 import ./state { database, Client, ClientName, State }
-import ./versions
 
 pub fn add_routes(edit router: http.Router<Text>) {
   router.write("POST /clients", join)
@@ -92,7 +91,7 @@ data OwnShapes is Json { version: Date, kinds: Map<Text, List<FieldReply>>, next
 fn own_shapes(caller: Caller, request: Request, wanted: KindQuery) -> OwnShapes {
   database.read(request, state => {
     version = calling_client(state, caller.id).pinned_to
-    page = versions.describe_kinds(state, version, wanted.from)
+    page = describe_kinds(state, version, wanted.from)
     OwnShapes { version, kinds: page.kinds, next: page.next }
   })
 }

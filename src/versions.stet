@@ -6,7 +6,8 @@ import server/http { Created, Request, Response }
 import server/store
 import server/verbs { Verbs }
 import ./callers { Designer }
-import ./changes { Change, FieldReply, describe }
+import ./changes { Change }
+import ./descriptions { FieldReply, describe_kinds }
 import ./queries { KindQuery }
 import ./shape { Shape }
 import ./sight
@@ -167,26 +168,4 @@ fn show(_: Designer, request: Request, date: Date, wanted: KindQuery) -> Version
     page = describe_kinds(state, date, wanted.from)
     VersionDetail { version: reply(date, version), kinds: page.kinds, next: page.next }
   })
-}
-
-// Nothing limits how many kinds there are, so they're sent in pages. The largest takes under 1 MiB.
-const max_page_bytes = 4 << 20
-
-pub data KindPage { kinds: Map<Text, List<FieldReply>>, next: Text? = none }
-
-// Describes the kinds that existed on that date, in the order of their names, beginning at `from`.
-pub fn describe_kinds(state: State, date: Date, from: Str) -> KindPage {
-  var kinds = Map<Text, List<FieldReply>>(), bytes = 0
-  for row in state.shapes.all().from(from) {
-    (kind, since) = row.key()
-    if since > date or kinds.has(kind) { continue }
-
-    shape = state.shape_on(kind, date) else panic("the kind has a row by that date")
-    fields = shape.fields.filter_map(field => if field.is_retired { none } else { describe(field) })
-    bytes += kind.size + json.encode(fields).size
-    if bytes > max_page_bytes { return KindPage { kinds, next: kind } }
-    kinds[kind] = fields
-  }
-
-  KindPage { kinds }
 }

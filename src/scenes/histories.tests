@@ -2,7 +2,8 @@
 import json
 import random { Rng }
 import server/scenarios { TestClient }
-import /src/changes { FieldReply, FieldSpec }
+import /src/changes { FieldSpec }
+import /src/descriptions { FieldReply }
 import /src/main { with_server }
 import /src/model { Cell, Flat, Step, pick }
 import /src/shape { FieldPath, ValueType }
