@@ -252,41 +252,38 @@ spec fn ends_with_choice(field: Field, add: AddChoice) -> Bool {
     and stand_in.name == add.stand_in
 }
 
+fn field_at(shape: Shape, path: Str) -> edit Field fails Refusal {
+  shape.fields.first_where(field => field.is_at(path)) else fail Refusal.unknown_field
+}
+
 fn make_list(edit shape: Shape, path: Str) {
-  edit field = shape.fields.first_where(it => it.is_at(path)) else fail Refusal.unknown_field
+  edit field = field_at(edit shape, path)
   if field.is_list { fail Refusal.already_a_list }
   field.is_list = true
 }
 
 fn add_choice(edit shape: Shape, add: AddChoice) {
-  if choice_count(shape.fields) >= max_choices { fail Refusal.too_many_choices }
-  edit field = shape.fields.first_where(it => it.is_at(add.field)) else fail Refusal.unknown_field
+  check_choices(shape.fields, more: 1)
+  edit field = field_at(edit shape, add.field)
   stand_in = field.choice_named(add.stand_in) else fail Refusal.unknown_stand_in
   if field.choice_named(add.choice) is not none { fail Refusal.choice_exists }
   field.choices.push(Choice { name: add.choice, stand_in })
 }
 
 fn add_field(edit shape: Shape, add: AddField) {
-  if shape.fields.size >= max_fields { fail Refusal.too_many_fields }
-  if shape.fields.any(field => field.overlaps(add.field)) { fail Refusal.path_taken }
-
-  var field = add.declared().to_field()
-  field.defaults.when_added = read_default(field, add.default)
-  shape.fields.push(field)
-  if choice_count(shape.fields) > max_choices { fail Refusal.too_many_choices }
+  declare(edit shape, [add.declared()], field => read_default(field, add.default))
   check_defaults(shape.fields)
 }
 
 fn retire_field(edit shape: Shape, retire: RetireField) {
-  edit field =
-    shape.fields.first_where(it => it.is_at(retire.field)) else fail Refusal.unknown_field
+  edit field = field_at(edit shape, retire.field)
   field.defaults.when_retired = read_default(field, retire.default)
   field.is_retired = true
   check_defaults(shape.fields)
 }
 
 fn limit_length(edit shape: Shape, limit: LimitLength) {
-  edit field = shape.fields.first_where(it => it.is_at(limit.field)) else fail Refusal.unknown_field
+  edit field = field_at(edit shape, limit.field)
   if field.value_type is not :text { fail Refusal.not_text }
   field.max_length = limit.max_length
 }
@@ -311,7 +308,9 @@ fn check_defaults(fields: [Field]) {
   }
 }
 
-fn choice_count(fields: [Field]) -> Int { fields.sum(field => field.choices.size) }
+fn check_choices(fields: [Field], more: Int = 0) {
+  if fields.sum(field => field.choices.size) + more > max_choices { fail Refusal.too_many_choices }
+}
 
 // Splits "a.b.c" into "a.b." and "c".
 fn split_path(path: Str) -> (Str, Str) {
@@ -383,16 +382,23 @@ fn new_shape(specs: [FieldSpec]) -> Shape {
       and every at, declared in specs { is_as_declared(result.fields[at], declared) }
   }
 
-  if specs.size > max_fields { fail Refusal.too_many_fields }
+  var shape = Shape { fields: [] }
+  declare(edit shape, specs, _ => [])  // No record is older than its kind, so none needs a default.
+  shape
+}
 
-  var fields = List<Field>()
+// Adds fields to a kind. `default_for` gives what older records hold in each.
+fn declare(edit shape: Shape, specs: [FieldSpec], default_for: fn(Field) -> Default fails Refusal) {
+  if shape.fields.size + specs.size > max_fields { fail Refusal.too_many_fields }
+
   for declared in specs {
-    if fields.any(field => field.overlaps(declared.field)) { fail Refusal.path_taken }
-    fields.push(declared.to_field())
+    if shape.fields.any(field => field.overlaps(declared.field)) { fail Refusal.path_taken }
+    var field = declared.to_field()
+    field.defaults.when_added = default_for(field)
+    shape.fields.push(field)
   }
 
-  if choice_count(fields) > max_choices { fail Refusal.too_many_choices }
-  Shape { fields }
+  check_choices(shape.fields)
 }
 
 fn FieldSpec.to_field(self) -> Field {

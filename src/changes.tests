@@ -152,6 +152,20 @@ test "a default is written as the field's value would be" {
   ) fails :needs_default
 }
 
+test "a change with several faults is refused for the first" {
+  names = List.filled_by(200, i => "f{i}")
+  expect shape_of(List.filled(201, "a")) fails :too_many_fields
+  expect shape_of(names.map(name => name[..])).add("f0") fails :too_many_fields
+
+  full = status_shape(:choice, List.filled_by(2_000, i => ChoiceName("c{i}")))
+  wrong = AddField { kind: "k", field: "plan", value_type: :choice, default: tree(`"b"`) }
+  expect Change.add_field(AddField { ..wrong, field: "status" }).applied_to(full) fails :path_taken
+  expect Change.add_field(wrong).applied_to(full) fails :needs_choices
+  expect Change.add_field(AddField { ..wrong, choices: ["a"] })
+    .applied_to(full) fails :invalid_default
+  expect full.rename("status", "plan").add_choice("x", "c0") fails :too_many_choices
+}
+
 fn zeros(count: Size) -> Text { "[{List.filled(count, "0").join(",")}]" }
 
 test "a kind's defaults together hold at most 400 values and 16 KiB of text" {
