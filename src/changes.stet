@@ -125,19 +125,13 @@ pub fn Change.applied_to(self, take before: Shape?) -> Shape {
     result.has_sound_defaults()
   }
 
-  // A new choice's stand-in is the one that its designer named.
-  claim if succeeds and self is :add_choice(add) {
-    result.fields.any(field => ends_with_choice(field, add))
-  }
-
   // A change does what was asked to the fields that it names, and leaves the others alone.
-  claim if succeeds and old before is some(was) and was.is_unambiguous() {
-    @turns(was.fields, result.fields)
-  }
-
-  claim if succeeds and self is :add_kind(add) {
-    result.fields.size == add.fields.size
-      and every at, declared in add.fields { is_as_declared(result.fields[at], declared) }
+  claim if succeeds {
+    if old before is some(was) {
+      @turns(was.fields, result.fields)
+    } else {
+      self is :add_kind(add) and are_as_declared(result.fields, add.fields)
+    }
   }
 
   var shape = before else {
@@ -164,7 +158,7 @@ pub fn Change.applied_to(self, take before: Shape?) -> Shape {
 
 // Returns whether `now` is the fields that this change should make of `was`.
 spec fn Change.turns(self, was: [Field], now: [Field]) -> Bool {
-  now.size == was.size + Int(self is :add_field(_)) and match self {
+  match self {
     :add_kind(_) => false
     :rename(rename) => any groups: Text {
       is_groups_of(groups.bytes, rename.field.bytes)
@@ -179,39 +173,40 @@ spec fn Change.turns(self, was: [Field], now: [Field]) -> Bool {
           groups.bytes + nest.under.bytes + ['.'] + nest.field.bytes[groups.size..],
         )
     }
-    :make_list(make) => every at, field in was {
-      now[at] == Field { ..field, is_list: field.is_list or field.is_at(make.field) }
-    }
-    :add_choice(add) => every at, field in was {
-      now[at] == Field { ..field, choices: now[at].choices }
-        and now[at].choices.size == field.choices.size + Int(field.is_at(add.field))
-    }
-    :add_field(add) => now[..was.size] == was
+    :make_list(make) => only_change(was, now, make.field) is some((field, after))
+      and after == Field { ..field, is_list: true }
+    :add_choice(add) => only_change(was, now, add.field) is some((field, after))
+      and after == Field { ..field, choices: after.choices }
+      and after.choices.size == field.choices.size + 1
+      and after.choices.last() is some(Choice { name, stand_in: some(older) })
+      and name == add.choice
+      and field.choices.get(older) is some(stand_in)
+      and stand_in.name == add.stand_in
+    :add_field(add) => now.size == was.size + 1
+      and now[..was.size] == was
       and is_as_declared(now[was.size], add.declared())
       and means_items(now[was.size], add.default else :null, now[was.size].defaults.when_added)
-    :retire_field(retire) => was.any(field => field.is_at(retire.field))
-      and every at, field in was {
-        if field.is_at(retire.field) {
-          when_retired = now[at].defaults.when_retired
-          means_items(field, retire.default else :null, when_retired)
-            and adds_no_long_text(field, before: [], when_retired)
-            and now[at] == Field {
-              ..field,
-              is_retired: true,
-              defaults: Defaults { ..field.defaults, when_retired },
-            }
-        } else {
-          now[at] == field
-        }
+    :retire_field(retire) => only_change(was, now, retire.field) is some((field, after))
+      and means_items(field, retire.default else :null, after.defaults.when_retired)
+      and adds_no_long_text(field, before: [], after.defaults.when_retired)
+      and after == Field {
+        ..field,
+        is_retired: true,
+        defaults: Defaults { ..field.defaults, when_retired: after.defaults.when_retired },
       }
-    :limit_length(limit) => was.any(field => field.is_at(limit.field) and field.value_type is :text)
-      and every at, field in was {
-        if field.is_at(limit.field) {
-          now[at] == Field { ..field, max_length: limit.max_length }
-        } else {
-          now[at] == field
-        }
-      }
+    :limit_length(limit) => only_change(was, now, limit.field) is some((field, after))
+      and field.value_type is :text
+      and after == Field { ..field, max_length: limit.max_length }
+  }
+}
+
+// Returns the field at `path`, as it was and as it is now, if it's there and no other has changed.
+spec fn only_change(was: [Field], now: [Field], path: Str) -> (Field, Field)? {
+  named = try was.find_where(field => field.is_at(path))
+  if now.size == was.size and every at, field in was { at == named or now[at] == field } {
+    (was[named], now[named])
+  } else {
+    none
   }
 }
 
@@ -229,6 +224,10 @@ spec fn are_moved(was: [Field], now: [Field], source: [u8], to: [u8]) -> Bool {
   }
 }
 
+spec fn are_as_declared(fields: [Field], specs: [FieldSpec]) -> Bool {
+  fields.size == specs.size and every at, declared in specs { is_as_declared(fields[at], declared) }
+}
+
 spec fn is_as_declared(field: Field, declared: FieldSpec) -> Bool {
   field.is_at(declared.field)
     and field.value_type == declared.value_type
@@ -241,15 +240,6 @@ spec fn is_as_declared(field: Field, declared: FieldSpec) -> Bool {
     } else {
       field.choices.size == 0
     }
-}
-
-spec fn ends_with_choice(field: Field, add: AddChoice) -> Bool {
-  field.is_at(add.field)
-    and field.choices.last() is some(added)
-    and added.name == add.choice
-    and added.stand_in is some(older)
-    and field.choices.get(older) is some(stand_in)
-    and stand_in.name == add.stand_in
 }
 
 fn field_at(shape: Shape, path: Str) -> edit Field fails Refusal {
@@ -377,10 +367,7 @@ proof fn stay_apart(one: [u8], other: [u8], source: [u8], to: [u8]) {
 
 fn new_shape(specs: [FieldSpec]) -> Shape {
   claim if succeeds { result.is_unambiguous() }
-  claim if succeeds {
-    result.fields.size == specs.size
-      and every at, declared in specs { is_as_declared(result.fields[at], declared) }
-  }
+  claim if succeeds { are_as_declared(result.fields, specs) }
 
   var shape = Shape { fields: [] }
   declare(edit shape, specs, _ => [])  // No record is older than its kind, so none needs a default.
