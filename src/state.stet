@@ -181,70 +181,54 @@ pub State is saved_state.Stored {
   }
 
   fn rules(before: State, after: State, edit tx: Tx) {
-    // A new table won't compile until it's listed here.
-    State { versions, shapes, clients, records } = after
+    // A new table won't compile until it's listed here, so that its rules aren't forgotten.
+    State { versions: _, shapes: _, clients: _, records: _ } = after
 
-    history_is_fixed = versions.all_changes(
-      before.versions,
-      (date, _, _) => before.is_new_date(date),
-    ) and shapes.all_changes(before.shapes, ((_, date), _, _) => before.is_new_date(date))
-    kept_history = tx.keeps_rule("history is only added to", history_is_fixed)
-    proved require kept_history
+    // `keeps_rule` refuses a change that breaks the rule, and the line after it proves that no
+    // route makes one. That line is written out each time, so that a failed proof names its rule.
+    history = tx.keeps_rule("history is only added to", only_adds_history(before, after))
+    proved require history
 
-    only_designers =
-      tx.role >= designer_role or clients.all_changes(before.clients, (_, _, _) => false)
-    kept_clients = tx.keeps_rule("only a designer adds, moves or removes a client", only_designers)
-    proved require kept_clients
+    clients = tx.keeps_rule(
+      "only a designer adds, moves or removes a client",
+      tx.role >= designer_role or keeps_clients(before, after),
+    )
+    proved require clients
 
-    designers_publish = tx.role >= designer_role
-      or (versions.all_changes(before.versions, (_, _, _) => false)
-        and shapes.all_changes(before.shapes, (_, _, _) => false))
-    kept_publishers = tx.keeps_rule("only a designer publishes", designers_publish)
-    proved require kept_publishers
+    publishing = tx.keeps_rule(
+      "only a designer publishes",
+      tx.role >= designer_role or publishes_nothing(before, after),
+    )
+    proved require publishing
 
-    shapes_widen = shapes.all_changes(before.shapes, ((kind, _), _, new_shape) => {
-      (some(was), some(now)) = (before.newest_shape(kind), new_shape) else return true
-      now.widens(was)
-    })
+    shapes = tx.keeps_rule("a kind's new shape widens the one before", shapes_widen(before, after))
+    proved require shapes
 
-    kept_widening = tx.keeps_rule("a kind's new shape widens the one before", shapes_widen)
-    proved require kept_widening
+    pins = tx.keeps_rule("a client is pinned to a published version", pins_exist(before, after))
+    proved require pins
 
-    pins_exist =
-      clients.all_new_values(before.clients, it => it.pinned_to, date => versions.has(date))
-    kept_pins = tx.keeps_rule("a client is pinned to a published version", pins_exist)
-    proved require kept_pins
+    moves = tx.keeps_rule(
+      "a client's moves rise when its pin changes, and only then",
+      counts_moves(before, after),
+    )
+    proved require moves
 
-    counts_moves = clients.all_changes(before.clients, (_, old_client, new_client) => {
-      now = new_client else return true
-      was = old_client else return now.moves == 0
-      if now.pinned_to == was.pinned_to { now.moves == was.moves } else { now.moves > was.moves }
-    })
+    revisions = tx.keeps_rule(
+      "a revision rises when its record changes, and only then",
+      counts_edits(before, after),
+    )
+    proved require revisions
 
-    kept_moves =
-      tx.keeps_rule("a client's moves rise when its pin changes, and only then", counts_moves)
-    proved require kept_moves
+    // The rules above are proved from any rows at all. This one holds only if the state was valid,
+    // since a write keeps stored values and defaults. So it's guarded here, and proved below.
+    fits = records_fit(before, after)
+    tx.guard_rule("a record fits its kind's newest shape", fits)
 
-    counts_edits = records.all_changes(before.records, ((kind, _), old_record, new_record) => {
-      (some(was), some(now)) = (old_record, new_record) else return true
-      now == was or (after.differ(kind, was.contents, now.contents) and now.revision > was.revision)
-    })
-
-    kept_revisions =
-      tx.keeps_rule("a revision rises when its record changes, and only then", counts_edits)
-    proved require kept_revisions
-
-    records_fit = records.all_changes(before.records, ((kind, _), _, new_record) => {
-      record = new_record else return true
-      after.newest_shape(kind) is some(newest)
-        and record.contents.size == newest.fields.size
-        and newest.accepts(record.contents)
-    })
-
-    tx.guard_rule("a record fits its kind's newest shape", records_fit)
-
+    // These lines are proved and never run. The `if` leaves out a change that skips its proofs, as
+    // `keeps_rule` does by itself. Tests make such changes to break a rule on purpose, and
+    // package.stet lets no route make one.
     if not tx.skips_proof {
-      proved require if before.is_valid() { records_fit }
+      proved require if before.is_valid() { fits }
       proved require if before.is_valid() { after.is_valid() }
 
       // A published date's shapes stay the same, so a client's change only if its pin is moved.
@@ -254,4 +238,55 @@ pub State is saved_state.Stored {
       proved require if before.is_valid() { sight.erases_nothing(before, after, tx.user_id) }
     }
   }
+}
+
+// These are the tests in `rules`. Each reads just the rows that changed, and those they refer to.
+
+fn only_adds_history(before: State, after: State) -> Bool {
+  after.versions.all_changes(before.versions, (date, _, _) => before.is_new_date(date))
+    and after.shapes.all_changes(before.shapes, ((_, date), _, _) => before.is_new_date(date))
+}
+
+fn keeps_clients(before: State, after: State) -> Bool {
+  after.clients.all_changes(before.clients, (_, _, _) => false)
+}
+
+fn publishes_nothing(before: State, after: State) -> Bool {
+  after.versions.all_changes(before.versions, (_, _, _) => false)
+    and after.shapes.all_changes(before.shapes, (_, _, _) => false)
+}
+
+fn shapes_widen(before: State, after: State) -> Bool {
+  after.shapes.all_changes(before.shapes, ((kind, _), _, new_shape) => {
+    (some(was), some(now)) = (before.newest_shape(kind), new_shape) else return true
+    now.widens(was)
+  })
+}
+
+fn pins_exist(before: State, after: State) -> Bool {
+  after.clients.all_new_values(before.clients, it => it.pinned_to, date => after.versions.has(date))
+}
+
+fn counts_moves(before: State, after: State) -> Bool {
+  after.clients.all_changes(before.clients, (_, old_client, new_client) => {
+    now = new_client else return true
+    was = old_client else return now.moves == 0
+    if now.pinned_to == was.pinned_to { now.moves == was.moves } else { now.moves > was.moves }
+  })
+}
+
+fn counts_edits(before: State, after: State) -> Bool {
+  after.records.all_changes(before.records, ((kind, _), old_record, new_record) => {
+    (some(was), some(now)) = (old_record, new_record) else return true
+    now == was or (after.differ(kind, was.contents, now.contents) and now.revision > was.revision)
+  })
+}
+
+fn records_fit(before: State, after: State) -> Bool {
+  after.records.all_changes(before.records, ((kind, _), _, new_record) => {
+    record = new_record else return true
+    after.newest_shape(kind) is some(newest)
+      and record.contents.size == newest.fields.size
+      and newest.accepts(record.contents)
+  })
 }
