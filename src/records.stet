@@ -31,7 +31,20 @@ pub fn view_for(state: State, caller_id: Str, kind: Str) -> View {
   date = calling_client(state, caller_id).pinned_to
   shape = state.shape_on(kind, date)
     else fail error.new(404, "your version has no such kind of record", code: "unknown_kind")
-  View(date, shape, newest: state.newest_shape(kind) else panic("a kind is never removed"))
+  newest = state.newest_shape(kind) else panic("a kind is never removed")
+
+  // This step keeps the proof quick.
+  prove every id: Text {
+    if state.is_valid() and state.records.row((kind, id)) is some(record) {
+      newest.can_store(record.contents)
+    }
+  } by {
+    if state.is_valid() and state.records.row((kind, id)) is some(record) {
+      state.newest_accepts(kind, record.contents, newest)
+    }
+  }
+
+  View(date, shape, newest)
 }
 
 pub data RecordReply { id: Text, version: Date, revision: Int, fields: Tree }

@@ -151,10 +151,14 @@ pub spec fn State.has_shape_for(self, kind: Str, contents: Contents) -> Bool {
 pub proof fn State.newest_accepts(self, kind: Str, contents: Contents, newest: Shape) {
   require @has_valid_shapes(), @has_shape_for(kind, contents), @has_newest_shape(kind, newest)
 
-  claim newest.accepts(contents)
+  claim newest.can_store(contents)
 
   prove every was: Shape {
-    if newest.widens(was) and was.accepts(contents) { newest.accepts(contents) }
+    if newest.widens(was) and was.has_sound_defaults() and was.can_store(contents) {
+      newest.can_store(contents)
+    }
+  } by {
+    shape.still_accepts(was, newest, contents)
   }
 }
 
