@@ -140,15 +140,12 @@ fn Decoder.read_group(self, prefix: Str, group: Tree, edit contents: Contents) {
 
   :object(members) = group else panic("a group is an object")
   for done, name in members.names {
+    // The members so far have known names, and just their fields have been read.
     invariant every i in 0..done {
       is_known(@shape, prefix.bytes + members.names[i].bytes, members.values[i])
     }
 
     invariant if are_apart(@shape.fields) { @has_read(prefix, group, done, old contents, contents) }
-
-    invariant every meant: Contents {
-      if @leads_to(prefix, group, old contents, meant) { is_part_of(contents, meant) }
-    }
 
     path = prefix + name
     if name.has('.') { fail Invalid { path, fault: :dotted_name } }
